@@ -1,0 +1,91 @@
+// The shape of a turned bar. A lathe only makes round things, so a shape is a row of rings, and a
+// point in it is a position along the bar and a diameter.
+import ./measure { Mm, Span }
+
+// A stretch of the bar that has one outside diameter and one bore, which is 0 where it's solid.
+pub data Ring { span: Span, diameter: Mm, bore: Mm }
+
+pub fn Ring.has_metal(self, at: Mm, diameter: Mm) -> Bool {
+  @span.has(at) and @bore <= diameter < @diameter
+}
+
+fn Ring.is_real(self) -> Bool { @span.from < @span.to and 0 <= @bore < @diameter }
+
+// A tool on the outside takes everything beyond its diameter, and a drill everything within it.
+pub type Side = outside | inside
+pub data Cut { span: Span, side: Side, diameter: Mm }
+
+// A cut right through the bar, as in facing or parting off.
+pub fn Cut.through(span: Span) -> Cut { Cut { span, side: :outside, diameter: 0 } }
+
+pub fn Cut.reaches(self, at: Mm, diameter: Mm) -> Bool {
+  @span.has(at) and if @side == :outside { diameter >= @diameter } else { diameter < @diameter }
+}
+
+// The rings run from end A to end B. There's a gap between two if the bar has been cut in two.
+pub type Shape { pub readonly rings: List<Ring> }
+  claim are_in_a_row(@rings)
+
+spec fn are_in_a_row(rings: [Ring]) -> Bool {
+  rings.all(ring => ring.is_real()) and every later in 0..rings.size {
+    every earlier in 0..later { rings[earlier].span.to <= rings[later].span.from }
+  }
+}
+
+// A bar whose bore is as wide as the bar itself has no metal at all.
+pub fn Shape.bar(length: Mm, diameter: Mm, bore: Mm) -> Shape {
+  ring = Ring { span: Span { from: 0, to: length }, diameter, bore }
+  Shape { rings: if ring.is_real() { [ring] } else { [] } }
+}
+
+pub fn Shape.has_metal(self, at: Mm, diameter: Mm) -> Bool {
+  @rings.any(ring => ring.has_metal(at, diameter))
+}
+
+// From the first metal to the last.
+pub fn Shape.span(self) -> Span {
+  claim every ring in @rings { result.from <= ring.span.from and ring.span.to <= result.to }
+
+  Span { from: @rings.first()?.span.from else 0, to: @rings.last()?.span.to else 0 }
+}
+
+// This is the only way to change a shape.
+pub fn Shape.without(self, cut: Cut) -> Shape {
+  // A cut takes all the metal that it reaches, takes no other, and adds none.
+  claim every at: Mm, diameter: Mm {
+    result.has_metal(at, diameter) == (@has_metal(at, diameter) and not cut.reaches(at, diameter))
+  }
+
+  var rings = List<Ring>()
+  for done, ring in @rings {
+    invariant every at: Mm, diameter: Mm {
+      rings.any(kept => kept.has_metal(at, diameter))
+        == (@rings[..done].any(it => it.has_metal(at, diameter)) and not cut.reaches(at, diameter))
+    }
+
+    rings.extend(ring.without(cut))
+  }
+
+  Shape { rings }
+}
+
+pub fn Shape.is_touched_by(self, cut: Cut) -> Bool { @rings.any(ring => ring.is_touched_by(cut)) }
+
+fn Ring.is_touched_by(self, cut: Cut) -> Bool {
+  @span.overlap(cut.span) > 0
+    and if cut.side == :outside { cut.diameter < @diameter } else { cut.diameter > @bore }
+}
+
+// What's left of a ring: the part before the cut, the part under it and the part after it.
+fn Ring.without(self, cut: Cut) -> List<Ring> {
+  if not @is_touched_by(cut) { return [self] }
+  span = Span { from: max(@span.from, cut.span.from), to: min(@span.to, cut.span.to) }
+  under = match cut.side {
+    :outside => Ring { ..self, span, diameter: cut.diameter }
+    :inside => Ring { ..self, span, bore: cut.diameter }
+  }
+
+  before = Ring { ..self, span: Span { from: @span.from, to: span.from } }
+  after = Ring { ..self, span: Span { from: span.to, to: @span.to } }
+  [before, under, after].filter(ring => ring.is_real())
+}
