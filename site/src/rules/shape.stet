@@ -9,6 +9,9 @@ pub fn Ring.has_metal(self, at: Mm, diameter: Mm) -> Bool {
   @span.has(at) and @bore <= diameter < @diameter
 }
 
+// The thickness from the bore to the outside, rounded down.
+pub fn Ring.wall(self) -> Mm { Mm.units((@diameter - @bore).units / 2) }
+
 fn Ring.is_real(self) -> Bool { @span.from < @span.to and 0 <= @bore < @diameter }
 
 // A tool on the outside takes everything beyond its diameter, and a drill everything within it.

@@ -1,0 +1,145 @@
+// How the chuck holds the bar, and whether that's safe for the shape that the bar has now.
+import ./fault { Fault }
+import ./limits { Limits }
+import ./measure { End, Mm, Span }
+import ./shape { Ring, Shape }
+
+// `end` is in the chuck, and `face` is the position along the bar of the front of the jaws.
+pub data Hold { end: End, face: Mm, has_tailstock: Bool }
+
+// Pushes one end of a shape `depth` into the chuck.
+pub fn Hold.on(shape: Shape, end: End, depth: Mm, has_tailstock: Bool) -> Hold {
+  span = shape.span()
+  Hold { end, face: if end == :a { span.from + depth } else { span.to - depth }, has_tailstock }
+}
+
+// A span as distances out from the front of the jaws, which are negative inside the chuck.
+pub fn Hold.outward(self, span: Span) -> Span {
+  match @end {
+    :a => Span { from: span.from - @face, to: span.to - @face }
+    :b => Span { from: @face - span.to, to: @face - span.from }
+  }
+}
+
+// How much of a ring's length is between the jaws.
+fn Hold.in_jaws(self, ring: Ring, limits: Limits) -> Mm {
+  @outward(ring.span).overlap(Span { from: -Mm(limits.jaw_length), to: 0 })
+}
+
+// The jaws stop at the widest metal between them, and touch nothing that's narrower.
+pub data Seat { diameter: Mm, contact: Mm }
+
+pub fn Hold.seat(self, shape: Shape, limits: Limits) -> Seat? {
+  claim match result {
+    none => shape.rings.all(ring => @in_jaws(ring, limits) == 0)
+    some(seat) => closes_on(self, shape, limits, seat.diameter)
+  }
+
+  between = shape.rings.filter(ring => @in_jaws(ring, limits) > 0)
+  diameter = (try between.max_by(ring => ring.diameter)).diameter
+  Seat { diameter, contact: @contact(shape, diameter, limits) }
+}
+
+fn Hold.contact(self, shape: Shape, diameter: Mm, limits: Limits) -> Mm {
+  shape.rings.sum(ring => if ring.diameter == diameter { @in_jaws(ring, limits) } else { 0 })
+}
+
+pub fn Hold.faults(self, shape: Shape, limits: Limits) -> List<Fault> {
+  // An unsafe hold is always refused, and a safe one never is.
+  claim result.is_empty() == is_safe(self, shape, limits)
+
+  seat = @seat(shape, limits) else return [:empty_jaws]
+  @jaw_faults(shape, seat, limits)
+    + @spindle_faults(shape, limits)
+    + @overhang_faults(shape, seat, limits)
+    + @tailstock_faults(shape, limits)
+}
+
+fn Hold.jaw_faults(self, shape: Shape, seat: Seat, limits: Limits) -> List<Fault> {
+  var faults = List<Fault>()
+  if seat.diameter < limits.smallest_grip { faults.push(:too_thin_to_grip(seat.diameter)) }
+  if seat.diameter > limits.largest_grip { faults.push(:too_wide_to_grip(seat.diameter)) }
+  if seat.contact < limits.least_contact {
+    faults.push(:short_contact(seat.contact, seat.diameter))
+  }
+
+  crushed = shape.rings.first_where(ring => @crushes(ring, seat, limits))
+  if crushed is some(ring) { faults.push(:crushed_wall(ring.wall())) }
+
+  faults
+}
+
+fn Hold.crushes(self, ring: Ring, seat: Seat, limits: Limits) -> Bool {
+  is_touched = ring.diameter == seat.diameter and @in_jaws(ring, limits) > 0
+  is_touched and ring.bore > 0 and ring.wall() < limits.least_gripped_wall
+}
+
+// Whatever is pushed in past the jaws has to go inside the spindle.
+fn Hold.spindle_faults(self, shape: Shape, limits: Limits) -> List<Fault> {
+  var faults = List<Fault>()
+  jammed = shape.rings.first_where(ring => {
+    -@outward(ring.span).from > limits.jaw_length and ring.diameter > limits.spindle_bore
+  })
+
+  if jammed is some(ring) { faults.push(:too_wide_for_spindle(ring.diameter)) }
+
+  behind = -@outward(shape.span()).from - limits.jaw_length
+  if behind > limits.spindle_length { faults.push(:too_long_for_spindle(behind)) }
+
+  faults
+}
+
+// The bar can bend at the jaws, and also at any neck beyond them. The first such place is reported.
+fn Hold.overhang_faults(self, shape: Shape, seat: Seat, limits: Limits) -> List<Fault> {
+  tip = @outward(shape.span()).to
+  if tip > limits.overhang(seat.diameter, @has_tailstock) {
+    return [:overhang(Span { from: 0, to: tip }, seat.diameter)]
+  }
+
+  neck = shape.rings.first_where(ring => @bends(ring, tip, limits)) else return []
+  [:overhang(Span { from: max(@outward(neck.span).from, 0), to: tip }, neck.diameter)]
+}
+
+fn Hold.bends(self, ring: Ring, tip: Mm, limits: Limits) -> Bool {
+  place = @outward(ring.span)
+  place.to > 0 and tip - max(place.from, 0) > limits.overhang(ring.diameter, @has_tailstock)
+}
+
+fn Hold.tailstock_faults(self, shape: Shape, limits: Limits) -> List<Fault> {
+  if not @has_tailstock or has_center_hole(shape, @end.other(), limits) { return [] }
+  [:no_center_hole]
+}
+
+// Whether the tailstock's point has a hole to sit in, at this end.
+pub fn has_center_hole(shape: Shape, end: End, limits: Limits) -> Bool {
+  last = if end == :a { shape.rings.first() } else { shape.rings.last() }
+  last is some(ring) and 0 < ring.bore <= limits.largest_center_hole
+}
+
+// The rest of this file says what a safe hold is, for the claims above. It's never run.
+
+spec fn closes_on(hold: Hold, shape: Shape, limits: Limits, diameter: Mm) -> Bool {
+  shape.rings.any(ring => hold.in_jaws(ring, limits) > 0 and ring.diameter == diameter)
+    and shape.rings.all(ring => hold.in_jaws(ring, limits) == 0 or ring.diameter <= diameter)
+}
+
+pub spec fn is_safe(hold: Hold, shape: Shape, limits: Limits) -> Bool {
+  seat = hold.seat(shape, limits) else return false
+  whole = hold.outward(shape.span())
+
+  limits.smallest_grip <= seat.diameter <= limits.largest_grip
+    and seat.contact >= limits.least_contact
+    and whole.from + limits.jaw_length + limits.spindle_length >= 0
+    and whole.to <= limits.overhang(seat.diameter, hold.has_tailstock)
+    and (not hold.has_tailstock or has_center_hole(shape, hold.end.other(), limits))
+    and every ring in shape.rings {
+      place = hold.outward(ring.span)
+      is_squeezed = hold.in_jaws(ring, limits) > 0 and ring.diameter == seat.diameter
+      is_thick = ring.bore == 0 or ring.diameter - ring.bore >= limits.least_gripped_wall * 2
+      allowed = limits.overhang(ring.diameter, hold.has_tailstock)
+
+      (is_thick or not is_squeezed)
+        and (place.from + limits.jaw_length >= 0 or ring.diameter <= limits.spindle_bore)
+        and (place.to <= 0 or whole.to - max(place.from, 0) <= allowed)
+    }
+}

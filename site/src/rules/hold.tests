@@ -1,0 +1,80 @@
+import ./shape { Cut }
+
+fn turned(shape: Shape, from: Mm, to: Mm, diameter: Mm) -> Shape {
+  shape.without(Cut { span: Span { from, to }, side: :outside, diameter })
+}
+
+fn drilled(shape: Shape, from: Mm, to: Mm, diameter: Mm) -> Shape {
+  shape.without(Cut { span: Span { from, to }, side: :inside, diameter })
+}
+
+fn faults(shape: Shape, end: End, depth: Mm, has_tailstock: Bool = false) -> List<Fault> {
+  Hold.on(shape, end, depth, has_tailstock).faults(shape, Limits {})
+}
+
+test "a bar may stick out by three diameters and no more" (end: End) {
+  bar = Shape.bar(80, 20, 0)
+  expect faults(bar, end, 20) == []
+  expect faults(bar, end, 19.99) == [:overhang(Span { from: 0, to: 60.01 }, 20)]
+}
+
+test "the shop's own ratio is the one that counts" {
+  bar = Shape.bar(80, 20, 0)
+  expect Hold.on(bar, :a, 10, false).faults(bar, Limits { overhang_ratio: 3.5 }) == []
+  expect Hold.on(bar, :a, 20, false).faults(bar, Limits { overhang_ratio: 2.9 }).size == 1
+}
+
+test "a neck outside the jaws carries all that's beyond it" {
+  necked = turned(Shape.bar(80, 30, 0), 40, 43, 10)
+  expect faults(necked, :a, 20) == [:overhang(Span { from: 20, to: 60 }, 10)]
+  expect faults(necked, :a, 50) == []
+  expect faults(necked, :b, 20) == [:overhang(Span { from: 17, to: 60 }, 10)]
+}
+
+test "the jaws touch only the widest metal between them" {
+  collared = turned(Shape.bar(40, 30, 0), 5, 40, 16)
+  expect faults(collared, :a, 20) == [:short_contact(5, 30)]
+  expect faults(collared, :b, 20) == []
+  expect Hold.on(collared, :b, 20, false).seat(collared, Limits {})
+    == Seat { diameter: 16, contact: 20 }
+}
+
+test "two collars share the grip, and a groove between them doesn't count" {
+  spool = turned(Shape.bar(40, 30, 0), 4, 16, 20)
+  expect faults(spool, :a, 20) == []
+  expect faults(spool, :a, 19.99) == [:short_contact(7.99, 30)]
+}
+
+test "the chuck has a range" {
+  expect faults(Shape.bar(20, 4, 0), :a, 10) == []
+  expect faults(Shape.bar(20, 3.9, 0), :a, 10) == [:too_thin_to_grip(3.9)]
+  expect faults(Shape.bar(20, 80, 0), :a, 10) == []
+  expect faults(Shape.bar(20, 81, 0), :a, 10) == [:too_wide_to_grip(81)]
+}
+
+test "a thin wall is crushed only if it's under the jaws" {
+  cup = drilled(Shape.bar(40, 20, 0), 25, 40, 17)
+  expect faults(cup, :b, 20) == [:crushed_wall(1.5)]
+  expect faults(cup, :a, 25) == []
+  expect faults(Shape.bar(40, 20, 16), :a, 20) == []
+}
+
+test "what's behind the jaws has to fit in the spindle" {
+  expect faults(Shape.bar(100, 50, 0), :a, 25) == []
+  expect faults(Shape.bar(100, 50, 0), :a, 26) == [:too_wide_for_spindle(50)]
+  expect faults(Shape.bar(400, 20, 0), :b, 375) == []
+  expect faults(Shape.bar(400, 20, 0), :b, 376) == [:too_long_for_spindle(351)]
+}
+
+test "a bar that's pushed past the jaws isn't held" {
+  expect faults(Shape.bar(30, 20, 0), :a, 55) == [:empty_jaws]
+  expect faults(Shape.bar(30, 20, 20), :a, 10) == [:empty_jaws]
+}
+
+test "the tailstock allows a longer bar, if the free end has a small hole" {
+  bar = Shape.bar(200, 20, 0)
+  expect faults(bar, :a, 20, has_tailstock: true) == [:no_center_hole]
+  expect faults(drilled(bar, 195, 200, 3), :a, 20, has_tailstock: true) == []
+  expect faults(drilled(bar, 195, 200, 3), :b, 20, has_tailstock: true) == [:no_center_hole]
+  expect faults(drilled(bar, 195, 200, 13), :a, 20, has_tailstock: true) == [:no_center_hole]
+}
