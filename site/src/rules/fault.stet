@@ -11,3 +11,9 @@ pub type Fault =
   | too_long_for_spindle(length: Mm)
   | overhang(span: Span, diameter: Mm)
   | no_center_hole
+  | not_held
+  | near_jaws(gap: Mm)
+  | tailstock_in_way
+  | cuts_air
+  | severed(at: Mm)
+  | thin_wall(at: Mm, wall: Mm)

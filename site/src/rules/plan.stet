@@ -1,0 +1,41 @@
+// What a member fills in. A plan may be wrong in any way, since it's checked afterward.
+import json { Json }
+import ./measure { Allowance, Dimension, End }
+import ./shape { Shape }
+
+pub table Material | label: Str {
+  aluminum         | "Aluminum"
+  brass            | "Brass"
+  copper           | "Copper"
+  steel            | "Mild steel"
+  stainless        | "Stainless steel"
+}
+
+pub data Bar { material: Material, diameter: Dimension, length: Dimension, bore: Allowance = 0 }
+
+pub fn Bar.shape(self) -> Shape { Shape.bar(@length, @diameter, @bore) }
+
+// Each action is measured from its step's end of the bar, as that end stands when its turn comes.
+pub type Action =
+  | grip(depth: Dimension, has_tailstock: Bool)
+  | face(amount: Dimension)
+  | turn(diameter: Dimension, length: Dimension)
+  | groove(diameter: Dimension, offset: Allowance, width: Dimension)
+  | drill(diameter: Dimension, depth: Dimension)
+  | part_off(kept: Dimension)
+
+// A step names its own end, so it means the same cut wherever it's moved to.
+pub data Step { key id: Int, end: End, action: Action }
+
+// One stretch of the finished part. They're listed from end A.
+pub data Section { length: Dimension, diameter: Dimension, bore: Allowance = 0 }
+
+pub data Plan {
+  title: Text = "",
+  member: Text = "",
+  bar: Bar,
+  steps: List<Step> = [],
+  sections: List<Section> = [],
+}
+
+pub Plan is Json

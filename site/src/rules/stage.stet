@@ -1,0 +1,125 @@
+// Carries out one step on paper. A faulty step is still carried out, so that it can be drawn.
+import ./fault { Fault }
+import ./hold { Hold, is_safe }
+import ./limits { Limits }
+import ./measure { Mm, Span }
+import ./plan { Step }
+import ./shape { Cut, Shape }
+import ./walls { is_sound, weak_place }
+
+// The workpiece between two steps. It isn't held before the first grip, or once it's parted off.
+pub data Work { shape: Shape, hold: Hold? = none }
+
+// What came of one step. `tool` is the path of the tool, and is none for a grip.
+pub data Stage { before: Work, after: Work, tool: Cut?, faults: List<Fault> }
+
+pub fn perform(before: Work, step: Step, limits: Limits) -> Stage {
+  claim result.before == before
+  claim adds_nothing(before.shape, result.after.shape)
+  claim if result.faults.is_empty() { is_harmless(result, limits) }
+
+  // A grip changes no metal, and is judged on the shape that it finds.
+  claim if step.action is :grip(depth, has_tailstock) {
+    hold = Hold.on(before.shape, step.end, depth, has_tailstock)
+    is_good = is_safe(hold, before.shape, limits) and is_sound(before.shape, limits.least_wall)
+    result.after == Work { shape: before.shape, hold } and result.faults.is_empty() == is_good
+  }
+
+  tool = tool_path(before.shape, step, limits)
+  after = outcome(before, step, tool)
+  var faults = if tool is some(cut) { tool_faults(before, step, cut, limits) } else { [] }
+  if after.hold is some(hold) { faults += hold.faults(after.shape, limits) }
+  if weak_place(after.shape, limits.least_wall) is some(fault) { faults.push(fault) }
+
+  Stage { before, after, tool, faults }
+}
+
+fn tool_path(shape: Shape, step: Step, limits: Limits) -> Cut? {
+  (whole, end) = (shape.span(), step.end)
+  match step.action {
+    :grip(_, _) => none
+    :face(amount) => Cut.through(whole.measured_from(end, 0, amount))
+    :turn(diameter, length) => Cut {
+      span: whole.measured_from(end, 0, length),
+      side: :outside,
+      diameter,
+    }
+    :groove(diameter, offset, width) => Cut {
+      span: whole.measured_from(end, offset, offset + width),
+      side: :outside,
+      diameter,
+    }
+    :drill(diameter, depth) => Cut {
+      span: whole.measured_from(end, 0, depth),
+      side: :inside,
+      diameter,
+    }
+    :part_off(kept) => Cut.through(whole.measured_from(end, kept, kept + limits.blade_width))
+  }
+}
+
+fn outcome(before: Work, step: Step, tool: Cut?) -> Work {
+  Work { shape, hold } = before
+  match step.action {
+    :grip(depth, has_tailstock) => Work {
+      shape,
+      hold: Hold.on(shape, step.end, depth, has_tailstock),
+    }
+    :part_off(kept) => {
+      // From here on only the piece that's kept is followed, and it may have left the chuck.
+      whole = shape.span()
+      rest = Cut.through(whole.measured_from(step.end, kept, whole.length()))
+      Work { shape: shape.without(rest), hold: if hold?.end == step.end { hold } else { none } }
+    }
+    else => Work { shape: shape.without(tool else panic("every cut has a tool")), hold }
+  }
+}
+
+fn tool_faults(before: Work, step: Step, cut: Cut, limits: Limits) -> List<Fault> {
+  hold = before.hold else return [:not_held]
+  var faults = List<Fault>()
+  gap = hold.outward(cut.span).from
+  if gap < limits.jaw_clearance { faults.push(:near_jaws(gap)) }
+
+  needs_free_end = step.action is :face(_) | :drill(_, _) | :part_off(_)
+  if hold.has_tailstock and needs_free_end { faults.push(:tailstock_in_way) }
+  if not before.shape.is_touched_by(cut) { faults.push(:cuts_air) }
+
+  faults
+}
+
+// The rest of this file says what a step must never do, for the claims above. It's never run.
+
+pub spec fn adds_nothing(before: Shape, after: Shape) -> Bool {
+  every at: Mm, diameter: Mm {
+    before.has_metal(at, diameter) or not after.has_metal(at, diameter)
+  }
+}
+
+pub spec fn is_harmless(stage: Stage, limits: Limits) -> Bool {
+  is_sound(stage.after.shape, limits.least_wall)
+    and (if stage.after.hold is some(hold) { is_safe(hold, stage.after.shape, limits) })
+    and (if stage.tool is some(cut) {
+      stays_clear(stage, cut, limits)
+    } else {
+      stage.after.shape == stage.before.shape
+    })
+}
+
+// The work is in the chuck, and the tool keeps its distance from the jaws. Unless the piece is
+// parted off, all the metal in and near the chuck is still there afterward.
+spec fn stays_clear(stage: Stage, cut: Cut, limits: Limits) -> Bool {
+  hold = stage.before.hold else return false
+  every at: Mm, diameter: Mm {
+    is_near_chuck = match hold.end {
+      :a => at < hold.face + limits.jaw_clearance
+      :b => at >= hold.face - limits.jaw_clearance
+    }
+
+    is_kept =
+      stage.after.shape.has_metal(at, diameter) == stage.before.shape.has_metal(at, diameter)
+    if is_near_chuck {
+      not cut.span.has(at) and (is_kept or stage.after.hold is none)
+    }
+  }
+}

@@ -1,0 +1,83 @@
+import ./measure { End }
+import ./plan { Action }
+
+// Runs steps on a bar that's 70 mm long and 20 mm across, and returns the last one's stage.
+fn last_stage(steps: [(End, Action)]) -> Stage {
+  var work = Work { shape: Shape.bar(70, 20, 0) }
+  var last: Stage? = none
+  for (end, action) in steps {
+    stage = perform(work, Step { id: 0, end, action }, Limits {})
+    (work, last) = (stage.after, stage)
+  }
+
+  last else panic("there are no steps")
+}
+
+fn faults(steps: [(End, Action)]) -> List<Fault> { last_stage(steps).faults }
+
+const grip_a: (End, Action) = (:a, :grip(25, false))
+
+test "a cut needs a grip first" { expect faults([(:b, :face(1))]) == [:not_held] }
+
+test "a tool may come to 3 mm from the jaws and no closer" (held: End) {
+  grip = (held, Action.grip(25, false))
+  free = held.other()
+  expect faults([grip, (free, :turn(16, 42))]) == []
+  expect faults([grip, (free, :turn(16, 42.01))]) == [:near_jaws(2.99)]
+  expect faults([grip, (free, :drill(6, 50))]) == [:near_jaws(-5)]
+  expect faults([grip, (free, :groove(18, 40, 3))]) == [:near_jaws(2)]
+  expect faults([grip, (free, :part_off(41))]) == [:near_jaws(2)]
+}
+
+test "the end that's in the chuck can't be cut" {
+  expect faults([grip_a, (:a, :face(1))]) == [:near_jaws(-25)]
+}
+
+test "a cut is measured from its end as that stands" {
+  stage = last_stage([grip_a, (:b, :face(2)), (:b, :turn(12, 10))])
+  expect stage.tool == Cut { span: Span { from: 58, to: 68 }, side: :outside, diameter: 12 }
+}
+
+test "turning a long stretch thin is too much overhang" {
+  expect faults([grip_a, (:b, :turn(10, 30))]) == []
+  expect faults([grip_a, (:b, :turn(10, 31))]) == [:overhang(Span { from: 14, to: 45 }, 10)]
+}
+
+test "a cut that meets no metal is a mistake" {
+  expect faults([grip_a, (:b, :turn(12, 20)), (:b, :groove(14, 5, 2))]) == [:cuts_air]
+}
+
+test "a piece that's parted off has to be gripped again" {
+  parted = last_stage([grip_a, (:b, :part_off(30))])
+  expect parted.faults == [] and parted.after.shape.span() == Span { from: 40, to: 70 }
+  expect faults([grip_a, (:b, :part_off(30)), (:a, :face(1))]) == [:not_held]
+  expect faults([grip_a, (:b, :part_off(30)), (:b, :grip(15, false)), (:a, :face(1))]) == []
+}
+
+test "parting to length keeps the piece that's in the chuck" {
+  stage = last_stage([grip_a, (:a, :part_off(40)), (:b, :face(1))])
+  expect stage.faults == [] and stage.after.shape.span() == Span { from: 0, to: 39 }
+}
+
+test "a hole and a groove must leave a wall between them, in either order" {
+  groove = (End.b, Action.groove(12, 10, 2))
+  expect faults([grip_a, groove, (:b, :drill(10, 20))]) == []
+  expect faults([grip_a, groove, (:b, :drill(11, 20))]) == [:thin_wall(58, 0.5)]
+  expect faults([grip_a, (:b, :drill(11, 20)), groove]) == [:thin_wall(58, 0.5)]
+  expect faults([grip_a, groove, (:b, :drill(12, 20))]) == [:severed(58)]
+}
+
+test "the bottom of a wide hole mustn't come through a shoulder" {
+  groove = (End.b, Action.groove(10, 10, 2))
+  expect faults([grip_a, groove, (:b, :drill(16, 9))]) == []
+  expect faults([grip_a, groove, (:b, :drill(16, 9.6))]) == [:thin_wall(60.4, 0.4)]
+  expect faults([grip_a, groove, (:b, :drill(16, 10))]) == [:severed(60)]
+}
+
+test "the tailstock blocks facing, drilling and parting, but not turning" {
+  supported: List<(End, Action)> = [grip_a, (:b, :drill(3, 4)), (:a, :grip(10, true))]
+  expect faults(supported + [(:b, :turn(8, 50))]) == []
+  for action in [Action.face(1), :drill(4, 4), :part_off(20)] {
+    expect faults(supported + [(:b, action)]) == [:tailstock_in_way]
+  }
+}
