@@ -30,6 +30,11 @@ pub fn Span.has(self, at: Mm) -> Bool { @from <= at < @to }
 // How much of their length two spans share.
 pub fn Span.overlap(self, other: Span) -> Mm { max(min(@to, other.to) - max(@from, other.from), 0) }
 
+// The part of this span that's also in another, which it has to overlap.
+pub fn Span.within(self, other: Span) -> Span {
+  Span { from: max(@from, other.from), to: min(@to, other.to) }
+}
+
 // The stretch between two distances that are measured inward from one of this span's ends.
 pub fn Span.measured_from(self, end: End, near: Mm, far: Mm) -> Span {
   match end {

@@ -82,7 +82,7 @@ fn Ring.is_touched_by(self, cut: Cut) -> Bool {
 // What's left of a ring: the part before the cut, the part under it and the part after it.
 fn Ring.without(self, cut: Cut) -> List<Ring> {
   if not @is_touched_by(cut) { return [self] }
-  span = Span { from: max(@span.from, cut.span.from), to: min(@span.to, cut.span.to) }
+  span = @span.within(cut.span)
   under = match cut.side {
     :outside => Ring { ..self, span, diameter: cut.diameter }
     :inside => Ring { ..self, span, bore: cut.diameter }
