@@ -17,3 +17,46 @@ pub type Fault =
   | cuts_air
   | severed(at: Mm)
   | thin_wall(at: Mm, wall: Mm)
+
+// A fault may be one step's alone, or go on until the next grip, or stay in the metal for good.
+type Lifetime = step | grip | always
+
+table Kind         | lifetime: Lifetime {
+  empty_jaws       | :grip
+  chuck_range      | :grip
+  short_contact    | :grip
+  crushed_wall     | :grip
+  spindle_width    | :grip
+  spindle_length   | :grip
+  overhang         | :grip
+  no_center_hole   | :grip
+  not_held         | :grip
+  near_jaws        | :step
+  tailstock_in_way | :step
+  cuts_air         | :step
+  severed          | :always
+  thin_wall        | :always
+}
+
+table kind(fault: Fault) -> Kind {
+  :empty_jaws                                  => :empty_jaws
+  :too_thin_to_grip(_) or :too_wide_to_grip(_) => :chuck_range
+  :short_contact(_, _)                         => :short_contact
+  :crushed_wall(_)                             => :crushed_wall
+  :too_wide_for_spindle(_)                     => :spindle_width
+  :too_long_for_spindle(_)                     => :spindle_length
+  :overhang(_, _)                              => :overhang
+  :no_center_hole                              => :no_center_hole
+  :not_held                                    => :not_held
+  :near_jaws(_)                                => :near_jaws
+  :tailstock_in_way                            => :tailstock_in_way
+  :cuts_air                                    => :cuts_air
+  :severed(_)                                  => :severed
+  :thin_wall(_, _)                             => :thin_wall
+}
+
+// Whether this is only a fault of the step before, which still applies.
+pub fn Fault.is_left_over(self, earlier: [Fault], is_new_grip: Bool) -> Bool {
+  lasts = kind(self).lifetime == :always or (kind(self).lifetime == :grip and not is_new_grip)
+  lasts and earlier.any(other => kind(other) == kind(self))
+}

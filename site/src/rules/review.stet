@@ -61,7 +61,9 @@ fn first_difference(before: [Step], after: [Step]) -> Size {
 }
 
 // The shape once `count` steps are done.
-pub fn Review.shape_after(self, count: Size) -> Shape { work_before(@stock, @stages, count).shape }
+pub fn Review.shape_after(self, count: Size) -> Shape {
+  if count == 0 { @stock } else { @stages[count - 1].after.shape }
+}
 
 pub fn Review.final_shape(self) -> Shape { @shape_after(@stages.size) }
 

@@ -1,0 +1,53 @@
+// Traces a problem back to the earlier step that took the metal it needed. This only explains a
+// problem, and never decides whether there is one.
+import ./fault { Fault }
+import ./finish { Mismatch }
+import ./hold { has_center_hole }
+import ./measure { Mm, Span }
+import ./plan { Plan }
+import ./review { Review }
+import ./shape { Cut, Shape }
+
+// The last step before which the step at `index` would have been fine, if there's one.
+pub fn of_fault(review: Review, index: Size, fault: Fault) -> Size? {
+  (stage, limits) = (review.stages[index], review.limits)
+  earlier = review.stages[..index]
+
+  // An earlier shape is cut down to today's length, so that facing and parting aren't blamed for
+  // a grip that was never meant for the longer bar.
+  span = stage.before.shape.span()
+  if fault == :cuts_air {
+    cut = try stage.tool
+    return earlier.find_last_where(it => trimmed(it.before.shape, span).is_touched_by(cut))
+  }
+
+  if stage.tool is not none or fault is :severed(_) | :thin_wall(_, _) { return none }
+  hold = try stage.after.hold
+  if fault == :no_center_hole {
+    return earlier.find_last_where(it => has_center_hole(it.before.shape, hold.end.other(), limits))
+  }
+
+  earlier.find_last_where(it => hold.faults(trimmed(it.before.shape, span), limits).is_empty())
+}
+
+fn trimmed(shape: Shape, span: Span) -> Shape {
+  whole = shape.span()
+  shape
+    .without(Cut.through(Span { from: whole.from, to: span.from }))
+    .without(Cut.through(Span { from: span.to, to: whole.to }))
+}
+
+// The step that cut into the finished part, if that's what is wrong.
+pub fn of_mismatch(plan: Plan, review: Review, mismatch: Mismatch) -> Size? {
+  match mismatch {
+    :diameter(section, place, actual) if actual < plan.sections[section].diameter =>
+      remover(review, place.from, actual)
+    :bore(section, place, actual) if actual > plan.sections[section].bore =>
+      remover(review, place.from, actual - 0.01)
+    else => none
+  }
+}
+
+fn remover(review: Review, at: Mm, diameter: Mm) -> Size? {
+  review.stages.find_last_where(stage => stage.before.shape.has_metal(at, diameter))
+}

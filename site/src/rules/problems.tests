@@ -1,0 +1,70 @@
+import ./examples { bushing, nozzle, numbered, shaft }
+import ./measure { End, Span }
+import ./plan { Action, Bar }
+
+fn found_in(plan: Plan) -> List<Problem> {
+  problems_under(Plan { ..plan, member: "Ada" }, Limits {})
+}
+
+// The problems with some steps on a bar that's 70 mm long and 20 mm across.
+fn found_in_steps(actions: [(End, Action)]) -> List<Problem> {
+  bar = Bar { material: :steel, diameter: 20, length: 70 }
+  step_problems(Review(bar, numbered(actions), Limits {}))
+}
+
+const grip_a: (End, Action) = (:a, :grip(25, false))
+
+test "the bushing and the shaft are clean" {
+  expect found_in(bushing) == []
+  expect found_in(shaft) == []
+}
+
+test "the nozzle's spout is turned too early, and that's said once" {
+  expect found_in(nozzle) == [:step(4, :overhang(Span { from: 0, to: 45 }, 12), 3)]
+}
+
+test "a blank plan lists what it lacks" {
+  expect problems_under(Plan { ..examples.blank, title: " \u{a0}" }, Limits {})
+    == [:missing(:cuts), :missing(:sections), :missing(:title), :missing(:member)]
+}
+
+test "a grip on a sliver is traced to the cut that left the sliver" {
+  expect found_in_steps([grip_a, (:b, :turn(16, 20)), (:b, :drill(4, 5)), (:b, :grip(24, false))])
+    == [:step(3, :short_contact(4, 20), 1)]
+}
+
+test "a grip that was never safe has no cause" {
+  expect found_in_steps([grip_a, (:b, :face(20)), (:b, :grip(5, false))])
+    == [:step(2, :short_contact(5, 20), none)]
+}
+
+test "a center hole can be faced away too early" {
+  expect found_in_steps([grip_a, (:b, :drill(3, 2)), (:b, :face(2)), (:a, :grip(10, true))])
+    == [:step(3, :no_center_hole, 2)]
+}
+
+test "a cut in the air is traced to the step that took its metal" {
+  expect found_in_steps([grip_a, (:b, :turn(12, 20)), (:b, :face(1)), (:b, :groove(14, 5, 2))])
+    == [:step(3, :cuts_air, 1)]
+  expect found_in_steps([grip_a, (:b, :turn(22, 20))]) == [:step(1, :cuts_air, none)]
+}
+
+test "each bad grip and each cut in the jaws is its own problem" {
+  expect found_in_steps([(:a, :grip(7, false)), (:b, :grip(7, false))]).size == 4
+  expect found_in_steps([grip_a, (:a, :face(1)), (:a, :face(1))]).size == 2
+}
+
+test "a cut into the finished part is traced, and metal that's left over isn't" {
+  var plan = bushing
+  plan.steps[2].action = :turn(19, 24)
+  plan.steps[3].action = :drill(11, 34)
+  (flange, body) = (Span { from: 44.5, to: 50.5 }, Span { from: 50.5, to: 74.5 })
+  expect found_in(plan) == [
+    :finish(:bore(0, flange, 11), none),
+    :finish(:diameter(1, body, 19), 2),
+    :finish(:bore(1, body, 11), none),
+  ]
+
+  plan.steps[3].action = :drill(13, 34)
+  expect found_in(plan)[0] == :finish(:bore(0, flange, 13), 3)
+}
