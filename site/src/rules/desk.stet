@@ -1,0 +1,87 @@
+// The steward's desk, where clean plans become job cards and wait for a decision.
+import json { Json }
+import ./limits { Limits }
+import ./plan { Plan }
+import ./problems { is_blank, is_clean, problems_under }
+
+pub data Signature { steward: Text, note: Text, at: Moment }
+pub type Verdict = waiting | approved(Signature) | returned(Signature)
+
+// A card has its own copy of the plan, so later changes to the form don't reach it.
+pub data Card { key number: Int, plan: Plan, submitted: Moment, verdict: Verdict = :waiting }
+
+pub type Refusal = not_clean | no_such_card | already_decided | unsigned | no_reason
+
+// Other files can't write the cards, so these functions are the only ways to add or change one.
+pub type Desk { pub limits: Limits, pub readonly cards: List<Card> }
+  claim every i, card in @cards { card.number == i + 1 }
+
+pub Desk is Json
+
+pub fn Desk.new() -> Desk { Desk { limits: Limits {}, cards: [] } }
+
+pub fn Desk.card(self, number: Int) -> Card? { @cards.first_where(card => card.number == number) }
+
+pub fn Desk.waiting_card(self, plan: Plan) -> Card? {
+  @cards.first_where(card => card.verdict == :waiting and card.plan == plan)
+}
+
+// Returns the card's number. Submitting a plan that's already waiting makes no second card.
+pub fn Desk.submit(edit self, plan: Plan, now: Moment) -> Int {
+  claim succeeds == problems_under(plan, old @limits).is_empty()
+  claim if fails { identical(self, old self) } else { is_clean(plan, @limits) }
+  claim if succeeds {
+    @cards[result - 1].plan == plan and @cards[result - 1].verdict == :waiting
+  }
+
+  claim @limits == old @limits and @cards[..old @cards.size] == old @cards
+  claim @cards.size <= old @cards.size + if (old self).waiting_card(plan) is none { 1 } else { 0 }
+
+  if not problems_under(plan, @limits).is_empty() { fail Refusal.not_clean }
+  if @waiting_card(plan) is some(card) { return card.number }
+  @cards.push(Card { number: @cards.size + 1, plan, submitted: now })
+  @cards.size
+}
+
+// The limits may have changed since the card was made, so its plan is checked again.
+pub fn Desk.approve(edit self, number: Int, signature: Signature) {
+  claim if fails {
+    identical(self, old self)
+  } else {
+    is_clean(@cards[number - 1].plan, @limits)
+      and decides(old self, self, number, :approved(signature))
+  }
+
+  index = @undecided(number, signature)
+  if not problems_under(@cards[index].plan, @limits).is_empty() { fail Refusal.not_clean }
+  @cards[index].verdict = :approved(signature)
+}
+
+pub fn Desk.send_back(edit self, number: Int, signature: Signature) {
+  claim if fails {
+    identical(self, old self)
+  } else {
+    decides(old self, self, number, :returned(signature))
+  }
+
+  index = @undecided(number, signature)
+  if is_blank(signature.note) { fail Refusal.no_reason }
+  @cards[index].verdict = :returned(signature)
+}
+
+fn Desk.undecided(self, number: Int, signature: Signature) -> Size {
+  if not 1 <= number <= @cards.size { fail Refusal.no_such_card }
+  if @cards[number - 1].verdict != :waiting { fail Refusal.already_decided }
+  if is_blank(signature.steward) { fail Refusal.unsigned }
+  number - 1
+}
+
+// One card that was waiting gets a verdict, and nothing else changes.
+spec fn decides(before: Desk, after: Desk, number: Int, verdict: Verdict) -> Bool {
+  after.limits == before.limits
+    and after.cards.size == before.cards.size
+    and before.cards[number - 1].verdict == :waiting
+    and every i, card in before.cards {
+      after.cards[i] == if card.number == number { Card { ..card, verdict } } else { card }
+    }
+}
