@@ -52,6 +52,8 @@ pub fn Shape.span(self) -> Span {
   Span { from: @rings.first()?.span.from else 0, to: @rings.last()?.span.to else 0 }
 }
 
+pub fn Shape.widest(self) -> Mm { @rings.map(ring => ring.diameter).max() else 0 }
+
 // This is the only way to change a shape.
 pub fn Shape.without(self, cut: Cut) -> Shape {
   // A cut takes all the metal that it reaches, takes no other, and adds none.
@@ -73,6 +75,17 @@ pub fn Shape.without(self, cut: Cut) -> Shape {
 }
 
 pub fn Shape.is_touched_by(self, cut: Cut) -> Bool { @rings.any(ring => ring.is_touched_by(cut)) }
+
+// The metal that a cut would take.
+pub fn Shape.reached_by(self, cut: Cut) -> List<Ring> {
+  @rings.filter(ring => ring.is_touched_by(cut)).map(ring => {
+    span = ring.span.within(cut.span)
+    match cut.side {
+      :outside => Ring { ..ring, span, bore: max(ring.bore, cut.diameter) }
+      :inside => Ring { ..ring, span, diameter: min(ring.diameter, cut.diameter) }
+    }
+  })
+}
 
 fn Ring.is_touched_by(self, cut: Cut) -> Bool {
   @span.overlap(cut.span) > 0

@@ -32,3 +32,9 @@ test "facing moves an end, and can leave nothing" {
   expect bar.without(Cut.through(Span { from: -5, to: 50 })).rings.is_empty()
   expect Shape.bar(50, 20, 20).rings.is_empty()
 }
+
+test "the metal that a cut reaches leaves out the air that it crosses" {
+  stepped = Shape.bar(50, 20, 6).without(cut(:outside, 40, 50, 12))
+  expect stepped.reached_by(cut(:outside, 30, 50, 14)) == [ring(30, 40, 20, 14)]
+  expect stepped.reached_by(cut(:inside, 35, 50, 14)) == [ring(35, 40, 14, 6), ring(40, 50, 12, 6)]
+}

@@ -1,0 +1,92 @@
+// Turns millimeters into the units of a drawing.
+import ../rules/measure { End, Mm, Span }
+import ../rules/shape { Ring }
+
+pub data Box { x: F64, y: F64, width: F64, height: F64 }
+
+pub fn Box.right(self) -> F64 { @x + @width }
+
+pub fn Box.middle(self) -> F64 { @x + @width / 2.0 }
+
+// `left` is the end of the bar that's drawn on the left, and `axis` is the height of its center.
+pub data Frame { span: Span, left: End, start: F64, axis: F64, scale: F64 }
+
+// Centers a bar in `room`, as large as it fits. Lengths and diameters share one scale.
+pub fn Frame.fit(span: Span, diameter: Mm, left: End, room: Box) -> Frame {
+  length = max(F64(span.length()), 1.0)
+  scale = min(room.width / length, room.height / max(F64(diameter), 1.0))
+  start = room.middle() - length * scale / 2.0
+  Frame { span, left, start, axis: room.y + room.height / 2.0, scale }
+}
+
+pub fn Frame.x(self, at: Mm) -> F64 {
+  @start + @size(if @left == :a { at - @span.from } else { @span.to - at })
+}
+
+pub fn Frame.size(self, length: Mm) -> F64 { F64(length) * @scale }
+
+pub fn Frame.radius(self, diameter: Mm) -> F64 { @size(diameter) / 2.0 }
+
+// The outline of a cylinder, seen from the side.
+pub fn Frame.box(self, span: Span, diameter: Mm) -> Box {
+  x = min(@x(span.from), @x(span.to))
+  Box { x, y: @axis - @radius(diameter), width: @size(span.length()), height: @size(diameter) }
+}
+
+pub type Half = upper | lower
+
+// A path around the walls of some rings, as they'd look if the bar were sawn along its axis.
+pub fn Frame.walls(self, rings: [Ring], half: Half) -> Text {
+  sign = if half == :upper { -1.0 } else { 1.0 }
+  rings
+    .map(ring => {
+      box = @box(ring.span, ring.diameter)
+      (inner, outer) = (@axis + sign * @radius(ring.bore), @axis + sign * @radius(ring.diameter))
+      "M{short(box.x)} {short(inner)}H{short(box.right())}V{short(outer)}H{short(box.x)}Z"
+    })
+    .join("")
+}
+
+// A path along the outside and the bore of some rings, with no lines between one ring and the next.
+pub fn Frame.outline(self, rings: [Ring], half: Half) -> Text {
+  sign = if half == :upper { -1.0 } else { 1.0 }
+  var there = "", back = ""
+  for ring in rings {
+    (from, to) = (short(@x(ring.span.from)), short(@x(ring.span.to)))
+    outer = short(@axis + sign * @radius(ring.diameter))
+    inner = short(@axis + sign * @radius(ring.bore))
+    there += "{if there.is_empty() { "M" } else { "L" }}{from} {outer}H{to}"
+    back = "L{to} {inner}H{from}" + back
+  }
+
+  if rings.is_empty() { "" } else { "{there}{back}Z" }
+}
+
+pub fn short(number: F64) -> Text { number.to_fixed(1) }
+
+// Joins neighbors that are alike, which two different cuts may have left.
+pub fn merged(rings: [Ring]) -> List<Ring> {
+  var joined = List<Ring>()
+  for ring in rings {
+    if edit joined.last() is some(last) and continues(last, ring) {
+      last.span.to = ring.span.to
+    } else {
+      joined.push(ring)
+    }
+  }
+
+  joined
+}
+
+fn continues(a: Ring, b: Ring) -> Bool {
+  a.span.to == b.span.from and a.diameter == b.diameter and a.bore == b.bore
+}
+
+// The rings as they look from outside, where their bores don't show.
+pub fn outsides(rings: [Ring]) -> List<Ring> { merged(rings.map(ring => Ring { ..ring, bore: 0 })) }
+
+// The holes, as if they were solid.
+pub fn bores(rings: [Ring]) -> List<Ring> {
+  holes = rings.filter(ring => ring.bore > 0)
+  merged(holes.map(ring => Ring { span: ring.span, diameter: ring.bore, bore: 0 }))
+}

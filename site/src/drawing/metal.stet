@@ -1,0 +1,88 @@
+// Draws metal in half section: the upper half from outside, and the lower half sawn open.
+import ../rules/shape { Cut, Ring, Shape }
+import ../rules/stage { Stage }
+import ./frame { Box, Frame, bores, outsides }
+
+// The paints that every drawing refers to. The page draws this once.
+pub view Paints() {
+  <svg class="paints" aria-hidden="true">
+    <defs>
+      <linearGradient id="sheen" x1="0" y1="0" x2="0" y2="1">
+        <stop offset="0" stop-color="black" stop-opacity="0.5"/>
+        <stop offset="0.2" stop-color="black" stop-opacity="0.05"/>
+        <stop offset="0.42" stop-color="white" stop-opacity="0.7"/>
+        <stop offset="0.62" stop-color="white" stop-opacity="0.05"/>
+        <stop offset="1" stop-color="black" stop-opacity="0.22"/>
+      </linearGradient>
+      <linearGradient id="hollow" x1="0" y1="0" x2="0" y2="1">
+        <stop offset="0" stop-color="black" stop-opacity="0.82"/>
+        <stop offset="1" stop-color="black" stop-opacity="0.5"/>
+      </linearGradient>
+      <pattern
+        id="hatch"
+        width="8"
+        height="8"
+        patternUnits="userSpaceOnUse"
+        patternTransform="rotate(45)"
+      >
+        <rect width="1" height="8" fill="black" opacity="0.35"/>
+      </pattern>
+    </defs>
+  </svg>
+}
+
+pub view Metal(rings: [Ring], frame: Frame) {
+  <g class="metal">
+    <path
+      class="body"
+      d={frame.walls(outsides(rings), :upper) + frame.walls(outsides(rings), :lower)}
+    />
+    for i, ring in outsides(rings) key i {
+      box = frame.box(ring.span, ring.diameter)
+      <rect
+        class="outside"
+        x={box.x}
+        y={box.y}
+        width={box.width}
+        height={box.height / 2.0}
+        fill="url(#sheen)"
+      />
+    }
+    for i, hole in bores(rings) key i {
+      box = frame.box(hole.span, hole.diameter)
+      <rect
+        class="hole"
+        x={box.x}
+        y={frame.axis}
+        width={box.width}
+        height={box.height / 2.0}
+        fill="url(#hollow)"
+      />
+    }
+    <path class="section" d={frame.walls(rings, :lower)} fill="url(#hatch)"/>
+  </g>
+}
+
+// The metal that a cut takes from a shape.
+pub view Chips(shape: Shape, cut: Cut, frame: Frame) {
+  rings = shape.reached_by(cut)
+
+  <path class="chips" d={frame.walls(rings, :upper) + frame.walls(rings, :lower)}/>
+}
+
+// A small picture of the shape after a step, with the chuck on the left.
+pub view Thumbnail(stage: Stage, stock: Shape) {
+  hold = stage.after.hold else stage.before.hold
+  room = Box { x: 6.0, y: 12.0, width: 180.0, height: 72.0 }
+  frame = Frame.fit(stock.span(), stock.widest(), hold?.end else :a, room)
+
+  <svg class="thumbnail drawing" viewBox="0 0 192 96" aria-hidden="true">
+    <Metal rings={stage.after.shape.rings} frame={frame}/>
+    if stage.tool is some(cut) {
+      <Chips shape={stage.before.shape} cut={cut} frame={frame}/>
+    } else if hold is some(grip) {
+      width = max(frame.x(grip.face), 0.0)
+      <path class="grip-mark" d="M0 0h{width}v8H0zM0 88h{width}v8H0z"/>
+    }
+  </svg>
+}

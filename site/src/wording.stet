@@ -1,0 +1,28 @@
+// Says what the parts of a plan are, in a machinist's words.
+import ./rules/measure { mm }
+import ./rules/plan { Step }
+
+pub fn step_title(step: Step) -> Text {
+  end = step.end.letter
+  match step.action {
+    :grip(_, _) => "Grip end {end}"
+    :face(_) => "Face end {end}"
+    :turn(diameter, _) => "Turn to Ø{mm(diameter)}"
+    :groove(diameter, _, _) => "Groove to Ø{mm(diameter)}"
+    :drill(diameter, _) => "Drill Ø{mm(diameter)}"
+    :part_off(_) => "Part off"
+  }
+}
+
+pub fn step_detail(step: Step) -> Text {
+  end = step.end.letter
+  match step.action {
+    :grip(depth, false) => "{mm(depth)} mm into the chuck"
+    :grip(depth, true) => "{mm(depth)} mm into the chuck, with the tailstock"
+    :face(amount) => "{mm(amount)} mm off"
+    :turn(_, length) => "for {mm(length)} mm from end {end}"
+    :groove(_, offset, width) => "{mm(width)} mm wide, {mm(offset)} mm from end {end}"
+    :drill(_, depth) => "{mm(depth)} mm deep from end {end}"
+    :part_off(kept) => "keeping {mm(kept)} mm of end {end}"
+  }
+}
