@@ -2,11 +2,12 @@
 import ./draft
 import ./drawing/metal { Paints }
 import ./planner/steps { Steps }
+import ./planner/viewer { StepViewer }
 
 view Page() {
   <Paints/>
-  <main class="flow" data-material={draft.plan.bar.material.name}>
-    <h1>{draft.plan.title}</h1>
-    <Steps/>
+  <main class="planner" data-material={draft.plan.bar.material.name}>
+    <section class="form"><Steps/></section>
+    <div class="results"><StepViewer index={draft.selected}/></div>
   </main>
 }

@@ -16,3 +16,19 @@ test "each step is listed with the shape that it leaves" {
   expect tab.count(css(".steps li:nth-child(3) .outside")) == 1
   expect tab.count(css(".steps li:nth-child(4) .outside")) == 2
 }
+
+test "the drawing gives the sizes at each step, starting from the chuck" {
+  tab = open_tab("/")
+  expect tab.texts(css(".dimension")) == ["Ø32 × 70"]
+  expect tab.is_disabled("Previous step")
+
+  tab.click("Step 4: Turn to Ø12")
+  expect tab.texts(css(".dimension")) == ["Ø32 × 33", "Ø32 × 8 bore 6", "Ø12 × 28 bore 6"]
+  expect tab.texts(css(".end-letter")) == ["A", "B"]
+  expect tab.count(css(".fault-mark")) == 0
+
+  tab.click("Next step")
+  expect tab.texts(css(".dimension")) == ["Ø12 × 28 bore 6", "Ø32 × 8 bore 6", "Ø32 × 33"]
+  expect tab.texts(css(".end-letter")) == ["B", "A"]
+  expect tab.texts(css(".fault-mark")) == ["45 mm out, 36 allowed"]
+}

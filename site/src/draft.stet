@@ -5,3 +5,9 @@ import ./rules/review { Review }
 
 pub var plan = examples.nozzle
 pub var review = Review(@plan.bar, @plan.steps, Limits {})
+
+// A step stays selected as it's moved. If it has gone, the first one is.
+var selected_id = 0
+pub live selected: Size = @plan.steps.find_where(step => step.id == @selected_id) else 0
+
+pub fn select(index: Size) { @selected_id = (@plan.steps.get(index) else return).id }

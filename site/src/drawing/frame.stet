@@ -35,34 +35,36 @@ pub fn Frame.box(self, span: Span, diameter: Mm) -> Box {
 
 pub type Half = upper | lower
 
+fn Frame.y(self, diameter: Mm, half: Half) -> F64 {
+  if half == :upper { @axis - @radius(diameter) } else { @axis + @radius(diameter) }
+}
+
 // A path around the walls of some rings, as they'd look if the bar were sawn along its axis.
 pub fn Frame.walls(self, rings: [Ring], half: Half) -> Text {
-  sign = if half == :upper { -1.0 } else { 1.0 }
   rings
     .map(ring => {
       box = @box(ring.span, ring.diameter)
-      (inner, outer) = (@axis + sign * @radius(ring.bore), @axis + sign * @radius(ring.diameter))
+      (inner, outer) = (@y(ring.bore, half), @y(ring.diameter, half))
       "M{short(box.x)} {short(inner)}H{short(box.right())}V{short(outer)}H{short(box.x)}Z"
     })
     .join("")
 }
 
-// A path along the outside and the bore of some rings, with no lines between one ring and the next.
-pub fn Frame.outline(self, rings: [Ring], half: Half) -> Text {
-  sign = if half == :upper { -1.0 } else { 1.0 }
-  var there = "", back = ""
-  for ring in rings {
-    (from, to) = (short(@x(ring.span.from)), short(@x(ring.span.to)))
-    outer = short(@axis + sign * @radius(ring.diameter))
-    inner = short(@axis + sign * @radius(ring.bore))
-    there += "{if there.is_empty() { "M" } else { "L" }}{from} {outer}H{to}"
-    back = "L{to} {inner}H{from}" + back
+// A path that leaves the axis, follows the outside of some rings, and returns at each gap.
+pub fn Frame.profile(self, rings: [Ring], half: Half) -> Text {
+  var path = ""
+  for i, ring in rings {
+    is_first = i == 0 or rings[i - 1].span.to != ring.span.from
+    is_last = rings.get(i + 1)?.span.from != ring.span.to
+    if is_first { path += "M{short(@x(ring.span.from))} {short(@axis)}" }
+    path += "V{short(@y(ring.diameter, half))}H{short(@x(ring.span.to))}"
+    if is_last { path += "V{short(@axis)}" }
   }
 
-  if rings.is_empty() { "" } else { "{there}{back}Z" }
+  path
 }
 
-pub fn short(number: F64) -> Text { number.to_fixed(1) }
+fn short(number: F64) -> Text { number.to_fixed(1) }
 
 // Joins neighbors that are alike, which two different cuts may have left.
 pub fn merged(rings: [Ring]) -> List<Ring> {

@@ -27,6 +27,16 @@ pub view Paints() {
       >
         <rect width="1" height="8" fill="black" opacity="0.35"/>
       </pattern>
+      <pattern
+        id="chips"
+        width="7"
+        height="7"
+        patternUnits="userSpaceOnUse"
+        patternTransform="rotate(-45)"
+      >
+        <rect width="7" height="7" fill="#ff8a3d" opacity="0.16"/>
+        <rect width="1.6" height="7" fill="#ff8a3d" opacity="0.85"/>
+      </pattern>
     </defs>
   </svg>
 }
@@ -63,11 +73,12 @@ pub view Metal(rings: [Ring], frame: Frame) {
   </g>
 }
 
-// The metal that a cut takes from a shape.
+// The metal that a cut takes from a shape. A hole doesn't show in the upper half.
 pub view Chips(shape: Shape, cut: Cut, frame: Frame) {
   rings = shape.reached_by(cut)
+  upper = if cut.side == :outside { frame.walls(rings, :upper) } else { "" }
 
-  <path class="chips" d={frame.walls(rings, :upper) + frame.walls(rings, :lower)}/>
+  <path class="chips" d={upper + frame.walls(rings, :lower)} fill="url(#chips)"/>
 }
 
 // A small picture of the shape after a step, with the chuck on the left.

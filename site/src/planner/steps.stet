@@ -13,9 +13,15 @@ pub view Steps() {
 view StepRow(step: Step, index: Size) {
   stage = draft.review.stages.get(index) else return
 
-  <div class="step" class.faulty={not stage.faults.is_empty()}>
+  <button
+    class="step plain"
+    class.faulty={not stage.faults.is_empty()}
+    aria-expanded={index == draft.selected}
+    aria-label="Step {index + 1}: {step_title(step)}"
+    on.click={draft.select(index)}
+  >
     <span class="step-number">{index + 1}</span>
     <span class="step-words"><b>{step_title(step)}</b>" "<small>{step_detail(step)}</small></span>
     <Thumbnail stage={stage} stock={draft.review.stock}/>
-  </div>
+  </button>
 }

@@ -1,0 +1,17 @@
+import ../rules/measure { Mm, Span }
+
+// A row of rings of these lengths, drawn one unit to the millimeter in a room that's 300 wide.
+fn places(lengths: [Int]) -> List<F64> {
+  rings = List.filled_by(lengths.size, i => {
+    span = Span { from: Mm(lengths[..i].sum()), to: Mm(lengths[..i + 1].sum()) }
+    Ring { span, diameter: Mm(10 + i), bore: 0 }
+  })
+
+  frame = Frame { span: Span { from: 0, to: 300 }, left: :a, start: 0.0, axis: 0.0, scale: 1.0 }
+  place_labels(rings, frame, 300.0).map(label => label.x)
+}
+
+expect places([100, 200]) == [50.0, 200.0]
+expect places([100, 2, 2]) == [50.0, 124.0, 198.0]
+expect places([280, 10, 10]) == [115.0, 189.0, 263.0]
+expect places([80, 1, 79, 70, 70]) == [40.0, 115.0, 189.0, 263.0]

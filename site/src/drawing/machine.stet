@@ -1,0 +1,97 @@
+// The lathe around the bar. The chuck is always on the left, and the tools come from above.
+import ../rules/hold { Hold }
+import ../rules/limits { Limits }
+import ../rules/shape { Shape }
+import ./frame { Box, Frame }
+
+const chuck_radius = 158.0
+const chuck_length = 96.0
+
+pub view Chuck(hold: Hold, shape: Shape, limits: Limits, frame: Frame, is_faulty: Bool) {
+  face = frame.x(hold.face)
+  length = frame.size(limits.jaw_length)
+  bore = min(frame.radius(limits.spindle_bore), chuck_radius - 30.0)
+  seat = frame.radius(hold.seat(shape, limits)?.diameter else 0)
+  tread = (chuck_radius - 12.0 - seat) / 3.0
+  stair = length / 3.0
+
+  <g class="chuck" class.faulty={is_faulty} transform="translate({face} {frame.axis})">
+    <rect class="bore" x={-face} y={-bore} width={max(face - length, 0.0)} height={bore * 2.0}/>
+    <rect
+      class="far-side"
+      x={-length - chuck_length}
+      y={-bore}
+      width={chuck_length}
+      height={bore * 2.0}
+    />
+    for flip in [1, -1] {
+      <g transform="scale(1 {flip})">
+        <rect class="casting" x={-face} y={bore} width={max(face - length, 0.0)} height="18"/>
+        <rect
+          class="casting"
+          x={-length - chuck_length}
+          y={bore}
+          width={chuck_length}
+          height={chuck_radius - bore}
+          rx="5"
+        />
+        <rect
+          class="socket"
+          x={-length - 56.0}
+          y={chuck_radius - 22.0}
+          width="18"
+          height="14"
+          rx="2"
+        />
+        <path class="jaw" d="M0 {seat}v{tread}h{-stair}v{tread}h{-stair}v{tread}h{-stair}V{seat}Z"/>
+        <path class="teeth" d="M0 {seat + 3.0}h{-length}"/>
+      </g>
+    }
+    <rect
+      class="keep-out"
+      y={-chuck_radius}
+      width={frame.size(limits.jaw_clearance)}
+      height={chuck_radius * 2.0}
+    />
+  </g>
+}
+
+pub view Tailstock(shape: Shape, frame: Frame) {
+  <g class="tailstock" transform="translate({frame.box(shape.span(), 0).right()} {frame.axis})">
+    <path class="jaw" d="M-8 0l42 -24h26v48h-26Z"/>
+    <rect class="casting" x="60" y="-36" width="400" height="72" rx="5"/>
+  </g>
+}
+
+// A turning or facing tool, with its tip at this point.
+pub view Bit(x: F64, y: F64) {
+  <g class="tool" transform="translate({x} {y})">
+    <path class="shank" d="M3 -10l30 -5v-300h-30Z"/>
+    <path class="insert" d="M0 0l2 -27l23 -3l-2 24Z"/>
+    <circle class="screw" cx="12.5" cy="-16" r="3.5"/>
+  </g>
+}
+
+// A grooving or parting blade, as wide as `slot`, with its edge at the height `y`.
+pub view Blade(slot: Box, y: F64) {
+  <g class="tool">
+    <rect class="shank" x={slot.x} y="0" width={slot.width} height={max(y, 0.0)}/>
+    <rect class="insert" x={slot.x} y={y - 14.0} width={slot.width} height="14"/>
+  </g>
+}
+
+// A twist drill with its point at `x`, which comes from the left if `is_mirrored`.
+pub view Drill(x: F64, y: F64, radius: F64, is_mirrored: Bool) {
+  pitch = max(radius * 1.6, 9.0)
+  point = radius * 0.6
+
+  <g class="tool" transform="translate({x} {y}) scale({if is_mirrored { -1 } else { 1 }} 1)">
+    <path class="shank" d="M0 0l{point} {-radius}H900v{radius * 2.0}H{point}Z"/>
+    for turn in 0..12 {
+      <path
+        class="flute"
+        d="M{point + pitch * F64(turn)} {radius}c{pitch / 2.0} 0 {pitch / 2.0} {-radius * 2.0} {pitch} {-radius * 2.0}h{pitch / 2.5}c{-pitch / 2.0} 0 {-pitch / 2.0} {radius * 2.0} {-pitch} {radius * 2.0}Z"
+      />
+    }
+  </g>
+}
