@@ -1,6 +1,7 @@
 // A form that follows a bar through each planned cut on the shop's lathe.
 import ./draft
 import ./drawing/metal { Paints }
+import ./planner/findings { Findings }
 import ./planner/steps { Steps }
 import ./planner/viewer { StepViewer }
 
@@ -8,6 +9,6 @@ view Page() {
   <Paints/>
   <main class="planner" data-material={draft.plan.bar.material.name}>
     <section class="form"><Steps/></section>
-    <div class="results"><StepViewer index={draft.selected}/></div>
+    <div class="results"><StepViewer index={draft.selected}/><Findings/></div>
   </main>
 }

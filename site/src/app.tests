@@ -32,3 +32,21 @@ test "the drawing gives the sizes at each step, starting from the chuck" {
   expect tab.texts(css(".end-letter")) == ["B", "A"]
   expect tab.texts(css(".fault-mark")) == ["45 mm out, 36 allowed"]
 }
+
+test "a problem names its cause, and pressing it shows the step" {
+  tab = open_tab("/")
+  expect tab.texts(css(".findings h2")) == ["2 things to fix"]
+  expect tab.texts(css(".finding"))[0]
+    == "Step 5 Surface removed too early Step 4 (Turn to Ø12) takes away metal that this step needs. 45 mm hangs from Ø12, which may carry 36 mm."
+  tab.click(css(".finding:not(.omission)"))
+  expect tab.is_visible("Step 5 of 9")
+  expect tab.texts(css(".gauge.over dd")) == ["45 mm at most 36 mm"]
+}
+
+test "the gauges give a cut's grip, overhang and clearance" {
+  tab = open_tab("/")
+  tab.click("Step 3: Drill Ø6")
+  expect tab.texts(css(".gauge dd"))
+    == ["25 mm of Ø32 at least 8 mm", "44 mm at most 96 mm", "8 mm at least 3 mm"]
+  expect tab.count(css(".gauge.over")) == 0
+}

@@ -35,3 +35,42 @@
 .viewer h2 { color: inherit; font-size: 1.25rem }
 .viewer button { border-color: #3b525c; background: #22353e; color: var(--ink) }
 .viewer button:hover:enabled { background: #2f4650 }
+
+.viewer > footer {
+  display: flex;
+  flex-wrap: wrap;
+  justify-content: space-between;
+  gap: .6rem 2rem;
+  padding: .7rem 1.2rem;
+  background: #1c2e36;
+}
+
+.gauges { display: flex; flex-wrap: wrap; gap: .4rem 2rem; margin: 0 }
+.gauge { line-height: 1.3 }
+.gauge :is(dt, small) { color: var(--faint-ink); font-size: .8rem; font-weight: 400 }
+.gauge dd { display: grid; margin: 0 }
+.gauge.over b { color: var(--alarm) }
+
+.legend { margin: 0; padding: 0; list-style: none; color: var(--faint-ink); font-size: .8rem; line-height: 1.35 }
+.legend li { margin: 0 }
+.legend li::before { content: ""; display: inline-block; width: 1.2rem; height: .6rem; margin-inline-end: .5rem }
+.key-chips::before { background: repeating-linear-gradient(45deg, var(--chips) 0 1.5px, #ff8a3d29 0 4px) }
+.key-ghost::before { border: 1.5px dashed var(--ghost) }
+.key-keep-out::before { background: #ffd54a44 }
+
+.results { display: grid; gap: 1rem; min-width: 0 }
+
+.findings { --tone: var(--bad); padding: .8rem; border: 1px solid var(--border); border-radius: 12px; background: var(--card) }
+.findings.clean { --tone: var(--good) }
+.findings > header { display: flex; flex-wrap: wrap; align-items: center; gap: .5rem; padding-inline-start: .4rem }
+.findings > header > svg { width: 1.3rem; height: 1.3rem; color: var(--tone) }
+.findings h2 { flex: 1; margin: 0; font-size: 1.1rem }
+.findings ul { margin: 0; padding: 0; list-style: none }
+.findings li { margin: .3rem 0 0 }
+
+.finding { display: flex; align-items: baseline; gap: .8rem; width: 100%; padding: .4rem; border-radius: 6px; text-align: start }
+.finding:hover { background: var(--muted) }
+.finding-place { flex: none; width: 6rem; color: var(--bad); font-size: .85rem; font-weight: 700 }
+.omission .finding-place { color: var(--muted-foreground) }
+.finding-words { display: grid; line-height: 1.35 }
+.finding-words span { color: var(--muted-foreground) }

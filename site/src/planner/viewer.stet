@@ -5,6 +5,7 @@ import ../draft
 import ../drawing/scene { StepScene }
 import ../rules/finish { wanted_rings }
 import ../wording { step_detail, step_title }
+import ./gauges { Gauges }
 
 pub view StepViewer(index: Size) {
   step = draft.review.steps.get(index) else return
@@ -44,5 +45,13 @@ pub view StepViewer(index: Size) {
         label="The bar after step {index + 1}"
       />
     </Zoomable>
+    <footer>
+      <Gauges stage={stage} limits={draft.review.limits}/>
+      <ul class="legend" aria-label="Key to the drawing">
+        <li class="key-chips">"Removed by this step"</li>
+        <li class="key-ghost">"Finished part"</li>
+        <li class="key-keep-out">"No tools past here"</li>
+      </ul>
+    </footer>
   </section>
 }

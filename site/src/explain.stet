@@ -1,0 +1,130 @@
+// Says what's wrong with a plan, with the figures that show it.
+import ./rules/fault { Fault }
+import ./rules/finish { Mismatch, total_length }
+import ./rules/limits { Limits }
+import ./rules/measure { mm }
+import ./rules/plan { Plan }
+import ./rules/problems { Omission, Problem }
+import ./rules/review { Review }
+import ./wording { step_title }
+
+pub data Explanation { place: Text, title: Text, detail: Text }
+
+pub fn explain(problem: Problem, plan: Plan, review: Review) -> Explanation {
+  match problem {
+    :step(index, fault, cause) => {
+      (title, detail) = explain_fault(fault, index, review)
+      place = "Step {index + 1}"
+      earlier = cause else return Explanation { place, title, detail }
+      Explanation {
+        place,
+        title: "Surface removed too early",
+        detail: "{name(earlier, plan)} takes away metal that this step needs. {detail}",
+      }
+    }
+    :finish(mismatch, cause) => {
+      (title, detail) = explain_mismatch(mismatch, plan)
+      blame = if cause is some(index) { " {name(index, plan)} takes too much." } else { "" }
+      Explanation { place: "Finished part", title, detail: detail + blame }
+    }
+    :missing(omission) => explain_omission(omission)
+  }
+}
+
+fn name(index: Size, plan: Plan) -> Text { "Step {index + 1} ({step_title(plan.steps[index])})" }
+
+fn explain_fault(fault: Fault, index: Size, review: Review) -> (Text, Text) {
+  (limits, work) = (review.limits, review.stages[index].after)
+  start = work.shape.span().from
+  match fault {
+    :empty_jaws => ("Nothing to hold it by", "There's no metal between the jaws.")
+    :too_thin_to_grip(diameter) => (
+      "Too thin to grip",
+      "The jaws would close on Ø{mm(diameter)}, and the smallest they hold is Ø{mm(limits.smallest_grip)}.",
+    )
+    :too_wide_to_grip(diameter) => (
+      "Too wide to grip",
+      "The jaws would close on Ø{mm(diameter)}, and the largest they hold is Ø{mm(limits.largest_grip)}.",
+    )
+    :short_contact(contact, diameter) => (
+      "Too little to hold it by",
+      "The jaws touch {mm(contact)} mm of Ø{mm(diameter)}, and they need {mm(limits.least_contact)} mm.",
+    )
+    :crushed_wall(wall) => (
+      "The jaws would crush it",
+      "The wall under them is {mm(wall)} mm thick, and it needs {mm(limits.least_gripped_wall)} mm.",
+    )
+    :too_wide_for_spindle(diameter) => (
+      "It won't go in that far",
+      "Ø{mm(diameter)} is behind the jaws, where the spindle only takes Ø{mm(limits.spindle_bore)}.",
+    )
+    :too_long_for_spindle(length) => (
+      "It would whip behind the spindle",
+      "{mm(length)} mm is behind the jaws, and the spindle is {mm(limits.spindle_length)} mm long.",
+    )
+    :overhang(span, diameter) => {
+      allowed = limits.overhang(diameter, work.hold?.has_tailstock else false)
+      (
+        "Too much overhang",
+        "{mm(span.length())} mm hangs from Ø{mm(diameter)}, which may carry {mm(allowed)} mm.",
+      )
+    }
+    :no_center_hole => (
+      "No center hole",
+      "The tailstock needs a hole of up to Ø{mm(limits.largest_center_hole)} in the free end.",
+    )
+    :not_held => ("Nothing is holding it", "Add a grip before this cut.")
+    :near_jaws(gap) if gap < 0 => (
+      "Cut inside the jaws",
+      "The tool goes {mm(-gap)} mm past the front of the jaws. {clearance(limits)}",
+    )
+    :near_jaws(gap) =>
+      ("Cut too close to the jaws", "The tool comes to {mm(gap)} mm from them. {clearance(limits)}")
+    :tailstock_in_way =>
+      ("The tailstock is in the way", "Grip the bar without it to face, drill or part off.")
+    :cuts_air => ("Nothing to cut", "There's no metal in the tool's path.")
+    :severed(at) => ("The bar is cut in two", "It comes apart {mm(at - start)} mm from end A.")
+    :thin_wall(at, wall) => (
+      "Too thin a wall",
+      "Only {mm(wall)} mm is left, {mm(at - start)} mm from end A, and a wall needs {mm(limits.least_wall)} mm.",
+    )
+  }
+}
+
+fn clearance(limits: Limits) -> Text {
+  if limits.jaw_clearance == 0 { return "It has to stay outside." }
+  "It has to stay {mm(limits.jaw_clearance)} mm clear."
+}
+
+fn explain_mismatch(mismatch: Mismatch, plan: Plan) -> (Text, Text) {
+  match mismatch {
+    :length(actual) => {
+      wanted = total_length(plan.sections)
+      title = if actual > wanted { "The part is too long" } else { "The part is too short" }
+      (title, "The steps leave {mm(actual)} mm, and the sections add up to {mm(wanted)} mm.")
+    }
+    :diameter(section, _, actual) => {
+      wanted = plan.sections[section].diameter
+      title = "Section {section + 1} is {if actual > wanted { "oversize" } else { "undersize" }}"
+      (title, "The steps leave Ø{mm(actual)} where you want Ø{mm(wanted)}.")
+    }
+    :bore(section, _, actual) => {
+      wanted = plan.sections[section].bore
+      left = if actual == 0 { "no hole" } else { "a Ø{mm(actual)} hole" }
+      right = if wanted == 0 { "it solid" } else { "Ø{mm(wanted)}" }
+      ("Section {section + 1} has the wrong bore", "The steps leave {left} where you want {right}.")
+    }
+  }
+}
+
+fn explain_omission(omission: Omission) -> Explanation {
+  (place, title, detail) = match omission {
+    :cuts => ("Steps", "There are no cuts yet", "Add each cut in the order that you'll make it.")
+    :sections =>
+      ("Finished part", "There are no finished dimensions", "Describe the part that you want.")
+    :title => ("Job", "The job has no name", "Say what you're making.")
+    :member => ("Job", "Your name is missing", "The steward needs to know whose job this is.")
+  }
+
+  Explanation { place, title, detail }
+}

@@ -1,0 +1,69 @@
+import ./rules/examples { numbered }
+import ./rules/measure { End }
+import ./rules/plan { Action, Bar, Section }
+import ./rules/problems { problems }
+
+const rod = Bar { material: :steel, diameter: 20, length: 70 }
+const grip_a: (End, Action) = (:a, :grip(25, false))
+
+fn first_said(plan: Plan) -> Text {
+  review = Review(plan.bar, plan.steps, Limits {})
+  said = explain(problems(plan, review)[0], plan, review)
+  "{said.place}: {said.title}. {said.detail}"
+}
+
+fn said(actions: [(End, Action)], bar: Bar = rod) -> Text {
+  first_said(Plan { bar, steps: numbered(actions) })
+}
+
+test "a bad grip is explained with its sizes and the limit" {
+  expect said([(:a, :grip(95, false))])
+    == "Step 1: Nothing to hold it by. There's no metal between the jaws."
+  expect said([grip_a], bar: Bar { ..rod, diameter: 3 })
+    == "Step 1: Too thin to grip. The jaws would close on Ø3, and the smallest they hold is Ø4."
+  expect said([grip_a], bar: Bar { ..rod, diameter: 90 })
+    == "Step 1: Too wide to grip. The jaws would close on Ø90, and the largest they hold is Ø80."
+  expect said([(:a, :grip(7.5, false))])
+    == "Step 1: Too little to hold it by. The jaws touch 7.5 mm of Ø20, and they need 8 mm."
+  expect said([grip_a], bar: Bar { ..rod, bore: 17 })
+    == "Step 1: The jaws would crush it. The wall under them is 1.5 mm thick, and it needs 2 mm."
+  expect said([(:a, :grip(30, false))], bar: Bar { ..rod, diameter: 40 })
+    == "Step 1: It won't go in that far. Ø40 is behind the jaws, where the spindle only takes Ø38."
+  expect said([(:a, :grip(480, false))], bar: Bar { ..rod, length: 500 })
+    == "Step 1: It would whip behind the spindle. 455 mm is behind the jaws, and the spindle is 350 mm long."
+  expect said([(:a, :grip(25, true))], bar: Bar { ..rod, length: 250, bore: 5 })
+    == "Step 1: Too much overhang. 225 mm hangs from Ø20, which may carry 200 mm."
+  expect said([(:a, :grip(25, true))])
+    == "Step 1: No center hole. The tailstock needs a hole of up to Ø12 in the free end."
+}
+
+test "a bad cut is explained, and places are measured from end A as it is now" {
+  expect said([grip_a, (:b, :turn(18, 50))])
+    == "Step 2: Cut inside the jaws. The tool goes 5 mm past the front of the jaws. It has to stay 3 mm clear."
+  expect said([grip_a, (:b, :turn(18, 44))])
+    == "Step 2: Cut too close to the jaws. The tool comes to 1 mm from them. It has to stay 3 mm clear."
+  faced: List<(End, Action)> = [(:b, :grip(25, false)), (:a, :face(2))]
+  expect said(faced + [(:a, :groove(10, 5, 2))], bar: Bar { ..rod, bore: 10 })
+    == "Step 3: The bar is cut in two. It comes apart 5 mm from end A."
+  expect said(faced + [(:a, :groove(11, 5, 2))], bar: Bar { ..rod, bore: 10 })
+    == "Step 3: Too thin a wall. Only 0.5 mm is left, 5 mm from end A, and a wall needs 1 mm."
+}
+
+fn said_of_part(section: Section) -> Text {
+  first_said(Plan {
+    bar: rod,
+    steps: numbered([grip_a, (:b, :turn(18, 30)), (:b, :part_off(30))]),
+    sections: [section],
+  })
+}
+
+test "a part that comes out wrong is explained" {
+  expect said_of_part(Section { length: 29, diameter: 18 })
+    == "Finished part: The part is too long. The steps leave 30 mm, and the sections add up to 29 mm."
+  expect said_of_part(Section { length: 30, diameter: 17 })
+    == "Finished part: Section 1 is oversize. The steps leave Ø18 where you want Ø17."
+  expect said_of_part(Section { length: 30, diameter: 19 })
+    == "Finished part: Section 1 is undersize. The steps leave Ø18 where you want Ø19. Step 2 (Turn to Ø18) takes too much."
+  expect said_of_part(Section { length: 30, diameter: 18, bore: 4 })
+    == "Finished part: Section 1 has the wrong bore. The steps leave no hole where you want Ø4."
+}

@@ -1,0 +1,39 @@
+// What the check found. Pressing a problem shows the place that it's about.
+import icons { Icon }
+import ../draft
+import ../explain { explain }
+import ../rules/problems { Problem }
+
+pub view Findings() {
+  live count = draft.problems.size
+
+  <section class="findings" class.clean={@count == 0} aria-label="Check">
+    <header>
+      <Icon name={if @count == 0 { icons.circle_check } else { icons.triangle_alert }}/>
+      <h2 aria-live="polite">
+        if @count == 0 {
+          "The plan is clean"
+        } else {
+          "{@count.with_noun("thing", "things")} to fix"
+        }
+      </h2>
+    </header>
+    <ul>
+      for i, problem in draft.problems key i { <li><Finding problem={problem}/></li> }
+    </ul>
+  </section>
+}
+
+view Finding(problem: Problem) {
+  said = explain(problem, draft.plan, draft.review)
+
+  <button class="finding plain" class.omission={problem is :missing(_)} on.click={show(problem)}>
+    <span class="finding-place">{said.place}</span>
+    " "
+    <span class="finding-words"><b>{said.title}</b>" "<span>{said.detail}</span></span>
+  </button>
+}
+
+fn show(problem: Problem) {
+  if problem is :step(index, _, _) { draft.select(index) }
+}
