@@ -1,6 +1,7 @@
 @import "stet/look";
 @import "./styles/drawing.css";
 @import "./styles/planner.css";
+@import "./styles/form.css";
 
 /* The green of an old machine's paint. */
 @palette { color: #14695f; gray: warm }

@@ -13,8 +13,8 @@ test "each step is listed with the shape that it leaves" {
   ]
 
   expect tab.count(css(".thumbnail")) == 9
-  expect tab.count(css(".steps li:nth-child(3) .outside")) == 1
-  expect tab.count(css(".steps li:nth-child(4) .outside")) == 2
+  expect tab.count(css(".steps > li:nth-child(3) .outside")) == 1
+  expect tab.count(css(".steps > li:nth-child(4) .outside")) == 2
 }
 
 test "the drawing gives the sizes at each step, starting from the chuck" {

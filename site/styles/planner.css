@@ -9,24 +9,6 @@
   padding: 1rem 1.5rem 3rem;
 }
 
-.steps { margin: 0; padding: 0; list-style: none }
-
-.step { display: flex; align-items: center; gap: .7rem; width: 100%; padding: .4rem; text-align: start }
-.step-words { flex: 1; display: grid; line-height: 1.3 }
-.step-words small { color: var(--muted-foreground) }
-
-.step-number {
-  display: grid;
-  place-items: center;
-  flex: none;
-  width: 1.7rem;
-  height: 1.7rem;
-  border-radius: 50%;
-  background: var(--muted);
-  font-size: .85rem;
-  font-weight: 700;
-}
-
 .viewer { overflow: hidden; border-radius: 12px; color: var(--ink) }
 .viewer > header { display: flex; align-items: center; gap: .4rem; padding: .8rem 1rem .4rem 1.2rem }
 .viewer hgroup { flex: 1; min-width: 0 }
@@ -35,6 +17,7 @@
 .viewer h2 { color: inherit; font-size: 1.25rem }
 .viewer button { border-color: #3b525c; background: #22353e; color: var(--ink) }
 .viewer button:hover:enabled { background: #2f4650 }
+.viewer div:has(> button[aria-label="Zoom in"]) { inset: .3rem 1rem auto auto }
 
 .viewer > footer {
   display: flex;
@@ -68,7 +51,7 @@
 .findings ul { margin: 0; padding: 0; list-style: none }
 .findings li { margin: .3rem 0 0 }
 
-.finding { display: flex; align-items: baseline; gap: .8rem; width: 100%; padding: .4rem; border-radius: 6px; text-align: start }
+.finding { display: flex; align-items: baseline; justify-content: start; gap: .8rem; width: 100%; padding: .4rem; border-radius: 6px; text-align: start }
 .finding:hover { background: var(--muted) }
 .finding-place { flex: none; width: 6rem; color: var(--bad); font-size: .85rem; font-weight: 700 }
 .omission .finding-place { color: var(--muted-foreground) }

@@ -18,7 +18,7 @@ pub view Gauges(stage: Stage, limits: Limits) {
         is_over={seat.contact < limits.least_contact}
       />
       <Gauge
-        name="Overhang"
+        name="Out of the jaws"
         value="{mm(out)} mm"
         limit="at most {mm(allowed)} mm"
         is_over={out > allowed}

@@ -1,27 +1,86 @@
 // The list of steps, each with a picture of the shape that it leaves.
+import icons { Icon }
+import extra/sortable { Sortable }
 import ../draft
 import ../drawing/metal { Thumbnail }
+import ../rules/new_step { Operation }
 import ../rules/plan { Step }
 import ../wording { step_detail, step_title }
+import ./step_editor { StepEditor }
 
 pub view Steps() {
-  <ol class="steps">
-    for index, step in draft.plan.steps { <li><StepRow step={step} index={index}/></li> }
-  </ol>
+  if draft.plan.steps.is_empty() {
+    <p class="empty">
+      "There are no steps yet. Begin with a grip, which puts the bar in the chuck."
+    </p>
+  }
+  <Sortable
+    class="steps"
+    items={draft.plan.steps}
+    id={step => step.id}
+    name={step => step_title(step)}
+    label="Steps"
+    by_handle_only
+    on.move={draft.move_step(value.id, value.to.index)}
+  >
+    view row(step) { <StepRow step={step}/> }
+  </Sortable>
+  <p class="recheck-note" role="status">
+    if draft.recheck is some(recheck) { {describe_recheck(recheck.first, draft.plan.steps.size)} }
+  </p>
+  <div class="add-step" role="group" aria-label="Add a step">
+    for operation in Operation.all {
+      <button aria-label="Add a step: {operation.label}" on.click={draft.add_step(operation)}>
+        <Icon name={icons.plus}/>{operation.label}
+      </button>
+    }
+  </div>
 }
 
-view StepRow(step: Step, index: Size) {
-  stage = draft.review.stages.get(index) else return
+fn describe_recheck(first: Size, count: Size) -> Text {
+  if first + 1 == count {
+    "Rechecked step {count}."
+  } else {
+    "Rechecked steps {first + 1} to {count}."
+  }
+}
 
-  <button
-    class="step plain"
-    class.faulty={not stage.faults.is_empty()}
-    aria-expanded={index == draft.selected}
-    aria-label="Step {index + 1}: {step_title(step)}"
-    on.click={draft.select(index)}
-  >
-    <span class="step-number">{index + 1}</span>
-    <span class="step-words"><b>{step_title(step)}</b>" "<small>{step_detail(step)}</small></span>
-    <Thumbnail stage={stage} stock={draft.review.stock}/>
-  </button>
+table Standing | words: Str {
+  passes       | "passes"
+  faulty       | "has a problem"
+  affected     | "is affected by an earlier problem"
+}
+
+fn standing(index: Size) -> Standing {
+  if draft.review.stages[index].faults.is_empty() { return :passes }
+  is_own = draft.problems.any(problem => problem is :step(at, _, _) and at == index)
+  if is_own { :faulty } else { :affected }
+}
+
+view StepRow(step: Step) {
+  index = draft.plan.steps.find_where(other => other.id == step.id) else return
+  is_selected = index == draft.selected
+
+  <div class="step-row {standing(index).name}" class.selected={is_selected}>
+    <button
+      class="step plain"
+      aria-expanded={is_selected}
+      aria-label="Step {index + 1}: {step_title(step)}"
+      aria-description="{step_detail(step)}. It {standing(index).words}."
+      on.click={draft.select(index)}
+    >
+      <span class="step-number">{index + 1}</span>
+      <span class="step-words"><b>{step_title(step)}</b>" "<small>{step_detail(step)}</small></span>
+      if standing(index) == :faulty { <Icon name={icons.triangle_alert}/> }
+      <Thumbnail stage={draft.review.stages[index]} stock={draft.review.stock}/>
+      if draft.recheck is some(recheck) and index >= recheck.first {
+        <span
+          class="sweep"
+          key={recheck.serial}
+          style.animation-delay="{(index - recheck.first) * 45}ms"
+        ></span>
+      }
+    </button>
+    if is_selected { <StepEditor step={step}/> }
+  </div>
 }

@@ -39,3 +39,12 @@ pub data Plan {
 }
 
 pub Plan is Json
+
+// `to` is the index that the step has afterward.
+pub fn Plan.move_step(edit self, from: Size, to: Size) {
+  require from < @steps.size and to < @steps.size
+  claim @steps.size == old @steps.size and @steps[to] == (old @steps)[from]
+
+  step = @steps.remove(from)
+  @steps.insert(to, step)
+}

@@ -1,0 +1,78 @@
+// The fields of the step that's selected.
+import icons { Icon }
+import ../draft
+import ../fields { AllowanceField, EndField, SizeField }
+import ../rules/plan { Action, Step }
+
+pub view StepEditor(step: Step) {
+  fn set(action: Action) { draft.change_step(step.id, it => it.action = action) }
+
+  <div class="step-editor">
+    <div class="fields">
+      <EndField
+        label={end_label(step.action)}
+        chosen={step.end}
+        on.change={draft.change_step(step.id, it => it.end = value)}
+      />
+      <Sizes action={step.action} on.change={set(value)}/>
+    </div>
+    <footer>
+      if step.action is :grip(depth, has_tailstock) {
+        <label>
+          <input type="checkbox" checked={has_tailstock} on.change={set(:grip(depth, checked))}/>
+          "Support it with the tailstock"
+        </label>
+      }
+      <button class="ghost small end" on.click={draft.remove_step(step.id)}>
+        <Icon name={icons.trash_2}/>"Remove step"
+      </button>
+    </footer>
+  </div>
+}
+
+table end_label(action: Action) -> Str {
+  :grip(_, _)  => "Grip end"
+  :part_off(_) => "Keep end"
+  else         => "From end"
+}
+
+view Sizes(action: Action, on.change: Action) {
+  match action {
+    :grip(depth, has_tailstock) => <SizeField
+      label="Into the chuck"
+      size={depth}
+      on.change={on.change(:grip(value, has_tailstock))}
+    />
+    :face(amount) => <SizeField label="Take off" size={amount} on.change={on.change(:face(value))}/>
+    :turn(diameter, length) => {
+      <SizeField label="Diameter" size={diameter} on.change={on.change(:turn(value, length))}/>
+      <SizeField label="Length" size={length} on.change={on.change(:turn(diameter, value))}/>
+    }
+    :groove(diameter, offset, width) => {
+      <SizeField
+        label="Diameter"
+        size={diameter}
+        on.change={on.change(:groove(value, offset, width))}
+      />
+      <AllowanceField
+        label="Starts at"
+        size={offset}
+        on.change={on.change(:groove(diameter, value, width))}
+      />
+      <SizeField
+        label="Width"
+        size={width}
+        on.change={on.change(:groove(diameter, offset, value))}
+      />
+    }
+    :drill(diameter, depth) => {
+      <SizeField label="Diameter" size={diameter} on.change={on.change(:drill(value, depth))}/>
+      <SizeField label="Depth" size={depth} on.change={on.change(:drill(diameter, value))}/>
+    }
+    :part_off(kept) => <SizeField
+      label="Length to keep"
+      size={kept}
+      on.change={on.change(:part_off(value))}
+    />
+  }
+}

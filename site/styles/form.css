@@ -1,0 +1,63 @@
+/* The form's steps and fields. */
+.form { min-width: 0 }
+.steps { gap: .3rem }
+.steps > li { align-items: start; gap: 0; padding: 0 }
+.steps > li > button { margin-top: .7rem }
+.steps > li:has(.selected) { border-color: var(--primary-text); box-shadow: 0 0 0 1px var(--primary-text) }
+.step-row { flex: 1; min-width: 0 }
+
+.step {
+  position: relative;
+  display: flex;
+  align-items: center;
+  gap: .6rem;
+  width: 100%;
+  padding: .3rem .3rem .3rem .2rem;
+  border-radius: 7px;
+  text-align: start;
+}
+
+.step:hover[aria-expanded=false] { background: var(--muted) }
+.step-words { flex: 1; display: grid; line-height: 1.3 }
+.step-words small { color: var(--muted-foreground) }
+
+.step-number {
+  display: grid;
+  place-items: center;
+  flex: none;
+  width: 1.7rem;
+  height: 1.7rem;
+  border-radius: 50%;
+  background: color-mix(in srgb, var(--good) 16%, transparent);
+  color: var(--good);
+  font-size: .85rem;
+  font-weight: 700;
+}
+
+.step-row.faulty .step-number { background: var(--bad); color: var(--background) }
+.step-row.faulty .step > svg:not(.thumbnail) { color: var(--bad) }
+.step-row.affected .step-number { border: 1.5px dashed var(--bad); background: none; color: var(--bad) }
+
+/* A wash runs down the steps that have just been checked again. */
+.sweep { position: absolute; inset: 0; border-radius: inherit; background: var(--primary); opacity: 0; pointer-events: none }
+@keyframes sweep { 25% { opacity: .2 } }
+@media (prefers-reduced-motion: no-preference) {
+  .sweep { animation: sweep .6s ease-out }
+}
+
+.recheck-note { min-height: 1.3rem; margin: .3rem 0; color: var(--muted-foreground); font-size: .85rem; text-align: end }
+.add-step { display: grid; grid-template-columns: repeat(3, 1fr); gap: .4rem }
+
+.step-editor { display: grid; gap: .4rem; padding: .2rem .6rem .4rem 0 }
+.step-editor > footer { display: flex; flex-wrap: wrap; align-items: center; justify-content: space-between }
+.step-editor > footer label { font-size: .85rem; font-weight: 400 }
+.step-editor > footer button { margin-inline-start: auto }
+
+.fields { display: flex; align-items: end; gap: .5rem }
+.size-field { flex: 1; min-width: 0 }
+.size-field, .end-field { display: grid; gap: .2rem }
+.size-field .input { align-items: center; gap: .15rem; padding-inline: .45rem }
+.size-field input { width: 100%; min-width: 0; padding-inline: 0; font-variant-numeric: tabular-nums }
+.size-field .input .muted { font-size: .75rem; font-weight: 400 }
+.size-field:has(:invalid) .input { border-color: var(--bad) }
+.caption { color: var(--muted-foreground); font-size: .8rem; font-weight: 400; white-space: nowrap }
