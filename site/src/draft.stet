@@ -14,11 +14,24 @@ pub live problems = checks.problems(@plan, @review)
 pub data Recheck { first: Size, serial: Int }
 pub var recheck: Recheck? = none
 
+pub table Tab | label: Str {
+  bar         | "Starting bar"
+  steps       | "Steps"
+  part        | "Finished part"
+}
+
+pub var tab = Tab.steps
+
+pub fn open_tab(chosen: Tab) { @tab = chosen }
+
 // A step stays selected as it's moved. If it has gone, the first one is.
 var selected_id = 0
 pub live selected: Size = @plan.steps.find_where(step => step.id == @selected_id) else 0
 
-pub fn select(index: Size) { @selected_id = (@plan.steps.get(index) else return).id }
+pub fn select(index: Size) {
+  @selected_id = (@plan.steps.get(index) else return).id
+  @tab = :steps
+}
 
 fn show(take next: Plan) {
   first = @review.update(next.bar, next.steps, Limits {})

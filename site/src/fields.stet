@@ -1,17 +1,32 @@
 // Fields for sizes. Each reports a size once it's entered, and only if it's valid.
 import ./rules/measure { Allowance, Dimension, End }
 
-pub view SizeField(label: Str, size: Dimension, on.change: Dimension, ...input) {
+// Where several fields share a label, `owner` tells a screen reader whose each one is.
+pub view SizeField(label: Str, size: Dimension, on.change: Dimension, owner: Str? = none) {
   <Labeled label={label} unit="mm">
-    <input inputmode="decimal" aria-label={label} value={size} on.change={on.change(value)} .../>
+    <input
+      inputmode="decimal"
+      aria-label={full_name(label, owner)}
+      value={size}
+      on.change={on.change(value)}
+    />
   </Labeled>
 }
 
-// For a size that may be zero.
-pub view AllowanceField(label: Str, size: Allowance, on.change: Allowance, ...input) {
+// The same, for a size that may be zero.
+pub view AllowanceField(label: Str, size: Allowance, on.change: Allowance, owner: Str? = none) {
   <Labeled label={label} unit="mm">
-    <input inputmode="decimal" aria-label={label} value={size} on.change={on.change(value)} .../>
+    <input
+      inputmode="decimal"
+      aria-label={full_name(label, owner)}
+      value={size}
+      on.change={on.change(value)}
+    />
   </Labeled>
+}
+
+fn full_name(label: Str, owner: Str?) -> Text {
+  if owner is some(name) { "{label} of {name}" } else { label }
 }
 
 pub view Labeled(label: Str, unit: Str, children: view()) {

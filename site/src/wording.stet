@@ -1,6 +1,11 @@
 // Says what the parts of a plan are, in a machinist's words.
 import ./rules/measure { mm }
-import ./rules/plan { Step }
+import ./rules/plan { Bar, Step }
+
+pub fn bar_summary(bar: Bar) -> Text {
+  tube = if bar.bore > 0 { " tube with a Ø{mm(bar.bore)} bore" } else { "" }
+  "{bar.material.label}{tube}, Ø{mm(bar.diameter)} × {mm(bar.length)} mm"
+}
 
 pub fn step_title(step: Step) -> Text {
   end = step.end.letter

@@ -1,5 +1,8 @@
 /* The form's steps and fields. */
-.form { min-width: 0 }
+.form { display: grid; gap: .7rem; min-width: 0 }
+.form [role=tab] { flex: 1; justify-content: center }
+.form [role=tabpanel] { min-width: 0; margin: 0; padding: 0 }
+
 .steps { gap: .3rem }
 .steps > li { align-items: start; gap: 0; padding: 0 }
 .steps > li > button { margin-top: .7rem }
@@ -34,7 +37,7 @@
   font-weight: 700;
 }
 
-.step-row.faulty .step-number { background: var(--bad); color: var(--background) }
+.faulty .step-number { background: var(--bad); color: var(--background) }
 .step-row.faulty .step > svg:not(.thumbnail) { color: var(--bad) }
 .step-row.affected .step-number { border: 1.5px dashed var(--bad); background: none; color: var(--bad) }
 
@@ -54,10 +57,30 @@
 .step-editor > footer button { margin-inline-start: auto }
 
 .fields { display: flex; align-items: end; gap: .5rem }
-.size-field { flex: 1; min-width: 0 }
-.size-field, .end-field { display: grid; gap: .2rem }
+.fields > label { flex: 1; min-width: 0 }
+.fields > label > input { width: 100%; min-width: 0 }
+.fields > label, .size-field, .end-field { display: grid; gap: .2rem }
 .size-field .input { align-items: center; gap: .15rem; padding-inline: .45rem }
 .size-field input { width: 100%; min-width: 0; padding-inline: 0; font-variant-numeric: tabular-nums }
 .size-field .input .muted { font-size: .75rem; font-weight: 400 }
 .size-field:has(:invalid) .input { border-color: var(--bad) }
 .caption { color: var(--muted-foreground); font-size: .8rem; font-weight: 400; white-space: nowrap }
+
+.materials { display: grid; grid-template-columns: 1fr 1fr; gap: .4rem }
+.materials label { display: flex; align-items: center; padding: .55rem .7rem; border: 1px solid var(--border); border-radius: var(--radius); background: var(--card) }
+.materials label:has(:checked) { border-color: var(--primary-text) }
+
+.materials label::after {
+  content: "";
+  flex: none;
+  width: 2rem;
+  height: .9rem;
+  margin-inline-start: auto;
+  border-radius: 2px;
+  background: linear-gradient(#0005, #fff9 35%, #0000 55%, #0006), var(--metal);
+}
+
+.sections { display: grid; gap: .4rem; margin: 0; padding: 0; list-style: none }
+.sections li { margin: 0 }
+.sections .step-number { margin-bottom: .2rem }
+.sections li:not(:first-child) .caption { display: none }

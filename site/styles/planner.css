@@ -37,6 +37,9 @@
 .legend { margin: 0; padding: 0; list-style: none; color: var(--faint-ink); font-size: .8rem; line-height: 1.35 }
 .legend li { margin: 0 }
 .legend li::before { content: ""; display: inline-block; width: 1.2rem; height: .6rem; margin-inline-end: .5rem }
+.legend.across { display: flex; flex-wrap: wrap; gap: .3rem 1.5rem }
+.key-metal::before { background: var(--metal) }
+.key-wrong::before { background: #ff3b3088 }
 .key-chips::before { background: repeating-linear-gradient(45deg, var(--chips) 0 1.5px, #ff8a3d29 0 4px) }
 .key-ghost::before { border: 1.5px dashed var(--ghost) }
 .key-keep-out::before { background: #ffd54a44 }

@@ -35,5 +35,11 @@ view Finding(problem: Problem) {
 }
 
 fn show(problem: Problem) {
-  if problem is :step(index, _, _) { draft.select(index) }
+  match problem {
+    :step(index, _, _) => draft.select(index)
+    :finish(_, _) | :missing(:sections) => draft.open_tab(:part)
+    :missing(:cuts) => draft.open_tab(:steps)
+    :missing(:title) => Window.focus("title")
+    :missing(:member) => Window.focus("member")
+  }
 }

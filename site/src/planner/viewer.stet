@@ -1,10 +1,10 @@
-// The large drawing of the step that's selected.
+// The large drawing beside the form, for each of its tabs.
 import icons { Icon }
 import extra/zoomable { Zoomable }
 import ../draft
-import ../drawing/scene { StepScene }
+import ../drawing/scene { PartScene, StepScene }
 import ../rules/finish { wanted_rings }
-import ../wording { step_detail, step_title }
+import ../wording { bar_summary, step_detail, step_title }
 import ./gauges { Gauges }
 
 pub view StepViewer(index: Size) {
@@ -51,6 +51,48 @@ pub view StepViewer(index: Size) {
         <li class="key-chips">"Removed by this step"</li>
         <li class="key-ghost">"Finished part"</li>
         <li class="key-keep-out">"No tools past here"</li>
+      </ul>
+    </footer>
+  </section>
+}
+
+pub view BarViewer() {
+  <section class="viewer drawing dark" aria-label="Drawing">
+    <header>
+      <hgroup><p>"Before the first step"</p><h2>{bar_summary(draft.plan.bar)}</h2></hgroup>
+    </header>
+    <Zoomable label="Drawing to zoom">
+      <PartScene shape={draft.review.stock} label="The starting bar"/>
+    </Zoomable>
+  </section>
+}
+
+pub view PartViewer() {
+  shape = draft.review.final_shape()
+  missed = draft.problems.filter_map(it => if it is :finish(mismatch, _) { mismatch } else { none })
+  verdict = if draft.plan.sections.is_empty() {
+    "What your steps leave"
+  } else if missed.is_empty() {
+    "Your steps make this part exactly"
+  } else {
+    "Your steps don't make this part yet"
+  }
+
+  <section class="viewer drawing dark" aria-label="Drawing">
+    <header><hgroup><p>"After the last step"</p><h2>{verdict}</h2></hgroup></header>
+    <Zoomable label="Drawing to zoom">
+      <PartScene
+        shape={shape}
+        label="The part that the steps leave"
+        wanted={wanted_rings(draft.plan, shape)}
+        wrong={missed.filter_map(mismatch => mismatch.place())}
+      />
+    </Zoomable>
+    <footer>
+      <ul class="legend across" aria-label="Key to the drawing">
+        <li class="key-metal">"What the steps leave"</li>
+        <li class="key-ghost">"What you want"</li>
+        <li class="key-wrong">"Where they differ"</li>
       </ul>
     </footer>
   </section>

@@ -9,6 +9,14 @@ pub type Mismatch =
   | diameter(section: Size, place: Span, actual: Mm)
   | bore(section: Size, place: Span, actual: Mm)
 
+pub fn Mismatch.section(self) -> Size? {
+  if self is :diameter(section, _, _) | :bore(section, _, _) { section } else { none }
+}
+
+pub fn Mismatch.place(self) -> Span? {
+  if self is :diameter(_, place, _) | :bore(_, place, _) { place } else { none }
+}
+
 pub fn total_length(sections: [Section]) -> Mm { sections.sum(section => Mm(section.length)) }
 
 // The sections as rings, laid end to end from `start`.

@@ -1,0 +1,60 @@
+// The job form. Its drawing follows the part of the form that's open.
+import widgets/tabs
+import ../draft { Tab }
+import ./bar_form { BarForm }
+import ./findings { Findings }
+import ./part_form { PartForm }
+import ./steps { Steps }
+import ./viewer { BarViewer, PartViewer, StepViewer }
+
+pub view Planner() {
+  <main class="planner" data-material={draft.plan.bar.material.name}>
+    <section class="form" aria-label="Job form">
+      <div class="fields">
+        <label>
+          <span class="caption">"What you're making"</span>
+          <input
+            id="title"
+            maxlength="80"
+            value={draft.plan.title}
+            on.change={draft.change(it => it.title = copy value)}
+          />
+        </label>
+        <label>
+          <span class="caption">"Your name"</span>
+          <input
+            id="member"
+            maxlength="80"
+            autocomplete="name"
+            value={draft.plan.member}
+            on.change={draft.change(it => it.member = copy value)}
+          />
+        </label>
+      </div>
+      <tabs.Tabs
+        id="form"
+        aria-label="Parts of the form"
+        items={Tab.all}
+        selected={draft.tab}
+        on.select={draft.open_tab(value)}
+      >
+        view label(tab) { {tab.label} }
+      </tabs.Tabs>
+      <tabs.Panel id="form">
+        match draft.tab {
+          :bar => <BarForm/>
+          :steps => <Steps/>
+          :part => <PartForm/>
+        }
+      </tabs.Panel>
+    </section>
+    <div class="results">
+      match draft.tab {
+        :steps if not draft.plan.steps.is_empty() => <StepViewer index={draft.selected}/>
+        :bar | :steps => <BarViewer/>
+        :part => <PartViewer/>
+      }
+      <Findings/>
+    </div>
+  </main>
+}
