@@ -19,6 +19,7 @@ test "each step is listed with the shape that it leaves" {
 
 test "the drawing gives the sizes at each step, starting from the chuck" {
   tab = open_tab("/")
+  tab.click("Step 1: Grip end A")
   expect tab.texts(css(".dimension")) == ["Ø32 × 70"]
   expect tab.is_disabled("Previous step")
 
@@ -38,6 +39,7 @@ test "a problem names its cause, and pressing it shows the step" {
   expect tab.texts(css(".findings h2")) == ["2 things to fix"]
   expect tab.texts(css(".finding"))[0]
     == "Step 5 Surface removed too early Step 4 (Turn to Ø12) takes away metal that this step needs. 45 mm hangs from Ø12, which may carry 36 mm."
+  tab.click("Starting bar")
   tab.click(css(".finding:not(.omission)"))
   expect tab.is_visible("Step 5 of 9")
   expect tab.texts(css(".gauge.over dd")) == ["45 mm at most 36 mm"]

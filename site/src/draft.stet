@@ -1,4 +1,7 @@
 // The plan that's on the form, and its review. The two only ever change together.
+import storage
+import extra/undo { History }
+import widgets/toasts
 import ./rules/examples
 import ./rules/limits { Limits }
 import ./rules/new_step { Operation, new_step }
@@ -6,9 +9,15 @@ import ./rules/plan { Plan, Step }
 import ./rules/problems as checks
 import ./rules/review { Review }
 
-pub var plan = examples.nozzle
+live saved = storage.slot("draft", examples.nozzle, on.outside_change: follow_other_tab())
+
+pub var plan = @saved.value
 pub var review = Review(@plan.bar, @plan.steps, Limits {})
 pub live problems = checks.problems(@plan, @review)
+
+var history = History<Plan>.new()
+pub live can_undo = @history.can_undo()
+pub live can_redo = @history.can_redo()
 
 // Where the latest change made the check start again. `serial` tells one such change from the next.
 pub data Recheck { first: Size, serial: Int }
@@ -25,7 +34,7 @@ pub var tab = Tab.steps
 pub fn open_tab(chosen: Tab) { @tab = chosen }
 
 // A step stays selected as it's moved. If it has gone, the first one is.
-var selected_id = 0
+var selected_id = step_to_show(@review)
 pub live selected: Size = @plan.steps.find_where(step => step.id == @selected_id) else 0
 
 pub fn select(index: Size) {
@@ -40,10 +49,47 @@ fn show(take next: Plan) {
   @plan = next
 }
 
+fn keep(take next: Plan) {
+  show(next)
+  @saved.set(@plan)
+}
+
+// Undo would erase the other tab's work, so the history goes.
+fn follow_other_tab() {
+  @history.clear()
+  show(@saved.value)
+}
+
 pub fn change(make_change: fn(edit Plan)) {
   var next = @plan
   make_change(edit next)
-  if next != @plan { show(next) }
+  if next == @plan { return }
+  @history.record(@plan)
+  keep(next)
+}
+
+pub fn undo() {
+  var next = @plan
+  if @history.undo(edit next) { keep(next) }
+}
+
+pub fn redo() {
+  var next = @plan
+  if @history.redo(edit next) { keep(next) }
+}
+
+// Replaces the whole plan, in a way that can be undone.
+pub fn open(other: Plan) {
+  if other.renumbered() != @plan { toasts.show("Plan opened. Undo brings back the last one.") }
+  change(it => it = other.renumbered())
+  @selected_id = step_to_show(@review)
+  @tab = :steps
+}
+
+// A plan opens at its first problem, or else at its last step.
+fn step_to_show(opened: Review) -> Int {
+  first_faulty = opened.stages.find_where(stage => not stage.faults.is_empty())
+  opened.steps.get(first_faulty else (opened.steps.size - 1))?.id else 0
 }
 
 pub fn add_step(operation: Operation) {

@@ -11,3 +11,8 @@ pub fn steps(tab: BrowserTab) -> List<Text> { tab.texts(css(".step-words b")) }
 pub fn findings(tab: BrowserTab) -> List<Text> { tab.texts(css(".finding-words b")) }
 
 pub fn dimensions(tab: BrowserTab) -> List<Text> { tab.texts(css(".viewer .dimension")) }
+
+pub fn start_from(tab: BrowserTab, example: Str) {
+  tab.click("New plan")
+  tab.click(example)
+}

@@ -84,3 +84,6 @@
 .sections li { margin: 0 }
 .sections .step-number { margin-bottom: .2rem }
 .sections li:not(:first-child) .caption { display: none }
+
+.toolbar { display: flex; gap: .1rem; margin-inline: -.4rem }
+.toolbar .end { margin-inline-start: auto }

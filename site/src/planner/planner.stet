@@ -5,11 +5,13 @@ import ./bar_form { BarForm }
 import ./findings { Findings }
 import ./part_form { PartForm }
 import ./steps { Steps }
+import ./toolbar { Toolbar }
 import ./viewer { BarViewer, PartViewer, StepViewer }
 
 pub view Planner() {
   <main class="planner" data-material={draft.plan.bar.material.name}>
     <section class="form" aria-label="Job form">
+      <Toolbar/>
       <div class="fields">
         <label>
           <span class="caption">"What you're making"</span>

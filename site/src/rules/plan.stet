@@ -48,3 +48,8 @@ pub fn Plan.move_step(edit self, from: Size, to: Size) {
   step = @steps.remove(from)
   @steps.insert(to, step)
 }
+
+// Ids only tell the steps apart, and those in a file may be anything, so this gives them new ones.
+pub fn Plan.renumbered(self) -> Plan {
+  Plan { ..self, steps: List.filled_by(@steps.size, i => Step { ..@steps[i], id: i + 1 }) }
+}

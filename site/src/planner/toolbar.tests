@@ -1,0 +1,81 @@
+import test_tabs { css, open_tab }
+import ../helpers { enter, findings, start_from, steps }
+
+with test_tabs
+
+test "the plan is still there after a reload" {
+  tab = open_tab("/")
+  start_from(tab, "A bushing that's parted off")
+  enter(tab, "Take off", "0.75")
+  tab.reload()
+  expect tab.value("What you're making") == "Flanged bushing"
+  expect tab.texts(css(".step-words")).last() == "Face end A 0.75 mm off"
+}
+
+test "a new plan keeps the member's name, and can be undone" {
+  tab = open_tab("/")
+  enter(tab, "Your name", "Ada")
+  start_from(tab, "A blank plan")
+  expect tab.value("Your name") == "Ada" and tab.value("Bar length") == "80.00"
+  tab.click("Undo")
+  expect tab.value("What you're making") == "Hose nozzle" and tab.value("Bar length") == "70.00"
+}
+
+test "undo and redo recheck the plan" {
+  tab = open_tab("/")
+  expect tab.is_disabled("Undo") and tab.is_disabled("Redo")
+  tab.click("Step 1: Grip end A")
+  tab.click("Remove step")
+  expect findings(tab)[0] == "Nothing is holding it"
+  tab.press("ctrl+z")
+  expect steps(tab).size == 9 and findings(tab)[0] == "Surface removed too early"
+  tab.click("Redo")
+  expect steps(tab).size == 8 and findings(tab)[0] == "Nothing is holding it"
+}
+
+test "two tabs share the plan, and neither can undo the other's work" {
+  (first, second) = (open_tab("/"), open_tab("/"))
+  enter(first, "Your name", "Ada")
+  second.click("Add a step: Face")
+  expect steps(first).size == 10 and second.value("Your name") == "Ada"
+  expect first.is_disabled("Undo")
+}
+
+test "the form still works when nothing can be saved" {
+  tab = open_tab("/")
+  tab.set_storage_full(true)
+  tab.click("Add a step: Face")
+  tab.click("Add a step: Turn")
+  expect steps(tab).size == 11
+}
+
+test "a plan that's downloaded opens in another browser" {
+  tab = open_tab("/")
+  start_from(tab, "A shaft on the tailstock")
+  tab.click("Download")
+  other = open_tab("/", browser: "steward")
+  other.add_file("plan.json", "application/json", tab.downloads()[0].body)
+  other.type(css("input[type=file]"), "plan.json")
+  expect other.texts(css(".step-words")) == tab.texts(css(".step-words"))
+  expect other.value("What you're making") == "Idler shaft"
+}
+
+const bar = `"bar": {"material": "brass", "diameter": 20, "length": 50}`
+
+test "a file that isn't a plan changes nothing" {
+  text = each("", "hello", "\{}", "\{{bar.replace("20", "-20")}}")
+  tab = open_tab("/")
+  tab.add_file("plan.json", "application/json", text.bytes)
+  tab.type(css("input[type=file]"), "plan.json")
+  expect tab.is_visible("That file isn't a lathe plan, so nothing was opened.")
+  expect steps(tab).size == 9
+}
+
+test "steps that share an id in a file are still two steps" {
+  step = `{"id": 7, "end": "b", "action": {"face": 1}}`
+  tab = open_tab("/")
+  tab.add_file("plan.json", "application/json", "\{{bar}, \"steps\": [{step}, {step}]}".bytes)
+  tab.type(css("input[type=file]"), "plan.json")
+  enter(tab, "Take off", "2")
+  expect tab.texts(css(".step-words small")) == ["2 mm off", "1 mm off"]
+}
