@@ -113,5 +113,5 @@ pub fn remove_step(id: Int) {
 pub fn move_step(id: Int, to: Size) {
   from = @plan.steps.find_where(step => step.id == id) else return
   change(it => it.move_step(from, to))
-  @selected_id = id
+  select(to)
 }

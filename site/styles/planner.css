@@ -60,3 +60,17 @@
 .omission .finding-place { color: var(--muted-foreground) }
 .finding-words { display: grid; line-height: 1.35 }
 .finding-words span { color: var(--muted-foreground) }
+
+.suggestion {
+  display: flex;
+  flex-wrap: wrap;
+  align-items: center;
+  gap: .5rem;
+  margin: .4rem 0 0;
+  padding: .45rem .45rem .45rem .6rem;
+  border-radius: var(--radius);
+  background: color-mix(in srgb, var(--primary) 10%, transparent);
+}
+
+.suggestion > svg { color: var(--primary-text) }
+.suggestion > button { border: 1px solid var(--primary-text); background: var(--card); color: var(--primary-text) }

@@ -1,6 +1,6 @@
 // Turns millimeters into the units of a drawing.
 import ../rules/measure { End, Mm, Span }
-import ../rules/shape { Ring }
+import ../rules/shape { Ring, merged }
 
 pub data Box { x: F64, y: F64, width: F64, height: F64 }
 
@@ -65,24 +65,6 @@ pub fn Frame.profile(self, rings: [Ring], half: Half) -> Text {
 }
 
 fn short(number: F64) -> Text { number.to_fixed(1) }
-
-// Joins neighbors that are alike, which two different cuts may have left.
-pub fn merged(rings: [Ring]) -> List<Ring> {
-  var joined = List<Ring>()
-  for ring in rings {
-    if edit joined.last() is some(last) and continues(last, ring) {
-      last.span.to = ring.span.to
-    } else {
-      joined.push(ring)
-    }
-  }
-
-  joined
-}
-
-fn continues(a: Ring, b: Ring) -> Bool {
-  a.span.to == b.span.from and a.diameter == b.diameter and a.bore == b.bore
-}
 
 // The rings as they look from outside, where their bores don't show.
 pub fn outsides(rings: [Ring]) -> List<Ring> { merged(rings.map(ring => Ring { ..ring, bore: 0 })) }

@@ -1,6 +1,6 @@
 // Places the labels under a drawing so that none covers another.
-import ../rules/shape { Ring }
-import ./frame { Box, Frame, merged }
+import ../rules/shape { Ring, merged }
+import ./frame { Box, Frame }
 
 pub const label_width = 74.0
 

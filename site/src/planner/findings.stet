@@ -3,6 +3,7 @@ import icons { Icon }
 import ../draft
 import ../explain { explain }
 import ../rules/problems { Problem }
+import ../rules/reorder { suggest_move }
 
 pub view Findings() {
   live count = draft.problems.size
@@ -21,6 +22,7 @@ pub view Findings() {
     <ul>
       for i, problem in draft.problems key i { <li><Finding problem={problem}/></li> }
     </ul>
+    <Suggestion/>
   </section>
 }
 
@@ -32,6 +34,20 @@ view Finding(problem: Problem) {
     " "
     <span class="finding-words"><b>{said.title}</b>" "<span>{said.detail}</span></span>
   </button>
+}
+
+view Suggestion() {
+  problem = draft.problems.first() else return
+  move = suggest_move(draft.plan, draft.review, problem) else return
+  side = if move.to > move.from { "after" } else { "before" }
+
+  <p class="suggestion">
+    <Icon name={icons.lightbulb}/>
+    <span>"Every step passes in another order."</span>
+    <button class="small" on.click={draft.move_step(draft.plan.steps[move.from].id, move.to)}>
+      "Move step {move.from + 1} {side} step {move.to + 1}"
+    </button>
+  </p>
 }
 
 fn show(problem: Problem) {

@@ -94,3 +94,11 @@ test "moving a step rechecks from the first one that moved" {
   expect tab.is_visible("Rechecked steps 4 to 9.")
   expect tab.count(css(".step-row.passes")) == 9
 }
+
+test "the suggested move does what it says" {
+  tab = open_tab("/")
+  tab.click("Move step 4 after step 8")
+  expect steps(tab)[6..8] == ["Grip end A", "Turn to Ø12"]
+  expect findings(tab) == ["Your name is missing"]
+  expect tab.count(css(".suggestion")) == 0 and tab.is_visible("Step 8 of 9")
+}

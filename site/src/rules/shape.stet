@@ -105,3 +105,21 @@ fn Ring.without(self, cut: Cut) -> List<Ring> {
   after = Ring { ..self, span: Span { from: span.to, to: @span.to } }
   [before, under, after].filter(ring => ring.is_real())
 }
+
+// Joins neighbors that are alike, which two different cuts may have left.
+pub fn merged(rings: [Ring]) -> List<Ring> {
+  var joined = List<Ring>()
+  for ring in rings {
+    if edit joined.last() is some(last) and continues(last, ring) {
+      last.span.to = ring.span.to
+    } else {
+      joined.push(ring)
+    }
+  }
+
+  joined
+}
+
+fn continues(a: Ring, b: Ring) -> Bool {
+  a.span.to == b.span.from and a.diameter == b.diameter and a.bore == b.bore
+}
