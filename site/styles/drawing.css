@@ -42,6 +42,12 @@
 .tool .insert { fill: #ffd54a; stroke: #8a6d10; stroke-linejoin: round }
 .tool .screw, .tool .flute { fill: #2f4650 }
 
+.swarf path { fill: none; stroke: var(--metal); stroke-width: 1.6; stroke-linecap: round; opacity: 0 }
+@keyframes fly { from { opacity: 1 } to { translate: 0 -70px; rotate: 200deg } }
+@media (prefers-reduced-motion: no-preference) {
+  .swarf path { animation: fly .4s linear infinite }
+}
+
 .axis { stroke: var(--ink); stroke-dasharray: 18 4 3 4; opacity: .55 }
 .end-letter circle { fill: var(--ground); stroke: var(--faint-ink) }
 .end-letter text { fill: var(--ink); font-weight: 700 }

@@ -17,6 +17,7 @@
 .viewer h2 { color: inherit; font-size: 1.25rem }
 .viewer button { border-color: #3b525c; background: #22353e; color: var(--ink) }
 .viewer button:hover:enabled { background: #2f4650 }
+.viewer .play { min-width: 5.2rem }
 .viewer div:has(> button[aria-label="Zoom in"]) { inset: .3rem 1rem auto auto }
 
 .viewer > footer {

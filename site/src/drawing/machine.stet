@@ -7,11 +7,19 @@ import ./frame { Box, Frame }
 const chuck_radius = 158.0
 const chuck_length = 96.0
 
-pub view Chuck(hold: Hold, shape: Shape, limits: Limits, frame: Frame, is_faulty: Bool) {
+// `opening` is how far the jaws still are from the metal, as they close.
+pub view Chuck(
+  hold: Hold,
+  shape: Shape,
+  limits: Limits,
+  frame: Frame,
+  opening: F64,
+  is_faulty: Bool,
+) {
   face = frame.x(hold.face)
   length = frame.size(limits.jaw_length)
   bore = min(frame.radius(limits.spindle_bore), chuck_radius - 30.0)
-  seat = frame.radius(hold.seat(shape, limits)?.diameter else 0)
+  seat = frame.radius(hold.seat(shape, limits)?.diameter else 0) + opening
   tread = (chuck_radius - 12.0 - seat) / 3.0
   stair = length / 3.0
 

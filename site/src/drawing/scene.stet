@@ -4,18 +4,20 @@ import ../rules/hold { Hold }
 import ../rules/limits { Limits }
 import ../rules/measure { Span, mm }
 import ../rules/plan { Step }
-import ../rules/shape { Cut, Ring, Shape }
+import ../rules/shape { Ring, Shape }
 import ../rules/stage { Stage }
 import ./dimensions { Axis, Dimensions, Ghost }
 import ./frame { Box, Frame }
-import ./machine { Bit, Blade, Chuck, Drill, Tailstock }
+import ./machine { Chuck, Tailstock }
 import ./metal { Chips, Metal }
+import ./tool { Tool, partway }
 
 const width = 880.0
 const height = 440.0
 const dimensions_y = 348.0
 
-// Every step is drawn to the scale of the uncut bar, so that they can be compared.
+// Every step is drawn to the scale of the uncut bar, so that they can be compared. `percent` is
+// how far the step has got, if it's being played.
 pub view StepScene(
   step: Step,
   stage: Stage,
@@ -23,6 +25,7 @@ pub view StepScene(
   wanted: [Ring],
   limits: Limits,
   label: Str,
+  percent: Int?,
 ) {
   hold = stage.after.hold else stage.before.hold
   room = Box { x: 220.0, y: 76.0, width: 540.0, height: 196.0 }
@@ -36,18 +39,12 @@ pub view StepScene(
         shape={before}
         limits={limits}
         frame={frame}
+        opening={if stage.tool is none { F64(100 - (percent else 100)) / 4.0 } else { 0.0 }}
         is_faulty={stage.faults.any(is_at_jaws)}
       />
       if grip.has_tailstock { <Tailstock shape={before} frame={frame}/> }
     }
-    if step.action is :part_off(_) and stage.tool is some(cut) {
-      <g class="offcut"><Metal rings={before.without(cut).rings} frame={frame}/></g>
-    }
-    <g class="workpiece"><Metal rings={after.rings} frame={frame}/></g>
-    if stage.tool is some(cut) {
-      <Chips shape={before} cut={cut} frame={frame}/>
-      <Tool step={step} cut={cut} shape={before} frame={frame}/>
-    }
+    <Workpiece step={step} stage={stage} frame={frame} percent={percent}/>
     <Ghost rings={wanted} frame={frame}/>
     <Axis shape={after} frame={frame}/>
     <Dimensions rings={after.rings} frame={frame} y={dimensions_y} width={width}/>
@@ -57,30 +54,30 @@ pub view StepScene(
   </svg>
 }
 
+view Workpiece(step: Step, stage: Stage, frame: Frame, percent: Int?) {
+  before = stage.before.shape
+  cut = stage.tool.map(whole => partway(step, whole, before, percent else 100))
+  shown = if cut is some(done) and percent is not none {
+    before.without(done)
+  } else {
+    stage.after.shape
+  }
+
+  if step.action is :part_off(_) and percent is none and cut is some(done) {
+    <g class="offcut"><Metal rings={before.without(done).rings} frame={frame}/></g>
+  }
+  <g class="workpiece"><Metal rings={shown.rings} frame={frame}/></g>
+  if cut is some(done) {
+    <Chips shape={before} cut={done} frame={frame}/>
+    <Tool step={step} cut={done} shape={before} frame={frame} is_cutting={percent is not none}/>
+  }
+}
+
 fn is_at_jaws(fault: Fault) -> Bool {
   match fault {
     :empty_jaws | :too_thin_to_grip(_) | :too_wide_to_grip(_) | :short_contact(_, _) => true
     :crushed_wall(_) | :too_wide_for_spindle(_) | :too_long_for_spindle(_) | :near_jaws(_) => true
     else => false
-  }
-}
-
-// The tool waits just clear of the metal, so that it doesn't hide what it has done.
-view Tool(step: Step, cut: Cut, shape: Shape, frame: Frame) {
-  box = frame.box(cut.span, cut.diameter)
-  widest = shape.reached_by(cut).map(ring => ring.diameter).max() else cut.diameter
-  y = frame.axis - frame.radius(widest) - 5.0
-  is_mirrored = step.end == frame.left
-
-  match step.action {
-    :drill(_, _) => <Drill
-      x={if is_mirrored { box.x - 46.0 } else { box.right() + 46.0 }}
-      y={frame.axis}
-      radius={box.height / 2.0}
-      is_mirrored={is_mirrored}
-    />
-    :groove(_, _, _) | :part_off(_) => <Blade slot={box} y={y}/>
-    else => <Bit x={box.x} y={y}/>
   }
 }
 

@@ -6,8 +6,11 @@ import ../drawing/scene { PartScene, StepScene }
 import ../rules/finish { wanted_rings }
 import ../wording { bar_summary, step_detail, step_title }
 import ./gauges { Gauges }
+import ./player { PlayButton }
 
 pub view StepViewer(index: Size) {
+  var percent: Int? = none
+
   step = draft.review.steps.get(index) else return
   stage = draft.review.stages[index]
   count = draft.review.steps.size
@@ -18,6 +21,7 @@ pub view StepViewer(index: Size) {
         <p>"Step {index + 1} of {count}"</p>
         <h2>{step_title(step)}" "<small>{step_detail(step)}</small></h2>
       </hgroup>
+      <PlayButton percent={edit @percent}/>
       <button
         class="icon"
         aria-label="Previous step"
@@ -43,6 +47,7 @@ pub view StepViewer(index: Size) {
         wanted={wanted_rings(draft.plan, draft.review.final_shape())}
         limits={draft.review.limits}
         label="The bar after step {index + 1}"
+        percent={@percent}
       />
     </Zoomable>
     <footer>

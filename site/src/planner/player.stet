@@ -1,0 +1,51 @@
+// Plays the plan from its first step, and stops at the first one that has a problem.
+import icons { Icon }
+import ../draft
+import ../rules/plan { Plan }
+
+const step_ms = 1300.0
+const pause = 450ms
+
+// `percent` is how far the selected step has got, or none if it's at rest.
+pub view PlayButton(edit percent: Int?) {
+  var is_playing = false
+
+  fn stop() { (@is_playing, @percent) = (false, none) }
+
+  task play {
+    run while @is_playing
+
+    plan = copy draft.plan
+    for index in 0..plan.steps.size {
+      draft.select(index)
+      @percent = 0
+      start = await Window.next_frame()
+      while @percent is not none and is_undisturbed(plan, index) {
+        elapsed = (await Window.next_frame()) - start
+        @percent = if elapsed < step_ms {
+          (elapsed * 100.0 / step_ms).to_int_clamped(0, 100)
+        } else {
+          none
+        }
+      }
+
+      if not is_undisturbed(plan, index) or not draft.review.stages[index].faults.is_empty() {
+        break
+      }
+
+      await sleep(pause)
+      if not is_undisturbed(plan, index) { break }
+    }
+
+    stop()
+  }
+
+  <button class="play" on.click={if @is_playing { stop() } else { @is_playing = true }}>
+    if @is_playing { <Icon name={icons.square}/>"Stop" } else { <Icon name={icons.play}/>"Play" }
+  </button>
+}
+
+// Changing the plan or choosing another step takes over from the playing.
+fn is_undisturbed(plan: Plan, index: Size) -> Bool {
+  draft.selected == index and draft.plan == plan
+}
