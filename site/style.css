@@ -2,6 +2,7 @@
 @import "./styles/drawing.css";
 @import "./styles/planner.css";
 @import "./styles/form.css";
+@import "./styles/card.css";
 
 /* The green of an old machine's paint. */
 @palette { color: #14695f; gray: warm }

@@ -1,31 +1,9 @@
-// A form that follows a bar through each planned cut on the shop's lathe.
-import widgets/shortcuts { Command }
-import widgets/toasts
-import widgets/tooltips
-import ./draft
-import ./drawing/metal { Paints }
-import ./planner/planner { Planner }
+// A form that follows a bar through each planned cut on the shop's lathe. These are its screens.
+import calls { CallError }
+import ./layout { Layout }
+import ./planner/planner
+import ./steward/card
 
-type Shortcut = undo | redo
-
-const commands = [
-  Command { id: Shortcut.undo, label: "Undo", keys: "mod+z" },
-  Command { id: Shortcut.redo, label: "Redo", keys: "mod+shift+z" },
-]
-
-view Page() {
-  var listener = shortcuts.Listener()
-
-  <div
-    on.keydown={match @listener.press(event, commands) {
-      some(:undo) => draft.undo()
-      some(:redo) => draft.redo()
-      none => {}
-    }}
-  >
-    <Paints/>
-    <Planner/>
-    <toasts.ToastList/>
-    <tooltips.Tooltips/>
-  </div>
+view NotFound(error: CallError) at else in Layout {
+  <main class="flow narrow"><h1>{error.message}</h1><p><a href="/">"Plan a job"</a></p></main>
 }

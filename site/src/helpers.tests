@@ -16,3 +16,16 @@ pub fn start_from(tab: BrowserTab, example: Str) {
   tab.click("New plan")
   tab.click(example)
 }
+
+// Submits the bushing, which leaves the tab on its job card.
+pub fn submit_bushing(tab: BrowserTab, member: Str = "Ada") {
+  tab.visit("/")
+  start_from(tab, "A bushing that's parted off")
+  tab.type("Your name", member)
+  tab.click("Submit to the steward")
+}
+
+pub fn approve(tab: BrowserTab) {
+  tab.type("Steward's name", "Sam")
+  tab.click("Approve")
+}

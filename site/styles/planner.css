@@ -75,3 +75,5 @@
 
 .suggestion > svg { color: var(--primary-text) }
 .suggestion > button { border: 1px solid var(--primary-text); background: var(--card); color: var(--primary-text) }
+
+.all-clear { margin: .2rem .4rem; color: var(--muted-foreground) }

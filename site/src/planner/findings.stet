@@ -1,9 +1,12 @@
 // What the check found. Pressing a problem shows the place that it's about.
 import icons { Icon }
+import router
+import widgets/toasts
 import ../draft
 import ../explain { explain }
 import ../rules/problems { Problem }
 import ../rules/reorder { suggest_move }
+import ../shop
 
 pub view Findings() {
   live count = draft.problems.size
@@ -18,12 +21,39 @@ pub view Findings() {
           "{@count.with_noun("thing", "things")} to fix"
         }
       </h2>
+      <Submit/>
     </header>
     <ul>
       for i, problem in draft.problems key i { <li><Finding problem={problem}/></li> }
     </ul>
+    if @count == 0 {
+      <p class="all-clear">
+        "Every grip holds, every cut clears the jaws, and the part comes out to size."
+      </p>
+    }
     <Suggestion/>
   </section>
+}
+
+// The button is never disabled, since the field that's being left may fix the last problem.
+view Submit() {
+  if shop.desk.waiting_card(draft.plan.renumbered()) is some(card) {
+    <a class="button" href="/cards/{card.number}">"Waiting as job card {card.number}"</a>
+  } else {
+    <button class.primary={draft.problems.is_empty()} on.click={submit()}>
+      "Submit to the steward"
+    </button>
+  }
+}
+
+fn submit() {
+  number = shop.submit(draft.plan.renumbered()) catch _ {
+    toasts.show("Only a clean plan can be submitted.", kind: :warning)
+    if draft.problems.first() is some(problem) { show(problem) }
+    return
+  }
+
+  router.push("/cards/{number}")
 }
 
 view Finding(problem: Problem) {

@@ -1,6 +1,8 @@
 // The job form. Its drawing follows the part of the form that's open.
+import widgets/shortcuts { Command }
 import widgets/tabs
 import ../draft { Tab }
+import ../layout { Layout }
 import ./bar_form { BarForm }
 import ./findings { Findings }
 import ./part_form { PartForm }
@@ -8,8 +10,27 @@ import ./steps { Steps }
 import ./toolbar { Toolbar }
 import ./viewer { BarViewer, PartViewer, StepViewer }
 
-pub view Planner() {
-  <main class="planner" data-material={draft.plan.bar.material.name}>
+type Shortcut = undo | redo
+
+const commands = [
+  Command { id: Shortcut.undo, label: "Undo", keys: "mod+z" },
+  Command { id: Shortcut.redo, label: "Redo", keys: "mod+shift+z" },
+]
+
+pub view Planner() at "/" in Layout {
+  var listener = shortcuts.Listener()
+
+  <title>"Lathe Job Approval"</title>
+  <main
+    class="planner"
+    data-material={draft.plan.bar.material.name}
+    on.keydown={match @listener.press(event, commands) {
+      some(:undo) => draft.undo()
+      some(:redo) => draft.redo()
+      none => {}
+    }}
+  >
+    <h1 class="sr-only">"Plan a job"</h1>
     <section class="form" aria-label="Job form">
       <Toolbar/>
       <div class="fields">

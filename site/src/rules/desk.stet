@@ -7,6 +7,20 @@ import ./problems { is_blank, is_clean, problems_under }
 pub data Signature { steward: Text, note: Text, at: Moment }
 pub type Verdict = waiting | approved(Signature) | returned(Signature)
 
+pub table Status | label: Str {
+  waiting        | "Waiting"
+  approved       | "Approved"
+  returned       | "Sent back"
+}
+
+pub fn Verdict.status(self) -> Status {
+  match self {
+    :waiting => :waiting
+    :approved(_) => :approved
+    :returned(_) => :returned
+  }
+}
+
 // A card has its own copy of the plan, so later changes to the form don't reach it.
 pub data Card { key number: Int, plan: Plan, submitted: Moment, verdict: Verdict = :waiting }
 

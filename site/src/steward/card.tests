@@ -1,0 +1,79 @@
+import test_tabs { css, open_tab, role }
+import ../helpers { approve, enter, submit_bushing }
+
+with test_tabs
+
+test "a plan with a problem makes no card" {
+  tab = open_tab("/")
+  enter(tab, "Your name", "Ada")
+  tab.click("Starting bar")
+  tab.click("Submit to the steward")
+  expect tab.is_visible("Only a clean plan can be submitted.") and tab.is_visible("Step 5 of 9")
+  tab.visit("/cards/1")
+  expect tab.is_visible("There's no job card 1 here")
+}
+
+test "a clean plan becomes a card that has all of its figures" {
+  tab = open_tab("/")
+  submit_bushing(tab)
+  expect tab.texts(css(".job-card header")) == ["Lathe job card 1 Flanged bushing Waiting"]
+  expect tab.texts(css(".facts dd"))[..2] == ["Ada", "Aluminum, Ø30 × 75 mm"]
+  expect tab.texts(css(".part li")) == ["Ø30 × 6, bore 12", "Ø20 × 24, bore 12"]
+  expect tab.texts(css(".part .dimension")) == ["Ø30 × 6 bore 12", "Ø20 × 24 bore 12"]
+  expect tab.count(css(".operations .thumbnail")) == 7
+
+  // The blade's near side is 32.5 mm from end B, which is 42.5 mm out of the jaws.
+  expect tab.texts(css(".operations li:nth-child(5) .gauge b"))
+    == ["25 mm of Ø30", "42.5 mm", "10 mm"]
+  expect tab.texts(css(".operations li:nth-child(7) .gauge b"))
+    == ["20 mm of Ø20", "10 mm", "10 mm"]
+}
+
+test "the form links to its waiting card, which later changes don't reach" {
+  tab = open_tab("/")
+  submit_bushing(tab)
+  tab.click("Plan a job")
+  expect tab.is_visible("Waiting as job card 1") and not tab.is_visible("Submit to the steward")
+  enter(tab, "What you're making", "Another bushing")
+  expect tab.is_visible("Submit to the steward")
+  tab.visit("/cards/1")
+  expect tab.texts(css("h1")) == ["Flanged bushing"]
+}
+
+test "an approval has to be signed, and is kept" {
+  tab = open_tab("/")
+  submit_bushing(tab)
+  tab.click("Approve")
+  expect tab.is_visible("Sign the decision with your name.")
+  approve(tab)
+  tab.reload()
+  expect tab.texts(css(".stamp")) == ["Approved"] and not tab.is_visible("Approve")
+  expect tab.texts(css(".facts dd"))[3].starts_with("Sam, ")
+}
+
+test "a card is sent back with a reason, and its plan can be submitted again" {
+  tab = open_tab("/")
+  submit_bushing(tab)
+  tab.type("Steward's name", "Sam")
+  tab.click("Send back")
+  expect tab.texts(role(:alert)).has("Say in the note what has to change.")
+  tab.type("Note", "Drill a pilot hole first.")
+  tab.click("Send back")
+  expect tab.texts(css(".stamp")) == ["Sent back"]
+  expect tab.texts(css(".note dd")) == ["Drill a pilot hole first."]
+
+  tab.click("Copy to the form")
+  tab.click("Submit to the steward")
+  expect tab.texts(css(".job-card header")) == ["Lathe job card 2 Flanged bushing Waiting"]
+}
+
+test "when two stewards have a card open, the first decision stands" {
+  first = open_tab("/")
+  submit_bushing(first)
+  second = open_tab("/cards/1")
+  second.type("Steward's name", "Kim")
+  second.type("Note", "No.")
+  expect second.is_visible("Send back")
+  approve(first)
+  expect second.texts(css(".stamp")) == ["Approved"] and not second.is_visible("Send back")
+}
