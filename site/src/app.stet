@@ -3,6 +3,8 @@ import calls { CallError }
 import ./layout { Layout }
 import ./planner/planner
 import ./steward/card
+import ./steward/cards
+import ./steward/shop_limits
 
 view NotFound(error: CallError) at else in Layout {
   <main class="flow narrow"><h1>{error.message}</h1><p><a href="/">"Plan a job"</a></p></main>

@@ -3,16 +3,16 @@ import storage
 import extra/undo { History }
 import widgets/toasts
 import ./rules/examples
-import ./rules/limits { Limits }
 import ./rules/new_step { Operation, new_step }
 import ./rules/plan { Plan, Step }
 import ./rules/problems as checks
 import ./rules/review { Review }
+import ./shop
 
 live saved = storage.slot("draft", examples.nozzle, on.outside_change: follow_other_tab())
 
 pub var plan = @saved.value
-pub var review = Review(@plan.bar, @plan.steps, Limits {})
+pub var review = Review(@plan.bar, @plan.steps, shop.limits)
 pub live problems = checks.problems(@plan, @review)
 
 var history = History<Plan>.new()
@@ -43,10 +43,16 @@ pub fn select(index: Size) {
 }
 
 fn show(take next: Plan) {
-  first = @review.update(next.bar, next.steps, Limits {})
+  first = @review.update(next.bar, next.steps, shop.limits)
   serial = (@recheck?.serial else 0) + 1
   @recheck = if first < next.steps.size { Recheck { first, serial } } else { none }
   @plan = next
+}
+
+task follow_limits {
+  restart on shop.limits
+
+  if shop.limits != @review.limits { show(@plan) }
 }
 
 fn keep(take next: Plan) {

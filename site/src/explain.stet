@@ -78,8 +78,10 @@ fn explain_fault(fault: Fault, index: Size, review: Review) -> (Text, Text) {
       "Cut inside the jaws",
       "The tool goes {mm(-gap)} mm past the front of the jaws. {clearance(limits)}",
     )
-    :near_jaws(gap) =>
-      ("Cut too close to the jaws", "The tool comes to {mm(gap)} mm from them. {clearance(limits)}")
+    :near_jaws(gap) => (
+      "Cut too close to the jaws",
+      "The tool comes to {mm(gap)} mm from the jaws. {clearance(limits)}",
+    )
     :tailstock_in_way =>
       ("The tailstock is in the way", "Grip the bar without it to face, drill or part off.")
     :cuts_air => ("Nothing to cut", "There's no metal in the tool's path.")

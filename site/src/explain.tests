@@ -41,7 +41,7 @@ test "a bad cut is explained, and places are measured from end A as it is now" {
   expect said([grip_a, (:b, :turn(18, 50))])
     == "Step 2: Cut inside the jaws. The tool goes 5 mm past the front of the jaws. It has to stay 3 mm clear."
   expect said([grip_a, (:b, :turn(18, 44))])
-    == "Step 2: Cut too close to the jaws. The tool comes to 1 mm from them. It has to stay 3 mm clear."
+    == "Step 2: Cut too close to the jaws. The tool comes to 1 mm from the jaws. It has to stay 3 mm clear."
   faced: List<(End, Action)> = [(:b, :grip(25, false)), (:a, :face(2))]
   expect said(faced + [(:a, :groove(10, 5, 2))], bar: Bar { ..rod, bore: 10 })
     == "Step 3: The bar is cut in two. It comes apart 5 mm from end A."

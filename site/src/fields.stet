@@ -1,4 +1,5 @@
 // Fields for sizes. Each reports a size once it's entered, and only if it's valid.
+import ./rules/limits { Ratio }
 import ./rules/measure { Allowance, Dimension, End }
 
 // Where several fields share a label, `owner` tells a screen reader whose each one is.
@@ -25,11 +26,17 @@ pub view AllowanceField(label: Str, size: Allowance, on.change: Allowance, owner
   </Labeled>
 }
 
+pub view RatioField(label: Str, ratio: Ratio, on.change: Ratio) {
+  <Labeled label={label} unit="× Ø">
+    <input inputmode="decimal" aria-label={label} value={ratio} on.change={on.change(value)}/>
+  </Labeled>
+}
+
 fn full_name(label: Str, owner: Str?) -> Text {
   if owner is some(name) { "{label} of {name}" } else { label }
 }
 
-pub view Labeled(label: Str, unit: Str, children: view()) {
+view Labeled(label: Str, unit: Str, children: view()) {
   <label class="size-field">
     <span class="caption">{label}</span>
     <span class="input">children() <span class="muted">{unit}</span></span>

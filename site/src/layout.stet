@@ -4,9 +4,11 @@ import router
 import widgets/toasts
 import widgets/tooltips
 import ./drawing/metal { Paints }
+import ./shop
 
 pub view Layout(children: view()) {
   live screen = router.segments().first() else ""
+  live waiting = shop.desk.cards.count(card => card.verdict == :waiting)
 
   <div class="shell">
     <header>
@@ -14,6 +16,15 @@ pub view Layout(children: view()) {
       <nav>
         <a href="/" aria-current={if @screen == "" { "page" }}>
           <Icon name={icons.pencil_ruler}/>"Plan a job"
+        </a>
+        <a href="/cards" aria-current={if @screen == "cards" { "page" }}>
+          <Icon name={icons.clipboard_check}/>"Job cards"
+          if @waiting > 0 {
+            <span class="badge warning">{@waiting}<span class="sr-only">" waiting"</span></span>
+          }
+        </a>
+        <a href="/limits" aria-current={if @screen == "limits" { "page" }}>
+          <Icon name={icons.sliders_horizontal}/>"Shop limits"
         </a>
       </nav>
     </header>

@@ -1,6 +1,7 @@
 // The shop's limits and its job cards, which are kept in this browser.
 import storage
 import ./rules/desk { Desk, Signature }
+import ./rules/limits { Limits }
 import ./rules/plan { Plan }
 
 live saved = storage.slot("desk", Desk())
@@ -20,4 +21,8 @@ pub fn approve(number: Int, signature: Signature) {
 
 pub fn send_back(number: Int, signature: Signature) {
   @saved.change(it => it.send_back(number, signature))
+}
+
+pub fn change_limits(make_change: pure fn(edit Limits)) {
+  @saved.change(it => make_change(edit it.limits))
 }

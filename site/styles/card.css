@@ -56,14 +56,14 @@
 }
 
 .stamp.approved { color: var(--good) }
-.stamp.returned { color: var(--bad) }
+.stamp:is(.returned, .lapsed) { color: var(--bad) }
 
 .facts { display: flex; flex-wrap: wrap; gap: .6rem 2.2rem; margin: 1rem 0; padding: .8rem 0; border-block: 1px solid var(--line) }
 .facts dd { margin: 0; overflow-wrap: anywhere }
 .facts .note { width: 100%; white-space: pre-wrap }
 
-.lapsed { margin-block: 1rem; padding: .7rem 1rem; border: 2px solid var(--bad); border-radius: 6px; color: var(--bad) }
-.lapsed ul { margin: .3rem 0 0 }
+.breaches { margin-block: 1rem; padding: .7rem 1rem; border: 2px solid var(--bad); border-radius: 6px; color: var(--bad) }
+.breaches ul { margin: .3rem 0 0 }
 
 .part { display: flex; flex-wrap: wrap; align-items: center; gap: 1rem; margin-bottom: 1rem }
 .part > .scene { --ground: var(--paper); --ink: #26231a; --faint-ink: #675f49; flex: 1 1 22rem; width: 0 }

@@ -87,3 +87,7 @@
 
 .toolbar { display: flex; gap: .1rem; margin-inline: -.4rem }
 .toolbar .end { margin-inline-start: auto }
+
+.limits > section { display: flex; flex-wrap: wrap; align-items: start; gap: .8rem 2rem }
+.limits > section > hgroup { flex: 0 1 17rem }
+.limit-fields { flex: 1 1 20rem; display: grid; grid-template-columns: repeat(auto-fill, minmax(9.5rem, 1fr)); gap: .8rem; margin: 0 }

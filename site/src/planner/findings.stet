@@ -21,29 +21,25 @@ pub view Findings() {
           "{@count.with_noun("thing", "things")} to fix"
         }
       </h2>
-      <Submit/>
+      // This is never disabled or replaced, since the field that's being left may change the
+      // verdict.
+      <button class.primary={@count == 0} on.click={submit()}>"Submit to the steward"</button>
     </header>
     <ul>
       for i, problem in draft.problems key i { <li><Finding problem={problem}/></li> }
     </ul>
-    if @count == 0 {
-      <p class="all-clear">
-        "Every grip holds, every cut clears the jaws, and the part comes out to size."
-      </p>
-    }
+    if @count == 0 { <AllClear/> }
     <Suggestion/>
   </section>
 }
 
-// The button is never disabled, since the field that's being left may fix the last problem.
-view Submit() {
-  if shop.desk.waiting_card(draft.plan.renumbered()) is some(card) {
-    <a class="button" href="/cards/{card.number}">"Waiting as job card {card.number}"</a>
-  } else {
-    <button class.primary={draft.problems.is_empty()} on.click={submit()}>
-      "Submit to the steward"
-    </button>
-  }
+view AllClear() {
+  <p class="all-clear">
+    "Every grip holds, every cut clears the jaws, and the part comes out to size."
+    if shop.desk.waiting_card(draft.plan.renumbered()) is some(card) {
+      " " <a href="/cards/{card.number}">"It's waiting as job card {card.number}."</a>
+    }
+  </p>
 }
 
 fn submit() {

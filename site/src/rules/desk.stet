@@ -7,22 +7,24 @@ import ./problems { is_blank, is_clean, problems_under }
 pub data Signature { steward: Text, note: Text, at: Moment }
 pub type Verdict = waiting | approved(Signature) | returned(Signature)
 
+// A card has its own copy of the plan, so later changes to the form don't reach it.
+pub data Card { key number: Int, plan: Plan, submitted: Moment, verdict: Verdict = :waiting }
+
 pub table Status | label: Str {
   waiting        | "Waiting"
   approved       | "Approved"
   returned       | "Sent back"
+  lapsed         | "Outside the limits"
 }
 
-pub fn Verdict.status(self) -> Status {
-  match self {
-    :waiting => :waiting
-    :approved(_) => :approved
-    :returned(_) => :returned
-  }
-}
+// A card that breaks the present limits mustn't look approved, whatever was decided before.
+pub fn Card.status(self, limits: Limits) -> Status {
+  claim if result is :waiting | :approved { is_clean(@plan, limits) }
 
-// A card has its own copy of the plan, so later changes to the form don't reach it.
-pub data Card { key number: Int, plan: Plan, submitted: Moment, verdict: Verdict = :waiting }
+  if @verdict is :returned(_) { return :returned }
+  if not problems_under(@plan, limits).is_empty() { return :lapsed }
+  if @verdict == :waiting { :waiting } else { :approved }
+}
 
 pub type Refusal = not_clean | no_such_card | already_decided | unsigned | no_reason
 

@@ -61,12 +61,14 @@ view CardPage(card: Card) {
 }
 
 view Heading(card: Card) {
+  status = card.status(shop.limits)
+
   <header>
     <hgroup>
       <p>"Lathe job card {card.number}"</p>
       <h1>{card.plan.title}</h1>
     </hgroup>
-    <p class="stamp {card.verdict.status().name}">{card.verdict.status().label}</p>
+    <p class="stamp {status.name}">{status.label}</p>
   </header>
   <dl class="facts">
     <div><dt>"Member"</dt><dd>{card.plan.member}</dd></div>
@@ -74,7 +76,9 @@ view Heading(card: Card) {
     <div><dt>"Submitted"</dt><dd>{locale.date_time(card.submitted)}</dd></div>
     if card.verdict is :approved(signature) | :returned(signature) {
       <div>
-        <dt>"{card.verdict.status().label} by"</dt>
+        <dt>
+          if card.verdict is :approved(_) { "Approved by" } else { "Sent back by" }
+        </dt>
         <dd>"{signature.steward}, {locale.date_time(signature.at)}"</dd>
       </div>
       if not signature.note.is_empty() {
@@ -85,7 +89,7 @@ view Heading(card: Card) {
 }
 
 view Lapsed(found: [Problem], plan: Plan, review: Review) {
-  <div class="lapsed" role="alert">
+  <div class="breaches" role="alert">
     <b>"Don't run this job. It doesn't pass the shop's present limits."</b>
     <ul>
       for i, problem in found key i {

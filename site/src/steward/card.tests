@@ -33,9 +33,12 @@ test "the form links to its waiting card, which later changes don't reach" {
   tab = open_tab("/")
   submit_bushing(tab)
   tab.click("Plan a job")
-  expect tab.is_visible("Waiting as job card 1") and not tab.is_visible("Submit to the steward")
+  expect tab.is_visible("It's waiting as job card 1.")
+  tab.click("Submit to the steward")
+  expect tab.is_visible("Lathe job card 1")
+  tab.click("Plan a job")
   enter(tab, "What you're making", "Another bushing")
-  expect tab.is_visible("Submit to the steward")
+  expect not tab.is_visible("It's waiting as job card 1.")
   tab.visit("/cards/1")
   expect tab.texts(css("h1")) == ["Flanged bushing"]
 }

@@ -1,0 +1,139 @@
+// Where the steward sets the limits that every plan is checked against.
+import widgets/dialog
+import ../fields { AllowanceField, RatioField, SizeField }
+import ../layout { Layout }
+import ../rules/limits { Limits }
+import ../shop
+
+pub view ShopLimits() at "/limits" in Layout {
+  <title>"Shop limits · Lathe Job Approval"</title>
+  <main class="flow limits">
+    <header>
+      <hgroup>
+        <h1>"Shop limits"</h1>
+        <p>
+          "These start as guesses for a small lathe, so set them for yours. A change rechecks the form and every job card."
+        </p>
+      </hgroup>
+      <button disabled={shop.limits == Limits {}} on.click={ask_to_reset()}>"Reset"</button>
+    </header>
+    if shop.limits.smallest_grip > shop.limits.largest_grip
+        or shop.limits.least_contact > shop.limits.jaw_length {
+      <p class="alert warning" role="alert">
+        "No grip can pass. Check the chuck's range, and that the jaws are long enough for the least contact."
+      </p>
+    }
+    <Chuck/>
+    <Grip/>
+    <Overhang/>
+    <Cutting/>
+    <dialog.ConfirmDialog/>
+  </main>
+}
+
+action ask_to_reset() {
+  skip if running
+
+  detail = "The shop's own limits will be replaced by those that this page came with."
+  if await dialog.confirm("Reset the limits?", detail, accept: "Reset them", is_destructive: true) {
+    shop.change_limits(it => it = Limits {})
+  }
+}
+
+view Group(title: Str, about: Str, children: view()) {
+  <section>
+    <hgroup><h2>{title}</h2><p>{about}</p></hgroup>
+    <div class="limit-fields">children()</div>
+  </section>
+}
+
+view Chuck() {
+  <Group title="The chuck" about="Metal that goes in past the jaws has to fit inside the spindle.">
+    <SizeField
+      label="Smallest diameter"
+      size={shop.limits.smallest_grip}
+      on.change={shop.change_limits(it => it.smallest_grip = value)}
+    />
+    <SizeField
+      label="Largest diameter"
+      size={shop.limits.largest_grip}
+      on.change={shop.change_limits(it => it.largest_grip = value)}
+    />
+    <SizeField
+      label="Jaw length"
+      size={shop.limits.jaw_length}
+      on.change={shop.change_limits(it => it.jaw_length = value)}
+    />
+    <SizeField
+      label="Spindle bore"
+      size={shop.limits.spindle_bore}
+      on.change={shop.change_limits(it => it.spindle_bore = value)}
+    />
+    <SizeField
+      label="Spindle length"
+      size={shop.limits.spindle_length}
+      on.change={shop.change_limits(it => it.spindle_length = value)}
+    />
+  </Group>
+}
+
+view Grip() {
+  <Group title="A sound grip" about="The jaws touch only the widest metal between them.">
+    <SizeField
+      label="Least contact"
+      size={shop.limits.least_contact}
+      on.change={shop.change_limits(it => it.least_contact = value)}
+    />
+    <SizeField
+      label="Least wall in the jaws"
+      size={shop.limits.least_gripped_wall}
+      on.change={shop.change_limits(it => it.least_gripped_wall = value)}
+    />
+  </Group>
+}
+
+view Overhang() {
+  <Group
+    title="Overhang"
+    about="How many diameters of bar may hang from the jaws, or from any neck beyond them."
+  >
+    <RatioField
+      label="Unsupported"
+      ratio={shop.limits.overhang_ratio}
+      on.change={shop.change_limits(it => it.overhang_ratio = value)}
+    />
+    <RatioField
+      label="With the tailstock"
+      ratio={shop.limits.tailstock_ratio}
+      on.change={shop.change_limits(it => it.tailstock_ratio = value)}
+    />
+    <SizeField
+      label="Largest center hole"
+      size={shop.limits.largest_center_hole}
+      on.change={shop.change_limits(it => it.largest_center_hole = value)}
+    />
+  </Group>
+}
+
+view Cutting() {
+  <Group
+    title="Cutting"
+    about="Every tool keeps clear of the jaws, even a drill that is inside the bar."
+  >
+    <AllowanceField
+      label="Clearance from the jaws"
+      size={shop.limits.jaw_clearance}
+      on.change={shop.change_limits(it => it.jaw_clearance = value)}
+    />
+    <SizeField
+      label="Least wall anywhere"
+      size={shop.limits.least_wall}
+      on.change={shop.change_limits(it => it.least_wall = value)}
+    />
+    <SizeField
+      label="Parting blade width"
+      size={shop.limits.blade_width}
+      on.change={shop.change_limits(it => it.blade_width = value)}
+    />
+  </Group>
+}

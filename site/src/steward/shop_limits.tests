@@ -1,0 +1,77 @@
+import json
+import test_tabs { css, open_tab, role }
+import ../helpers { approve, enter, findings, submit_bushing }
+import ../rules/desk { Desk }
+
+with test_tabs
+
+test "each field sets its own limit" {
+  tab = open_tab("/limits")
+  labels = [
+    "Smallest diameter", "Largest diameter", "Jaw length", "Spindle bore", "Spindle length",
+    "Least contact", "Least wall in the jaws", "Unsupported", "With the tailstock",
+    "Largest center hole", "Clearance from the jaws", "Least wall anywhere", "Parting blade width",
+  ]
+
+  for i, label in labels { enter(tab, label, "{i + 11}") }
+
+  tab.reload()
+  for i, label in labels { expect tab.value(label).to_float() == F64(i + 11) }
+
+  expect json.decode<Desk>(tab.stored(:local, "desk") else "").limits == Limits {
+    smallest_grip: 11,
+    largest_grip: 12,
+    jaw_length: 13,
+    spindle_bore: 14,
+    spindle_length: 15,
+    least_contact: 16,
+    least_gripped_wall: 17,
+    overhang_ratio: 18,
+    tailstock_ratio: 19,
+    largest_center_hole: 20,
+    jaw_clearance: 21,
+    least_wall: 22,
+    blade_width: 23,
+  }
+
+  expect tab.count(css(".alert.warning")) == 1
+}
+
+test "new limits recheck the form, even in another tab" {
+  (member, steward) = (open_tab("/"), open_tab("/limits"))
+  expect findings(member) == ["Surface removed too early", "Your name is missing"]
+  enter(steward, "Unsupported", "3.8")
+  expect findings(member) == ["Your name is missing"]
+  expect member.is_visible("Rechecked steps 1 to 9.")
+  steward.click("Plan a job")
+  expect steward.texts(css(".gauge dd"))[1] == "45 mm at most 45.6 mm"
+}
+
+test "a card can't be approved under limits that it breaks, and says so if it already was" {
+  tab = open_tab("/")
+  submit_bushing(tab, member: "Ada")
+  approve(tab)
+  submit_bushing(tab, member: "Grace")
+  tab.click("Shop limits")
+  enter(tab, "Clearance from the jaws", "9")
+  tab.visit("/cards")
+  expect tab.texts(css("tbody .badge")) == ["Outside the limits", "Outside the limits"]
+  tab.visit("/cards/2")
+  expect tab.is_disabled("Approve")
+  tab.visit("/cards/1")
+  expect tab.texts(css(".breaches li"))
+    == ["Step 4: The tool comes to 8.5 mm from the jaws. It has to stay 9 mm clear."]
+  expect tab.texts(css(".stamp")) == ["Outside the limits"]
+}
+
+test "the limits are reset only if that's confirmed" {
+  tab = open_tab("/limits")
+  expect tab.is_disabled("Reset")
+  enter(tab, "Jaw length", "30")
+  tab.click("Reset")
+  tab.press("escape")
+  expect tab.value("Jaw length") == "30"
+  tab.click("Reset")
+  tab.click(role(:button, "Reset them"))
+  expect tab.value("Jaw length") == "25.00"
+}
