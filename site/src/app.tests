@@ -1,4 +1,5 @@
-import test_tabs { css, open_tab }
+import test_tabs { css, open_tab, role }
+import ./helpers { submit_bushing }
 
 with test_tabs
 
@@ -51,4 +52,23 @@ test "the gauges give a cut's grip, overhang and clearance" {
   expect tab.texts(css(".gauge dd"))
     == ["25 mm of Ø32 at least 8 mm", "44 mm at most 96 mm", "8 mm at least 3 mm"]
   expect tab.count(css(".gauge.over")) == 0
+}
+
+test "every screen fits a phone" {
+  set_time_limit(120s)
+  tab = open_tab("/")
+  tab.resize(360, 760)
+  page = css("html")
+  tab.click("Step 9: Groove to Ø10")
+  expect not tab.overflows_horizontally(page)
+  for name in ["Starting bar", "Finished part"] {
+    tab.click(role(:tab, name))
+    expect not tab.overflows_horizontally(page)
+  }
+
+  submit_bushing(tab)
+  for address in ["/cards/1", "/cards", "/limits"] {
+    tab.visit(address)
+    expect not tab.overflows_horizontally(page)
+  }
 }

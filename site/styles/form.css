@@ -1,5 +1,7 @@
 /* The form's steps and fields. */
 .form { display: grid; gap: .7rem; min-width: 0 }
+.form > hgroup > * { margin: 0 }
+.form h1 { font-size: 1.3rem }
 .form [role=tab] { flex: 1; justify-content: center }
 .form [role=tabpanel] { min-width: 0; margin: 0; padding: 0 }
 
@@ -91,3 +93,4 @@
 .limits > section { display: flex; flex-wrap: wrap; align-items: start; gap: .8rem 2rem }
 .limits > section > hgroup { flex: 0 1 17rem }
 .limit-fields { flex: 1 1 20rem; display: grid; grid-template-columns: repeat(auto-fill, minmax(9.5rem, 1fr)); gap: .8rem; margin: 0 }
+.limits > section { border-top: 1px solid var(--border) }

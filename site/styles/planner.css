@@ -4,12 +4,14 @@
   grid-template-columns: minmax(22rem, 27rem) minmax(0, 1fr);
   align-items: start;
   gap: 1rem 1.5rem;
+  width: 100%;
   max-width: 88rem;
   margin-inline: auto;
   padding: 1rem 1.5rem 3rem;
 }
 
-.viewer { overflow: hidden; border-radius: 12px; color: var(--ink) }
+.viewer .scene { max-height: max(42dvh, 100dvh - 29rem) }
+.viewer { flex: none; overflow: hidden; border-radius: 12px; color: var(--ink) }
 .viewer > header { display: flex; align-items: center; gap: .4rem; padding: .8rem 1rem .4rem 1.2rem }
 .viewer hgroup { flex: 1; min-width: 0 }
 .viewer hgroup > * { margin: 0 }
@@ -45,9 +47,17 @@
 .key-ghost::before { border: 1.5px dashed var(--ghost) }
 .key-keep-out::before { background: #ffd54a44 }
 
-.results { display: grid; gap: 1rem; min-width: 0 }
+.results {
+  position: sticky;
+  top: calc(var(--look-bars) + 1rem);
+  display: flex;
+  flex-direction: column;
+  gap: .8rem;
+  min-width: 0;
+  max-height: calc(100dvh - var(--look-bars) - 2rem);
+}
 
-.findings { --tone: var(--bad); padding: .8rem; border: 1px solid var(--border); border-radius: 12px; background: var(--card) }
+.findings { --tone: var(--bad); min-height: 5.5rem; overflow-y: auto; padding: .8rem; border: 1px solid var(--border); border-radius: 12px; background: var(--card) }
 .findings.clean { --tone: var(--good) }
 .findings > header { display: flex; flex-wrap: wrap; align-items: center; gap: .5rem; padding-inline-start: .4rem }
 .findings > header > svg { width: 1.3rem; height: 1.3rem; color: var(--tone) }
@@ -77,3 +87,26 @@
 .suggestion > button { border: 1px solid var(--primary-text); background: var(--card); color: var(--primary-text) }
 
 .all-clear { margin: .2rem .4rem; color: var(--muted-foreground) }
+
+/* In one column the drawing comes first, and stays in view while the form scrolls under it. */
+@media (width < 60rem) {
+  .planner { display: flex; flex-direction: column; align-items: stretch; padding: .6rem .6rem 2rem }
+  .results { display: contents }
+  .viewer { order: -1 }
+  .viewer .scene { max-height: 28dvh }
+  .viewer > header { padding: .5rem .6rem 0 .8rem }
+  .viewer > footer { padding: .4rem .8rem }
+  .viewer h2 { font-size: 1rem }
+  .viewer :is(.legend:not(.across), h2 small) { display: none }
+  .viewer div:has(> button[aria-label="Zoom in"]) { inset: .3rem auto auto .3rem; flex-direction: column }
+  .viewer div:has(> button[aria-label="Zoom in"]) > [aria-disabled=true] { display: none }
+  .gauges { gap: .2rem 1.2rem; font-size: .85rem }
+  .finding { flex-direction: column; gap: 0 }
+  .step-editor .fields { flex-wrap: wrap }
+  .step-editor .size-field { min-width: 5.4rem }
+}
+
+@media (width < 60rem) and (height >= 44rem) {
+  .viewer { position: sticky; top: 3.25rem; z-index: 2 }
+  :root:has(.planner) { scroll-padding-top: 23rem }
+}

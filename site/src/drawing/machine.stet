@@ -7,6 +7,9 @@ import ./frame { Box, Frame }
 const chuck_radius = 158.0
 const chuck_length = 96.0
 
+// Anything this long runs off the edge of the drawing, however wide the window is.
+const beyond = 3000.0
+
 // `opening` is how far the jaws still are from the metal, as they close.
 pub view Chuck(
   hold: Hold,
@@ -24,7 +27,7 @@ pub view Chuck(
   stair = length / 3.0
 
   <g class="chuck" class.faulty={is_faulty} transform="translate({face} {frame.axis})">
-    <rect class="bore" x={-face} y={-bore} width={max(face - length, 0.0)} height={bore * 2.0}/>
+    <rect class="bore" x={-length - beyond} y={-bore} width={beyond} height={bore * 2.0}/>
     <rect
       class="far-side"
       x={-length - chuck_length}
@@ -34,7 +37,7 @@ pub view Chuck(
     />
     for flip in [1, -1] {
       <g transform="scale(1 {flip})">
-        <rect class="casting" x={-face} y={bore} width={max(face - length, 0.0)} height="18"/>
+        <rect class="casting" x={-length - beyond} y={bore} width={beyond} height="18"/>
         <rect
           class="casting"
           x={-length - chuck_length}
@@ -67,7 +70,7 @@ pub view Chuck(
 pub view Tailstock(shape: Shape, frame: Frame) {
   <g class="tailstock" transform="translate({frame.box(shape.span(), 0).right()} {frame.axis})">
     <path class="jaw" d="M-8 0l42 -24h26v48h-26Z"/>
-    <rect class="casting" x="60" y="-36" width="400" height="72" rx="5"/>
+    <rect class="casting" x="60" y="-36" width={beyond} height="72" rx="5"/>
   </g>
 }
 
@@ -94,7 +97,7 @@ pub view Drill(x: F64, y: F64, radius: F64, is_mirrored: Bool) {
   point = radius * 0.6
 
   <g class="tool" transform="translate({x} {y}) scale({if is_mirrored { -1 } else { 1 }} 1)">
-    <path class="shank" d="M0 0l{point} {-radius}H900v{radius * 2.0}H{point}Z"/>
+    <path class="shank" d="M0 0l{point} {-radius}H{beyond}v{radius * 2.0}H{point}Z"/>
     for turn in 0..12 {
       <path
         class="flute"

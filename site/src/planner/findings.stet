@@ -26,10 +26,14 @@ pub view Findings() {
       <button class.primary={@count == 0} on.click={submit()}>"Submit to the steward"</button>
     </header>
     <ul>
-      for i, problem in draft.problems key i { <li><Finding problem={problem}/></li> }
+      for i, problem in draft.problems key i {
+        <li>
+          <Finding problem={problem}/>
+          if i == 0 { <Suggestion problem={problem}/> }
+        </li>
+      }
     </ul>
     if @count == 0 { <AllClear/> }
-    <Suggestion/>
   </section>
 }
 
@@ -62,8 +66,7 @@ view Finding(problem: Problem) {
   </button>
 }
 
-view Suggestion() {
-  problem = draft.problems.first() else return
+view Suggestion(problem: Problem) {
   move = suggest_move(draft.plan, draft.review, problem) else return
   side = if move.to > move.from { "after" } else { "before" }
 

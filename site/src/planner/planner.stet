@@ -30,8 +30,13 @@ pub view Planner() at "/" in Layout {
       none => {}
     }}
   >
-    <h1 class="sr-only">"Plan a job"</h1>
     <section class="form" aria-label="Job form">
+      <hgroup>
+        <h1>"Plan a job for the lathe"</h1>
+        <p>
+          "Every step must leave something solid to hold the bar by. Press Play to watch this plan, or start your own."
+        </p>
+      </hgroup>
       <Toolbar/>
       <div class="fields">
         <label>
