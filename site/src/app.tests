@@ -1,5 +1,10 @@
-import test_tabs { css, open_tab, role }
-import ./helpers { submit_bushing }
+import json
+import test_tabs { BrowserTab, css, open_tab, role }
+import ./helpers { findings, submit_bushing }
+import ./rules/examples { numbered }
+import ./rules/measure { Dimension, End, Mm }
+import ./rules/plan { Action, Bar, Plan, Section }
+import ./wording { step_title }
 
 with test_tabs
 
@@ -71,4 +76,59 @@ test "every screen fits a phone" {
     tab.visit(address)
     expect not tab.overflows_horizontally(page)
   }
+}
+
+fn open_with(plan: Plan) -> BrowserTab {
+  tab = open_tab("/")
+  tab.store(:local, "draft", json.encode(plan))
+  tab
+}
+
+test "the smallest and the largest sizes can be drawn at every step" {
+  set_time_limit(120s)
+  size: Dimension = each(0.01, 2000)
+  bar = Bar { material: :copper, diameter: each(0.01, 2000), length: each(0.01, 2000) }
+  steps = numbered([
+    (:a, :grip(size, true)),
+    (:b, :groove(size, 0, size)),
+    (:a, :drill(size, size)),
+    (:b, :turn(size, size)),
+    (:b, :part_off(size)),
+    (:a, :face(size)),
+  ])
+
+  tab = open_with(Plan {
+    bar,
+    steps,
+    sections: [Section { length: size, diameter: size, bore: 5 }],
+  })
+
+  for index, step in steps {
+    tab.click("Step {index + 1}: {step_title(step)}")
+    expect tab.count(css(".workpiece")) == 1
+  }
+
+  for name in ["Starting bar", "Finished part"] {
+    tab.click(role(:tab, name))
+    expect tab.count(css(".workpiece")) == 1
+  }
+}
+
+test "the longest plan is checked, and takes no more steps" {
+  set_time_limit(120s)
+  var actions: List<(End, Action)> = [(:a, :grip(25, false))]
+  for i in 0..58 { actions.push((:b, :groove(70, Mm(i * 2 + 1), 1))) }
+
+  actions.push((:b, :grip(10, false)))
+  bar = Bar { material: :steel, diameter: 80, length: 200 }
+  tab = open_with(Plan { bar, steps: numbered(actions) })
+  expect findings(tab)[0] == "Surface removed too early"
+  expect tab.is_disabled("Add a step: Face") and tab.is_visible("A plan has room for 60 steps.")
+}
+
+test "clicking and typing at random breaks nothing" {
+  set_time_limit(120s)
+  tab = open_tab("/")
+  tab.set_frame_rate(4)
+  tab.run_random_steps(80)
 }

@@ -67,3 +67,14 @@ test "a part that comes out wrong is explained" {
   expect said_of_part(Section { length: 30, diameter: 18, bore: 4 })
     == "Finished part: Section 1 has the wrong bore. The steps leave no hole where you want Ø4."
 }
+
+test "every problem of any plan can be explained, and its cause comes before it" (
+  plan: Plan,
+  limits: Limits,
+) {
+  review = Review(plan.bar, plan.steps, limits)
+  for problem in problems(plan, review) {
+    expect not explain(problem, plan, review).detail.is_empty()
+    if problem is :step(index, _, some(cause)) { expect cause < index }
+  }
+}

@@ -4,7 +4,7 @@ import ../draft
 import ../fields { AllowanceField, SizeField }
 import ../rules/finish { total_length }
 import ../rules/measure { mm }
-import ../rules/plan { Section }
+import ../rules/plan { Section, most_rows }
 
 pub view PartForm() {
   live sections = draft.plan.sections
@@ -17,7 +17,9 @@ pub view PartForm() {
       for index, section in @sections key index { <SectionRow index={index} section={section}/> }
     </ol>
     <div class="row">
-      <button on.click={add_section()}><Icon name={icons.plus}/>"Add a section"</button>
+      <button disabled={@sections.size == most_rows} on.click={add_section()}>
+        <Icon name={icons.plus}/>"Add a section"
+      </button>
       <span class="total end muted">"{mm(total_length(@sections))} mm in all"</span>
     </div>
   </div>

@@ -4,11 +4,13 @@ import extra/sortable { Sortable }
 import ../draft
 import ../drawing/metal { Thumbnail }
 import ../rules/new_step { Operation }
-import ../rules/plan { Step }
+import ../rules/plan { Step, most_rows }
 import ../wording { step_detail, step_title }
 import ./step_editor { StepEditor }
 
 pub view Steps() {
+  is_full = draft.plan.steps.size == most_rows
+
   if draft.plan.steps.is_empty() {
     <p class="empty">
       "There are no steps yet. Begin with a grip, which puts the bar in the chuck."
@@ -30,11 +32,18 @@ pub view Steps() {
   </p>
   <div class="add-step" role="group" aria-label="Add a step">
     for operation in Operation.all {
-      <button aria-label="Add a step: {operation.label}" on.click={draft.add_step(operation)}>
+      <button
+        aria-label="Add a step: {operation.label}"
+        disabled={is_full}
+        on.click={draft.add_step(operation)}
+      >
         <Icon name={icons.plus}/>{operation.label}
       </button>
     }
   </div>
+  if is_full {
+    <p class="muted">"A plan has room for {most_rows} steps."</p>
+  }
 }
 
 fn describe_recheck(first: Size, count: Size) -> Text {

@@ -30,13 +30,16 @@ pub data Step { key id: Int, end: End, action: Action }
 // One stretch of the finished part. They're listed from end A.
 pub data Section { length: Dimension, diameter: Dimension, bore: Allowance = 0 }
 
+// The whole plan is checked and drawn at each change, which a far longer one would make too slow.
+pub const most_rows = 60
+
 pub data Plan {
   title: Text = "",
   member: Text = "",
   bar: Bar,
   steps: List<Step> = [],
   sections: List<Section> = [],
-}
+} where steps.size <= most_rows and sections.size <= most_rows
 
 pub Plan is Json
 
