@@ -143,3 +143,24 @@ pub spec fn is_safe(hold: Hold, shape: Shape, limits: Limits) -> Bool {
         and (place.to <= 0 or whole.to - max(place.from, 0) <= allowed)
     }
 }
+
+// The harms that a safe hold rules out, said without the helpers that the check uses: real metal
+// is between the jaws, and the bar sticks out by no more than the shop's ratio of that metal.
+pub proof fn safe_hold_has_something_solid(hold: Hold, shape: Shape, limits: Limits) {
+  require is_safe(hold, shape, limits)
+
+  spec ratio = if hold.has_tailstock { limits.tailstock_ratio } else { limits.overhang_ratio }
+  claim any ring in shape.rings {
+    (from, to) = (ring.span.from, ring.span.to)
+    is_between_jaws = match hold.end {
+      :a => from < hold.face and to > hold.face - limits.jaw_length
+      :b => to > hold.face and from < hold.face + limits.jaw_length
+    }
+
+    out = if hold.end == :a { shape.span().to - hold.face } else { hold.face - shape.span().from }
+    is_between_jaws
+      and ring.diameter >= limits.smallest_grip
+      and (ring.bore == 0 or ring.diameter - ring.bore >= limits.least_gripped_wall * 2)
+      and out.units * 10 <= ring.diameter.units * ratio.units
+  }
+}
