@@ -59,6 +59,21 @@ test "the gauges give a cut's grip, overhang and clearance" {
   expect tab.count(css(".gauge.over")) == 0
 }
 
+// The nozzle is drawn at 6.125 units to the millimeter, from x = 275.625, with its axis at y = 174.
+test "the jaws, the chips and the finished outline are drawn where they belong" {
+  tab = open_tab("/")
+  tab.click("Step 6: Turn to Ø24")
+
+  // End B has lost 1 mm and is 24 mm into the chuck, whose jaws close on Ø12.
+  expect tab.attribute(css(".chuck"), "transform") == "translate(428.75 174)"
+  expect tab.attribute(css(".chuck g:last-of-type .teeth"), "d") == "M0 39.75h-153.125"
+  expect tab.attribute(css(".scene .chips"), "d")
+    == "M581.9 100.5H704.4V76.0H581.9ZM581.9 247.5H704.4V272.0H581.9Z"
+  expect (tab.attribute(css(".ghost-line"), "d") else "").starts_with(
+    "M704.4 174.0V100.5H581.9V76.0"
+  )
+}
+
 test "every screen fits a phone" {
   set_time_limit(120s)
   tab = open_tab("/")

@@ -28,6 +28,11 @@ pub view Layout(children: view()) {
         </a>
       </nav>
     </header>
+    if shop.is_unreadable {
+      <p class="alert danger" role="alert">
+        "The saved limits and job cards couldn't be read, so plans are being checked against the default limits. Tell the steward."
+      </p>
+    }
     children()
   </div>
   <Paints/>

@@ -8,6 +8,7 @@ live saved = storage.slot("desk", Desk())
 
 pub live desk = @saved.value
 pub live limits = @desk.limits
+pub live is_unreadable = @saved.is_unreadable
 
 // Each of these works on the newest saved desk, so a rule holds even against another tab.
 pub fn submit(plan: Plan) -> Int {

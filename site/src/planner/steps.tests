@@ -95,6 +95,18 @@ test "moving a step rechecks from the first one that moved" {
   expect tab.count(css(".step-row.passes")) == 9
 }
 
+test "a step can be dragged up, and a move that's called off changes nothing" {
+  tab = open_tab("/")
+  before = steps(tab)
+  tab.focus("Move Drill Ø6")
+  for key in ["space", "down", "escape"] { tab.press(key) }
+
+  expect steps(tab) == before and tab.is_disabled("Undo")
+  tab.drag("Move Drill Ø6", "Move Face end B")
+  expect steps(tab)[..3] == ["Grip end A", "Drill Ø6", "Face end B"]
+  expect tab.is_visible("Rechecked steps 2 to 9.")
+}
+
 test "the suggested move does what it says" {
   tab = open_tab("/")
   tab.click("Move step 4 after step 8")

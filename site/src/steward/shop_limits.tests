@@ -75,3 +75,10 @@ test "the limits are reset only if that's confirmed" {
   tab.click(role(:button, "Reset them"))
   expect tab.value("Jaw length") == "25.00"
 }
+
+test "limits that can't be read aren't replaced in silence" {
+  tab = open_tab("/")
+  expect tab.count(css(".shell > .alert")) == 0
+  tab.store(:local, "desk", `{"limits": {"overhang_ratio": -3}, "cards": []}`)
+  expect tab.has_text(css(".shell > .alert"), "checked against the default limits")
+}
