@@ -74,6 +74,17 @@ test "the jaws, the chips and the finished outline are drawn where they belong" 
   )
 }
 
+test "the overhang that's too much is shaded, and a thumbnail turns with the bar" {
+  tab = open_tab("/")
+
+  // Of the 45 mm beyond the jaws, the last 9 are too much.
+  expect tab.attribute(css(".fault-mark rect"), "x") == "649.25"
+  expect tab.attribute(css(".fault-mark rect"), "width") == "55.125"
+
+  // A thumbnail has 2.25 units to the millimeter from x = 17.25, and the jaws reach 25 mm along it.
+  expect (tab.attribute(css(".selected .grip-mark"), "d") else "").starts_with("M0 0h73.5v")
+}
+
 test "every screen fits a phone" {
   set_time_limit(120s)
   tab = open_tab("/")

@@ -43,6 +43,15 @@ test "the form links to its waiting card, which later changes don't reach" {
   expect tab.texts(css("h1")) == ["Flanged bushing"]
 }
 
+test "a plan that was reordered is recognized as the one that's waiting" {
+  tab = open_tab("/")
+  tab.click("Move step 4 after step 8")
+  enter(tab, "Your name", "Ada")
+  tab.click("Submit to the steward")
+  tab.click("Plan a job")
+  expect tab.is_visible("It's waiting as job card 1.")
+}
+
 test "an approval has to be signed, and is kept" {
   tab = open_tab("/")
   submit_bushing(tab)
