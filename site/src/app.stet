@@ -1,10 +1,15 @@
 // A form that follows a bar through each planned cut on the shop's lathe. These are its screens.
 import calls { CallError }
+import ./fields { invalid_field }
 import ./layout { Layout }
 import ./planner/planner
+import ./shop
 import ./steward/card
 import ./steward/cards
 import ./steward/shop_limits
+
+// No handler submits a plan unless it has looked at the fields, and found none that's invalid.
+claim before shop.submit(_) { invalid_field returned none }
 
 view NotFound(error: CallError) at else in Layout {
   <main class="flow narrow"><h1>{error.message}</h1><p><a href="/">"Plan a job"</a></p></main>

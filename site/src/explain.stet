@@ -31,6 +31,14 @@ pub fn explain(problem: Problem, plan: Plan, review: Review) -> Explanation {
   }
 }
 
+pub fn explain_invalid_size(field: Str) -> Explanation {
+  Explanation {
+    place: field,
+    title: "That isn't a valid size",
+    detail: "Use 0.01 to 2000 mm, with at most two decimals.",
+  }
+}
+
 fn name(index: Size, plan: Plan) -> Text { "Step {index + 1} ({step_title(plan.steps[index])})" }
 
 fn explain_fault(fault: Fault, index: Size, review: Review) -> (Text, Text) {

@@ -2,10 +2,26 @@
 import ./rules/limits { Ratio }
 import ./rules/measure { Allowance, Dimension, End }
 
+const invalid_size = ".size-field input:invalid"
+
+// While this is drawn, text that isn't a size stays in its field when the field is left. Otherwise
+// the old size comes back at once, and the very press that left the field would go on to use it.
+pub view KeepInvalidSizes() {
+  <form id="sizes" hidden on.submit={{}}></form>
+}
+
+// The name of the first field whose text isn't a size, and so differs from what it stands for.
+pub fn invalid_field() -> Text? { Window.find(invalid_size, "aria-label").first()?.0 }
+
+pub fn focus_invalid_field() { Window.focus_match(invalid_size, 0) }
+
+pub fn wait_for_other_invalid_field() { await Window.wait_for_match(invalid_size) }
+
 // Where several fields share a label, `owner` tells a screen reader whose each one is.
 pub view SizeField(label: Str, size: Dimension, on.change: Dimension, owner: Str? = none) {
   <Labeled label={label} unit="mm">
     <input
+      form="sizes"
       inputmode="decimal"
       aria-label={full_name(label, owner)}
       value={size}
@@ -18,6 +34,7 @@ pub view SizeField(label: Str, size: Dimension, on.change: Dimension, owner: Str
 pub view AllowanceField(label: Str, size: Allowance, on.change: Allowance, owner: Str? = none) {
   <Labeled label={label} unit="mm">
     <input
+      form="sizes"
       inputmode="decimal"
       aria-label={full_name(label, owner)}
       value={size}

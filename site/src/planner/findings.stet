@@ -3,14 +3,27 @@ import icons { Icon }
 import router
 import widgets/toasts
 import ../draft
-import ../explain { explain }
+import ../explain { Explanation, explain, explain_invalid_size }
+import ../fields {
+  KeepInvalidSizes, focus_invalid_field, invalid_field, wait_for_other_invalid_field,
+}
 import ../rules/problems { Problem }
 import ../rules/reorder { suggest_move }
 import ../shop
 
 pub view Findings() {
-  live count = draft.problems.size
+  // Text that isn't a size never reaches the plan, so the plan's own problems leave it out.
+  var invalid: Text? = none
+  live count = draft.problems.size + if @invalid is none { 0 } else { 1 }
 
+  task watch_fields {
+    loop {
+      @invalid = invalid_field()
+      await wait_for_other_invalid_field()
+    }
+  }
+
+  <KeepInvalidSizes/>
   <section class="findings" class.clean={@count == 0} aria-label="Check">
     <header>
       <Icon name={if @count == 0 { icons.circle_check } else { icons.triangle_alert }}/>
@@ -26,6 +39,7 @@ pub view Findings() {
       <button class.primary={@count == 0} on.click={submit()}>"Submit to the steward"</button>
     </header>
     <ul>
+      if @invalid is some(field) { <li><InvalidSize field={field}/></li> }
       for i, problem in draft.problems key i {
         <li>
           <Finding problem={problem}/>
@@ -47,6 +61,11 @@ view AllClear() {
 }
 
 fn submit() {
+  if invalid_field() is not none {
+    focus_invalid_field()
+    return
+  }
+
   number = shop.submit(draft.plan.renumbered()) catch _ {
     toasts.show("Only a clean plan can be submitted.", kind: :warning)
     if draft.problems.first() is some(problem) { show(problem) }
@@ -56,10 +75,20 @@ fn submit() {
   router.push("/cards/{number}")
 }
 
+view InvalidSize(field: Str) {
+  said = explain_invalid_size(field)
+
+  <FindingButton said={said} on.click={focus_invalid_field()}/>
+}
+
 view Finding(problem: Problem) {
   said = explain(problem, draft.plan, draft.review)
 
-  <button class="finding plain" class.omission={problem is :missing(_)} on.click={show(problem)}>
+  <FindingButton said={said} is_omission={problem is :missing(_)} on.click={show(problem)}/>
+}
+
+view FindingButton(said: Explanation, is_omission: Bool = false, on.click) {
+  <button class="finding plain" class.omission={is_omission} on.click={on.click()}>
     <span class="finding-place">{said.place}</span>
     " "
     <span class="finding-words"><b>{said.title}</b>" "<span>{said.detail}</span></span>

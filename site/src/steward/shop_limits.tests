@@ -82,3 +82,10 @@ test "limits that can't be read aren't replaced in silence" {
   tab.store(:local, "desk", `{"limits": {"overhang_ratio": -3}, "cards": []}`)
   expect tab.has_text(css(".shell > .alert"), "checked against the default limits")
 }
+
+test "a limit that isn't valid doesn't stay on the screen as if it were in force" {
+  tab = open_tab("/limits")
+  tab.type("Jaw length", "30.555")
+  tab.press("tab")
+  expect tab.value("Jaw length") == "25.00" and tab.is_disabled("Reset")
+}

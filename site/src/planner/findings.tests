@@ -1,0 +1,92 @@
+import test_tabs { BrowserTab, css, open_tab, role }
+import ../helpers { enter, findings, start_from }
+
+with test_tabs
+
+// The bushing is clean, and opens at step 7, which takes off 0.5 mm.
+fn clean_bushing() -> BrowserTab {
+  tab = open_tab("/")
+  start_from(tab, "A bushing that's parted off")
+  enter(tab, "Your name", "Ada")
+  expect verdict(tab) == ["The plan is clean"]
+  tab
+}
+
+fn verdict(tab: BrowserTab) -> List<Text> { tab.texts(css(".findings h2")) }
+
+fn expect_refused(tab: BrowserTab, field: Str, typed: Str) {
+  expect tab.address() == "/" and tab.stored(:local, "desk") is none
+  expect tab.value(field) == typed and tab.is_focused(field)
+  expect verdict(tab) == ["1 thing to fix"] and tab.texts(css(".finding-place")) == [field]
+  expect findings(tab) == ["That isn't a valid size"]
+}
+
+test "a size that isn't valid stops Submit, however its field is left" {
+  set_time_limit(120s)
+  tab = clean_bushing()
+  tab.type("Take off", "0.755")
+  match each("at once", "enter", "tab", "another field") {
+    "enter" => tab.press("enter")
+    "tab" => tab.press("tab")
+    "another field" => tab.click("Your name")
+    else => {}
+  }
+
+  for _ in 0..2 {
+    tab.click("Submit to the steward")
+    expect_refused(tab, "Take off", "0.755")
+  }
+}
+
+test "so does a finger on Submit" {
+  tab = clean_bushing()
+  tab.type("Take off", "0.755")
+  tab.tap("Submit to the steward")
+  expect_refused(tab, "Take off", "0.755")
+}
+
+test "the bar's and the finished part's sizes stop it too" {
+  set_time_limit(120s)
+  (part, field, typed) = each(
+    ("Starting bar", "Bar length", "0"),
+    ("Starting bar", "Bore, if a tube", "-1"),
+    ("Finished part", "Diameter of section 2", "2000.01"),
+    ("Finished part", "Bore of section 1", ""),
+  )
+
+  tab = clean_bushing()
+  tab.click(role(:tab, part))
+  tab.type(field, typed)
+  tab.click("Submit to the steward")
+  expect_refused(tab, field, typed)
+}
+
+test "once the size is mended, the card has what the form shows" {
+  tab = clean_bushing()
+  enter(tab, "Take off", "0.755")
+  expect verdict(tab) == ["1 thing to fix"]
+  tab.click("Your name")
+  tab.click(css(".finding"))
+  expect tab.is_focused("Take off")
+  enter(tab, "Take off", "0.5")
+  expect verdict(tab) == ["The plan is clean"]
+
+  // This size is still being typed when Submit is pressed.
+  tab.click("Step 1: Grip end A")
+  tab.type("Into the chuck", "31.25")
+  tab.click("Submit to the steward")
+  expect tab.texts(css(".operations small"))[0] == "31.25 mm into the chuck"
+}
+
+test "the form is clean again only when no field shows an invalid size" {
+  tab = clean_bushing()
+  tab.click("Starting bar")
+  enter(tab, "Bar diameter", "wide")
+  enter(tab, "Bar length", "long")
+  enter(tab, "Bar diameter", "30")
+  expect tab.texts(css(".finding-place")) == ["Bar length"]
+  tab.click(role(:tab, "Steps"))
+  expect verdict(tab) == ["The plan is clean"]
+  tab.click("Starting bar")
+  expect tab.value("Bar length") == "75.00"
+}
