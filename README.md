@@ -21,7 +21,7 @@ The plan, the limits and the cards are kept in this browser, so it suits the sho
 ## Choices that the brief left open
 
 - **A drill counts as a cut inside the jaws,** although it wouldn't hit them. So a through hole is drilled from both ends, or drilled and then parted off. A shop may find this stricter than it needs.
-- **Overhang is measured from every neck** outside the jaws as well as from the jaws, by the outside diameter there. A tube is allowed as much as a solid bar.
+- **Overhang is measured from every neck** as well as from the jaws, by the outside diameter there. A neck between the jaws counts too, unless they touch metal in front of it. A tube is allowed as much as a solid bar.
 - **The finished dimensions have to match exactly,** to 0.01 mm, since a plan gives nominal sizes.
 - **A cut that meets no metal is a problem,** since it's usually a wrong size or a wrong order.
 - **Cards follow the present limits.** One that no longer passes is stamped "Outside the limits", even if it was approved.

@@ -69,9 +69,12 @@ fn Hold.jaw_faults(self, shape: Shape, seat: Seat, limits: Limits) -> List<Fault
   faults
 }
 
+fn Hold.touches(self, ring: Ring, seat: Seat, limits: Limits) -> Bool {
+  ring.diameter == seat.diameter and @in_jaws(ring, limits) > 0
+}
+
 fn Hold.crushes(self, ring: Ring, seat: Seat, limits: Limits) -> Bool {
-  is_touched = ring.diameter == seat.diameter and @in_jaws(ring, limits) > 0
-  is_touched and ring.bore > 0 and ring.wall() < limits.least_gripped_wall
+  @touches(ring, seat, limits) and ring.bore > 0 and ring.wall() < limits.least_gripped_wall
 }
 
 // Whatever is pushed in past the jaws has to go inside the spindle.
@@ -89,20 +92,26 @@ fn Hold.spindle_faults(self, shape: Shape, limits: Limits) -> List<Fault> {
   faults
 }
 
-// The bar can bend at the jaws, and also at any neck beyond them. The first such place is reported.
+// The bar can bend at the jaws, and also at any neck beyond the last metal that they touch, even a
+// neck that's between them. The first such place is reported.
 fn Hold.overhang_faults(self, shape: Shape, seat: Seat, limits: Limits) -> List<Fault> {
   tip = @outward(shape.span()).to
   if tip > limits.overhang(seat.diameter, @has_tailstock) {
     return [:overhang(Span { from: 0, to: tip }, seat.diameter)]
   }
 
-  neck = shape.rings.first_where(ring => @bends(ring, tip, limits)) else return []
-  [:overhang(Span { from: max(@outward(neck.span).from, 0), to: tip }, neck.diameter)]
+  touched = shape.rings.filter(ring => @touches(ring, seat, limits))
+  foremost = touched.max_by(ring => @outward(ring.span).to) else panic("a seat is touched")
+  free = Span { from: min(@outward(foremost.span).to, 0), to: tip }
+  neck = shape.rings.first_where(ring => @bends(ring, free, limits)) else return []
+  [:overhang(Span { from: max(@outward(neck.span).from, free.from), to: tip }, neck.diameter)]
 }
 
-fn Hold.bends(self, ring: Ring, tip: Mm, limits: Limits) -> Bool {
+// `free` is the stretch that nothing supports, as distances out from the jaws.
+fn Hold.bends(self, ring: Ring, free: Span, limits: Limits) -> Bool {
   place = @outward(ring.span)
-  place.to > 0 and tip - max(place.from, 0) > limits.overhang(ring.diameter, @has_tailstock)
+  hanging = free.to - max(place.from, free.from)
+  place.to > free.from and hanging > limits.overhang(ring.diameter, @has_tailstock)
 }
 
 fn Hold.tailstock_faults(self, shape: Shape, limits: Limits) -> List<Fault> {
@@ -137,10 +146,15 @@ pub spec fn is_safe(hold: Hold, shape: Shape, limits: Limits) -> Bool {
       is_squeezed = hold.in_jaws(ring, limits) > 0 and ring.diameter == seat.diameter
       is_thick = ring.bore == 0 or ring.diameter - ring.bore >= limits.least_gripped_wall * 2
       allowed = limits.overhang(ring.diameter, hold.has_tailstock)
+      is_supported = any other in shape.rings {
+        hold.in_jaws(other, limits) > 0
+          and other.diameter == seat.diameter
+          and hold.outward(other.span).to >= place.to
+      }
 
       (is_thick or not is_squeezed)
         and (place.from + limits.jaw_length >= 0 or ring.diameter <= limits.spindle_bore)
-        and (place.to <= 0 or whole.to - max(place.from, 0) <= allowed)
+        and (is_supported or whole.to - place.from <= allowed)
     }
 }
 

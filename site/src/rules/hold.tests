@@ -31,6 +31,16 @@ test "a neck outside the jaws carries all that's beyond it" {
   expect faults(necked, :b, 20) == [:overhang(Span { from: 17, to: 60 }, 10)]
 }
 
+test "so does a neck between the jaws, unless they touch metal in front of it" (end: End) {
+  bar = Shape.bar(85, 30, 0)
+  neck = bar.span().measured_from(end, 10, 25)
+  spool = turned(bar, neck.from, neck.to, 9)
+  expect faults(spool, end, 24.99) == [:overhang(Span { from: -14.99, to: 60.01 }, 9)]
+  expect faults(spool, end, 25) == [:overhang(Span { from: -15, to: 60 }, 9)]
+  expect faults(spool, end, 27) == []
+  expect faults(turned(bar, neck.from, neck.to, 25), end, 25) == []
+}
+
 test "the jaws touch only the widest metal between them" {
   collared = turned(Shape.bar(40, 30, 0), 5, 40, 16)
   expect faults(collared, :a, 20) == [:short_contact(5, 30)]

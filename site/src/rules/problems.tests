@@ -33,6 +33,11 @@ test "a grip on a sliver is traced to the cut that left the sliver" {
     == [:step(3, :short_contact(4, 20), 1)]
 }
 
+test "a grip that leaves the bar hanging from a groove between the jaws is traced to the groove" {
+  expect found_in_steps([grip_a, (:b, :groove(9, 10, 15)), (:b, :grip(25, false))])
+    == [:step(2, :overhang(Span { from: -15, to: 45 }, 9), 1)]
+}
+
 test "a grip that was never safe has no cause" {
   expect found_in_steps([grip_a, (:b, :face(20)), (:b, :grip(5, false))])
     == [:step(2, :short_contact(5, 20), none)]
