@@ -2,6 +2,10 @@
 import ./fault { Fault }
 import ./limits { Limits }
 import ./measure { End, Mm, Span }
+import ./safe_hold {
+  closes_on, fits_spindle, is_centered, is_clamped, is_gripped, is_safe, is_stiff, length_in_jaws,
+  length_touched,
+}
 import ./shape { Ring, Shape }
 
 // `end` is in the chuck, and `face` is the position along the bar of the front of the jaws.
@@ -9,6 +13,8 @@ pub data Hold { end: End, face: Mm, has_tailstock: Bool }
 
 // Pushes one end of a shape `depth` into the chuck.
 pub fn Hold.on(shape: Shape, end: End, depth: Mm, has_tailstock: Bool) -> Hold {
+  claim is_gripped(result, shape, end, depth, has_tailstock)
+
   span = shape.span()
   Hold { end, face: if end == :a { span.from + depth } else { span.to - depth }, has_tailstock }
 }
@@ -23,6 +29,8 @@ pub fn Hold.outward(self, span: Span) -> Span {
 
 // How much of a ring's length is between the jaws.
 fn Hold.in_jaws(self, ring: Ring, limits: Limits) -> Mm {
+  claim if ring.span.from <= ring.span.to { result.units == length_in_jaws(self, ring, limits) }
+
   @outward(ring.span).overlap(Span { from: -Mm(limits.jaw_length), to: 0 })
 }
 
@@ -31,8 +39,9 @@ pub data Seat { diameter: Mm, contact: Mm }
 
 pub fn Hold.seat(self, shape: Shape, limits: Limits) -> Seat? {
   claim match result {
-    none => shape.rings.all(ring => @in_jaws(ring, limits) == 0)
+    none => shape.rings.all(ring => length_in_jaws(self, ring, limits) == 0)
     some(seat) => closes_on(self, shape, limits, seat.diameter)
+      and seat.contact.units == length_touched(self, shape, limits, seat.diameter)
   }
 
   between = shape.rings.filter(ring => @in_jaws(ring, limits) > 0)
@@ -56,6 +65,9 @@ pub fn Hold.faults(self, shape: Shape, limits: Limits) -> List<Fault> {
 }
 
 fn Hold.jaw_faults(self, shape: Shape, seat: Seat, limits: Limits) -> List<Fault> {
+  proved require seat.contact.units == length_touched(self, shape, limits, seat.diameter)
+  claim result.is_empty() == is_clamped(self, shape, limits, seat.diameter)
+
   var faults = List<Fault>()
   if seat.diameter < limits.smallest_grip { faults.push(:too_thin_to_grip(seat.diameter)) }
   if seat.diameter > limits.largest_grip { faults.push(:too_wide_to_grip(seat.diameter)) }
@@ -79,6 +91,8 @@ fn Hold.crushes(self, ring: Ring, seat: Seat, limits: Limits) -> Bool {
 
 // Whatever is pushed in past the jaws has to go inside the spindle.
 fn Hold.spindle_faults(self, shape: Shape, limits: Limits) -> List<Fault> {
+  claim shape.rings.is_empty() or result.is_empty() == fits_spindle(self, shape, limits)
+
   var faults = List<Fault>()
   jammed = shape.rings.first_where(ring => {
     -@outward(ring.span).from > limits.jaw_length and ring.diameter > limits.spindle_bore
@@ -95,6 +109,9 @@ fn Hold.spindle_faults(self, shape: Shape, limits: Limits) -> List<Fault> {
 // The bar can bend at the jaws, and also at any neck beyond the last metal that they touch, even a
 // neck that's between them. The first such place is reported.
 fn Hold.overhang_faults(self, shape: Shape, seat: Seat, limits: Limits) -> List<Fault> {
+  proved require closes_on(self, shape, limits, seat.diameter)
+  claim result.is_empty() == is_stiff(self, shape, limits, seat.diameter)
+
   tip = @outward(shape.span()).to
   if tip > limits.overhang(seat.diameter, @has_tailstock) {
     return [:overhang(Span { from: 0, to: tip }, seat.diameter)]
@@ -115,6 +132,8 @@ fn Hold.bends(self, ring: Ring, free: Span, limits: Limits) -> Bool {
 }
 
 fn Hold.tailstock_faults(self, shape: Shape, limits: Limits) -> List<Fault> {
+  claim result.is_empty() == (not @has_tailstock or is_centered(self, shape, limits))
+
   if not @has_tailstock or has_center_hole(shape, @end.other(), limits) { return [] }
   [:no_center_hole]
 }
@@ -123,58 +142,4 @@ fn Hold.tailstock_faults(self, shape: Shape, limits: Limits) -> List<Fault> {
 pub fn has_center_hole(shape: Shape, end: End, limits: Limits) -> Bool {
   last = if end == :a { shape.rings.first() } else { shape.rings.last() }
   last is some(ring) and 0 < ring.bore <= limits.largest_center_hole
-}
-
-// The rest of this file says what a safe hold is, for the claims above. It's never run.
-
-spec fn closes_on(hold: Hold, shape: Shape, limits: Limits, diameter: Mm) -> Bool {
-  shape.rings.any(ring => hold.in_jaws(ring, limits) > 0 and ring.diameter == diameter)
-    and shape.rings.all(ring => hold.in_jaws(ring, limits) == 0 or ring.diameter <= diameter)
-}
-
-pub spec fn is_safe(hold: Hold, shape: Shape, limits: Limits) -> Bool {
-  seat = hold.seat(shape, limits) else return false
-  whole = hold.outward(shape.span())
-
-  limits.smallest_grip <= seat.diameter <= limits.largest_grip
-    and seat.contact >= limits.least_contact
-    and whole.from + limits.jaw_length + limits.spindle_length >= 0
-    and whole.to <= limits.overhang(seat.diameter, hold.has_tailstock)
-    and (not hold.has_tailstock or has_center_hole(shape, hold.end.other(), limits))
-    and every ring in shape.rings {
-      place = hold.outward(ring.span)
-      is_squeezed = hold.in_jaws(ring, limits) > 0 and ring.diameter == seat.diameter
-      is_thick = ring.bore == 0 or ring.diameter - ring.bore >= limits.least_gripped_wall * 2
-      allowed = limits.overhang(ring.diameter, hold.has_tailstock)
-      is_supported = any other in shape.rings {
-        hold.in_jaws(other, limits) > 0
-          and other.diameter == seat.diameter
-          and hold.outward(other.span).to >= place.to
-      }
-
-      (is_thick or not is_squeezed)
-        and (place.from + limits.jaw_length >= 0 or ring.diameter <= limits.spindle_bore)
-        and (is_supported or whole.to - place.from <= allowed)
-    }
-}
-
-// The harms that a safe hold rules out, said without the helpers that the check uses: real metal
-// is between the jaws, and the bar sticks out by no more than the shop's ratio of that metal.
-pub proof fn safe_hold_has_something_solid(hold: Hold, shape: Shape, limits: Limits) {
-  require is_safe(hold, shape, limits)
-
-  spec ratio = if hold.has_tailstock { limits.tailstock_ratio } else { limits.overhang_ratio }
-  claim any ring in shape.rings {
-    (from, to) = (ring.span.from, ring.span.to)
-    is_between_jaws = match hold.end {
-      :a => from < hold.face and to > hold.face - limits.jaw_length
-      :b => to > hold.face and from < hold.face + limits.jaw_length
-    }
-
-    out = if hold.end == :a { shape.span().to - hold.face } else { hold.face - shape.span().from }
-    is_between_jaws
-      and ring.diameter >= limits.smallest_grip
-      and (ring.bore == 0 or ring.diameter - ring.bore >= limits.least_gripped_wall * 2)
-      and out.units * 10 <= ring.diameter.units * ratio.units
-  }
 }

@@ -1,9 +1,10 @@
 // Carries out one step on paper. A faulty step is still carried out, so that it can be drawn.
 import ./fault { Fault }
-import ./hold { Hold, is_safe }
+import ./hold { Hold }
 import ./limits { Limits }
 import ./measure { Mm, Span }
 import ./plan { Step }
+import ./safe_hold { is_gripped, is_safe }
 import ./shape { Cut, Shape }
 import ./walls { is_sound, weak_place }
 
@@ -20,9 +21,11 @@ pub fn perform(before: Work, step: Step, limits: Limits) -> Stage {
 
   // A grip changes no metal, and is judged on the shape that it finds.
   claim if step.action is :grip(depth, has_tailstock) {
-    hold = Hold.on(before.shape, step.end, depth, has_tailstock)
-    is_good = is_safe(hold, before.shape, limits) and is_sound(before.shape, limits.least_wall)
-    result.after == Work { shape: before.shape, hold } and result.faults.is_empty() == is_good
+    result.after.shape == before.shape
+      and result.after.hold is some(hold)
+      and is_gripped(hold, before.shape, step.end, depth, has_tailstock)
+      and result.faults.is_empty()
+        == (is_safe(hold, before.shape, limits) and is_sound(before.shape, limits.least_wall))
   }
 
   tool = tool_path(before.shape, step, limits)

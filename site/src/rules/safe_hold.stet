@@ -1,0 +1,190 @@
+// What a safe hold is, for the claims on the check in hold.stet. It's never run. It calls nothing
+// that the check does, and has to stay that way, so that a slip in one can't change the other.
+import ./hold { Hold }
+import ./limits { Limits }
+import ./measure { End, Mm }
+import ./shape { Ring, Shape }
+
+// How far `to` is beyond `from`, going out of the chuck. Lengths here are in hundredths.
+spec fn beyond(hold: Hold, from: Mm, to: Mm) -> Int {
+  if hold.end == :a { to.units - from.units } else { from.units - to.units }
+}
+
+spec fn inner_edge(hold: Hold, ring: Ring) -> Mm {
+  if hold.end == :a { ring.span.from } else { ring.span.to }
+}
+
+spec fn outer_edge(hold: Hold, ring: Ring) -> Mm {
+  if hold.end == :a { ring.span.to } else { ring.span.from }
+}
+
+// How far into the chuck a place is, from the front of the jaws.
+spec fn depth(hold: Hold, place: Mm) -> Int { beyond(hold, place, hold.face) }
+
+pub spec fn length_in_jaws(hold: Hold, ring: Ring, limits: Limits) -> Int {
+  jaws = limits.jaw_length.units
+  depth(hold, inner_edge(hold, ring)).clamp(0, jaws)
+    - depth(hold, outer_edge(hold, ring)).clamp(0, jaws)
+}
+
+// The end that's named is in the chuck, and its last metal is exactly `wanted` deep.
+pub spec fn is_gripped(
+  hold: Hold,
+  shape: Shape,
+  end: End,
+  wanted: Mm,
+  has_tailstock: Bool,
+) -> Bool {
+  hold.end == end
+    and hold.has_tailstock == has_tailstock
+    and shape.rings.all(ring => depth(hold, inner_edge(hold, ring)) <= wanted.units)
+    and (shape.rings.is_empty()
+      or shape.rings.any(ring => depth(hold, inner_edge(hold, ring)) == wanted.units))
+}
+
+// The jaws stop at the widest metal between them.
+pub spec fn closes_on(hold: Hold, shape: Shape, limits: Limits, seat: Mm) -> Bool {
+  shape.rings.any(ring => is_touched(hold, ring, limits, seat))
+    and shape.rings.all(ring => length_in_jaws(hold, ring, limits) == 0 or ring.diameter <= seat)
+}
+
+spec fn is_touched(hold: Hold, ring: Ring, limits: Limits, seat: Mm) -> Bool {
+  length_in_jaws(hold, ring, limits) > 0 and ring.diameter == seat
+}
+
+pub spec fn length_touched(hold: Hold, shape: Shape, limits: Limits, seat: Mm) -> Int {
+  shape.rings.sum(ring => if ring.diameter == seat {
+    length_in_jaws(hold, ring, limits)
+  } else {
+    0
+  })
+}
+
+pub spec fn is_clamped(hold: Hold, shape: Shape, limits: Limits, seat: Mm) -> Bool {
+  limits.smallest_grip <= seat <= limits.largest_grip
+    and length_touched(hold, shape, limits, seat) >= limits.least_contact.units
+    and every ring in shape.rings {
+      is_thick = ring.bore == 0 or ring.diameter - ring.bore >= limits.least_gripped_wall * 2
+      is_thick or not is_touched(hold, ring, limits, seat)
+    }
+}
+
+pub spec fn fits_spindle(hold: Hold, shape: Shape, limits: Limits) -> Bool {
+  every ring in shape.rings {
+    behind = depth(hold, inner_edge(hold, ring)) - limits.jaw_length.units
+    behind <= 0 or (ring.diameter <= limits.spindle_bore and behind <= limits.spindle_length.units)
+  }
+}
+
+// No metal is farther out from `place` than the shop's ratio of this diameter.
+spec fn can_carry(hold: Hold, shape: Shape, limits: Limits, place: Mm, diameter: Mm) -> Bool {
+  tenths = if hold.has_tailstock {
+    limits.tailstock_ratio.units
+  } else {
+    limits.overhang_ratio.units
+  }
+
+  every ring in shape.rings {
+    beyond(hold, place, outer_edge(hold, ring)) * 10 <= diameter.units * tenths
+  }
+}
+
+// The seat carries all that's outside the jaws. Any other ring carries itself and all that's beyond
+// it, unless the jaws touch it or something farther out.
+pub spec fn is_stiff(hold: Hold, shape: Shape, limits: Limits, seat: Mm) -> Bool {
+  can_carry(hold, shape, limits, hold.face, seat) and every ring in shape.rings {
+    is_supported = any other in shape.rings {
+      is_touched(hold, other, limits, seat)
+        and beyond(hold, outer_edge(hold, ring), outer_edge(hold, other)) >= 0
+    }
+
+    is_supported or can_carry(hold, shape, limits, inner_edge(hold, ring), ring.diameter)
+  }
+}
+
+// The ring that's farthest from the chuck has a hole that the tailstock's point can sit in.
+pub spec fn is_centered(hold: Hold, shape: Shape, limits: Limits) -> Bool {
+  any tip in shape.rings {
+    0 < tip.bore <= limits.largest_center_hole
+      and shape.rings.all(ring => beyond(hold, outer_edge(hold, ring), outer_edge(hold, tip)) >= 0)
+  }
+}
+
+pub spec fn is_safe(hold: Hold, shape: Shape, limits: Limits) -> Bool {
+  fits_spindle(hold, shape, limits)
+    and (not hold.has_tailstock or is_centered(hold, shape, limits))
+    and any widest in shape.rings {
+      closes_on(hold, shape, limits, widest.diameter)
+        and is_clamped(hold, shape, limits, widest.diameter)
+        and is_stiff(hold, shape, limits, widest.diameter)
+    }
+}
+
+// The rest of this file has the harms that a safe hold rules out, in terms of places on the bar.
+
+spec fn is_between_jaws(hold: Hold, limits: Limits, at: Mm) -> Bool {
+  match hold.end {
+    :a => hold.face - limits.jaw_length <= at < hold.face
+    :b => hold.face <= at < hold.face + limits.jaw_length
+  }
+}
+
+// Real metal is between the jaws, and the bar sticks out by no more than the shop's ratio of it.
+pub proof fn safe_hold_has_something_solid(hold: Hold, shape: Shape, limits: Limits) {
+  require is_safe(hold, shape, limits)
+
+  spec ratio = if hold.has_tailstock { limits.tailstock_ratio } else { limits.overhang_ratio }
+  claim any ring in shape.rings {
+    (from, to) = (ring.span.from, ring.span.to)
+    is_in_jaws = match hold.end {
+      :a => from < hold.face and to > hold.face - limits.jaw_length
+      :b => to > hold.face and from < hold.face + limits.jaw_length
+    }
+
+    out = if hold.end == :a { shape.span().to - hold.face } else { hold.face - shape.span().from }
+    is_in_jaws
+      and ring.diameter >= limits.smallest_grip
+      and (ring.bore == 0 or ring.diameter - ring.bore >= limits.least_gripped_wall * 2)
+      and out.units * 10 <= ring.diameter.units * ratio.units
+  }
+}
+
+// The bar never hangs from a place that's too slender for it, whether that's outside the jaws or
+// between them. Here the jaws hold nothing from `at` outward, since `collar` keeps them off it.
+pub proof fn nothing_hangs_from_a_thread(
+  hold: Hold,
+  shape: Shape,
+  limits: Limits,
+  collar: Ring,
+  neck: Ring,
+  at: Mm,
+) {
+  require is_safe(hold, shape, limits) and shape.rings.has(collar) and shape.rings.has(neck)
+  require neck.span.has(at) and any place: Mm {
+    collar.span.has(place) and is_between_jaws(hold, limits, place)
+  }
+
+  require every ring in shape.rings {
+    every place: Mm {
+      is_in_front = is_between_jaws(hold, limits, place) and beyond(hold, at, place) >= 0
+      if is_in_front and ring.span.has(place) { ring.diameter < collar.diameter }
+    }
+  }
+
+  spec ratio = if hold.has_tailstock { limits.tailstock_ratio } else { limits.overhang_ratio }
+  spec hanging = if hold.end == :a { shape.span().to - at } else { at - shape.span().from }
+  claim hanging.units * 10 <= neck.diameter.units * ratio.units
+
+  // If the jaws touch a ring that's at least as far out as the neck, they do so behind `at`.
+  prove every ring in shape.rings {
+    last = if hold.end == :a {
+      Mm.units(min(ring.span.to, hold.face).units - 1)
+    } else {
+      max(ring.span.from, hold.face)
+    }
+
+    if length_in_jaws(hold, ring, limits) > 0 {
+      ring.span.has(last) and is_between_jaws(hold, limits, last)
+    }
+  }
+}
