@@ -90,8 +90,10 @@ fn explain_fault(fault: Fault, index: Size, review: Review) -> (Text, Text) {
       "Cut too close to the jaws",
       "The tool comes to {mm(gap)} mm from the jaws. {clearance(limits)}",
     )
-    :tailstock_in_way =>
-      ("The tailstock is in the way", "Grip the bar without it to face, drill or part off.")
+    :tailstock_in_way => (
+      "The tailstock is in the way",
+      "Grip the bar without it to drill, or to take anything off the end.",
+    )
     :cuts_air => ("Nothing to cut", "There's no metal in the tool's path.")
     :severed(at) => ("The bar is cut in two", "It comes apart {mm(at - start)} mm from end A.")
     :thin_wall(at, wall) => (

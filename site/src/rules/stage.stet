@@ -30,7 +30,12 @@ pub fn perform(before: Work, step: Step, limits: Limits) -> Stage {
 
   tool = tool_path(before.shape, step, limits)
   after = outcome(before, step, tool)
-  var faults = if tool is some(cut) { tool_faults(before, step, cut, limits) } else { [] }
+  var faults = if tool is some(cut) {
+    tool_faults(before, after.shape, step, cut, limits)
+  } else {
+    []
+  }
+
   if after.hold is some(hold) { faults += hold.faults(after.shape, limits) }
   if weak_place(after.shape, limits.least_wall) is some(fault) { faults.push(fault) }
 
@@ -78,13 +83,15 @@ fn outcome(before: Work, step: Step, tool: Cut?) -> Work {
   }
 }
 
-fn tool_faults(before: Work, step: Step, cut: Cut, limits: Limits) -> List<Fault> {
+fn tool_faults(before: Work, left: Shape, step: Step, cut: Cut, limits: Limits) -> List<Fault> {
   hold = before.hold else return [:not_held]
   var faults = List<Fault>()
   gap = hold.outward(cut.span).from
   if gap < limits.jaw_clearance { faults.push(:near_jaws(gap)) }
 
-  needs_free_end = step.action is :face(_) | :drill(_, _) | :part_off(_)
+  // Turning or grooving down to the center hole takes the end off, just as facing does.
+  shortens = hold.outward(left.span()).to != hold.outward(before.shape.span()).to
+  needs_free_end = shortens or step.action is :face(_) | :drill(_, _) | :part_off(_)
   if hold.has_tailstock and needs_free_end { faults.push(:tailstock_in_way) }
   if not before.shape.is_touched_by(cut) { faults.push(:cuts_air) }
 

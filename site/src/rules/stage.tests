@@ -81,3 +81,11 @@ test "the tailstock blocks facing, drilling and parting, but not turning" {
     expect faults(supported + [(:b, action)]) == [:tailstock_in_way]
   }
 }
+
+test "a cut mustn't take away the end that the tailstock sits in" {
+  supported: List<(End, Action)> = [grip_a, (:b, :drill(10, 6)), (:a, :grip(25, true))]
+  expect faults(supported + [(:b, :turn(12, 2))]) == []
+  for cut in [(End.b, Action.turn(10, 2)), (:b, :groove(8, 0, 2)), (:a, :groove(10, 68, 5))] {
+    expect faults(supported + [cut]) == [:tailstock_in_way]
+  }
+}
