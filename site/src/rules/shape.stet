@@ -37,6 +37,10 @@ spec fn are_in_a_row(rings: [Ring]) -> Bool {
 
 // A bar whose bore is as wide as the bar itself has no metal at all.
 pub fn Shape.bar(length: Mm, diameter: Mm, bore: Mm) -> Shape {
+  claim every at: Mm, across: Mm {
+    result.has_metal(at, across) == (0 <= at < length and 0 <= bore <= across < diameter)
+  }
+
   ring = Ring { span: Span { from: 0, to: length }, diameter, bore }
   Shape { rings: if ring.is_real() { [ring] } else { [] } }
 }
@@ -48,6 +52,8 @@ pub fn Shape.has_metal(self, at: Mm, diameter: Mm) -> Bool {
 // From the first metal to the last.
 pub fn Shape.span(self) -> Span {
   claim every ring in @rings { result.from <= ring.span.from and ring.span.to <= result.to }
+  claim @rings.is_empty() or @rings.any(ring => ring.span.from == result.from)
+  claim @rings.is_empty() or @rings.any(ring => ring.span.to == result.to)
 
   Span { from: @rings.first()?.span.from else 0, to: @rings.last()?.span.to else 0 }
 }
@@ -74,7 +80,19 @@ pub fn Shape.without(self, cut: Cut) -> Shape {
   Shape { rings }
 }
 
-pub fn Shape.is_touched_by(self, cut: Cut) -> Bool { @rings.any(ring => ring.is_touched_by(cut)) }
+pub fn Shape.is_touched_by(self, cut: Cut) -> Bool {
+  claim result
+    == any at: Mm, diameter: Mm { @has_metal(at, diameter) and cut.reaches(at, diameter) }
+
+  // A ring that's touched has a point that the cut reaches, at its outside or at its bore.
+  prove every ring in @rings {
+    at = max(ring.span.from, cut.span.from)
+    diameter = if cut.side == :outside { max(ring.bore, cut.diameter) } else { ring.bore }
+    if ring.is_touched_by(cut) { @has_metal(at, diameter) and cut.reaches(at, diameter) }
+  }
+
+  @rings.any(ring => ring.is_touched_by(cut))
+}
 
 // The metal that a cut would take.
 pub fn Shape.reached_by(self, cut: Cut) -> List<Ring> {

@@ -1,10 +1,11 @@
 // Carries out one step on paper. A faulty step is still carried out, so that it can be drawn.
 import ./fault { Fault }
+import ./good_step { can_cut, is_good, is_held_after, is_in_path, is_path_of, is_shaped_by }
 import ./hold { Hold }
 import ./limits { Limits }
 import ./measure { Mm, Span }
 import ./plan { Step }
-import ./safe_hold { is_gripped, is_safe }
+import ./safe_hold { is_safe }
 import ./shape { Cut, Shape }
 import ./walls { is_sound, weak_place }
 
@@ -19,14 +20,16 @@ pub fn perform(before: Work, step: Step, limits: Limits) -> Stage {
   claim adds_nothing(before.shape, result.after.shape)
   claim if result.faults.is_empty() { is_harmless(result, limits) }
 
-  // A grip changes no metal, and is judged on the shape that it finds.
-  claim if step.action is :grip(depth, has_tailstock) {
-    result.after.shape == before.shape
-      and result.after.hold is some(hold)
-      and is_gripped(hold, before.shape, step.end, depth, has_tailstock)
-      and result.faults.is_empty()
-        == (is_safe(hold, before.shape, limits) and is_sound(before.shape, limits.least_wall))
-  }
+  // The tool's path, the shape and the grip are those that the step's own sizes give.
+  claim is_path_of(step, before.shape, result.tool, limits)
+  claim is_shaped_by(step, before.shape, result.after.shape, limits)
+  claim is_held_after(step, before, result.after.hold)
+
+  // A grip changes no metal, so it's judged on the shape that it finds.
+  claim if step.action is :grip(_, _) { result.after.shape == before.shape }
+
+  // A bad step is always refused, and a good one never is.
+  claim result.faults.is_empty() == is_good(step, before, result.after, limits)
 
   tool = tool_path(before.shape, step, limits)
   after = outcome(before, step, tool)
@@ -84,6 +87,15 @@ fn outcome(before: Work, step: Step, tool: Cut?) -> Work {
 }
 
 fn tool_faults(before: Work, left: Shape, step: Step, cut: Cut, limits: Limits) -> List<Fault> {
+  proved require is_path_of(step, before.shape, cut, limits)
+  proved require cut.side == :outside or cut.diameter > 0
+  claim result.is_empty() == can_cut(step, before, left, limits)
+
+  // The path includes both ends of the tool's travel, and one of those is the nearest to the jaws.
+  spec edge = if cut.side == :outside { cut.diameter } else { Mm(0) }
+  prove is_in_path(step, before.shape, limits, cut.span.from, edge)
+  prove is_in_path(step, before.shape, limits, cut.span.to - 0.01, edge)
+
   hold = before.hold else return [:not_held]
   var faults = List<Fault>()
   gap = hold.outward(cut.span).from

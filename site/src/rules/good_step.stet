@@ -1,0 +1,90 @@
+// What each kind of step does and when it's allowed, from the sizes that the member gave. This is
+// for the claims in stage.stet, and is never run. Keep it apart from the code that it judges.
+import ./hold { Hold }
+import ./limits { Limits }
+import ./measure { End, Mm }
+import ./plan { Step }
+import ./safe_hold { is_gripped, is_safe }
+import ./shape { Cut, Shape }
+import ./stage { Work }
+import ./walls { is_sound }
+
+// How many hundredths of the bar lie between one of its ends and the hundredth that starts at `at`.
+spec fn distance(shape: Shape, end: End, at: Mm) -> Int {
+  if end == :a { at.units - shape.span().from.units } else { shape.span().to.units - at.units - 1 }
+}
+
+pub spec fn is_in_path(step: Step, shape: Shape, limits: Limits, at: Mm, diameter: Mm) -> Bool {
+  along = distance(shape, step.end, at)
+  match step.action {
+    :grip(_, _) => false
+    :face(amount) => 0 <= along < amount.units and diameter >= 0
+    :turn(size, length) => 0 <= along < length.units and diameter >= size
+    :groove(size, offset, width) => 0 <= along - offset.units < width.units and diameter >= size
+    :drill(size, depth) => 0 <= along < depth.units and diameter < size
+    :part_off(kept) => 0 <= along - kept.units < limits.blade_width.units and diameter >= 0
+  }
+}
+
+pub spec fn is_path_of(step: Step, shape: Shape, tool: Cut?, limits: Limits) -> Bool {
+  cut = tool else return step.action is :grip(_, _)
+  step.action is not :grip(_, _) and cut.span.from < cut.span.to and every at: Mm, diameter: Mm {
+    cut.reaches(at, diameter) == is_in_path(step, shape, limits, at, diameter)
+  }
+}
+
+// A step takes just the metal in its path. Parting off also loses the piece that isn't kept.
+pub spec fn is_shaped_by(step: Step, before: Shape, after: Shape, limits: Limits) -> Bool {
+  every at: Mm, diameter: Mm {
+    is_lost = step.action is :part_off(kept) and distance(before, step.end, at) >= kept.units
+    is_taken = is_lost or is_in_path(step, before, limits, at, diameter)
+    after.has_metal(at, diameter) == (before.has_metal(at, diameter) and not is_taken)
+  }
+}
+
+// A cut leaves the grip as it was, unless the free end is parted off and kept.
+pub spec fn is_held_after(step: Step, before: Work, after: Hold?) -> Bool {
+  match step.action {
+    :grip(depth, has_tailstock) =>
+      after is some(hold) and is_gripped(hold, before.shape, step.end, depth, has_tailstock)
+    :part_off(_) if before.hold is some(hold) and hold.end != step.end => after is none
+    else => after == before.hold
+  }
+}
+
+spec fn clears_jaws(step: Step, shape: Shape, hold: Hold, limits: Limits) -> Bool {
+  every at: Mm, diameter: Mm {
+    if is_in_path(step, shape, limits, at, diameter) {
+      match hold.end {
+        :a => at >= hold.face + limits.jaw_clearance
+        :b => at < hold.face - limits.jaw_clearance
+      }
+    }
+  }
+}
+
+spec fn meets_metal(step: Step, shape: Shape, limits: Limits) -> Bool {
+  any at: Mm, diameter: Mm {
+    is_in_path(step, shape, limits, at, diameter) and shape.has_metal(at, diameter)
+  }
+}
+
+// With the tailstock in, only the outside can be cut, and the end that it sits in has to stay.
+spec fn spares_tailstock(step: Step, before: Shape, after: Shape, hold: Hold) -> Bool {
+  (was, now) = (before.span(), after.span())
+  is_end_kept = if hold.end == :a { now.to == was.to } else { now.from == was.from }
+  not hold.has_tailstock or (is_end_kept and step.action is :turn(_, _) | :groove(_, _, _))
+}
+
+pub spec fn can_cut(step: Step, before: Work, after: Shape, limits: Limits) -> Bool {
+  hold = before.hold else return false
+  clears_jaws(step, before.shape, hold, limits)
+    and meets_metal(step, before.shape, limits)
+    and spares_tailstock(step, before.shape, after, hold)
+}
+
+pub spec fn is_good(step: Step, before: Work, after: Work, limits: Limits) -> Bool {
+  (step.action is :grip(_, _) or can_cut(step, before, after.shape, limits))
+    and (if after.hold is some(hold) { is_safe(hold, after.shape, limits) })
+    and is_sound(after.shape, limits.least_wall)
+}
