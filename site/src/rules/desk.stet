@@ -21,6 +21,11 @@ pub table Status | label: Str {
 pub fn Card.status(self, limits: Limits) -> Status {
   claim if result is :waiting | :approved { is_clean(@plan, limits) }
 
+  // Only the steward's approval gets that stamp, and a clean card shows just what was decided.
+  claim (result == :approved) == (@verdict is :approved(_) and is_clean(@plan, limits))
+  claim (result == :waiting) == (@verdict == :waiting and is_clean(@plan, limits))
+  claim (result == :returned) == (@verdict is :returned(_))
+
   if @verdict is :returned(_) { return :returned }
   if not problems_under(@plan, limits).is_empty() { return :lapsed }
   if @verdict == :waiting { :waiting } else { :approved }
@@ -31,6 +36,7 @@ pub type Refusal = not_clean | no_such_card | already_decided | unsigned | no_re
 // Other files can't write the cards, so these functions are the only ways to add or change one.
 pub type Desk { pub limits: Limits, pub readonly cards: List<Card> }
   claim every i, card in @cards { card.number == i + 1 }
+  claim every method { keeps_cards(old @cards, @cards) }
 
 pub Desk is Json
 
@@ -44,7 +50,7 @@ pub fn Desk.waiting_card(self, plan: Plan) -> Card? {
 
 // Returns the card's number. Submitting a plan that's already waiting makes no second card.
 pub fn Desk.submit(edit self, plan: Plan, now: Moment) -> Int {
-  claim succeeds == problems_under(plan, old @limits).is_empty()
+  claim succeeds == is_clean(plan, old @limits)
   claim if fails { identical(self, old self) } else { is_clean(plan, @limits) }
   claim if succeeds {
     @cards[result - 1].plan == plan and @cards[result - 1].verdict == :waiting
@@ -61,6 +67,9 @@ pub fn Desk.submit(edit self, plan: Plan, now: Moment) -> Int {
 
 // The limits may have changed since the card was made, so its plan is checked again.
 pub fn Desk.approve(edit self, number: Int, signature: Signature) {
+  claim succeeds
+    == (may_decide(old self, number, signature)
+      and is_clean((old @cards)[number - 1].plan, old @limits))
   claim if fails {
     identical(self, old self)
   } else {
@@ -74,6 +83,7 @@ pub fn Desk.approve(edit self, number: Int, signature: Signature) {
 }
 
 pub fn Desk.send_back(edit self, number: Int, signature: Signature) {
+  claim succeeds == (may_decide(old self, number, signature) and not is_blank(signature.note))
   claim if fails {
     identical(self, old self)
   } else {
@@ -90,6 +100,19 @@ fn Desk.undecided(self, number: Int, signature: Signature) -> Size {
   if @cards[number - 1].verdict != :waiting { fail Refusal.already_decided }
   if is_blank(signature.steward) { fail Refusal.unsigned }
   number - 1
+}
+
+// No card is ever lost or given another plan, and a decision is final.
+spec fn keeps_cards(before: [Card], after: [Card]) -> Bool {
+  before.size <= after.size and every i, card in before {
+    verdict = if card.verdict == :waiting { after[i].verdict } else { card.verdict }
+    after[i] == Card { ..card, verdict }
+  }
+}
+
+spec fn may_decide(desk: Desk, number: Int, signature: Signature) -> Bool {
+  not is_blank(signature.steward)
+    and desk.cards.any(card => card.number == number and card.verdict == :waiting)
 }
 
 // One card that was waiting gets a verdict, and nothing else changes.

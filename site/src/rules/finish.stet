@@ -74,6 +74,7 @@ pub fn mismatches(plan: Plan, shape: Shape) -> List<Mismatch> {
 
 // A section may be both too wide and too narrow, and metal that's missing is the worse news.
 fn section_mismatches(section: Size, wanted: Ring, shape: Shape) -> List<Mismatch> {
+  proved require wanted.span.from < wanted.span.to
   claim result.is_empty() == shape.rings.all(ring => agrees(ring, wanted))
 
   var found = List<Mismatch>()
@@ -90,7 +91,8 @@ fn section_mismatches(section: Size, wanted: Ring, shape: Shape) -> List<Mismatc
 }
 
 spec fn agrees(ring: Ring, wanted: Ring) -> Bool {
-  ring.span.overlap(wanted.span) == 0
+  ring.span.to <= wanted.span.from
+    or wanted.span.to <= ring.span.from
     or (ring.diameter == wanted.diameter and ring.bore == wanted.bore)
 }
 

@@ -1,6 +1,6 @@
 // What a member fills in. A plan may be wrong in any way, since it's checked afterward.
 import json { Json }
-import ./measure { Allowance, Dimension, End }
+import ./measure { Allowance, Dimension, End, Mm }
 import ./shape { Shape }
 
 pub table Material | label: Str {
@@ -13,7 +13,13 @@ pub table Material | label: Str {
 
 pub data Bar { material: Material, diameter: Dimension, length: Dimension, bore: Allowance = 0 }
 
-pub fn Bar.shape(self) -> Shape { Shape.bar(@length, @diameter, @bore) }
+pub fn Bar.shape(self) -> Shape {
+  claim every at: Mm, diameter: Mm {
+    result.has_metal(at, diameter) == (0 <= at < @length and @bore <= diameter < @diameter)
+  }
+
+  Shape.bar(@length, @diameter, @bore)
+}
 
 // Each action is measured from its step's end of the bar, as that end stands when its turn comes.
 pub type Action =
@@ -48,11 +54,18 @@ pub fn Plan.move_step(edit self, from: Size, to: Size) {
   require from < @steps.size and to < @steps.size
   claim @steps.size == old @steps.size and @steps[to] == (old @steps)[from]
 
+  // The other steps keep their order, and nothing else changes.
+  claim @steps[..to] + @steps[to + 1..] == (old @steps)[..from] + (old @steps)[from + 1..]
+  claim self == Plan { ..old self, steps: @steps }
+
   step = @steps.remove(from)
   @steps.insert(to, step)
 }
 
 // Ids only tell the steps apart, and those in a file may be anything, so this gives them new ones.
 pub fn Plan.renumbered(self) -> Plan {
+  claim result == Plan { ..self, steps: result.steps } and result.steps.size == @steps.size
+  claim every i, step in @steps { result.steps[i] == Step { ..step, id: i + 1 } }
+
   Plan { ..self, steps: List.filled_by(@steps.size, i => Step { ..@steps[i], id: i + 1 }) }
 }

@@ -3,6 +3,7 @@ import unicode
 import ./cause
 import ./fault { Fault }
 import ./finish { Mismatch, is_as_drawn, mismatches }
+import ./good_step { is_good }
 import ./limits { Limits }
 import ./plan { Plan }
 import ./review { Review }
@@ -26,7 +27,7 @@ pub fn problems(plan: Plan, review: Review) -> List<Problem> {
 
 // Checks a plan from scratch.
 pub fn problems_under(plan: Plan, limits: Limits) -> List<Problem> {
-  claim if result.is_empty() { is_clean(plan, limits) }
+  claim result.is_empty() == is_clean(plan, limits)
 
   problems(plan, Review(plan.bar, plan.steps, limits))
 }
@@ -75,10 +76,16 @@ spec fn is_filled_in(plan: Plan) -> Bool {
     and plan.steps.any(step => step.action is not :grip(_, _))
 }
 
-// What a job card promises: no step does any harm, and the part comes out as it's drawn.
+// What a job card promises: every step is good and does no harm, and the part comes out as it's
+// drawn.
 pub spec fn is_clean(plan: Plan, limits: Limits) -> Bool {
   review = Review(plan.bar, plan.steps, limits)
-  review.stages.all(stage => is_harmless(stage, limits))
+  are_good = every i, stage in review.stages {
+    is_good(plan.steps[i], stage.before, stage.after, limits)
+  }
+
+  are_good
+    and review.stages.all(stage => is_harmless(stage, limits))
     and is_as_drawn(review.final_shape(), plan.sections)
     and is_filled_in(plan)
 }

@@ -1,5 +1,6 @@
 // A plan's steps, each with what came of it. After a change, the steps that come before the first
 // difference keep their results, and every later one is checked again.
+import ./good_step { is_good }
 import ./limits { Limits }
 import ./plan { Bar, Step }
 import ./shape { Shape }
@@ -19,6 +20,9 @@ pub type Review {
   claim every i in 0..@stages.size { @stages[i].before == work_before(@stock, @stages, i) }
   claim every stage in @stages { adds_nothing(stage.before.shape, stage.after.shape) }
   claim every stage in @stages { not stage.faults.is_empty() or is_harmless(stage, @limits) }
+  claim every i, stage in @stages {
+    stage.faults.is_empty() == is_good(@steps[i], stage.before, stage.after, @limits)
+  }
 
 fn work_before(stock: Shape, stages: [Stage], index: Size) -> Work {
   if index == 0 { Work { shape: stock } } else { stages[index - 1].after }
@@ -68,6 +72,8 @@ pub fn Review.shape_after(self, count: Size) -> Shape {
 pub fn Review.final_shape(self) -> Shape { @shape_after(@stages.size) }
 
 pub fn Review.passes(self) -> Bool {
+  claim result
+    == every i, stage in @stages { is_good(@steps[i], stage.before, stage.after, @limits) }
   claim if result { @stages.all(stage => is_harmless(stage, @limits)) }
 
   @stages.all(stage => stage.faults.is_empty())
