@@ -1,19 +1,25 @@
-// The plan that's on the form, and its review. The two only ever change together.
+// The plan that's on the form, and its review.
 import storage
 import extra/undo { History }
 import widgets/toasts
+import ./rules/checked { CheckedPlan }
 import ./rules/examples
 import ./rules/new_step { Operation, new_step }
 import ./rules/plan { Plan, Step }
-import ./rules/problems as checks
 import ./rules/review { Review }
 import ./shop
 
 live saved = storage.slot("draft", examples.nozzle, on.outside_change: follow_other_tab())
 
-pub var plan = @saved.value
-pub var review = Review(@plan.bar, @plan.steps, shop.limits)
-pub live problems = checks.problems(@plan, @review)
+// The form is only drawn from `shown`, so it never waits for `follow_limits` to catch up.
+var latest = CheckedPlan(@saved.value, shop.limits)
+live shown = @latest.under(shop.limits)
+
+pub live plan = @shown.plan
+pub live review = @shown.review
+pub live problems = @shown.problems()
+
+tested claim @review == Review(@plan.bar, @plan.steps, shop.limits)
 
 var history = History<Plan>.new()
 pub live can_undo = @history.can_undo()
@@ -43,16 +49,15 @@ pub fn select(index: Size) {
 }
 
 fn show(take next: Plan) {
-  first = @review.update(next.bar, next.steps, shop.limits)
+  first = @latest.update(next, shop.limits)
   serial = (@recheck?.serial else 0) + 1
-  @recheck = if first < next.steps.size { Recheck { first, serial } } else { none }
-  @plan = next
+  @recheck = if first < @plan.steps.size { Recheck { first, serial } } else { none }
 }
 
 task follow_limits {
   restart on shop.limits
 
-  if shop.limits != @review.limits { show(@plan) }
+  if shop.limits != @latest.review.limits { show(@plan) }
 }
 
 fn keep(take next: Plan) {
