@@ -82,7 +82,7 @@
 }
 
 @media print {
-  .card-page { display: block; padding: 0 }
+  .card-page { display: block; padding: 1rem 0 0 }
   .card-page > aside { display: none }
   .job-card { --paper: white; padding: 0; border: 0; box-shadow: none }
 }

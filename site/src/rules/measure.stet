@@ -54,3 +54,10 @@ expect Span { from: 10, to: 50 }.measured_from(:a, 5, 8) == Span { from: 15, to:
 expect Span { from: 10, to: 50 }.measured_from(:b, 5, 8) == Span { from: 42, to: 45 }
 expect Span { from: 0, to: 10 }.overlap(Span { from: 7, to: 30 }) == 3
 expect Span { from: 0, to: 10 }.overlap(Span { from: 12, to: 30 }) == 0
+
+test "every size that can be typed is written exactly" {
+  for hundredths in 0..=200_000 {
+    size = Mm.units(hundredths)
+    expect Mm.read(mm(size)) == size
+  }
+}
