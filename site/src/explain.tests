@@ -42,6 +42,9 @@ test "a bad cut is explained, and places are measured from end A as it is now" {
     == "Step 2: Cut inside the jaws. The tool goes 5 mm past the front of the jaws. It has to stay 3 mm clear."
   expect said([grip_a, (:b, :turn(18, 44))])
     == "Step 2: Cut too close to the jaws. The tool comes to 1 mm from the jaws. It has to stay 3 mm clear."
+  centered: List<(End, Action)> = [grip_a, (:b, :drill(10, 6)), (:a, :grip(25, true))]
+  expect said(centered + [(:b, :turn(10, 2))])
+    == "Step 4: The tailstock is in the way. Grip the bar without it to drill, or to take anything off the end."
   faced: List<(End, Action)> = [(:b, :grip(25, false)), (:a, :face(2))]
   expect said(faced + [(:a, :groove(10, 5, 2))], bar: Bar { ..rod, bore: 10 })
     == "Step 3: The bar is cut in two. It comes apart 5 mm from end A."
@@ -72,9 +75,28 @@ test "every problem of any plan can be explained, and its cause comes before it"
   plan: Plan,
   limits: Limits,
 ) {
+  expect_explained(plan, limits)
+}
+
+fn expect_explained(plan: Plan, limits: Limits) {
   review = Review(plan.bar, plan.steps, limits)
   for problem in problems(plan, review) {
     expect not explain(problem, plan, review).detail.is_empty()
-    if problem is :step(index, _, some(cause)) { expect cause < index }
+    if problem is :step(index, _, some(cause)) {
+      expect cause < index and review.shape_after(cause + 1) != review.shape_after(cause)
+    }
+  }
+}
+
+// A generated plan seldom gets past its first grip, so these are a real one's steps in every order
+// that one move gives.
+test "so can those of a plan that's out of order, whose cause always took some metal" {
+  example = each(examples.nozzle, examples.bushing, examples.shaft)
+  for from in 0..example.steps.size {
+    for to in 0..example.steps.size {
+      var plan = copy example
+      plan.move_step(from, to)
+      expect_explained(plan, Limits {})
+    }
   }
 }

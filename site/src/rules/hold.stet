@@ -118,6 +118,9 @@ fn Hold.overhang_faults(self, shape: Shape, seat: Seat, limits: Limits) -> List<
   }
 
   touched = shape.rings.filter(ring => @touches(ring, seat, limits))
+
+  // So the panic below is never reached.
+  prove not touched.is_empty()
   foremost = touched.max_by(ring => @outward(ring.span).to) else panic("a seat is touched")
   free = Span { from: min(@outward(foremost.span).to, 0), to: tip }
   neck = shape.rings.first_where(ring => @bends(ring, free, limits)) else return []

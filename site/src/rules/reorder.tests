@@ -1,4 +1,4 @@
-import ./examples { bushing, nozzle, numbered }
+import ./examples { bushing, nozzle, numbered, shaft }
 import ./limits { Limits }
 import ./plan { Bar, Section }
 import ./problems { problems }
@@ -17,6 +17,23 @@ test "a cut that has strayed past a grip goes back" {
   var plan = bushing
   plan.move_step(6, 4)
   expect suggestion(plan) == Move { from: 4, to: 6 }
+}
+
+test "whichever step is out of place, a move is offered only if every step then passes" {
+  example = each(nozzle, bushing, shaft)
+  var offered = 0
+  for from in 0..example.steps.size {
+    for to in 0..example.steps.size {
+      var plan = copy example
+      plan.move_step(from, to)
+      move = suggestion(plan) else continue
+      plan.move_step(move.from, move.to)
+      expect Review(plan.bar, plan.steps, Limits {}).passes()
+      offered += 1
+    }
+  }
+
+  expect offered > 0
 }
 
 test "nothing is suggested for a size that's wrong" {

@@ -65,3 +65,30 @@ test "the shape after each step matches a grid of cells" (passes: List<Pass>) {
     expect grid.filter(((at, diameter)) => shape.has_metal(Mm(at), Mm(diameter))) == cells
   }
 }
+
+// The two ends are handled by separate lines of code and of the claims, which have to agree.
+test "a plan that's worked from the other end has the same problems" (
+  passes: List<(Pass, Small?)>,
+  has_tailstock: Bool,
+) {
+  var steps: List<Step> = [Step { id: 0, end: :a, action: :grip(20, has_tailstock) }]
+  for (pass, depth) in passes {
+    steps.push(pass.step())
+    if depth is some(half) {
+      steps.push(Step { id: 0, end: pass.end, action: :grip(Mm(half * 2), has_tailstock) })
+    }
+  }
+
+  mirrored = steps.map(step => Step { ..step, end: step.end.other() })
+  expect placeless_faults(steps) == placeless_faults(mirrored)
+}
+
+// Where several places are at fault the one nearest end A is named, so only the kinds are compared.
+// Once the whole bar is gone it has no ends to measure from, and the step only has to be refused.
+fn placeless_faults(steps: [Step]) -> List<List<Text>> {
+  Review(Bar { ..bar, bore: 2 }, steps, Limits {}).stages.map(stage => {
+    is_gone = stage.after.shape.rings.is_empty()
+    if is_gone { expect not stage.faults.is_empty() }
+    if is_gone { [] } else { stage.faults.map(fault => fault.name) }
+  })
+}
