@@ -13,7 +13,7 @@ Serve the site at the top of its host, with index.html as the answer for `/cards
 
 1. **Plan a job.** Describe the starting bar, the steps and the finished part, in millimeters. A step grips, faces, turns, grooves, drills or parts off. It names end A or end B, and is measured from that end as it stands when its turn comes. Press Play to watch the cuts.
 2. **Fix what it finds.** Press a problem to see it in the drawing. If an earlier step removed a surface too soon, that step is named, and the form may offer a move that cures it. Drag a step by its handle, or press Space there and use the arrows.
-3. **Submit it.** A clean plan becomes a job card, which the steward approves or sends back, and which can be printed.
+3. **Submit it.** A clean plan becomes a job card, which the steward approves or sends back, and which can be printed. Text that isn't a valid size, such as 0.755, is listed as a thing to fix and stops Submit, for as long as its field shows it.
 4. **Shop limits** has the chuck's sizes, the overhang ratios and the rest. They start as guesses for a small lathe, so set your own.
 
 The plan, the limits and the cards are kept in this browser, so it suits the shop's one computer. To bring a plan from home, use Download and Open. There are no accounts: anyone at that computer can sign as the steward or change the limits.
@@ -22,6 +22,7 @@ The plan, the limits and the cards are kept in this browser, so it suits the sho
 
 - **A drill counts as a cut inside the jaws,** although it wouldn't hit them. So a through hole is drilled from both ends, or drilled and then parted off. A shop may find this stricter than it needs.
 - **Overhang is measured from every neck** as well as from the jaws, by the outside diameter there. A neck between the jaws counts too, unless they touch metal in front of it. A tube is allowed as much as a solid bar.
+- **With the tailstock in, nothing may come off the free end.** That rules out facing, drilling and parting off, and also turning or grooving the end down to its center hole.
 - **The finished dimensions have to match exactly,** to 0.01 mm, since a plan gives nominal sizes.
 - **A cut that meets no metal is a problem,** since it's usually a wrong size or a wrong order.
 - **Cards follow the present limits.** One that no longer passes is stamped "Outside the limits", even if it was approved.
@@ -29,24 +30,31 @@ The plan, the limits and the cards are kept in this browser, so it suits the sho
 
 ## The rules, and what's proved
 
-The rules are in site/src/rules/, which has no vars or views. Each proof covers every input for which the code returns, and so says nothing about a panic.
+The rules are in site/src/rules/, which has no vars or views. Each proof covers every input for which the code returns, and so says nothing about a panic. safe_hold.stet and good_step.stet say what a safe grip and a good step are. They call none of the check's helpers, apart from a shape's two ends, which have claims of their own. Keep them that way.
 
 | Rule | What's proved | Where |
 |-|-|-|
-| No step adds metal back | A cut takes all the metal in its path, takes no other and adds none. Metal that's gone after one step is gone after every later one, even in a faulty plan. | shape, stage, review |
-| Each grip is checked on the shape at that step, by the shop's limits | A grip passes exactly when the shape that it finds meets the limits. After any step that passes, a bar that's still in the chuck meets them too. It then has metal between the jaws that's wide and thick enough, and sticks out by no more than the shop's ratio. | hold, stage |
-| No cuts inside the jaws | If a cut passes, the bar was held, and the tool's path kept the shop's clearance. Unless the piece was parted off, the metal in the chuck is unchanged. | stage |
+| No step adds metal back | Metal that's gone after one step is gone after every later one, even in a faulty plan. | shape, stage, review |
+| A step does what its sizes say | The bar starts with the sizes given. A tool's path is the one that the step gives, from its end as that stands. The cut takes just the metal in that path, and parting off also loses the piece that isn't kept. A cut leaves the grip as it was, and the piece leaves the chuck exactly when a part-off keeps the free end. | plan, stage, good_step |
+| Each grip is checked on the shape at that step, by the shop's limits | A grip puts its end in by the depth given, and changes no metal. It passes exactly when the shape that it finds is in one sound piece and meets the limits on the chuck's range, contact, wall, spindle, overhang and center hole. After any step that passes, a bar that's still in the chuck meets them too. It then has metal between the jaws that's wide and thick enough, and hangs from no place that's too slender for the shop's ratio. | hold, safe_hold, stage |
+| No cuts inside the jaws, and no good cut refused | A cut passes exactly when the bar is held, the tool keeps the shop's clearance, meets metal and spares the tailstock, and what's left is sound and, unless it was parted off, safely held. Unless the piece was parted off, the metal in the chuck is then unchanged. | stage, good_step |
 | The bar stays in one piece | After a step that passes, the shape has no gap and no wall thinner than the limit. | walls, stage |
-| Reordering rechecks from the first step moved | The check starts again at the first step that differs, or at step 1 if the bar's sizes or the limits changed. Its results always equal those of a check from scratch. | review |
-| Only a clean plan becomes a card | Submitting succeeds exactly when no problems are listed. Then every step passes, and the last shape has the finished length, diameters and bores. Approving needs the same under the present limits. A decision is made only on a waiting card, and changes nothing else. | finish, problems, desk |
+| Reordering rechecks from the first step moved | A move keeps the other steps in order. The check starts again at the first step that differs, or at step 1 if the bar's sizes or the limits changed. Its results always equal those of a check from scratch. | plan, review |
+| The form's review is that of its plan | The form keeps the two in one value, whose review is always that of its plan, under the limits that it's asked for. It lists no problems exactly when Submit would take that plan under those limits. | checked |
+| Only a clean plan becomes a card | Submitting succeeds exactly when every step is good, the last shape has the finished length, diameters and bores, and the plan has a cut, a title and a member. The card has that plan. No handler submits without first looking for an invalid field and finding none. | finish, problems, desk, app |
+| Only the steward approves | A decision succeeds exactly when it's signed and its card is waiting. Approving also needs a plan that's clean under the present limits, and sending back needs a note. It changes nothing else. Nothing that the desk does loses a card, changes its plan or reopens it. Its status is Approved exactly when it was approved and is still clean. | desk |
+
+**Where the proofs stop.** They're about the model, which is nominal sizes and the limits above, and not about a real lathe. A piece isn't checked for overhang while the blade is partway through it. What's in the browser's storage is trusted if it can be read, so a card that's edited there by hand may say that it was approved, though its plan is still checked. No claim says what a view draws.
 
 **Only tested:**
 
-- Turning a step's sizes into the tool's path, and a grip's depth into the jaws' place. The cuts are compared with a grid of cells on generated plans.
-- Measuring how much the jaws touch, what's in the spindle, the distance to a neck and whether there's a center hole. The claims use the same helpers as the code for these.
-- That a good cut is accepted, and the checks for a cut in the air and a tailstock in the way.
-- Naming the step that removed a surface too early, the wording and figures of each problem, and suggesting a move. A suggestion is checked before it's offered.
-- Everything on the page: the drawings, the fields, Undo, saving, two tabs at once, files and the phone layout. Printing isn't tested.
+- That the form passes on the right plan and the shop's present limits. A `tested claim` in draft.stet compares its review with a check from scratch after each event in a test. Two tabs are taken through every pair of a move, a removal, Undo, Redo, Open, a reload and the other tab's changes.
+- That the browser finds the fields whose text isn't a size, and that the plan which Submit sends is the one on the form.
+- Which problem is named when a step fails, its wording and its figures, the step that removed a surface too early, and suggesting a move. A suggestion is checked at run time, before it's offered.
+- The printed card. Its words, figures and stamps are read back in Chromium with the print styles on, and the longest card is checked for anything that's cut off at the width of A4.
+- The rest of the page: the drawings, the fields, saving, files and the phone layout.
+
+**Not tested:** the Print button itself, and how a long card is split over sheets of paper.
 
 ## Stet's parts
 
