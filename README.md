@@ -42,7 +42,7 @@ The rules are in site/src/rules/, which has no vars or views. Each proof covers 
 | Reordering rechecks from the first step moved | A move keeps the other steps in order. The check starts again at the first step that differs, or at step 1 if the bar's sizes or the limits changed. Its results always equal those of a check from scratch. | plan, review |
 | The form's review is that of its plan | The form keeps the two in one value, whose review is always that of its plan, under the limits that it's asked for. It lists no problems exactly when Submit would take that plan under those limits. | checked |
 | Only a clean plan becomes a card | Submitting succeeds exactly when every step is good, the last shape has the finished length, diameters and bores, and the plan has a cut, a title and a member. The card has that plan. No handler submits without first looking for an invalid field and finding none. | finish, problems, desk, app |
-| Only the steward approves | A decision succeeds exactly when it's signed and its card is waiting. Approving also needs a plan that's clean under the present limits, and sending back needs a note. It changes nothing else. Nothing that the desk does loses a card, changes its plan or reopens it. Its status is Approved exactly when it was approved and is still clean. | desk |
+| Only the steward approves | A decision succeeds exactly when it's signed and its card is waiting. Approving also needs a plan that's clean under the present limits, and sending back needs a note. It changes nothing else. Nothing that the desk does loses a card, changes its plan or reopens it. A card's status is Approved exactly when it was approved and is still clean. | desk |
 
 **Where the proofs stop.** They're about the model, which is nominal sizes and the limits above, and not about a real lathe. A piece isn't checked for overhang while the blade is partway through it. What's in the browser's storage is trusted if it can be read, so a card that's edited there by hand may say that it was approved, though its plan is still checked. No claim says what a view draws.
 
