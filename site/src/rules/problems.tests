@@ -38,6 +38,11 @@ test "a grip that leaves the bar hanging from a groove between the jaws is trace
     == [:step(2, :overhang(Span { from: -15, to: 45 }, 9), 1)]
 }
 
+test "a sliver in the jaws in front of that groove doesn't make the grip safe" {
+  expect found_in_steps([grip_a, (:b, :groove(4, 8, 2)), (:b, :grip(10.01, false))])
+    == [:step(2, :overhang(Span { from: -2.01, to: 59.99 }, 4), 1)]
+}
+
 test "a grip that was never safe has no cause" {
   expect found_in_steps([grip_a, (:b, :face(20)), (:b, :grip(5, false))])
     == [:step(2, :short_contact(5, 20), none)]
