@@ -89,16 +89,29 @@ spec fn can_carry(hold: Hold, shape: Shape, limits: Limits, place: Mm, diameter:
   }
 }
 
+// How much metal the jaws touch that's farther out than this ring.
+pub spec fn length_touched_beyond(
+  hold: Hold,
+  shape: Shape,
+  limits: Limits,
+  seat: Mm,
+  ring: Ring,
+) -> Int {
+  shape.rings.sum(other => share_beyond(hold, limits, seat, ring, other))
+}
+
+spec fn share_beyond(hold: Hold, limits: Limits, seat: Mm, ring: Ring, other: Ring) -> Int {
+  is_beyond = beyond(hold, outer_edge(hold, ring), inner_edge(hold, other)) >= 0
+  if is_beyond and other.diameter == seat { length_in_jaws(hold, other, limits) } else { 0 }
+}
+
 // The seat carries all that's outside the jaws. Any other ring carries itself and all that's beyond
-// it, unless the jaws touch it or something farther out.
+// it, unless the jaws touch it, or have the shop's least contact farther out.
 pub spec fn is_stiff(hold: Hold, shape: Shape, limits: Limits, seat: Mm) -> Bool {
   can_carry(hold, shape, limits, hold.face, seat) and every ring in shape.rings {
-    is_supported = any other in shape.rings {
-      is_touched(hold, other, limits, seat)
-        and beyond(hold, outer_edge(hold, ring), outer_edge(hold, other)) >= 0
-    }
-
-    is_supported or can_carry(hold, shape, limits, inner_edge(hold, ring), ring.diameter)
+    is_touched(hold, ring, limits, seat)
+      or length_touched_beyond(hold, shape, limits, seat, ring) >= limits.least_contact.units
+      or can_carry(hold, shape, limits, inner_edge(hold, ring), ring.diameter)
   }
 }
 
@@ -186,5 +199,55 @@ pub proof fn nothing_hangs_from_a_thread(
     if length_in_jaws(hold, ring, limits) > 0 {
       ring.span.has(last) and is_between_jaws(hold, limits, last)
     }
+  }
+}
+
+// Nor does a sliver in the jaws excuse a neck. Here the neck is narrower than some metal between
+// them, and ends too near their front to leave room there for a sound grip.
+pub proof fn a_sliver_holds_nothing(
+  hold: Hold,
+  shape: Shape,
+  limits: Limits,
+  collar: Ring,
+  neck: Ring,
+) {
+  require is_safe(hold, shape, limits) and shape.rings.has(collar) and shape.rings.has(neck)
+  require neck.diameter < collar.diameter and any place: Mm {
+    collar.span.has(place) and is_between_jaws(hold, limits, place)
+  }
+
+  require depth(hold, outer_edge(hold, neck)) < limits.least_contact.units
+
+  spec ratio = if hold.has_tailstock { limits.tailstock_ratio } else { limits.overhang_ratio }
+  spec tip = if hold.end == :a { shape.span().to } else { shape.span().from }
+  claim beyond(hold, inner_edge(hold, neck), tip) * 10 <= neck.diameter.units * ratio.units
+
+  prove every ring in shape.rings {
+    length_touched_beyond(hold, shape, limits, ring.diameter, neck) < limits.least_contact.units
+  } by {
+    contact_needs_room(hold, shape, limits, ring.diameter, neck, shape.rings.size)
+  }
+}
+
+// Rings don't overlap, so the first `count` of them have no more contact in front of a neck than
+// there's room for between it and the front of the jaws.
+proof fn contact_needs_room(
+  hold: Hold,
+  shape: Shape,
+  limits: Limits,
+  seat: Mm,
+  neck: Ring,
+  count: Size,
+) {
+  require 1 <= count <= shape.rings.size
+
+  spec edge = outer_edge(hold, neck)
+  spec room_ends = min(max(edge, hold.face), shape.rings[count - 1].span.to)
+  spec room = if depth(hold, edge) > 0 { room_ends.units - min(edge, hold.face).units } else { 0 }
+  claim shape.rings[..count].sum(other => share_beyond(hold, limits, seat, neck, other))
+    <= max(room, 0)
+
+  if count > 1 {
+    contact_needs_room(hold, shape, limits, seat, neck, count - 1)
   }
 }
