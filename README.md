@@ -21,7 +21,7 @@ The plan, the limits and the cards are kept in this browser, so it suits the sho
 ## Choices that the brief left open
 
 - **A drill counts as a cut inside the jaws,** although it wouldn't hit them. So a through hole is drilled from both ends, or drilled and then parted off. A shop may find this stricter than it needs.
-- **Overhang is measured from every neck** as well as from the jaws, by the outside diameter there. A neck between the jaws counts too, unless they touch metal in front of it. A tube is allowed as much as a solid bar.
+- **Overhang is measured from every neck** as well as from the jaws, by the outside diameter there. A neck between the jaws counts too, unless they have the shop's least contact in front of it. A tube is allowed as much as a solid bar.
 - **With the tailstock in, nothing may come off the free end.** That rules out facing, drilling and parting off, and also turning or grooving the end down to its center hole.
 - **The finished dimensions have to match exactly,** to 0.01 mm, since a plan gives nominal sizes.
 - **A cut that meets no metal is a problem,** since it's usually a wrong size or a wrong order.

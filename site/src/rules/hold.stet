@@ -4,7 +4,7 @@ import ./limits { Limits }
 import ./measure { End, Mm, Span }
 import ./safe_hold {
   closes_on, fits_spindle, is_centered, is_clamped, is_gripped, is_safe, is_stiff, length_in_jaws,
-  length_touched,
+  length_touched, length_touched_beyond,
 }
 import ./shape { Ring, Shape }
 
@@ -106,32 +106,39 @@ fn Hold.spindle_faults(self, shape: Shape, limits: Limits) -> List<Fault> {
   faults
 }
 
-// The bar can bend at the jaws, and also at any neck beyond the last metal that they touch, even a
-// neck that's between them. The first such place is reported.
+// The bar can bend at the jaws, and also at any neck, even one that's between them. The first such
+// place is reported.
 fn Hold.overhang_faults(self, shape: Shape, seat: Seat, limits: Limits) -> List<Fault> {
   proved require closes_on(self, shape, limits, seat.diameter)
-  claim result.is_empty() == is_stiff(self, shape, limits, seat.diameter)
+  claim if seat.contact >= limits.least_contact {
+    result.is_empty() == is_stiff(self, shape, limits, seat.diameter)
+  }
 
   tip = @outward(shape.span()).to
   if tip > limits.overhang(seat.diameter, @has_tailstock) {
     return [:overhang(Span { from: 0, to: tip }, seat.diameter)]
   }
 
-  touched = shape.rings.filter(ring => @touches(ring, seat, limits))
-
-  // So the panic below is never reached.
-  prove not touched.is_empty()
-  foremost = touched.max_by(ring => @outward(ring.span).to) else panic("a seat is touched")
-  free = Span { from: min(@outward(foremost.span).to, 0), to: tip }
-  neck = shape.rings.first_where(ring => @bends(ring, free, limits)) else return []
-  [:overhang(Span { from: max(@outward(neck.span).from, free.from), to: tip }, neck.diameter)]
+  neck = shape.rings.first_where(ring => @bends(ring, shape, seat, limits)) else return []
+  [:overhang(Span { from: @outward(neck.span).from, to: tip }, neck.diameter)]
 }
 
-// `free` is the stretch that nothing supports, as distances out from the jaws.
-fn Hold.bends(self, ring: Ring, free: Span, limits: Limits) -> Bool {
-  place = @outward(ring.span)
-  hanging = free.to - max(place.from, free.from)
-  place.to > free.from and hanging > limits.overhang(ring.diameter, @has_tailstock)
+// A neck carries no load if the jaws have a sound grip in front of it. If all that they touch is in
+// front of it, a grip that's too short is the only fault.
+fn Hold.bends(self, ring: Ring, shape: Shape, seat: Seat, limits: Limits) -> Bool {
+  hanging = @outward(shape.span()).to - @outward(ring.span).from
+  hanging > limits.overhang(ring.diameter, @has_tailstock)
+    and not @touches(ring, seat, limits)
+    and @contact_in_front(ring, shape, seat, limits) < min(Mm(limits.least_contact), seat.contact)
+}
+
+fn Hold.contact_in_front(self, neck: Ring, shape: Shape, seat: Seat, limits: Limits) -> Mm {
+  claim result.units == length_touched_beyond(self, shape, limits, seat.diameter, neck)
+
+  shape.rings.sum(ring => {
+    is_in_front = @outward(ring.span).from >= @outward(neck.span).to
+    if is_in_front and ring.diameter == seat.diameter { @in_jaws(ring, limits) } else { 0 }
+  })
 }
 
 fn Hold.tailstock_faults(self, shape: Shape, limits: Limits) -> List<Fault> {

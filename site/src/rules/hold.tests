@@ -27,18 +27,27 @@ test "the shop's own ratio is the one that counts" {
 test "a neck outside the jaws carries all that's beyond it" {
   necked = turned(Shape.bar(80, 30, 0), 40, 43, 10)
   expect faults(necked, :a, 20) == [:overhang(Span { from: 20, to: 60 }, 10)]
-  expect faults(necked, :a, 50) == []
+  expect faults(necked, :a, 50) == [:overhang(Span { from: -10, to: 30 }, 10)]
+  expect faults(necked, :a, 51) == []
   expect faults(necked, :b, 20) == [:overhang(Span { from: 17, to: 60 }, 10)]
 }
 
-test "so does a neck between the jaws, unless they touch metal in front of it" (end: End) {
+test "so does a neck between the jaws, unless they have the least contact in front of it" (
+  end: End,
+) {
   bar = Shape.bar(85, 30, 0)
   neck = bar.span().measured_from(end, 10, 25)
   spool = turned(bar, neck.from, neck.to, 9)
   expect faults(spool, end, 24.99) == [:overhang(Span { from: -14.99, to: 60.01 }, 9)]
   expect faults(spool, end, 25) == [:overhang(Span { from: -15, to: 60 }, 9)]
-  expect faults(spool, end, 27) == []
+  expect faults(spool, end, 27) == [:overhang(Span { from: -17, to: 58 }, 9)]
+  expect faults(spool, end, 32.99) == [:overhang(Span { from: -22.99, to: 52.01 }, 9)]
+  expect faults(spool, end, 33) == []
   expect faults(turned(bar, neck.from, neck.to, 25), end, 25) == []
+}
+
+test "a short grip isn't also called overhang, for a neck that's behind all of it" {
+  expect faults(turned(Shape.bar(70, 20, 0), 0, 20, 12), :a, 24) == [:short_contact(4, 20)]
 }
 
 test "the jaws touch only the widest metal between them" {
