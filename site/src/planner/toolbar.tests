@@ -12,6 +12,16 @@ test "the plan is still there after a reload" {
   expect tab.texts(css(".step-words")).last() == "Face end A 0.75 mm off"
 }
 
+test "a saved plan that can't be read doesn't turn into the example in silence" {
+  tab = open_tab("/")
+  tab.store(:local, "draft", `{"title": "Pulley", "bar"`)
+  tab.reload()
+  expect tab.texts(css(".form > .alert"))
+    == ["The saved plan couldn't be read. Your next change to this one will replace it."]
+  tab.click("Add a step: Face")
+  expect tab.count(css(".form > .alert")) == 0
+}
+
 test "a new plan keeps the member's name, and can be undone" {
   tab = open_tab("/")
   enter(tab, "Your name", "Ada")

@@ -83,6 +83,16 @@ test "limits that can't be read aren't replaced in silence" {
   expect tab.has_text(css(".shell > .alert"), "checked against the default limits")
 }
 
+const damaged = `{"limits": {"jaw_clearance": 9, "overhang_ratio": -3}, "cards": []}`
+
+test "nor are they replaced by a member's Submit, which would go by the default limits" {
+  tab = open_tab("/")
+  tab.store(:local, "desk", damaged)
+  submit_bushing(tab)
+  expect tab.address() == "/" and tab.stored(:local, "desk") == damaged
+  expect tab.has_text(css(".shell > .alert"), "couldn't be read")
+}
+
 test "a limit that isn't valid doesn't stay on the screen as if it were in force" {
   tab = open_tab("/limits")
   tab.type("Jaw length", "30.555")
