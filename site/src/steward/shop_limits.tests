@@ -93,6 +93,28 @@ test "nor are they replaced by a member's Submit, which would go by the default 
   expect tab.has_text(css(".shell > .alert"), "couldn't be read")
 }
 
+test "nothing else that saves replaces them, even in a tab that hasn't heard of the damage" {
+  set_time_limit(120s)
+  tab = open_tab("/limits")
+  enter(tab, "Jaw length", "26")
+  submit_bushing(tab)
+  tab.type("Steward's name", "Sam")
+  tab.type("Note", "Use the collet.")
+  control = each("Approve", "Send back", "Submit to the steward", "Jaw length", "Reset")
+  if control == "Submit to the steward" {
+    tab.click("Plan a job")
+    enter(tab, "Your name", "Grace")
+  }
+
+  if control is "Jaw length" | "Reset" { tab.click("Shop limits") }
+  tab.store(:local, "desk", damaged, is_heard: false)
+  if control == "Jaw length" { enter(tab, control, "30") } else { tab.click(control) }
+  if control == "Reset" { tab.click(role(:button, "Reset them")) }
+
+  expect tab.stored(:local, "desk") == damaged
+  expect tab.has_text(css(".shell > .alert"), "couldn't be read")
+}
+
 test "a limit that isn't valid doesn't stay on the screen as if it were in force" {
   tab = open_tab("/limits")
   tab.type("Jaw length", "30.555")
