@@ -18,6 +18,8 @@ Serve the site at the top of its host, with index.html as the answer for `/cards
 
 The plan, the limits and the cards are kept in this browser, so it suits the shop's one computer. To bring a plan from home, use Download and Open. There are no accounts: anyone at that computer can sign as the steward or change the limits.
 
+If the saved limits and cards can't be read, every screen says so, and nothing can be submitted, decided or changed until the steward replaces them under Shop limits. The browser then keeps the old text under the key `desk.unread`.
+
 ## Choices that the brief left open
 
 - **A drill counts as a cut inside the jaws,** although it wouldn't hit them. So a through hole is drilled from both ends, or drilled and then parted off. A shop may find this stricter than it needs.

@@ -11,6 +11,8 @@ import ./shop
 
 live saved = storage.slot("draft", examples.nozzle, on.outside_change: follow_other_tab())
 
+pub live is_unreadable = @saved.is_unreadable
+
 // The form is only drawn from `shown`, so it never waits for `follow_limits` to catch up.
 var latest = CheckedPlan(@saved.value, shop.limits)
 live shown = @latest.under(shop.limits)

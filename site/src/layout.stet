@@ -30,7 +30,7 @@ pub view Layout(children: view()) {
     </header>
     if shop.is_unreadable {
       <p class="alert danger" role="alert">
-        "The saved limits and job cards couldn't be read, so plans are being checked against the default limits. Tell the steward."
+        "The saved limits and job cards couldn't be read, so nothing can be submitted or approved. Tell the steward, who can replace them under Shop limits."
       </p>
     }
     children()

@@ -66,7 +66,12 @@ fn submit() {
     return
   }
 
-  number = shop.submit(draft.plan.renumbered()) catch _ {
+  number = shop.submit(draft.plan.renumbered()) catch refusal {
+    if refusal == :unreadable {
+      toasts.show("Nothing can be submitted until the saved limits are replaced.", kind: :error)
+      return
+    }
+
     toasts.show("Only a clean plan can be submitted.", kind: :warning)
     if draft.problems.first() is some(problem) { show(problem) }
     return

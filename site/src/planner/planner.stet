@@ -37,6 +37,11 @@ pub view Planner() at "/" in Layout {
           "Every step must leave something solid to hold the bar by. Press Play to watch this plan, or start your own."
         </p>
       </hgroup>
+      if draft.is_unreadable {
+        <p class="alert warning" role="alert">
+          "The saved plan couldn't be read. Your next change to this one will replace it."
+        </p>
+      }
       <Toolbar/>
       <div class="fields">
         <label>

@@ -31,7 +31,7 @@ pub fn Card.status(self, limits: Limits) -> Status {
   if @verdict == :waiting { :waiting } else { :approved }
 }
 
-pub type Refusal = not_clean | no_such_card | already_decided | unsigned | no_reason
+pub type Refusal = not_clean | no_such_card | already_decided | unsigned | no_reason | unreadable
 
 // Other files can't write the cards, so these functions are the only ways to add or change one.
 pub type Desk { pub limits: Limits, pub readonly cards: List<Card> }

@@ -58,4 +58,5 @@ table explain(refusal: Refusal) -> Str {
   :not_clean       => "This plan doesn't pass the shop's present limits."
   :already_decided => "This card has already been decided."
   :no_such_card    => "This card is no longer here."
+  :unreadable      => "The saved cards can't be read. See Shop limits."
 }

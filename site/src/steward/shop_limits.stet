@@ -17,6 +17,12 @@ pub view ShopLimits() at "/limits" in Layout {
       </hgroup>
       <button disabled={shop.limits == Limits {}} on.click={ask_to_reset()}>"Reset"</button>
     </header>
+    if shop.is_unreadable {
+      <p>
+        "These may not be the shop's own, and can't be changed yet. "
+        <button on.click={ask_to_replace()}>"Replace what can't be read"</button>
+      </p>
+    }
     if shop.limits.smallest_grip > shop.limits.largest_grip
         or shop.limits.least_contact > shop.limits.jaw_length {
       <p class="alert warning" role="alert">
@@ -37,6 +43,17 @@ action ask_to_reset() {
   detail = "The shop's own limits will be replaced by those that this page came with."
   if await dialog.confirm("Reset the limits?", detail, accept: "Reset them", is_destructive: true) {
     shop.change_limits(it => it = Limits {})
+  }
+}
+
+action ask_to_replace() {
+  skip if running
+
+  cards = shop.desk.cards.size.with_noun("job card", "job cards")
+  detail = "The shop will be left with the limits on this page and {cards}."
+  title = "Replace the saved limits and cards?"
+  if await dialog.confirm(title, detail, accept: "Replace them", is_destructive: true) {
+    shop.replace_unreadable()
   }
 }
 

@@ -80,7 +80,7 @@ test "limits that can't be read aren't replaced in silence" {
   tab = open_tab("/")
   expect tab.count(css(".shell > .alert")) == 0
   tab.store(:local, "desk", `{"limits": {"overhang_ratio": -3}, "cards": []}`)
-  expect tab.has_text(css(".shell > .alert"), "checked against the default limits")
+  expect tab.has_text(css(".shell > .alert"), "nothing can be submitted or approved")
 }
 
 const damaged = `{"limits": {"jaw_clearance": 9, "overhang_ratio": -3}, "cards": []}`
@@ -113,6 +113,33 @@ test "nothing else that saves replaces them, even in a tab that hasn't heard of 
 
   expect tab.stored(:local, "desk") == damaged
   expect tab.has_text(css(".shell > .alert"), "couldn't be read")
+}
+
+test "the steward can replace them, if that's confirmed, and then plans are taken again" {
+  tab = open_tab("/limits")
+  tab.store(:local, "desk", damaged)
+  tab.reload()
+  tab.click("Replace what can't be read")
+  expect tab.is_visible("The shop will be left with the limits on this page and 0 job cards.")
+  tab.press("escape")
+  expect tab.stored(:local, "desk") == damaged
+  tab.click("Replace what can't be read")
+  tab.click("Replace them")
+  expect tab.count(css(".shell > .alert")) == 0 and tab.stored(:local, "desk.unread") == damaged
+  submit_bushing(tab)
+  expect tab.address() == "/cards/1"
+}
+
+test "a tab that was open before the damage puts back the limits and cards that it has" {
+  tab = open_tab("/limits")
+  enter(tab, "Jaw length", "26")
+  submit_bushing(tab)
+  good = tab.stored(:local, "desk")
+  tab.click("Shop limits")
+  tab.store(:local, "desk", damaged)
+  tab.click("Replace what can't be read")
+  tab.click("Replace them")
+  expect tab.stored(:local, "desk") == good
 }
 
 test "a limit that isn't valid doesn't stay on the screen as if it were in force" {
