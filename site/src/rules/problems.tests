@@ -43,6 +43,17 @@ test "a sliver in the jaws in front of that groove doesn't make the grip safe" {
     == [:step(2, :overhang(Span { from: -2.01, to: 59.99 }, 4), 1)]
 }
 
+test "two faults of one grip are each traced to their own cut" {
+  cuts: List<(End, Action)> = [(:b, :groove(10, 22, 2)), (:b, :drill(17, 10))]
+  expect found_in_steps([grip_a] + cuts + [(:b, :grip(20, false))])
+    == [:step(3, :crushed_wall(1.5), 2), :step(3, :overhang(Span { from: 2, to: 50 }, 10), 1)]
+}
+
+test "a surface that's removed too early is found, though the grip has another fault too" {
+  expect found_in_steps([grip_a, (:b, :turn(16, 20)), (:b, :grip(24, true))])
+    == [:step(2, :short_contact(4, 20), 1), :step(2, :no_center_hole, none)]
+}
+
 test "a grip that was never safe has no cause" {
   expect found_in_steps([grip_a, (:b, :face(20)), (:b, :grip(5, false))])
     == [:step(2, :short_contact(5, 20), none)]
