@@ -6,10 +6,11 @@ fn found_in(plan: Plan) -> List<Problem> {
   problems_under(Plan { ..plan, member: "Ada" }, Limits {})
 }
 
-// The problems with some steps on a bar that's 70 mm long and 20 mm across.
+const rod = Bar { material: :steel, diameter: 20, length: 70 }
+
+// The problems with some steps on the rod.
 fn found_in_steps(actions: [(End, Action)]) -> List<Problem> {
-  bar = Bar { material: :steel, diameter: 20, length: 70 }
-  step_problems(Review(bar, numbered(actions), Limits {}))
+  step_problems(Review(rod, numbered(actions), Limits {}))
 }
 
 const grip_a: (End, Action) = (:a, :grip(25, false))
@@ -57,6 +58,29 @@ test "a surface that's removed too early is found, though the grip has another f
 test "a grip that was never safe has no cause" {
   expect found_in_steps([grip_a, (:b, :face(20)), (:b, :grip(5, false))])
     == [:step(2, :short_contact(5, 20), none)]
+}
+
+// None of these changes the bar's length or severs it, so each grip lands in the same place.
+const spoiling_cuts: List<Action> = [
+  :turn(16, 20), :turn(12, 30), :turn(18, 40), :groove(10, 22, 2), :groove(9.5, 10, 15),
+  :drill(3, 4), :drill(9, 9),
+]
+
+test "a grip's fault is blamed on the cut after which that grip has it, and on no other" {
+  cuts = List.filled_by(3, _ => (End.b, spoiling_cuts[each(0..spoiling_cuts.size)]))
+  grip = (End.b, Action.grip(each(10, 24, 26), each(false, true)))
+
+  // What the grip would find after none of the cuts, after the first, and so on.
+  found = List.filled_by(4, count => {
+    Review(rod, numbered([grip_a] + cuts[..count] + [grip]), Limits {}).stages[count + 1].faults
+  })
+
+  for problem in found_in_steps([grip_a] + cuts + [grip]) {
+    :step(4, fault, cause) = problem else continue
+    if fault is :thin_wall(_, _) { continue }
+    has_it = found.map(faults => fault.is_left_over(faults, false))
+    expect cause == has_it.find_last_where(it => not it).map(count => count + 1)
+  }
 }
 
 test "a center hole can be faced away too early" {
