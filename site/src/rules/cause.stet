@@ -8,7 +8,7 @@ import ./plan { Plan }
 import ./review { Review }
 import ./shape { Cut, Shape }
 
-// The last step before which the step at `index` would have been fine, if there's one.
+// The last step before which the step at `index` wouldn't have had this fault, if there's one.
 pub fn of_fault(review: Review, index: Size, fault: Fault) -> Size? {
   (stage, limits) = (review.stages[index], review.limits)
   earlier = review.stages[..index]
@@ -27,7 +27,12 @@ pub fn of_fault(review: Review, index: Size, fault: Fault) -> Size? {
     return earlier.find_last_where(it => has_center_hole(it.before.shape, hold.end.other(), limits))
   }
 
-  earlier.find_last_where(it => hold.faults(trimmed(it.before.shape, span), limits).is_empty())
+  found = earlier.map(it => hold.faults(trimmed(it.before.shape, span), limits))
+  cause = try found.find_last_where(faults => not fault.is_among(faults))
+
+  // Metal that wouldn't have gone in the chuck wasn't removed too early.
+  was_too_wide = found[cause].any(it => it is :too_wide_to_grip(_) | :too_wide_for_spindle(_))
+  if was_too_wide { none } else { cause }
 }
 
 fn trimmed(shape: Shape, span: Span) -> Shape {

@@ -55,8 +55,13 @@ table kind(fault: Fault) -> Kind {
   :thin_wall(_, _)                             => :thin_wall
 }
 
+// Whether one of these is the same kind of fault, whatever its sizes.
+pub fn Fault.is_among(self, faults: [Fault]) -> Bool {
+  faults.any(other => kind(other) == kind(self))
+}
+
 // Whether this is only a fault of the step before, which still applies.
 pub fn Fault.is_left_over(self, earlier: [Fault], is_new_grip: Bool) -> Bool {
   lasts = kind(self).lifetime == :always or (kind(self).lifetime == :grip and not is_new_grip)
-  lasts and earlier.any(other => kind(other) == kind(self))
+  lasts and @is_among(earlier)
 }

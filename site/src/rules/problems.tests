@@ -78,9 +78,15 @@ test "a grip's fault is blamed on the cut after which that grip has it, and on n
   for problem in found_in_steps([grip_a] + cuts + [grip]) {
     :step(4, fault, cause) = problem else continue
     if fault is :thin_wall(_, _) { continue }
-    has_it = found.map(faults => fault.is_left_over(faults, false))
+    has_it = found.map(faults => fault.is_among(faults))
     expect cause == has_it.find_last_where(it => not it).map(count => count + 1)
   }
+}
+
+test "a cut isn't blamed for metal that would have jammed in the spindle" {
+  steps = numbered([grip_a, (:b, :turn(30, 30)), (:b, :grip(32, false))])
+  expect step_problems(Review(Bar { ..rod, diameter: 50 }, steps, Limits {}))
+    == [:step(2, :short_contact(2, 50), none)]
 }
 
 test "a center hole can be faced away too early" {
