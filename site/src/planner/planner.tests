@@ -1,5 +1,5 @@
 import test_tabs { css, open_tab, role }
-import ../helpers { dimensions, enter, findings }
+import ../helpers { dimensions, enter, findings, start_from }
 
 with test_tabs
 
@@ -61,4 +61,20 @@ test "a missing name leads to its field" {
   enter(tab, "Your name", "Ada")
   enter(tab, "What you're making", " ")
   expect findings(tab) == ["Surface removed too early", "The job has no name"]
+}
+
+test "a bar that a groove cuts in two isn't said to make the part" {
+  tab = open_tab("/")
+  start_from(tab, "A blank plan")
+  enter(tab, "Bore, if a tube", "10")
+  tab.click(role(:tab, "Steps"))
+  tab.click("Add a step: Groove")
+  enter(tab, "Diameter", "10")
+  tab.click(role(:tab, "Finished part"))
+  tab.click("Add a section")
+  enter(tab, "Length of section 1", "80")
+  expect tab.texts(css(".viewer h2")) == ["Your steps don't make this part yet"]
+  expect tab.count(css(".viewer .fault-mark")) == 1
+  expect tab.texts(css(".finding"))[1]
+    == "Finished part Some of it is missing The steps leave no metal between 74 and 76 mm from end A."
 }
