@@ -96,9 +96,11 @@ spec fn agrees(ring: Ring, wanted: Ring) -> Bool {
     or (ring.diameter == wanted.diameter and ring.bore == wanted.bore)
 }
 
-// The shape is as long as the sections, and all along each one it has that diameter and that bore.
+// The shape is as long as the sections, has no gap, and all along each section has that diameter
+// and that bore.
 pub spec fn is_as_drawn(shape: Shape, sections: [Section]) -> Bool {
   shape.span().length() == total_length(sections)
+    and (every i in 1..shape.rings.size { shape.rings[i - 1].span.to == shape.rings[i].span.from })
     and every wanted in lay_out(sections, shape.span().from) {
       shape.rings.all(ring => agrees(ring, wanted))
     }
