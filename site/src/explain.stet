@@ -23,7 +23,7 @@ pub fn explain(problem: Problem, plan: Plan, review: Review) -> Explanation {
       }
     }
     :finish(mismatch, cause) => {
-      (title, detail) = explain_mismatch(mismatch, plan)
+      (title, detail) = explain_mismatch(mismatch, plan, review)
       blame = if cause is some(index) { " {name(index, plan)} takes too much." } else { "" }
       Explanation { place: "Finished part", title, detail: detail + blame }
     }
@@ -108,12 +108,17 @@ fn clearance(limits: Limits) -> Text {
   "It has to stay {mm(limits.jaw_clearance)} mm clear."
 }
 
-fn explain_mismatch(mismatch: Mismatch, plan: Plan) -> (Text, Text) {
+fn explain_mismatch(mismatch: Mismatch, plan: Plan, review: Review) -> (Text, Text) {
   match mismatch {
     :length(actual) => {
       wanted = total_length(plan.sections)
       title = if actual > wanted { "The part is too long" } else { "The part is too short" }
       (title, "The steps leave {mm(actual)} mm, and the sections add up to {mm(wanted)} mm.")
+    }
+    :gap(place) => {
+      start = review.final_shape().span().from
+      (from, to) = (mm(place.from - start), mm(place.to - start))
+      ("Some of it is missing", "The steps leave no metal between {from} and {to} mm from end A.")
     }
     :diameter(section, _, actual) => {
       wanted = plan.sections[section].diameter

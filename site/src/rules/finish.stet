@@ -6,6 +6,7 @@ import ./shape { Ring, Shape }
 // `place` is where the section is wrong, and `actual` is the size that the steps leave there.
 pub type Mismatch =
   | length(actual: Mm)
+  | gap(place: Span)
   | diameter(section: Size, place: Span, actual: Mm)
   | bore(section: Size, place: Span, actual: Mm)
 
@@ -14,7 +15,7 @@ pub fn Mismatch.section(self) -> Size? {
 }
 
 pub fn Mismatch.place(self) -> Span? {
-  if self is :diameter(_, place, _) | :bore(_, place, _) { place } else { none }
+  if self is :gap(place) | :diameter(_, place, _) | :bore(_, place, _) { place } else { none }
 }
 
 pub fn total_length(sections: [Section]) -> Mm { sections.sum(section => Mm(section.length)) }
@@ -66,10 +67,23 @@ pub fn mismatches(plan: Plan, shape: Shape) -> List<Mismatch> {
     found += section_mismatches(section, wanted, shape)
   }
 
+  if first_gap(shape) is some(place) { found.insert(0, :gap(place)) }
+
   length = shape.span().length()
   if length != total_length(plan.sections) { found.insert(0, :length(length)) }
 
   found
+}
+
+fn first_gap(shape: Shape) -> Span? {
+  claim (result is none) == has_no_gap(shape)
+
+  for i in 1..shape.rings.size {
+    between = Span { from: shape.rings[i - 1].span.to, to: shape.rings[i].span.from }
+    if between.from < between.to { return between }
+  }
+
+  none
 }
 
 // A section may be both too wide and too narrow, and metal that's missing is the worse news.
@@ -90,6 +104,10 @@ fn section_mismatches(section: Size, wanted: Ring, shape: Shape) -> List<Mismatc
   found
 }
 
+spec fn has_no_gap(shape: Shape) -> Bool {
+  every i in 1..shape.rings.size { shape.rings[i - 1].span.to == shape.rings[i].span.from }
+}
+
 spec fn agrees(ring: Ring, wanted: Ring) -> Bool {
   ring.span.to <= wanted.span.from
     or wanted.span.to <= ring.span.from
@@ -100,7 +118,7 @@ spec fn agrees(ring: Ring, wanted: Ring) -> Bool {
 // and that bore.
 pub spec fn is_as_drawn(shape: Shape, sections: [Section]) -> Bool {
   shape.span().length() == total_length(sections)
-    and (every i in 1..shape.rings.size { shape.rings[i - 1].span.to == shape.rings[i].span.from })
+    and has_no_gap(shape)
     and every wanted in lay_out(sections, shape.span().from) {
       shape.rings.all(ring => agrees(ring, wanted))
     }
