@@ -45,6 +45,14 @@ test "so does a finger on Submit" {
   expect_refused(tab, "Take off", "0.755")
 }
 
+test "it stops Download too, since the file would have the size from before" {
+  tab = clean_bushing()
+  tab.type("Take off", "0.755")
+  tab.click("Download")
+  expect tab.downloads().is_empty()
+  expect_refused(tab, "Take off", "0.755")
+}
+
 test "the bar's and the finished part's sizes stop it too" {
   set_time_limit(120s)
   (part, field, typed) = each(

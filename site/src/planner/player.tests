@@ -41,6 +41,15 @@ test "a hole gets deeper as it's played, and is whole once that's stopped" {
   expect hole_depth(tab) == 36.0
 }
 
+test "a size that's being typed isn't swept away by the next step" {
+  tab = playing_nozzle()
+  tab.type("Into the chuck", "24")
+  wait(10s)
+  expect tab.is_visible("Step 1 of 9") and tab.is_visible("Play")
+  tab.press("enter")
+  expect tab.texts(css(".step-words small"))[0] == "24 mm into the chuck"
+}
+
 test "playing gives way to whatever the member does" {
   tab = playing_nozzle()
   wait(2500ms)
