@@ -10,8 +10,10 @@ import ./steward/card
 import ./steward/cards
 import ./steward/shop_limits
 
-// No handler submits a plan unless it has looked at the fields, and found none that's invalid.
+// No handler submits or downloads a plan unless it has looked at the fields, and found none that's
+// invalid.
 claim before shop.submit(_) { invalid_field returned none }
+claim before Files.download(_) { invalid_field returned none }
 
 // Saved limits and cards that can't be read are only given up once someone has agreed to that.
 // Every other save of them goes through shop.change, which leaves such text alone.

@@ -1,4 +1,4 @@
-import test_tabs { BrowserTab, css, open_tab, role }
+import test_tabs { BrowserTab, css, open_tab, role, wait }
 import ../helpers { enter, findings, start_from }
 
 with test_tabs
@@ -51,6 +51,27 @@ test "it stops Download too, since the file would have the size from before" {
   tab.click("Download")
   expect tab.downloads().is_empty()
   expect_refused(tab, "Take off", "0.755")
+}
+
+test "no control drops it without a word" {
+  set_time_limit(120s)
+  tab = clean_bushing()
+  tab.set_frame_rate(4)
+  enter(tab, "Take off", "0.755")
+  control = each(
+    "Play",
+    "Previous step",
+    "Step 1: Grip end A",
+    "Add a step: Face",
+    "Starting bar",
+    "Undo",
+    "Job cards",
+  )
+
+  tab.click(control)
+  wait(3s)
+  is_listed = tab.texts(css(".finding-place")).has("Take off")
+  expect is_listed or tab.has_text(css("body"), "You had typed: “0.755”")
 }
 
 test "the bar's and the finished part's sizes stop it too" {
