@@ -1,8 +1,9 @@
 // Fields for sizes. Each reports a size once it's entered, and only if it's valid.
+import widgets/toasts
 import ./rules/limits { Ratio }
 import ./rules/measure { Allowance, Dimension, End }
 
-const invalid_size = ".size-field input:invalid"
+const invalid_size = ".planner .size-field input:invalid"
 
 // While this is drawn, text that isn't a size stays in its field when the field is left. Otherwise
 // the old size comes back at once, and the very press that left the field would go on to use it.
@@ -11,11 +12,34 @@ pub view KeepInvalidSizes() {
 }
 
 // The name of the first field whose text isn't a size, and so differs from what it stands for.
-pub fn invalid_field() -> Text? { Window.find(invalid_size, "aria-label").first()?.0 }
+pub fn invalid_field() -> Text? { invalid_fields().first() }
+
+fn invalid_fields() -> List<Text> { Window.find(invalid_size, "aria-label").map(found => found.0) }
 
 pub fn focus_invalid_field() { Window.focus_match(invalid_size, 0) }
 
-pub fn wait_for_other_invalid_field() { await Window.wait_for_match(invalid_size) }
+// A field that's taken away while it has the focus loses what was typed in it.
+pub fn is_size_being_typed() -> Bool { not Window.find(".size-field input:focus", "").is_empty() }
+
+// The same as `invalid_field`, for views.
+pub var invalid: Text? = none
+
+// If a field's text goes before it's mended, the plan still has the size from before, so the member
+// is told.
+task watch_fields {
+  loop {
+    @invalid = invalid_field()
+    await Window.wait_for_match(invalid_size)
+    if @invalid is some(field) and not invalid_fields().has(field) {
+      notice = "“{field}” wasn't a valid size, so it keeps its old one."
+      toasts.show(notice, kind: :warning, duration: 15s)
+    }
+  }
+}
+
+fn mark_mended(field: Str) {
+  if @invalid == field { @invalid = none }
+}
 
 // Where several fields share a label, `owner` tells a screen reader whose each one is.
 pub view SizeField(label: Str, size: Dimension, on.change: Dimension, owner: Str? = none) {
@@ -25,7 +49,10 @@ pub view SizeField(label: Str, size: Dimension, on.change: Dimension, owner: Str
       inputmode="decimal"
       aria-label={full_name(label, owner)}
       value={size}
-      on.change={on.change(value)}
+      on.change={
+        mark_mended(full_name(label, owner))
+        on.change(value)
+      }
     />
   </Labeled>
 }
@@ -38,7 +65,10 @@ pub view AllowanceField(label: Str, size: Allowance, on.change: Allowance, owner
       inputmode="decimal"
       aria-label={full_name(label, owner)}
       value={size}
-      on.change={on.change(value)}
+      on.change={
+        mark_mended(full_name(label, owner))
+        on.change(value)
+      }
     />
   </Labeled>
 }

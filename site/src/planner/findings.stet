@@ -4,24 +4,14 @@ import router
 import widgets/toasts
 import ../draft
 import ../explain { Explanation, explain, explain_invalid_size }
-import ../fields {
-  KeepInvalidSizes, focus_invalid_field, invalid_field, wait_for_other_invalid_field,
-}
+import ../fields { KeepInvalidSizes, focus_invalid_field, invalid_field }
 import ../rules/problems { Problem }
 import ../rules/reorder { suggest_move }
 import ../shop
 
 pub view Findings() {
   // Text that isn't a size never reaches the plan, so the plan's own problems leave it out.
-  var invalid: Text? = none
-  live count = draft.problems.size + if @invalid is none { 0 } else { 1 }
-
-  task watch_fields {
-    loop {
-      @invalid = invalid_field()
-      await wait_for_other_invalid_field()
-    }
-  }
+  live count = draft.problems.size + if fields.invalid is none { 0 } else { 1 }
 
   <KeepInvalidSizes/>
   <section class="findings" class.clean={@count == 0} aria-label="Check">
@@ -39,7 +29,7 @@ pub view Findings() {
       <button class.primary={@count == 0} on.click={submit()}>"Submit to the steward"</button>
     </header>
     <ul>
-      if @invalid is some(field) { <li><InvalidSize field={field}/></li> }
+      if fields.invalid is some(field) { <li><InvalidSize field={field}/></li> }
       for i, problem in draft.problems key i {
         <li>
           <Finding problem={problem}/>

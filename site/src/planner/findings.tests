@@ -57,7 +57,8 @@ test "no control drops it without a word" {
   set_time_limit(120s)
   tab = clean_bushing()
   tab.set_frame_rate(4)
-  enter(tab, "Take off", "0.755")
+  tab.type("Take off", "0.755")
+  if each(true, false) { tab.press("enter") }
   control = each(
     "Play",
     "Previous step",
@@ -71,7 +72,33 @@ test "no control drops it without a word" {
   tab.click(control)
   wait(3s)
   is_listed = tab.texts(css(".finding-place")).has("Take off")
-  expect is_listed or tab.has_text(css("body"), "You had typed: “0.755”")
+  expect is_listed != tab.is_visible("“Take off” wasn't a valid size, so it keeps its old one.")
+}
+
+test "a size that's mended isn't said to have been dropped, however its field is left" {
+  set_time_limit(120s)
+  tab = clean_bushing()
+  enter(tab, "Take off", "0.755")
+  size = each("0.75", "0.5")
+  tab.type("Take off", size)
+  match each("enter", "tab", "another step") {
+    "enter" => tab.press("enter")
+    "tab" => tab.press("tab")
+    else => tab.click("Previous step")
+  }
+
+  wait(1s)
+  expect tab.texts(css(".step-words small")).last() == "{size} mm off"
+  expect not tab.has_text(css("body"), "wasn't a valid size")
+}
+
+test "nor is one that's still there when another goes wrong" {
+  tab = clean_bushing()
+  tab.click("Starting bar")
+  enter(tab, "Bar length", "long")
+  enter(tab, "Bar diameter", "wide")
+  expect tab.texts(css(".finding-place")) == ["Bar diameter"]
+  expect not tab.has_text(css("body"), "wasn't a valid size")
 }
 
 test "the bar's and the finished part's sizes stop it too" {

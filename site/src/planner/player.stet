@@ -1,6 +1,7 @@
 // Plays the plan from its first step, and stops at the first one that has a problem.
 import icons { Icon }
 import ../draft
+import ../fields { focus_invalid_field, invalid_field, is_size_being_typed }
 import ../rules/plan { Plan }
 
 const step_ms = 1300.0
@@ -9,6 +10,11 @@ const pause = 450ms
 // `percent` is how far the selected step has got, or none if it's at rest.
 pub view PlayButton(edit percent: Int?) {
   var is_playing = false
+
+  // Playing closes the selected step's fields, which would drop text that isn't a size.
+  fn start() {
+    if invalid_field() is none { @is_playing = true } else { focus_invalid_field() }
+  }
 
   fn stop() { (@is_playing, @percent) = (false, none) }
 
@@ -19,9 +25,9 @@ pub view PlayButton(edit percent: Int?) {
     for index in 0..plan.steps.size {
       draft.select(index)
       @percent = 0
-      start = await Window.next_frame()
+      began = await Window.next_frame()
       while @percent is not none and is_undisturbed(plan, index) {
-        elapsed = (await Window.next_frame()) - start
+        elapsed = (await Window.next_frame()) - began
         @percent = if elapsed < step_ms {
           (elapsed * 100.0 / step_ms).to_int_clamped(0, 100)
         } else {
@@ -40,12 +46,12 @@ pub view PlayButton(edit percent: Int?) {
     stop()
   }
 
-  <button class="play" on.click={if @is_playing { stop() } else { @is_playing = true }}>
+  <button class="play" on.click={if @is_playing { stop() } else { start() }}>
     if @is_playing { <Icon name={icons.square}/>"Stop" } else { <Icon name={icons.play}/>"Play" }
   </button>
 }
 
-// Changing the plan or choosing another step takes over from the playing.
+// Changing the plan, going to a size's field or choosing another step takes over from the playing.
 fn is_undisturbed(plan: Plan, index: Size) -> Bool {
-  draft.selected == index and draft.plan == plan
+  draft.selected == index and draft.plan == plan and not is_size_being_typed()
 }

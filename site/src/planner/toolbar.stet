@@ -6,6 +6,7 @@ import uploads { FileButton }
 import widgets/menus
 import widgets/toasts
 import ../draft
+import ../fields { focus_invalid_field, invalid_field }
 import ../rules/examples
 import ../rules/plan { Plan }
 
@@ -65,6 +66,11 @@ fn open_example(example: Plan) {
 }
 
 fn download() {
+  if invalid_field() is not none {
+    focus_invalid_field()
+    return
+  }
+
   Files.download(File([json.pretty(json.encode(draft.plan))], "lathe-plan.json"))
 }
 
