@@ -79,6 +79,15 @@ test "a card is sent back with a reason, and its plan can be submitted again" {
   expect tab.texts(css(".job-card header")) == ["Lathe job card 2 Flanged bushing Waiting"]
 }
 
+test "a note that's half written is still there after a look at the limits" {
+  tab = open_tab("/")
+  submit_bushing(tab)
+  tab.type("Note", "Use the collet, and")
+  tab.click("Shop limits")
+  tab.back()
+  expect tab.value("Note") == "Use the collet, and"
+}
+
 test "when two stewards have a card open, the first decision stands" {
   first = open_tab("/")
   submit_bushing(first)
