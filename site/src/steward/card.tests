@@ -1,4 +1,4 @@
-import test_tabs { css, open_tab, role }
+import test_tabs { BrowserTab, css, open_tab, role }
 import ../helpers { approve, enter, submit_bushing }
 
 with test_tabs
@@ -86,6 +86,28 @@ test "a note that's half written is still there after a look at the limits" {
   tab.click("Shop limits")
   tab.back()
   expect tab.value("Note") == "Use the collet, and"
+}
+
+test "each card keeps its own note, wherever the steward goes, and is decided with it" {
+  set_time_limit(120s)
+  tab = open_tab("/")
+  submit_bushing(tab, member: "Ada")
+  submit_bushing(tab, member: "Grace")
+  tab.type("Note", "For Grace")
+  tab.click(each("Plan a job", "Shop limits", "Copy to the form"))
+  open_card(tab, 1)
+  expect tab.value("Note") == ""
+  tab.type("Note", "For Ada")
+  for (number, note) in [(2, "For Grace"), (1, "For Ada")] {
+    open_card(tab, number)
+    approve(tab)
+    expect tab.texts(css(".note dd")) == [note]
+  }
+}
+
+fn open_card(tab: BrowserTab, number: Int) {
+  tab.click(css("nav a[href='/cards']"))
+  tab.click(css("a[href='/cards/{number}']"))
 }
 
 test "when two stewards have a card open, the first decision stands" {
