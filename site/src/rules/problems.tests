@@ -105,6 +105,12 @@ test "each bad grip and each cut in the jaws is its own problem" {
   expect found_in_steps([grip_a, (:a, :face(1)), (:a, :face(1))]).size == 2
 }
 
+test "once the whole bar is cut away, the later steps have nothing to add" {
+  gone: List<(End, Action)> = [grip_a, (:b, :face(80))]
+  expect found_in_steps(gone + [(:b, :turn(10, 5))])
+    == [:step(1, :near_jaws(-35), none), :step(1, :empty_jaws, none)]
+}
+
 test "a cut into the finished part is traced, and metal that's left over isn't" {
   var plan = bushing
   plan.steps[2].action = :turn(19, 24)
