@@ -14,7 +14,9 @@ pub view KeepInvalidSizes() {
 // The name of the first field whose text isn't a size, and so differs from what it stands for.
 pub fn invalid_field() -> Text? { invalid_fields().first() }
 
-fn invalid_fields() -> List<Text> { Window.find(invalid_size, "aria-label").map(found => found.0) }
+fn invalid_fields() -> List<Text> {
+  Window.find(invalid_size, "aria-label").map(found => found.0)
+}
 
 pub fn focus_invalid_field() { Window.focus_match(invalid_size, 0) }
 

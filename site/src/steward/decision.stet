@@ -34,7 +34,15 @@ pub view Decision(card: Card, is_clean: Bool) {
           "The form has checked the sizes. Speeds, tools and the member's experience are for you to judge."
         </p>
         <label>"Steward's name" <input maxlength="80" value={edit @steward}/></label>
-        <label>"Note" <textarea maxlength="600" rows="3" value={@note} on.input={@notes[card.number] = value}></textarea></label>
+        <label>
+          "Note"
+          <textarea
+            maxlength="600"
+            rows="3"
+            value={@note}
+            on.input={@notes[card.number] = value}
+          ></textarea>
+        </label>
         if @refusal is some(reason) { <p class="alert danger" role="alert">{explain(reason)}</p> }
         <div class="row">
           <button class="primary" disabled={not is_clean} on.click={decide(true)}>"Approve"</button>
