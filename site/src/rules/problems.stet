@@ -36,6 +36,12 @@ pub fn problems_under(plan: Plan, limits: Limits) -> List<Problem> {
 fn step_problems(review: Review) -> List<Problem> {
   claim result.is_empty() == review.passes()
 
+  // Only a starting bar can be faulted for having no metal. Any other was cut away by a faulty
+  // step.
+  claim every problem in result {
+    problem is :step(index, _, _) and (index == 0 or not review.shape_after(index).rings.is_empty())
+  }
+
   var found = List<Problem>()
   for index, stage in review.stages {
     invariant found.is_empty() == review.stages[..index].all(it => it.faults.is_empty())
