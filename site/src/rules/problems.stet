@@ -46,6 +46,8 @@ fn step_problems(review: Review) -> List<Problem> {
   for index, stage in review.stages {
     invariant found.is_empty() == review.stages[..index].all(it => it.faults.is_empty())
 
+    if index > 0 and stage.before.shape.rings.is_empty() { break }
+
     earlier: List<Fault> = if index == 0 { [] } else { review.stages[index - 1].faults }
     new_faults = stage.faults.filter(fault => not fault.is_left_over(earlier, stage.tool is none))
     found += new_faults.map(fault => :step(index, fault, cause.of_fault(review, index, fault)))

@@ -33,6 +33,14 @@ pub fn perform(before: Work, step: Step, limits: Limits) -> Stage {
 
   tool = tool_path(before.shape, step, limits)
   after = outcome(before, step, tool)
+
+  // Parting off spares the very end of the piece that's kept.
+  prove every ring in before.shape.rings {
+    whole = before.shape.span()
+    tip = if step.end == :a { whole.from } else { Mm.units(whole.to.units - 1) }
+    if step.action is :part_off(_) and ring.span.has(tip) { after.shape.has_metal(tip, ring.bore) }
+  }
+
   var faults = if tool is some(cut) {
     tool_faults(before, after.shape, step, cut, limits)
   } else {
@@ -119,7 +127,8 @@ pub spec fn adds_nothing(before: Shape, after: Shape) -> Bool {
 }
 
 pub spec fn is_harmless(stage: Stage, limits: Limits) -> Bool {
-  is_sound(stage.after.shape, limits.least_wall)
+  not stage.after.shape.rings.is_empty()
+    and is_sound(stage.after.shape, limits.least_wall)
     and (if stage.after.hold is some(hold) { is_safe(hold, stage.after.shape, limits) })
     and (if stage.tool is some(cut) {
       stays_clear(stage, cut, limits)
