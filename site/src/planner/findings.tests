@@ -117,6 +117,16 @@ test "the bar's and the finished part's sizes stop it too" {
   expect_refused(tab, field, typed)
 }
 
+test "a bore that's left blank isn't told to be at least 0.01" {
+  tab = clean_bushing()
+  tab.click("Starting bar")
+  enter(tab, "Bore, if a tube", "")
+  expect tab.texts(css(".finding-words > span"))
+    == ["Use up to 2000 mm, with at most two decimals. Only a bore or a groove's start may be 0."]
+  enter(tab, "Bore, if a tube", "0")
+  expect verdict(tab) == ["The plan is clean"]
+}
+
 test "once the size is mended, the card has what the form shows" {
   tab = clean_bushing()
   enter(tab, "Take off", "0.755")
