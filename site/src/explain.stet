@@ -35,7 +35,7 @@ pub fn explain_invalid_size(field: Str) -> Explanation {
   Explanation {
     place: field,
     title: "That isn't a valid size",
-    detail: "Use 0.01 to 2000 mm, with at most two decimals.",
+    detail: "Use up to 2000 mm, with at most two decimals. Only a bore or a groove's start may be 0.",
   }
 }
 
