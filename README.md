@@ -9,6 +9,17 @@ A metal shop's job form. It follows a bar through each planned cut, draws the sh
 
 Serve the site at the top of its host, with index.html as the answer for `/cards`, `/cards/N` and `/limits` too.
 
+## Questions for the owner
+
+The brief doesn't settle these. Each says what the form does today.
+
+1. **Should a thin floor or fin be refused?** "Least wall anywhere" only covers the metal that joins one stretch of the bar to the next. A cup with a 0.01 mm bottom passes, and so does a grip on sixteen fins of 0.5 mm, which add up to the least contact. A limit on them would refuse thin washers too.
+2. **Should a tube, or a piece that's being parted off, be allowed less overhang?** A Ø30 tube with a 2 mm wall may stick out 90 mm, as a solid bar may. Ø20 may be parted off 55 mm from its end, with no tailstock.
+3. **Should there be limits on holes?** A hole of Ø0.01 × 0.01 counts as a center hole, and a drill that's wider than the bar passes, as if it faced it.
+4. **Should the steward's name be remembered from card to card?** It is, until the page is reloaded. So the next member to submit finds it filled in, one press away from Approve.
+5. **Is one saved plan enough?** New plan, Open and "Copy to the form" replace it, and Undo only brings it back until the page is reloaded.
+6. **Do the cards need a backup?** Clearing the browser's data erases them, and a power cut can lose the last minute's. If its storage is full, a notice says so, and new cards last only until a reload.
+
 ## Using it
 
 1. **Plan a job.** Describe the starting bar, the steps and the finished part, in millimeters. A step grips, faces, turns, grooves, drills or parts off. It names end A or end B, and is measured from that end as it stands when its turn comes. Press Play to watch the cuts.
@@ -38,25 +49,26 @@ The rules are in site/src/rules/, which has no vars or views. Each proof covers 
 |-|-|-|
 | No step adds metal back | Metal that's gone after one step is gone after every later one, even in a faulty plan. | shape, stage, review |
 | A step does what its sizes say | The bar starts with the sizes given. A tool's path is the one that the step gives, from its end as that stands. The cut takes just the metal in that path, and parting off also loses the piece that isn't kept. A cut leaves the grip as it was, and the piece leaves the chuck exactly when a part-off keeps the free end. | plan, stage, good_step |
-| Each grip is checked on the shape at that step, by the shop's limits | A grip puts its end in by the depth given, and changes no metal. It passes exactly when the shape that it finds is in one sound piece and meets the limits on the chuck's range, contact, wall, spindle, overhang and center hole. After any step that passes, a bar that's still in the chuck meets them too. It then has metal between the jaws that's wide and thick enough, and hangs from no place that's too slender for the shop's ratio. | hold, safe_hold, stage |
+| Each grip is checked on the shape at that step, by the shop's limits | A grip puts its end in by the depth given, and changes no metal. It passes exactly when the shape that it finds is in one sound piece and meets the limits on the chuck's range, contact, wall, spindle, overhang and center hole. After any step that passes, a bar that's still in the chuck meets them too. It then has metal between the jaws that's wide and thick enough, and hangs from no place whose outside diameter is too slender for the shop's ratio, unless the jaws have the least contact in front of that place. | hold, safe_hold, stage |
 | No cuts inside the jaws, and no good cut refused | A cut passes exactly when the bar is held, the tool keeps the shop's clearance, meets metal and spares the tailstock, and what's left is sound and, unless it was parted off, safely held. Unless the piece was parted off, the metal in the chuck is then unchanged. | stage, good_step |
-| The bar stays in one piece | After a step that passes, the shape has no gap and no wall thinner than the limit. | walls, stage |
+| The bar stays in one piece | After a step that passes, there's metal left, it has no gap, and the wall that joins each stretch to the next is at least the limit. A floor or a fin may be any thickness. | walls, stage |
 | Reordering rechecks from the first step moved | A move keeps the other steps in order. The check starts again at the first step that differs, or at step 1 if the bar's sizes or the limits changed. Its results always equal those of a check from scratch. | plan, review |
 | The form's review is that of its plan | The form keeps the two in one value, whose review is always that of its plan, under the limits that it's asked for. It lists no problems exactly when Submit would take that plan under those limits. | checked |
-| Only a clean plan becomes a card | Submitting succeeds exactly when every step is good, the last shape has the finished length, diameters and bores, and the plan has a cut, a title and a member. The card has that plan. No handler submits without first looking for an invalid field and finding none. | finish, problems, desk, app |
-| Only the steward approves | A decision succeeds exactly when it's signed and its card is waiting. Approving also needs a plan that's clean under the present limits, and sending back needs a note. It changes nothing else. Nothing that the desk does loses a card, changes its plan or reopens it. A card's status is Approved exactly when it was approved and is still clean. | desk |
+| Only a clean plan becomes a card | Submitting succeeds exactly when every step is good, the last shape has no gap and has the finished length, diameters and bores, and the plan has a cut, a title and a member. The card has that plan. No handler submits or downloads a plan without first looking for an invalid field and finding none. | finish, problems, desk, app |
+| Only a signed decision approves | A decision succeeds exactly when it's signed, with any name, and its card is waiting. Approving also needs a plan that's clean under the present limits, and sending back needs a note. It changes nothing else. Nothing that the desk does loses a card, changes its plan or reopens it. A card's status is Approved exactly when it was approved and is still clean. | desk |
 
-**Where the proofs stop.** They're about the model, which is nominal sizes and the limits above, and not about a real lathe. A piece isn't checked for overhang while the blade is partway through it. What's in the browser's storage is trusted if it can be read, so a card that's edited there by hand may say that it was approved, though its plan is still checked. No claim says what a view draws.
+**Where the proofs stop.** They're about the model, which is nominal sizes and the limits above, and not about a real lathe. A piece isn't checked for overhang while the blade is partway through it. What's in the browser's storage is trusted if it can be read, so a card that's edited there by hand may say that it was approved, though its plan is still checked. Nothing proves that a save succeeds. No claim says what a view draws.
 
 **Only tested:**
 
 - That the form passes on the right plan and the shop's present limits. A `tested claim` in draft.stet compares its review with a check from scratch after each event in a test. Two tabs are taken through every pair of a move, a removal, Undo, Redo, Open, a reload and the other tab's changes.
 - That the browser finds the fields whose text isn't a size, and that the plan which Submit sends is the one on the form.
+- That saved limits and cards which can't be read are left alone. It's proved that the button which replaces them asks first.
 - Which problem is named when a step fails, its wording and its figures, the step that removed a surface too early, and suggesting a move. A suggestion is checked at run time, before it's offered.
 - The printed card. Its words, figures and stamps are read back in Chromium with the print styles on, and the longest card is checked for anything that's cut off at the width of A4.
 - The rest of the page: the drawings, the fields, saving, files and the phone layout.
 
-**Not tested:** the Print button itself, and how a long card is split over sheets of paper.
+**Tried only by hand:** the Print button itself, and how a long card is split over sheets of paper. The longest takes six sheets of A4, and only the first has its stamp.
 
 ## Stet's parts
 
