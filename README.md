@@ -9,17 +9,6 @@ A metal shop's job form. It follows a bar through each planned cut, draws the sh
 
 Serve the site at the top of its host, with index.html as the answer for `/cards`, `/cards/N` and `/limits` too.
 
-## Questions for the owner
-
-The brief doesn't settle these. Each says what the form does today.
-
-1. **Should a thin floor or fin be refused?** "Least wall anywhere" only covers the metal that joins one stretch of the bar to the next. A cup with a 0.01 mm bottom passes, and so does a grip on sixteen fins of 0.5 mm, which add up to the least contact. A limit on them would refuse thin washers too.
-2. **Should a tube, or a piece that's being parted off, be allowed less overhang?** A Ø30 tube with a 2 mm wall may stick out 90 mm, as a solid bar may. Ø20 may be parted off 55 mm from its end, with no tailstock.
-3. **Should there be limits on holes?** A hole of Ø0.01 × 0.01 counts as a center hole, and a drill that's wider than the bar passes, as if it faced it.
-4. **Should the steward's name be remembered from card to card?** It is, until the page is reloaded. So the next member to submit finds it filled in, one press away from Approve.
-5. **Is one saved plan enough?** New plan, Open and "Copy to the form" replace it, and Undo only brings it back until the page is reloaded.
-6. **Do the cards need a backup?** Clearing the browser's data erases them, and a power cut can lose the last minute's. If its storage is full, a notice says so, and new cards last only until a reload.
-
 ## Using it
 
 1. **Plan a job.** Describe the starting bar, the steps and the finished part, in millimeters. A step grips, faces, turns, grooves, drills or parts off. It names end A or end B, and is measured from that end as it stands when its turn comes. Press Play to watch the cuts.
@@ -27,18 +16,22 @@ The brief doesn't settle these. Each says what the form does today.
 3. **Submit it.** A clean plan becomes a job card, which the steward approves or sends back, and which can be printed. Text that isn't a valid size, such as 0.755, is listed as a thing to fix and stops Submit, Download and Play, for as long as its field shows it. If you go to another step or tab instead, the old size stays, and a notice says so.
 4. **Shop limits** has the chuck's sizes, the overhang ratios and the rest. They start as guesses for a small lathe, so set your own.
 
-The plan, the limits and the cards are kept in this browser, so it suits the shop's one computer. To bring a plan from home, use Download and Open. There are no accounts: anyone at that computer can sign as the steward or change the limits.
+The plan, the limits and the cards are kept in this browser, so it suits the shop's one computer. To bring a plan from home, use Download and Open.
 
 If the saved limits and cards can't be read, every screen says so, and nothing can be submitted, decided or changed until the steward replaces them under Shop limits. The browser then keeps the old text under the key `desk.unread`.
 
 ## Choices that the brief left open
 
 - **A drill counts as a cut inside the jaws,** although it wouldn't hit them. So a through hole is drilled from both ends, or drilled and then parted off. A shop may find this stricter than it needs.
-- **Overhang is measured from every neck** as well as from the jaws, by the outside diameter there. A neck between the jaws counts too, unless they have the shop's least contact in front of it. A tube is allowed as much as a solid bar.
+- **Overhang is measured from every neck** as well as from the jaws, by the outside diameter there. A neck between the jaws counts too, unless they have the shop's least contact in front of it.
+- **A thin floor or washer is the member's design.** The steward judges it, as well as a drill's depth, a tube's stiffness and how far out a piece is parted off. So the form passes a cup with a 0.01 mm bottom, and allows a tube as much overhang as a solid bar.
 - **With the tailstock in, nothing may come off the free end.** That rules out facing, drilling and parting off, and also turning or grooving the end down to its center hole.
 - **The finished dimensions have to match exactly,** to 0.01 mm, since a plan gives nominal sizes.
 - **A cut that meets no metal is a problem,** since it's usually a wrong size or a wrong order.
 - **Cards follow the present limits.** One that no longer passes is stamped "Outside the limits", even if it was approved.
+- **There's one saved plan.** New plan, Open and "Copy to the form" replace it, and Undo only brings it back until the page is reloaded.
+- **The printed card is the backup.** Clearing the browser's data erases the cards, and a power cut can lose the last minute's. If its storage is full, a notice says so, and new cards last only until a reload.
+- **There are no accounts.** Anyone at the shop's computer can sign as the steward or change the limits.
 - A plan has at most 60 steps and 60 sections. Tapers, threads, speeds and the tools' own shapes aren't modeled, and the steward has to judge them.
 
 ## The rules, and what's proved
