@@ -1,5 +1,5 @@
 import ./examples { bushing, nozzle, numbered, shaft }
-import ./measure { End, Span }
+import ./measure { End, Mm, Span }
 import ./plan { Action, Bar }
 
 fn found_in(plan: Plan) -> List<Problem> {
@@ -124,4 +124,23 @@ test "a cut into the finished part is traced, and metal that's left over isn't" 
 
   plan.steps[3].action = :drill(13, 34)
   expect found_in(plan)[0] == :finish(:bore(0, flange, 13), 3)
+}
+
+// Grips a Ø30 × 60 bar, cuts a Ø24 groove in every 5 mm from end B, and then grips what's left.
+fn finned(fin: Mm, depth: Mm) -> Review {
+  grooves = List.filled_by(5, i => (End.b, Action.groove(24, fin + Mm(i * 5), 5 - fin)))
+  steps = numbered([grip_a] + grooves + [(:b, :grip(depth, false))])
+  Review(Bar { ..rod, diameter: 30, length: 60 }, steps, Limits {})
+}
+
+fn last_contact(review: Review) -> Mm? {
+  work = (try review.stages.last()).after
+  (try work.hold).seat(work.shape, review.limits)?.contact
+}
+
+test "five fins of 1.6 mm give no contact, and five ridges of 2 mm do" {
+  expect finned(1.6, 25).stages.map(stage => stage.faults.size) == [0, 0, 0, 0, 0, 0, 1]
+  expect last_contact(finned(1.6, 25)) == 0
+  expect finned(2, 25).passes() and last_contact(finned(2, 25)) == 10
+  expect finned(2, 21).passes() and last_contact(finned(2, 21)) == 9
 }
