@@ -52,12 +52,31 @@ spec fn is_touched(hold: Hold, ring: Ring, limits: Limits, seat: Mm) -> Bool {
   length_in_jaws(hold, ring, limits) > 0 and ring.diameter == seat
 }
 
+spec fn has_outside(shape: Shape, at: Mm, diameter: Mm) -> Bool {
+  shape.rings.any(ring => ring.span.has(at) and ring.diameter == diameter)
+}
+
+// The ring lies in an unbroken stretch of its outside diameter that's as long as the least wall in
+// the jaws. That stretch may have any bores, and may run out of the jaws.
+pub spec fn is_on_long_ridge(shape: Shape, limits: Limits, ring: Ring) -> Bool {
+  any from: Mm, to: Mm {
+    from <= ring.span.from
+      and ring.span.to <= to
+      and to.units - from.units >= limits.least_gripped_wall.units
+      and every at: Mm {
+        if from <= at < to { has_outside(shape, at, ring.diameter) }
+      }
+  }
+}
+
+// How much contact one ring gives the jaws.
+pub spec fn length_held(hold: Hold, shape: Shape, limits: Limits, seat: Mm, ring: Ring) -> Int {
+  is_held = ring.diameter == seat and is_on_long_ridge(shape, limits, ring)
+  if is_held { length_in_jaws(hold, ring, limits) } else { 0 }
+}
+
 pub spec fn length_touched(hold: Hold, shape: Shape, limits: Limits, seat: Mm) -> Int {
-  shape.rings.sum(ring => if ring.diameter == seat {
-    length_in_jaws(hold, ring, limits)
-  } else {
-    0
-  })
+  shape.rings.sum(ring => length_held(hold, shape, limits, seat, ring))
 }
 
 pub spec fn is_clamped(hold: Hold, shape: Shape, limits: Limits, seat: Mm) -> Bool {
@@ -89,7 +108,7 @@ spec fn can_carry(hold: Hold, shape: Shape, limits: Limits, place: Mm, diameter:
   }
 }
 
-// How much metal the jaws touch that's farther out than this ring.
+// How much contact the jaws have that's farther out than this ring.
 pub spec fn length_touched_beyond(
   hold: Hold,
   shape: Shape,
@@ -97,12 +116,19 @@ pub spec fn length_touched_beyond(
   seat: Mm,
   ring: Ring,
 ) -> Int {
-  shape.rings.sum(other => share_beyond(hold, limits, seat, ring, other))
+  shape.rings.sum(other => share_beyond(hold, shape, limits, seat, ring, other))
 }
 
-spec fn share_beyond(hold: Hold, limits: Limits, seat: Mm, ring: Ring, other: Ring) -> Int {
+spec fn share_beyond(
+  hold: Hold,
+  shape: Shape,
+  limits: Limits,
+  seat: Mm,
+  ring: Ring,
+  other: Ring,
+) -> Int {
   is_beyond = beyond(hold, outer_edge(hold, ring), inner_edge(hold, other)) >= 0
-  if is_beyond and other.diameter == seat { length_in_jaws(hold, other, limits) } else { 0 }
+  if is_beyond { length_held(hold, shape, limits, seat, other) } else { 0 }
 }
 
 // The seat carries all that's outside the jaws. Any other ring carries itself and all that's beyond
@@ -159,6 +185,17 @@ pub proof fn safe_hold_has_something_solid(hold: Hold, shape: Shape, limits: Lim
       and ring.diameter >= limits.smallest_grip
       and (ring.bore == 0 or ring.diameter - ring.bore >= limits.least_gripped_wall * 2)
       and out.units * 10 <= ring.diameter.units * ratio.units
+  }
+}
+
+// The jaws never hold fins alone. Somewhere they're on the widest metal between them, and the bar
+// keeps that diameter for at least the least wall.
+pub proof fn fins_hold_nothing(hold: Hold, shape: Shape, limits: Limits) {
+  require is_safe(hold, shape, limits)
+  claim any ring in shape.rings {
+    closes_on(hold, shape, limits, ring.diameter)
+      and length_in_jaws(hold, ring, limits) > 0
+      and is_on_long_ridge(shape, limits, ring)
   }
 }
 
@@ -244,7 +281,7 @@ proof fn contact_needs_room(
   spec edge = outer_edge(hold, neck)
   spec room_ends = min(max(edge, hold.face), shape.rings[count - 1].span.to)
   spec room = if depth(hold, edge) > 0 { room_ends.units - min(edge, hold.face).units } else { 0 }
-  claim shape.rings[..count].sum(other => share_beyond(hold, limits, seat, neck, other))
+  claim shape.rings[..count].sum(other => share_beyond(hold, shape, limits, seat, neck, other))
     <= max(room, 0)
 
   if count > 1 {
