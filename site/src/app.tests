@@ -110,6 +110,20 @@ fn open_with(plan: Plan) -> BrowserTab {
   tab
 }
 
+test "a grip on fins shows no contact, and names the groove that spoiled it" {
+  grooves = List.filled_by(5, i => (End.b, Action.groove(24, Mm(i * 5) + 1.6, 3.4)))
+  tab = open_with(Plan {
+    bar: Bar { material: :steel, diameter: 30, length: 60 },
+    steps: numbered([(End.a, Action.grip(25, false))] + grooves + [(:b, :grip(25, false))]),
+  })
+
+  expect tab.texts(css(".finding"))[0]
+    == "Step 7 Surface removed too early Step 5 (Groove to Ø24) takes away metal that this step needs. The jaws touch 0 mm of Ø30, and they need 8 mm. A ridge of 1.6 mm doesn't count, since they would fold any that's shorter than 2 mm."
+  tab.click("Step 7: Grip end B")
+  expect tab.texts(css(".gauge.over dd")) == ["0 mm of Ø30 at least 8 mm"]
+  expect tab.count(css(".chuck.faulty")) == 1
+}
+
 test "the smallest and the largest sizes can be drawn at every step" {
   set_time_limit(120s)
   size: Dimension = each(0.01, 2000)

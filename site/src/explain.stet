@@ -2,7 +2,7 @@
 import ./rules/fault { Fault }
 import ./rules/finish { Mismatch, total_length }
 import ./rules/limits { Limits }
-import ./rules/measure { mm }
+import ./rules/measure { Mm, mm }
 import ./rules/plan { Plan }
 import ./rules/problems { Omission, Problem }
 import ./rules/review { Review }
@@ -58,6 +58,10 @@ fn explain_fault(fault: Fault, index: Size, review: Review) -> (Text, Text) {
       "Too little to hold it by",
       "The jaws touch {mm(contact)} mm of Ø{mm(diameter)}, and they need {mm(limits.least_contact)} mm.",
     )
+    :held_by_fins(contact, diameter, fin) => {
+      (title, detail) = explain_fault(:short_contact(contact, diameter), index, review)
+      (title, "{detail} {folds(fin, limits)}")
+    }
     :crushed_wall(wall) => (
       "The jaws would crush it",
       "The wall under them is {mm(wall)} mm thick, and it needs {mm(limits.least_gripped_wall)} mm.",
@@ -76,6 +80,10 @@ fn explain_fault(fault: Fault, index: Size, review: Review) -> (Text, Text) {
         "Too much overhang",
         "{mm(span.length())} mm hangs from Ø{mm(diameter)}, which may carry {mm(allowed)} mm.",
       )
+    }
+    :neck_behind_fins(span, diameter, fin) => {
+      (title, detail) = explain_fault(:overhang(span, diameter), index, review)
+      (title, "{detail} The jaws have too little contact in front of it. {folds(fin, limits)}")
     }
     :no_center_hole => (
       "No center hole",
@@ -101,6 +109,10 @@ fn explain_fault(fault: Fault, index: Size, review: Review) -> (Text, Text) {
       "Only {mm(wall)} mm is left, {mm(at - start)} mm from end A, and a wall needs {mm(limits.least_wall)} mm.",
     )
   }
+}
+
+fn folds(fin: Mm, limits: Limits) -> Text {
+  "A ridge of {mm(fin)} mm doesn't count, since they would fold any that's shorter than {mm(limits.least_gripped_wall)} mm."
 }
 
 fn clearance(limits: Limits) -> Text {

@@ -37,6 +37,14 @@ test "a bad grip is explained with its sizes and the limit" {
     == "Step 1: No center hole. The tailstock needs a hole of up to Ø12 in the free end."
 }
 
+test "fins are explained, with the cut that left them" {
+  grip_b = (End.b, Action.grip(25, false))
+  expect said([grip_a, (:b, :groove(18, 1.6, 17)), grip_b])
+    == "Step 3: Surface removed too early. Step 2 (Groove to Ø18) takes away metal that this step needs. The jaws touch 6.4 mm of Ø20, and they need 8 mm. A ridge of 1.6 mm doesn't count, since they would fold any that's shorter than 2 mm."
+  expect said([grip_a, (:b, :groove(11, 10, 3)), (:b, :groove(19, 14.5, 4)), grip_b])
+    == "Step 4: Surface removed too early. Step 3 (Groove to Ø19) takes away metal that this step needs. 60 mm hangs from Ø11, which may carry 33 mm. The jaws have too little contact in front of it. A ridge of 1.5 mm doesn't count, since they would fold any that's shorter than 2 mm."
+}
+
 test "a bad cut is explained, and places are measured from end A as it is now" {
   expect said([grip_a, (:b, :turn(18, 50))])
     == "Step 2: Cut inside the jaws. The tool goes 5 mm past the front of the jaws. It has to stay 3 mm clear."

@@ -76,6 +76,7 @@ view Workpiece(step: Step, stage: Stage, frame: Frame, percent: Int?) {
 fn is_at_jaws(fault: Fault) -> Bool {
   match fault {
     :empty_jaws | :too_thin_to_grip(_) | :too_wide_to_grip(_) | :short_contact(_, _) => true
+    :held_by_fins(_, _, _) => true
     :crushed_wall(_) | :too_wide_for_spindle(_) | :too_long_for_spindle(_) | :near_jaws(_) => true
     else => false
   }
@@ -83,7 +84,7 @@ fn is_at_jaws(fault: Fault) -> Bool {
 
 view FaultMark(fault: Fault, hold: Hold?, shape: Shape, limits: Limits, frame: Frame) {
   match fault {
-    :overhang(span, diameter) => if hold is some(grip) {
+    :overhang(span, diameter) | :neck_behind_fins(span, diameter, _) => if hold is some(grip) {
       allowed = limits.overhang(diameter, grip.has_tailstock)
       from = frame.x(grip.face) + frame.size(span.from)
       (limit, tip) = (from + frame.size(allowed), from + frame.size(span.length()))

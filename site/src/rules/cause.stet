@@ -2,7 +2,7 @@
 // problem, and never decides whether there is one.
 import ./fault { Fault }
 import ./finish { Mismatch }
-import ./hold { has_center_hole }
+import ./hold { has_center_hole, is_on_fin }
 import ./measure { Mm, Span }
 import ./plan { Plan }
 import ./review { Review }
@@ -28,11 +28,31 @@ pub fn of_fault(review: Review, index: Size, fault: Fault) -> Size? {
   }
 
   found = earlier.map(it => hold.faults(trimmed(it.before.shape, span), limits))
-  cause = try found.find_last_where(faults => not fault.is_among(faults))
+  last_without = found.find_last_where(faults => not fault.is_among(faults))
+  cause = try [last_without, fin_maker(review, index, fault)].filter_map(it => it).max()
 
   // Metal that wouldn't have gone in the chuck wasn't removed too early.
   was_too_wide = found[cause].any(it => it is :too_wide_to_grip(_) | :too_wide_for_spindle(_))
   if was_too_wide { none } else { cause }
+}
+
+// The last step before which the metal that's now in the jaws would have given enough contact. This
+// finds the facing or parting that made a fin of a ridge, which a trimmed shape hides.
+fn fin_maker(review: Review, index: Size, fault: Fault) -> Size? {
+  (work, limits) = (review.stages[index].after, review.limits)
+  hold = try work.hold
+  seat = try hold.seat(work.shape, limits)
+  touched = seat.held + seat.fins
+  needed = match fault {
+    :held_by_fins(_, _, _) => touched
+    :neck_behind_fins(span, _, _) => touched.filter(it => hold.outward(it.span).from > span.from)
+    else => return none
+  }
+
+  review.stages[..index].find_last_where(stage => {
+    held = needed.filter(ring => not is_on_fin(ring, stage.before.shape, limits))
+    held.sum(ring => hold.in_jaws(ring, limits)) >= limits.least_contact
+  })
 }
 
 fn trimmed(shape: Shape, span: Span) -> Shape {

@@ -6,10 +6,12 @@ pub type Fault =
   | too_thin_to_grip(diameter: Mm)
   | too_wide_to_grip(diameter: Mm)
   | short_contact(contact: Mm, diameter: Mm)
+  | held_by_fins(contact: Mm, diameter: Mm, fin: Mm)
   | crushed_wall(wall: Mm)
   | too_wide_for_spindle(diameter: Mm)
   | too_long_for_spindle(length: Mm)
   | overhang(span: Span, diameter: Mm)
+  | neck_behind_fins(span: Span, diameter: Mm, fin: Mm)
   | no_center_hole
   | not_held
   | near_jaws(gap: Mm)
@@ -39,20 +41,20 @@ table Kind         | lifetime: Lifetime {
 }
 
 table kind(fault: Fault) -> Kind {
-  :empty_jaws                                  => :empty_jaws
-  :too_thin_to_grip(_) or :too_wide_to_grip(_) => :chuck_range
-  :short_contact(_, _)                         => :short_contact
-  :crushed_wall(_)                             => :crushed_wall
-  :too_wide_for_spindle(_)                     => :spindle_width
-  :too_long_for_spindle(_)                     => :spindle_length
-  :overhang(_, _)                              => :overhang
-  :no_center_hole                              => :no_center_hole
-  :not_held                                    => :not_held
-  :near_jaws(_)                                => :near_jaws
-  :tailstock_in_way                            => :tailstock_in_way
-  :cuts_air                                    => :cuts_air
-  :severed(_)                                  => :severed
-  :thin_wall(_, _)                             => :thin_wall
+  :empty_jaws                                    => :empty_jaws
+  :too_thin_to_grip(_) or :too_wide_to_grip(_)   => :chuck_range
+  :short_contact(_, _) or :held_by_fins(_, _, _) => :short_contact
+  :crushed_wall(_)                               => :crushed_wall
+  :too_wide_for_spindle(_)                       => :spindle_width
+  :too_long_for_spindle(_)                       => :spindle_length
+  :overhang(_, _) or :neck_behind_fins(_, _, _)  => :overhang
+  :no_center_hole                                => :no_center_hole
+  :not_held                                      => :not_held
+  :near_jaws(_)                                  => :near_jaws
+  :tailstock_in_way                              => :tailstock_in_way
+  :cuts_air                                      => :cuts_air
+  :severed(_)                                    => :severed
+  :thin_wall(_, _)                               => :thin_wall
 }
 
 // Whether one of these is the same kind of fault, whatever its sizes.

@@ -3,8 +3,8 @@ import ./fault { Fault }
 import ./limits { Limits }
 import ./measure { End, Mm, Span }
 import ./safe_hold {
-  closes_on, fits_spindle, is_centered, is_clamped, is_gripped, is_safe, is_stiff, length_in_jaws,
-  length_touched, length_touched_beyond,
+  closes_on, fits_spindle, is_centered, is_clamped, is_gripped, is_on_long_ridge, is_safe, is_stiff,
+  length_held, length_in_jaws, length_touched, length_touched_beyond,
 }
 import ./shape { Ring, Shape }
 
@@ -28,29 +28,61 @@ pub fn Hold.outward(self, span: Span) -> Span {
 }
 
 // How much of a ring's length is between the jaws.
-fn Hold.in_jaws(self, ring: Ring, limits: Limits) -> Mm {
+pub fn Hold.in_jaws(self, ring: Ring, limits: Limits) -> Mm {
   claim if ring.span.from <= ring.span.to { result.units == length_in_jaws(self, ring, limits) }
 
   @outward(ring.span).overlap(Span { from: -Mm(limits.jaw_length), to: 0 })
 }
 
-// The jaws stop at the widest metal between them, and touch nothing that's narrower.
-pub data Seat { diameter: Mm, contact: Mm }
+// A fin is a ridge so short that the jaws would fold it.
+pub fn is_on_fin(ring: Ring, shape: Shape, limits: Limits) -> Bool {
+  claim if shape.rings.has(ring) { result == not is_on_long_ridge(shape, limits, ring) }
+
+  // No stretch of that diameter goes past either end of the ridge.
+  ridge = shape.ridge(ring)
+  prove not shape.has_outside(ridge.to, ring.diameter)
+  prove every from: Mm {
+    if from < ridge.from { not shape.has_outside(ridge.from - 0.01, ring.diameter) }
+  }
+
+  ridge.length() < limits.least_gripped_wall
+}
+
+// The jaws stop at the widest metal between them, and touch nothing that's narrower. Of the rings
+// that they touch, those that are `held` give the contact, and those on fins give none.
+pub data Seat { diameter: Mm, contact: Mm, held: List<Ring>, fins: List<Ring> }
 
 pub fn Hold.seat(self, shape: Shape, limits: Limits) -> Seat? {
   claim match result {
     none => shape.rings.all(ring => length_in_jaws(self, ring, limits) == 0)
     some(seat) => closes_on(self, shape, limits, seat.diameter)
       and seat.contact.units == length_touched(self, shape, limits, seat.diameter)
+      and seat.held == held_rings(self, shape, limits, seat.diameter, shape.rings)
   }
 
   between = shape.rings.filter(ring => @in_jaws(ring, limits) > 0)
   diameter = (try between.max_by(ring => ring.diameter)).diameter
-  Seat { diameter, contact: @contact(shape, diameter, limits) }
+  var seat = Seat { diameter, contact: 0, held: [], fins: [] }
+  for done, ring in shape.rings {
+    invariant seat.diameter == diameter
+    invariant seat.held == held_rings(self, shape, limits, diameter, shape.rings[..done])
+    invariant seat.contact.units
+      == shape.rings[..done].sum(it => length_held(self, shape, limits, diameter, it))
+
+    if not @touches(ring, seat, limits) { continue }
+    if is_on_fin(ring, shape, limits) {
+      seat.fins.push(ring)
+    } else {
+      seat.held.push(ring)
+      seat.contact += @in_jaws(ring, limits)
+    }
+  }
+
+  seat
 }
 
-fn Hold.contact(self, shape: Shape, diameter: Mm, limits: Limits) -> Mm {
-  shape.rings.sum(ring => if ring.diameter == diameter { @in_jaws(ring, limits) } else { 0 })
+spec fn held_rings(hold: Hold, shape: Shape, limits: Limits, seat: Mm, rings: [Ring]) -> [Ring] {
+  rings.filter(ring => length_held(hold, shape, limits, seat, ring) > 0)
 }
 
 pub fn Hold.faults(self, shape: Shape, limits: Limits) -> List<Fault> {
@@ -72,7 +104,10 @@ fn Hold.jaw_faults(self, shape: Shape, seat: Seat, limits: Limits) -> List<Fault
   if seat.diameter < limits.smallest_grip { faults.push(:too_thin_to_grip(seat.diameter)) }
   if seat.diameter > limits.largest_grip { faults.push(:too_wide_to_grip(seat.diameter)) }
   if seat.contact < limits.least_contact {
-    faults.push(:short_contact(seat.contact, seat.diameter))
+    faults.push(match seat.fins.first() {
+      none => :short_contact(seat.contact, seat.diameter)
+      some(fin) => :held_by_fins(seat.contact, seat.diameter, shape.ridge(fin).length())
+    })
   }
 
   crushed = shape.rings.first_where(ring => @crushes(ring, seat, limits))
@@ -110,6 +145,7 @@ fn Hold.spindle_faults(self, shape: Shape, limits: Limits) -> List<Fault> {
 // place is reported.
 fn Hold.overhang_faults(self, shape: Shape, seat: Seat, limits: Limits) -> List<Fault> {
   proved require closes_on(self, shape, limits, seat.diameter)
+  proved require seat.held == held_rings(self, shape, limits, seat.diameter, shape.rings)
   claim if seat.contact >= limits.least_contact {
     result.is_empty() == is_stiff(self, shape, limits, seat.diameter)
   }
@@ -120,12 +156,22 @@ fn Hold.overhang_faults(self, shape: Shape, seat: Seat, limits: Limits) -> List<
   }
 
   neck = shape.rings.first_where(ring => @bends(ring, shape, seat, limits)) else return []
-  [:overhang(Span { from: @outward(neck.span).from, to: tip }, neck.diameter)]
+  hanging = Span { from: @outward(neck.span).from, to: tip }
+
+  // Fins are only blamed if the neck would have been supported, had they counted.
+  if seat.fins.first_where(ring => @is_in_front(ring, neck)) is some(fin)
+      and @length_in_front(seat.held + seat.fins, neck, limits) >= limits.least_contact {
+    return [:neck_behind_fins(hanging, neck.diameter, shape.ridge(fin).length())]
+  }
+
+  [:overhang(hanging, neck.diameter)]
 }
 
 // A neck carries no load if the jaws have a sound grip in front of it. If all that they touch is in
 // front of it, a grip that's too short is the only fault.
 fn Hold.bends(self, ring: Ring, shape: Shape, seat: Seat, limits: Limits) -> Bool {
+  proved require seat.held == held_rings(self, shape, limits, seat.diameter, shape.rings)
+
   hanging = @outward(shape.span()).to - @outward(ring.span).from
   hanging > limits.overhang(ring.diameter, @has_tailstock)
     and not @touches(ring, seat, limits)
@@ -133,12 +179,19 @@ fn Hold.bends(self, ring: Ring, shape: Shape, seat: Seat, limits: Limits) -> Boo
 }
 
 fn Hold.contact_in_front(self, neck: Ring, shape: Shape, seat: Seat, limits: Limits) -> Mm {
+  proved require seat.held == held_rings(self, shape, limits, seat.diameter, shape.rings)
   claim result.units == length_touched_beyond(self, shape, limits, seat.diameter, neck)
 
-  shape.rings.sum(ring => {
-    is_in_front = @outward(ring.span).from >= @outward(neck.span).to
-    if is_in_front and ring.diameter == seat.diameter { @in_jaws(ring, limits) } else { 0 }
-  })
+  @length_in_front(seat.held, neck, limits)
+}
+
+// How much of these rings is between the jaws, and farther out than the neck.
+fn Hold.length_in_front(self, rings: [Ring], neck: Ring, limits: Limits) -> Mm {
+  rings.sum(ring => if @is_in_front(ring, neck) { @in_jaws(ring, limits) } else { 0 })
+}
+
+fn Hold.is_in_front(self, ring: Ring, neck: Ring) -> Bool {
+  @outward(ring.span).from >= @outward(neck.span).to
 }
 
 fn Hold.tailstock_faults(self, shape: Shape, limits: Limits) -> List<Fault> {

@@ -55,13 +55,55 @@ test "the jaws touch only the widest metal between them" {
   expect faults(collared, :a, 20) == [:short_contact(5, 30)]
   expect faults(collared, :b, 20) == []
   expect Hold.on(collared, :b, 20, false).seat(collared, Limits {})
-    == Seat { diameter: 16, contact: 20 }
+    == Seat { diameter: 16, contact: 20, held: collared.rings[1..], fins: [] }
 }
 
 test "two collars share the grip, and a groove between them doesn't count" {
   spool = turned(Shape.bar(40, 30, 0), 4, 16, 20)
   expect faults(spool, :a, 20) == []
   expect faults(spool, :a, 19.99) == [:short_contact(7.99, 30)]
+}
+
+// A Ø30 × 70 bar with these grooves, each given by its distances from one end and its diameter.
+fn grooved(end: End, grooves: [(Mm, Mm, Mm)]) -> Shape {
+  var shape = Shape.bar(70, 30, 0)
+  for (near, far, diameter) in grooves {
+    span = Span { from: 0, to: 70 }.measured_from(end, near, far)
+    shape = turned(shape, span.from, span.to, diameter)
+  }
+
+  shape
+}
+
+test "the jaws stop on a fin, and get no contact from it or from what's narrower" (end: End) {
+  expect faults(grooved(end, [(1.99, 70, 28)]), end, 25) == [:held_by_fins(0, 30, 1.99)]
+  expect faults(grooved(end, [(2, 70, 28)]), end, 25) == [:short_contact(2, 30)]
+  expect faults(grooved(end, [(1.99, 17, 28)]), end, 25) == []
+  expect faults(grooved(end, [(1.99, 17.01, 28)]), end, 25) == [:held_by_fins(7.99, 30, 1.99)]
+}
+
+test "a ridge is measured whole, in front of the jaws and behind them" (end: End) {
+  expect faults(grooved(end, [(7, 24, 28), (26, 30, 28)]), end, 25) == []
+  expect faults(grooved(end, [(7, 24, 28), (25.99, 30, 28)]), end, 25)
+    == [:held_by_fins(7, 30, 1.99)]
+  expect faults(grooved(end, [(2, 19, 28)]), end, 26) == []
+  expect faults(grooved(end, [(1.99, 19, 28)]), end, 26) == [:held_by_fins(7, 30, 1.99)]
+}
+
+test "a change of bore doesn't break a ridge" {
+  var stepped = Shape.bar(40, 30, 0)
+  for depth in 1..=10 { stepped = drilled(stepped, 0, Mm(depth), Mm(20 - depth)) }
+
+  expect stepped.rings.size == 11 and faults(stepped, :a, 8) == []
+}
+
+test "fins in front of a neck don't support it, and are blamed if they would have" (end: End) {
+  neck: (Mm, Mm, Mm) = (10, 13, 9)
+  hanging = Span { from: -15, to: 45 }
+  expect faults(grooved(end, [neck, (15, 19, 28)]), end, 25) == []
+  expect faults(grooved(end, [neck, (14.99, 18.99, 28)]), end, 25)
+    == [:neck_behind_fins(hanging, 9, 1.99)]
+  expect faults(grooved(end, [neck, (14.99, 19, 28)]), end, 25) == [:overhang(hanging, 9)]
 }
 
 test "the chuck has a range" {

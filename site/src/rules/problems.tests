@@ -144,3 +144,27 @@ test "five fins of 1.6 mm give no contact, and five ridges of 2 mm do" {
   expect finned(2, 25).passes() and last_contact(finned(2, 25)) == 10
   expect finned(2, 21).passes() and last_contact(finned(2, 21)) == 9
 }
+
+// After the fourth groove, the uncut bar beyond it has only 5 mm in the jaws.
+test "a grip on fins is traced to the groove after which it fails" {
+  expect step_problems(finned(1.6, 25)) == [:step(6, :held_by_fins(0, 30, 1.6), 4)]
+}
+
+test "so is a neck that only has fins in front of it" {
+  cuts: List<(End, Action)> = [(:b, :groove(11, 10, 3)), (:b, :groove(19, 14.5, 4))]
+  expect found_in_steps([grip_a] + cuts + [(:b, :grip(25, false))])
+    == [:step(3, :neck_behind_fins(Span { from: -15, to: 45 }, 11, 1.5), 2)]
+}
+
+test "a ridge that's shortened to a fin is traced to that cut, and not to the groove beside it" {
+  shortening = each((End.b, Action.face(1.5)), (End.a, Action.part_off(68.5)))
+  expect found_in_steps([grip_a, (:b, :groove(18, 3, 10)), shortening, (:b, :grip(18.5, false))])
+    == [:step(3, :held_by_fins(7, 20, 1.5), 2)]
+}
+
+test "a cut that leaves a fin in the jaws that hold it is refused" {
+  gripped: List<(End, Action)> = [grip_a, (:b, :groove(28, 7, 10)), (:b, :grip(18, false))]
+  steps = numbered(gripped + [(:a, :turn(28, 51.5))])
+  expect step_problems(Review(Bar { ..rod, diameter: 30 }, steps, Limits { jaw_clearance: 0 }))
+    == [:step(3, :held_by_fins(7, 30, 1.5), none)]
+}

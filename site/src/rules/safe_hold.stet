@@ -52,10 +52,6 @@ spec fn is_touched(hold: Hold, ring: Ring, limits: Limits, seat: Mm) -> Bool {
   length_in_jaws(hold, ring, limits) > 0 and ring.diameter == seat
 }
 
-spec fn has_outside(shape: Shape, at: Mm, diameter: Mm) -> Bool {
-  shape.rings.any(ring => ring.span.has(at) and ring.diameter == diameter)
-}
-
 // The ring lies in an unbroken stretch of its outside diameter that's as long as the least wall in
 // the jaws. That stretch may have any bores, and may run out of the jaws.
 pub spec fn is_on_long_ridge(shape: Shape, limits: Limits, ring: Ring) -> Bool {
@@ -64,7 +60,7 @@ pub spec fn is_on_long_ridge(shape: Shape, limits: Limits, ring: Ring) -> Bool {
       and ring.span.to <= to
       and to.units - from.units >= limits.least_gripped_wall.units
       and every at: Mm {
-        if from <= at < to { has_outside(shape, at, ring.diameter) }
+        if from <= at < to { shape.has_outside(at, ring.diameter) }
       }
   }
 }

@@ -60,6 +60,37 @@ pub fn Shape.span(self) -> Span {
 
 pub fn Shape.widest(self) -> Mm { @rings.map(ring => ring.diameter).max() else 0 }
 
+// The unbroken stretch of one outside diameter that a ring lies in, whatever its bores. The ring
+// may be just a part of one of this shape's.
+pub fn Shape.ridge(self, ring: Ring) -> Span {
+  claim result.from <= ring.span.from and ring.span.to <= result.to
+  claim every at: Mm {
+    if result.has(at) { ring.span.has(at) or @has_outside(at, ring.diameter) }
+  }
+
+  claim not @has_outside(result.to, ring.diameter)
+  claim every other in @rings {
+    not (other.diameter == ring.diameter and other.span.from < result.from <= other.span.to)
+  }
+
+  var from = ring.span.from, to = ring.span.to
+  for next in @rings {
+    if next.diameter == ring.diameter and next.span.from <= to < next.span.to { to = next.span.to }
+  }
+
+  for next in reverse @rings {
+    if next.diameter == ring.diameter and next.span.from < from <= next.span.to {
+      from = next.span.from
+    }
+  }
+
+  Span { from, to }
+}
+
+pub spec fn Shape.has_outside(self, at: Mm, diameter: Mm) -> Bool {
+  @rings.any(ring => ring.span.has(at) and ring.diameter == diameter)
+}
+
 // This is the only way to change a shape.
 pub fn Shape.without(self, cut: Cut) -> Shape {
   // A cut takes all the metal that it reaches, takes no other, and adds none.

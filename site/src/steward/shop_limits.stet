@@ -95,7 +95,10 @@ view Chuck() {
 }
 
 view Grip() {
-  <Group title="A sound grip" about="The jaws touch only the widest metal between them.">
+  <Group
+    title="A sound grip"
+    about="The jaws stop on the widest metal between them. A ridge that's shorter than the least wall gives them no contact."
+  >
     <SizeField
       label="Least contact"
       size={shop.limits.least_contact}
