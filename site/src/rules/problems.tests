@@ -1,5 +1,5 @@
 import ./examples { bushing, nozzle, numbered, shaft }
-import ./measure { End, Mm, Span }
+import ./measure { Dimension, End, Mm, Span }
 import ./plan { Action, Bar }
 
 fn found_in(plan: Plan) -> List<Problem> {
@@ -167,4 +167,17 @@ test "a cut that leaves a fin in the jaws that hold it is refused" {
   steps = numbered(gripped + [(:a, :turn(28, 51.5))])
   expect step_problems(Review(Bar { ..rod, diameter: 30 }, steps, Limits { jaw_clearance: 0 }))
     == [:step(3, :held_by_fins(7, 30, 1.5), none)]
+}
+
+// The faults of a grip with the tailstock, on a Ø20 × 200 shaft that has this hole in its free end.
+fn centered_on(diameter: Dimension, depth: Dimension, limits: Limits = Limits {}) -> List<Fault> {
+  steps = numbered([(:a, :grip(180, false)), (:b, :drill(diameter, depth)), (:a, :grip(25, true))])
+  Review(Bar { ..rod, length: 200 }, steps, limits).stages.flat_map(stage => stage.faults)
+}
+
+test "a center hole has to be 2 mm wide and 2 mm deep" {
+  expect centered_on(2, 2) == []
+  expect centered_on(0.01, 0.01) == [:no_center_hole]
+  expect centered_on(1.99, 5) == [:no_center_hole]
+  expect centered_on(3, 1.99) == [:no_center_hole]
 }
