@@ -16,6 +16,7 @@ pub data Limits {
   spindle_length: Dimension = 350,
   overhang_ratio: Ratio = 3,
   tailstock_ratio: Ratio = 10,
+  smallest_center_hole: Dimension = 2,
   largest_center_hole: Dimension = 12,
   least_wall: Dimension = 1,
   blade_width: Dimension = 2,

@@ -137,11 +137,18 @@ pub spec fn is_stiff(hold: Hold, shape: Shape, limits: Limits, seat: Mm) -> Bool
   }
 }
 
-// The ring that's farthest from the chuck has a hole that the tailstock's point can sit in.
+// The ring that's farthest from the chuck has a hole that the tailstock's point can sit in. From
+// there the bar goes in for at least the smallest center hole, and is bored that wide all the way.
 pub spec fn is_centered(hold: Hold, shape: Shape, limits: Limits) -> Bool {
+  smallest = limits.smallest_center_hole
   any tip in shape.rings {
-    0 < tip.bore <= limits.largest_center_hole
-      and shape.rings.all(ring => beyond(hold, outer_edge(hold, ring), outer_edge(hold, tip)) >= 0)
+    mouth = outer_edge(hold, tip)
+    tip.bore <= limits.largest_center_hole
+      and shape.rings.all(ring => beyond(hold, outer_edge(hold, ring), mouth) >= 0)
+      and shape.rings.any(ring => beyond(hold, inner_edge(hold, ring), mouth) >= smallest.units)
+      and every ring in shape.rings {
+        ring.bore >= smallest or beyond(hold, outer_edge(hold, ring), mouth) >= smallest.units
+      }
   }
 }
 
@@ -192,6 +199,24 @@ pub proof fn fins_hold_nothing(hold: Hold, shape: Shape, limits: Limits) {
     closes_on(hold, shape, limits, ring.diameter)
       and length_in_jaws(hold, ring, limits) > 0
       and is_on_long_ridge(shape, limits, ring)
+  }
+}
+
+// The tailstock never sits in a pinprick, or falls into a bore. No metal is in the way of a pin
+// that's as wide and as long as the smallest center hole, and some surrounds the largest.
+pub proof fn tailstock_has_a_hole(hold: Hold, shape: Shape, limits: Limits) {
+  require is_safe(hold, shape, limits) and hold.has_tailstock
+
+  spec tip = if hold.end == :a { shape.span().to } else { shape.span().from }
+  spec pin = limits.smallest_center_hole
+  claim shape.span().to.units - shape.span().from.units >= pin.units
+  claim every at: Mm, diameter: Mm {
+    is_near_tip = if hold.end == :a { at >= tip - pin } else { at < tip + pin }
+    if is_near_tip and diameter < pin { not shape.has_metal(at, diameter) }
+  }
+
+  claim any ring in shape.rings {
+    outer_edge(hold, ring) == tip and ring.bore <= limits.largest_center_hole
   }
 }
 
