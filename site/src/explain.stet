@@ -87,7 +87,7 @@ fn explain_fault(fault: Fault, index: Size, review: Review) -> (Text, Text) {
     }
     :no_center_hole => (
       "No center hole",
-      "The tailstock needs a hole of up to Ø{mm(limits.largest_center_hole)} in the free end.",
+      "The tailstock needs a hole of Ø{mm(limits.smallest_center_hole)} to Ø{mm(limits.largest_center_hole)} in the free end, at least {mm(limits.smallest_center_hole)} mm deep.",
     )
     :not_held => ("Nothing is holding it", "Add a grip before this cut.")
     :near_jaws(gap) if gap < 0 => (

@@ -34,7 +34,7 @@ test "a bad grip is explained with its sizes and the limit" {
   expect said([(:a, :grip(25, true))], bar: Bar { ..rod, length: 250, bore: 5 })
     == "Step 1: Too much overhang. 225 mm hangs from Ø20, which may carry 200 mm."
   expect said([(:a, :grip(25, true))])
-    == "Step 1: No center hole. The tailstock needs a hole of up to Ø12 in the free end."
+    == "Step 1: No center hole. The tailstock needs a hole of Ø2 to Ø12 in the free end, at least 2 mm deep."
 }
 
 test "fins are explained, with the cut that left them" {

@@ -204,5 +204,10 @@ fn Hold.tailstock_faults(self, shape: Shape, limits: Limits) -> List<Fault> {
 // Whether the tailstock's point has a hole to sit in, at this end.
 pub fn has_center_hole(shape: Shape, end: End, limits: Limits) -> Bool {
   last = if end == :a { shape.rings.first() } else { shape.rings.last() }
-  last is some(ring) and 0 < ring.bore <= limits.largest_center_hole
+  mouth = last else return false
+  (whole, smallest) = (shape.span(), limits.smallest_center_hole)
+  point = whole.measured_from(end, 0, smallest)
+  mouth.bore <= limits.largest_center_hole
+    and whole.length() >= smallest
+    and shape.rings.all(ring => ring.span.overlap(point) == 0 or ring.bore >= smallest)
 }

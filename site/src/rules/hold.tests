@@ -139,3 +139,20 @@ test "the tailstock allows a longer bar, if the free end has a small hole" {
   expect faults(drilled(bar, 195, 200, 3), :b, 20, has_tailstock: true) == [:no_center_hole]
   expect faults(drilled(bar, 195, 200, 13), :a, 20, has_tailstock: true) == [:no_center_hole]
 }
+
+test "a center hole may be in steps, and the largest is only measured at its mouth" (end: End) {
+  bar = Shape.bar(200, 20, 0)
+  holes: List<(Mm, Mm, Bool)> = [(12, 2, true), (12, 1.99, false), (12.01, 2, false)]
+  for (mouth, pilot, is_good) in holes {
+    near = bar.span().measured_from(end.other(), 0, 1)
+    far = bar.span().measured_from(end.other(), 0, 2)
+    shape = drilled(drilled(bar, near.from, near.to, mouth), far.from, far.to, pilot)
+    expect faults(shape, end, 20, has_tailstock: true)
+      == if is_good { [] } else { [:no_center_hole] }
+  }
+}
+
+test "a hole is no deeper than the piece that it goes through" {
+  expect has_center_hole(Shape.bar(2, 20, 5), :b, Limits {})
+  expect not has_center_hole(Shape.bar(1.99, 20, 5), :b, Limits {})
+}

@@ -92,6 +92,8 @@ test "a cut isn't blamed for metal that would have jammed in the spindle" {
 test "a center hole can be faced away too early" {
   expect found_in_steps([grip_a, (:b, :drill(3, 2)), (:b, :face(2)), (:a, :grip(10, true))])
     == [:step(3, :no_center_hole, 2)]
+  expect found_in_steps([grip_a, (:b, :drill(3, 3)), (:b, :face(1.01)), (:a, :grip(10, true))])
+    == [:step(3, :no_center_hole, 2)]
 }
 
 test "a cut in the air is traced to the step that took its metal" {
@@ -180,4 +182,10 @@ test "a center hole has to be 2 mm wide and 2 mm deep" {
   expect centered_on(0.01, 0.01) == [:no_center_hole]
   expect centered_on(1.99, 5) == [:no_center_hole]
   expect centered_on(3, 1.99) == [:no_center_hole]
+}
+
+test "the shop's own smallest center hole is the one that counts" {
+  limits = Limits { smallest_center_hole: 1.5 }
+  expect centered_on(1.99, 5, limits: limits) == [] and centered_on(3, 1.99, limits: limits) == []
+  expect centered_on(0.01, 0.01, limits: limits) == [:no_center_hole]
 }

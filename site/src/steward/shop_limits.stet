@@ -115,7 +115,7 @@ view Grip() {
 view Overhang() {
   <Group
     title="Overhang"
-    about="How many diameters of bar may hang from the jaws, or from any neck beyond them."
+    about="How many diameters of bar may hang from the jaws, or from any neck beyond them. The smallest center hole is both a width and a depth."
   >
     <RatioField
       label="Unsupported"
@@ -126,6 +126,11 @@ view Overhang() {
       label="With the tailstock"
       ratio={shop.limits.tailstock_ratio}
       on.change={shop.change_limits(it => it.tailstock_ratio = value)}
+    />
+    <SizeField
+      label="Smallest center hole"
+      size={shop.limits.smallest_center_hole}
+      on.change={shop.change_limits(it => it.smallest_center_hole = value)}
     />
     <SizeField
       label="Largest center hole"
