@@ -189,3 +189,11 @@ test "the shop's own smallest center hole is the one that counts" {
   expect centered_on(1.99, 5, limits: limits) == [] and centered_on(3, 1.99, limits: limits) == []
   expect centered_on(0.01, 0.01, limits: limits) == [:no_center_hole]
 }
+
+test "a drill has to be narrower than the bar" {
+  bar = Bar { ..rod, length: 60 }
+  for (diameter, is_good) in [(18, true), (20, false), (30, false)] {
+    review = Review(bar, numbered([grip_a, (:b, :drill(Mm(diameter), 10))]), Limits {})
+    expect review.stages.map(stage => stage.faults.is_empty()) == [true, is_good]
+  }
+}
