@@ -69,6 +69,16 @@ spec fn meets_metal(step: Step, shape: Shape, limits: Limits) -> Bool {
   }
 }
 
+// A drill is narrower than the outside of the metal at every place that it passes.
+spec fn stays_inside(step: Step, shape: Shape, limits: Limits) -> Bool {
+  :drill(size, _) = step.action else return true
+  every ring in shape.rings {
+    every at: Mm {
+      if ring.span.has(at) and is_in_path(step, shape, limits, at, 0) { size < ring.diameter }
+    }
+  }
+}
+
 // With the tailstock in, only the outside can be cut, and the end that it sits in has to stay.
 spec fn spares_tailstock(step: Step, before: Shape, after: Shape, hold: Hold) -> Bool {
   (was, now) = (before.span(), after.span())
@@ -80,6 +90,7 @@ pub spec fn can_cut(step: Step, before: Work, after: Shape, limits: Limits) -> B
   hold = before.hold else return false
   clears_jaws(step, before.shape, hold, limits)
     and meets_metal(step, before.shape, limits)
+    and stays_inside(step, before.shape, limits)
     and spares_tailstock(step, before.shape, after, hold)
 }
 

@@ -131,10 +131,19 @@ pub spec fn is_harmless(stage: Stage, limits: Limits) -> Bool {
     and is_sound(stage.after.shape, limits.least_wall)
     and (if stage.after.hold is some(hold) { is_safe(hold, stage.after.shape, limits) })
     and (if stage.tool is some(cut) {
-      stays_clear(stage, cut, limits)
+      stays_clear(stage, cut, limits) and (cut.side == :outside or keeps_outside(stage))
     } else {
       stage.after.shape == stage.before.shape
     })
+}
+
+// The bar looks the same from outside, since its outermost metal is still there at every place.
+spec fn keeps_outside(stage: Stage) -> Bool {
+  every ring in stage.before.shape.rings {
+    every at: Mm {
+      if ring.span.has(at) { stage.after.shape.has_metal(at, ring.diameter - 0.01) }
+    }
+  }
 }
 
 // The work is in the chuck, and the tool keeps its distance from the jaws. Unless the piece is
