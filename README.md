@@ -23,6 +23,7 @@ If the saved limits and cards can't be read, every screen says so, and nothing c
 ## Choices that the brief left open
 
 - **A drill counts as a cut inside the jaws,** although it wouldn't hit them. So a through hole is drilled from both ends, or drilled and then parted off. A shop may find this stricter than it needs.
+- **A drill has to be narrower than the outside of the metal** at every place that it passes. The problem gives the narrowest of those.
 - **A fin gives no contact,** either for the grip or in front of a neck, though the jaws still stop on it. A fin is a ridge that's shorter than "Least wall in the jaws". A ridge is an unbroken stretch of the gripped outside diameter, whatever its bores, and is measured whole, with any part that's outside the jaws. The cut that's named is the one after which the grip fails, which may not be the first or the last to leave a fin.
 - **Overhang is measured from every neck** as well as from the jaws, by the outside diameter there. A neck between the jaws counts too, unless they have the shop's least contact in front of it.
 - **A thin floor or washer is the member's design.** The steward judges it, as well as a drill's depth, a tube's stiffness and how far out a piece is parted off. So the form passes a cup with a 0.01 mm bottom, and allows a tube as much overhang as a solid bar.
@@ -45,7 +46,7 @@ The rules are in site/src/rules/, which has no vars or views. Each proof covers 
 | No step adds metal back | Metal that's gone after one step is gone after every later one, even in a faulty plan. | shape, stage, review |
 | A step does what its sizes say | The bar starts with the sizes given. A tool's path is the one that the step gives, from its end as that stands. The cut takes just the metal in that path, and parting off also loses the piece that isn't kept. A cut leaves the grip as it was, and the piece leaves the chuck exactly when a part-off keeps the free end. | plan, stage, good_step |
 | Each grip is checked on the shape at that step, by the shop's limits | A grip puts its end in by the depth given, and changes no metal. It passes exactly when the shape that it finds is in one sound piece and meets the limits on the chuck's range, contact, wall, spindle, overhang and center hole. After any step that passes, a bar that's still in the chuck meets them too. It then has metal between the jaws that's wide and thick enough, has the least contact on ridges that are long enough, and hangs from no place whose outside diameter is too slender for the shop's ratio, unless the jaws have the least contact in front of that place. If the tailstock is in, its hole is within both limits. | hold, safe_hold, stage |
-| No cuts inside the jaws, and no good cut refused | A cut passes exactly when the bar is held, the tool keeps the shop's clearance, meets metal and spares the tailstock, and what's left is sound and, unless it was parted off, safely held. Unless the piece was parted off, the metal in the chuck is then unchanged. | stage, good_step |
+| No cuts inside the jaws, and no good cut refused | A cut passes exactly when the bar is held, the tool keeps the shop's clearance, meets metal and spares the tailstock, a drill is narrower than all that it passes, and what's left is sound and, unless it was parted off, safely held. Unless the piece was parted off, the metal in the chuck is then unchanged. A drill that passes changes none of the bar's outside. | stage, good_step |
 | The bar stays in one piece | After a step that passes, there's metal left, it has no gap, and the wall that joins each stretch to the next is at least the limit. A floor, or a fin that isn't needed for a grip, may be any thickness. | walls, stage |
 | Reordering rechecks from the first step moved | A move keeps the other steps in order. The check starts again at the first step that differs, or at step 1 if the bar's sizes or the limits changed. Its results always equal those of a check from scratch. | plan, review |
 | The form's review is that of its plan | The form keeps the two in one value, whose review is always that of its plan, under the limits that it's asked for. It lists no problems exactly when Submit would take that plan under those limits. | checked |

@@ -103,6 +103,10 @@ fn explain_fault(fault: Fault, index: Size, review: Review) -> (Text, Text) {
       "Grip the bar without it to drill, or to take anything off the end.",
     )
     :cuts_air => ("Nothing to cut", "There's no metal in the tool's path.")
+    :drill_too_wide(drill, outside) => (
+      "The drill is too wide for the bar",
+      "The drill is Ø{mm(drill)}, and has to be narrower than the Ø{mm(outside)} that it goes into.",
+    )
     :severed(at) => ("The bar is cut in two", "It comes apart {mm(at - start)} mm from end A.")
     :thin_wall(at, wall) => (
       "Too thin a wall",

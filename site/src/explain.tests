@@ -60,6 +60,13 @@ test "a bad cut is explained, and places are measured from end A as it is now" {
     == "Step 3: Too thin a wall. Only 0.5 mm is left, 5 mm from end A, and a wall needs 1 mm."
 }
 
+test "a drill that's too wide is explained with both diameters" {
+  expect said([grip_a, (:b, :drill(30, 10))], bar: Bar { ..rod, length: 60 })
+    == "Step 2: The drill is too wide for the bar. The drill is Ø30, and has to be narrower than the Ø20 that it goes into."
+  expect said([grip_a, (:b, :turn(12, 20)), (:b, :drill(16, 30))], bar: Bar { ..rod, diameter: 30 })
+    == "Step 3: The drill is too wide for the bar. The drill is Ø16, and has to be narrower than the Ø12 that it goes into."
+}
+
 fn said_of_part(section: Section) -> Text {
   first_said(Plan {
     bar: rod,

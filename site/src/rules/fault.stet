@@ -17,6 +17,7 @@ pub type Fault =
   | near_jaws(gap: Mm)
   | tailstock_in_way
   | cuts_air
+  | drill_too_wide(drill: Mm, outside: Mm)
   | severed(at: Mm)
   | thin_wall(at: Mm, wall: Mm)
 
@@ -36,6 +37,7 @@ table Kind         | lifetime: Lifetime {
   near_jaws        | :step
   tailstock_in_way | :step
   cuts_air         | :step
+  drill_too_wide   | :step
   severed          | :always
   thin_wall        | :always
 }
@@ -53,6 +55,7 @@ table kind(fault: Fault) -> Kind {
   :near_jaws(_)                                  => :near_jaws
   :tailstock_in_way                              => :tailstock_in_way
   :cuts_air                                      => :cuts_air
+  :drill_too_wide(_, _)                          => :drill_too_wide
   :severed(_)                                    => :severed
   :thin_wall(_, _)                               => :thin_wall
 }

@@ -96,7 +96,11 @@ fn outcome(before: Work, step: Step, tool: Cut?) -> Work {
 
 fn tool_faults(before: Work, left: Shape, step: Step, cut: Cut, limits: Limits) -> List<Fault> {
   proved require is_path_of(step, before.shape, cut, limits)
-  proved require cut.side == :outside or cut.diameter > 0
+  proved require match step.action {
+    :drill(size, _) => cut.side == :inside and cut.diameter == size
+    else => cut.side == :outside
+  }
+
   claim result.is_empty() == can_cut(step, before, left, limits)
 
   // The path includes both ends of the tool's travel, and one of those is the nearest to the jaws.
@@ -114,8 +118,22 @@ fn tool_faults(before: Work, left: Shape, step: Step, cut: Cut, limits: Limits) 
   needs_free_end = shortens or step.action is :face(_) | :drill(_, _) | :part_off(_)
   if hold.has_tailstock and needs_free_end { faults.push(:tailstock_in_way) }
   if not before.shape.is_touched_by(cut) { faults.push(:cuts_air) }
+  if cut.side == :inside { faults += drill_faults(before.shape, cut) }
 
   faults
+}
+
+fn drill_faults(shape: Shape, drill: Cut) -> List<Fault> {
+  claim result.is_empty() == every ring in shape.rings {
+    every at: Mm {
+      if ring.span.has(at) and drill.span.has(at) { drill.diameter < ring.diameter }
+    }
+  }
+
+  passed = shape.rings.filter(ring => ring.span.overlap(drill.span) > 0)
+  narrowest = passed.min_by(ring => ring.diameter) else return []
+  if drill.diameter < narrowest.diameter { return [] }
+  [:drill_too_wide(drill.diameter, narrowest.diameter)]
 }
 
 // The rest of this file says what a step must never do, for the claims above. It's never run.

@@ -64,7 +64,22 @@ test "a hole and a groove must leave a wall between them, in either order" {
   expect faults([grip_a, groove, (:b, :drill(10, 20))]) == []
   expect faults([grip_a, groove, (:b, :drill(11, 20))]) == [:thin_wall(58, 0.5)]
   expect faults([grip_a, (:b, :drill(11, 20)), groove]) == [:thin_wall(58, 0.5)]
-  expect faults([grip_a, groove, (:b, :drill(12, 20))]) == [:severed(58)]
+  expect faults([grip_a, groove, (:b, :drill(12, 20))]) == [:drill_too_wide(12, 12), :severed(58)]
+}
+
+test "a drill is compared with the narrowest place that it passes, and with none beyond it" (
+  held: End,
+) {
+  free = held.other()
+  stepped: List<(End, Action)> = [
+    (held, :grip(25, false)),
+    (free, :turn(14, 20)),
+    (free, :turn(12, 5)),
+  ]
+  expect faults(stepped + [(free, :drill(16, 30))]) == [:drill_too_wide(16, 12)]
+  expect faults(stepped + [(free, :drill(12, 0.01))]) == [:drill_too_wide(12, 12)]
+  expect faults(stepped + [(free, :drill(10, 30))]) == []
+  expect faults([(held, :grip(25, false)), (free, :groove(12, 10, 2)), (free, :drill(16, 9))]) == []
 }
 
 test "the bottom of a wide hole mustn't come through a shoulder" {
