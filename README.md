@@ -22,7 +22,7 @@ If the saved limits and cards can't be read, every screen says so, and nothing c
 
 ## Choices that the brief left open
 
-- **A drill counts as a cut inside the jaws,** although it wouldn't hit them. So a through hole is drilled from both ends, or drilled and then parted off. A shop may find this stricter than it needs.
+- **A drill from the free end may pass between the jaws,** and out of the back of the piece, so a through hole takes one grip. "Clearance from the jaws" doesn't apply to it, but the grip still has to pass on the shape that it leaves. If it goes beyond the back of the jaws, even through air, it may be no wider than the spindle bore. A drill from the gripped end, a drill with the tailstock in, and every other tool have to keep the clearance.
 - **A drill has to be narrower than the outside of the metal** at every place that it passes. The problem gives the narrowest of those.
 - **A fin gives no contact,** either for the grip or in front of a neck, though the jaws still stop on it. A fin is a ridge that's shorter than "Least wall in the jaws". A ridge is an unbroken stretch of the gripped outside diameter, whatever its bores, and is measured whole, with any part that's outside the jaws. The cut that's named is the one after which the grip fails, which may not be the first or the last to leave a fin.
 - **Overhang is measured from every neck** as well as from the jaws, by the outside diameter there. A neck between the jaws counts too, unless they have the shop's least contact in front of it.
