@@ -146,9 +146,10 @@ test "a tab that missed a change to the limits can't submit under the old ones" 
   tab = open_tab("/")
   start_from(tab, "A bushing that's parted off")
   enter(tab, "Your name", "Ada")
-  tab.store(:local, "desk", `{"limits": {"jaw_clearance": 9}, "cards": []}`, is_heard: false)
+  tab.store(:local, "desk", `{"limits": {"jaw_clearance": 11}, "cards": []}`, is_heard: false)
   expect tab.is_visible("The plan is clean")
   tab.click("Submit to the steward")
   expect tab.address() == "/" and tab.is_visible("Only a clean plan can be submitted.")
-  expect tab.texts(css(".finding-words b")) == ["Cut too close to the jaws"]
+  expect tab.texts(css(".finding-words b"))
+    == ["Cut too close to the jaws", "Cut too close to the jaws"]
 }

@@ -107,6 +107,10 @@ fn explain_fault(fault: Fault, index: Size, review: Review) -> (Text, Text) {
       "The drill is too wide for the bar",
       "The drill is Ø{mm(drill)}, and has to be narrower than the Ø{mm(outside)} that it goes into.",
     )
+    :drill_hits_spindle(drill) => (
+      "The drill would hit the spindle",
+      "The drill is Ø{mm(drill)}, and goes beyond the back of the jaws, where the spindle only takes Ø{mm(limits.spindle_bore)}.",
+    )
     :severed(at) => ("The bar is cut in two", "It comes apart {mm(at - start)} mm from end A.")
     :thin_wall(at, wall) => (
       "Too thin a wall",

@@ -67,6 +67,14 @@ test "a drill that's too wide is explained with both diameters" {
     == "Step 3: The drill is too wide for the bar. The drill is Ø16, and has to be narrower than the Ø12 that it goes into."
 }
 
+test "so is one that would hit the spindle, and one from the gripped end is inside the jaws" {
+  (pulley, grip) = (Bar { ..rod, diameter: 60, length: 20 }, Action.grip(10, false))
+  expect said([(:a, grip), (:b, :drill(40, 35.01))], bar: pulley)
+    == "Step 2: The drill would hit the spindle. The drill is Ø40, and goes beyond the back of the jaws, where the spindle only takes Ø38."
+  expect said([(:a, grip), (:a, :drill(12, 20))], bar: pulley)
+    == "Step 2: Cut inside the jaws. The tool goes 10 mm past the front of the jaws. It has to stay 3 mm clear."
+}
+
 fn said_of_part(section: Section) -> Text {
   first_said(Plan {
     bar: rod,

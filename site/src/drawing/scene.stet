@@ -76,7 +76,7 @@ view Workpiece(step: Step, stage: Stage, frame: Frame, percent: Int?) {
 fn is_at_jaws(fault: Fault) -> Bool {
   match fault {
     :empty_jaws | :too_thin_to_grip(_) | :too_wide_to_grip(_) | :short_contact(_, _) => true
-    :held_by_fins(_, _, _) => true
+    :held_by_fins(_, _, _) | :drill_hits_spindle(_) => true
     :crushed_wall(_) | :too_wide_for_spindle(_) | :too_long_for_spindle(_) | :near_jaws(_) => true
     else => false
   }

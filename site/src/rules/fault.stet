@@ -18,6 +18,7 @@ pub type Fault =
   | tailstock_in_way
   | cuts_air
   | drill_too_wide(drill: Mm, outside: Mm)
+  | drill_hits_spindle(drill: Mm)
   | severed(at: Mm)
   | thin_wall(at: Mm, wall: Mm)
 
@@ -38,6 +39,7 @@ table Kind         | lifetime: Lifetime {
   tailstock_in_way | :step
   cuts_air         | :step
   drill_too_wide   | :step
+  drill_in_spindle | :step
   severed          | :always
   thin_wall        | :always
 }
@@ -56,6 +58,7 @@ table kind(fault: Fault) -> Kind {
   :tailstock_in_way                              => :tailstock_in_way
   :cuts_air                                      => :cuts_air
   :drill_too_wide(_, _)                          => :drill_too_wide
+  :drill_hits_spindle(_)                         => :drill_in_spindle
   :severed(_)                                    => :severed
   :thin_wall(_, _)                               => :thin_wall
 }

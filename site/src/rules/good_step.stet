@@ -4,7 +4,7 @@ import ./hold { Hold }
 import ./limits { Limits }
 import ./measure { End, Mm }
 import ./plan { Step }
-import ./safe_hold { is_gripped, is_safe }
+import ./safe_hold { is_behind_jaws, is_gripped, is_safe }
 import ./shape { Cut, Shape }
 import ./stage { Work }
 import ./walls { is_sound }
@@ -63,6 +63,17 @@ spec fn clears_jaws(step: Step, shape: Shape, hold: Hold, limits: Limits) -> Boo
   }
 }
 
+// A drill from the free end needs no clearance, but has to fit the spindle if it goes that far.
+spec fn clears_chuck(step: Step, shape: Shape, hold: Hold, limits: Limits) -> Bool {
+  match step.action {
+    :drill(size, _) if step.end != hold.end and not hold.has_tailstock => every at: Mm {
+      is_in_spindle = is_in_path(step, shape, limits, at, 0) and is_behind_jaws(hold, limits, at)
+      if is_in_spindle { size <= limits.spindle_bore }
+    }
+    else => clears_jaws(step, shape, hold, limits)
+  }
+}
+
 spec fn meets_metal(step: Step, shape: Shape, limits: Limits) -> Bool {
   any at: Mm, diameter: Mm {
     is_in_path(step, shape, limits, at, diameter) and shape.has_metal(at, diameter)
@@ -88,7 +99,7 @@ spec fn spares_tailstock(step: Step, before: Shape, after: Shape, hold: Hold) ->
 
 pub spec fn can_cut(step: Step, before: Work, after: Shape, limits: Limits) -> Bool {
   hold = before.hold else return false
-  clears_jaws(step, before.shape, hold, limits)
+  clears_chuck(step, before.shape, hold, limits)
     and meets_metal(step, before.shape, limits)
     and stays_inside(step, before.shape, limits)
     and spares_tailstock(step, before.shape, after, hold)

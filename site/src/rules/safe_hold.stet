@@ -164,10 +164,17 @@ pub spec fn is_safe(hold: Hold, shape: Shape, limits: Limits) -> Bool {
 
 // The rest of this file has the harms that a safe hold rules out, in terms of places on the bar.
 
-spec fn is_between_jaws(hold: Hold, limits: Limits, at: Mm) -> Bool {
+pub spec fn is_between_jaws(hold: Hold, limits: Limits, at: Mm) -> Bool {
   match hold.end {
     :a => hold.face - limits.jaw_length <= at < hold.face
     :b => hold.face <= at < hold.face + limits.jaw_length
+  }
+}
+
+pub spec fn is_behind_jaws(hold: Hold, limits: Limits, at: Mm) -> Bool {
+  match hold.end {
+    :a => at < hold.face - limits.jaw_length
+    :b => at >= hold.face + limits.jaw_length
   }
 }
 

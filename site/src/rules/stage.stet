@@ -5,9 +5,9 @@ import ./hold { Hold }
 import ./limits { Limits }
 import ./measure { Mm, Span }
 import ./plan { Step }
-import ./safe_hold { is_safe }
+import ./safe_hold { is_behind_jaws, is_between_jaws, is_safe, length_in_jaws }
 import ./shape { Cut, Shape }
-import ./walls { is_sound, weak_place }
+import ./walls { has_no_gap, is_sound, weak_place }
 
 // The workpiece between two steps. It isn't held before the first grip, or once it's parted off.
 pub data Work { shape: Shape, hold: Hold? = none }
@@ -49,6 +49,18 @@ pub fn perform(before: Work, step: Step, limits: Limits) -> Stage {
 
   if after.hold is some(hold) { faults += hold.faults(after.shape, limits) }
   if weak_place(after.shape, limits.least_wall) is some(fault) { faults.push(fault) }
+
+  if faults.is_empty()
+      and tool is some(cut)
+      and before.hold is some(hold)
+      and may_pass_jaws(step, hold) {
+    prove every ring in before.shape.rings {
+      mouth = if step.end == :b { Mm.units(cut.span.to.units - 1) } else { cut.span.from }
+      if ring.span.has(mouth) { after.shape.has_metal(mouth, ring.diameter - 0.01) }
+    }
+
+    proof drill_stays_between_jaws(after.shape, hold, cut, limits)
+  }
 
   Stage { before, after, tool, faults }
 }
@@ -111,7 +123,11 @@ fn tool_faults(before: Work, left: Shape, step: Step, cut: Cut, limits: Limits) 
   hold = before.hold else return [:not_held]
   var faults = List<Fault>()
   gap = hold.outward(cut.span).from
-  if gap < limits.jaw_clearance { faults.push(:near_jaws(gap)) }
+  if not may_pass_jaws(step, hold) {
+    if gap < limits.jaw_clearance { faults.push(:near_jaws(gap)) }
+  } else if -gap > limits.jaw_length and cut.diameter > limits.spindle_bore {
+    faults.push(:drill_hits_spindle(cut.diameter))
+  }
 
   // Turning or grooving down to the center hole takes the end off, just as facing does.
   shortens = hold.outward(left.span()).to != hold.outward(before.shape.span()).to
@@ -121,6 +137,11 @@ fn tool_faults(before: Work, left: Shape, step: Step, cut: Cut, limits: Limits) 
   if cut.side == :inside { faults += drill_faults(before.shape, cut) }
 
   faults
+}
+
+// A drill from the free end is inside the bar, so it needs no clearance from the jaws.
+pub fn may_pass_jaws(step: Step, hold: Hold) -> Bool {
+  step.action is :drill(_, _) and step.end != hold.end and not hold.has_tailstock
 }
 
 fn drill_faults(shape: Shape, drill: Cut) -> List<Fault> {
@@ -149,7 +170,10 @@ pub spec fn is_harmless(stage: Stage, limits: Limits) -> Bool {
     and is_sound(stage.after.shape, limits.least_wall)
     and (if stage.after.hold is some(hold) { is_safe(hold, stage.after.shape, limits) })
     and (if stage.tool is some(cut) {
-      stays_clear(stage, cut, limits) and (cut.side == :outside or keeps_outside(stage))
+      match cut.side {
+        :outside => stays_clear(stage, cut, limits)
+        :inside => keeps_outside(stage) and misses_the_lathe(stage, cut, limits)
+      }
     } else {
       stage.after.shape == stage.before.shape
     })
@@ -160,6 +184,68 @@ spec fn keeps_outside(stage: Stage) -> Bool {
   every ring in stage.before.shape.rings {
     every at: Mm {
       if ring.span.has(at) { stage.after.shape.has_metal(at, ring.diameter - 0.01) }
+    }
+  }
+}
+
+// The work is in the chuck. Between the jaws the drill is narrower than metal that holds them
+// apart, and behind them it fits the spindle.
+spec fn misses_the_lathe(stage: Stage, drill: Cut, limits: Limits) -> Bool {
+  hold = stage.before.hold else return false
+  misses_jaws(stage.after.shape, hold, drill, limits) and every at: Mm {
+    if drill.span.has(at) and is_behind_jaws(hold, limits, at) {
+      drill.diameter <= limits.spindle_bore
+    }
+  }
+}
+
+spec fn misses_jaws(shape: Shape, hold: Hold, drill: Cut, limits: Limits) -> Bool {
+  every at: Mm {
+    if drill.span.has(at) and is_between_jaws(hold, limits, at) {
+      shape.rings.any(
+        ring => length_in_jaws(hold, ring, limits) > 0 and drill.diameter < ring.diameter
+      )
+    }
+  }
+}
+
+// The bar has no gap, so a drill from its free end can only get between the jaws by way of metal
+// that's there.
+proof fn drill_stays_between_jaws(left: Shape, hold: Hold, drill: Cut, limits: Limits) {
+  require is_safe(hold, left, limits) and is_sound(left, limits.least_wall)
+  require drill.side == :inside and every at: Mm, diameter: Mm {
+    is_before_mouth = if hold.end == :a { at < drill.span.to } else { at >= drill.span.from }
+    if left.has_metal(at, diameter) { is_before_mouth and not drill.reaches(at, diameter) }
+  }
+
+  spec mouth = if hold.end == :a { Mm.units(drill.span.to.units - 1) } else { drill.span.from }
+
+  require left.rings.any(ring => ring.span.has(mouth))
+
+  claim misses_jaws(left, hold, drill, limits)
+
+  has_no_gap(left, limits.least_wall, left.rings.size)
+  prove every ring in left.rings {
+    left.has_metal(ring.span.from, ring.bore) and left.has_metal(ring.span.to - 0.01, ring.bore)
+  }
+
+  prove if hold.end == :a {
+    left.span().to <= drill.span.to
+  } else {
+    left.span().from >= drill.span.from
+  }
+
+  spec first = if hold.end == :a {
+    Mm.units(min(hold.face, left.span().to).units - 1)
+  } else {
+    max(hold.face, left.span().from)
+  }
+
+  prove left.span().has(first) and is_between_jaws(hold, limits, first)
+  prove left.rings.any(ring => ring.span.has(first))
+  prove every ring in left.rings {
+    if ring.span.has(first) {
+      left.has_metal(first, ring.bore) and length_in_jaws(hold, ring, limits) > 0
     }
   }
 }

@@ -1,9 +1,10 @@
-import ./measure { End }
+import ./measure { Dimension, End }
 import ./plan { Action }
 
-// Runs steps on a bar that's 70 mm long and 20 mm across, and returns the last one's stage.
-fn last_stage(steps: [(End, Action)]) -> Stage {
-  var work = Work { shape: Shape.bar(70, 20, 0) }
+// Runs steps on a bar, which is 70 mm long and 20 mm across unless one is given, and returns the
+// last one's stage.
+fn last_stage(steps: [(End, Action)], bar: Shape = Shape.bar(70, 20, 0)) -> Stage {
+  var work = Work { shape: bar }
   var last: Stage? = none
   for (end, action) in steps {
     stage = perform(work, Step { id: 0, end, action }, Limits {})
@@ -24,7 +25,6 @@ test "a tool may come to 3 mm from the jaws and no closer" (held: End) {
   free = held.other()
   expect faults([grip, (free, :turn(16, 42))]) == []
   expect faults([grip, (free, :turn(16, 42.01))]) == [:near_jaws(2.99)]
-  expect faults([grip, (free, :drill(6, 50))]) == [:near_jaws(-5)]
   expect faults([grip, (free, :groove(18, 40, 3))]) == [:near_jaws(2)]
   expect faults([grip, (free, :part_off(41))]) == [:near_jaws(2)]
 }
@@ -103,4 +103,40 @@ test "a cut mustn't take away the end that the tailstock sits in" {
   for cut in [(End.b, Action.turn(10, 2)), (:b, :groove(8, 0, 2)), (:a, :groove(10, 68, 5))] {
     expect faults(supported + [cut]) == [:tailstock_in_way]
   }
+}
+
+// The faults of a drill from the free end of a Ø60 × 20 pulley, which is 10 mm into the chuck.
+fn bored(held: End, diameter: Dimension, depth: Dimension) -> List<Fault> {
+  steps: List<(End, Action)> = [(held, :grip(10, false)), (held.other(), :drill(diameter, depth))]
+  last_stage(steps, bar: Shape.bar(20, 60, 0)).faults
+}
+
+test "a drill from the free end may go near the jaws, between them and out of the back" (
+  held: End,
+) {
+  expect bored(held, 12, each(7.01, 10, 15, 20, 30, 2000)) == []
+}
+
+test "it has to leave a wall that the jaws won't crush" (held: End) {
+  expect bored(held, 56, 20) == []
+  expect bored(held, 56.02, 20) == [:crushed_wall(1.99)]
+}
+
+test "beyond the back of the jaws it has to fit the spindle, even in the air" (held: End) {
+  expect bored(held, 40, 35) == []
+  expect bored(held, 40, 35.01) == [:drill_hits_spindle(40)]
+  expect bored(held, 38, 36) == []
+  expect bored(held, 38.01, 36) == [:drill_hits_spindle(38.01)]
+}
+
+test "it can't be wider than a stem that the jaws are closed on" {
+  stemmed: List<(End, Action)> = [grip_a, (:b, :turn(14, 30)), (:b, :grip(29, false))]
+  expect faults(stemmed + [(:a, :drill(10, 70))]) == []
+  expect faults(stemmed + [(:a, :drill(14, 70))]).has(:drill_too_wide(14, 14))
+}
+
+test "a drill from the gripped end, or with the tailstock in, still has to keep clear" {
+  expect faults([grip_a, (:a, :drill(6, 70))]) == [:near_jaws(-25)]
+  supported: List<(End, Action)> = [grip_a, (:b, :drill(3, 4)), (:a, :grip(25, true))]
+  expect faults(supported + [(:b, :drill(6, 50))]) == [:near_jaws(-5), :tailstock_in_way]
 }

@@ -48,3 +48,15 @@ pub spec fn is_sound(shape: Shape, least_wall: Mm) -> Bool {
     }
   }
 }
+
+// A sound shape has metal at every place from its start to the end of its first `count` rings.
+pub proof fn has_no_gap(shape: Shape, least_wall: Mm, count: Size) {
+  require is_sound(shape, least_wall) and 1 <= count <= shape.rings.size
+  claim every at: Mm {
+    if shape.rings[0].span.from <= at < shape.rings[count - 1].span.to {
+      shape.rings.any(ring => ring.span.has(at))
+    }
+  }
+
+  if count > 1 { has_no_gap(shape, least_wall, count - 1) }
+}

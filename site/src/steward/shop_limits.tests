@@ -55,14 +55,16 @@ test "a card can't be approved under limits that it breaks, and says so if it al
   approve(tab)
   submit_bushing(tab, member: "Grace")
   tab.click("Shop limits")
-  enter(tab, "Clearance from the jaws", "9")
+  enter(tab, "Clearance from the jaws", "11")
   tab.visit("/cards")
   expect tab.texts(css("tbody .badge")) == ["Outside the limits", "Outside the limits"]
   tab.visit("/cards/2")
   expect tab.is_disabled("Approve")
   tab.visit("/cards/1")
-  expect tab.texts(css(".breaches li"))
-    == ["Step 4: The tool comes to 8.5 mm from the jaws. It has to stay 9 mm clear."]
+  expect tab.texts(css(".breaches li")) == [
+    "Step 5: The tool comes to 10 mm from the jaws. It has to stay 11 mm clear.",
+    "Step 7: The tool comes to 10 mm from the jaws. It has to stay 11 mm clear.",
+  ]
   expect tab.texts(css(".stamp")) == ["Outside the limits"]
 }
 
