@@ -1,5 +1,5 @@
 import json
-import test_tabs { BrowserTab, css, open_tab, role }
+import test_tabs { BrowserTab, becomes_true, css, open_tab, role }
 import ./helpers { findings, submit_bushing }
 import ./rules/examples { numbered }
 import ./rules/measure { Dimension, End, Mm }
@@ -55,8 +55,10 @@ test "the gauges give a cut's grip, overhang and clearance" {
   tab = open_tab("/")
   tab.click("Step 3: Drill Ø6")
   expect tab.texts(css(".gauge dd"))
-    == ["25 mm of Ø32 at least 8 mm", "44 mm at most 96 mm", "8 mm at least 3 mm"]
+    == ["25 mm of Ø32 at least 8 mm", "44 mm at most 96 mm", "8 mm a drill may pass"]
   expect tab.count(css(".gauge.over")) == 0
+  tab.click("Step 4: Turn to Ø12")
+  expect tab.texts(css(".gauge dd"))[2] == "16 mm at least 3 mm"
 }
 
 // The nozzle is drawn at 6.125 units to the millimeter, from x = 275.625, with its axis at y = 174.
@@ -122,6 +124,64 @@ test "a grip on fins shows no contact, and names the groove that spoiled it" {
   tab.click("Step 7: Grip end B")
   expect tab.texts(css(".gauge.over dd")) == ["0 mm of Ø30 at least 8 mm"]
   expect tab.count(css(".chuck.faulty")) == 1
+}
+
+// Opens a Ø60 × 20 pulley with a bore of 12, at the step that drills it.
+fn pulley(held: End, drilled: End, diameter: Dimension, depth: Dimension) -> BrowserTab {
+  tab = open_with(Plan {
+    title: "Pulley",
+    member: "Ada",
+    bar: Bar { material: :steel, diameter: 60, length: 20 },
+    steps: numbered([(held, :grip(10, false)), (drilled, :drill(diameter, depth))]),
+    sections: [Section { length: 20, diameter: 60, bore: 12 }],
+  })
+
+  tab.click("Step 2: Drill Ø{diameter.units / 100}")
+  tab
+}
+
+test "a through hole is drilled in one grip, and its card shows nothing as over a limit" {
+  tab = pulley(:a, :b, 12, 20)
+  expect tab.is_visible("The plan is clean")
+  expect tab.texts(css(".gauge dd"))[2] == "10 mm inside a drill may pass"
+  expect tab.count(css(".keep-out")) == 0 and not tab.is_visible("No tools past here")
+  tab.click("Submit to the steward")
+  expect tab.texts(css(".job-card header")) == ["Lathe job card 1 Pulley Waiting"]
+  expect tab.count(css(".gauge")) == 5 and tab.count(css(".gauge.over")) == 0
+}
+
+test "the same drill from the gripped end is shown inside the jaws" {
+  tab = pulley(:a, :a, 12, 20)
+  expect findings(tab) == ["Cut inside the jaws"]
+  expect tab.texts(css(".gauge.over dd")) == ["10 mm inside at least 3 mm"]
+  expect tab.count(css(".keep-out")) == 1 and tab.is_visible("No tools past here")
+}
+
+test "a drill that goes behind the jaws is gauged against the spindle" {
+  expect pulley(:a, :b, 40, 35).texts(css(".gauge dd"))[2] == "25 mm inside a drill may pass"
+  expect pulley(:a, :b, 40, 35.01).texts(css(".gauge.over dd")) == ["Ø40 at most Ø38"]
+  tab = pulley(:a, :b, 38, 36)
+  expect tab.texts(css(".gauge dd"))[2] == "Ø38 at most Ø38" and tab.count(css(".gauge.over")) == 0
+}
+
+// How far the drill's point is past the pulley's free end, in millimeters. That end is drawn at
+// x = 522.67, with 196 units to 60 mm.
+fn drill_depth(tab: BrowserTab) -> F64 {
+  place = tab.attribute(css(".scene .tool"), "transform") else panic("no drill")
+  x = place.strip_prefix("translate(")?.cut(' ').0.to_float() else panic("no x")
+  (522.67 - x) * 60.0 / 196.0
+}
+
+test "the drill is drawn through the piece, and Play takes it in and out of the back" {
+  held = each(End.a, End.b)
+  tab = pulley(held, held.other(), 12, 30)
+  expect drill_depth(tab).to_fixed(1) == "30.0"
+  tab.set_frame_rate(10)
+  tab.click("Play")
+  expect becomes_true(5s, () => tab.count(css(".swarf")) == 1)
+  expect 0.0 < drill_depth(tab) < 10.0
+  expect becomes_true(2s, () => 20.0 < drill_depth(tab) < 29.9)
+  expect tab.texts(css(".viewer .dimension")) == ["Ø60 × 20 bore 12"]
 }
 
 test "the smallest and the largest sizes can be drawn at every step" {

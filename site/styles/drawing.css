@@ -41,6 +41,7 @@
 .tool .shank { fill: #5d737d; stroke: #93a9b2 }
 .tool .insert { fill: #ffd54a; stroke: #8a6d10; stroke-linejoin: round }
 .tool .screw, .tool .flute { fill: #2f4650 }
+.at-depth { opacity: .7 }
 
 .swarf path { fill: none; stroke: var(--metal); stroke-width: 1.6; stroke-linecap: round; opacity: 0 }
 @keyframes fly { from { opacity: 1 } to { translate: 0 -70px; rotate: 200deg } }

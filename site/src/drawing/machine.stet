@@ -18,6 +18,7 @@ pub view Chuck(
   frame: Frame,
   opening: F64,
   is_faulty: Bool,
+  has_keep_out: Bool,
 ) {
   face = frame.x(hold.face)
   length = frame.size(limits.jaw_length)
@@ -58,12 +59,14 @@ pub view Chuck(
         <path class="teeth" d="M0 {seat + 3.0}h{-length}"/>
       </g>
     }
-    <rect
-      class="keep-out"
-      y={-chuck_radius}
-      width={frame.size(limits.jaw_clearance)}
-      height={chuck_radius * 2.0}
-    />
+    if has_keep_out {
+      <rect
+        class="keep-out"
+        y={-chuck_radius}
+        width={frame.size(limits.jaw_clearance)}
+        height={chuck_radius * 2.0}
+      />
+    }
   </g>
 }
 
@@ -91,13 +94,14 @@ pub view Blade(slot: Box, y: F64) {
   </g>
 }
 
-// A twist drill with its point at `x`, which comes from the left if `is_mirrored`.
+// A twist drill with its point at `x`, which comes from the left if `is_mirrored`. Its shank
+// runs off the drawing, however far the point has gone past the other edge.
 pub view Drill(x: F64, y: F64, radius: F64, is_mirrored: Bool) {
   pitch = max(radius * 1.6, 9.0)
   point = radius * 0.6
 
   <g class="tool" transform="translate({x} {y}) scale({if is_mirrored { -1 } else { 1 }} 1)">
-    <path class="shank" d="M0 0l{point} {-radius}H{beyond}v{radius * 2.0}H{point}Z"/>
+    <path class="shank" d="M0 0l{point} {-radius}H{beyond + x.abs()}v{radius * 2.0}H{point}Z"/>
     for turn in 0..12 {
       <path
         class="flute"

@@ -4,13 +4,13 @@ import ../rules/hold { Hold }
 import ../rules/limits { Limits }
 import ../rules/measure { Span, mm }
 import ../rules/plan { Step }
-import ../rules/shape { Ring, Shape }
-import ../rules/stage { Stage }
+import ../rules/shape { Cut, Ring, Shape }
+import ../rules/stage { Stage, may_pass_jaws }
 import ./dimensions { Axis, Dimensions, Ghost }
 import ./frame { Box, Frame }
 import ./machine { Chuck, Tailstock }
 import ./metal { Chips, Metal }
-import ./tool { Tool, partway }
+import ./tool { DrillAtDepth, Tool, partway }
 
 const width = 880.0
 const height = 440.0
@@ -41,6 +41,7 @@ pub view StepScene(
         frame={frame}
         opening={if stage.tool is none { F64(100 - (percent else 100)) / 4.0 } else { 0.0 }}
         is_faulty={stage.faults.any(is_at_jaws)}
+        has_keep_out={has_keep_out(step, stage)}
       />
       if grip.has_tailstock { <Tailstock shape={before} frame={frame}/> }
     }
@@ -52,6 +53,11 @@ pub view StepScene(
       <FaultMark fault={fault} hold={hold} shape={before} limits={limits} frame={frame}/>
     }
   </svg>
+}
+
+// Whether the clearance from the jaws is marked at this step.
+pub fn has_keep_out(step: Step, stage: Stage) -> Bool {
+  not (stage.before.hold is some(hold) and may_pass_jaws(step, hold))
 }
 
 view Workpiece(step: Step, stage: Stage, frame: Frame, percent: Int?) {
@@ -68,9 +74,17 @@ view Workpiece(step: Step, stage: Stage, frame: Frame, percent: Int?) {
   }
   <g class="workpiece"><Metal rings={shown.rings} frame={frame}/></g>
   if cut is some(done) {
+    rests_at_depth = percent is none and passes_jaws(step, stage.before.hold, done)
+    if rests_at_depth { <DrillAtDepth cut={done} frame={frame}/> }
     <Chips shape={before} cut={done} frame={frame}/>
-    <Tool step={step} cut={done} shape={before} frame={frame} is_cutting={percent is not none}/>
+    if not rests_at_depth {
+      <Tool step={step} cut={done} shape={before} frame={frame} is_cutting={percent is not none}/>
+    }
   }
+}
+
+fn passes_jaws(step: Step, hold: Hold?, cut: Cut) -> Bool {
+  hold is some(grip) and may_pass_jaws(step, grip) and grip.outward(cut.span).from < 0
 }
 
 fn is_at_jaws(fault: Fault) -> Bool {

@@ -49,6 +49,16 @@ pub view Tool(step: Step, cut: Cut, shape: Shape, frame: Frame, is_cutting: Bool
   if is_cutting and shape.is_touched_by(cut) { <Swarf x={front} y={y}/> }
 }
 
+// A drill that passes between the jaws rests at its full depth, to show how far it goes. It's drawn
+// faintly, so that the hole shows through it.
+pub view DrillAtDepth(cut: Cut, frame: Frame) {
+  box = frame.box(cut.span, cut.diameter)
+
+  <g class="at-depth">
+    <Drill x={box.x} y={frame.axis} radius={box.height / 2.0} is_mirrored={false}/>
+  </g>
+}
+
 // Curls of metal that fly from the tool. The style sheet moves them.
 view Swarf(x: F64, y: F64) {
   <g class="swarf" transform="translate({x} {y})">

@@ -1,9 +1,12 @@
 // The figures under the drawing, which show how near a step comes to the shop's limits.
+import ../rules/hold { Hold }
 import ../rules/limits { Limits }
 import ../rules/measure { mm }
-import ../rules/stage { Stage }
+import ../rules/plan { Step }
+import ../rules/shape { Cut }
+import ../rules/stage { Stage, may_pass_jaws }
 
-pub view Gauges(stage: Stage, limits: Limits) {
+pub view Gauges(step: Step, stage: Stage, limits: Limits) {
   // A piece that's parted off was last held before the cut.
   work = if stage.after.hold is none { stage.before } else { stage.after }
 
@@ -24,13 +27,7 @@ pub view Gauges(stage: Stage, limits: Limits) {
         is_over={out > allowed}
       />
       if stage.tool is some(cut) {
-        gap = hold.outward(cut.span).from
-        <Gauge
-          name="Tool to jaws"
-          value={if gap < 0 { "{mm(-gap)} mm inside" } else { "{mm(gap)} mm" }}
-          limit="at least {mm(limits.jaw_clearance)} mm"
-          is_over={gap < limits.jaw_clearance}
-        />
+        <ToolGauge step={step} cut={cut} hold={hold} limits={limits}/>
       }
     } else {
       <Gauge
@@ -41,6 +38,27 @@ pub view Gauges(stage: Stage, limits: Limits) {
       />
     }
   </dl>
+}
+
+view ToolGauge(step: Step, cut: Cut, hold: Hold, limits: Limits) {
+  gap = hold.outward(cut.span).from
+  may_pass = may_pass_jaws(step, hold)
+
+  if may_pass and -gap > limits.jaw_length {
+    <Gauge
+      name="Drill in spindle"
+      value="Ø{mm(cut.diameter)}"
+      limit="at most Ø{mm(limits.spindle_bore)}"
+      is_over={cut.diameter > limits.spindle_bore}
+    />
+  } else {
+    <Gauge
+      name="Tool to jaws"
+      value={if gap < 0 { "{mm(-gap)} mm inside" } else { "{mm(gap)} mm" }}
+      limit={if may_pass { "a drill may pass" } else { "at least {mm(limits.jaw_clearance)} mm" }}
+      is_over={not may_pass and gap < limits.jaw_clearance}
+    />
+  }
 }
 
 view Gauge(name: Str, value: Str, limit: Str, is_over: Bool) {

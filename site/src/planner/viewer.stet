@@ -2,7 +2,7 @@
 import icons { Icon }
 import extra/zoomable { Zoomable }
 import ../draft
-import ../drawing/scene { PartScene, StepScene }
+import ../drawing/scene { PartScene, StepScene, has_keep_out }
 import ../rules/finish { wanted_rings }
 import ../wording { bar_summary, step_detail, step_title }
 import ./gauges { Gauges }
@@ -51,11 +51,11 @@ pub view StepViewer(index: Size) {
       />
     </Zoomable>
     <footer>
-      <Gauges stage={stage} limits={draft.review.limits}/>
+      <Gauges step={step} stage={stage} limits={draft.review.limits}/>
       <ul class="legend" aria-label="Key to the drawing">
         <li class="key-chips">"Removed by this step"</li>
         <li class="key-ghost">"Finished part"</li>
-        <li class="key-keep-out">"No tools past here"</li>
+        if has_keep_out(step, stage) { <li class="key-keep-out">"No tools past here"</li> }
       </ul>
     </footer>
   </section>

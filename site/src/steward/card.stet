@@ -126,7 +126,7 @@ view Operations(review: Review) {
         <span class="step-words">
           <b>{step_title(step)}</b>" "<small>{step_detail(step)}</small>
         </span>
-        <Gauges stage={stage} limits={review.limits}/>
+        <Gauges step={step} stage={stage} limits={review.limits}/>
       </li>
     }
   </ol>

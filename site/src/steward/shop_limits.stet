@@ -65,7 +65,10 @@ view Group(title: Str, about: Str, children: view()) {
 }
 
 view Chuck() {
-  <Group title="The chuck" about="Metal that goes in past the jaws has to fit inside the spindle.">
+  <Group
+    title="The chuck"
+    about="Metal that goes in past the jaws has to fit inside the spindle. A drill that goes that far has to fit its bore."
+  >
     <SizeField
       label="Smallest diameter"
       size={shop.limits.smallest_grip}
@@ -115,7 +118,7 @@ view Grip() {
 view Overhang() {
   <Group
     title="Overhang"
-    about="How many diameters of bar may hang from the jaws, or from any neck beyond them. The smallest center hole is both a width and a depth."
+    about="How many diameters of bar may hang from the jaws, or from any neck, even one between them, unless they have the least contact in front of it. The smallest center hole is both a width and a depth."
   >
     <RatioField
       label="Unsupported"
@@ -143,7 +146,7 @@ view Overhang() {
 view Cutting() {
   <Group
     title="Cutting"
-    about="Every tool keeps clear of the jaws, even a drill that is inside the bar."
+    about="Tools keep clear of the jaws, but a drill from the free end may pass between them. The joining wall links each stretch of the bar to the next. The steward judges a thin floor or washer."
   >
     <AllowanceField
       label="Clearance from the jaws"
@@ -151,7 +154,7 @@ view Cutting() {
       on.change={shop.change_limits(it => it.jaw_clearance = value)}
     />
     <SizeField
-      label="Least wall anywhere"
+      label="Least joining wall"
       size={shop.limits.least_wall}
       on.change={shop.change_limits(it => it.least_wall = value)}
     />

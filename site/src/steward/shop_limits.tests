@@ -10,7 +10,7 @@ test "each field sets its own limit" {
   labels = [
     "Smallest diameter", "Largest diameter", "Jaw length", "Spindle bore", "Spindle length",
     "Least contact", "Least wall in the jaws", "Unsupported", "With the tailstock",
-    "Largest center hole", "Clearance from the jaws", "Least wall anywhere", "Parting blade width",
+    "Largest center hole", "Clearance from the jaws", "Least joining wall", "Parting blade width",
     "Smallest center hole",
   ]
 
@@ -176,4 +176,14 @@ test "a limit that isn't valid doesn't stay on the screen as if it were in force
   tab.type("Jaw length", "30.555")
   tab.press("tab")
   expect tab.value("Jaw length") == "25.00" and tab.is_disabled("Reset")
+}
+
+test "the words on the limits agree with the rules" {
+  tab = open_tab("/limits")
+  expect tab.texts(css("section hgroup p")) == [
+    "Metal that goes in past the jaws has to fit inside the spindle. A drill that goes that far has to fit its bore.",
+    "The jaws stop on the widest metal between them. A ridge that's shorter than the least wall gives them no contact.",
+    "How many diameters of bar may hang from the jaws, or from any neck, even one between them, unless they have the least contact in front of it. The smallest center hole is both a width and a depth.",
+    "Tools keep clear of the jaws, but a drill from the free end may pass between them. The joining wall links each stretch of the bar to the next. The steward judges a thin floor or washer.",
+  ]
 }
