@@ -105,6 +105,24 @@ test "each card keeps its own note, wherever the steward goes, and is decided wi
   }
 }
 
+test "the next member doesn't find the steward's name filled in" {
+  tab = open_tab("/")
+  submit_bushing(tab)
+  approve(tab)
+  tab.click("Plan a job")
+  enter(tab, "Your name", "Grace")
+  tab.click("Submit to the steward")
+  expect tab.address() == "/cards/2" and tab.value("Steward's name") == ""
+  tab.click("Approve")
+  expect tab.is_visible("Sign the decision with your name.")
+
+  tab.type("Steward's name", "Sam")
+  tab.type("Note", "Use the collet.")
+  tab.click("Shop limits")
+  tab.back()
+  expect tab.value("Note") == "Use the collet." and tab.value("Steward's name") == ""
+}
+
 fn open_card(tab: BrowserTab, number: Int) {
   tab.click(css("nav a[href='/cards']"))
   tab.click(css("a[href='/cards/{number}']"))
