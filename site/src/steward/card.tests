@@ -123,6 +123,34 @@ test "the next member doesn't find the steward's name filled in" {
   expect tab.value("Note") == "Use the collet." and tab.value("Steward's name") == ""
 }
 
+test "the name is empty whenever a card is opened, however the last one was left" {
+  set_time_limit(120s)
+  tab = open_tab("/")
+  submit_bushing(tab, member: "Ada")
+  submit_bushing(tab, member: "Grace")
+  for way in ["Plan a job", "Shop limits", "Copy to the form", "history", "reload", "Send back"] {
+    for number in [1, 2] {
+      open_card(tab, 2)
+      tab.type("Steward's name", "Sam")
+      match way {
+        "history" => {
+          tab.back()
+          tab.forward()
+        }
+        "reload" => tab.reload()
+        else => tab.click(way)
+      }
+
+      if way is "history" | "reload" { expect tab.value("Steward's name") == "" }
+      open_card(tab, number)
+      expect tab.value("Steward's name") == ""
+    }
+  }
+
+  // Nor may the browser fill it in.
+  expect tab.attribute("Steward's name", "autocomplete") == "off"
+}
+
 fn open_card(tab: BrowserTab, number: Int) {
   tab.click(css("nav a[href='/cards']"))
   tab.click(css("a[href='/cards/{number}']"))
