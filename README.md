@@ -35,6 +35,7 @@ If the saved limits and cards can't be read, every screen says so, and nothing c
 - **There's one saved plan.** New plan, Open and "Copy to the form" replace it, and Undo only brings it back until the page is reloaded.
 - **The printed card is the backup.** Clearing the browser's data erases the cards, and a power cut can lose the last minute's. If its storage is full, a notice says so, and new cards last only until a reload.
 - **There are no accounts.** Anyone at the shop's computer can sign as the steward or change the limits.
+- **The steward's name is never remembered.** Its field is empty whenever a card is opened, even the same card again. An unfinished note is kept until the page is reloaded.
 - A plan has at most 60 steps and 60 sections. Tapers, threads, speeds and the tools' own shapes aren't modeled, and the steward has to judge them.
 
 ## The rules, and what's proved
@@ -59,12 +60,13 @@ The rules are in site/src/rules/, which has no vars or views. Each proof covers 
 
 - That the form passes on the right plan and the shop's present limits. A `tested claim` in draft.stet compares its review with a check from scratch after each event in a test. Two tabs are taken through every pair of a move, a removal, Undo, Redo, Open, a reload and the other tab's changes.
 - That the browser finds the fields whose text isn't a size, and that the plan which Submit sends is the one on the form.
+- That the steward's name is empty when a card is opened.
 - That saved limits and cards which can't be read are left alone. It's proved that the button which replaces them asks first.
 - Which problem is named when a step fails, its wording and its figures, the step that removed a surface too early, and suggesting a move. A suggestion is checked at run time, before it's offered.
 - The printed card. Its words, figures and stamps are read back in Chromium with the print styles on, and the longest card is checked for anything that's cut off at the width of A4.
 - The rest of the page: the drawings, the fields, saving, files and the phone layout.
 
-**Tried only by hand:** the Print button itself, and how a long card is split over sheets of paper. The longest takes six sheets of A4, and only the first has its stamp.
+**Tried only by hand:** that the steward's name is gone after a visit to another site and Back, the Print button itself, and how a long card is split over sheets of paper. The longest takes six sheets of A4, and only the first has its stamp.
 
 ## Stet's parts
 

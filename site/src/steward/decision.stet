@@ -2,15 +2,23 @@
 import ../rules/desk { Card, Refusal, Signature }
 import ../shop
 
-// The steward's name is remembered from one card to the next.
-var steward = ""
-
 // The notes that are being written, by card number, so that one outlasts a look at another screen.
 var notes = Map<Int, Text>()
 
 pub view Decision(card: Card, is_clean: Bool) {
   live note = @notes.get(card.number) else ""
   var refusal: Refusal? = none
+
+  // The name goes with this view, so that nobody else finds it filled in.
+  var steward = ""
+
+  // A browser may keep the whole page as it's left, to show again on Back.
+  task forget_name_on_leaving {
+    loop {
+      await Window.wait_for(["pagehide"])
+      @steward = ""
+    }
+  }
 
   fn decide(is_approved: Bool) {
     signature = Signature { steward: @steward.trim(), note: @note.trim(), at: Clock.now() }
@@ -33,7 +41,9 @@ pub view Decision(card: Card, is_clean: Bool) {
         <p class="muted">
           "The form has checked the sizes. Speeds, tools and the member's experience are for you to judge."
         </p>
-        <label>"Steward's name" <input maxlength="80" value={edit @steward}/></label>
+        <label>
+          "Steward's name" <input maxlength="80" autocomplete="off" value={edit @steward}/>
+        </label>
         <label>
           "Note"
           <textarea
