@@ -41,6 +41,7 @@ pub proof fn is_as_if_fresh(checked: CheckedPlan) {
   spec fresh = Review(checked.plan.bar, checked.plan.steps, checked.review.limits)
   claim checked.review == fresh
 
+  // Each step's result depends only on the steps before it.
   prove every i in 0..fresh.stages.size { checked.review.stages[i] == fresh.stages[i] } by {
     history_is_irrelevant(checked.review, fresh, i)
   }

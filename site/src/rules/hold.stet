@@ -38,9 +38,9 @@ pub fn Hold.in_jaws(self, ring: Ring, limits: Limits) -> Mm {
 pub fn is_on_fin(ring: Ring, shape: Shape, limits: Limits) -> Bool {
   claim if shape.rings.has(ring) { result == not is_on_long_ridge(shape, limits, ring) }
 
-  // No stretch of that diameter goes past either end of the ridge.
   ridge = shape.ridge(ring)
-  prove not shape.has_outside(ridge.to, ring.diameter)
+
+  // No stretch of that diameter can start before the ridge does.
   prove every from: Mm {
     if from < ridge.from { not shape.has_outside(ridge.from - 0.01, ring.diameter) }
   }

@@ -54,6 +54,7 @@ pub fn perform(before: Work, step: Step, limits: Limits) -> Stage {
       and tool is some(cut)
       and before.hold is some(hold)
       and may_pass_jaws(step, hold) {
+    // A drill that passes leaves metal around the mouth of its hole.
     prove every ring in before.shape.rings {
       mouth = if step.end == :b { Mm.units(cut.span.to.units - 1) } else { cut.span.from }
       if ring.span.has(mouth) { after.shape.has_metal(mouth, ring.diameter - 0.01) }
@@ -225,16 +226,8 @@ proof fn drill_stays_between_jaws(left: Shape, hold: Hold, drill: Cut, limits: L
   claim misses_jaws(left, hold, drill, limits)
 
   has_no_gap(left, limits.least_wall, left.rings.size)
-  prove every ring in left.rings {
-    left.has_metal(ring.span.from, ring.bore) and left.has_metal(ring.span.to - 0.01, ring.bore)
-  }
 
-  prove if hold.end == :a {
-    left.span().to <= drill.span.to
-  } else {
-    left.span().from >= drill.span.from
-  }
-
+  // This is the first place between the jaws that the drill comes to.
   spec first = if hold.end == :a {
     Mm.units(min(hold.face, left.span().to).units - 1)
   } else {
