@@ -47,8 +47,8 @@ The rules are in site/src/rules/, which has no vars or views. Each proof covers 
 | No step adds metal back | Metal that's gone after one step is gone after every later one, even in a faulty plan. | shape, stage, review |
 | A step does what its sizes say | The bar starts with the sizes given. A tool's path is the one that the step gives, from its end as that stands. The cut takes just the metal in that path, and parting off also loses the piece that isn't kept. A cut leaves the grip as it was, and the piece leaves the chuck exactly when a part-off keeps the free end. | plan, stage, good_step |
 | Each grip is checked on the shape at that step, by the shop's limits | A grip puts its end in by the depth given, and changes no metal. It passes exactly when the shape that it finds is in one sound piece and meets the limits on the chuck's range, contact, wall, spindle, overhang and center hole. After any step that passes, a bar that's still in the chuck meets them too. It then has metal between the jaws that's wide and thick enough, has the least contact on ridges that are long enough, and hangs from no place whose outside diameter is too slender for the shop's ratio, unless the jaws have the least contact in front of that place. If the tailstock is in, its hole is within both limits. | hold, safe_hold, stage |
-| No cuts inside the jaws, and no good cut refused | A cut passes exactly when the bar is held, the tool keeps the shop's clearance, meets metal and spares the tailstock, a drill is narrower than all that it passes, and what's left is sound and, unless it was parted off, safely held. Unless the piece was parted off, the metal in the chuck is then unchanged. A drill that passes changes none of the bar's outside. | stage, good_step |
-| The bar stays in one piece | After a step that passes, there's metal left, it has no gap, and the wall that joins each stretch to the next is at least the limit. A floor, or a fin that isn't needed for a grip, may be any thickness. | walls, stage |
+| No tool touches the chuck, and no good cut is refused | A cut passes exactly when the bar is held, the tool keeps the shop's clearance, meets metal and spares the tailstock, and what's left is sound and, unless it was parted off, safely held. A drill also has to be narrower than all the metal that it passes. From the free end, with no tailstock, it needs no clearance, but has to fit the spindle bore if it goes behind the jaws. A drill that passes touches neither the jaws nor the spindle, and changes none of the bar's outside. Any other tool that passes stays out of the chuck, and leaves the metal there unchanged unless the piece was parted off. | stage, good_step |
+| The bar stays in one piece | After a step that passes, there's metal left, it has no gap, and the wall that joins each stretch to the next is at least the limit. A floor or a fin may be any thickness, though a fin gives the jaws no contact. | walls, stage |
 | Reordering rechecks from the first step moved | A move keeps the other steps in order. The check starts again at the first step that differs, or at step 1 if the bar's sizes or the limits changed. Its results always equal those of a check from scratch. | plan, review |
 | The form's review is that of its plan | The form keeps the two in one value, whose review is always that of its plan, under the limits that it's asked for. It lists no problems exactly when Submit would take that plan under those limits. | checked |
 | Only a clean plan becomes a card | Submitting succeeds exactly when every step is good, the last shape has no gap and has the finished length, diameters and bores, and the plan has a cut, a title and a member. The card has that plan. No handler submits or downloads a plan without first looking for an invalid field and finding none. | finish, problems, desk, app |
