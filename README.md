@@ -11,7 +11,7 @@ Serve the site at the top of its host, with index.html as the answer for `/cards
 
 ## Using it
 
-1. **Plan a job.** Describe the starting bar, the steps and the finished part, in millimeters. A step grips, faces, turns, grooves, drills or parts off. It names end A or end B, and is measured from that end as it stands when its turn comes. Press Play to watch the cuts.
+1. **Plan a job.** Describe the starting bar, the steps and the finished part, in millimeters. A step grips, faces, turns, grooves, drills, threads, taps or parts off. It names end A or end B, and is measured from that end as it stands when its turn comes. Press Play to watch the cuts.
 2. **Fix what it finds.** Press a problem to see it in the drawing. If an earlier step removed a surface too soon, that step is named, and the form may offer a move that cures it. Drag a step by its handle, or press Space there and use the arrows.
 3. **Submit it.** A clean plan becomes a job card, which the steward approves or sends back, and which can be printed. Text that isn't a valid size, such as 0.755, is listed as a thing to fix and stops Submit, Download and Play, for as long as its field shows it. If you go to another step or tab instead, the old size stays, and a notice says so.
 4. **Shop limits** has the chuck's sizes, the overhang ratios and the rest. They start as guesses for a small lathe, so set your own.
@@ -19,6 +19,24 @@ Serve the site at the top of its host, with index.html as the answer for `/cards
 The plan, the limits and the cards are kept in this browser, so it suits the shop's one computer. To bring a plan from home, use Download and Open.
 
 If the saved limits and cards can't be read, every screen says so, and nothing can be submitted, decided or changed until the steward replaces them under Shop limits. The browser then keeps the old text under the key `desk.unread`.
+
+## Threads
+
+Threads are metric and right-handed, and the steward judges their fit. A size reads like "M12 × 1.75", which is a diameter and a pitch. The pitch may be at most a quarter of the diameter.
+
+- **Thread** cuts the outside, down to a root that's the diameter less 1.25 pitches, rounded down to 0.01 mm. It threads metal of exactly its diameter, and passes over any that's no wider than the root. The tailstock may be in.
+- **Tap** threads a bore that's within a quarter of a pitch of the diameter less the pitch, and passes over one that's at least as wide as the tap. It follows every rule for a drill of its diameter.
+- **Any other surface is a problem,** and so is one that has a different thread, or a step that threads nothing new.
+- **Both tools run out** beyond their length, by the shop's "Thread run-out", and leave no thread there. That's 2 pitches to start with, and for limits that were saved without it. There, Thread may meet nothing wider than its diameter, and Tap no solid metal or bore that's too narrow to tap. The run-out counts for the jaws' clearance and the spindle.
+- **The jaws may not close on a thread,** though a narrower one, or one behind them, is allowed. For that and for the spindle, a thread has its full diameter. A center hole may not be tapped within the depth of "Smallest center hole".
+- **A thread has no strength.** For overhang, necks, walls and a drill's width, an outside thread counts as its root, and a tapped hole as the tap's diameter. An outside thread is no part of a ridge.
+- **A later cut takes all of a thread's depth or none.** Turning or grooving to the root, or drilling to the tap's diameter, leaves that stretch plain. Facing and parting off shorten a thread.
+- **A finished section** may have an outside thread, a tapped one or both, and they have to match exactly. Its bore is the drilled size.
+
+The ticket left these open:
+
+- **The run-out is checked only for what's listed above.** So it may cross a different thread, and a tap's width is compared with the outside only along its length.
+- **A faulty step is still drawn, and puts no metal back.** A thread that's partly cut away, or threaded again in another size, stays the thread that it was. A pitch that's too coarse threads nothing.
 
 ## Choices that the brief left open
 
@@ -36,7 +54,7 @@ If the saved limits and cards can't be read, every screen says so, and nothing c
 - **The printed card is the backup.** Clearing the browser's data erases the cards, and a power cut can lose the last minute's. If its storage is full, a notice says so, and new cards last only until a reload.
 - **There are no accounts.** Anyone at the shop's computer can sign as the steward or change the limits.
 - **The steward's name is never remembered.** Its field is empty whenever a card is opened, even the same card again. An unfinished note is kept until the page is reloaded.
-- A plan has at most 60 steps and 60 sections. Tapers, threads, speeds and the tools' own shapes aren't modeled, and the steward has to judge them.
+- A plan has at most 60 steps and 60 sections. Tapers, speeds and the tools' own shapes aren't modeled, and the steward has to judge them.
 
 ## The rules, and what's proved
 
