@@ -25,7 +25,7 @@ pub fn lay_out(sections: [Section], start: Mm) -> List<Ring> {
   claim result.size == sections.size
   claim every i, section in sections {
     from = start + total_length(sections[..i])
-    Ring { span, diameter, bore } = result[i]
+    Ring { span, diameter, bore, .. } = result[i]
     span.from == from
       and span.to == from + section.length
       and diameter == section.diameter

@@ -1,9 +1,15 @@
 // The shape of a turned bar. A lathe only makes round things, so a shape is a row of rings, and a
 // point in it is a position along the bar and a diameter.
 import ./measure { Mm, Span }
+import ./thread { Thread }
 
 // A stretch of the bar that has one outside diameter and one bore, which is 0 where it's solid.
-pub data Ring { span: Span, diameter: Mm, bore: Mm }
+// Those are measured over the crests of its outside `thread` and its `tapped` one.
+pub data Ring { span: Span, diameter: Mm, bore: Mm, thread: Thread? = none, tapped: Thread? = none }
+
+pub fn Ring.thread_on(self, side: Side) -> Thread? {
+  if side == :outside { @thread } else { @tapped }
+}
 
 pub fn Ring.has_metal(self, at: Mm, diameter: Mm) -> Bool {
   @span.has(at) and @bore <= diameter < @diameter
@@ -23,6 +29,25 @@ pub fn Cut.through(span: Span) -> Cut { Cut { span, side: :outside, diameter: 0 
 
 pub fn Cut.reaches(self, at: Mm, diameter: Mm) -> Bool {
   @span.has(at) and if @side == :outside { diameter >= @diameter } else { diameter < @diameter }
+}
+
+// A thread to cut along a span, on the outside or with a tap.
+pub data Threading { span: Span, side: Side, size: Thread }
+
+// Whether a ring has the right diameter, or the right bore, to take this thread.
+pub fn Threading.fits(self, ring: Ring) -> Bool {
+  match @side {
+    :outside => ring.diameter == @size.diameter
+    :inside => @size.narrowest_bore() <= ring.bore <= @size.widest_bore()
+  }
+}
+
+// A surface keeps the thread that it has, since a finer one would put metal back.
+pub fn Threading.cuts(self, ring: Ring) -> Bool {
+  not @size.is_too_coarse()
+    and ring.span.overlap(@span) > 0
+    and @fits(ring)
+    and ring.thread_on(@side) is none
 }
 
 // The rings run from end A to end B. There's a gap between two if the bar has been cut in two.
@@ -91,7 +116,7 @@ pub spec fn Shape.has_outside(self, at: Mm, diameter: Mm) -> Bool {
   @rings.any(ring => ring.span.has(at) and ring.diameter == diameter)
 }
 
-// This is the only way to change a shape.
+// This and `threaded` are the only ways to change a shape.
 pub fn Shape.without(self, cut: Cut) -> Shape {
   // A cut takes all the metal that it reaches, takes no other, and adds none.
   claim every at: Mm, diameter: Mm {
@@ -107,6 +132,13 @@ pub fn Shape.without(self, cut: Cut) -> Shape {
 
     rings.extend(ring.without(cut))
   }
+
+  Shape { rings }
+}
+
+pub fn Shape.threaded(self, threading: Threading) -> Shape {
+  var rings = List<Ring>()
+  for ring in @rings { rings.extend(ring.threaded(threading)) }
 
   Shape { rings }
 }
@@ -141,17 +173,37 @@ fn Ring.is_touched_by(self, cut: Cut) -> Bool {
     and if cut.side == :outside { cut.diameter < @diameter } else { cut.diameter > @bore }
 }
 
-// What's left of a ring: the part before the cut, the part under it and the part after it.
+// What's left of a ring. A thread stays until its whole depth has been cut away.
 fn Ring.without(self, cut: Cut) -> List<Ring> {
   if not @is_touched_by(cut) { return [self] }
   span = @span.within(cut.span)
   under = match cut.side {
-    :outside => Ring { ..self, span, diameter: cut.diameter }
-    :inside => Ring { ..self, span, bore: cut.diameter }
+    :outside => {
+      is_cleared = @thread is some(size) and cut.diameter <= size.root()
+      Ring { ..self, span, diameter: cut.diameter, thread: if is_cleared { none } else { @thread } }
+    }
+    :inside => {
+      is_cleared = @tapped is some(size) and cut.diameter >= size.diameter
+      Ring { ..self, span, bore: cut.diameter, tapped: if is_cleared { none } else { @tapped } }
+    }
   }
 
-  before = Ring { ..self, span: Span { from: @span.from, to: span.from } }
-  after = Ring { ..self, span: Span { from: span.to, to: @span.to } }
+  @around(under)
+}
+
+fn Ring.threaded(self, threading: Threading) -> List<Ring> {
+  if not threading.cuts(self) { return [self] }
+  span = @span.within(threading.span)
+  @around(match threading.side {
+    :outside => Ring { ..self, span, thread: threading.size }
+    :inside => Ring { ..self, span, tapped: threading.size }
+  })
+}
+
+// The part of a ring before a tool, what the tool leaves under it, and the part after it.
+fn Ring.around(self, under: Ring) -> List<Ring> {
+  before = Ring { ..self, span: Span { from: @span.from, to: under.span.from } }
+  after = Ring { ..self, span: Span { from: under.span.to, to: @span.to } }
   [before, under, after].filter(ring => ring.is_real())
 }
 
@@ -170,5 +222,5 @@ pub fn merged(rings: [Ring]) -> List<Ring> {
 }
 
 fn continues(a: Ring, b: Ring) -> Bool {
-  a.span.to == b.span.from and a.diameter == b.diameter and a.bore == b.bore
+  a.span.to == b.span.from and Ring { ..a, span: b.span } == b
 }

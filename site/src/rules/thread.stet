@@ -1,0 +1,28 @@
+// The size of a metric, right-handed thread, and the figures that follow from it.
+import ./measure { Dimension, Mm, mm }
+
+pub data Thread { diameter: Dimension, pitch: Dimension }
+
+pub fn Thread.label(self) -> Text { "M{mm(@diameter)} × {mm(@pitch)}" }
+
+pub fn Thread.coarsest_pitch(self) -> Mm { quarter(@diameter) }
+
+pub fn Thread.is_too_coarse(self) -> Bool { @pitch > @coarsest_pitch() }
+
+// The diameter at the bottom of an outside thread, which is 1.25 pitches less, rounded down.
+pub fn Thread.root(self) -> Mm { Mm.units(@diameter.units - (@pitch.units * 5).ceil_div(4)) }
+
+// A tap takes a bore that's within a quarter of a pitch of this one.
+pub fn Thread.best_bore(self) -> Mm { @diameter - @pitch }
+
+pub fn Thread.narrowest_bore(self) -> Mm { @best_bore() - quarter(@pitch) }
+
+pub fn Thread.widest_bore(self) -> Mm { @best_bore() + quarter(@pitch) }
+
+fn quarter(size: Dimension) -> Mm { Mm.units(size.units / 4) }
+
+expect Thread { diameter: 12, pitch: 1.75 }.label() == "M12 × 1.75"
+expect Thread { diameter: 12, pitch: 1.75 }.root() == 9.81
+expect Thread { diameter: 16, pitch: 2 }.root() == 13.5
+expect Thread { diameter: 10, pitch: 1.5 }.narrowest_bore() == 8.13
+expect Thread { diameter: 10, pitch: 1.5 }.widest_bore() == 8.87
