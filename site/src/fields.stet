@@ -1,6 +1,6 @@
 // Fields for sizes. Each reports a size once it's entered, and only if it's valid.
 import widgets/toasts
-import ./rules/limits { Ratio }
+import ./rules/limits { Pitches, Ratio }
 import ./rules/measure { Allowance, Dimension, End }
 
 const invalid_size = ".planner .size-field input:invalid"
@@ -78,6 +78,12 @@ pub view AllowanceField(label: Str, size: Allowance, on.change: Allowance, owner
 pub view RatioField(label: Str, ratio: Ratio, on.change: Ratio) {
   <Labeled label={label} unit="× Ø">
     <input inputmode="decimal" aria-label={label} value={ratio} on.change={on.change(value)}/>
+  </Labeled>
+}
+
+pub view PitchesField(label: Str, pitches: Pitches, on.change: Pitches) {
+  <Labeled label={label} unit="pitches">
+    <input inputmode="numeric" aria-label={label} value={pitches} on.change={on.change(value)}/>
   </Labeled>
 }
 

@@ -5,6 +5,8 @@ import ./measure { Allowance, Dimension, Mm }
 // A length, counted in diameters.
 pub type Ratio = Decimal(1) where 0.5 <= it <= 50, "Use 0.5 to 50 diameters."
 
+pub type Pitches = Int where 0 <= it <= 5, "Use 0 to 5 whole pitches."
+
 pub data Limits {
   smallest_grip: Dimension = 4,
   largest_grip: Dimension = 80,
@@ -20,6 +22,7 @@ pub data Limits {
   largest_center_hole: Dimension = 12,
   least_wall: Dimension = 1,
   blade_width: Dimension = 2,
+  thread_run_out: Pitches = 2,
 }
 
 pub Limits is Json

@@ -1,6 +1,6 @@
 // Where the steward sets the limits that every plan is checked against.
 import widgets/dialog
-import ../fields { AllowanceField, RatioField, SizeField }
+import ../fields { AllowanceField, PitchesField, RatioField, SizeField }
 import ../layout { Layout }
 import ../rules/limits { Limits }
 import ../shop
@@ -33,6 +33,7 @@ pub view ShopLimits() at "/limits" in Layout {
     <Grip/>
     <Overhang/>
     <Cutting/>
+    <Threads/>
     <dialog.ConfirmDialog/>
   </main>
 }
@@ -162,6 +163,19 @@ view Cutting() {
       label="Parting blade width"
       size={shop.limits.blade_width}
       on.change={shop.change_limits(it => it.blade_width = value)}
+    />
+  </Group>
+}
+
+view Threads() {
+  <Group
+    title="Threads"
+    about="A threading tool or a tap travels this far beyond its thread, and needs room there. A tap follows the rules for a drill."
+  >
+    <PitchesField
+      label="Thread run-out"
+      pitches={shop.limits.thread_run_out}
+      on.change={shop.change_limits(it => it.thread_run_out = value)}
     />
   </Group>
 }

@@ -39,6 +39,14 @@ test "each field sets its own limit" {
   expect tab.count(css(".alert.warning")) == 1
 }
 
+test "the run-out is 0 to 5 whole pitches" {
+  (typed, kept) = each(("0", "0"), ("5", "5"), ("6", "2"), ("-1", "2"), ("1.5", "2"), ("", "2"))
+  tab = open_tab("/limits")
+  enter(tab, "Thread run-out", typed)
+  tab.reload()
+  expect tab.value("Thread run-out") == kept
+}
+
 test "new limits recheck the form, even in another tab" {
   (member, steward) = (open_tab("/"), open_tab("/limits"))
   expect findings(member) == ["Surface removed too early", "Your name is missing"]
@@ -91,6 +99,45 @@ test "limits and cards that were saved without a smallest center hole open with 
   expect tab.value("Least contact") == "9.00" and tab.value("Smallest center hole") == "2.00"
   tab.visit("/cards/1")
   expect tab.texts(css(".job-card header")) == ["Lathe job card 1 Flanged bushing Approved"]
+}
+
+// These are just as the page saved them before there were threads.
+const plan_before_threads = `{"title":"Flanged bushing","member":"Ada",`
+  + `"bar":{"material":"aluminum","diameter":30.00,"length":75.00,"bore":0.00},"steps":[{"id":1,`
+  + `"end":"a","action":{"grip":[32.00,false]}},{"id":2,"end":"b",`
+  + `"action":{"face":0.50}},{"id":3,"end":"b","action":{"turn":[20.00,24.00]}},{"id":4,`
+  + `"end":"b","action":{"drill":[12.00,34.00]}},{"id":5,"end":"b",`
+  + `"action":{"part_off":30.50}},{"id":6,"end":"b","action":{"grip":[20.00,false]}},{"id":7,`
+  + `"end":"a","action":{"face":0.50}}],"sections":[{"length":6.00,"diameter":30.00,`
+  + `"bore":12.00},{"length":24.00,"diameter":20.00,"bore":12.00}]}`
+
+const desk_before_threads = `{"limits":{"smallest_grip":4.00,"largest_grip":80.00,`
+  + `"jaw_length":25.00,"least_contact":9.00,"least_gripped_wall":2.00,"jaw_clearance":3.00,`
+  + `"spindle_bore":38.00,"spindle_length":350.00,"overhang_ratio":3.0,"tailstock_ratio":10.0,`
+  + `"smallest_center_hole":2.00,"largest_center_hole":12.00,"least_wall":1.00,`
+  + `"blade_width":2.00},"cards":[{"number":1,"plan":`
+  + plan_before_threads
+  + `,"submitted":"2027-03-01T09:00:00.000252Z",`
+  + `"verdict":{"approved":{"steward":"Sam","note":"","at":"2027-03-01T09:00:00.000252Z"}}}]}`
+
+test "a plan, limits and a card that were saved before threads open as they were" {
+  tab = open_tab("/")
+  tab.store(:local, "desk", desk_before_threads)
+  tab.store(:local, "draft", plan_before_threads)
+  tab.reload()
+  expect tab.count(css(".alert")) == 0 and tab.is_visible("The plan is clean")
+  tab.visit("/limits")
+  expect tab.value("Least contact") == "9.00" and tab.value("Thread run-out") == "2"
+  tab.visit("/cards/1")
+  expect tab.texts(css(".job-card header")) == ["Lathe job card 1 Flanged bushing Approved"]
+}
+
+test "so does a plan that was downloaded then" {
+  tab = open_tab("/")
+  tab.add_file("plan.json", "application/json", json.pretty(plan_before_threads).bytes)
+  tab.type(css("input[type=file]"), "plan.json")
+  expect tab.value("What you're making") == "Flanged bushing"
+    and tab.is_visible("The plan is clean")
 }
 
 test "the limits are reset only if that's confirmed" {
@@ -185,5 +232,6 @@ test "the words on the limits agree with the rules" {
     "The jaws stop on the widest metal between them. A ridge that's shorter than the least wall gives them no contact.",
     "How many diameters of bar may hang from the jaws, or from any neck, even one between them, unless they have the least contact in front of it. The smallest center hole is both a width and a depth.",
     "Tools keep clear of the jaws, but a drill from the free end may pass between them. The joining wall links each stretch of the bar to the next. The steward judges a thin floor or washer.",
+    "A threading tool or a tap travels this far beyond its thread, and needs room there. A tap follows the rules for a drill.",
   ]
 }
