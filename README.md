@@ -35,7 +35,8 @@ Threads are metric and right-handed, and the steward judges their fit. A size re
 
 The ticket left these open:
 
-- **The run-out is checked only for what's listed above.** So it may cross a different thread, and a tap's width is compared with the outside only along its length.
+- **A tap has to be narrower than the outside in its run-out too,** as a drill does at every place that it passes. Otherwise it could come through the wall there and hit the jaws.
+- **A run-out may cross a different thread,** since it leaves none of its own.
 - **A faulty step is still drawn, and puts no metal back.** A thread that's partly cut away, or threaded again in another size, stays the thread that it was. A pitch that's too coarse threads nothing.
 
 ## Choices that the brief left open

@@ -6,6 +6,7 @@ import ./rules/measure { Mm, mm }
 import ./rules/plan { Plan }
 import ./rules/problems { Omission, Problem }
 import ./rules/review { Review }
+import ./rules/thread { Thread }
 import ./wording { step_title }
 
 pub data Explanation { place: Text, title: Text, detail: Text }
@@ -44,6 +45,7 @@ fn name(index: Size, plan: Plan) -> Text { "Step {index + 1} ({step_title(plan.s
 fn explain_fault(fault: Fault, index: Size, review: Review) -> (Text, Text) {
   (limits, work) = (review.limits, review.stages[index].after)
   start = work.shape.span().from
+  tool = if review.steps[index].action is :tap(_, _) { "tap" } else { "drill" }
   match fault {
     :empty_jaws => ("Nothing to hold it by", "There's no metal between the jaws.")
     :too_thin_to_grip(diameter) => (
@@ -100,17 +102,44 @@ fn explain_fault(fault: Fault, index: Size, review: Review) -> (Text, Text) {
     )
     :tailstock_in_way => (
       "The tailstock is in the way",
-      "Grip the bar without it to drill, or to take anything off the end.",
+      "Grip the bar without it to {tool}, or to take anything off the end.",
     )
     :cuts_air => ("Nothing to cut", "There's no metal in the tool's path.")
     :drill_too_wide(drill, outside) => (
-      "The drill is too wide for the bar",
-      "The drill is Ø{mm(drill)}, and has to be narrower than the Ø{mm(outside)} that it goes into.",
+      "The {tool} is too wide for the bar",
+      "The {tool} is Ø{mm(drill)}, and has to be narrower than the Ø{mm(outside)} that it goes into.",
     )
     :drill_hits_spindle(drill) => (
-      "The drill would hit the spindle",
-      "The drill is Ø{mm(drill)}, and goes beyond the back of the jaws, where the spindle only takes Ø{mm(limits.spindle_bore)}.",
+      "The {tool} would hit the spindle",
+      "The {tool} is Ø{mm(drill)}, and goes beyond the back of the jaws, where the spindle only takes Ø{mm(limits.spindle_bore)}.",
     )
+    :pitch_too_coarse(size) => (
+      "The pitch is too coarse",
+      "The pitch is {mm(size.pitch)} mm, and Ø{mm(size.diameter)} takes at most {mm(size.coarsest_pitch())} mm.",
+    )
+    :wrong_surface(:outside, size, found) => (
+      "Wrong diameter for the thread",
+      "The tool meets Ø{mm(found)}. {size.label()} needs exactly Ø{mm(size.diameter)}, and passes over Ø{mm(size.root())} or less.",
+    )
+    :wrong_surface(:inside, size, found) => (
+      "Wrong hole for the tap",
+      "The tap meets {hole(found)}. {size.label()} needs a bore of {bores(size)}, and passes through Ø{mm(size.diameter)} or more.",
+    )
+    :other_thread(size, found) => (
+      "It already has a different thread",
+      "This step cuts {size.label()} where there's {found.label()}.",
+    )
+    :nothing_to_thread(side, size, length) => {
+      surface = if side == :outside { "Ø{mm(size.diameter)}" } else { "bore of {bores(size)}" }
+      ("Nothing to cut", "There's no plain {surface} in the {mm(length)} mm that's to be threaded.")
+    }
+    :run_out_blocked(side, run_out, room, found) => {
+      met = if side == :outside { "Ø{mm(found)}" } else { hole(found) }
+      (
+        "No room for the run-out",
+        "The tool travels {mm(run_out)} mm beyond its thread, and meets {met} after {mm(room)} mm.",
+      )
+    }
     :severed(at) => ("The bar is cut in two", "It comes apart {mm(at - start)} mm from end A.")
     :thin_wall(at, wall) => (
       "Too thin a wall",
@@ -118,6 +147,12 @@ fn explain_fault(fault: Fault, index: Size, review: Review) -> (Text, Text) {
     )
   }
 }
+
+fn hole(bore: Mm) -> Text {
+  if bore == 0 { "solid metal" } else { "a Ø{mm(bore)} bore" }
+}
+
+fn bores(tap: Thread) -> Text { "Ø{mm(tap.narrowest_bore())} to Ø{mm(tap.widest_bore())}" }
 
 fn folds(fin: Mm, limits: Limits) -> Text {
   "A ridge of {mm(fin)} mm doesn't count, since they would fold any that's shorter than {mm(limits.least_gripped_wall)} mm."

@@ -75,6 +75,40 @@ test "so is one that would hit the spindle, and one from the gripped end is insi
     == "Step 2: Cut inside the jaws. The tool goes 10 mm past the front of the jaws. It has to stay 3 mm clear."
 }
 
+const m10 = Thread { diameter: 10, pitch: 1.5 }
+const m12 = Thread { diameter: 12, pitch: 1.75 }
+const shank: List<(End, Action)> = [grip_a, (:b, :turn(12, 25))]
+const blind_hole: List<(End, Action)> = [grip_a, (:b, :drill(8.5, 20))]
+
+test "a thread that can't be cut is explained with its figures" {
+  expect said(shank + [(:b, :thread(Thread { ..m12, pitch: 3.01 }, 10))])
+    == "Step 3: The pitch is too coarse. The pitch is 3.01 mm, and Ø12 takes at most 3 mm."
+  expect said([grip_a, (:b, :thread(m12, 10))])
+    == "Step 2: Wrong diameter for the thread. The tool meets Ø20. M12 × 1.75 needs exactly Ø12, and passes over Ø9.81 or less."
+  expect said(shank + [(:b, :thread(m12, 21.51))])
+    == "Step 3: No room for the run-out. The tool travels 3.5 mm beyond its thread, and meets Ø20 after 3.49 mm."
+  bolt = shank + [(:b, :thread(m12, 21.5))]
+  expect said(bolt + [(:b, :thread(m12, 10))])
+    == "Step 4: Nothing to cut. There's no plain Ø12 in the 10 mm that's to be threaded."
+  expect said(bolt + [(:b, :thread(Thread { ..m12, pitch: 1.5 }, 10))])
+    == "Step 4: It already has a different thread. This step cuts M12 × 1.5 where there's M12 × 1.75."
+}
+
+test "so is a tap, which is called a tap where it breaks a rule for drills" {
+  expect said([grip_a, (:b, :tap(m10, 10))])
+    == "Step 2: Wrong hole for the tap. The tap meets solid metal. M10 × 1.5 needs a bore of Ø8.13 to Ø8.87, and passes through Ø10 or more."
+  expect said(blind_hole + [(:b, :drill(5, 30)), (:b, :tap(m10, 17.01))])
+    == "Step 4: No room for the run-out. The tool travels 3 mm beyond its thread, and meets a Ø5 bore after 2.99 mm."
+  expect said(blind_hole + [(:b, :tap(m10, 17)), (:b, :tap(m10, 5))])
+    == "Step 4: Nothing to cut. There's no plain bore of Ø8.13 to Ø8.87 in the 5 mm that's to be threaded."
+  expect said([grip_a, (:b, :tap(Thread { diameter: 42, pitch: 2 }, 70))], bar: Bar {
+    ..rod,
+    diameter: 60,
+    bore: 40,
+  })
+    == "Step 2: The tap would hit the spindle. The tap is Ø42, and goes beyond the back of the jaws, where the spindle only takes Ø38."
+}
+
 fn said_of_part(section: Section) -> Text {
   first_said(Plan {
     bar: rod,

@@ -16,6 +16,8 @@ pub fn step_title(step: Step) -> Text {
     :groove(diameter, _, _) => "Groove to Ø{mm(diameter)}"
     :drill(diameter, _) => "Drill Ø{mm(diameter)}"
     :part_off(_) => "Part off"
+    :thread(size, _) => "Thread {size.label()}"
+    :tap(size, _) => "Tap {size.label()}"
   }
 }
 
@@ -25,7 +27,7 @@ pub fn step_detail(step: Step) -> Text {
     :grip(depth, false) => "{mm(depth)} mm into the chuck"
     :grip(depth, true) => "{mm(depth)} mm into the chuck, with the tailstock"
     :face(amount) => "{mm(amount)} mm off"
-    :turn(_, length) => "for {mm(length)} mm from end {end}"
+    :turn(_, length) | :thread(_, length) | :tap(_, length) => "for {mm(length)} mm from end {end}"
     :groove(_, offset, width) => "{mm(width)} mm wide, {mm(offset)} mm from end {end}"
     :drill(_, depth) => "{mm(depth)} mm deep from end {end}"
     :part_off(kept) => "keeping {mm(kept)} mm of end {end}"

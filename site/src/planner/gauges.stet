@@ -43,10 +43,11 @@ pub view Gauges(step: Step, stage: Stage, limits: Limits) {
 view ToolGauge(step: Step, cut: Cut, hold: Hold, limits: Limits) {
   gap = hold.outward(cut.span).from
   may_pass = may_pass_jaws(step, hold)
+  tool = if step.action is :tap(_, _) { "Tap" } else { "Drill" }
 
   if may_pass and -gap > limits.jaw_length {
     <Gauge
-      name="Drill in spindle"
+      name="{tool} in spindle"
       value="Ø{mm(cut.diameter)}"
       limit="at most Ø{mm(limits.spindle_bore)}"
       is_over={cut.diameter > limits.spindle_bore}
@@ -55,7 +56,13 @@ view ToolGauge(step: Step, cut: Cut, hold: Hold, limits: Limits) {
     <Gauge
       name="Tool to jaws"
       value={if gap < 0 { "{mm(-gap)} mm inside" } else { "{mm(gap)} mm" }}
-      limit={if may_pass { "a drill may pass" } else { "at least {mm(limits.jaw_clearance)} mm" }}
+      limit={
+        if may_pass {
+          "a {tool.lower_ascii()} may pass"
+        } else {
+          "at least {mm(limits.jaw_clearance)} mm"
+        }
+      }
       is_over={not may_pass and gap < limits.jaw_clearance}
     />
   }

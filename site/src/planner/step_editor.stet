@@ -3,6 +3,7 @@ import icons { Icon }
 import ../draft
 import ../fields { AllowanceField, EndField, SizeField }
 import ../rules/plan { Action, Step }
+import ../rules/thread { Thread }
 
 pub view StepEditor(step: Step) {
   fn set(action: Action) { draft.change_step(step.id, it => it.action = action) }
@@ -74,5 +75,26 @@ view Sizes(action: Action, on.change: Action) {
       size={kept}
       on.change={on.change(:part_off(value))}
     />
+    :thread(size, length) => {
+      <ThreadSize size={size} on.change={on.change(:thread(value, length))}/>
+      <SizeField label="Length" size={length} on.change={on.change(:thread(size, value))}/>
+    }
+    :tap(size, length) => {
+      <ThreadSize size={size} on.change={on.change(:tap(value, length))}/>
+      <SizeField label="Length" size={length} on.change={on.change(:tap(size, value))}/>
+    }
   }
+}
+
+view ThreadSize(size: Thread, on.change: Thread) {
+  <SizeField
+    label="Diameter"
+    size={size.diameter}
+    on.change={on.change(Thread { ..size, diameter: value })}
+  />
+  <SizeField
+    label="Pitch"
+    size={size.pitch}
+    on.change={on.change(Thread { ..size, pitch: value })}
+  />
 }

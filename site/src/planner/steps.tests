@@ -77,6 +77,17 @@ test "a new step works on the free end, and is selected" {
   expect tab.is_visible("Rechecked step 10.")
 }
 
+test "a new thread or tap suits the end of the bar, and each of its fields sets its own size" {
+  (kind, usual) = each(("Thread", "M12 × 1.75 for 10 mm"), ("Tap", "M8 × 1.25 for 5 mm"))
+  tab = open_tab("/")
+  tab.click("Add a step: {kind}")
+  expect tab.texts(css(".viewer h2")) == ["{kind} {usual} from end B"]
+  enter(tab, "Diameter", "7")
+  enter(tab, "Pitch", "0.75")
+  enter(tab, "Length", "4")
+  expect tab.texts(css(".viewer h2")) == ["{kind} M7 × 0.75 for 4 mm from end B"]
+}
+
 test "every step can be removed, and the plan begun again" {
   tab = open_tab("/")
   for _ in 0..9 { tab.click("Remove step") }

@@ -1,5 +1,7 @@
 // The things that can be wrong with a step, each with the sizes that show it.
 import ./measure { Mm, Span }
+import ./shape { Side }
+import ./thread { Thread }
 
 pub type Fault =
   | empty_jaws
@@ -19,6 +21,11 @@ pub type Fault =
   | cuts_air
   | drill_too_wide(drill: Mm, outside: Mm)
   | drill_hits_spindle(drill: Mm)
+  | pitch_too_coarse(size: Thread)
+  | wrong_surface(side: Side, size: Thread, found: Mm)
+  | other_thread(size: Thread, found: Thread)
+  | nothing_to_thread(side: Side, size: Thread, length: Mm)
+  | run_out_blocked(side: Side, run_out: Mm, room: Mm, found: Mm)
   | severed(at: Mm)
   | thin_wall(at: Mm, wall: Mm)
 
@@ -40,6 +47,10 @@ table Kind         | lifetime: Lifetime {
   cuts_air         | :step
   drill_too_wide   | :step
   drill_in_spindle | :step
+  pitch            | :step
+  wrong_surface    | :step
+  other_thread     | :step
+  run_out          | :step
   severed          | :always
   thin_wall        | :always
 }
@@ -56,9 +67,13 @@ table kind(fault: Fault) -> Kind {
   :not_held                                      => :not_held
   :near_jaws(_)                                  => :near_jaws
   :tailstock_in_way                              => :tailstock_in_way
-  :cuts_air                                      => :cuts_air
+  :cuts_air or :nothing_to_thread(_, _, _)       => :cuts_air
   :drill_too_wide(_, _)                          => :drill_too_wide
   :drill_hits_spindle(_)                         => :drill_in_spindle
+  :pitch_too_coarse(_)                           => :pitch
+  :wrong_surface(_, _, _)                        => :wrong_surface
+  :other_thread(_, _)                            => :other_thread
+  :run_out_blocked(_, _, _, _)                   => :run_out
   :severed(_)                                    => :severed
   :thin_wall(_, _)                               => :thin_wall
 }

@@ -92,7 +92,7 @@ fn section_mismatches(section: Size, wanted: Ring, shape: Shape) -> List<Mismatc
   claim result.is_empty() == shape.rings.all(ring => agrees(ring, wanted))
 
   var found = List<Mismatch>()
-  rings = shape.rings.filter(ring => ring.span.overlap(wanted.span) > 0)
+  rings = shape.along(wanted.span)
   if rings.filter(it => it.diameter != wanted.diameter).min_by(it => it.diameter) is some(ring) {
     found.push(:diameter(section, ring.span.within(wanted.span), ring.diameter))
   }

@@ -1,5 +1,6 @@
 // What each kind of step does and when it's allowed, from the sizes that the member gave. This is
 // for the claims in stage.stet, and is never run. Keep it apart from the code that it judges.
+import ./good_thread { root_of }
 import ./hold { Hold }
 import ./limits { Limits }
 import ./measure { End, Mm }
@@ -7,6 +8,7 @@ import ./plan { Step }
 import ./safe_hold { is_behind_jaws, is_gripped, is_safe }
 import ./shape { Cut, Shape }
 import ./stage { Work }
+import ./thread { Thread }
 import ./walls { is_sound }
 
 // How many hundredths of the bar lie between one of its ends and the hundredth that starts at `at`.
@@ -23,7 +25,14 @@ pub spec fn is_in_path(step: Step, shape: Shape, limits: Limits, at: Mm, diamete
     :groove(size, offset, width) => 0 <= along - offset.units < width.units and diameter >= size
     :drill(size, depth) => 0 <= along < depth.units and diameter < size
     :part_off(kept) => 0 <= along - kept.units < limits.blade_width.units and diameter >= 0
+    :thread(size, length) =>
+      0 <= along < travel(size, length, limits) and diameter.units >= root_of(size)
+    :tap(size, length) => 0 <= along < travel(size, length, limits) and diameter < size.diameter
   }
+}
+
+spec fn travel(size: Thread, length: Mm, limits: Limits) -> Int {
+  length.units + size.pitch.units * limits.thread_run_out
 }
 
 pub spec fn is_path_of(step: Step, shape: Shape, tool: Cut?, limits: Limits) -> Bool {

@@ -2,12 +2,15 @@
 import ./measure { Dimension, End, Mm }
 import ./plan { Action, Step }
 import ./review { Review }
+import ./thread { Thread, usual_pitch, usual_tap }
 
 pub table Operation | label: Str {
   face              | "Face"
   turn              | "Turn"
   groove            | "Groove"
   drill             | "Drill"
+  thread            | "Thread"
+  tap               | "Tap"
   part_off          | "Part off"
   grip              | "Grip"
 }
@@ -24,6 +27,11 @@ pub fn new_step(operation: Operation, review: Review) -> Step {
     :turn => :turn(thinner, 10)
     :groove => :groove(thinner, 4, 2)
     :drill => :drill(size((tip?.bore else 0) + 4), 10)
+    :thread => {
+      diameter = size(tip?.diameter else 0)
+      :thread(Thread { diameter, pitch: usual_pitch(diameter) }, 10)
+    }
+    :tap => :tap(usual_tap(tip?.bore else 0), 5)
     :part_off => :part_off(20)
     :grip => :grip(review.limits.jaw_length, false)
   }

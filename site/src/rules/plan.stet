@@ -2,6 +2,7 @@
 import json { Json }
 import ./measure { Allowance, Dimension, End, Mm }
 import ./shape { Shape }
+import ./thread { Thread }
 
 pub table Material | label: Str {
   aluminum         | "Aluminum"
@@ -29,6 +30,8 @@ pub type Action =
   | groove(diameter: Dimension, offset: Allowance, width: Dimension)
   | drill(diameter: Dimension, depth: Dimension)
   | part_off(kept: Dimension)
+  | thread(size: Thread, length: Dimension)
+  | tap(size: Thread, length: Dimension)
 
 // A step names its own end, so it means the same cut wherever it's moved to.
 pub data Step { key id: Int, end: End, action: Action }

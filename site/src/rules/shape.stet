@@ -7,6 +7,10 @@ import ./thread { Thread }
 // Those are measured over the crests of its outside `thread` and its `tapped` one.
 pub data Ring { span: Span, diameter: Mm, bore: Mm, thread: Thread? = none, tapped: Thread? = none }
 
+pub fn Ring.surface(self, side: Side) -> Mm {
+  if side == :outside { @diameter } else { @bore }
+}
+
 pub fn Ring.thread_on(self, side: Side) -> Thread? {
   if side == :outside { @thread } else { @tapped }
 }
@@ -81,6 +85,11 @@ pub fn Shape.span(self) -> Span {
   claim @rings.is_empty() or @rings.any(ring => ring.span.to == result.to)
 
   Span { from: @rings.first()?.span.from else 0, to: @rings.last()?.span.to else 0 }
+}
+
+// The rings that have some of their length in a span.
+pub fn Shape.along(self, span: Span) -> List<Ring> {
+  @rings.filter(ring => ring.span.overlap(span) > 0)
 }
 
 pub fn Shape.widest(self) -> Mm { @rings.map(ring => ring.diameter).max() else 0 }

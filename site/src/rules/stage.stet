@@ -6,14 +6,16 @@ import ./limits { Limits }
 import ./measure { Mm, Span }
 import ./plan { Step }
 import ./safe_hold { is_behind_jaws, is_between_jaws, is_safe, length_in_jaws }
-import ./shape { Cut, Shape }
+import ./shape { Cut, Shape, Side, Threading }
+import ./threading { threading_faults }
 import ./walls { has_no_gap, is_sound, weak_place }
 
 // The workpiece between two steps. It isn't held before the first grip, or once it's parted off.
 pub data Work { shape: Shape, hold: Hold? = none }
 
-// What came of one step. `tool` is the path of the tool, and is none for a grip.
-pub data Stage { before: Work, after: Work, tool: Cut?, faults: List<Fault> }
+// What came of one step. `tool` is the path of the tool, and is none for a grip. A threading
+// tool or a tap doesn't clear its path, but cuts `threading` along the first part of it.
+pub data Stage { before: Work, after: Work, tool: Cut?, threading: Threading?, faults: List<Fault> }
 
 pub fn perform(before: Work, step: Step, limits: Limits) -> Stage {
   claim result.before == before
@@ -32,7 +34,8 @@ pub fn perform(before: Work, step: Step, limits: Limits) -> Stage {
   claim result.faults.is_empty() == is_good(step, before, result.after, limits)
 
   tool = tool_path(before.shape, step, limits)
-  after = outcome(before, step, tool)
+  threading = threading_of(before.shape, step)
+  after = outcome(before, step, tool, threading)
 
   // Parting off spares the very end of the piece that's kept.
   prove every ring in before.shape.rings {
@@ -42,7 +45,7 @@ pub fn perform(before: Work, step: Step, limits: Limits) -> Stage {
   }
 
   var faults = if tool is some(cut) {
-    tool_faults(before, after.shape, step, cut, limits)
+    tool_faults(before, after.shape, step, cut, threading, limits)
   } else {
     []
   }
@@ -63,7 +66,7 @@ pub fn perform(before: Work, step: Step, limits: Limits) -> Stage {
     proof drill_stays_between_jaws(after.shape, hold, cut, limits)
   }
 
-  Stage { before, after, tool, faults }
+  Stage { before, after, tool, threading, faults }
 }
 
 fn tool_path(shape: Shape, step: Step, limits: Limits) -> Cut? {
@@ -87,10 +90,26 @@ fn tool_path(shape: Shape, step: Step, limits: Limits) -> Cut? {
       diameter,
     }
     :part_off(kept) => Cut.through(whole.measured_from(end, kept, kept + limits.blade_width))
+    :thread(size, length) => Cut {
+      span: whole.measured_from(end, 0, length + size.pitch * limits.thread_run_out),
+      side: :outside,
+      diameter: size.root(),
+    }
+    :tap(size, length) => Cut {
+      span: whole.measured_from(end, 0, length + size.pitch * limits.thread_run_out),
+      side: :inside,
+      diameter: size.diameter,
+    }
   }
 }
 
-fn outcome(before: Work, step: Step, tool: Cut?) -> Work {
+fn threading_of(shape: Shape, step: Step) -> Threading? {
+  :thread(size, length) | :tap(size, length) = step.action else return none
+  side: Side = if step.action is :tap(_, _) { :inside } else { :outside }
+  Threading { span: shape.span().measured_from(step.end, 0, length), side, size }
+}
+
+fn outcome(before: Work, step: Step, tool: Cut?, threading: Threading?) -> Work {
   Work { shape, hold } = before
   match step.action {
     :grip(depth, has_tailstock) => Work {
@@ -103,11 +122,22 @@ fn outcome(before: Work, step: Step, tool: Cut?) -> Work {
       rest = Cut.through(whole.measured_from(step.end, kept, whole.length()))
       Work { shape: shape.without(rest), hold: if hold?.end == step.end { hold } else { none } }
     }
+    :thread(_, _) | :tap(_, _) => Work {
+      shape: shape.threaded(threading else panic("these cut a thread")),
+      hold,
+    }
     else => Work { shape: shape.without(tool else panic("every cut has a tool")), hold }
   }
 }
 
-fn tool_faults(before: Work, left: Shape, step: Step, cut: Cut, limits: Limits) -> List<Fault> {
+fn tool_faults(
+  before: Work,
+  left: Shape,
+  step: Step,
+  cut: Cut,
+  threading: Threading?,
+  limits: Limits,
+) -> List<Fault> {
   proved require is_path_of(step, before.shape, cut, limits)
   proved require match step.action {
     :drill(size, _) => cut.side == :inside and cut.diameter == size
@@ -132,17 +162,22 @@ fn tool_faults(before: Work, left: Shape, step: Step, cut: Cut, limits: Limits) 
 
   // Turning or grooving down to the center hole takes the end off, just as facing does.
   shortens = hold.outward(left.span()).to != hold.outward(before.shape.span()).to
-  needs_free_end = shortens or step.action is :face(_) | :drill(_, _) | :part_off(_)
+  needs_free_end = shortens or step.action is :face(_) | :drill(_, _) | :tap(_, _) | :part_off(_)
   if hold.has_tailstock and needs_free_end { faults.push(:tailstock_in_way) }
-  if not before.shape.is_touched_by(cut) { faults.push(:cuts_air) }
+  if threading is some(wanted) {
+    faults += threading_faults(before.shape, wanted, cut.span)
+  } else if not before.shape.is_touched_by(cut) {
+    faults.push(:cuts_air)
+  }
+
   if cut.side == :inside { faults += drill_faults(before.shape, cut) }
 
   faults
 }
 
-// A drill from the free end is inside the bar, so it needs no clearance from the jaws.
+// A drill or a tap from the free end is inside the bar, so it needs no clearance from the jaws.
 pub fn may_pass_jaws(step: Step, hold: Hold) -> Bool {
-  step.action is :drill(_, _) and step.end != hold.end and not hold.has_tailstock
+  step.action is :drill(_, _) | :tap(_, _) and step.end != hold.end and not hold.has_tailstock
 }
 
 fn drill_faults(shape: Shape, drill: Cut) -> List<Fault> {
@@ -152,8 +187,7 @@ fn drill_faults(shape: Shape, drill: Cut) -> List<Fault> {
     }
   }
 
-  passed = shape.rings.filter(ring => ring.span.overlap(drill.span) > 0)
-  narrowest = passed.min_by(ring => ring.diameter) else return []
+  narrowest = shape.along(drill.span).min_by(ring => ring.diameter) else return []
   if drill.diameter < narrowest.diameter { return [] }
   [:drill_too_wide(drill.diameter, narrowest.diameter)]
 }
