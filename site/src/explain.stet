@@ -6,6 +6,7 @@ import ./rules/measure { Mm, mm }
 import ./rules/plan { Plan }
 import ./rules/problems { Omission, Problem }
 import ./rules/review { Review }
+import ./rules/shape { Shape }
 import ./rules/thread { Thread }
 import ./wording { step_title }
 
@@ -80,7 +81,7 @@ fn explain_fault(fault: Fault, index: Size, review: Review) -> (Text, Text) {
       allowed = limits.overhang(diameter, work.hold?.has_tailstock else false)
       (
         "Too much overhang",
-        "{mm(span.length())} mm hangs from Ø{mm(diameter)}, which may carry {mm(allowed)} mm.",
+        "{mm(span.length())} mm hangs from Ø{mm(diameter)}, which may carry {mm(allowed)} mm.{as_root(diameter, work.shape)}",
       )
     }
     :neck_behind_fins(span, diameter, fin) => {
@@ -107,7 +108,7 @@ fn explain_fault(fault: Fault, index: Size, review: Review) -> (Text, Text) {
     :cuts_air => ("Nothing to cut", "There's no metal in the tool's path.")
     :drill_too_wide(drill, outside) => (
       "The {tool} is too wide for the bar",
-      "The {tool} is Ø{mm(drill)}, and has to be narrower than the Ø{mm(outside)} that it goes into.",
+      "The {tool} is Ø{mm(drill)}, and has to be narrower than the Ø{mm(outside)} that it goes into.{as_root(outside, review.shape_after(index))}",
     )
     :drill_hits_spindle(drill) => (
       "The {tool} would hit the spindle",
@@ -146,6 +147,13 @@ fn explain_fault(fault: Fault, index: Size, review: Review) -> (Text, Text) {
       "Only {mm(wall)} mm is left, {mm(at - start)} mm from end A, and a wall needs {mm(limits.least_wall)} mm.",
     )
   }
+}
+
+// A thread's root isn't a size that the member typed, so this says where it comes from.
+fn as_root(diameter: Mm, shape: Shape) -> Text {
+  threads = shape.rings.filter_map(ring => ring.thread)
+  size = threads.first_where(it => it.root() == diameter) else return ""
+  " Ø{mm(diameter)} is the root of {size.label()}."
 }
 
 fn hole(bore: Mm) -> Text {

@@ -109,6 +109,13 @@ test "so is a tap, which is called a tap where it breaks a rule for drills" {
     == "Step 2: The tap would hit the spindle. The tap is Ø42, and goes beyond the back of the jaws, where the spindle only takes Ø38."
 }
 
+test "a figure that's a thread's root is said to be" {
+  expect said([grip_a, (:b, :turn(12, 36)), (:b, :thread(m12, 29.44))])
+    == "Step 3: Too much overhang. 29.44 mm hangs from Ø9.81, which may carry 29.43 mm. Ø9.81 is the root of M12 × 1.75."
+  expect said(shank + [(:b, :thread(m12, 20)), (:b, :drill(10, 5))])
+    == "Step 4: The drill is too wide for the bar. The drill is Ø10, and has to be narrower than the Ø9.81 that it goes into. Ø9.81 is the root of M12 × 1.75."
+}
+
 fn said_of_part(section: Section) -> Text {
   first_said(Plan {
     bar: rod,

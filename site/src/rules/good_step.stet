@@ -1,6 +1,6 @@
 // What each kind of step does and when it's allowed, from the sizes that the member gave. This is
 // for the claims in stage.stet, and is never run. Keep it apart from the code that it judges.
-import ./good_thread { root_of }
+import ./good_thread { root_of, solid_outside }
 import ./hold { Hold }
 import ./limits { Limits }
 import ./measure { End, Mm }
@@ -72,10 +72,19 @@ spec fn clears_jaws(step: Step, shape: Shape, hold: Hold, limits: Limits) -> Boo
   }
 }
 
+// A tap follows the rules for a drill of its diameter.
+spec fn bored_size(step: Step) -> Mm? {
+  match step.action {
+    :drill(size, _) => size
+    :tap(size, _) => size.diameter
+    else => none
+  }
+}
+
 // A drill from the free end needs no clearance, but has to fit the spindle if it goes that far.
 spec fn clears_chuck(step: Step, shape: Shape, hold: Hold, limits: Limits) -> Bool {
-  match step.action {
-    :drill(size, _) if step.end != hold.end and not hold.has_tailstock => every at: Mm {
+  match bored_size(step) {
+    some(size) if step.end != hold.end and not hold.has_tailstock => every at: Mm {
       is_in_spindle = is_in_path(step, shape, limits, at, 0) and is_behind_jaws(hold, limits, at)
       if is_in_spindle { size <= limits.spindle_bore }
     }
@@ -89,12 +98,15 @@ spec fn meets_metal(step: Step, shape: Shape, limits: Limits) -> Bool {
   }
 }
 
-// A drill is narrower than the outside of the metal at every place that it passes.
+// A drill or a tap is narrower than the outside, or its thread's root, at every place that it
+// passes.
 spec fn stays_inside(step: Step, shape: Shape, limits: Limits) -> Bool {
-  :drill(size, _) = step.action else return true
+  size = bored_size(step) else return true
   every ring in shape.rings {
     every at: Mm {
-      if ring.span.has(at) and is_in_path(step, shape, limits, at, 0) { size < ring.diameter }
+      if ring.span.has(at) and is_in_path(step, shape, limits, at, 0) {
+        size.units < solid_outside(ring)
+      }
     }
   }
 }

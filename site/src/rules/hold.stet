@@ -161,10 +161,10 @@ fn Hold.overhang_faults(self, shape: Shape, seat: Seat, limits: Limits) -> List<
   // Fins are only blamed if the neck would have been supported, had they counted.
   if seat.fins.first_where(ring => @is_in_front(ring, neck)) is some(fin)
       and @length_in_front(seat.held + seat.fins, neck, limits) >= limits.least_contact {
-    return [:neck_behind_fins(hanging, neck.diameter, shape.ridge(fin).length())]
+    return [:neck_behind_fins(hanging, neck.core_diameter(), shape.ridge(fin).length())]
   }
 
-  [:overhang(hanging, neck.diameter)]
+  [:overhang(hanging, neck.core_diameter())]
 }
 
 // A neck carries no load if the jaws have a sound grip in front of it. If all that they touch is in
@@ -173,7 +173,7 @@ fn Hold.bends(self, ring: Ring, shape: Shape, seat: Seat, limits: Limits) -> Boo
   proved require seat.held == held_rings(self, shape, limits, seat.diameter, shape.rings)
 
   hanging = @outward(shape.span()).to - @outward(ring.span).from
-  hanging > limits.overhang(ring.diameter, @has_tailstock)
+  hanging > limits.overhang(ring.core_diameter(), @has_tailstock)
     and not @touches(ring, seat, limits)
     and @contact_in_front(ring, shape, seat, limits) < min(Mm(limits.least_contact), seat.contact)
 }

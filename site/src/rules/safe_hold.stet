@@ -1,5 +1,6 @@
 // What a safe hold is, for the claims on the check in hold.stet. It's never run. It calls nothing
 // that the check does, and has to stay that way, so that a slip in one can't change the other.
+import ./good_thread { solid_inside, solid_outside }
 import ./hold { Hold }
 import ./limits { Limits }
 import ./measure { End, Mm }
@@ -79,7 +80,8 @@ pub spec fn is_clamped(hold: Hold, shape: Shape, limits: Limits, seat: Mm) -> Bo
   limits.smallest_grip <= seat <= limits.largest_grip
     and length_touched(hold, shape, limits, seat) >= limits.least_contact.units
     and every ring in shape.rings {
-      is_thick = ring.bore == 0 or ring.diameter - ring.bore >= limits.least_gripped_wall * 2
+      is_thick = ring.bore == 0
+        or solid_outside(ring) - solid_inside(ring) >= limits.least_gripped_wall.units * 2
       is_thick or not is_touched(hold, ring, limits, seat)
     }
 }
@@ -92,7 +94,7 @@ pub spec fn fits_spindle(hold: Hold, shape: Shape, limits: Limits) -> Bool {
 }
 
 // No metal is farther out from `place` than the shop's ratio of this diameter.
-spec fn can_carry(hold: Hold, shape: Shape, limits: Limits, place: Mm, diameter: Mm) -> Bool {
+spec fn can_carry(hold: Hold, shape: Shape, limits: Limits, place: Mm, diameter: Int) -> Bool {
   tenths = if hold.has_tailstock {
     limits.tailstock_ratio.units
   } else {
@@ -100,7 +102,7 @@ spec fn can_carry(hold: Hold, shape: Shape, limits: Limits, place: Mm, diameter:
   }
 
   every ring in shape.rings {
-    beyond(hold, place, outer_edge(hold, ring)) * 10 <= diameter.units * tenths
+    beyond(hold, place, outer_edge(hold, ring)) * 10 <= diameter * tenths
   }
 }
 
@@ -130,10 +132,10 @@ spec fn share_beyond(
 // The seat carries all that's outside the jaws. Any other ring carries itself and all that's beyond
 // it, unless the jaws touch it, or have the shop's least contact farther out.
 pub spec fn is_stiff(hold: Hold, shape: Shape, limits: Limits, seat: Mm) -> Bool {
-  can_carry(hold, shape, limits, hold.face, seat) and every ring in shape.rings {
+  can_carry(hold, shape, limits, hold.face, seat.units) and every ring in shape.rings {
     is_touched(hold, ring, limits, seat)
       or length_touched_beyond(hold, shape, limits, seat, ring) >= limits.least_contact.units
-      or can_carry(hold, shape, limits, inner_edge(hold, ring), ring.diameter)
+      or can_carry(hold, shape, limits, inner_edge(hold, ring), solid_outside(ring))
   }
 }
 
@@ -193,7 +195,8 @@ pub proof fn safe_hold_has_something_solid(hold: Hold, shape: Shape, limits: Lim
     out = if hold.end == :a { shape.span().to - hold.face } else { hold.face - shape.span().from }
     is_in_jaws
       and ring.diameter >= limits.smallest_grip
-      and (ring.bore == 0 or ring.diameter - ring.bore >= limits.least_gripped_wall * 2)
+      and (ring.bore == 0
+        or solid_outside(ring) - solid_inside(ring) >= limits.least_gripped_wall.units * 2)
       and out.units * 10 <= ring.diameter.units * ratio.units
   }
 }
@@ -229,7 +232,7 @@ pub proof fn tailstock_has_a_hole(hold: Hold, shape: Shape, limits: Limits) {
 
 // The bar never hangs from a place that's too slender for it, whether that's outside the jaws or
 // between them. Here the jaws hold nothing from `at` outward, since `collar` keeps them off it.
-pub proof fn nothing_hangs_from_a_thread(
+pub proof fn nothing_hangs_from_a_slender_neck(
   hold: Hold,
   shape: Shape,
   limits: Limits,
@@ -251,7 +254,7 @@ pub proof fn nothing_hangs_from_a_thread(
 
   spec ratio = if hold.has_tailstock { limits.tailstock_ratio } else { limits.overhang_ratio }
   spec hanging = if hold.end == :a { shape.span().to - at } else { at - shape.span().from }
-  claim hanging.units * 10 <= neck.diameter.units * ratio.units
+  claim hanging.units * 10 <= solid_outside(neck) * ratio.units
 
   // If the jaws touch a ring that's at least as far out as the neck, they do so behind `at`.
   prove every ring in shape.rings {
@@ -285,7 +288,7 @@ pub proof fn a_sliver_holds_nothing(
 
   spec ratio = if hold.has_tailstock { limits.tailstock_ratio } else { limits.overhang_ratio }
   spec tip = if hold.end == :a { shape.span().to } else { shape.span().from }
-  claim beyond(hold, inner_edge(hold, neck), tip) * 10 <= neck.diameter.units * ratio.units
+  claim beyond(hold, inner_edge(hold, neck), tip) * 10 <= solid_outside(neck) * ratio.units
 
   prove every ring in shape.rings {
     length_touched_beyond(hold, shape, limits, ring.diameter, neck) < limits.least_contact.units

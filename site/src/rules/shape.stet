@@ -19,8 +19,19 @@ pub fn Ring.has_metal(self, at: Mm, diameter: Mm) -> Bool {
   @span.has(at) and @bore <= diameter < @diameter
 }
 
-// The thickness from the bore to the outside, rounded down.
-pub fn Ring.wall(self) -> Mm { Mm.units((@diameter - @bore).units / 2) }
+// A ring's core is the metal that no thread cuts into, which is all that gives it strength.
+pub fn Ring.core_diameter(self) -> Mm {
+  if @thread is some(size) { size.root() } else { @diameter }
+}
+
+pub fn Ring.core_bore(self) -> Mm {
+  if @tapped is some(size) { size.diameter } else { @bore }
+}
+
+// The thickness of the core, rounded down. A thread that breaks through leaves none.
+pub fn Ring.wall(self) -> Mm {
+  Mm.units(max((@core_diameter() - @core_bore()).units, 0) / 2)
+}
 
 fn Ring.is_real(self) -> Bool { @span.from < @span.to and 0 <= @bore < @diameter }
 

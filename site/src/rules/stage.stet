@@ -1,6 +1,7 @@
 // Carries out one step on paper. A faulty step is still carried out, so that it can be drawn.
 import ./fault { Fault }
 import ./good_step { can_cut, is_good, is_held_after, is_in_path, is_path_of, is_shaped_by }
+import ./good_thread { solid_outside }
 import ./hold { Hold }
 import ./limits { Limits }
 import ./measure { Mm, Span }
@@ -183,13 +184,13 @@ pub fn may_pass_jaws(step: Step, hold: Hold) -> Bool {
 fn drill_faults(shape: Shape, drill: Cut) -> List<Fault> {
   claim result.is_empty() == every ring in shape.rings {
     every at: Mm {
-      if ring.span.has(at) and drill.span.has(at) { drill.diameter < ring.diameter }
+      if ring.span.has(at) and drill.span.has(at) { drill.diameter.units < solid_outside(ring) }
     }
   }
 
-  narrowest = shape.along(drill.span).min_by(ring => ring.diameter) else return []
-  if drill.diameter < narrowest.diameter { return [] }
-  [:drill_too_wide(drill.diameter, narrowest.diameter)]
+  narrowest = shape.along(drill.span).min_by(ring => ring.core_diameter()) else return []
+  if drill.diameter < narrowest.core_diameter() { return [] }
+  [:drill_too_wide(drill.diameter, narrowest.core_diameter())]
 }
 
 // The rest of this file says what a step must never do, for the claims above. It's never run.

@@ -128,3 +128,30 @@ test "nor may its run-out be wider than a stem that the jaws are closed on" {
   expect faults(tube, stemmed + [(:b, :tap(m36, 22))]) == []
   expect faults(tube, stemmed + [(:b, :tap(m36, 22.01))]) == [:drill_too_wide(36, 35.5)]
 }
+
+test "a thread hangs from its root" {
+  long: List<(End, Action)> = [grip_a, (:b, :turn(12, 36))]
+  expect faults(bar(20, 80), long + [(:b, :thread(m12, 29.43))]) == []
+  expect faults(bar(20, 80), long + [(:b, :thread(m12, 29.44))])
+    == [:overhang(Span { from: 25.56, to: 55 }, 9.81)]
+}
+
+test "the wall in the jaws is measured from the tap's diameter" {
+  expect faults(bar(15.98, 12), nut_blank + [(:b, :tap(m12, 12))]) == [:crushed_wall(1.99)]
+}
+
+test "a joining wall lies between the root and the tap's diameter, in either order" {
+  thread = (End.b, Action.thread(m12, 20))
+  hole = (End.b, Action.drill(6.8, 15))
+  (fits, too_wide) = (Thread { diameter: 7.81, pitch: 1 }, Thread { diameter: 7.82, pitch: 1 })
+  expect faults(bar(20, 80), shank + [thread, hole, (:b, :tap(fits, 10))]) == []
+  expect faults(bar(20, 80), shank + [thread, hole, (:b, :tap(too_wide, 10))])
+    == [:thin_wall(70, 0.99)]
+  expect faults(bar(20, 80), shank + [hole, (:b, :tap(too_wide, 10)), thread])
+    == [:thin_wall(70, 0.99)]
+}
+
+test "a drill has to be narrower than a thread's root" {
+  expect faults(bar(20, 80), shank + [(:b, :thread(m12, 20)), (:b, :drill(9.81, 5))])
+    == [:drill_too_wide(9.81, 9.81), :severed(75)]
+}

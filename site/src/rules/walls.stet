@@ -1,5 +1,6 @@
 // Checks that a shape is in one piece, with no place so thin that it would tear.
 import ./fault { Fault }
+import ./good_thread { solid_inside, solid_outside }
 import ./measure { Mm }
 import ./shape { Ring, Shape }
 
@@ -11,7 +12,7 @@ pub fn weak_place(shape: Shape, least_wall: Mm) -> Fault? {
 
   rings = shape.rings
   for i in 1..rings.size {
-    if rings[i - 1].span.to != rings[i].span.from or shared_metal(rings[i - 1], rings[i]) <= 0 {
+    if rings[i - 1].span.to != rings[i].span.from or shared_metal(rings[i - 1], rings[i]) == 0 {
       return :severed(rings[i - 1].span.to)
     }
   }
@@ -29,8 +30,10 @@ pub fn weak_place(shape: Shape, least_wall: Mm) -> Fault? {
   none
 }
 
-// How much of their diameters two rings have in common, which is twice the wall that joins them.
-fn shared_metal(a: Ring, b: Ring) -> Mm { min(a.diameter, b.diameter) - max(a.bore, b.bore) }
+// How much of their cores two rings have in common, which is twice the wall that joins them.
+fn shared_metal(a: Ring, b: Ring) -> Mm {
+  max(min(a.core_diameter(), b.core_diameter()) - max(a.core_bore(), b.core_bore()), 0)
+}
 
 // Where two rings share no wall, what joins them is the web that lies between them.
 fn thickness(a: Ring, b: Ring) -> Mm {
@@ -44,7 +47,8 @@ pub spec fn is_sound(shape: Shape, least_wall: Mm) -> Bool {
     every earlier in 0..=later {
       (a, b) = (rings[earlier], rings[later])
       b.span.from - a.span.to >= least_wall
-        or min(a.diameter, b.diameter) - max(a.bore, b.bore) >= least_wall * 2
+        or min(solid_outside(a), solid_outside(b)) - max(solid_inside(a), solid_inside(b))
+          >= least_wall.units * 2
     }
   }
 }
