@@ -1,6 +1,5 @@
-import json
 import test_tabs { BrowserTab, becomes_true, css, open_tab, role }
-import ./helpers { findings, submit_bushing }
+import ./helpers { findings, open_with, submit_bushing }
 import ./rules/examples { numbered }
 import ./rules/measure { Dimension, End, Mm }
 import ./rules/plan { Action, Bar, Plan, Section }
@@ -104,12 +103,6 @@ test "every screen fits a phone" {
     tab.visit(address)
     expect not tab.overflows_horizontally(page)
   }
-}
-
-fn open_with(plan: Plan) -> BrowserTab {
-  tab = open_tab("/")
-  tab.store(:local, "draft", json.encode(plan))
-  tab
 }
 
 test "a grip on fins shows no contact, and names the groove that spoiled it" {

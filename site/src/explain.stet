@@ -65,6 +65,10 @@ fn explain_fault(fault: Fault, index: Size, review: Review) -> (Text, Text) {
       (title, detail) = explain_fault(:short_contact(contact, diameter), index, review)
       (title, "{detail} {folds(fin, limits)}")
     }
+    :jaws_on_thread(size, length) => (
+      "The jaws would crush a thread",
+      "The jaws would close on {mm(length)} mm of {size.label()} thread, and they may only hold plain metal.",
+    )
     :crushed_wall(wall) => (
       "The jaws would crush it",
       "The wall under them is {mm(wall)} mm thick, and it needs {mm(limits.least_gripped_wall)} mm.",
@@ -91,6 +95,10 @@ fn explain_fault(fault: Fault, index: Size, review: Review) -> (Text, Text) {
     :no_center_hole => (
       "No center hole",
       "The tailstock needs a hole of Ø{mm(limits.smallest_center_hole)} to Ø{mm(limits.largest_center_hole)} in the free end, at least {mm(limits.smallest_center_hole)} mm deep.",
+    )
+    :tapped_center_hole(size, plain) => (
+      "The center hole is tapped",
+      "The center hole's {size.label()} thread starts {mm(plain)} mm in, and the tailstock needs {mm(limits.smallest_center_hole)} mm with no thread.",
     )
     :not_held => ("Nothing is holding it", "Add a grip before this cut.")
     :near_jaws(gap) if gap < 0 => (

@@ -116,6 +116,14 @@ test "a figure that's a thread's root is said to be" {
     == "Step 4: The drill is too wide for the bar. The drill is Ø10, and has to be narrower than the Ø9.81 that it goes into. Ø9.81 is the root of M12 × 1.75."
 }
 
+test "a tapped center hole is explained, with the tap that spoiled it" {
+  expect said(blind_hole + [(:b, :tap(m10, 17)), (:a, :grip(25, true))], bar: Bar {
+    ..rod,
+    length: 50,
+  })
+    == "Step 4: Surface removed too early. Step 3 (Tap M10 × 1.5) takes away metal that this step needs. The center hole's M10 × 1.5 thread starts 0 mm in, and the tailstock needs 2 mm with no thread."
+}
+
 fn said_of_part(section: Section) -> Text {
   first_said(Plan {
     bar: rod,

@@ -1,4 +1,12 @@
-import test_tabs { BrowserTab, css }
+import json
+import test_tabs { BrowserTab, css, open_tab }
+import ./rules/plan { Plan }
+
+pub fn open_with(plan: Plan) -> BrowserTab {
+  tab = open_tab("/")
+  tab.store(:local, "draft", json.encode(plan))
+  tab
+}
 
 // Types in a field and presses Enter.
 pub fn enter(tab: BrowserTab, field: Str, text: Str) {

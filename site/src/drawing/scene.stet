@@ -90,7 +90,7 @@ fn passes_jaws(step: Step, hold: Hold?, cut: Cut) -> Bool {
 fn is_at_jaws(fault: Fault) -> Bool {
   match fault {
     :empty_jaws | :too_thin_to_grip(_) | :too_wide_to_grip(_) | :short_contact(_, _) => true
-    :held_by_fins(_, _, _) | :drill_hits_spindle(_) => true
+    :held_by_fins(_, _, _) | :jaws_on_thread(_, _) | :drill_hits_spindle(_) => true
     :crushed_wall(_) | :too_wide_for_spindle(_) | :too_long_for_spindle(_) | :near_jaws(_) => true
     else => false
   }

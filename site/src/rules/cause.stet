@@ -29,7 +29,8 @@ pub fn of_fault(review: Review, index: Size, fault: Fault) -> Size? {
 
   found = earlier.map(it => hold.faults(trimmed(it.before.shape, span), limits))
   last_without = found.find_last_where(faults => not fault.is_among(faults))
-  cause = try [last_without, fin_maker(review, index, fault)].filter_map(it => it).max()
+  suspects = [last_without, fin_maker(review, index, fault), thread_exposer(review, index, fault)]
+  cause = try suspects.filter_map(it => it).max()
 
   // Metal that wouldn't have gone in the chuck wasn't removed too early.
   was_too_wide = found[cause].any(it => it is :too_wide_to_grip(_) | :too_wide_for_spindle(_))
@@ -52,6 +53,17 @@ fn fin_maker(review: Review, index: Size, fault: Fault) -> Size? {
   review.stages[..index].find_last_where(stage => {
     held = needed.filter(ring => not is_on_fin(ring, stage.before.shape, limits))
     held.sum(ring => hold.in_jaws(ring, limits)) >= limits.least_contact
+  })
+}
+
+// The last step before which the center hole was plain for long enough. This finds the facing or
+// parting that brought a tapped thread near the end, which a trimmed shape also hides.
+fn thread_exposer(review: Review, index: Size, fault: Fault) -> Size? {
+  if fault is not :tapped_center_hole(_, _) { return none }
+  hold = try review.stages[index].after.hold
+  review.stages[..index].find_last_where(stage => {
+    has_center_hole(stage.before.shape, hold.end.other(), review.limits)
+      and not fault.is_among(hold.faults(stage.before.shape, review.limits))
   })
 }
 

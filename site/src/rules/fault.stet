@@ -9,12 +9,14 @@ pub type Fault =
   | too_wide_to_grip(diameter: Mm)
   | short_contact(contact: Mm, diameter: Mm)
   | held_by_fins(contact: Mm, diameter: Mm, fin: Mm)
+  | jaws_on_thread(size: Thread, length: Mm)
   | crushed_wall(wall: Mm)
   | too_wide_for_spindle(diameter: Mm)
   | too_long_for_spindle(length: Mm)
   | overhang(span: Span, diameter: Mm)
   | neck_behind_fins(span: Span, diameter: Mm, fin: Mm)
   | no_center_hole
+  | tapped_center_hole(size: Thread, plain: Mm)
   | not_held
   | near_jaws(gap: Mm)
   | tailstock_in_way
@@ -36,11 +38,13 @@ table Kind         | lifetime: Lifetime {
   empty_jaws       | :grip
   chuck_range      | :grip
   short_contact    | :grip
+  jaws_on_thread   | :grip
   crushed_wall     | :grip
   spindle_width    | :grip
   spindle_length   | :grip
   overhang         | :grip
   no_center_hole   | :grip
+  tapped_center    | :grip
   not_held         | :grip
   near_jaws        | :step
   tailstock_in_way | :step
@@ -59,11 +63,13 @@ table kind(fault: Fault) -> Kind {
   :empty_jaws                                    => :empty_jaws
   :too_thin_to_grip(_) or :too_wide_to_grip(_)   => :chuck_range
   :short_contact(_, _) or :held_by_fins(_, _, _) => :short_contact
+  :jaws_on_thread(_, _)                          => :jaws_on_thread
   :crushed_wall(_)                               => :crushed_wall
   :too_wide_for_spindle(_)                       => :spindle_width
   :too_long_for_spindle(_)                       => :spindle_length
   :overhang(_, _) or :neck_behind_fins(_, _, _)  => :overhang
   :no_center_hole                                => :no_center_hole
+  :tapped_center_hole(_, _)                      => :tapped_center
   :not_held                                      => :not_held
   :near_jaws(_)                                  => :near_jaws
   :tailstock_in_way                              => :tailstock_in_way

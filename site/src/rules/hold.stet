@@ -36,7 +36,9 @@ pub fn Hold.in_jaws(self, ring: Ring, limits: Limits) -> Mm {
 
 // A fin is a ridge so short that the jaws would fold it.
 pub fn is_on_fin(ring: Ring, shape: Shape, limits: Limits) -> Bool {
-  claim if shape.rings.has(ring) { result == not is_on_long_ridge(shape, limits, ring) }
+  claim if shape.rings.has(ring) and ring.thread is none {
+    result == not is_on_long_ridge(shape, limits, ring)
+  }
 
   ridge = shape.ridge(ring)
 
@@ -49,7 +51,7 @@ pub fn is_on_fin(ring: Ring, shape: Shape, limits: Limits) -> Bool {
 }
 
 // The jaws stop at the widest metal between them, and touch nothing that's narrower. Of the rings
-// that they touch, those that are `held` give the contact, and those on fins give none.
+// that they touch, those that are `held` give the contact, and fins and threads give none.
 pub data Seat { diameter: Mm, contact: Mm, held: List<Ring>, fins: List<Ring> }
 
 pub fn Hold.seat(self, shape: Shape, limits: Limits) -> Seat? {
@@ -69,7 +71,7 @@ pub fn Hold.seat(self, shape: Shape, limits: Limits) -> Seat? {
     invariant seat.contact.units
       == shape.rings[..done].sum(it => length_held(self, shape, limits, diameter, it))
 
-    if not @touches(ring, seat, limits) { continue }
+    if not @touches(ring, seat, limits) or ring.thread is not none { continue }
     if is_on_fin(ring, shape, limits) {
       seat.fins.push(ring)
     } else {
@@ -103,7 +105,13 @@ fn Hold.jaw_faults(self, shape: Shape, seat: Seat, limits: Limits) -> List<Fault
   var faults = List<Fault>()
   if seat.diameter < limits.smallest_grip { faults.push(:too_thin_to_grip(seat.diameter)) }
   if seat.diameter > limits.largest_grip { faults.push(:too_wide_to_grip(seat.diameter)) }
-  if seat.contact < limits.least_contact {
+
+  // A thread gives no contact, so a grip on one isn't also called short.
+  threaded = shape.rings.filter(ring => @touches(ring, seat, limits) and ring.thread is not none)
+  if threaded.first()?.thread is some(size) {
+    length = threaded.filter(ring => ring.thread == size).sum(ring => @in_jaws(ring, limits))
+    faults.push(:jaws_on_thread(size, length))
+  } else if seat.contact < limits.least_contact {
     faults.push(match seat.fins.first() {
       none => :short_contact(seat.contact, seat.diameter)
       some(fin) => :held_by_fins(seat.contact, seat.diameter, shape.ridge(fin).length())
@@ -197,11 +205,19 @@ fn Hold.is_in_front(self, ring: Ring, neck: Ring) -> Bool {
 fn Hold.tailstock_faults(self, shape: Shape, limits: Limits) -> List<Fault> {
   claim result.is_empty() == (not @has_tailstock or is_centered(self, shape, limits))
 
-  if not @has_tailstock or has_center_hole(shape, @end.other(), limits) { return [] }
-  [:no_center_hole]
+  if not @has_tailstock { return [] }
+  if not has_center_hole(shape, @end.other(), limits) { return [:no_center_hole] }
+
+  point = shape.span().measured_from(@end.other(), 0, limits.smallest_center_hole)
+  tapped = shape.along(point).filter(ring => ring.tapped is not none)
+  if tapped.max_by(ring => @outward(ring.span).to) is some(first) and first.tapped is some(size) {
+    return [:tapped_center_hole(size, @outward(shape.span()).to - @outward(first.span).to)]
+  }
+
+  []
 }
 
-// Whether the tailstock's point has a hole to sit in, at this end.
+// Whether the tailstock's point has a hole of the right size to sit in, at this end.
 pub fn has_center_hole(shape: Shape, end: End, limits: Limits) -> Bool {
   last = if end == :a { shape.rings.first() } else { shape.rings.last() }
   mouth = last else return false

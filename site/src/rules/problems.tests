@@ -1,6 +1,7 @@
 import ./examples { bushing, nozzle, numbered, shaft }
 import ./measure { Dimension, End, Mm, Span }
 import ./plan { Action, Bar }
+import ./thread { Thread }
 
 fn found_in(plan: Plan) -> List<Problem> {
   problems_under(Plan { ..plan, member: "Ada" }, Limits {})
@@ -196,4 +197,20 @@ test "a drill has to be narrower than the bar" {
     review = Review(bar, numbered([grip_a, (:b, :drill(Mm(diameter), 10))]), Limits {})
     expect review.stages.map(stage => stage.faults.is_empty()) == [true, is_good]
   }
+}
+
+test "a thread is no part of a ridge, and is blamed for leaving a fin" {
+  thread = (End.b, Action.thread(Thread { diameter: 20, pitch: 1 }, 8.5))
+  expect found_in_steps([grip_a, (:b, :groove(18, 10, 16.5)), thread, (:b, :grip(33.5, false))])
+    == [:step(3, :held_by_fins(7, 20, 1.5), 2)]
+}
+
+test "a tapped center hole is traced to the tap, or to the facing that took its plain mouth" {
+  m10 = Thread { diameter: 10, pitch: 1.5 }
+  tapped: List<(End, Action)> = [grip_a, (:b, :drill(8.5, 20)), (:b, :tap(m10, 17))]
+  supported: (End, Action) = (:a, :grip(25, true))
+  expect found_in_steps(tapped + [(:b, :face(1)), supported])
+    == [:step(4, :tapped_center_hole(m10, 0), 2)]
+  expect found_in_steps(tapped + [(:b, :drill(10, 2)), (:b, :face(1)), supported])
+    == [:step(5, :tapped_center_hole(m10, 1), 4)]
 }

@@ -53,8 +53,8 @@ spec fn is_touched(hold: Hold, ring: Ring, limits: Limits, seat: Mm) -> Bool {
   length_in_jaws(hold, ring, limits) > 0 and ring.diameter == seat
 }
 
-// The ring lies in an unbroken stretch of its outside diameter that's as long as the least wall in
-// the jaws. That stretch may have any bores, and may run out of the jaws.
+// The ring lies in an unbroken, unthreaded stretch of its outside diameter that's as long as the
+// least wall in the jaws. That stretch may have any bores, and may run out of the jaws.
 pub spec fn is_on_long_ridge(shape: Shape, limits: Limits, ring: Ring) -> Bool {
   any from: Mm, to: Mm {
     from <= ring.span.from

@@ -105,8 +105,8 @@ pub fn Shape.along(self, span: Span) -> List<Ring> {
 
 pub fn Shape.widest(self) -> Mm { @rings.map(ring => ring.diameter).max() else 0 }
 
-// The unbroken stretch of one outside diameter that a ring lies in, whatever its bores. The ring
-// may be just a part of one of this shape's.
+// The unbroken stretch of one plain outside diameter that a ring lies in, whatever its bores. The
+// ring may be just a part of one of this shape's.
 pub fn Shape.ridge(self, ring: Ring) -> Span {
   claim result.from <= ring.span.from and ring.span.to <= result.to
   claim every at: Mm {
@@ -115,16 +115,18 @@ pub fn Shape.ridge(self, ring: Ring) -> Span {
 
   claim not @has_outside(result.to, ring.diameter)
   claim every other in @rings {
-    not (other.diameter == ring.diameter and other.span.from < result.from <= other.span.to)
+    not (other.diameter == ring.diameter
+      and other.thread is none
+      and other.span.from < result.from <= other.span.to)
   }
 
   var from = ring.span.from, to = ring.span.to
   for next in @rings {
-    if next.diameter == ring.diameter and next.span.from <= to < next.span.to { to = next.span.to }
+    if next.is_plain(ring.diameter) and next.span.from <= to < next.span.to { to = next.span.to }
   }
 
   for next in reverse @rings {
-    if next.diameter == ring.diameter and next.span.from < from <= next.span.to {
+    if next.is_plain(ring.diameter) and next.span.from < from <= next.span.to {
       from = next.span.from
     }
   }
@@ -132,8 +134,11 @@ pub fn Shape.ridge(self, ring: Ring) -> Span {
   Span { from, to }
 }
 
+fn Ring.is_plain(self, diameter: Mm) -> Bool { @diameter == diameter and @thread is none }
+
+// The bar has this outside diameter here, with no thread on it.
 pub spec fn Shape.has_outside(self, at: Mm, diameter: Mm) -> Bool {
-  @rings.any(ring => ring.span.has(at) and ring.diameter == diameter)
+  @rings.any(ring => ring.span.has(at) and ring.diameter == diameter and ring.thread is none)
 }
 
 // This and `threaded` are the only ways to change a shape.

@@ -155,3 +155,29 @@ test "a drill has to be narrower than a thread's root" {
   expect faults(bar(20, 80), shank + [(:b, :thread(m12, 20)), (:b, :drill(9.81, 5))])
     == [:drill_too_wide(9.81, 9.81), :severed(75)]
 }
+
+test "the jaws may not touch a thread, however much plain metal they have" {
+  stud: List<(End, Action)> = [grip_a, (:b, :thread(m12, 20))]
+  expect faults(bar(12, 60), stud + [(:b, :grip(45, false))]) == []
+  expect faults(bar(12, 60), stud + [(:b, :grip(44.99, false))]) == [:jaws_on_thread(m12, 0.01)]
+}
+
+test "a narrower thread may be between them" {
+  tipped: List<(End, Action)> = [grip_a, (:b, :turn(12, 15)), (:b, :thread(m12, 10))]
+  expect faults(bar(20, 60), tipped + [(:b, :grip(25, false))]) == []
+}
+
+test "a thread that's behind them has to fit the spindle at its full diameter" {
+  stud: List<(End, Action)> = [grip_a, (:b, :thread(Thread { diameter: 39, pitch: 4 }, 10))]
+  expect faults(bar(39, 60), stud + [(:b, :grip(35, false))]) == [:too_wide_for_spindle(39)]
+}
+
+const tapped_hole: List<(End, Action)> = [grip_a, (:b, :drill(8.5, 20)), (:b, :tap(m10, 17))]
+
+test "a center hole has no thread for the depth of the smallest one" {
+  supported: (End, Action) = (:a, :grip(25, true))
+  expect faults(bar(20, 50), tapped_hole + [supported]) == [:tapped_center_hole(m10, 0)]
+  expect faults(bar(20, 50), tapped_hole + [(:b, :drill(10, 2)), supported]) == []
+  expect faults(bar(20, 50), tapped_hole + [(:b, :drill(10, 1.99)), supported])
+    == [:tapped_center_hole(m10, 1.99)]
+}
