@@ -149,6 +149,18 @@ fn explain_fault(fault: Fault, index: Size, review: Review) -> (Text, Text) {
         "The tool travels {mm(run_out)} mm beyond its thread, and meets {met} after {mm(room)} mm.",
       )
     }
+    :spoiled_thread(side, size, cut) => {
+      whole = if side == :outside {
+        "Ø{mm(size.root())} or less"
+      } else {
+        "Ø{mm(size.diameter)} or more"
+      }
+
+      (
+        "It would spoil a thread",
+        "A cut to Ø{mm(cut)} takes only part of the depth of {size.label()}. Cutting it all away takes {whole}.",
+      )
+    }
     :severed(at) => ("The bar is cut in two", "It comes apart {mm(at - start)} mm from end A.")
     :thin_wall(at, wall) => (
       "Too thin a wall",

@@ -124,6 +124,13 @@ test "a tapped center hole is explained, with the tap that spoiled it" {
     == "Step 4: Surface removed too early. Step 3 (Tap M10 × 1.5) takes away metal that this step needs. The center hole's M10 × 1.5 thread starts 0 mm in, and the tailstock needs 2 mm with no thread."
 }
 
+test "a cut that spoils a thread is explained with the size that would clear it" {
+  expect said(shank + [(:b, :thread(m12, 21.5)), (:b, :groove(9.82, 5, 2))])
+    == "Step 4: It would spoil a thread. A cut to Ø9.82 takes only part of the depth of M12 × 1.75. Cutting it all away takes Ø9.81 or less."
+  expect said(blind_hole + [(:b, :tap(m10, 17)), (:b, :drill(9.99, 2))])
+    == "Step 4: It would spoil a thread. A cut to Ø9.99 takes only part of the depth of M10 × 1.5. Cutting it all away takes Ø10 or more."
+}
+
 fn said_of_part(section: Section) -> Text {
   first_said(Plan {
     bar: rod,

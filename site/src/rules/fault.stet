@@ -28,6 +28,7 @@ pub type Fault =
   | other_thread(size: Thread, found: Thread)
   | nothing_to_thread(side: Side, size: Thread, length: Mm)
   | run_out_blocked(side: Side, run_out: Mm, room: Mm, found: Mm)
+  | spoiled_thread(side: Side, size: Thread, cut: Mm)
   | severed(at: Mm)
   | thin_wall(at: Mm, wall: Mm)
 
@@ -55,6 +56,7 @@ table Kind         | lifetime: Lifetime {
   wrong_surface    | :step
   other_thread     | :step
   run_out          | :step
+  spoiled_thread   | :step
   severed          | :always
   thin_wall        | :always
 }
@@ -80,6 +82,7 @@ table kind(fault: Fault) -> Kind {
   :wrong_surface(_, _, _)                        => :wrong_surface
   :other_thread(_, _)                            => :other_thread
   :run_out_blocked(_, _, _, _)                   => :run_out
+  :spoiled_thread(_, _, _)                       => :spoiled_thread
   :severed(_)                                    => :severed
   :thin_wall(_, _)                               => :thin_wall
 }

@@ -46,6 +46,11 @@ pub fn Cut.reaches(self, at: Mm, diameter: Mm) -> Bool {
   @span.has(at) and if @side == :outside { diameter >= @diameter } else { diameter < @diameter }
 }
 
+// Whether a cut takes the whole depth of a thread that's on its own side of the metal.
+fn Cut.clears(self, size: Thread) -> Bool {
+  if @side == :outside { @diameter <= size.root() } else { @diameter >= size.diameter }
+}
+
 // A thread to cut along a span, on the outside or with a tap.
 pub data Threading { span: Span, side: Side, size: Thread }
 
@@ -193,27 +198,32 @@ pub fn Shape.reached_by(self, cut: Cut) -> List<Ring> {
   })
 }
 
+// A thread that a cut would take only a part of the depth of.
+pub fn Shape.spoiled_by(self, cut: Cut) -> Thread? {
+  ring = try @rings.first_where(it => it.is_touched_by(cut) and it.thread_left_by(cut) is not none)
+  ring.thread_on(cut.side)
+}
+
 fn Ring.is_touched_by(self, cut: Cut) -> Bool {
   @span.overlap(cut.span) > 0
     and if cut.side == :outside { cut.diameter < @diameter } else { cut.diameter > @bore }
 }
 
-// What's left of a ring. A thread stays until its whole depth has been cut away.
 fn Ring.without(self, cut: Cut) -> List<Ring> {
   if not @is_touched_by(cut) { return [self] }
   span = @span.within(cut.span)
   under = match cut.side {
-    :outside => {
-      is_cleared = @thread is some(size) and cut.diameter <= size.root()
-      Ring { ..self, span, diameter: cut.diameter, thread: if is_cleared { none } else { @thread } }
-    }
-    :inside => {
-      is_cleared = @tapped is some(size) and cut.diameter >= size.diameter
-      Ring { ..self, span, bore: cut.diameter, tapped: if is_cleared { none } else { @tapped } }
-    }
+    :outside => Ring { ..self, span, diameter: cut.diameter, thread: @thread_left_by(cut) }
+    :inside => Ring { ..self, span, bore: cut.diameter, tapped: @thread_left_by(cut) }
   }
 
   @around(under)
+}
+
+// A thread stays until its whole depth has been cut away.
+fn Ring.thread_left_by(self, cut: Cut) -> Thread? {
+  size = try @thread_on(cut.side)
+  if cut.clears(size) { none } else { size }
 }
 
 fn Ring.threaded(self, threading: Threading) -> List<Ring> {

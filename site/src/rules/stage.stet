@@ -169,6 +169,8 @@ fn tool_faults(
     faults += threading_faults(before.shape, wanted, cut.span)
   } else if not before.shape.is_touched_by(cut) {
     faults.push(:cuts_air)
+  } else if before.shape.spoiled_by(cut) is some(size) {
+    faults.push(:spoiled_thread(cut.side, size, cut.diameter))
   }
 
   if cut.side == :inside { faults += drill_faults(before.shape, cut) }

@@ -181,3 +181,34 @@ test "a center hole has no thread for the depth of the smallest one" {
   expect faults(bar(20, 50), tapped_hole + [(:b, :drill(10, 1.99)), supported])
     == [:tapped_center_hole(m10, 1.99)]
 }
+
+const bolt_blank = shank + [(:b, :thread(m12, 21.5))]
+
+test "a groove down to the root leaves plain metal, and a shallower one spoils the thread" {
+  grooved = bolt_blank + [(:b, :groove(9.81, 5, 2))]
+  expect faults(bar(20, 80), grooved) == [] and thread_lengths(bar(20, 80), grooved) == [14.5, 5]
+  expect faults(bar(20, 80), bolt_blank + [(:b, :groove(9.82, 5, 2))])
+    == [:spoiled_thread(:outside, m12, 9.82)]
+}
+
+test "a turn that only meets the crests has nothing to cut" {
+  expect faults(bar(20, 80), bolt_blank + [(:b, :turn(12, 10))]) == [:cuts_air]
+  expect faults(bar(20, 80), bolt_blank + [(:b, :turn(12, 30))]) == []
+  expect faults(bar(20, 80), bolt_blank + [(:b, :turn(11.99, 10))])
+    == [:spoiled_thread(:outside, m12, 11.99)]
+}
+
+test "facing and parting off shorten a thread" {
+  cuts: List<(Action, Mm)> = [(:face(1), 20.5), (:part_off(10), 10)]
+  for (cut, left) in cuts {
+    expect faults(bar(20, 80), bolt_blank + [(:b, cut)]) == []
+    expect thread_lengths(bar(20, 80), bolt_blank + [(:b, cut)]) == [left]
+  }
+}
+
+test "a drill clears a tapped thread, spoils it, or goes by without touching it" {
+  expect faults(bar(20, 50), tapped_hole + [(:b, :drill(10, 2))]) == []
+  expect faults(bar(20, 50), tapped_hole + [(:b, :drill(9.99, 2))])
+    == [:spoiled_thread(:inside, m10, 9.99)]
+  expect faults(bar(20, 50), tapped_hole + [(:b, :drill(8.5, 30))]) == []
+}
