@@ -214,6 +214,25 @@ fn explain_mismatch(mismatch: Mismatch, plan: Plan, review: Review) -> (Text, Te
       right = if wanted == 0 { "it solid" } else { "Ø{mm(wanted)}" }
       ("Section {section + 1} has the wrong bore", "The steps leave {left} where you want {right}.")
     }
+    :thread(index, _, side, actual) => {
+      section = plan.sections[index]
+      (kind, wanted) = if side == :outside {
+        ("outside thread", section.thread())
+      } else {
+        ("tapped thread", section.tapped)
+      }
+
+      verdict = if actual is none {
+        "is missing its"
+      } else if wanted is none {
+        "has an unwanted"
+      } else {
+        "has the wrong"
+      }
+
+      (left, right) = (actual?.label() else "no thread", wanted?.label() else "no thread")
+      ("Section {index + 1} {verdict} {kind}", "The steps leave {left} where you want {right}.")
+    }
   }
 }
 

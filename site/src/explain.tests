@@ -170,7 +170,7 @@ fn expect_explained(plan: Plan, limits: Limits) {
 // A generated plan seldom gets past its first grip, so these are a real one's steps in every order
 // that one move gives.
 test "so can those of a plan that's out of order, whose cause always took some metal" {
-  example = each(examples.nozzle, examples.bushing, examples.shaft)
+  example = each(examples.nozzle, examples.bushing, examples.shaft, examples.bolt)
   for from in 0..example.steps.size {
     for to in 0..example.steps.size {
       var plan = copy example

@@ -1,8 +1,8 @@
 // Plans with threads, on the page.
-import test_tabs { css }
-import ./helpers { open_with }
-import ./rules/examples { numbered }
-import ./rules/plan { Bar, Plan }
+import test_tabs { css, open_tab, role }
+import ./helpers { enter, findings, open_with, start_from }
+import ./rules/examples { bolt, numbered }
+import ./rules/plan { Bar, Plan, Section }
 import ./rules/thread { Thread }
 
 with test_tabs
@@ -27,4 +27,90 @@ test "a grip on a thread names the step that cut it, and a move cures it" {
   expect tab.count(css(".chuck.faulty")) == 1
   tab.click("Move step 3 after step 6")
   expect tab.count(css(".step-row.passes")) == 6
+}
+
+test "the bolt is clean, and its card has the thread in its step and in the finished part" {
+  tab = open_tab("/")
+  start_from(tab, "A bolt with a thread")
+  enter(tab, "Your name", "Ada")
+  expect tab.is_visible("The plan is clean")
+  tab.click("Submit to the steward")
+  expect tab.texts(css(".step-words"))[2] == "Thread M12 × 1.75 for 21.5 mm from end B"
+  expect tab.texts(css(".part li")) == ["Ø20 × 8", "Ø12 × 3.5", "Ø12 × 21.5, threaded M12 × 1.75"]
+
+  // The tool travels 25 mm with its run-out, and 55 mm of bar is out of the jaws.
+  expect tab.texts(css(".operations li:nth-child(3) .gauge b"))[2] == "30 mm"
+}
+
+test "a thread that's different, unwanted or missing is a problem that gives both" {
+  tab = open_with(Plan { ..bolt, member: "Ada" })
+  tab.click(role(:tab, "Finished part"))
+  enter(tab, "Pitch of section 3", "1.5")
+  expect tab.texts(css(".finding-words")) == [
+    "Section 3 has the wrong outside thread The steps leave M12 × 1.75 where you want M12 × 1.5.",
+  ]
+  tab.click("Outside thread on section 3")
+  tab.click("Outside thread on section 2")
+  expect tab.texts(css(".finding-words")) == [
+    "Section 2 is missing its outside thread The steps leave no thread where you want M12 × 1.75.",
+    "Section 3 has an unwanted outside thread The steps leave M12 × 1.75 where you want no thread.",
+  ]
+  expect tab.texts(css(".sections .faulty .step-number")) == ["2", "3"]
+  expect tab.count(css(".fault-mark")) == 2
+}
+
+const m12 = Thread { diameter: 12, pitch: 1.75 }
+
+const nut = Plan {
+  title: "Nut",
+  member: "Ada",
+  bar: Bar { material: :brass, diameter: 16, length: 12 },
+  steps: numbered([(:a, :grip(10, false)), (:b, :drill(10.2, 12)), (:b, :tap(m12, 12))]),
+  sections: [Section { length: 12, diameter: 16, bore: 10.2, tapped: m12 }],
+}
+
+test "a nut is made in one grip" {
+  tab = open_with(nut)
+  expect tab.is_visible("The plan is clean")
+  tab.click("Submit to the steward")
+  expect tab.texts(css(".part li")) == ["Ø16 × 12, bore 10.2, tapped M12 × 1.75"]
+  expect tab.texts(css(".gauge dd")).last() == "13.5 mm inside a tap may pass"
+  expect tab.count(css(".gauge.over")) == 0
+}
+
+test "each of a section's tap fields is compared with the steps" {
+  tab = open_with(nut)
+  tab.click(role(:tab, "Finished part"))
+  enter(tab, "Tap diameter of section 1", "12.01")
+  expect findings(tab) == ["Section 1 has the wrong tapped thread"]
+  enter(tab, "Tap pitch of section 1", "1.5")
+  expect tab.is_visible("The steps leave M12 × 1.75 where you want M12.01 × 1.5.")
+  tab.click("Tapped hole in section 1")
+  expect findings(tab) == ["Section 1 has an unwanted tapped thread"]
+  tab.click("Tapped hole in section 1")
+  expect tab.is_visible("The plan is clean")
+}
+
+test "a pitch that isn't a valid size stops Submit" {
+  tab = open_with(nut)
+  tab.click(role(:tab, "Finished part"))
+  enter(tab, "Tap pitch of section 1", "1.755")
+  tab.press_in("Submit to the steward", "enter")
+  expect tab.address() == "/" and findings(tab) == ["That isn't a valid size"]
+}
+
+test "a plan keeps its threads through a reload, and through Download and Open" {
+  plan = each(Plan { ..bolt, member: "Ada" }, nut)
+  tab = open_with(plan)
+  enter(tab, "Your name", "Grace")
+  listed = tab.texts(css(".step-words"))
+  expect listed[2].contains("M12 × 1.75")
+  tab.reload()
+  tab.click("Download")
+  other = open_tab("/", browser: "steward")
+  other.add_file("plan.json", "application/json", tab.downloads()[0].body)
+  other.type(css("input[type=file]"), "plan.json")
+  for opened in [tab, other] {
+    expect opened.texts(css(".step-words")) == listed and opened.is_visible("The plan is clean")
+  }
 }

@@ -1,10 +1,19 @@
 // Says what the parts of a plan are, in a machinist's words.
 import ./rules/measure { mm }
-import ./rules/plan { Bar, Step }
+import ./rules/plan { Bar, Section, Step }
 
 pub fn bar_summary(bar: Bar) -> Text {
   tube = if bar.bore > 0 { " tube with a Ø{mm(bar.bore)} bore" } else { "" }
   "{bar.material.label}{tube}, Ø{mm(bar.diameter)} × {mm(bar.length)} mm"
+}
+
+pub fn section_summary(section: Section) -> Text {
+  var summary = "Ø{mm(section.diameter)} × {mm(section.length)}"
+  if section.thread() is some(size) { summary += ", threaded {size.label()}" }
+  if section.bore > 0 { summary += ", bore {mm(section.bore)}" }
+  if section.tapped is some(size) { summary += ", tapped {size.label()}" }
+
+  summary
 }
 
 pub fn step_title(step: Step) -> Text {

@@ -51,7 +51,8 @@
 }
 
 .recheck-note { min-height: 1.3rem; margin: .3rem 0; color: var(--muted-foreground); font-size: .85rem; text-align: end }
-.add-step { display: grid; grid-template-columns: repeat(3, 1fr); gap: .4rem }
+.add-step { display: grid; grid-template-columns: repeat(4, 1fr); gap: .4rem }
+.add-step button { gap: .2rem; padding-inline: .3rem }
 
 .step-editor { display: grid; gap: .4rem; padding: .2rem .6rem .4rem 0 }
 .step-editor > footer { display: flex; flex-wrap: wrap; align-items: center; justify-content: space-between }
@@ -85,7 +86,13 @@
 .sections { display: grid; gap: .4rem; margin: 0; padding: 0; list-style: none }
 .sections li { margin: 0 }
 .sections .step-number { margin-bottom: .2rem }
-.sections li:not(:first-child) .caption { display: none }
+.sections li:not(:first-child) .sizes .caption { display: none }
+.section-threads { display: flex; flex-wrap: wrap; gap: .3rem .5rem; margin: .3rem 2.5rem .3rem 2.2rem }
+.thread-fields { display: flex; align-items: end; gap: .5rem }
+.thread-fields:has(:checked) { width: 100% }
+.thread-fields > label:first-child { flex: none; font-size: .85rem; font-weight: 400 }
+.thread-fields:has(:checked) > label:first-child { width: 7.6rem; margin-bottom: .4rem }
+.thread-fields .size-field { flex: 0 1 6rem; min-width: 0 }
 
 .toolbar { display: flex; gap: .1rem; margin-inline: -.4rem }
 .toolbar .end { margin-inline-start: auto }

@@ -24,6 +24,7 @@ pub view Toolbar() {
       <menus.MenuItem on.click={open_example(examples.shaft)}>
         "A shaft on the tailstock"
       </menus.MenuItem>
+      <menus.MenuItem on.click={open_example(examples.bolt)}>"A bolt with a thread"</menus.MenuItem>
       <menus.MenuItem on.click={open_example(examples.nozzle)}>
         "A nozzle with a mistake"
       </menus.MenuItem>

@@ -1,6 +1,7 @@
 // Plans to start from. The nozzle has a mistake on purpose, to show what the form finds.
 import ./measure { End }
 import ./plan { Action, Bar, Plan, Section, Step }
+import ./thread { Thread }
 
 pub fn numbered(actions: [(End, Action)]) -> List<Step> {
   List.filled_by(actions.size, i => Step { id: i + 1, end: actions[i].0, action: actions[i].1 })
@@ -72,5 +73,21 @@ pub const shaft = Plan {
     Section { length: 1.5, diameter: 10.5 },
     Section { length: 3, diameter: 12 },
     Section { length: 5, diameter: 12, bore: 3 },
+  ],
+}
+
+pub const bolt = Plan {
+  title: "M12 bolt",
+  bar: Bar { material: :steel, diameter: 20, length: 80 },
+  steps: numbered([
+    (:a, :grip(25, false)),
+    (:b, :turn(12, 25)),
+    (:b, :thread(Thread { diameter: 12, pitch: 1.75 }, 21.5)),
+    (:b, :part_off(33)),
+  ]),
+  sections: [
+    Section { length: 8, diameter: 20 },
+    Section { length: 3.5, diameter: 12 },
+    Section { length: 21.5, diameter: 12, pitch: 1.75 },
   ],
 }

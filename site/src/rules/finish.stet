@@ -1,7 +1,8 @@
 // Compares the shape that a plan leaves with the finished dimensions that the member asked for.
 import ./measure { End, Mm, Span }
 import ./plan { Plan, Section }
-import ./shape { Ring, Shape }
+import ./shape { Ring, Shape, Side }
+import ./thread { Thread }
 
 // `place` is where the section is wrong, and `actual` is the size that the steps leave there.
 pub type Mismatch =
@@ -9,13 +10,22 @@ pub type Mismatch =
   | gap(place: Span)
   | diameter(section: Size, place: Span, actual: Mm)
   | bore(section: Size, place: Span, actual: Mm)
+  | thread(section: Size, place: Span, side: Side, actual: Thread?)
 
 pub fn Mismatch.section(self) -> Size? {
-  if self is :diameter(section, _, _) | :bore(section, _, _) { section } else { none }
+  if self is :diameter(section, _, _) | :bore(section, _, _) | :thread(section, _, _, _) {
+    section
+  } else {
+    none
+  }
 }
 
 pub fn Mismatch.place(self) -> Span? {
-  if self is :gap(place) | :diameter(_, place, _) | :bore(_, place, _) { place } else { none }
+  if self is :gap(place) | :diameter(_, place, _) | :bore(_, place, _) | :thread(_, place, _, _) {
+    place
+  } else {
+    none
+  }
 }
 
 pub fn total_length(sections: [Section]) -> Mm { sections.sum(section => Mm(section.length)) }
@@ -25,17 +35,26 @@ pub fn lay_out(sections: [Section], start: Mm) -> List<Ring> {
   claim result.size == sections.size
   claim every i, section in sections {
     from = start + total_length(sections[..i])
-    Ring { span, diameter, bore, .. } = result[i]
+    Ring { span, diameter, bore, thread, tapped } = result[i]
     span.from == from
       and span.to == from + section.length
       and diameter == section.diameter
       and bore == section.bore
+      and thread == section.pitch.map(pitch => Thread { diameter: section.diameter, pitch })
+      and tapped == section.tapped
   }
 
   var rings = List<Ring>(), from = start
   for section in sections {
     span = Span { from, to: from + section.length }
-    rings.push(Ring { span, diameter: section.diameter, bore: section.bore })
+    rings.push(Ring {
+      span,
+      diameter: section.diameter,
+      bore: section.bore,
+      thread: section.thread(),
+      tapped: section.tapped,
+    })
+
     from = span.to
   }
 
@@ -101,6 +120,14 @@ fn section_mismatches(section: Size, wanted: Ring, shape: Shape) -> List<Mismatc
     found.push(:bore(section, ring.span.within(wanted.span), ring.bore))
   }
 
+  if rings.first_where(it => it.thread != wanted.thread) is some(ring) {
+    found.push(:thread(section, ring.span.within(wanted.span), :outside, ring.thread))
+  }
+
+  if rings.first_where(it => it.tapped != wanted.tapped) is some(ring) {
+    found.push(:thread(section, ring.span.within(wanted.span), :inside, ring.tapped))
+  }
+
   found
 }
 
@@ -111,11 +138,14 @@ spec fn has_no_gap(shape: Shape) -> Bool {
 spec fn agrees(ring: Ring, wanted: Ring) -> Bool {
   ring.span.to <= wanted.span.from
     or wanted.span.to <= ring.span.from
-    or (ring.diameter == wanted.diameter and ring.bore == wanted.bore)
+    or (ring.diameter == wanted.diameter
+      and ring.bore == wanted.bore
+      and ring.thread == wanted.thread
+      and ring.tapped == wanted.tapped)
 }
 
-// The shape is as long as the sections, has no gap, and all along each section has that diameter
-// and that bore.
+// The shape is as long as the sections, has no gap, and all along each section has that diameter,
+// that bore and just those threads.
 pub spec fn is_as_drawn(shape: Shape, sections: [Section]) -> Bool {
   shape.span().length() == total_length(sections)
     and has_no_gap(shape)

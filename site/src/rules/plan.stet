@@ -36,8 +36,17 @@ pub type Action =
 // A step names its own end, so it means the same cut wherever it's moved to.
 pub data Step { key id: Int, end: End, action: Action }
 
-// One stretch of the finished part. They're listed from end A.
-pub data Section { length: Dimension, diameter: Dimension, bore: Allowance = 0 }
+// One stretch of the finished part. They're listed from end A. `pitch` is that of an outside
+// thread, and `bore` is the drilled size even if it's tapped.
+pub data Section {
+  length: Dimension,
+  diameter: Dimension,
+  bore: Allowance = 0,
+  pitch: Dimension? = none,
+  tapped: Thread? = none,
+}
+
+pub fn Section.thread(self) -> Thread? { Thread { diameter: @diameter, pitch: try @pitch } }
 
 // The whole plan is checked and drawn at each change, which a far longer one would make too slow.
 pub const most_rows = 60

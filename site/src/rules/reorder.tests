@@ -1,4 +1,4 @@
-import ./examples { bushing, nozzle, numbered, shaft }
+import ./examples { bolt, bushing, nozzle, numbered, shaft }
 import ./limits { Limits }
 import ./plan { Bar, Section }
 import ./problems { problems }
@@ -20,7 +20,7 @@ test "a cut that has strayed past a grip goes back" {
 }
 
 test "whichever step is out of place, a move is offered only if every step then passes" {
-  example = each(nozzle, bushing, shaft)
+  example = each(nozzle, bushing, shaft, bolt)
   var offered = 0
   for from in 0..example.steps.size {
     for to in 0..example.steps.size {

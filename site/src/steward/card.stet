@@ -9,12 +9,11 @@ import ../explain { explain }
 import ../layout { Layout }
 import ../planner/gauges { Gauges }
 import ../rules/desk { Card }
-import ../rules/measure { mm }
 import ../rules/plan { Plan }
 import ../rules/problems { Problem, problems }
 import ../rules/review { Review }
 import ../shop
-import ../wording { bar_summary, step_detail, step_title }
+import ../wording { bar_summary, section_summary, step_detail, step_title }
 import ./decision { Decision }
 
 pub view CardScreen(number: Int) at "/cards/{number}" in Layout {
@@ -107,8 +106,7 @@ view Part(plan: Plan, review: Review) {
       <h2>"Finished, from end A"</h2>
       <ol>
         for i, section in plan.sections key i {
-          bore = if section.bore > 0 { ", bore {mm(section.bore)}" } else { "" }
-          <li>"Ø{mm(section.diameter)} × {mm(section.length)}{bore}"</li>
+          <li>{section_summary(section)}</li>
         }
       </ol>
     </div>
