@@ -1,6 +1,6 @@
 // Plans with threads, on the page.
 import test_tabs { css, open_tab, role }
-import ./helpers { enter, findings, open_with, start_from }
+import ./helpers { dimensions, enter, findings, open_with, start_from }
 import ./rules/examples { bolt, numbered }
 import ./rules/plan { Bar, Plan, Section }
 import ./rules/thread { Thread }
@@ -113,4 +113,20 @@ test "a plan keeps its threads through a reload, and through Download and Open" 
   for opened in [tab, other] {
     expect opened.texts(css(".step-words")) == listed and opened.is_visible("The plan is clean")
   }
+}
+
+test "a thread is drawn, with its size, from the step that cuts it" {
+  tab = open_with(bolt)
+  tab.click("Step 2: Turn to Ø12")
+  expect dimensions(tab) == ["Ø20 × 55", "Ø12 × 25"] and tab.count(css(".workpiece .thread")) == 0
+  tab.click("Next step")
+  expect dimensions(tab) == ["Ø20 × 55", "Ø12 × 3.5", "Ø12 × 21.5 M12 × 1.75"]
+  expect tab.count(css(".workpiece .thread")) == 1 and tab.count(css(".thumbnail .thread")) == 2
+}
+
+test "so is a tapped hole" {
+  tab = open_with(nut)
+  tab.click(role(:tab, "Finished part"))
+  expect dimensions(tab) == ["Ø16 × 12 bore 10.2 tap M12 × 1.75"]
+  expect tab.count(css(".workpiece .tapped")) == 1 and tab.count(css(".workpiece .thread")) == 0
 }

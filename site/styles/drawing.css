@@ -21,6 +21,9 @@
 .scene { width: 100%; font-size: 16px; text-anchor: middle; font-variant-numeric: tabular-nums }
 
 .metal .body { fill: var(--metal) }
+.thread .shade { fill: black; opacity: .4 }
+.thread .turns { stroke: black; stroke-width: 1.6; opacity: .45 }
+.tapped .turns { stroke: var(--metal); stroke-width: 1.4; opacity: .5 }
 .offcut { opacity: .35 }
 .ghost-edge { fill: none; stroke: var(--ground); stroke-width: 3; opacity: .45 }
 .ghost-line { fill: none; stroke: var(--ghost); stroke-width: 1.4; stroke-dasharray: 6 4 }

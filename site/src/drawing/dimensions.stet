@@ -2,9 +2,10 @@
 import ../rules/measure { End, mm }
 import ../rules/shape { Ring, Shape }
 import ./frame { Frame, bores, outsides }
-import ./labels { place_labels }
+import ./labels { place_labels, thread_lines }
 
-// A chain of dimensions at the height `y`, with each stretch's length, diameter and bore under it.
+// A chain of dimensions at the height `y`, with each stretch's length, diameter, bore and threads
+// under it.
 pub view Dimensions(rings: [Ring], frame: Frame, y: F64, width: F64) {
   <g class="dimensions">
     for i, label in place_labels(rings, frame, width) key i {
@@ -19,6 +20,9 @@ pub view Dimensions(rings: [Ring], frame: Frame, y: F64, width: F64) {
         <tspan x={label.x} dy="1.25em">"× {mm(ring.span.length())}"</tspan>
         if ring.bore > 0 {
           " " <tspan x={label.x} dy="1.25em">"bore {mm(ring.bore)}"</tspan>
+        }
+        for line in thread_lines(ring) {
+          " " <tspan x={label.x} dy="1.25em" class="diameter">{line}</tspan>
         }
       </text>
     }

@@ -35,7 +35,7 @@ pub fn Frame.box(self, span: Span, diameter: Mm) -> Box {
 
 pub type Half = upper | lower
 
-fn Frame.y(self, diameter: Mm, half: Half) -> F64 {
+pub fn Frame.y(self, diameter: Mm, half: Half) -> F64 {
   if half == :upper { @axis - @radius(diameter) } else { @axis + @radius(diameter) }
 }
 
@@ -64,10 +64,21 @@ pub fn Frame.profile(self, rings: [Ring], half: Half) -> Text {
   path
 }
 
-fn short(number: F64) -> Text { number.to_fixed(1) }
+pub fn short(number: F64) -> Text { number.to_fixed(1) }
 
-// The rings as they look from outside, where their bores don't show.
-pub fn outsides(rings: [Ring]) -> List<Ring> { merged(rings.map(ring => Ring { ..ring, bore: 0 })) }
+// The rings as they look from outside, leaving out their bores and threads.
+pub fn outsides(rings: [Ring]) -> List<Ring> {
+  merged(rings.map(ring => Ring { span: ring.span, diameter: ring.diameter, bore: 0 }))
+}
+
+// The rings with the teeth of their threads taken off.
+pub fn cores(rings: [Ring]) -> List<Ring> {
+  rings.map(ring => Ring {
+    span: ring.span,
+    diameter: ring.core_diameter(),
+    bore: ring.core_bore(),
+  })
+}
 
 // The holes, as if they were solid.
 pub fn bores(rings: [Ring]) -> List<Ring> {

@@ -1,7 +1,8 @@
 // Draws metal in half section: the upper half from outside, and the lower half sawn open.
 import ../rules/shape { Cut, Ring, Shape }
 import ../rules/stage { Stage }
-import ./frame { Box, Frame, bores, outsides }
+import ./frame { Box, Frame, bores, cores, outsides }
+import ./teeth { teeth_on }
 
 // The paints that every drawing refers to. The page draws this once.
 pub view Paints() {
@@ -42,12 +43,14 @@ pub view Paints() {
 }
 
 pub view Metal(rings: [Ring], frame: Frame) {
+  solid = cores(rings)
+
   <g class="metal">
     <path
       class="body"
-      d={frame.walls(outsides(rings), :upper) + frame.walls(outsides(rings), :lower)}
+      d={frame.walls(outsides(solid), :upper) + frame.walls(outsides(solid), :lower)}
     />
-    for i, ring in outsides(rings) key i {
+    for i, ring in outsides(solid) key i {
       box = frame.box(ring.span, ring.diameter)
       <rect
         class="outside"
@@ -58,7 +61,7 @@ pub view Metal(rings: [Ring], frame: Frame) {
         fill="url(#sheen)"
       />
     }
-    for i, hole in bores(rings) key i {
+    for i, hole in bores(solid) key i {
       box = frame.box(hole.span, hole.diameter)
       <rect
         class="hole"
@@ -69,8 +72,30 @@ pub view Metal(rings: [Ring], frame: Frame) {
         fill="url(#hollow)"
       />
     }
-    <path class="section" d={frame.walls(rings, :lower)} fill="url(#hatch)"/>
+    <path class="section" d={frame.walls(solid, :lower)} fill="url(#hatch)"/>
+    <Threads rings={rings} frame={frame}/>
   </g>
+}
+
+view Threads(rings: [Ring], frame: Frame) {
+  (outer, inner) = (teeth_on(rings, :outside), teeth_on(rings, :inside))
+
+  if not outer.is_empty() {
+    <g class="thread">
+      <path
+        class="body"
+        d={outer.map(it => it.outline(frame, :upper) + it.outline(frame, :lower)).join("")}
+      />
+      <path class="shade" d={outer.map(it => it.outline(frame, :upper)).join("")}/>
+      <path class="turns" d={outer.map(it => it.turns(frame, :upper)).join("")}/>
+    </g>
+  }
+  if not inner.is_empty() {
+    <g class="tapped">
+      <path class="turns" d={inner.map(it => it.turns(frame, :lower)).join("")}/>
+      <path class="body" d={inner.map(it => it.outline(frame, :lower)).join("")}/>
+    </g>
+  }
 }
 
 // The metal that a cut takes from a shape. A hole doesn't show in the upper half.

@@ -8,13 +8,19 @@ import ../rules/shape { Cut, Ring, Shape }
 import ../rules/stage { Stage, may_pass_jaws }
 import ./dimensions { Axis, Dimensions, Ghost }
 import ./frame { Box, Frame }
+import ./labels { thread_lines }
 import ./machine { Chuck, Tailstock }
 import ./metal { Chips, Metal }
 import ./tool { DrillAtDepth, Tool, partway }
 
 const width = 880.0
-const height = 440.0
 const dimensions_y = 348.0
+
+// There's always room for three lines in a label, and threads can make it five.
+fn height(rings: [Ring]) -> F64 {
+  more_lines = rings.filter(ring => ring.bore > 0).map(ring => thread_lines(ring).size).max() else 0
+  440.0 + F64(more_lines) * 25.0
+}
 
 // Every step is drawn to the scale of the uncut bar, so that they can be compared. `percent` is
 // how far the step has got, if it's being played.
@@ -32,7 +38,12 @@ pub view StepScene(
   frame = Frame.fit(stock.span(), stock.widest(), hold?.end else :a, room)
   (before, after) = (stage.before.shape, stage.after.shape)
 
-  <svg class="scene drawing" viewBox="0 0 {width} {height}" role="img" aria-label={label}>
+  <svg
+    class="scene drawing"
+    viewBox="0 0 {width} {height(after.rings + wanted)}"
+    role="img"
+    aria-label={label}
+  >
     if hold is some(grip) {
       <Chuck
         hold={grip}
@@ -129,7 +140,7 @@ pub view PartScene(shape: Shape, label: Str, wanted: [Ring] = [], wrong: [Span] 
   frame = Frame.fit(span, widest, :a, Box { x: 90.0, y: 70.0, width: 700.0, height: 240.0 })
   whole = frame.box(shape.span(), 0)
 
-  <svg class="scene drawing" viewBox="0 0 {width} {height}" role="img" aria-label={label}>
+  <svg class="scene drawing" viewBox="0 0 {width} {height(all)}" role="img" aria-label={label}>
     <g class="workpiece"><Metal rings={shape.rings} frame={frame}/></g>
     <Ghost rings={wanted} frame={frame}/>
     <Axis shape={shape} frame={frame}/>

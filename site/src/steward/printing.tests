@@ -5,6 +5,7 @@ import ../rules/desk { Desk, Signature }
 import ../rules/examples { numbered }
 import ../rules/measure { End }
 import ../rules/plan { Action, Bar, Plan, Section }
+import ../rules/thread { Thread }
 
 with test_tabs
 
@@ -182,4 +183,40 @@ test "nothing is cut off or covered on the longest card" {
   }
 
   expect boxes.all(box => boxes.count(other => box.overlaps(other)) == 1)
+}
+
+const m10 = Thread { diameter: 10, pitch: 1.5 }
+
+const insert = Plan {
+  title: "Threaded insert",
+  member: "Ada",
+  bar: Bar { material: :brass, diameter: 16, length: 60 },
+  steps: numbered([
+    (:a, :grip(25, false)),
+    (:b, :drill(8.5, 25)),
+    (:b, :tap(m10, 12)),
+    (:b, :thread(Thread { diameter: 16, pitch: 2 }, 22)),
+    (:b, :part_off(20)),
+  ]),
+  sections: [
+    Section { length: 8, diameter: 16, bore: 8.5, pitch: 2 },
+    Section { length: 12, diameter: 16, bore: 8.5, pitch: 2, tapped: m10 },
+  ],
+}
+
+test "both of a section's threads are printed, and their labels fit in the drawing" {
+  tab = printed(approved(insert))
+  expect tab.texts(css(".step-words"))[2..4]
+    == ["Tap M10 × 1.5 for 12 mm from end B", "Thread M16 × 2 for 22 mm from end B"]
+  expect tab.texts(css(".part li")) == [
+    "Ø16 × 8, threaded M16 × 2, bore 8.5",
+    "Ø16 × 12, threaded M16 × 2, bore 8.5, tapped M10 × 1.5",
+  ]
+  expect tab.texts(css(".part .dimension"))
+    == ["Ø16 × 8 bore 8.5 M16 × 2", "Ø16 × 12 bore 8.5 M16 × 2 tap M10 × 1.5"]
+  expect tab.count(css(".part .thread")) == 1 and tab.count(css(".part .tapped")) == 1
+
+  labels = tab.bounding_boxes(css(".part .dimension"))
+  expect labels.all(label => is_inside(label, tab.bounding_box(css(".part .scene"))))
+  expect not labels[0].overlaps(labels[1])
 }
