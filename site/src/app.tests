@@ -3,6 +3,7 @@ import ./helpers { findings, open_with, submit_bushing }
 import ./rules/examples { numbered }
 import ./rules/measure { Dimension, End, Mm }
 import ./rules/plan { Action, Bar, Plan, Section }
+import ./rules/thread { Thread }
 import ./wording { step_title }
 
 with test_tabs
@@ -183,6 +184,9 @@ test "the smallest and the largest sizes can be drawn at every step" {
   bar = Bar { material: :copper, diameter: each(0.01, 2000), length: each(0.01, 2000) }
   steps = numbered([
     (:a, :grip(size, true)),
+    (:b, :thread(Thread { diameter: size, pitch: 0.01 }, size)),
+    (:a, :thread(Thread { diameter: 0.01, pitch: size }, size)),
+    (:b, :tap(Thread { diameter: size, pitch: size }, size)),
     (:b, :groove(size, 0, size)),
     (:a, :drill(size, size)),
     (:b, :turn(size, size)),

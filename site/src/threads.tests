@@ -1,5 +1,5 @@
 // Plans with threads, on the page.
-import test_tabs { css, open_tab, role }
+import test_tabs { BrowserTab, becomes_true, css, open_tab, role, wait }
 import ./helpers { dimensions, enter, findings, open_with, start_from }
 import ./rules/examples { bolt, numbered }
 import ./rules/plan { Bar, Plan, Section }
@@ -129,4 +129,23 @@ test "so is a tapped hole" {
   tab.click(role(:tab, "Finished part"))
   expect dimensions(tab) == ["Ø16 × 12 bore 10.2 tap M12 × 1.75"]
   expect tab.count(css(".workpiece .tapped")) == 1 and tab.count(css(".workpiece .thread")) == 0
+}
+
+// How many turns of thread the large drawing shows.
+fn turns(tab: BrowserTab) -> Int {
+  if tab.count(css(".workpiece .turns")) == 0 { return 0 }
+  path = tab.attribute(css(".workpiece .turns"), "d") else panic("no path")
+  path.bytes.count(it => it == 'M')
+}
+
+// The bolt's 21.5 mm holds 12 turns, and its run-out would add two more. The nut's 12 mm holds 7.
+test "Play cuts a thread a turn at a time, and leaves none in the run-out" {
+  (plan, all) = each((bolt, 12), (nut, 7))
+  tab = open_with(plan)
+  tab.set_frame_rate(20)
+  tab.click("Play")
+  expect becomes_true(10s, () => turns(tab) > 0)
+  expect turns(tab) < all / 2 and tab.count(css(".tool.tap")) == if plan == nut { 1 } else { 0 }
+  always(() => turns(tab) <= all, () => wait(1400ms))
+  expect turns(tab) == all
 }

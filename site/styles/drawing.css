@@ -27,6 +27,7 @@
 .offcut { opacity: .35 }
 .ghost-edge { fill: none; stroke: var(--ground); stroke-width: 3; opacity: .45 }
 .ghost-line { fill: none; stroke: var(--ghost); stroke-width: 1.4; stroke-dasharray: 6 4 }
+.ghost-roots { stroke: var(--ghost); stroke-width: .7; stroke-dasharray: 2 3 }
 
 .thumbnail { width: 5.5rem; flex: none; border-radius: 5px }
 .thumbnail .chips { fill: var(--chips); opacity: .6 }

@@ -3,6 +3,7 @@ import ../rules/measure { End, mm }
 import ../rules/shape { Ring, Shape }
 import ./frame { Frame, bores, outsides }
 import ./labels { place_labels, thread_lines }
+import ./teeth { teeth_on }
 
 // A chain of dimensions at the height `y`, with each stretch's length, diameter, bore and threads
 // under it.
@@ -50,7 +51,11 @@ pub view Ghost(rings: [Ring], frame: Frame) {
   line = frame.profile(outsides(rings), :upper)
     + frame.profile(outsides(rings), :lower)
     + frame.profile(bores(rings), :lower)
+  (outer, inner) = (teeth_on(rings, :outside), teeth_on(rings, :inside))
+  roots = outer.map(it => it.root_line(frame, :upper))
+    + (outer + inner).map(it => it.root_line(frame, :lower))
 
   <path class="ghost-edge" d={line}/>
   <path class="ghost-line" d={line}/>
+  <path class="ghost-roots" d={roots.join("")}/>
 }

@@ -86,6 +86,15 @@ pub view Bit(x: F64, y: F64) {
   </g>
 }
 
+// A threading tool, with the point of its V at this point.
+pub view ThreadingBit(x: F64, y: F64) {
+  <g class="tool" transform="translate({x} {y})">
+    <path class="shank" d="M-15 -22h30v-300h-30Z"/>
+    <path class="insert" d="M0 0l-16 -28h32Z"/>
+    <circle class="screw" cy="-19" r="3.5"/>
+  </g>
+}
+
 // A grooving or parting blade, as wide as `slot`, with its edge at the height `y`.
 pub view Blade(slot: Box, y: F64) {
   <g class="tool">
@@ -108,5 +117,22 @@ pub view Drill(x: F64, y: F64, radius: F64, is_mirrored: Bool) {
         d="M{point + pitch * F64(turn)} {radius}c{pitch / 2.0} 0 {pitch / 2.0} {-radius * 2.0} {pitch} {-radius * 2.0}h{pitch / 2.5}c{-pitch / 2.0} 0 {-pitch / 2.0} {radius * 2.0} {-pitch} {radius * 2.0}Z"
       />
     }
+  </g>
+}
+
+// A tap, which is placed just as a drill is.
+pub view Tap(x: F64, y: F64, radius: F64, is_mirrored: Bool) {
+  (core, tooth) = (radius * 0.8, radius * 0.2)
+  teeth = "l{tooth * 0.7} {tooth}l{tooth * 0.7} {-tooth}".repeat(14)
+
+  <g class="tool tap" transform="translate({x} {y}) scale({if is_mirrored { -1 } else { 1 }} 1)">
+    for flip in [1, -1] {
+      <path
+        class="shank"
+        transform="scale(1 {flip})"
+        d="M0 -1V{core}{teeth}H{beyond + x.abs()}V-1"
+      />
+    }
+    <rect class="flute" y={-tooth} width={radius * 4.5} height={tooth * 2.0} rx={tooth}/>
   </g>
 }

@@ -1,7 +1,7 @@
 // Draws metal in half section: the upper half from outside, and the lower half sawn open.
-import ../rules/shape { Cut, Ring, Shape }
+import ../rules/shape { Cut, Ring, Shape, Threading }
 import ../rules/stage { Stage }
-import ./frame { Box, Frame, bores, cores, outsides }
+import ./frame { Box, Frame, Half, bores, cores, outsides }
 import ./teeth { teeth_on }
 
 // The paints that every drawing refers to. The page draws this once.
@@ -99,11 +99,15 @@ view Threads(rings: [Ring], frame: Frame) {
 }
 
 // The metal that a cut takes from a shape. A hole doesn't show in the upper half.
-pub view Chips(shape: Shape, cut: Cut, frame: Frame) {
-  rings = shape.reached_by(cut)
-  upper = if cut.side == :outside { frame.walls(rings, :upper) } else { "" }
+pub view Chips(shape: Shape, cut: Cut, threading: Threading?, frame: Frame) {
+  upper = if cut.side == :outside { taken(shape, cut, threading, frame, :upper) } else { "" }
 
-  <path class="chips" d={upper + frame.walls(rings, :lower)} fill="url(#chips)"/>
+  <path class="chips" d={upper + taken(shape, cut, threading, frame, :lower)} fill="url(#chips)"/>
+}
+
+fn taken(shape: Shape, cut: Cut, threading: Threading?, frame: Frame, half: Half) -> Text {
+  thread = threading else return frame.walls(shape.reached_by(cut), half)
+  teeth_on(shape.threaded_by(thread), thread.side).map(teeth => teeth.gaps(frame, half)).join("")
 }
 
 // A small picture of the shape after a step, with the chuck on the left.
@@ -115,7 +119,7 @@ pub view Thumbnail(stage: Stage, stock: Shape) {
   <svg class="thumbnail drawing" viewBox="0 0 192 96" aria-hidden="true">
     <Metal rings={stage.after.shape.rings} frame={frame}/>
     if stage.tool is some(cut) {
-      <Chips shape={stage.before.shape} cut={cut} frame={frame}/>
+      <Chips shape={stage.before.shape} cut={cut} threading={stage.threading} frame={frame}/>
     } else if hold is some(grip) {
       width = max(frame.x(grip.face), 0.0)
       <path class="grip-mark" d="M0 0h{width}v8H0zM0 88h{width}v8H0z"/>

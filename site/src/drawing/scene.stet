@@ -4,7 +4,7 @@ import ../rules/hold { Hold }
 import ../rules/limits { Limits }
 import ../rules/measure { Span, mm }
 import ../rules/plan { Step }
-import ../rules/shape { Cut, Ring, Shape }
+import ../rules/shape { Cut, Ring, Shape, Threading }
 import ../rules/stage { Stage, may_pass_jaws }
 import ./dimensions { Axis, Dimensions, Ghost }
 import ./frame { Box, Frame }
@@ -74,7 +74,15 @@ pub fn has_keep_out(step: Step, stage: Stage) -> Bool {
 view Workpiece(step: Step, stage: Stage, frame: Frame, percent: Int?) {
   before = stage.before.shape
   cut = stage.tool.map(whole => partway(step, whole, before, percent else 100))
-  shown = if cut is some(done) and percent is not none {
+  threading = if cut is some(done) {
+    stage.threading.map(whole => Threading { ..whole, span: whole.span.within(done.span) })
+  } else {
+    none
+  }
+
+  shown = if threading is some(done) {
+    before.threaded(done)
+  } else if cut is some(done) and percent is not none {
     before.without(done)
   } else {
     stage.after.shape
@@ -86,8 +94,8 @@ view Workpiece(step: Step, stage: Stage, frame: Frame, percent: Int?) {
   <g class="workpiece"><Metal rings={shown.rings} frame={frame}/></g>
   if cut is some(done) {
     rests_at_depth = percent is none and passes_jaws(step, stage.before.hold, done)
-    if rests_at_depth { <DrillAtDepth cut={done} frame={frame}/> }
-    <Chips shape={before} cut={done} frame={frame}/>
+    if rests_at_depth { <DrillAtDepth step={step} cut={done} frame={frame}/> }
+    <Chips shape={before} cut={done} threading={threading} frame={frame}/>
     if not rests_at_depth {
       <Tool step={step} cut={done} shape={before} frame={frame} is_cutting={percent is not none}/>
     }

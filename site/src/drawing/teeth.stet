@@ -23,6 +23,12 @@ pub fn Teeth.outline(self, frame: Frame, half: Half) -> Text { @zigzag(frame, ha
 // A path around the gaps between them.
 pub fn Teeth.gaps(self, frame: Frame, half: Half) -> Text { @zigzag(frame, half, @crest) }
 
+// A line along the roots, which is how an outline shows a thread.
+pub fn Teeth.root_line(self, frame: Frame, half: Half) -> Text {
+  box = frame.box(@span, 0)
+  "M{short(box.x)} {short(frame.y(@root, half))}H{short(box.right())}"
+}
+
 // A line from each root to the axis, which leans as a right-hand thread does.
 pub fn Teeth.turns(self, frame: Frame, half: Half) -> Text {
   (box, spacing) = (frame.box(@span, 0), @spacing(frame))

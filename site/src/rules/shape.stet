@@ -198,6 +198,11 @@ pub fn Shape.reached_by(self, cut: Cut) -> List<Ring> {
   })
 }
 
+// The stretches that would be newly threaded.
+pub fn Shape.threaded_by(self, threading: Threading) -> List<Ring> {
+  @rings.filter(ring => threading.cuts(ring)).map(ring => ring.part_threaded(threading))
+}
+
 // A thread that a cut would take only a part of the depth of.
 pub fn Shape.spoiled_by(self, cut: Cut) -> Thread? {
   ring = try @rings.first_where(it => it.is_touched_by(cut) and it.thread_left_by(cut) is not none)
@@ -227,12 +232,15 @@ fn Ring.thread_left_by(self, cut: Cut) -> Thread? {
 }
 
 fn Ring.threaded(self, threading: Threading) -> List<Ring> {
-  if not threading.cuts(self) { return [self] }
+  if threading.cuts(self) { @around(@part_threaded(threading)) } else { [self] }
+}
+
+fn Ring.part_threaded(self, threading: Threading) -> Ring {
   span = @span.within(threading.span)
-  @around(match threading.side {
+  match threading.side {
     :outside => Ring { ..self, span, thread: threading.size }
     :inside => Ring { ..self, span, tapped: threading.size }
-  })
+  }
 }
 
 // The part of a ring before a tool, what the tool leaves under it, and the part after it.
