@@ -149,3 +149,10 @@ test "Play cuts a thread a turn at a time, and leaves none in the run-out" {
   always(() => turns(tab) <= all, () => wait(1400ms))
   expect turns(tab) == all
 }
+
+test "a section's tap fields can be read on a phone" {
+  tab = open_with(nut)
+  tab.resize(360, 760)
+  tab.click(role(:tab, "Finished part"))
+  expect not tab.overflows_horizontally(css("html, .thread-fields .size-field"))
+}

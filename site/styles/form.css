@@ -94,6 +94,11 @@
 .thread-fields:has(:checked) > label:first-child { width: 7.6rem; margin-bottom: .4rem }
 .thread-fields .size-field { flex: 0 1 6rem; min-width: 0 }
 
+@media (width < 28rem) {
+  .thread-fields { flex-wrap: wrap; row-gap: 0 }
+  .thread-fields:has(:checked) > label:first-child { width: 100% }
+}
+
 .toolbar { display: flex; gap: .1rem; margin-inline: -.4rem }
 .toolbar .end { margin-inline-start: auto }
 
