@@ -1,12 +1,14 @@
 // What each kind of step does and when it's allowed, from the sizes that the member gave. This is
 // for the claims in stage.stet, and is never run. Keep it apart from the code that it judges.
-import ./good_thread { root_of, solid_outside }
+import ./good_thread {
+  is_newly_threaded, root_of, solid_inside, solid_outside, suits_run_out, suits_thread,
+}
 import ./hold { Hold }
 import ./limits { Limits }
 import ./measure { End, Mm }
 import ./plan { Step }
 import ./safe_hold { is_behind_jaws, is_gripped, is_safe }
-import ./shape { Cut, Shape }
+import ./shape { Cut, Ring, Shape, Side }
 import ./stage { Work }
 import ./thread { Thread }
 import ./walls { is_sound }
@@ -43,11 +45,57 @@ pub spec fn is_path_of(step: Step, shape: Shape, tool: Cut?, limits: Limits) -> 
 }
 
 // A step takes just the metal in its path. Parting off also loses the piece that isn't kept.
+// Threading changes no diameter or bore, since those are measured over the crests.
 pub spec fn is_shaped_by(step: Step, before: Shape, after: Shape, limits: Limits) -> Bool {
   every at: Mm, diameter: Mm {
     is_lost = step.action is :part_off(kept) and distance(before, step.end, at) >= kept.units
-    is_taken = is_lost or is_in_path(step, before, limits, at, diameter)
+    is_cut = thread_cut_by(step) is none and is_in_path(step, before, limits, at, diameter)
+    is_taken = is_lost or is_cut
     after.has_metal(at, diameter) == (before.has_metal(at, diameter) and not is_taken)
+  }
+}
+
+// The side, the size and the length of the thread that a step cuts.
+pub spec fn thread_cut_by(step: Step) -> (Side, Thread, Mm)? {
+  match step.action {
+    :thread(size, length) => (Side.outside, size, Mm(length))
+    :tap(size, length) => (Side.inside, size, Mm(length))
+    else => none
+  }
+}
+
+// Wherever metal is left, it has the threads that it had, less any whose whole depth the step
+// takes, and the one that the step cuts there.
+pub spec fn is_threaded_by(step: Step, before: Shape, after: Shape, limits: Limits) -> Bool {
+  every at: Mm, diameter: Mm, side: Side, size: Thread {
+    is_kept = before.has_thread(at, diameter, side, size)
+      and not clears_thread(step, before, limits, at, side, size)
+    is_new = thread_cut_by(step) is some((its_side, its_size, length))
+      and its_side == side
+      and its_size == size
+      and distance(before, step.end, at) < length.units
+      and before.rings.any(
+        ring => ring.has_metal(at, diameter) and is_newly_threaded(ring, side, size)
+      )
+    after.has_thread(at, diameter, side, size)
+      == (after.has_metal(at, diameter) and (is_kept or is_new))
+  }
+}
+
+spec fn clears_thread(
+  step: Step,
+  shape: Shape,
+  limits: Limits,
+  at: Mm,
+  side: Side,
+  size: Thread,
+) -> Bool {
+  match step.action {
+    :turn(to, _) | :groove(to, _, _) =>
+      side == :outside and to.units <= root_of(size) and is_in_path(step, shape, limits, at, to)
+    :drill(to, _) =>
+      side == :inside and to >= size.diameter and is_in_path(step, shape, limits, at, 0)
+    else => false
   }
 }
 
@@ -98,6 +146,49 @@ spec fn meets_metal(step: Step, shape: Shape, limits: Limits) -> Bool {
   }
 }
 
+// A cut takes all of a thread's depth, or none of it.
+spec fn spoils_no_thread(step: Step, shape: Shape, limits: Limits) -> Bool {
+  every ring in shape.rings {
+    every at: Mm {
+      if ring.span.has(at) {
+        match step.action {
+          :turn(to, _) | :groove(to, _, _) if is_in_path(step, shape, limits, at, to) =>
+            to >= ring.diameter or to.units <= solid_outside(ring)
+          :drill(to, _) if is_in_path(step, shape, limits, at, 0) =>
+            to <= ring.bore or to.units >= solid_inside(ring)
+          else => true
+        }
+      }
+    }
+  }
+}
+
+// How many hundredths of the bar lie between one of its ends and a ring.
+spec fn distance_to(shape: Shape, end: End, ring: Ring) -> Int {
+  if end == :a {
+    ring.span.from.units - shape.span().from.units
+  } else {
+    shape.span().to.units - ring.span.to.units
+  }
+}
+
+// A threading tool or a tap threads something new, and all that it meets suits it. Any other tool
+// takes some metal, and spoils no thread.
+pub spec fn suits_metal(step: Step, shape: Shape, limits: Limits) -> Bool {
+  (side, size, length) = thread_cut_by(step)
+    else return meets_metal(step, shape, limits) and spoils_no_thread(step, shape, limits)
+
+  threads_something = any ring in shape.rings {
+    distance_to(shape, step.end, ring) < length.units and is_newly_threaded(ring, side, size)
+  }
+
+  threads_something and every ring in shape.rings {
+    along = distance_to(shape, step.end, ring)
+    (if along < length.units { suits_thread(ring, side, size) })
+      and (if along < travel(size, length, limits) { suits_run_out(ring, side, size) })
+  }
+}
+
 // A drill or a tap is narrower than the outside, or its thread's root, at every place that it
 // passes.
 spec fn stays_inside(step: Step, shape: Shape, limits: Limits) -> Bool {
@@ -115,13 +206,14 @@ spec fn stays_inside(step: Step, shape: Shape, limits: Limits) -> Bool {
 spec fn spares_tailstock(step: Step, before: Shape, after: Shape, hold: Hold) -> Bool {
   (was, now) = (before.span(), after.span())
   is_end_kept = if hold.end == :a { now.to == was.to } else { now.from == was.from }
-  not hold.has_tailstock or (is_end_kept and step.action is :turn(_, _) | :groove(_, _, _))
+  not hold.has_tailstock
+    or (is_end_kept and step.action is :turn(_, _) | :groove(_, _, _) | :thread(_, _))
 }
 
 pub spec fn can_cut(step: Step, before: Work, after: Shape, limits: Limits) -> Bool {
   hold = before.hold else return false
   clears_chuck(step, before.shape, hold, limits)
-    and meets_metal(step, before.shape, limits)
+    and suits_metal(step, before.shape, limits)
     and stays_inside(step, before.shape, limits)
     and spares_tailstock(step, before.shape, after, hold)
 }

@@ -19,6 +19,8 @@ pub fn Bar.shape(self) -> Shape {
     result.has_metal(at, diameter) == (0 <= at < @length and @bore <= diameter < @diameter)
   }
 
+  claim result.rings.all(ring => ring.thread is none and ring.tapped is none)
+
   Shape.bar(@length, @diameter, @bore)
 }
 

@@ -68,7 +68,7 @@ pub spec fn is_on_long_ridge(shape: Shape, limits: Limits, ring: Ring) -> Bool {
 
 // How much contact one ring gives the jaws.
 pub spec fn length_held(hold: Hold, shape: Shape, limits: Limits, seat: Mm, ring: Ring) -> Int {
-  is_held = ring.diameter == seat and is_on_long_ridge(shape, limits, ring)
+  is_held = ring.diameter == seat and ring.thread is none and is_on_long_ridge(shape, limits, ring)
   if is_held { length_in_jaws(hold, ring, limits) } else { 0 }
 }
 
@@ -82,7 +82,7 @@ pub spec fn is_clamped(hold: Hold, shape: Shape, limits: Limits, seat: Mm) -> Bo
     and every ring in shape.rings {
       is_thick = ring.bore == 0
         or solid_outside(ring) - solid_inside(ring) >= limits.least_gripped_wall.units * 2
-      is_thick or not is_touched(hold, ring, limits, seat)
+      (is_thick and ring.thread is none) or not is_touched(hold, ring, limits, seat)
     }
 }
 
@@ -140,7 +140,8 @@ pub spec fn is_stiff(hold: Hold, shape: Shape, limits: Limits, seat: Mm) -> Bool
 }
 
 // The ring that's farthest from the chuck has a hole that the tailstock's point can sit in. From
-// there the bar goes in for at least the smallest center hole, and is bored that wide all the way.
+// there the bar goes in for at least the smallest center hole, and is bored that wide, with no
+// thread, all the way.
 pub spec fn is_centered(hold: Hold, shape: Shape, limits: Limits) -> Bool {
   smallest = limits.smallest_center_hole
   any tip in shape.rings {
@@ -149,7 +150,8 @@ pub spec fn is_centered(hold: Hold, shape: Shape, limits: Limits) -> Bool {
       and shape.rings.all(ring => beyond(hold, outer_edge(hold, ring), mouth) >= 0)
       and shape.rings.any(ring => beyond(hold, inner_edge(hold, ring), mouth) >= smallest.units)
       and every ring in shape.rings {
-        ring.bore >= smallest or beyond(hold, outer_edge(hold, ring), mouth) >= smallest.units
+        (ring.bore >= smallest and ring.tapped is none)
+          or beyond(hold, outer_edge(hold, ring), mouth) >= smallest.units
       }
   }
 }
@@ -212,6 +214,30 @@ pub proof fn fins_hold_nothing(hold: Hold, shape: Shape, limits: Limits) {
   }
 }
 
+// Neither the jaws nor the tailstock bear on a thread. Wherever there's one between the jaws, wider
+// plain metal holds them off it, and none is tapped as near the tip as the tailstock's point goes.
+pub proof fn nothing_bears_on_a_thread(
+  hold: Hold,
+  shape: Shape,
+  limits: Limits,
+  ring: Ring,
+  at: Mm,
+) {
+  require is_safe(hold, shape, limits) and shape.rings.has(ring) and ring.span.has(at)
+  claim if ring.thread is not none and is_between_jaws(hold, limits, at) {
+    any collar in shape.rings {
+      length_in_jaws(hold, collar, limits) > 0
+        and collar.thread is none
+        and collar.diameter > ring.diameter
+    }
+  }
+
+  spec pin = limits.smallest_center_hole
+  claim if ring.tapped is not none and hold.has_tailstock {
+    if hold.end == :a { at < shape.span().to - pin } else { at >= shape.span().from + pin }
+  }
+}
+
 // The tailstock never sits in a pinprick, or falls into a bore. No metal is in the way of a pin
 // that's as wide and as long as the smallest center hole, and some surrounds the largest.
 pub proof fn tailstock_has_a_hole(hold: Hold, shape: Shape, limits: Limits) {
@@ -266,6 +292,20 @@ pub proof fn nothing_hangs_from_a_slender_neck(
 
     if length_in_jaws(hold, ring, limits) > 0 {
       ring.span.has(last) and is_between_jaws(hold, limits, last)
+    }
+  }
+
+  prove length_in_jaws(hold, collar, limits) > 0
+  prove every widest in shape.rings {
+    if widest.diameter >= collar.diameter {
+      shape.rings.all(other => share_beyond(hold, shape, limits, widest.diameter, neck, other) == 0)
+    }
+  }
+
+  // So they have no contact in front of the neck.
+  prove every widest in shape.rings {
+    if widest.diameter >= collar.diameter {
+      length_touched_beyond(hold, shape, limits, widest.diameter, neck) == 0
     }
   }
 }

@@ -1,5 +1,6 @@
 // The shape of a turned bar. A lathe only makes round things, so a shape is a row of rings, and a
 // point in it is a position along the bar and a diameter.
+import ./good_thread { is_newly_threaded, root_of, thread_of }
 import ./measure { Mm, Span }
 import ./thread { Thread }
 
@@ -73,6 +74,13 @@ pub fn Threading.cuts(self, ring: Ring) -> Bool {
 // The rings run from end A to end B. There's a gap between two if the bar has been cut in two.
 pub type Shape { pub readonly rings: List<Ring> }
   claim are_in_a_row(@rings)
+  claim @rings.all(ring => has_teeth(ring))
+
+// A ring only counts as threaded while some of the thread's depth is left.
+spec fn has_teeth(ring: Ring) -> Bool {
+  (if ring.thread is some(size) { 0 <= root_of(size) < ring.diameter.units })
+    and (if ring.tapped is some(size) { 0 < ring.bore < size.diameter })
+}
 
 spec fn are_in_a_row(rings: [Ring]) -> Bool {
   rings.all(ring => ring.is_real()) and every later in 0..rings.size {
@@ -86,12 +94,23 @@ pub fn Shape.bar(length: Mm, diameter: Mm, bore: Mm) -> Shape {
     result.has_metal(at, across) == (0 <= at < length and 0 <= bore <= across < diameter)
   }
 
+  claim result.rings.all(it => it.thread is none and it.tapped is none)
+
   ring = Ring { span: Span { from: 0, to: length }, diameter, bore }
   Shape { rings: if ring.is_real() { [ring] } else { [] } }
 }
 
 pub fn Shape.has_metal(self, at: Mm, diameter: Mm) -> Bool {
   @rings.any(ring => ring.has_metal(at, diameter))
+}
+
+// There's metal at this point, and that place on the bar has this thread.
+pub spec fn Shape.has_thread(self, at: Mm, diameter: Mm, side: Side, size: Thread) -> Bool {
+  any_has_thread(@rings, at, diameter, side, size)
+}
+
+spec fn any_has_thread(rings: [Ring], at: Mm, diameter: Mm, side: Side, size: Thread) -> Bool {
+  rings.any(ring => ring.has_metal(at, diameter) and thread_of(ring, side) == size)
 }
 
 // From the first metal to the last.
@@ -153,11 +172,22 @@ pub fn Shape.without(self, cut: Cut) -> Shape {
     result.has_metal(at, diameter) == (@has_metal(at, diameter) and not cut.reaches(at, diameter))
   }
 
+  claim every at: Mm, diameter: Mm, side: Side, size: Thread {
+    result.has_thread(at, diameter, side, size)
+      == (@has_thread(at, diameter, side, size) and spares(cut, at, diameter, side, size))
+  }
+
   var rings = List<Ring>()
   for done, ring in @rings {
     invariant every at: Mm, diameter: Mm {
       rings.any(kept => kept.has_metal(at, diameter))
         == (@rings[..done].any(it => it.has_metal(at, diameter)) and not cut.reaches(at, diameter))
+    }
+
+    invariant every at: Mm, diameter: Mm, side: Side, size: Thread {
+      any_has_thread(rings, at, diameter, side, size)
+        == (any_has_thread(@rings[..done], at, diameter, side, size)
+          and spares(cut, at, diameter, side, size))
     }
 
     rings.extend(ring.without(cut))
@@ -166,11 +196,46 @@ pub fn Shape.without(self, cut: Cut) -> Shape {
   Shape { rings }
 }
 
+spec fn spares(cut: Cut, at: Mm, diameter: Mm, side: Side, size: Thread) -> Bool {
+  not cut.reaches(at, diameter) and not (cut.span.has(at) and cut.side == side and cut.clears(size))
+}
+
 pub fn Shape.threaded(self, threading: Threading) -> Shape {
+  claim every at: Mm, diameter: Mm { result.has_metal(at, diameter) == @has_metal(at, diameter) }
+  claim every at: Mm, diameter: Mm, side: Side, size: Thread {
+    result.has_thread(at, diameter, side, size)
+      == @rings.any(ring => ends_with_thread(ring, threading, at, diameter, side, size))
+  }
+
   var rings = List<Ring>()
-  for ring in @rings { rings.extend(ring.threaded(threading)) }
+  for done, ring in @rings {
+    invariant every at: Mm, diameter: Mm {
+      rings.any(kept => kept.has_metal(at, diameter))
+        == @rings[..done].any(it => it.has_metal(at, diameter))
+    }
+
+    invariant every at: Mm, diameter: Mm, side: Side, size: Thread {
+      any_has_thread(rings, at, diameter, side, size)
+        == @rings[..done].any(it => ends_with_thread(it, threading, at, diameter, side, size))
+    }
+
+    rings.extend(ring.threaded(threading))
+  }
 
   Shape { rings }
+}
+
+spec fn ends_with_thread(
+  ring: Ring,
+  threading: Threading,
+  at: Mm,
+  diameter: Mm,
+  side: Side,
+  size: Thread,
+) -> Bool {
+  is_cut_here = threading.span.has(at) and threading.side == side and threading.size == size
+  ring.has_metal(at, diameter)
+    and (thread_of(ring, side) == size or (is_cut_here and is_newly_threaded(ring, side, size)))
 }
 
 pub fn Shape.is_touched_by(self, cut: Cut) -> Bool {

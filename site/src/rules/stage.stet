@@ -1,13 +1,17 @@
 // Carries out one step on paper. A faulty step is still carried out, so that it can be drawn.
 import ./fault { Fault }
-import ./good_step { can_cut, is_good, is_held_after, is_in_path, is_path_of, is_shaped_by }
-import ./good_thread { solid_outside }
+import ./good_step {
+  can_cut, is_good, is_held_after, is_in_path, is_path_of, is_shaped_by, is_threaded_by,
+  suits_metal,
+}
+import ./good_thread { is_in_teeth, solid_outside }
 import ./hold { Hold }
 import ./limits { Limits }
 import ./measure { Mm, Span }
 import ./plan { Step }
 import ./safe_hold { is_behind_jaws, is_between_jaws, is_safe, length_in_jaws }
 import ./shape { Cut, Shape, Side, Threading }
+import ./thread { Thread }
 import ./threading { threading_faults }
 import ./walls { has_no_gap, is_sound, weak_place }
 
@@ -23,9 +27,10 @@ pub fn perform(before: Work, step: Step, limits: Limits) -> Stage {
   claim adds_nothing(before.shape, result.after.shape)
   claim if result.faults.is_empty() { is_harmless(result, limits) }
 
-  // The tool's path, the shape and the grip are those that the step's own sizes give.
+  // The tool's path, the shape, its threads and the grip are those that the step's own sizes give.
   claim is_path_of(step, before.shape, result.tool, limits)
   claim is_shaped_by(step, before.shape, result.after.shape, limits)
+  claim is_threaded_by(step, before.shape, result.after.shape, limits)
   claim is_held_after(step, before, result.after.hold)
 
   // A grip changes no metal, so it's judged on the shape that it finds.
@@ -46,7 +51,7 @@ pub fn perform(before: Work, step: Step, limits: Limits) -> Stage {
   }
 
   var faults = if tool is some(cut) {
-    tool_faults(before, after.shape, step, cut, threading, limits)
+    tool_faults(before, after.shape, step, cut, limits)
   } else {
     []
   }
@@ -64,7 +69,7 @@ pub fn perform(before: Work, step: Step, limits: Limits) -> Stage {
       if ring.span.has(mouth) { after.shape.has_metal(mouth, ring.diameter - 0.01) }
     }
 
-    proof drill_stays_between_jaws(after.shape, hold, cut, limits)
+    proof drill_stays_between_jaws(before.shape, after.shape, hold, cut, limits)
   }
 
   Stage { before, after, tool, threading, faults }
@@ -131,20 +136,9 @@ fn outcome(before: Work, step: Step, tool: Cut?, threading: Threading?) -> Work 
   }
 }
 
-fn tool_faults(
-  before: Work,
-  left: Shape,
-  step: Step,
-  cut: Cut,
-  threading: Threading?,
-  limits: Limits,
-) -> List<Fault> {
+fn tool_faults(before: Work, left: Shape, step: Step, cut: Cut, limits: Limits) -> List<Fault> {
   proved require is_path_of(step, before.shape, cut, limits)
-  proved require match step.action {
-    :drill(size, _) => cut.side == :inside and cut.diameter == size
-    else => cut.side == :outside
-  }
-
+  proved require tool_path(before.shape, step, limits) == cut
   claim result.is_empty() == can_cut(step, before, left, limits)
 
   // The path includes both ends of the tool's travel, and one of those is the nearest to the jaws.
@@ -165,14 +159,7 @@ fn tool_faults(
   shortens = hold.outward(left.span()).to != hold.outward(before.shape.span()).to
   needs_free_end = shortens or step.action is :face(_) | :drill(_, _) | :tap(_, _) | :part_off(_)
   if hold.has_tailstock and needs_free_end { faults.push(:tailstock_in_way) }
-  if threading is some(wanted) {
-    faults += threading_faults(before.shape, wanted, cut.span)
-  } else if not before.shape.is_touched_by(cut) {
-    faults.push(:cuts_air)
-  } else if before.shape.spoiled_by(cut) is some(size) {
-    faults.push(:spoiled_thread(cut.side, size, cut.diameter))
-  }
-
+  faults += metal_faults(before.shape, step, cut, limits)
   if cut.side == :inside { faults += drill_faults(before.shape, cut) }
 
   faults
@@ -181,6 +168,30 @@ fn tool_faults(
 // A drill or a tap from the free end is inside the bar, so it needs no clearance from the jaws.
 pub fn may_pass_jaws(step: Step, hold: Hold) -> Bool {
   step.action is :drill(_, _) | :tap(_, _) and step.end != hold.end and not hold.has_tailstock
+}
+
+fn metal_faults(shape: Shape, step: Step, cut: Cut, limits: Limits) -> List<Fault> {
+  proved require is_path_of(step, shape, cut, limits)
+  proved require tool_path(shape, step, limits) == cut
+  claim result.is_empty() == suits_metal(step, shape, limits)
+
+  if threading_of(shape, step) is some(threading) {
+    return threading_faults(shape, threading, cut.span)
+  }
+
+  if not shape.is_touched_by(cut) { return [:cuts_air] }
+  spoiled = shape.spoiled_by(cut) else return []
+
+  // This is the first place where the tool is over each ring.
+  prove every ring in shape.rings {
+    at = max(ring.span.from, cut.span.from)
+    edge = if cut.side == :outside { cut.diameter } else { Mm(0) }
+    if ring.span.overlap(cut.span) > 0 {
+      ring.span.has(at) and is_in_path(step, shape, limits, at, edge)
+    }
+  }
+
+  [:spoiled_thread(cut.side, spoiled, cut.diameter)]
 }
 
 fn drill_faults(shape: Shape, drill: Cut) -> List<Fault> {
@@ -198,8 +209,16 @@ fn drill_faults(shape: Shape, drill: Cut) -> List<Fault> {
 // The rest of this file says what a step must never do, for the claims above. It's never run.
 
 pub spec fn adds_nothing(before: Shape, after: Shape) -> Bool {
-  every at: Mm, diameter: Mm {
+  fills_no_thread(before, after) and every at: Mm, diameter: Mm {
     before.has_metal(at, diameter) or not after.has_metal(at, diameter)
+  }
+}
+
+// While any metal is left of a thread's teeth, that place still has that same thread.
+spec fn fills_no_thread(before: Shape, after: Shape) -> Bool {
+  every at: Mm, diameter: Mm, side: Side, size: Thread {
+    was_tooth = before.has_thread(at, diameter, side, size) and is_in_teeth(diameter, side, size)
+    if was_tooth and after.has_metal(at, diameter) { after.has_thread(at, diameter, side, size) }
   }
 }
 
@@ -249,11 +268,25 @@ spec fn misses_jaws(shape: Shape, hold: Hold, drill: Cut, limits: Limits) -> Boo
 
 // The bar has no gap, so a drill from its free end can only get between the jaws by way of metal
 // that's there.
-proof fn drill_stays_between_jaws(left: Shape, hold: Hold, drill: Cut, limits: Limits) {
+proof fn drill_stays_between_jaws(
+  whole: Shape,
+  left: Shape,
+  hold: Hold,
+  drill: Cut,
+  limits: Limits,
+) {
   require is_safe(hold, left, limits) and is_sound(left, limits.least_wall)
   require drill.side == :inside and every at: Mm, diameter: Mm {
     is_before_mouth = if hold.end == :a { at < drill.span.to } else { at >= drill.span.from }
-    if left.has_metal(at, diameter) { is_before_mouth and not drill.reaches(at, diameter) }
+    if left.has_metal(at, diameter) { is_before_mouth and whole.has_metal(at, diameter) }
+  }
+
+  require every ring in whole.rings {
+    every at: Mm {
+      if ring.span.has(at) and drill.span.has(at) {
+        drill.diameter < ring.diameter and left.has_metal(at, ring.diameter - 0.01)
+      }
+    }
   }
 
   spec mouth = if hold.end == :a { Mm.units(drill.span.to.units - 1) } else { drill.span.from }

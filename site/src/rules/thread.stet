@@ -1,4 +1,5 @@
 // The size of a metric, right-handed thread, and the figures that follow from it.
+import ./good_thread { root_of }
 import ./measure { Dimension, Mm, mm }
 
 pub data Thread { diameter: Dimension, pitch: Dimension }
@@ -10,7 +11,11 @@ pub fn Thread.coarsest_pitch(self) -> Mm { quarter(@diameter) }
 pub fn Thread.is_too_coarse(self) -> Bool { @pitch > @coarsest_pitch() }
 
 // The diameter at the bottom of an outside thread, which is 1.25 pitches less, rounded down.
-pub fn Thread.root(self) -> Mm { Mm.units(@diameter.units - (@pitch.units * 5).ceil_div(4)) }
+pub fn Thread.root(self) -> Mm {
+  claim result.units == root_of(self)
+
+  Mm.units(@diameter.units - (@pitch.units * 5).ceil_div(4))
+}
 
 // A tap takes a bore that's within a quarter of a pitch of this one.
 pub fn Thread.best_bore(self) -> Mm { @diameter - @pitch }

@@ -1,10 +1,13 @@
 // Checks the metal that a threading tool or a tap meets.
 import ./fault { Fault }
+import ./good_thread { is_newly_threaded, suits_run_out, suits_thread }
 import ./measure { Mm, Span }
 import ./shape { Ring, Shape, Threading }
 
 // `path` is all that the tool travels, which is the thread's length and then its run-out.
 pub fn threading_faults(shape: Shape, threading: Threading, path: Span) -> List<Fault> {
+  claim result.is_empty() == is_well_cut(shape, threading, path)
+
   Threading { span, side, size } = threading
   if size.is_too_coarse() { return [:pitch_too_coarse(size)] }
 
@@ -13,6 +16,13 @@ pub fn threading_faults(shape: Shape, threading: Threading, path: Span) -> List<
   if misfit is some(ring) { return [:wrong_surface(side, size, ring.surface(side))] }
 
   rethreading_faults(shape, threading) + run_out_faults(shape, threading, path)
+}
+
+spec fn is_well_cut(shape: Shape, threading: Threading, path: Span) -> Bool {
+  Threading { span, side, size } = threading
+  shape.rings.any(ring => ring.span.overlap(span) > 0 and is_newly_threaded(ring, side, size))
+    and shape.rings.all(ring => ring.span.overlap(span) == 0 or suits_thread(ring, side, size))
+    and shape.rings.all(ring => ring.span.overlap(path) == 0 or suits_run_out(ring, side, size))
 }
 
 fn passes_over(threading: Threading, ring: Ring) -> Bool {
@@ -39,14 +49,8 @@ fn run_out_faults(shape: Shape, threading: Threading, path: Span) -> List<Fault>
   Threading { span, side, .. } = threading
   in_the_way = shape.along(path).filter(ring => blocks(threading, ring))
   first = in_the_way.min_by(ring => gap(span, ring.span)) else return []
-  [
-    :run_out_blocked(
-      side,
-      path.length() - span.length(),
-      gap(span, first.span),
-      first.surface(side),
-    ),
-  ]
+  run_out = path.length() - span.length()
+  [:run_out_blocked(side, run_out, gap(span, first.span), first.surface(side))]
 }
 
 fn blocks(threading: Threading, ring: Ring) -> Bool {
