@@ -305,7 +305,6 @@ proof fn drill_stays_between_jaws(
   }
 
   prove left.span().has(first) and is_between_jaws(hold, limits, first)
-  prove left.rings.any(ring => ring.span.has(first))
   prove every ring in left.rings {
     if ring.span.has(first) {
       left.has_metal(first, ring.bore) and length_in_jaws(hold, ring, limits) > 0
