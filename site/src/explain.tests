@@ -160,7 +160,8 @@ test "every problem of any plan can be explained, and its cause comes before it"
 fn expect_explained(plan: Plan, limits: Limits) {
   review = Review(plan.bar, plan.steps, limits)
   for problem in problems(plan, review) {
-    expect not explain(problem, plan, review).detail.is_empty()
+    detail = explain(problem, plan, review).detail
+    expect not detail.is_empty() and not detail.has('-')
     if problem is :step(index, _, some(cause)) {
       expect cause < index and review.shape_after(cause + 1) != review.shape_after(cause)
     }
@@ -176,6 +177,42 @@ test "so can those of a plan that's out of order, whose cause always took some m
       var plan = copy example
       plan.move_step(from, to)
       expect_explained(plan, Limits {})
+    }
+  }
+}
+
+// These suit a Ø12 tube, or each other, so that threads get cut, cut into and gripped.
+const thread_work: List<Action> = [
+  :grip(25, false),
+  :grip(40, true),
+  :face(3),
+  :part_off(30),
+  :turn(11, 8),
+  :turn(9, 12),
+  :groove(9.81, 9, 2),
+  :drill(5.5, 4),
+  :drill(6, 3),
+  :drill(10.2, 20),
+  :thread(m12, 8),
+  :thread(m12, 24),
+  :thread(Thread { diameter: 9, pitch: 2 }, 6),
+  :thread(Thread { diameter: 12, pitch: 9 }, 6),
+  :tap(Thread { diameter: 6, pitch: 1 }, 50),
+  :tap(m12, 10),
+]
+
+test "so can those of any three steps with threads, and none has a figure below zero" {
+  set_time_limit(120s)
+  first = (End.b, thread_work[each(0..thread_work.size)])
+  for second in thread_work {
+    for third in thread_work {
+      for end in End.all {
+        actions: List<(End, Action)> = [grip_a, first, (:b, second), (end, third)]
+        expect_explained(
+          Plan { bar: Bar { ..rod, diameter: 12, length: 60, bore: 5 }, steps: numbered(actions) },
+          Limits {},
+        )
+      }
     }
   }
 }
