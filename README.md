@@ -36,6 +36,7 @@ Threads are metric and right-handed, and the steward judges their fit. A size re
 The ticket left these open:
 
 - **A tap has to be narrower than the outside in its run-out too,** as a drill does at every place that it passes. Otherwise it could come through the wall there and hit the jaws.
+- **If a drawing has no room for every label,** threads get theirs first. With more than five to eight threaded stretches, the shortest get none, but the card's list still has every size.
 - **A run-out may cross a different thread,** since it leaves none of its own.
 - **A faulty step is still drawn, and puts no metal back.** A thread that's partly cut away, or threaded again in another size, stays the thread that it was. A pitch that's too coarse threads nothing.
 
@@ -59,18 +60,19 @@ The ticket left these open:
 
 ## The rules, and what's proved
 
-The rules are in site/src/rules/, which has no vars or views. Each proof covers every input for which the code returns, and so says nothing about a panic. safe_hold.stet and good_step.stet say what a safe grip and a good step are. They call none of the check's helpers, apart from a shape's two ends, which have claims of their own. Keep them that way.
+The rules are in site/src/rules/, which has no vars or views. Each proof covers every input for which the code returns, and so says nothing about a panic. safe_hold.stet, good_step.stet and good_thread.stet say what a safe grip, a good step and a good thread are. They call none of the check's helpers, apart from a shape's two ends, which have claims of their own. Keep them that way.
 
 | Rule | What's proved | Where |
 |-|-|-|
-| No step adds metal back | Metal that's gone after one step is gone after every later one, even in a faulty plan. | shape, stage, review |
-| A step does what its sizes say | The bar starts with the sizes given. A tool's path is the one that the step gives, from its end as that stands. The cut takes just the metal in that path, and parting off also loses the piece that isn't kept. A cut leaves the grip as it was, and the piece leaves the chuck exactly when a part-off keeps the free end. | plan, stage, good_step |
-| Each grip is checked on the shape at that step, by the shop's limits | A grip puts its end in by the depth given, and changes no metal. It passes exactly when the shape that it finds is in one sound piece and meets the limits on the chuck's range, contact, wall, spindle, overhang and center hole. After any step that passes, a bar that's still in the chuck meets them too. It then has metal between the jaws that's wide and thick enough, has the least contact on ridges that are long enough, and hangs from no place whose outside diameter is too slender for the shop's ratio, unless the jaws have the least contact in front of that place. If the tailstock is in, its hole is within both limits. | hold, safe_hold, stage |
-| No tool touches the chuck, and no good cut is refused | A cut passes exactly when the bar is held, the tool keeps the shop's clearance, meets metal and spares the tailstock, and what's left is sound and, unless it was parted off, safely held. A drill also has to be narrower than all the metal that it passes. From the free end, with no tailstock, it needs no clearance, but has to fit the spindle bore if it goes behind the jaws. A drill that passes touches neither the jaws nor the spindle, and changes none of the bar's outside. Any other tool that passes stays out of the chuck, and leaves the metal there unchanged unless the piece was parted off. | stage, good_step |
+| No step adds metal back | Metal that's gone after one step is gone after every later one, and a place keeps its thread for as long as any of the teeth are left. That holds even in a faulty plan. | shape, stage, review |
+| A step does what its sizes say | The bar starts with the sizes given, and no thread. A tool's path is the one that the step gives, from its end as that stands. The cut takes just the metal in that path, and parting off also loses the piece that isn't kept. Thread and Tap change no diameter or bore, and thread just the plain metal along their length that fits them, and none in their run-out. Any other step adds no thread, and removes one only where it takes the whole depth. A cut leaves the grip as it was, and the piece leaves the chuck exactly when a part-off keeps the free end. | plan, stage, good_step |
+| Each grip is checked on the shape at that step, by the shop's limits | A grip puts its end in by the depth given, and changes no metal. It passes exactly when the shape that it finds is in one sound piece and meets the limits on the chuck's range, contact, wall, spindle, overhang and center hole, with no thread under the jaws or the tailstock. Walls and necks are measured without the threads. After any step that passes, a bar that's still in the chuck meets them too. It then has metal between the jaws that's wide and thick enough, has the least contact on ridges that are long enough, and hangs from no place whose outside diameter is too slender for the shop's ratio, unless the jaws have the least contact in front of that place. If the tailstock is in, its hole is within both limits. | hold, safe_hold, stage |
+| Nothing bears on a thread | After any step that passes, wherever there's an outside thread between the jaws, wider plain metal holds them off it. If the tailstock is in, nothing is tapped within the smallest center hole's depth. | safe_hold, stage |
+| No tool touches the chuck, and no good cut is refused | A cut passes exactly when the bar is held, the tool keeps the shop's clearance, meets metal, spoils no thread and spares the tailstock, and what's left is sound and, unless it was parted off, safely held. For Thread and Tap, meeting metal means keeping the rules under Threads for the pitch, the surface and the run-out, and threading something new. A drill also has to be narrower than all the metal, and every thread's root, that it passes. From the free end, with no tailstock, it needs no clearance, but has to fit the spindle bore if it goes behind the jaws. A drill that passes touches neither the jaws nor the spindle, and changes none of the bar's outside. All that goes for a tap too. Any other tool that passes stays out of the chuck, and leaves the metal there unchanged unless the piece was parted off. | stage, good_step |
 | The bar stays in one piece | After a step that passes, there's metal left, it has no gap, and the wall that joins each stretch to the next is at least the limit. A floor or a fin may be any thickness, though a fin gives the jaws no contact. | walls, stage |
 | Reordering rechecks from the first step moved | A move keeps the other steps in order. The check starts again at the first step that differs, or at step 1 if the bar's sizes or the limits changed. Its results always equal those of a check from scratch. | plan, review |
 | The form's review is that of its plan | The form keeps the two in one value, whose review is always that of its plan, under the limits that it's asked for. It lists no problems exactly when Submit would take that plan under those limits. | checked |
-| Only a clean plan becomes a card | Submitting succeeds exactly when every step is good, the last shape has no gap and has the finished length, diameters and bores, and the plan has a cut, a title and a member. The card has that plan. No handler submits or downloads a plan without first looking for an invalid field and finding none. | finish, problems, desk, app |
+| Only a clean plan becomes a card | Submitting succeeds exactly when every step is good, the last shape has no gap and has the finished length, diameters and bores and exactly the threads listed, and the plan has a cut, a title and a member. The card has that plan. No handler submits or downloads a plan without first looking for an invalid field and finding none. | finish, problems, desk, app |
 | Only a signed decision approves | A decision succeeds exactly when it's signed, with any name, and its card is waiting. Approving also needs a plan that's clean under the present limits, and sending back needs a note. It changes nothing else. Nothing that the desk does loses a card, changes its plan or reopens it. A card's status is Approved exactly when it was approved and is still clean. | desk |
 
 **Where the proofs stop.** They're about the model, which is nominal sizes and the limits above, and not about a real lathe. A piece isn't checked for overhang while the blade is partway through it. What's in the browser's storage is trusted if it can be read, so a card that's edited there by hand may say that it was approved, though its plan is still checked. Nothing proves that a save succeeds. No claim says what a view draws.
