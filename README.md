@@ -20,6 +20,20 @@ The plan, the limits and the cards are kept in this browser, so it suits the sho
 
 If the saved limits and cards can't be read, every screen says so, and nothing can be submitted, decided or changed until the steward replaces them under Shop limits. The browser then keeps the old text under the key `desk.unread`.
 
+## Facing to a length
+
+A Face step gives either how much to "Take off", which is how a new one starts, or the bar's overall length afterward, with "To length".
+
+- **"To length" takes whatever is beyond that length** off its own end, on the bar as it stands at that step. It reads like "to 30 mm long, 0.5 mm off", and the second figure follows the plan.
+- **It's checked as any Face is,** with the same shape and the same verdict as taking off that amount. A bar that's exactly that long already is "Nothing to cut".
+- **Switching between the two converts the figure,** so the cut stays the same. Undo takes it back.
+
+The ticket left these open:
+
+- **A bar that's already shorter is a problem of its own,** which gives both lengths, and names any earlier step that made it too short. The step takes nothing, and reads "0 mm off".
+- **A switch is refused, with a notice, if the other figure wouldn't be a size.** That's when "To length" takes nothing off, or "Take off" leaves no bar. Any figure that the form made up would be a different cut.
+- **In a faulty plan whose bar is already cut in two,** the length is measured across the gap. If it ends in the gap, what's left is shorter, just as it is after taking off that amount.
+
 ## Threads
 
 Threads are metric and right-handed, and the steward judges their fit. A size reads like "M12 × 1.75", which is a diameter and a pitch. The pitch may be at most a quarter of the diameter.
