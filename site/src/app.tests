@@ -190,6 +190,7 @@ test "the smallest and the largest sizes can be drawn at every step" {
     (:b, :groove(size, 0, size)),
     (:a, :drill(size, size)),
     (:b, :turn(size, size)),
+    (:b, :face_to(size)),
     (:b, :part_off(size)),
     (:a, :face(size)),
   ])

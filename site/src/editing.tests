@@ -99,7 +99,10 @@ fn expect_shown(tab: BrowserTab, model: Model) {
   Model { plan, limits, .. } = model
   review = Review(plan.bar, plan.steps, limits)
   said = problems_under(plan, limits).map(problem => explain(problem, plan, review))
-  expect tab.texts(css(".step-words")) == plan.steps.map(it => "{step_title(it)} {step_detail(it)}")
+  expect tab.texts(css(".step-words")) == List.filled_by(plan.steps.size, i => {
+    "{step_title(plan.steps[i])} {step_detail(plan.steps[i], review.stages[i])}"
+  })
+
   expect tab.texts(css(".finding")) == said.map(it => "{it.place} {it.title} {it.detail}")
   expect tab.texts(css(".passes .step-number"))
     == List

@@ -1,6 +1,7 @@
 // Says what the parts of a plan are, in a machinist's words.
 import ./rules/measure { mm }
 import ./rules/plan { Bar, Section, Step }
+import ./rules/stage { Stage }
 
 pub fn bar_summary(bar: Bar) -> Text {
   tube = if bar.bore > 0 { " tube with a Ø{mm(bar.bore)} bore" } else { "" }
@@ -20,7 +21,7 @@ pub fn step_title(step: Step) -> Text {
   end = step.end.letter
   match step.action {
     :grip(_, _) => "Grip end {end}"
-    :face(_) => "Face end {end}"
+    :face(_) | :face_to(_) => "Face end {end}"
     :turn(diameter, _) => "Turn to Ø{mm(diameter)}"
     :groove(diameter, _, _) => "Groove to Ø{mm(diameter)}"
     :drill(diameter, _) => "Drill Ø{mm(diameter)}"
@@ -30,12 +31,16 @@ pub fn step_title(step: Step) -> Text {
   }
 }
 
-pub fn step_detail(step: Step) -> Text {
+pub fn step_detail(step: Step, stage: Stage) -> Text {
   end = step.end.letter
   match step.action {
     :grip(depth, false) => "{mm(depth)} mm into the chuck"
     :grip(depth, true) => "{mm(depth)} mm into the chuck, with the tailstock"
     :face(amount) => "{mm(amount)} mm off"
+    :face_to(length) => {
+      cut = stage.tool else panic("every cut has a tool")
+      "to {mm(length)} mm long, {mm(cut.span.length())} mm off"
+    }
     :turn(_, length) | :thread(_, length) | :tap(_, length) => "for {mm(length)} mm from end {end}"
     :groove(_, offset, width) => "{mm(width)} mm wide, {mm(offset)} mm from end {end}"
     :drill(_, depth) => "{mm(depth)} mm deep from end {end}"

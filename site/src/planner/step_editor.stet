@@ -45,6 +45,11 @@ view Sizes(action: Action, on.change: Action) {
       on.change={on.change(:grip(value, has_tailstock))}
     />
     :face(amount) => <SizeField label="Take off" size={amount} on.change={on.change(:face(value))}/>
+    :face_to(length) => <SizeField
+      label="To length"
+      size={length}
+      on.change={on.change(:face_to(value))}
+    />
     :turn(diameter, length) => {
       <SizeField label="Diameter" size={diameter} on.change={on.change(:turn(value, length))}/>
       <SizeField label="Length" size={length} on.change={on.change(:turn(diameter, value))}/>

@@ -69,19 +69,21 @@ fn standing(index: Size) -> Standing {
 view StepRow(step: Step) {
   index = draft.plan.steps.find_where(other => other.id == step.id) else return
   is_selected = index == draft.selected
+  stage = draft.review.stages[index]
+  detail = step_detail(step, stage)
 
   <div class="step-row {standing(index).name}" class.selected={is_selected}>
     <button
       class="step plain"
       aria-expanded={is_selected}
       aria-label="Step {index + 1}: {step_title(step)}"
-      aria-description="{step_detail(step)}. It {standing(index).words}."
+      aria-description="{detail}. It {standing(index).words}."
       on.click={draft.select(index)}
     >
       <span class="step-number">{index + 1}</span>
-      <span class="step-words"><b>{step_title(step)}</b>" "<small>{step_detail(step)}</small></span>
+      <span class="step-words"><b>{step_title(step)}</b>" "<small>{detail}</small></span>
       if standing(index) == :faulty { <Icon name={icons.triangle_alert}/> }
-      <Thumbnail stage={draft.review.stages[index]} stock={draft.review.stock}/>
+      <Thumbnail stage={stage} stock={draft.review.stock}/>
       if draft.recheck is some(recheck) and index >= recheck.first {
         <span
           class="sweep"

@@ -19,7 +19,7 @@ pub view StepViewer(index: Size) {
     <header>
       <hgroup>
         <p>"Step {index + 1} of {count}"</p>
-        <h2>{step_title(step)}" "<small>{step_detail(step)}</small></h2>
+        <h2>{step_title(step)}" "<small>{step_detail(step, stage)}</small></h2>
       </hgroup>
       <PlayButton percent={edit @percent}/>
       <button

@@ -23,6 +23,8 @@ pub spec fn is_in_path(step: Step, shape: Shape, limits: Limits, at: Mm, diamete
   match step.action {
     :grip(_, _) => false
     :face(amount) => 0 <= along < amount.units and diameter >= 0
+    :face_to(length) =>
+      0 <= along and distance(shape, step.end.other(), at) >= length.units and diameter >= 0
     :turn(size, length) => 0 <= along < length.units and diameter >= size
     :groove(size, offset, width) => 0 <= along - offset.units < width.units and diameter >= size
     :drill(size, depth) => 0 <= along < depth.units and diameter < size

@@ -25,6 +25,7 @@ pub fn Bar.shape(self) -> Shape {
 }
 
 // Each action is measured from its step's end of the bar, as that end stands when its turn comes.
+// Only `face_to` is measured from the other end, since it gives the overall length that's left.
 pub type Action =
   | grip(depth: Dimension, has_tailstock: Bool)
   | face(amount: Dimension)
@@ -34,6 +35,7 @@ pub type Action =
   | part_off(kept: Dimension)
   | thread(size: Thread, length: Dimension)
   | tap(size: Thread, length: Dimension)
+  | face_to(length: Dimension)
 
 // A step names its own end, so it means the same cut wherever it's moved to.
 pub data Step { key id: Int, end: End, action: Action }

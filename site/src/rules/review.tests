@@ -26,12 +26,13 @@ test "a new bar or new limits recheck every step" {
 
 // The model is a grid of cells, 1 mm long and 1 mm in diameter, that are rubbed out one by one.
 type Small = Int where 1 <= it <= 24
-type Kind = face | turn | groove | drill | part_off
+type Kind = face | face_to | turn | groove | drill | part_off
 data Pass { kind: Kind, end: End, size: Small, reach: Small, offset: Small }
 
 fn Pass.step(self) -> Step {
   action: Action = match @kind {
     :face => :face(Mm(@reach))
+    :face_to => :face_to(Mm(@reach + @offset))
     :turn => :turn(Mm(@size), Mm(@reach))
     :groove => :groove(Mm(@size), Mm(@offset), Mm(@reach))
     :drill => :drill(Mm(@size), Mm(@reach))
@@ -41,9 +42,10 @@ fn Pass.step(self) -> Step {
   Step { id: 0, end: @end, action }
 }
 
-fn Pass.takes(self, distance: Int, diameter: Int) -> Bool {
+fn Pass.takes(self, distance: Int, diameter: Int, overall: Int) -> Bool {
   match @kind {
     :face => distance < @reach
+    :face_to => distance < overall - (@reach + @offset)
     :turn => distance < @reach and diameter >= @size
     :groove => @offset <= distance < @offset + @reach and diameter >= @size
     :drill => distance < @reach and diameter < @size
@@ -58,7 +60,11 @@ test "the shape after each step matches a grid of cells" (passes: List<Pass>) {
   for i, pass in passes {
     (first, last) = (cells.first()?.0 else 0, cells.last()?.0 else 0)
     cells.retain(((at, diameter)) => {
-      not pass.takes(if pass.end == :a { at - first } else { last - at }, diameter)
+      not pass.takes(
+        if pass.end == :a { at - first } else { last - at },
+        diameter,
+        last - first + 1,
+      )
     })
 
     shape = review.shape_after(i + 1)

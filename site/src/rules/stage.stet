@@ -80,6 +80,9 @@ fn tool_path(shape: Shape, step: Step, limits: Limits) -> Cut? {
   match step.action {
     :grip(_, _) => none
     :face(amount) => Cut.through(whole.measured_from(end, 0, amount))
+    // If the bar is no longer than that already, the tool comes down in the air and sweeps nothing.
+    :face_to(length) =>
+      Cut.through(whole.measured_from(end.other(), length, max(Mm(length), whole.length())))
     :turn(diameter, length) => Cut {
       span: whole.measured_from(end, 0, length),
       side: :outside,
@@ -157,7 +160,8 @@ fn tool_faults(before: Work, left: Shape, step: Step, cut: Cut, limits: Limits) 
 
   // Turning or grooving down to the center hole takes the end off, just as facing does.
   shortens = hold.outward(left.span()).to != hold.outward(before.shape.span()).to
-  needs_free_end = shortens or step.action is :face(_) | :drill(_, _) | :tap(_, _) | :part_off(_)
+  needs_free_end =
+    shortens or step.action is :face(_) | :face_to(_) | :drill(_, _) | :tap(_, _) | :part_off(_)
   if hold.has_tailstock and needs_free_end { faults.push(:tailstock_in_way) }
   faults += metal_faults(before.shape, step, cut, limits)
   if cut.side == :inside { faults += drill_faults(before.shape, cut) }

@@ -38,6 +38,23 @@ test "a cut is measured from its end as that stands" {
   expect stage.tool == Cut { span: Span { from: 58, to: 68 }, side: :outside, diameter: 12 }
 }
 
+test "facing to a length takes what's beyond it off the step's own end" {
+  from_b = last_stage([grip_a, (:b, :face(2)), (:b, :face_to(60))])
+  expect from_b.faults == [] and from_b.after.shape.span() == Span { from: 0, to: 60 }
+  from_a = last_stage([(:b, :grip(25, false)), (:a, :face(2)), (:a, :face_to(60))])
+  expect from_a.faults == [] and from_a.after.shape.span() == Span { from: 10, to: 70 }
+}
+
+test "it needs a grip, keeps the jaws' clearance and has to take something" (held: End) {
+  grip = (held, Action.grip(25, false))
+  (free, bar) = (held.other(), Shape.bar(60, 20, 0))
+  expect last_stage([(free, :face_to(59))], bar: bar).faults == [:not_held]
+  expect last_stage([grip, (free, :face_to(28))], bar: bar).faults == []
+  expect last_stage([grip, (free, :face_to(27.99))], bar: bar).faults == [:near_jaws(2.99)]
+  expect last_stage([grip, (held, :face_to(59))], bar: bar).faults == [:near_jaws(-25)]
+  expect last_stage([grip, (free, :face_to(60))], bar: bar).faults == [:cuts_air]
+}
+
 test "turning a long stretch thin is too much overhang" {
   expect faults([grip_a, (:b, :turn(10, 30))]) == []
   expect faults([grip_a, (:b, :turn(10, 31))]) == [:overhang(Span { from: 14, to: 45 }, 10)]
@@ -92,7 +109,7 @@ test "the bottom of a wide hole mustn't come through a shoulder" {
 test "the tailstock blocks facing, drilling and parting, but not turning" {
   supported: List<(End, Action)> = [grip_a, (:b, :drill(3, 4)), (:a, :grip(10, true))]
   expect faults(supported + [(:b, :turn(8, 50))]) == []
-  for action in [Action.face(1), :drill(4, 4), :part_off(20)] {
+  for action in [Action.face(1), :face_to(69), :drill(4, 4), :part_off(20)] {
     expect faults(supported + [(:b, action)]) == [:tailstock_in_way]
   }
 }

@@ -122,7 +122,7 @@ view Operations(review: Review) {
         <span class="step-number">{index + 1}</span>
         <Thumbnail stage={stage} stock={review.stock}/>
         <span class="step-words">
-          <b>{step_title(step)}</b>" "<small>{step_detail(step)}</small>
+          <b>{step_title(step)}</b>" "<small>{step_detail(step, stage)}</small>
         </span>
         <Gauges step={step} stage={stage} limits={review.limits}/>
       </li>

@@ -1,0 +1,148 @@
+// Plans that face to a length, on the page.
+import test_tabs { BrowserTab, becomes_true, css, open_tab, role }
+import ./helpers { dimensions, enter, findings, open_with }
+import ./rules/examples { numbered }
+import ./rules/measure { End }
+import ./rules/plan { Action, Bar, Plan, Section }
+import ./rules/thread { Thread }
+
+with test_tabs
+
+const grip_a: (End, Action) = (:a, :grip(25, false))
+
+const spacer = Plan {
+  title: "Spacer",
+  member: "Ada",
+  bar: Bar { material: :steel, diameter: 20, length: 62 },
+  steps: numbered([grip_a, (:b, :face_to(60))]),
+  sections: [Section { length: 60, diameter: 20 }],
+}
+
+fn details(tab: BrowserTab) -> List<Text> { tab.texts(css(".step-words small")) }
+
+fn said(tab: BrowserTab) -> List<Text> { tab.texts(css(".finding")) }
+
+fn saw_to(tab: BrowserTab, length: Str) {
+  tab.click("Starting bar")
+  enter(tab, "Bar length", length)
+  tab.click(role(:tab, "Steps"))
+}
+
+test "sawn stock of any greater length comes out the same" {
+  tab = open_with(spacer)
+  tab.click("Step 2: Face end B")
+  for (length, off) in [("62", "2"), ("65", "5"), ("60.01", "0.01")] {
+    saw_to(tab, length)
+    expect tab.is_visible("The plan is clean") and details(tab)[1] == "to 60 mm long, {off} mm off"
+    expect tab.texts(css(".viewer h2")) == ["Face end B to 60 mm long, {off} mm off"]
+    expect dimensions(tab) == ["Ø20 × 60"]
+  }
+
+  saw_to(tab, "60")
+  expect said(tab) == ["Step 2 Nothing to cut There's no metal in the tool's path."]
+  expect details(tab)[1] == "to 60 mm long, 0 mm off"
+}
+
+test "the jaws and the tailstock limit it" {
+  plan = Plan { ..spacer, bar: Bar { ..spacer.bar, length: 60 } }
+  tab = open_with(plan)
+  tab.click("Step 2: Face end B")
+  enter(tab, "To length", "28")
+  expect tab.count(css(".step-row.passes")) == 2
+  enter(tab, "To length", "27.99")
+  expect said(tab)[0]
+    == "Step 2 Cut too close to the jaws The tool comes to 2.99 mm from the jaws. It has to stay 3 mm clear."
+
+  steps = numbered([grip_a, (:b, :drill(3, 5)), (:a, :grip(25, true)), (:b, :face_to(59))])
+  supported = open_with(Plan { ..plan, steps })
+  expect said(supported)[0].starts_with("Step 4 The tailstock is in the way")
+}
+
+test "a step that's moved takes off what it then finds" {
+  tab = open_with(Plan { ..spacer, steps: numbered([grip_a, (:b, :face(1)), (:b, :face_to(60))]) })
+  expect tab.is_visible("The plan is clean") and details(tab)[2] == "to 60 mm long, 1 mm off"
+  tab.focus(css(".steps > li:nth-child(3) > button"))
+  for key in ["space", "up", "space"] { tab.press(key) }
+  expect details(tab)[1..] == ["to 60 mm long, 2 mm off", "1 mm off"]
+  expect tab.count(css(".step-row.passes")) == 3
+  expect said(tab) == [
+    "Finished part The part is too short The steps leave 59 mm, and the sections add up to 60 mm.",
+  ]
+}
+
+test "it shortens a thread" {
+  tab = open_with(Plan {
+    ..spacer,
+    bar: Bar { material: :steel, diameter: 12, length: 60 },
+    steps: numbered([
+      grip_a,
+      (:b, :thread(Thread { diameter: 12, pitch: 1.75 }, 20)),
+      (:b, :face_to(58)),
+    ]),
+    sections: [
+      Section { length: 40, diameter: 12 },
+      Section { length: 18, diameter: 12, pitch: 1.75 },
+    ],
+  })
+
+  expect tab.is_visible("The plan is clean")
+}
+
+// The bar is drawn at 540 units to 62 mm from x = 220, so its last 2 mm run from 742.6 to 760.
+test "the drawing shows the cut, and Play feeds it in toward the axis" {
+  tab = open_with(spacer)
+  tab.click("Step 2: Face end B")
+  whole = "M742.6 174.0H760.0V86.9H742.6ZM742.6 174.0H760.0V261.1H742.6Z"
+  expect tab.attribute(css(".scene .chips"), "d") == whole
+  tab.set_frame_rate(10)
+  tab.click("Play")
+  expect becomes_true(5s, () => tab.count(css(".swarf")) == 1)
+  begun = tab.attribute(css(".scene .chips"), "d") else panic("no chips")
+  expect begun != whole and begun.contains("H760.0V86.9H742.6Z")
+  expect becomes_true(5s, () => tab.attribute(css(".scene .chips"), "d") == whole)
+}
+
+test "it's kept through a reload, through Download and Open, and on its card" {
+  tab = open_with(spacer)
+  enter(tab, "Your name", "Grace")
+  tab.reload()
+  expect tab.value("To length") == "60.00"
+  tab.click("Download")
+  other = open_tab("/", browser: "steward")
+  other.add_file("plan.json", "application/json", tab.downloads()[0].body)
+  other.type(css("input[type=file]"), "plan.json")
+  expect other.value("To length") == "60.00" and other.is_visible("The plan is clean")
+
+  tab.click("Submit to the steward")
+  tab.visit("/")
+  enter(tab, "To length", "50")
+  tab.visit("/cards/1")
+  expect details(tab)[1] == "to 60 mm long, 2 mm off"
+  tab.click("Copy to the form")
+  expect tab.value("To length") == "60.00"
+}
+
+// This is what the page saved before a step could face to a length.
+const earlier_desk = [
+  `{"limits":{"smallest_grip":4.00,"largest_grip":80.00,"jaw_length":25.00,"least_contact":8.00,`,
+  `"least_gripped_wall":2.00,"jaw_clearance":3.00,"spindle_bore":38.00,"spindle_length":350.00,`,
+  `"overhang_ratio":3.0,"tailstock_ratio":10.0,"smallest_center_hole":2.00,`,
+  `"largest_center_hole":12.00,"least_wall":1.00,"blade_width":2.00,"thread_run_out":2},`,
+  `"cards":[{"number":1,"plan":{"title":"Flanged bushing","member":"Ada",`,
+  `"bar":{"material":"aluminum","diameter":30.00,"length":75.00,"bore":0.00},"steps":[`,
+  `{"id":1,"end":"a","action":{"grip":[32.00,false]}},{"id":2,"end":"b","action":{"face":0.50}},`,
+  `{"id":3,"end":"b","action":{"turn":[20.00,24.00]}},`,
+  `{"id":4,"end":"b","action":{"drill":[12.00,34.00]}},`,
+  `{"id":5,"end":"b","action":{"part_off":30.50}},`,
+  `{"id":6,"end":"b","action":{"grip":[20.00,false]}},{"id":7,"end":"a","action":{"face":0.50}}],`,
+  `"sections":[{"length":6.00,"diameter":30.00,"bore":12.00},`,
+  `{"length":24.00,"diameter":20.00,"bore":12.00}]},"submitted":"2027-03-01T09:00:00.000252Z",`,
+  `"verdict":{"approved":{"steward":"Sam","note":"","at":"2027-03-01T09:00:00.000252Z"}}}]}`,
+].join("")
+
+test "a card that was approved before there was a choice is as it was" {
+  tab = open_tab("/")
+  tab.store(:local, "desk", earlier_desk)
+  tab.visit("/cards/1")
+  expect tab.texts(css(".stamp")) == ["Approved"] and details(tab)[6] == "0.5 mm off"
+}
