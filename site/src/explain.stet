@@ -114,6 +114,10 @@ fn explain_fault(fault: Fault, index: Size, review: Review) -> (Text, Text) {
       "Grip the bar without it to {tool}, or to take anything off the end.",
     )
     :cuts_air => ("Nothing to cut", "There's no metal in the tool's path.")
+    :already_too_short(length, wanted) => (
+      "The bar is already too short",
+      "The bar is only {mm(length)} mm long, so it can't be faced to {mm(wanted)} mm.",
+    )
     :drill_too_wide(drill, outside) => (
       "The {tool} is too wide for the bar",
       "The {tool} is Ø{mm(drill)}, and has to be narrower than the Ø{mm(outside)} that it goes into.{as_root(outside, review.shape_after(index))}",

@@ -60,6 +60,18 @@ test "a bad cut is explained, and places are measured from end A as it is now" {
     == "Step 3: Too thin a wall. Only 0.5 mm is left, 5 mm from end A, and a wall needs 1 mm."
 }
 
+test "a bar that's too short to face is explained, with the step that made it so" {
+  expect said([grip_a, (:b, :face(1)), (:b, :face_to(70.01))])
+    == "Step 3: The bar is already too short. The bar is only 69 mm long, so it can't be faced to 70.01 mm."
+  expect said([grip_a, (:b, :face(1)), (:a, :part_off(59)), (:b, :face(1)), (:b, :face_to(60))])
+    == "Step 5: Surface removed too early. Step 3 (Part off) takes away metal that this step needs. The bar is only 58 mm long, so it can't be faced to 60 mm."
+}
+
+test "one that an earlier step left at just that length has nothing to cut" {
+  expect said([grip_a, (:b, :face(10)), (:b, :face_to(60))])
+    == "Step 3: Nothing to cut. There's no metal in the tool's path."
+}
+
 test "a drill that's too wide is explained with both diameters" {
   expect said([grip_a, (:b, :drill(30, 10))], bar: Bar { ..rod, length: 60 })
     == "Step 2: The drill is too wide for the bar. The drill is Ø30, and has to be narrower than the Ø20 that it goes into."
@@ -186,6 +198,7 @@ const thread_work: List<Action> = [
   :grip(25, false),
   :grip(40, true),
   :face(3),
+  :face_to(57),
   :part_off(30),
   :turn(11, 8),
   :turn(9, 12),

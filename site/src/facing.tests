@@ -41,6 +41,9 @@ test "sawn stock of any greater length comes out the same" {
   saw_to(tab, "60")
   expect said(tab) == ["Step 2 Nothing to cut There's no metal in the tool's path."]
   expect details(tab)[1] == "to 60 mm long, 0 mm off"
+  saw_to(tab, "59.99")
+  expect findings(tab) == ["The bar is already too short", "The part is too short"]
+  expect details(tab)[1] == "to 60 mm long, 0 mm off" and dimensions(tab) == ["Ø20 × 59.99"]
 }
 
 test "the jaws and the tailstock limit it" {

@@ -12,6 +12,9 @@ import ./shape { Cut, Shape }
 pub fn of_fault(review: Review, index: Size, fault: Fault) -> Size? {
   (stage, limits) = (review.stages[index], review.limits)
   earlier = review.stages[..index]
+  if fault is :already_too_short(_, wanted) {
+    return earlier.find_last_where(it => it.before.shape.span().length() >= wanted)
+  }
 
   // An earlier shape is cut down to today's length, so that facing and parting aren't blamed for
   // a grip that was never meant for the longer bar.

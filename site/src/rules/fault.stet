@@ -21,6 +21,7 @@ pub type Fault =
   | near_jaws(gap: Mm)
   | tailstock_in_way
   | cuts_air
+  | already_too_short(length: Mm, wanted: Mm)
   | drill_too_wide(drill: Mm, outside: Mm)
   | drill_hits_spindle(drill: Mm)
   | pitch_too_coarse(size: Thread)
@@ -76,6 +77,7 @@ table kind(fault: Fault) -> Kind {
   :near_jaws(_)                                  => :near_jaws
   :tailstock_in_way                              => :tailstock_in_way
   :cuts_air or :nothing_to_thread(_, _, _)       => :cuts_air
+  :already_too_short(_, _)                       => :cuts_air
   :drill_too_wide(_, _)                          => :drill_too_wide
   :drill_hits_spindle(_)                         => :drill_in_spindle
   :pitch_too_coarse(_)                           => :pitch

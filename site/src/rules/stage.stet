@@ -183,6 +183,10 @@ fn metal_faults(shape: Shape, step: Step, cut: Cut, limits: Limits) -> List<Faul
     return threading_faults(shape, threading, cut.span)
   }
 
+  if step.action is :face_to(length) and shape.span().length() < length {
+    return [:already_too_short(shape.span().length(), length)]
+  }
+
   if not shape.is_touched_by(cut) { return [:cuts_air] }
   spoiled = shape.spoiled_by(cut) else return []
 

@@ -55,6 +55,14 @@ test "it needs a grip, keeps the jaws' clearance and has to take something" (hel
   expect last_stage([grip, (free, :face_to(60))], bar: bar).faults == [:cuts_air]
 }
 
+test "a bar that's shorter already is left as it is, and the tool is no nearer the jaws" (
+  held: End,
+) {
+  bar = Shape.bar(27, 20, 0)
+  stage = last_stage([(held, :grip(25, false)), (held.other(), :face_to(28))], bar: bar)
+  expect stage.faults == [:already_too_short(27, 28)] and stage.after.shape == bar
+}
+
 test "turning a long stretch thin is too much overhang" {
   expect faults([grip_a, (:b, :turn(10, 30))]) == []
   expect faults([grip_a, (:b, :turn(10, 31))]) == [:overhang(Span { from: 14, to: 45 }, 10)]
