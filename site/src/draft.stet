@@ -4,6 +4,8 @@ import extra/undo { History }
 import widgets/toasts
 import ./rules/checked { CheckedPlan }
 import ./rules/examples
+import ./rules/facing { Facing, facing_of, switched }
+import ./rules/measure { mm }
 import ./rules/new_step { Operation, new_step }
 import ./rules/plan { Plan, Step }
 import ./rules/review { Review }
@@ -115,6 +117,21 @@ pub fn change_step(id: Int, make_change: fn(edit Step)) {
   change(it => if edit it.steps.first_where(step => step.id == id) is some(step) {
     make_change(edit step)
   })
+}
+
+// Gives a Face step's size in the chosen way, and keeps its cut.
+pub fn choose_facing(id: Int, chosen: Facing) {
+  index = @plan.steps.find_where(step => step.id == id) else return
+  (action, shape) = (@plan.steps[index].action, @review.shape_after(index))
+  if facing_of(action) == chosen { return }
+  other = switched(action, shape) else {
+    length = mm(shape.span().length())
+    notice = "The bar is {length} mm long at this step. Give a size that's less, and then switch."
+    toasts.show(notice, kind: :warning, duration: 15s)
+    return
+  }
+
+  change_step(id, it => it.action = other)
 }
 
 pub fn remove_step(id: Int) {

@@ -1,6 +1,6 @@
 // Plans that face to a length, on the page.
 import test_tabs { BrowserTab, becomes_true, css, open_tab, role }
-import ./helpers { dimensions, enter, findings, open_with }
+import ./helpers { dimensions, enter, findings, open_with, start_from }
 import ./rules/examples { numbered }
 import ./rules/measure { End }
 import ./rules/plan { Action, Bar, Plan, Section }
@@ -26,6 +26,72 @@ fn saw_to(tab: BrowserTab, length: Str) {
   tab.click("Starting bar")
   enter(tab, "Bar length", length)
   tab.click(role(:tab, "Steps"))
+}
+
+fn choice(tab: BrowserTab) -> List<Text> { tab.texts(css(".facing-field [aria-pressed=true]")) }
+
+// The bushing opens at step 7, which takes 0.5 mm off end A.
+fn bushing() -> BrowserTab {
+  tab = open_tab("/")
+  start_from(tab, "A bushing that's parted off")
+  enter(tab, "Your name", "Ada")
+  tab
+}
+
+test "switching converts the figure, and Undo takes it back" {
+  tab = bushing()
+  expect choice(tab) == ["Take off"]
+  tab.click("Size as: To length")
+  expect choice(tab) == ["To length"] and tab.value("To length") == "30.00"
+  expect tab.is_visible("The plan is clean") and details(tab)[6] == "to 30 mm long, 0.5 mm off"
+  tab.click("Size as: Take off")
+  expect tab.value("Take off") == "0.50" and details(tab)[6] == "0.5 mm off"
+
+  // Pressing the choice that's already made is no change, so there's nothing more to undo.
+  tab.click("Size as: Take off")
+  tab.click("Undo")
+  expect choice(tab) == ["To length"] and tab.value("To length") == "30.00"
+}
+
+test "it converts a size that's still being typed" {
+  tab = bushing()
+  tab.type("Take off", "0.75")
+  tab.click("Size as: To length")
+  expect details(tab)[6] == "to 29.75 mm long, 0.75 mm off"
+}
+
+test "a switch that can't keep the cut changes nothing, and says what to do" {
+  (action, other) = each(
+    (Action.face_to(62), "Take off"),
+    (Action.face_to(70), "Take off"),
+    (Action.face(62), "To length"),
+    (Action.face(70), "To length"),
+  )
+
+  tab = open_with(Plan { ..spacer, steps: numbered([grip_a, (:b, action)]) })
+  tab.click("Step 2: Face end B")
+  before = details(tab)
+  tab.click("Size as: {other}")
+  expect details(tab) == before and choice(tab) != [other]
+  expect tab.is_visible(
+    "The bar is 62 mm long at this step. Give a size that's less, and then switch."
+  )
+}
+
+test "a new Face step takes an amount off, even after one that gives a length" {
+  tab = open_with(spacer)
+  tab.click("Add a step: Face")
+  expect choice(tab) == ["Take off"] and details(tab)[2] == "0.5 mm off"
+}
+
+test "the amount follows an earlier step, and the card reads the same" {
+  tab = bushing()
+  tab.click("Size as: To length")
+  tab.click("Step 5: Part off")
+  enter(tab, "Length to keep", "31.5")
+  expect tab.is_visible("The plan is clean") and details(tab)[6] == "to 30 mm long, 1.5 mm off"
+  tab.click("Submit to the steward")
+  expect tab.address() == "/cards/1" and details(tab)[6] == "to 30 mm long, 1.5 mm off"
 }
 
 test "sawn stock of any greater length comes out the same" {

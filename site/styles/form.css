@@ -62,7 +62,7 @@
 .fields { display: flex; align-items: end; gap: .5rem }
 .fields > label { flex: 1; min-width: 0 }
 .fields > label > input { width: 100%; min-width: 0 }
-.fields > label, .size-field, .end-field { display: grid; gap: .2rem }
+.fields > label, .size-field, .end-field, .facing-field { display: grid; gap: .2rem }
 .size-field .input { align-items: center; gap: .15rem; padding-inline: .45rem }
 .size-field input { width: 100%; min-width: 0; padding-inline: 0; font-variant-numeric: tabular-nums }
 .size-field .input .muted { font-size: .75rem; font-weight: 400 }

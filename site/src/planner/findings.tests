@@ -64,6 +64,7 @@ test "no control drops it without a word" {
     "Previous step",
     "Step 1: Grip end A",
     "Add a step: Face",
+    "Size as: To length",
     "Starting bar",
     "Undo",
     "Job cards",

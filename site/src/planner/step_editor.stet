@@ -2,6 +2,7 @@
 import icons { Icon }
 import ../draft
 import ../fields { AllowanceField, EndField, SizeField }
+import ../rules/facing { Facing, facing_of }
 import ../rules/plan { Action, Step }
 import ../rules/thread { Thread }
 
@@ -15,6 +16,9 @@ pub view StepEditor(step: Step) {
         chosen={step.end}
         on.change={draft.change_step(step.id, it => it.end = value)}
       />
+      if facing_of(step.action) is some(chosen) {
+        <FacingField chosen={chosen} on.change={draft.choose_facing(step.id, value)}/>
+      }
       <Sizes action={step.action} on.change={set(value)}/>
     </div>
     <footer>
@@ -35,6 +39,24 @@ table end_label(action: Action) -> Str {
   :grip(_, _)  => "Grip end"
   :part_off(_) => "Keep end"
   else         => "From end"
+}
+
+view FacingField(chosen: Facing, on.change: Facing) {
+  <div class="facing-field">
+    <span class="caption">"Size as"</span>
+    <div class="segmented" role="group" aria-label="Size as">
+      for facing in Facing.all {
+        <button
+          type="button"
+          aria-label="Size as: {facing.label}"
+          aria-pressed={facing == chosen}
+          on.click={on.change(facing)}
+        >
+          {facing.label}
+        </button>
+      }
+    </div>
+  </div>
 }
 
 view Sizes(action: Action, on.change: Action) {
