@@ -1,5 +1,5 @@
 // Plans that face to a length, on the page.
-import test_tabs { BrowserTab, becomes_true, css, open_tab, role }
+import test_tabs { BrowserTab, becomes_true, css, open_blank_tab, open_tab, role }
 import ./helpers { dimensions, enter, findings, open_with, start_from }
 import ./rules/examples { numbered }
 import ./rules/measure { End }
@@ -92,6 +92,17 @@ test "the amount follows an earlier step, and the card reads the same" {
   expect tab.is_visible("The plan is clean") and details(tab)[6] == "to 30 mm long, 1.5 mm off"
   tab.click("Submit to the steward")
   expect tab.address() == "/cards/1" and details(tab)[6] == "to 30 mm long, 1.5 mm off"
+}
+
+test "the choice and the longest length fit a phone" {
+  tab = open_blank_tab()
+  tab.add_touch_screen()
+  tab.resize(360, 760)
+  tab.visit("/")
+  start_from(tab, "A bushing that's parted off")
+  tab.click("Size as: To length")
+  enter(tab, "To length", "1999.99")
+  expect not tab.overflows_horizontally(css("html, .step-editor, .step-editor input"))
 }
 
 test "sawn stock of any greater length comes out the same" {

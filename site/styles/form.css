@@ -94,13 +94,22 @@
 .thread-fields:has(:checked) > label:first-child { width: 7.6rem; margin-bottom: .4rem }
 .thread-fields .size-field { flex: 0 1 6rem; min-width: 0 }
 
+/* On a phone there's room for a section's sizes, or for their units, but not for both. */
 @media (width < 28rem) {
+  .sections .input .muted { display: none }
+  .sections .sizes { gap: .3rem }
+  .section-threads { margin-inline-start: 2rem }
   .thread-fields { flex-wrap: wrap; row-gap: 0 }
   .thread-fields:has(:checked) > label:first-child { width: 100% }
 }
 
-.toolbar { display: flex; gap: .1rem; margin-inline: -.4rem }
+.toolbar { display: flex; flex-wrap: wrap; gap: .1rem; margin-inline: -.4rem }
 .toolbar .end { margin-inline-start: auto }
+
+/* A touch screen's buttons are larger, and would need a second row on a phone. */
+@media (width < 28rem) {
+  .toolbar > .small:not(.icon) { padding-inline: .4rem }
+}
 
 .limits > section { display: flex; flex-wrap: wrap; align-items: start; gap: .8rem 2rem }
 .limits > section > hgroup { flex: 0 1 17rem }

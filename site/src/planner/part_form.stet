@@ -12,7 +12,7 @@ pub view PartForm() {
 
   <div class="stack">
     <p class="muted">
-      "Describe the part that you want, from end A to end B. Start a new section wherever the diameter, the bore or a thread changes."
+      "Describe the part that you want, in millimeters, from end A to end B. Start a new section wherever the diameter, the bore or a thread changes."
     </p>
     <ol class="sections" tabindex="-1">
       for index, section in @sections key index {

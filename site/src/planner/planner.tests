@@ -1,4 +1,4 @@
-import test_tabs { css, open_tab, role }
+import test_tabs { css, open_blank_tab, open_tab, role }
 import ../helpers { dimensions, enter, findings, start_from }
 
 with test_tabs
@@ -77,4 +77,29 @@ test "a bar that a groove cuts in two isn't said to make the part" {
   expect tab.count(css(".viewer .fault-mark")) == 1
   expect tab.texts(css(".finding"))[1]
     == "Finished part Some of it is missing The steps leave no metal between 74 and 76 mm from end A."
+}
+
+// A touch screen gets larger text and buttons, so it has less room than a narrow window.
+test "a section's sizes can be read whole on a phone" {
+  set_time_limit(120s)
+  tab = open_blank_tab()
+  if each(true, false) { tab.add_touch_screen() }
+  tab.resize(360, 760)
+  tab.visit("/")
+  tab.click(role(:tab, "Finished part"))
+  tab.click("Outside thread on section 2")
+  tab.click("Tapped hole in section 2")
+  for (field, size) in [("Length", "125.25"), ("Diameter", "100.5"), ("Bore", "12.75")] {
+    enter(tab, "{field} of section 1", size)
+  }
+
+  for field in ["Length", "Diameter", "Bore", "Pitch", "Tap diameter", "Tap pitch"] {
+    enter(tab, "{field} of section 2", "2000")
+  }
+
+  tab.reload()
+  tab.click(role(:tab, "Finished part"))
+  expect tab.value("Diameter of section 1") == "100.50"
+  expect tab.value("Tap pitch of section 2") == "2000.00"
+  expect not tab.overflows_horizontally(css("html, .sections .size-field input"))
 }
