@@ -39,9 +39,21 @@ spec fn travel(size: Thread, length: Mm, limits: Limits) -> Int {
   length.units + size.pitch.units * limits.thread_run_out
 }
 
+// A path is only empty if the step faces to a length, and the bar is no longer than that.
+spec fn is_in_the_air(step: Step, shape: Shape) -> Bool {
+  step.action is :face_to(length)
+    and shape.span().to.units - shape.span().from.units <= length.units
+}
+
 pub spec fn is_path_of(step: Step, shape: Shape, tool: Cut?, limits: Limits) -> Bool {
   cut = tool else return step.action is :grip(_, _)
-  step.action is not :grip(_, _) and cut.span.from < cut.span.to and every at: Mm, diameter: Mm {
+  is_swept = if is_in_the_air(step, shape) {
+    cut.span.from == cut.span.to
+  } else {
+    cut.span.from < cut.span.to
+  }
+
+  step.action is not :grip(_, _) and is_swept and every at: Mm, diameter: Mm {
     cut.reaches(at, diameter) == is_in_path(step, shape, limits, at, diameter)
   }
 }

@@ -23,6 +23,8 @@ pub type Review {
   claim every i, stage in @stages {
     stage.faults.is_empty() == is_good(@steps[i], stage.before, stage.after, @limits)
   }
+  // Each of those calls returned, so a lemma can go by what it did.
+  claim every i in 0..@stages.size { perform(@stages[i].before, @steps[i], @limits) returns _ }
 
 fn work_before(stock: Shape, stages: [Stage], index: Size) -> Work {
   if index == 0 { Work { shape: stock } } else { stages[index - 1].after }

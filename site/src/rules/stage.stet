@@ -146,8 +146,9 @@ fn tool_faults(before: Work, left: Shape, step: Step, cut: Cut, limits: Limits) 
 
   // The path includes both ends of the tool's travel, and one of those is the nearest to the jaws.
   spec edge = if cut.side == :outside { cut.diameter } else { Mm(0) }
-  prove is_in_path(step, before.shape, limits, cut.span.from, edge)
-  prove is_in_path(step, before.shape, limits, cut.span.to - 0.01, edge)
+  spec is_empty = cut.span.from == cut.span.to
+  prove is_empty or is_in_path(step, before.shape, limits, cut.span.from, edge)
+  prove is_empty or is_in_path(step, before.shape, limits, cut.span.to - 0.01, edge)
 
   hold = before.hold else return [:not_held]
   var faults = List<Fault>()
