@@ -11,7 +11,7 @@ Serve the site at the top of its host, with index.html as the answer for `/cards
 
 ## Using it
 
-1. **Plan a job.** Describe the starting bar, the steps and the finished part, in millimeters. A step grips, faces, turns, grooves, drills, threads, taps or parts off. It names end A or end B, and is measured from that end as it stands when its turn comes. Press Play to watch the cuts.
+1. **Plan a job.** Describe the starting bar, the steps and the finished part, in millimeters. A step grips, faces, turns, grooves, drills, threads, taps or parts off. It names end A or end B, and is measured from that end as it stands when its turn comes, though a Face may give the overall length that it leaves instead. Press Play to watch the cuts.
 2. **Fix what it finds.** Press a problem to see it in the drawing. If an earlier step removed a surface too soon, that step is named, and the form may offer a move that cures it. Drag a step by its handle, or press Space there and use the arrows.
 3. **Submit it.** A clean plan becomes a job card, which the steward approves or sends back, and which can be printed. Text that isn't a valid size, such as 0.755, is listed as a thing to fix and stops Submit, Download and Play, for as long as its field shows it. If you go to another step or tab instead, the old size stays, and a notice says so.
 4. **Shop limits** has the chuck's sizes, the overhang ratios and the rest. They start as guesses for a small lathe, so set your own.
@@ -80,6 +80,7 @@ The rules are in site/src/rules/, which has no vars or views. Each proof covers 
 |-|-|-|
 | No step adds metal back | Metal that's gone after one step is gone after every later one, and a place keeps its thread for as long as any of the teeth are left. That holds even in a faulty plan. | shape, stage, review |
 | A step does what its sizes say | The bar starts with the sizes given, and no thread. A tool's path is the one that the step gives, from its end as that stands. The cut takes just the metal in that path, and parting off also loses the piece that isn't kept. Thread and Tap change no diameter or bore, and thread just the plain metal along their length that fits them, and none in their run-out. Any other step adds no thread, and removes one only where it takes the whole depth. A cut leaves the grip as it was, and the piece leaves the chuck exactly when a part-off keeps the free end. | plan, stage, good_step |
+| "To length" leaves that length | In a plan that's clean, as every card's was when it was submitted, each such step leaves the bar exactly as long as it says, and still does if the limits change. In any plan, one that has metal to take gets the same shape, grip, tool's path and faults as taking off that amount, and one that has none is refused. Converting a Face step's figure gives the other choice and changes none of those, and is possible exactly when the figure is less than the bar's length. | facing, stage |
 | Each grip is checked on the shape at that step, by the shop's limits | A grip puts its end in by the depth given, and changes no metal. It passes exactly when the shape that it finds is in one sound piece and meets the limits on the chuck's range, contact, wall, spindle, overhang and center hole, with no thread under the jaws or the tailstock. Walls and necks are measured without the threads. After any step that passes, a bar that's still in the chuck meets them too. It then has metal between the jaws that's wide and thick enough, has the least contact on ridges that are long enough, and hangs from no place whose outside diameter is too slender for the shop's ratio, unless the jaws have the least contact in front of that place. If the tailstock is in, its hole is within both limits. | hold, safe_hold, stage |
 | Nothing bears on a thread | After any step that passes, wherever there's an outside thread between the jaws, wider plain metal holds them off it. If the tailstock is in, nothing is tapped within the smallest center hole's depth. | safe_hold, stage |
 | No tool touches the chuck, and no good cut is refused | A cut passes exactly when the bar is held, the tool keeps the shop's clearance, meets metal, spoils no thread and spares the tailstock, and what's left is sound and, unless it was parted off, safely held. For Thread and Tap, meeting metal means keeping the rules under Threads for the pitch, the surface and the run-out, and threading something new. A drill also has to be narrower than all the metal, and every thread's root, that it passes. From the free end, with no tailstock, it needs no clearance, but has to fit the spindle bore if it goes behind the jaws. A drill that passes touches neither the jaws nor the spindle, and changes none of the bar's outside. All that goes for a tap too. Any other tool that passes stays out of the chuck, and leaves the metal there unchanged unless the piece was parted off. | stage, good_step |
@@ -95,6 +96,7 @@ The rules are in site/src/rules/, which has no vars or views. Each proof covers 
 
 - That the form passes on the right plan and the shop's present limits. A `tested claim` in draft.stet compares its review with a check from scratch after each event in a test. Two tabs are taken through every pair of a move, a removal, Undo, Redo, Open, a reload and the other tab's changes.
 - That the browser finds the fields whose text isn't a size, and that the plan which Submit sends is the one on the form.
+- That the form converts a Face step's figure on the bar as it stands at that step, that Undo takes it back, and the "mm off" that a step reads.
 - That the steward's name is empty when a card is opened.
 - That saved limits and cards which can't be read are left alone. It's proved that the button which replaces them asks first.
 - Which problem is named when a step fails, its wording and its figures, the step that removed a surface too early, and suggesting a move. A suggestion is checked at run time, before it's offered.
