@@ -74,28 +74,67 @@ The ticket left these open:
 
 ## The rules, and what's proved
 
-The rules are in site/src/rules/, which has no vars or views. Each proof covers every input for which the code returns, and so says nothing about a panic. safe_hold.stet, good_step.stet and good_thread.stet say what a safe grip, a good step and a good thread are. They call none of the check's helpers, apart from a shape's two ends, which have claims of their own. Keep them that way.
+Each rule below is proved for every plan and any limits. The names in parentheses are the files that have its claims.
 
-| Rule | What's proved | Where |
-|-|-|-|
-| No step adds metal back | Metal that's gone after one step is gone after every later one, and a place keeps its thread for as long as any of the teeth are left. That holds even in a faulty plan. | shape, stage, review |
-| A step does what its sizes say | The bar starts with the sizes given, and no thread. A tool's path is the one that the step gives, from its end as that stands. The cut takes just the metal in that path, and parting off also loses the piece that isn't kept. Thread and Tap change no diameter or bore, and thread just the plain metal along their length that fits them, and none in their run-out. Any other step adds no thread, and removes one only where it takes the whole depth. A cut leaves the grip as it was, and the piece leaves the chuck exactly when a part-off keeps the free end. | plan, stage, good_step |
-| "To length" leaves that length | In a plan that's clean, as every card's was when it was submitted, each such step leaves the bar exactly as long as it says, and still does if the limits change. In any plan, one that has metal to take gets the same shape, grip, tool's path and faults as taking off that amount, and one that has none is refused. Converting a Face step's figure gives the other choice and changes none of those, and is possible exactly when the figure is less than the bar's length. | facing, stage |
-| Each grip is checked on the shape at that step, by the shop's limits | A grip puts its end in by the depth given, and changes no metal. It passes exactly when the shape that it finds is in one sound piece and meets the limits on the chuck's range, contact, wall, spindle, overhang and center hole, with no thread under the jaws or the tailstock. Walls and necks are measured without the threads. After any step that passes, a bar that's still in the chuck meets them too. It then has metal between the jaws that's wide and thick enough, has the least contact on ridges that are long enough, and hangs from no place whose outside diameter is too slender for the shop's ratio, unless the jaws have the least contact in front of that place. If the tailstock is in, its hole is within both limits. | hold, safe_hold, stage |
-| Nothing bears on a thread | After any step that passes, wherever there's an outside thread between the jaws, wider plain metal holds them off it. If the tailstock is in, nothing is tapped within the smallest center hole's depth. | safe_hold, stage |
-| No tool touches the chuck, and no good cut is refused | A cut passes exactly when the bar is held, the tool keeps the shop's clearance, meets metal, spoils no thread and spares the tailstock, and what's left is sound and, unless it was parted off, safely held. For Thread and Tap, meeting metal means keeping the rules under Threads for the pitch, the surface and the run-out, and threading something new. A drill also has to be narrower than all the metal, and every thread's root, that it passes. From the free end, with no tailstock, it needs no clearance, but has to fit the spindle bore if it goes behind the jaws. A drill that passes touches neither the jaws nor the spindle, and changes none of the bar's outside. All that goes for a tap too. Any other tool that passes stays out of the chuck, and leaves the metal there unchanged unless the piece was parted off. | stage, good_step |
-| The bar stays in one piece | After a step that passes, there's metal left, it has no gap, and the wall that joins each stretch to the next is at least the limit. A floor or a fin may be any thickness, though a fin gives the jaws no contact. | walls, stage |
-| Reordering rechecks from the first step moved | A move keeps the other steps in order. The check starts again at the first step that differs, or at step 1 if the bar's sizes or the limits changed. Its results always equal those of a check from scratch. | plan, review |
-| The form's review is that of its plan | The form keeps the two in one value, whose review is always that of its plan, under the limits that it's asked for. It lists no problems exactly when Submit would take that plan under those limits. | checked |
-| Only a clean plan becomes a card | Submitting succeeds exactly when every step is good, the last shape has no gap and has the finished length, diameters and bores and exactly the threads listed, and the plan has a cut, a title and a member. The card has that plan. No handler submits or downloads a plan without first looking for an invalid field and finding none. | finish, problems, desk, app |
-| Only a signed decision approves | A decision succeeds exactly when it's signed, with any name, and its card is waiting. Approving also needs a plan that's clean under the present limits, and sending back needs a note. It changes nothing else. Nothing that the desk does loses a card, changes its plan or reopens it. A card's status is Approved exactly when it was approved and is still clean. | desk |
+**No step adds metal back.** Metal that's gone stays gone, and a thread stays until its whole depth is cut away. That holds even in a faulty plan. (shape, stage, review)
 
-**Where the proofs stop.** They're about the model, which is nominal sizes and the limits above, and not about a real lathe. A piece isn't checked for overhang while the blade is partway through it. What's in the browser's storage is trusted if it can be read, so a card that's edited there by hand may say that it was approved, though its plan is still checked. Nothing proves that a save succeeds. No claim says what a view draws.
+**A step does what its sizes say.** (plan, stage, good_step)
+
+- The bar starts with the sizes given, and no thread.
+- A cut takes just the metal in the tool's path, measured from the end as it then stands. Parting off also loses the piece that isn't kept.
+- Thread and Tap change no diameter or bore. They thread just the plain metal along their length that fits them, and no other step adds a thread.
+- A cut leaves the grip as it was, except that a free end that's parted off and kept is no longer held.
+
+**"To length" leaves that length.** (facing, stage)
+
+- In a clean plan, it leaves the bar exactly as long as it says, and still does if the limits change later.
+- In any plan, it gets the same shape and the same verdict as taking off that amount. With nothing to take, it's refused.
+- Converting a Face step's figure keeps the cut. It can be done exactly when the figure is less than the bar's length.
+
+**Each grip is checked on the shape at that step, by the shop's limits.** (hold, safe_hold, stage)
+
+- A grip puts its end in by the depth given, and changes no metal.
+- It passes exactly when the bar is in one piece and safely held. A safe hold bears on no thread, and meets the limits for the chuck's range, the contact, the wall in the jaws, the spindle, the overhang and the tailstock's center hole. Fins give no contact, and threads give no strength.
+- After a cut that passes, a bar that's still in the chuck is still safely held.
+
+**Nothing bears on a thread.** After a step that passes, wider plain metal holds the jaws off any thread that's between them. If the tailstock is in, nothing is tapped within the smallest center hole's depth. (safe_hold, stage)
+
+**The bar stays in one piece.** After a step that passes, there's metal left, it has no gap, and the wall that joins each stretch to the next is at least the limit. A floor or a fin may be any thickness. (walls, stage)
+
+**No tool touches the chuck, and no good cut is refused.** A cut passes exactly when all of these are true. (stage, good_step)
+
+- The bar is held, and the tailstock isn't in the way.
+- The tool keeps the shop's clearance from the jaws. A drill or a tap from the free end, with no tailstock, needs none, but has to fit the spindle bore if it goes behind them.
+- It takes some metal, and never just part of a thread's depth. Thread and Tap instead have to thread something new, and keep the rules under Threads for the pitch, the surface and the run-out.
+- A drill or a tap is narrower than the outside of the bar, or the root of its thread, at every place that it passes.
+- What's left is in one piece, and is safely held if it's still in the chuck.
+
+**Reordering rechecks from the first step moved.** A move keeps the other steps in order. The check starts again at the first step that differs, or at step 1 if the bar's sizes or the limits changed. After any change, its results are those of a check from scratch. (plan, review, checked)
+
+**Only a clean plan becomes a card.** (finish, problems, checked, desk, app)
+
+- A plan is clean when every step passes, the steps leave exactly the finished part, threads included, and it has a cut, a title and a member's name.
+- The check finds no problem exactly when the plan is clean. Every clean plan can be submitted, no other can, and the card has that plan.
+- Submit and Download always look for an invalid size first, and stop if they find one.
+
+**Only a signed decision approves.** (desk)
+
+- A card can be decided exactly when it's waiting and the decision is signed, with any name. Approving also needs a plan that's clean under the present limits, and sending back needs a note.
+- Submitting and deciding never remove a card, change its plan or alter an earlier decision.
+- A card's status is Approved exactly when it was approved and its plan is clean under the present limits.
+
+**Where the proofs stop.**
+
+- **They're about nominal sizes and the shop's limits, and not a real lathe.** A run-out is taken to cut nothing, so it may cross a wall that it would really cut through, or a different thread. Overhang counts only the length in front of the jaws or a neck, and not its weight, or what hangs behind a neck in the spindle. It isn't checked while a blade is partway through.
+- **They don't cover saving.** Cards can be lost if storage is full. While the saved cards can't be read, nothing can be submitted or decided, and replacing them can lose them all. Saved text that can be read is trusted, so a card that's edited by hand may say that it was approved, though its plan is still checked.
+- **They don't cover what the page shows,** or promise that the code never stops with an error.
+
+The rules are in site/src/rules/, which has no vars or views. There, safe_hold.stet, good_step.stet and good_thread.stet say what a safe grip, a good step and a good thread are. They share only the simplest helpers with the check, such as a shape's two ends, so that one slip can't change both. Keep them that way.
 
 **Only tested:**
 
 - That the form passes on the right plan and the shop's present limits. A `tested claim` in draft.stet compares its review with a check from scratch after each event in a test. Two tabs are taken through every pair of a move, a removal, Undo, Redo, Open, a reload and the other tab's changes.
-- That the browser finds the fields whose text isn't a size, and that the plan which Submit sends is the one on the form.
+- That the browser finds the fields whose text isn't a size, that the member is told when such text is dropped, and that the plan which Submit sends is the one on the form.
 - That the form converts a Face step's figure on the bar as it stands at that step, that Undo takes it back, and the "mm off" that a step reads.
 - That the steward's name is empty when a card is opened.
 - That saved limits and cards which can't be read are left alone. It's proved that the button which replaces them asks first.
