@@ -38,3 +38,38 @@ Each of these was seen, and none breaks a rule in README.md. The likeliest to hu
 6. **Should a card's number be used twice?** With storage full, card 2 was a bolt, and after a reload the next job was card 2 as well. Two printed cards could then share a number.
 
 These were tried too, and the owner has already left them as they are. The form passes a cup with a 0.01 mm floor, a Ø1 hole that's 300 mm deep, and parting off at the tip of the longest overhang. A member can approve their own card, and can loosen the limits until a card that's "Outside the limits" says "Approved" again.
+
+## 2027-01-09, second review, of 05f0ed4
+
+Two more bugs, both on phones or tablets. The program hasn't changed since the review above, so its findings still stand.
+
+**Tried,** on the built site in Chromium, with touch emulated and no real phone:
+
+- Dragging by finger and by mouse while a size is half entered, Undo during a drag, and Ctrl+Z inside a field. Short windows, from 390 to 844 px high.
+- 3,046 random plans with sizes from 0.01 to 2000 mm, mostly faulty, with every step drawn. None gave an error or a broken figure, and each of the 52 suggested moves made every step pass. A 60-step plan with 57 grooves was checked in 0.3 s.
+- Invalid limits, and numbers in German, French and Arabic browsers. Files in other encodings, or with control characters or huge ids. Odd addresses, searching the cards, going offline, and Back to a page that another tab had changed.
+
+The cases below use the starting limits, and solid bars.
+
+### Bugs
+
+**1. Dragging a step by finger throws away the size that was just typed in another, without a word.**
+
+- *Input:* On a touch screen (390 × 844 or 1180 × 820), open "A bushing that's parted off", and give a name. Tap step 1, and type `40` as "Into the chuck". Without pressing Enter, drag step 4 above step 3 by its handle. Then Submit.
+- *Right answer:* Step 1 grips 40 mm. A size is taken when its field is left by a tap, or by a drag with a mouse. Text that isn't a size gets a notice, as README.md says: "the old size stays, and a notice says so".
+- *What it did:* The step moved, and step 1 went back to 32 with no notice. The form said "The plan is clean", and the card reads "32 mm into the chuck". Typing `19.055` as step 3's Diameter before that move also gave no notice, and a card with Ø20. With a mouse, it gives the notice.
+
+**2. On a small phone, pressing a step's problem shows nothing.**
+
+- *Input:* Open the page for the first time at 390 × 664, as on a phone with its browser's bars showing. Scroll down to "2 things to fix", and tap "Step 5, Surface removed too early".
+- *Right answer:* The drawing of step 5 comes into view. README.md says "Press a problem to see it in the drawing".
+- *What it did:* The page didn't move, so the press seems to do nothing. The drawing ended 888 px above the top of the screen, and step 5's fields were off the screen too. It's the same at 360 × 640, 375 × 667, 844 × 390 and 900 × 700. At 390 px wide, the drawing is in view from a height of 704.
+
+### For the owner to decide
+
+Each of these was seen, and none breaks a rule in README.md. The likeliest to hurt are first.
+
+1. **Should a plan that was sent back come in again as new?** Send the bolt's card back with the note "Not trained to thread". Press "Copy to the form", change nothing, and Submit. The new card is "Waiting", with no sign of the refusal or its note, and another steward can approve it. An approval can't be withdrawn afterward.
+2. **Should the next member inherit the last one's name?** On the shop's one computer, New plan keeps the name after Ann has submitted, so the next job is clean and becomes Ann's card unless someone notices. "Copy to the form" keeps the card's member too.
+3. **Should a wrong length blame a cut that's right?** Ø20 × 62: grip A 25, take 1 off B, grip B 25, face A to 59, and turn A to Ø12 for 20. The finished part is Ø12 × 20 and Ø20 × 40. The form rightly says that it's too short, but adds "Step 5 (Turn to Ø12) takes too much", and doesn't name step 4. Changing only step 4, to 60, makes the plan clean.
+4. **Should a second thin wall be listed?** Ø30 × 60: grip A 25, drill B Ø10 × 25, and groove B to Ø11 for 2, at 2 and then at 12. Each groove leaves 0.5 mm by itself. Only the first is listed, and the second is marked as "affected by an earlier problem".
