@@ -1,0 +1,112 @@
+// A run-out counts as cut to full depth, for the joining wall and for nothing else.
+import json
+import test_tabs { css, open_tab }
+import ./explain { explain }
+import ./helpers { dimensions, open_with }
+import ./rules/examples { numbered }
+import ./rules/limits { Limits }
+import ./rules/measure { Dimension, End }
+import ./rules/plan { Action, Bar, Plan, Section }
+import ./rules/problems { problems }
+import ./rules/review { Review }
+import ./rules/thread { Thread }
+
+const m12 = Thread { diameter: 12, pitch: 1.75 }
+const m16 = Thread { diameter: 16, pitch: 2 }
+const rod = Bar { material: :steel, diameter: 20, length: 60 }
+const grip_a: (End, Action) = (:a, :grip(25, false))
+const stud: List<(End, Action)> = [grip_a, (:b, :turn(12, 20)), (:b, :thread(m12, 10))]
+
+// All that's said of the steps.
+fn said(bar: Bar, actions: [(End, Action)], limits: Limits = Limits {}) -> List<Text> {
+  plan = Plan { bar, steps: numbered(actions) }
+  review = Review(bar, plan.steps, limits)
+  problems(plan, review).filter(problem => problem is :step(_, _, _)).map(problem => {
+    it = explain(problem, plan, review)
+    "{it.place}: {it.title}. {it.detail}"
+  })
+}
+
+fn thread_last(diameter: Dimension, depth: Dimension) -> List<(End, Action)> {
+  [(End.b, Action.grip(25, false)), (:a, :drill(diameter, depth))] + stud
+}
+
+fn drill_last(diameter: Dimension, depth: Dimension) -> List<(End, Action)> {
+  stud + [(:b, :grip(45, false)), (:a, :drill(diameter, depth))]
+}
+
+fn drilled(diameter: Dimension, depth: Dimension, is_first: Bool) -> List<Text> {
+  said(rod, if is_first { thread_last(diameter, depth) } else { drill_last(diameter, depth) })
+}
+
+const by_thread = "That's because a thread's run-out counts as cut to Ø9.81."
+const by_tap = "That's because a tap's run-out counts as cut to Ø16."
+
+test "a thread's run-out has to leave a wall around a hole, whichever is cut first" {
+  is_drilled_first = each(true, false)
+  severed = "Step 5: The bar is cut in two. It comes apart 46.5 mm from end A. {by_thread}"
+  thin = "Step 5: Too thin a wall. Only 0.99 mm is left, 46.5 mm from end A, and a wall needs 1 mm. {by_thread}"
+  expect drilled(10, 49, is_drilled_first) == [severed]
+  expect drilled(7.81, 49, is_drilled_first) == [] and drilled(7.82, 49, is_drilled_first) == [thin]
+  expect drilled(10, 45.5, is_drilled_first) == []
+    and drilled(10, 45.51, is_drilled_first) == [thin]
+}
+
+fn tapped(groove: Dimension, is_grooved_first: Bool) -> List<Text> {
+  cuts: List<(End, Action)> = [(:b, :groove(groove, 11, 3)), (:b, :tap(m16, 10))]
+  said(
+    Bar { ..rod, diameter: 30, length: 50 },
+    [grip_a, (:b, :drill(14, 20))] + if is_grooved_first { cuts } else { cuts.reversed() },
+  )
+}
+
+test "so does a tap's, under a groove" {
+  is_grooved_first = each(true, false)
+  rest = "36 mm from end A, and a wall needs 1 mm. {by_tap}"
+  expect tapped(16.02, is_grooved_first)
+    == ["Step 4: Too thin a wall. Only 0.01 mm is left, {rest}"]
+  expect tapped(17.99, is_grooved_first)
+    == ["Step 4: Too thin a wall. Only 0.99 mm is left, {rest}"]
+  expect tapped(18, is_grooved_first) == []
+}
+
+fn hollow_stud(bore: Dimension) -> Plan {
+  Plan {
+    title: "Hollow stud",
+    member: "Ada",
+    bar: rod,
+    steps: numbered(drill_last(bore, 49)),
+    sections: [
+      Section { length: 40, diameter: 20, bore },
+      Section { length: 9, diameter: 12, bore },
+      Section { length: 1, diameter: 12 },
+      Section { length: 10, diameter: 12, pitch: 1.75 },
+    ],
+  }
+}
+
+test "a run-out is no part of the shape or the finished sections" with test_tabs {
+  tab = open_with(hollow_stud(7.81))
+  tab.click("Step 5: Drill Ø7.81")
+  expect tab.is_visible("The plan is clean")
+  expect dimensions(tab).has("Ø12 × 9 bore 7.81")
+}
+
+test "the place where it cuts through is marked, and the plan can't be submitted" with test_tabs {
+  tab = open_with(hollow_stud(10))
+  tab.click("Submit to the steward")
+  expect tab.address() == "/" and tab.is_visible("Step 5 of 5")
+  expect tab.count(css(".viewer .fault-mark ellipse")) == 1
+}
+
+test "a card that was approved with such a run-out is outside the limits" with test_tabs {
+  desk = `{"limits":{},"cards":[{"number":1,"plan":`
+    + json.encode(hollow_stud(10))
+    + `,"submitted":"2027-03-01T09:00:00Z",`
+    + `"verdict":{"approved":{"steward":"Sam","note":"","at":"2027-03-01T09:00:00Z"}}}]}`
+  tab = open_tab("/cards/1")
+  tab.store(:local, "desk", desk)
+  expect tab.texts(css(".stamp")) == ["Outside the limits"]
+  expect tab.texts(css(".breaches li"))
+    == ["Step 5: It comes apart 46.5 mm from end A. {by_thread}"]
+}
