@@ -78,6 +78,21 @@ pub spec fn thread_cut_by(step: Step) -> (Side, Thread, Mm)? {
   }
 }
 
+// Whether a step's tool passes this place beyond its thread, at a full depth of this diameter.
+pub spec fn runs_out_to(
+  step: Step,
+  shape: Shape,
+  limits: Limits,
+  side: Side,
+  at: Mm,
+  diameter: Int,
+) -> Bool {
+  (its_side, size, length) = thread_cut_by(step) else return false
+  its_side == side
+    and length.units <= distance(shape, step.end, at) < travel(size, length, limits)
+    and diameter == if side == :outside { root_of(size) } else { size.diameter.units }
+}
+
 // Wherever metal is left, it has the threads that it had, less any whose whole depth the step
 // takes, and the one that the step cuts there.
 pub spec fn is_threaded_by(step: Step, before: Shape, after: Shape, limits: Limits) -> Bool {
