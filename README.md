@@ -42,6 +42,7 @@ Threads are metric and right-handed, and the steward judges their fit. A size re
 - **Tap** threads a bore that's within a quarter of a pitch of the diameter less the pitch, and passes over one that's at least as wide as the tap. It follows every rule for a drill of its diameter.
 - **Any other surface is a problem,** and so is one that has a different thread, or a step that threads nothing new.
 - **Both tools run out** beyond their length, by the shop's "Thread run-out", and leave no thread there. That's 2 pitches to start with, and for limits that were saved without it. There, Thread may meet nothing wider than its diameter, and Tap no solid metal or bore that's too narrow to tap. The run-out counts for the jaws' clearance and the spindle.
+- **A run-out counts as cut to full depth** for staying in one piece and for "Least joining wall". That's to the root for Thread, and to the tap's diameter for Tap. It counts at its own step and at every later one, and the problem says that the run-out is why. Otherwise it cuts nothing, so it's no part of a shape, a finished section, a grip or an overhang.
 - **The jaws may not close on a thread,** though a narrower one, or one behind them, is allowed. For that and for the spindle, a thread has its full diameter. A center hole may not be tapped within the depth of "Smallest center hole".
 - **A thread has no strength.** For overhang, necks, walls and a drill's width, an outside thread counts as its root, and a tapped hole as the tap's diameter. An outside thread is no part of a ridge.
 - **A later cut takes all of a thread's depth or none.** Turning or grooving to the root, or drilling to the tap's diameter, leaves that stretch plain. Facing and parting off shorten a thread.
@@ -50,9 +51,11 @@ Threads are metric and right-handed, and the steward judges their fit. A size re
 The ticket left these open:
 
 - **A tap has to be narrower than the outside in its run-out too,** as a drill does at every place that it passes. Otherwise it could come through the wall there and hit the jaws.
+- **A run-out that leaves no wall at the very end of the bar fails too,** as "cut in two", since the finished part still counts on that metal. It stops counting once its stretch is faced or parted off.
+- **A run-out is only blamed for what it adds.** A wall that's too thin without it is reported as any other is, unless the run-out cuts right through.
 - **If a drawing has no room for every label,** threads get theirs first. With more than five to eight threaded stretches, the shortest get none, but the card's list still has every size.
 - **A run-out may cross a different thread,** since it leaves none of its own.
-- **A faulty step is still drawn, and puts no metal back.** A thread that's partly cut away, or threaded again in another size, stays the thread that it was. A pitch that's too coarse threads nothing.
+- **A faulty step is still drawn, and puts no metal back.** A thread that's partly cut away, or threaded again in another size, stays the thread that it was. A pitch that's too coarse threads nothing, and has no run-out.
 
 ## Choices that the brief left open
 
@@ -94,12 +97,12 @@ Each rule below is proved for every plan and any limits. The names in parenthese
 **Each grip is checked on the shape at that step, by the shop's limits.** (hold, safe_hold, stage)
 
 - A grip puts its end in by the depth given, and changes no metal.
-- It passes exactly when the bar is in one piece and safely held. A safe hold bears on no thread, and meets the limits for the chuck's range, the contact, the wall in the jaws, the spindle, the overhang and the tailstock's center hole. Fins give no contact, and threads give no strength.
+- It passes exactly when the bar is in one piece, counting the run-outs, and safely held. A safe hold bears on no thread, and meets the limits for the chuck's range, the contact, the wall in the jaws, the spindle, the overhang and the tailstock's center hole. Fins give no contact, and threads give no strength.
 - After a cut that passes, a bar that's still in the chuck is still safely held.
 
 **Nothing bears on a thread.** After a step that passes, wider plain metal holds the jaws off any thread that's between them. If the tailstock is in, nothing is tapped within the smallest center hole's depth. (safe_hold, stage)
 
-**The bar stays in one piece.** After a step that passes, there's metal left, it has no gap, and the wall that joins each stretch to the next is at least the limit. A floor or a fin may be any thickness. (walls, stage)
+**The bar stays in one piece.** After a step that passes, there's metal left, it has no gap, and the wall that joins each stretch to the next is at least the limit. In a clean plan, that holds with every run-out so far counted at full depth. A floor or a fin may be any thickness. (walls, stage, review)
 
 **No tool touches the chuck, and no good cut is refused.** A cut passes exactly when all of these are true. (stage, good_step)
 
@@ -107,7 +110,7 @@ Each rule below is proved for every plan and any limits. The names in parenthese
 - The tool keeps the shop's clearance from the jaws. A drill or a tap from the free end, with no tailstock, needs none, but has to fit the spindle bore if it goes behind them.
 - It takes some metal, and never just part of a thread's depth. Thread and Tap instead have to thread something new, and keep the rules under Threads for the pitch, the surface and the run-out.
 - A drill or a tap is narrower than the outside of the bar, or the root of its thread, at every place that it passes.
-- What's left is in one piece, and is safely held if it's still in the chuck.
+- What's left is in one piece with the least joining wall, counting the run-outs, and is safely held if it's still in the chuck.
 
 **Reordering rechecks from the first step moved.** A move keeps the other steps in order. The check starts again at the first step that differs, or at step 1 if the bar's sizes or the limits changed. After any change, its results are those of a check from scratch. (plan, review, checked)
 
@@ -125,7 +128,7 @@ Each rule below is proved for every plan and any limits. The names in parenthese
 
 **Where the proofs stop.**
 
-- **They're about nominal sizes and the shop's limits, and not a real lathe.** A run-out is taken to cut nothing, so it may cross a wall that it would really cut through, or a different thread. Overhang counts only the length in front of the jaws or a neck, and not its weight, or what hangs behind a neck in the spindle. It isn't checked while a blade is partway through.
+- **They're about nominal sizes and the shop's limits, and not a real lathe.** A run-out only counts for the joining wall, so it may cross a different thread, and doesn't weaken a neck or the wall in the jaws. Overhang counts only the length in front of the jaws or a neck, and not its weight, or what hangs behind a neck in the spindle. It isn't checked while a blade is partway through.
 - **They don't cover saving.** Cards can be lost if storage is full. While the saved cards can't be read, nothing can be submitted or decided, and replacing them can lose them all. Saved text that can be read is trusted, so a card that's edited by hand may say that it was approved, though its plan is still checked.
 - **They don't cover what the page shows,** or promise that the code never stops with an error.
 

@@ -6,7 +6,7 @@ import ./rules/measure { Mm, mm }
 import ./rules/plan { Plan }
 import ./rules/problems { Omission, Problem }
 import ./rules/review { Review }
-import ./rules/shape { Shape }
+import ./rules/shape { Cut, Shape }
 import ./rules/thread { Thread }
 import ./wording { step_title }
 
@@ -170,7 +170,20 @@ fn explain_fault(fault: Fault, index: Size, review: Review) -> (Text, Text) {
       "Too thin a wall",
       "Only {mm(wall)} mm is left, {mm(at - start)} mm from end A, and a wall needs {mm(limits.least_wall)} mm.",
     )
+    :severed_by_run_out(at, run_out) => {
+      (title, detail) = explain_fault(:severed(at), index, review)
+      (title, "{detail} {because_of(run_out)}")
+    }
+    :thinned_by_run_out(at, wall, run_out) => {
+      (title, detail) = explain_fault(:thin_wall(at, wall), index, review)
+      (title, "{detail} {because_of(run_out)}")
+    }
   }
+}
+
+fn because_of(run_out: Cut) -> Text {
+  tool = if run_out.side == :outside { "thread" } else { "tap" }
+  "That's because a {tool}'s run-out counts as cut to Ø{mm(run_out.diameter)}."
 }
 
 // A thread's root isn't a size that the member typed, so this says where it comes from.

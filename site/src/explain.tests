@@ -173,7 +173,7 @@ fn expect_explained(plan: Plan, limits: Limits) {
   review = Review(plan.bar, plan.steps, limits)
   for problem in problems(plan, review) {
     detail = explain(problem, plan, review).detail
-    expect not detail.is_empty() and not detail.has('-')
+    expect not detail.is_empty() and not detail.replace("run-out", "").has('-')
     if problem is :step(index, _, some(cause)) {
       expect cause < index and review.shape_after(cause + 1) != review.shape_after(cause)
     }

@@ -70,6 +70,53 @@ test "so does a tap's, under a groove" {
   expect tapped(18, is_grooved_first) == []
 }
 
+test "it's the shop's own run-out and least wall that count" {
+  expect said(rod, drill_last(10, 49), limits: Limits { thread_run_out: 0 }) == []
+  expect said(rod, drill_last(10, 47.25), limits: Limits { thread_run_out: 1 }) == []
+  expect said(rod, drill_last(10, 47.26), limits: Limits { thread_run_out: 1 }).size == 1
+  expect said(rod, drill_last(8.81, 49), limits: Limits { least_wall: 0.5 }) == []
+  expect said(rod, drill_last(8.82, 49), limits: Limits { least_wall: 0.5 }).size == 1
+}
+
+// The thread's run-out is 10 to 13.5 mm from end B, and the tap's starts where its thread stops.
+fn tapped_from_a(length: Dimension) -> List<Text> {
+  said(rod, drill_last(7, 60) + [(:a, :tap(Thread { diameter: 8, pitch: 1 }, length))])
+}
+
+test "two run-outs have to leave a wall between them" {
+  expect tapped_from_a(43.5) == []
+  expect tapped_from_a(43.51) == [
+    "Step 6: Too thin a wall. Only 0.99 mm is left, 46.5 mm from end A, and a wall needs 1 mm. {by_thread}",
+  ]
+}
+
+test "a run-out stays where it was cut, and only counts where there's still bar" {
+  tube = Bar { ..rod, length: 70, bore: 5 }
+  regripped: List<(End, Action)> = [(:b, :part_off(30)), (:a, :grip(10, false))]
+  expect said(tube, stud + regripped + [(:b, :face(11)), (:b, :drill(8, 1))]) == [
+    "Step 7: Too thin a wall. Only 0.9 mm is left, 18 mm from end A, and a wall needs 1 mm. {by_thread}",
+  ]
+  expect said(tube, stud + regripped + [(:b, :face(13.5)), (:b, :drill(8, 1))]) == []
+}
+
+test "one that leaves no wall at the very end of the bar fails too" {
+  expect said(rod, stud + [(:b, :face(12)), (:b, :drill(10, 1))])
+    == ["Step 5: The bar is cut in two. It comes apart 47 mm from end A. {by_thread}"]
+}
+
+test "a wall that's too thin anyway isn't blamed on a run-out, but a break is still listed" {
+  expect said(rod, thread_last(10.02, 49)) == [
+    "Step 4: Too thin a wall. Only 0.99 mm is left, 40 mm from end A, and a wall needs 1 mm.",
+    "Step 5: The bar is cut in two. It comes apart 46.5 mm from end A. {by_thread}",
+  ]
+}
+
+test "a pitch that's too coarse has no run-out" {
+  coarse = Thread { ..m12, pitch: 9 }
+  expect said(rod, [grip_a, (:b, :turn(12, 30)), (:b, :thread(coarse, 10))])
+    == ["Step 3: The pitch is too coarse. The pitch is 9 mm, and Ø12 takes at most 3 mm."]
+}
+
 fn hollow_stud(bore: Dimension) -> Plan {
   Plan {
     title: "Hollow stud",

@@ -129,9 +129,12 @@ view FaultMark(fault: Fault, hold: Hold?, shape: Shape, limits: Limits, frame: F
         </text>
       </g>
     }
-    :severed(at) | :thin_wall(at, _) => <g class="fault-mark">
-      <ellipse cx={frame.x(at)} cy={frame.axis} rx="24" ry={frame.radius(shape.widest()) + 14.0}/>
-    </g>
+    :severed(at)
+      | :thin_wall(at, _)
+      | :severed_by_run_out(at, _)
+      | :thinned_by_run_out(at, _, _) => <g class="fault-mark">
+        <ellipse cx={frame.x(at)} cy={frame.axis} rx="24" ry={frame.radius(shape.widest()) + 14.0}/>
+      </g>
     else => {}
   }
 }

@@ -84,7 +84,8 @@ spec fn is_as_long_as(shape: Shape, length: Dimension) -> Bool {
 
 proof fn limits_change_no_work(one: Review, other: Review, index: Size) {
   require one.stock == other.stock and one.steps == other.steps and index < one.steps.size
-  claim one.stages[index].after == other.stages[index].after
+  claim one.stages[index].after.shape == other.stages[index].after.shape
+  claim one.stages[index].after.hold == other.stages[index].after.hold
 
   if index > 0 { limits_change_no_work(one, other, index - 1) }
 }

@@ -1,6 +1,6 @@
 // The things that can be wrong with a step, each with the sizes that show it.
 import ./measure { Mm, Span }
-import ./shape { Side }
+import ./shape { Cut, Side }
 import ./thread { Thread }
 
 pub type Fault =
@@ -32,6 +32,8 @@ pub type Fault =
   | spoiled_thread(side: Side, size: Thread, cut: Mm)
   | severed(at: Mm)
   | thin_wall(at: Mm, wall: Mm)
+  | severed_by_run_out(at: Mm, run_out: Cut)
+  | thinned_by_run_out(at: Mm, wall: Mm, run_out: Cut)
 
 // A fault may be one step's alone, or go on until the next grip, or stay in the metal for good.
 type Lifetime = step | grip | always
@@ -63,30 +65,30 @@ table Kind         | lifetime: Lifetime {
 }
 
 table kind(fault: Fault) -> Kind {
-  :empty_jaws                                    => :empty_jaws
-  :too_thin_to_grip(_) or :too_wide_to_grip(_)   => :chuck_range
-  :short_contact(_, _) or :held_by_fins(_, _, _) => :short_contact
-  :jaws_on_thread(_, _)                          => :jaws_on_thread
-  :crushed_wall(_)                               => :crushed_wall
-  :too_wide_for_spindle(_)                       => :spindle_width
-  :too_long_for_spindle(_)                       => :spindle_length
-  :overhang(_, _) or :neck_behind_fins(_, _, _)  => :overhang
-  :no_center_hole                                => :no_center_hole
-  :tapped_center_hole(_, _)                      => :tapped_center
-  :not_held                                      => :not_held
-  :near_jaws(_)                                  => :near_jaws
-  :tailstock_in_way                              => :tailstock_in_way
-  :cuts_air or :nothing_to_thread(_, _, _)       => :cuts_air
-  :already_too_short(_, _)                       => :cuts_air
-  :drill_too_wide(_, _)                          => :drill_too_wide
-  :drill_hits_spindle(_)                         => :drill_in_spindle
-  :pitch_too_coarse(_)                           => :pitch
-  :wrong_surface(_, _, _)                        => :wrong_surface
-  :other_thread(_, _)                            => :other_thread
-  :run_out_blocked(_, _, _, _)                   => :run_out
-  :spoiled_thread(_, _, _)                       => :spoiled_thread
-  :severed(_)                                    => :severed
-  :thin_wall(_, _)                               => :thin_wall
+  :empty_jaws                                      => :empty_jaws
+  :too_thin_to_grip(_) or :too_wide_to_grip(_)     => :chuck_range
+  :short_contact(_, _) or :held_by_fins(_, _, _)   => :short_contact
+  :jaws_on_thread(_, _)                            => :jaws_on_thread
+  :crushed_wall(_)                                 => :crushed_wall
+  :too_wide_for_spindle(_)                         => :spindle_width
+  :too_long_for_spindle(_)                         => :spindle_length
+  :overhang(_, _) or :neck_behind_fins(_, _, _)    => :overhang
+  :no_center_hole                                  => :no_center_hole
+  :tapped_center_hole(_, _)                        => :tapped_center
+  :not_held                                        => :not_held
+  :near_jaws(_)                                    => :near_jaws
+  :tailstock_in_way                                => :tailstock_in_way
+  :cuts_air or :nothing_to_thread(_, _, _)         => :cuts_air
+  :already_too_short(_, _)                         => :cuts_air
+  :drill_too_wide(_, _)                            => :drill_too_wide
+  :drill_hits_spindle(_)                           => :drill_in_spindle
+  :pitch_too_coarse(_)                             => :pitch
+  :wrong_surface(_, _, _)                          => :wrong_surface
+  :other_thread(_, _)                              => :other_thread
+  :run_out_blocked(_, _, _, _)                     => :run_out
+  :spoiled_thread(_, _, _)                         => :spoiled_thread
+  :severed(_) or :severed_by_run_out(_, _)         => :severed
+  :thin_wall(_, _) or :thinned_by_run_out(_, _, _) => :thin_wall
 }
 
 // Whether one of these is the same kind of fault, whatever its sizes.

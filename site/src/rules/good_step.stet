@@ -1,7 +1,8 @@
 // What each kind of step does and when it's allowed, from the sizes that the member gave. This is
 // for the claims in stage.stet, and is never run. Keep it apart from the code that it judges.
 import ./good_thread {
-  is_newly_threaded, root_of, solid_inside, solid_outside, suits_run_out, suits_thread,
+  has_good_pitch, is_newly_threaded, root_of, solid_inside, solid_outside, suits_run_out,
+  suits_thread,
 }
 import ./hold { Hold }
 import ./limits { Limits }
@@ -11,7 +12,7 @@ import ./safe_hold { is_behind_jaws, is_gripped, is_safe }
 import ./shape { Cut, Ring, Shape, Side }
 import ./stage { Work }
 import ./thread { Thread }
-import ./walls { is_sound }
+import ./walls { is_sound, leave_walls }
 
 // How many hundredths of the bar lie between one of its ends and the hundredth that starts at `at`.
 spec fn distance(shape: Shape, end: End, at: Mm) -> Int {
@@ -91,6 +92,19 @@ pub spec fn runs_out_to(
   its_side == side
     and length.units <= distance(shape, step.end, at) < travel(size, length, limits)
     and diameter == if side == :outside { root_of(size) } else { size.diameter.units }
+}
+
+// A step forgets no run-out, and adds only its own. A pitch that's too coarse has none.
+pub spec fn is_run_out_by(step: Step, before: Work, after: Work, limits: Limits) -> Bool {
+  has_one = thread_cut_by(step) is some((_, size, _)) and has_good_pitch(size)
+  every side: Side, at: Mm, diameter: Int {
+    is_new = has_one and runs_out_to(step, before.shape, limits, side, at, diameter)
+    has_run_out(after, side, at, diameter) == (has_run_out(before, side, at, diameter) or is_new)
+  }
+}
+
+pub spec fn has_run_out(work: Work, side: Side, at: Mm, diameter: Int) -> Bool {
+  work.run_outs.any(cut => cut.side == side and cut.span.has(at) and cut.diameter.units == diameter)
 }
 
 // Wherever metal is left, it has the threads that it had, less any whose whole depth the step
@@ -251,4 +265,5 @@ pub spec fn is_good(step: Step, before: Work, after: Work, limits: Limits) -> Bo
   (step.action is :grip(_, _) or can_cut(step, before, after.shape, limits))
     and (if after.hold is some(hold) { is_safe(hold, after.shape, limits) })
     and is_sound(after.shape, limits.least_wall)
+    and leave_walls(after.run_outs, after.shape, limits.least_wall)
 }

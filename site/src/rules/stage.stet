@@ -1,8 +1,8 @@
 // Carries out one step on paper. A faulty step is still carried out, so that it can be drawn.
 import ./fault { Fault }
 import ./good_step {
-  can_cut, is_good, is_held_after, is_in_path, is_path_of, is_shaped_by, is_threaded_by,
-  suits_metal,
+  can_cut, is_good, is_held_after, is_in_path, is_path_of, is_run_out_by, is_shaped_by,
+  is_threaded_by, suits_metal,
 }
 import ./good_thread { is_in_teeth, solid_outside }
 import ./hold { Hold }
@@ -13,10 +13,12 @@ import ./safe_hold { is_behind_jaws, is_between_jaws, is_safe, length_in_jaws }
 import ./shape { Cut, Shape, Side, Threading }
 import ./thread { Thread }
 import ./threading { threading_faults }
-import ./walls { has_no_gap, is_sound, weak_place }
+import ./walls { has_no_gap, is_sound, leave_walls, weak_place }
 
 // The workpiece between two steps. It isn't held before the first grip, or once it's parted off.
-pub data Work { shape: Shape, hold: Hold? = none }
+// `run_outs` are those of every thread so far, which count for the joining wall but change no
+// shape.
+pub data Work { shape: Shape, hold: Hold? = none, run_outs: List<Cut> = [] }
 
 // What came of one step. `tool` is the path of the tool, and is none for a grip. A threading
 // tool or a tap doesn't clear its path, but cuts `threading` along the first part of it.
@@ -27,10 +29,12 @@ pub fn perform(before: Work, step: Step, limits: Limits) -> Stage {
   claim adds_nothing(before.shape, result.after.shape)
   claim if result.faults.is_empty() { is_harmless(result, limits) }
 
-  // The tool's path, the shape, its threads and the grip are those that the step's own sizes give.
+  // The tool's path, the shape, its threads, the run-outs and the grip are those that the step's
+  // own sizes give.
   claim is_path_of(step, before.shape, result.tool, limits)
   claim is_shaped_by(step, before.shape, result.after.shape, limits)
   claim is_threaded_by(step, before.shape, result.after.shape, limits)
+  claim is_run_out_by(step, before, result.after, limits)
   claim is_held_after(step, before, result.after.hold)
 
   // A grip changes no metal, so it's judged on the shape that it finds.
@@ -57,7 +61,9 @@ pub fn perform(before: Work, step: Step, limits: Limits) -> Stage {
   }
 
   if after.hold is some(hold) { faults += hold.faults(after.shape, limits) }
-  if weak_place(after.shape, limits.least_wall) is some(fault) { faults.push(fault) }
+  if weak_place(after.shape, after.run_outs, limits.least_wall) is some(fault) {
+    faults.push(fault)
+  }
 
   if faults.is_empty()
       and tool is some(cut)
@@ -119,23 +125,36 @@ fn threading_of(shape: Shape, step: Step) -> Threading? {
 }
 
 fn outcome(before: Work, step: Step, tool: Cut?, threading: Threading?) -> Work {
-  Work { shape, hold } = before
+  Work { shape, hold, run_outs } = before
   match step.action {
     :grip(depth, has_tailstock) => Work {
-      shape,
+      ..before,
       hold: Hold.on(shape, step.end, depth, has_tailstock),
     }
     :part_off(kept) => {
       // From here on only the piece that's kept is followed, and it may have left the chuck.
       whole = shape.span()
       rest = Cut.through(whole.measured_from(step.end, kept, whole.length()))
-      Work { shape: shape.without(rest), hold: if hold?.end == step.end { hold } else { none } }
+      Work {
+        shape: shape.without(rest),
+        hold: if hold?.end == step.end { hold } else { none },
+        run_outs,
+      }
     }
-    :thread(_, _) | :tap(_, _) => Work {
-      shape: shape.threaded(threading else panic("these cut a thread")),
-      hold,
+    :thread(size, length) | :tap(size, length) => {
+      path = tool else panic("every cut has a tool")
+      run_out = Cut {
+        ..path,
+        span: shape.span().measured_from(step.end, length, path.span.length()),
+      }
+
+      Work {
+        shape: shape.threaded(threading else panic("these cut a thread")),
+        hold,
+        run_outs: if size.is_too_coarse() { run_outs } else { run_outs + [run_out] },
+      }
     }
-    else => Work { shape: shape.without(tool else panic("every cut has a tool")), hold }
+    else => Work { shape: shape.without(tool else panic("every cut has a tool")), hold, run_outs }
   }
 }
 
@@ -234,6 +253,7 @@ spec fn fills_no_thread(before: Shape, after: Shape) -> Bool {
 pub spec fn is_harmless(stage: Stage, limits: Limits) -> Bool {
   not stage.after.shape.rings.is_empty()
     and is_sound(stage.after.shape, limits.least_wall)
+    and leave_walls(stage.after.run_outs, stage.after.shape, limits.least_wall)
     and (if stage.after.hold is some(hold) { is_safe(hold, stage.after.shape, limits) })
     and (if stage.tool is some(cut) {
       match cut.side {

@@ -4,6 +4,7 @@ import ./limits { Limits }
 import ./measure { Dimension, End }
 import ./plan { Action, Bar }
 import ./review { Review }
+import ./shape { Cut }
 import ./thread { Thread }
 
 const m10 = Thread { diameter: 10, pitch: 1.5 }
@@ -125,8 +126,15 @@ test "nor may its run-out be wider than a stem that the jaws are closed on" {
   stemmed: List<(End, Action)> = [
     (:b, :grip(25, false)), (:a, :turn(35.5, 20)), (:a, :grip(20, false)),
   ]
-  expect faults(tube, stemmed + [(:b, :tap(m36, 22))]) == []
-  expect faults(tube, stemmed + [(:b, :tap(m36, 22.01))]) == [:drill_too_wide(36, 35.5)]
+  expect faults(tube, stemmed + [(:b, :tap(m36, 21))]) == []
+
+  // A run-out that just reaches the stem isn't too wide for it, but does cut it off.
+  run_out = Cut { span: Span { from: 20, to: 28 }, side: :inside, diameter: 36 }
+  expect faults(tube, stemmed + [(:b, :tap(m36, 22))]) == [:severed_by_run_out(20, run_out)]
+  expect faults(tube, stemmed + [(:b, :tap(m36, 22.01))]) == [
+    :drill_too_wide(36, 35.5),
+    :severed_by_run_out(19.99, Cut { ..run_out, span: Span { from: 19.99, to: 27.99 } }),
+  ]
 }
 
 test "a thread hangs from its root" {
