@@ -214,3 +214,29 @@ test "a tapped center hole is traced to the tap, or to the facing that took its 
   expect found_in_steps(tapped + [(:b, :drill(10, 2)), (:b, :face(1)), supported])
     == [:step(5, :tapped_center_hole(m10, 1), 4)]
 }
+
+// Parts off 34 mm of a bar that's turned for some of that, faces its flange, and grips the flange.
+fn flanged(turned: Dimension, facing: Action) -> List<Problem> {
+  steps = numbered([
+    grip_a,
+    (:b, :turn(20, turned)),
+    (:b, :part_off(34)),
+    (:b, :grip(20, false)),
+    (:a, facing),
+    (:a, :grip(10, false)),
+  ])
+
+  step_problems(Review(Bar { ..rod, diameter: 30 }, steps, Limits {}))
+}
+
+test "a flange that's faced too short to grip is traced to the Face" {
+  expect flanged(24, :face(8.5)) == [:step(5, :held_by_fins(0, 30, 1.5), 4)]
+  expect flanged(24, :face(4)) == [:step(5, :short_contact(6, 30), 4)]
+  expect flanged(24, :face(2.01)) == [:step(5, :short_contact(7.99, 30), 4)]
+  expect flanged(24, :face_to(30)) == [:step(5, :short_contact(6, 30), 4)]
+  expect flanged(24, :face(2)) == []
+}
+
+test "one that was too short already is traced to the Turn" {
+  expect flanged(28, :face(0.5)) == [:step(5, :short_contact(5.5, 30), 1)]
+}
