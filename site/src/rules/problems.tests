@@ -240,3 +240,38 @@ test "a flange that's faced too short to grip is traced to the Face" {
 test "one that was too short already is traced to the Turn" {
   expect flanged(28, :face(0.5)) == [:step(5, :short_contact(5.5, 30), 1)]
 }
+
+// These leave ridges of several lengths at end B, and shorten the bar from either end.
+const shortening_cuts: List<(End, Action)> = [
+  (:b, :face(1.5)),
+  (:b, :face(4)),
+  (:b, :face_to(59.5)),
+  (:a, :face(34)),
+  (:b, :groove(18, 10, 20)),
+  (:b, :groove(18, 3, 10)),
+  (:b, :turn(18, 6)),
+  (:b, :part_off(32)),
+]
+
+test "a grip that had enough contact until a Face names that Face, and no other grip names one" {
+  cuts = List.filled_by(3, _ => shortening_cuts[each(0..shortening_cuts.size)])
+  grip = (End.b, Action.grip(each(10, 18.5, 36, 55), false))
+
+  // Whether the grip would have enough after none of the cuts, after the first, and so on.
+  has_enough = List.filled_by(4, count => {
+    (last_contact(Review(rod, numbered([grip_a] + cuts[..count] + [grip]), Limits {})) else 0) >= 8
+  })
+
+  spoiler = has_enough.find_last_where(it => it)
+  for problem in found_in_steps([grip_a] + cuts + [grip]) {
+    :step(4, :short_contact(_, _) | :held_by_fins(_, _, _) | :empty_jaws, cause) =
+      problem else continue
+    if spoiler is some(count) and is_face(cuts[count].1) {
+      expect cause == count + 1
+    } else if cause is some(index) {
+      expect not is_face(cuts[index - 1].1)
+    }
+  }
+}
+
+fn is_face(action: Action) -> Bool { action is :face(_) | :face_to(_) }
