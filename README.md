@@ -62,6 +62,7 @@ The ticket left these open:
 - **A drill from the free end may pass between the jaws,** and out of the back of the piece, so a through hole takes one grip. "Clearance from the jaws" doesn't apply to it, but the grip still has to pass on the shape that it leaves. If it goes beyond the back of the jaws, even through air, it may be no wider than the spindle bore. A drill from the gripped end, a drill with the tailstock in, and every other tool have to keep the clearance.
 - **A drill has to be narrower than the outside of the metal** at every place that it passes. The problem gives the narrowest of those.
 - **A fin gives no contact,** either for the grip or in front of a neck, though the jaws still stop on it. A fin is a ridge that's shorter than "Least wall in the jaws". A ridge is an unbroken stretch of the gripped outside diameter, whatever its bores, and is measured whole, with any part that's outside the jaws. The cut that's named is the one after which the grip fails, which may not be the first or the last to leave a fin.
+- **A grip that had enough contact until a Face names that Face.** That's the same grip, tried on the bar as it stood before the Face, and it includes one that's left with nothing between the jaws. If the contact was too short already, the cut that made it so is named.
 - **Overhang is measured from every neck** as well as from the jaws, by the outside diameter there. A neck between the jaws counts too, unless they have the shop's least contact in front of it.
 - **A thin floor or washer is the member's design.** The steward judges it, as well as a drill's depth, a tube's stiffness and how far out a piece is parted off. So the form passes a cup with a 0.01 mm bottom, and allows a tube as much overhang as a solid bar.
 - **A center hole is at least as wide as "Smallest center hole" for at least that depth,** measured in from the free end. That's 2 mm to start with, and for limits that were saved without it. "Largest center hole" is only measured at the mouth.

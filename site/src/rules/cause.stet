@@ -1,8 +1,9 @@
 // Traces a problem back to the earlier step that took the metal it needed. This only explains a
 // problem, and never decides whether there is one.
+import ./facing { facing_of }
 import ./fault { Fault }
 import ./finish { Mismatch }
-import ./hold { has_center_hole, is_on_fin }
+import ./hold { Hold, has_center_hole, is_on_fin }
 import ./measure { Mm, Span }
 import ./plan { Plan }
 import ./review { Review }
@@ -15,6 +16,8 @@ pub fn of_fault(review: Review, index: Size, fault: Fault) -> Size? {
   if fault is :already_too_short(_, wanted) {
     return earlier.find_last_where(it => it.before.shape.span().length() >= wanted)
   }
+
+  if spoiling_face(review, index, fault) is some(face) { return face }
 
   // An earlier shape is cut down to today's length, so that facing and parting aren't blamed for
   // a grip that was never meant for the longer bar.
@@ -38,6 +41,20 @@ pub fn of_fault(review: Review, index: Size, fault: Fault) -> Size? {
   // Metal that wouldn't have gone in the chuck wasn't removed too early.
   was_too_wide = found[cause].any(it => it is :too_wide_to_grip(_) | :too_wide_for_spindle(_))
   if was_too_wide { none } else { cause }
+}
+
+// The Face until which a grip would have had enough contact. Its depth is measured from the end as
+// that then stood, since facing moves the jaws along the bar.
+fn spoiling_face(review: Review, index: Size, fault: Fault) -> Size? {
+  if fault is not :short_contact(_, _) | :held_by_fins(_, _, _) | :empty_jaws { return none }
+  (step, limits) = (review.steps[index], review.limits)
+  :grip(depth, has_tailstock) = step.action else return none
+  spoiler = try review.stages[..index].find_last_where(stage => {
+    hold = Hold.on(stage.before.shape, step.end, depth, has_tailstock)
+    hold.seat(stage.before.shape, limits) is some(seat) and seat.contact >= limits.least_contact
+  })
+
+  if facing_of(review.steps[spoiler].action) is none { none } else { spoiler }
 }
 
 // The last step before which the metal that's now in the jaws would have given enough contact. This
