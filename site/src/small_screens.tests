@@ -1,5 +1,8 @@
 // Pressing a problem brings its drawing into view, whatever the window's size.
-import test_tabs { BrowserTab, css, open_blank_tab }
+import json
+import test_tabs { BrowserTab, css, open_blank_tab, role }
+import ./rules/examples { bolt, nozzle }
+import ./rules/plan { Plan }
 
 with test_tabs
 
@@ -28,4 +31,37 @@ test "the first plan's problem is shown when it's tapped" {
   tab.tap(first_problem)
   expect tab.is_visible("Step 5 of 9")
   expect_drawing_in_view(tab, height)
+}
+
+// These are on both sides of each size at which the layout changes.
+const windows = [(320, 568), (568, 320), (390, 703), (390, 704), (959, 703), (959, 704), (960, 600)]
+
+test "so is a step's or the finished part's, from any tab and in any window" {
+  set_time_limit(120s)
+  (width, height) = windows[each(0..windows.size)]
+  tab = touch_screen(width, height)
+  faulty = [
+    (nozzle, "The bar after step 5"),
+    (Plan { ..bolt, sections: bolt.sections[1..].list() }, "The part that the steps leave"),
+    (Plan { ..bolt, sections: [] }, "The part that the steps leave"),
+  ]
+
+  for (plan, drawing) in faulty {
+    tab.store(:local, "draft", json.encode(plan))
+    for part in ["Starting bar", "Steps", "Finished part"] {
+      tab.press_in(role(:tab, part), "enter")
+      tab.tap(first_problem)
+      expect tab.name_of(css(".viewer .scene")) == drawing
+      expect_drawing_in_view(tab, height)
+    }
+  }
+}
+
+test "where the drawing is always in view, the page stays where it is" {
+  (width, height) = each((390, 844), (1180, 820))
+  tab = touch_screen(width, height)
+  tab.scroll_by(css(".viewer header"), 0.0, 2000.0)
+  before = tab.bounding_box(css(".steps"))
+  tab.tap(first_problem)
+  expect tab.bounding_box(css(".steps")) == before
 }
