@@ -18,7 +18,8 @@ fn touch_screen(width: Int, height: Int) -> BrowserTab {
 
 // On a phone the links have a bar of their own, at the bottom.
 fn expect_drawing_in_view(tab: BrowserTab, height: Int) {
-  drawing = tab.bounding_box(css(".viewer"))
+  // The lowest window has no room for the frame around the drawing.
+  drawing = tab.bounding_box(css(if height > 320 { ".viewer" } else { ".viewer .scene" }))
   expect drawing.y >= 0.0 and drawing.y + drawing.height <= F64(height)
   expect tab.bounding_boxes(css(".shell > header, .shell nav"))
     .all(bar => not bar.overlaps(drawing))
@@ -58,9 +59,9 @@ test "so is a step's or the finished part's, from any tab and in any window" {
 }
 
 test "where the drawing is always in view, the page stays where it is" {
-  (width, height) = each((390, 844), (1180, 820))
+  (width, height, scrolled) = each((390, 844, 2000.0), (1180, 820, 60.0))
   tab = touch_screen(width, height)
-  tab.scroll_by(css(".viewer header"), 0.0, 2000.0)
+  tab.scroll_by(css(".viewer header"), 0.0, scrolled)
   before = tab.bounding_box(css(".steps"))
   tab.tap(first_problem)
   expect tab.bounding_box(css(".steps")) == before

@@ -106,7 +106,13 @@
   .step-editor .size-field { min-width: 5.4rem }
 }
 
+/* The padding keeps fields out from under the drawing, and its own margin exempts the drawing. */
 @media (width < 60rem) and (height >= 44rem) {
-  .viewer { position: sticky; top: 3.25rem; z-index: 2 }
+  .viewer { position: sticky; top: 3.25rem; z-index: 2; scroll-margin-top: -20rem }
   :root:has(.planner) { scroll-padding-top: 23rem }
+}
+
+/* Here the links are in the top bar, which is taller on a touch screen. */
+@media (48rem < width < 60rem) and (height >= 44rem) {
+  .viewer { top: var(--look-bars) }
 }

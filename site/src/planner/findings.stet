@@ -111,4 +111,9 @@ fn show(problem: Problem) {
     :missing(:title) => Window.focus("title")
     :missing(:member) => Window.focus("member")
   }
+
+  // On a small screen the drawing is far above the problems.
+  if problem is :step(_, _, _) | :finish(_, _) | :missing(:sections) {
+    Window.scroll_into_view("drawing")
+  }
 }

@@ -15,7 +15,7 @@ pub view StepViewer(index: Size) {
   stage = draft.review.stages[index]
   count = draft.review.steps.size
 
-  <section class="viewer drawing dark" aria-label="Drawing">
+  <section id="drawing" class="viewer drawing dark" aria-label="Drawing">
     <header>
       <hgroup>
         <p>"Step {index + 1} of {count}"</p>
@@ -62,7 +62,7 @@ pub view StepViewer(index: Size) {
 }
 
 pub view BarViewer() {
-  <section class="viewer drawing dark" aria-label="Drawing">
+  <section id="drawing" class="viewer drawing dark" aria-label="Drawing">
     <header>
       <hgroup><p>"Before the first step"</p><h2>{bar_summary(draft.plan.bar)}</h2></hgroup>
     </header>
@@ -83,7 +83,7 @@ pub view PartViewer() {
     "Your steps don't make this part yet"
   }
 
-  <section class="viewer drawing dark" aria-label="Drawing">
+  <section id="drawing" class="viewer drawing dark" aria-label="Drawing">
     <header><hgroup><p>"After the last step"</p><h2>{verdict}</h2></hgroup></header>
     <Zoomable label="Drawing to zoom">
       <PartScene
