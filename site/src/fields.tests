@@ -41,3 +41,54 @@ test "so are both of the bar's" {
   tab.click("Starting bar")
   expect tab.value("Bar diameter") == "30.00" and tab.value("Bar length") == "75.00"
 }
+
+table Place       | label: Str {
+  first_length    | "Length of section 1"
+  first_bore      | "Bore of section 1"
+  second_length   | "Length of section 2"
+  second_diameter | "Diameter of section 2"
+}
+
+table Typing | text: Str | is_valid: Bool {
+  comma      | "7,5"     | false
+  too_fine   | "7.555"   | false
+  size       | "7.50"    | true
+}
+
+type Entries = List<(Place, Typing)> where it.size <= 6
+
+// Each of these drops the text in some of the fields, or in all of them.
+table Exit       | control: Str {
+  other_tab      | "Starting bar"
+  other_screen   | "Job cards"
+  first_section  | "Remove section 1"
+  second_section | "Remove section 2"
+  undo           | "Undo"
+}
+
+test "however many fields are invalid, each is listed until it's mended or named in a notice" (
+  entries: Entries,
+  exit: Exit,
+) {
+  set_time_limit(120s)
+  tab = bushing()
+  tab.click(role(:tab, "Finished part"))
+  var texts = Map<Place, Typing>(), wrong = List<Place>()
+  for (place, typing) in entries {
+    enter(tab, place.label, typing.text)
+    texts[place] = typing
+    wrong = Place.all.filter(it => texts.get(it)?.is_valid == false)
+    expect listed(tab).filter(is_field) == wrong.map(it => Text(it.label))
+  }
+
+  expect notices(tab) == []
+  tab.click(exit.control)
+  for place in Place.all {
+    is_shown = tab.count(place.label) == 1 and tab.value(place.label) == texts.get(place)?.text
+    expect listed(tab).has(place.label) == (wrong.has(place) and is_shown)
+    expect notices(tab).count(it => it.contains(place.label))
+      == if wrong.has(place) and not is_shown { 1 } else { 0 }
+  }
+}
+
+fn is_field(place: Text) -> Bool { place.contains(" of section ") }
