@@ -13,7 +13,7 @@ Serve the site at the top of its host, with index.html as the answer for `/cards
 
 1. **Plan a job.** Describe the starting bar, the steps and the finished part, in millimeters. A step grips, faces, turns, grooves, drills, threads, taps or parts off. It names end A or end B, and is measured from that end as it stands when its turn comes, though a Face may give the overall length that it leaves instead. Press Play to watch the cuts.
 2. **Fix what it finds.** Press a problem to see it in the drawing, which is scrolled into view on a small screen. If an earlier step removed a surface too soon, that step is named, and the form may offer a move that cures it. Drag a step by its handle, or press Space there and use the arrows.
-3. **Submit it.** A clean plan becomes a job card, which the steward approves or sends back, and which can be printed. Text that isn't a valid size, such as 0.755, is listed as a thing to fix and stops Submit, Download and Play, for as long as its field shows it. If you go to another step or tab instead, the old size stays, and a notice says so.
+3. **Submit it.** A clean plan becomes a job card, which the steward approves or sends back, and which can be printed. Each field whose text isn't a valid size, such as 0.755, is listed as a thing to fix and stops Submit, Download and Play, for as long as it shows that text. If you go to another step, tab or screen instead, the old sizes stay, and a notice names every such field.
 4. **Shop limits** has the chuck's sizes, the overhang ratios and the rest. They start as guesses for a small lathe, so set your own.
 
 The plan, the limits and the cards are kept in this browser, so it suits the shop's one computer. To bring a plan from home, use Download and Open.

@@ -18,71 +18,71 @@ fn invalid_fields() -> List<Text> {
   Window.find(invalid_size, "aria-label").map(found => found.0)
 }
 
-pub fn focus_invalid_field() { Window.focus_match(invalid_size, 0) }
+pub fn focus_invalid_field(index: Size = 0) { Window.focus_match(invalid_size, index) }
 
 // A field that's taken away while it has the focus loses what was typed in it.
 pub fn is_size_being_typed() -> Bool { not Window.find(".size-field input:focus", "").is_empty() }
 
-// The same as `invalid_field`, for views.
-pub var invalid: Text? = none
+// The same as `invalid_fields`, for views.
+pub var invalid: List<Text> = []
 
-// If a field's text goes before it's mended, the plan still has the size from before, so the member
-// is told.
-task watch_fields {
-  loop {
-    @invalid = invalid_field()
-    await Window.wait_for_match(invalid_size)
-    if @invalid is some(field) and not invalid_fields().has(field) {
-      notice = "“{field}” wasn't a valid size, so it keeps its old one."
-      toasts.show(notice, kind: :warning, duration: 15s)
-    }
+// The invalid fields whose text has just gone, which get one notice between them.
+var dropped: List<Text> = []
+
+action tell_of_dropped() {
+  restart if running
+
+  await next_draw()
+  names = @dropped.map(field => "“{field}”")
+  @dropped.clear()
+  last = names.last() else return
+  notice = if names.size == 1 {
+    "{last} wasn't a valid size, so it keeps its old one."
+  } else {
+    "{names[..names.size - 1].join(", ")} and {last} weren't valid sizes, so they keep their old ones."
   }
-}
 
-fn mark_mended(field: Str) {
-  if @invalid == field { @invalid = none }
+  toasts.show(notice, kind: :warning, duration: 15s)
 }
 
 // Where several fields share a label, `owner` tells a screen reader whose each one is.
 pub view SizeField(label: Str, size: Dimension, on.change: Dimension, owner: Str? = none) {
-  <Labeled label={label} unit="mm">
+  name = full_name(label, owner)
+
+  <Labeled label={label} name={name} unit="mm">
     <input
       form="sizes"
       inputmode="decimal"
-      aria-label={full_name(label, owner)}
+      aria-label={name}
       value={size}
-      on.change={
-        mark_mended(full_name(label, owner))
-        on.change(value)
-      }
+      on.change={on.change(value)}
     />
   </Labeled>
 }
 
 // The same, for a size that may be zero.
 pub view AllowanceField(label: Str, size: Allowance, on.change: Allowance, owner: Str? = none) {
-  <Labeled label={label} unit="mm">
+  name = full_name(label, owner)
+
+  <Labeled label={label} name={name} unit="mm">
     <input
       form="sizes"
       inputmode="decimal"
-      aria-label={full_name(label, owner)}
+      aria-label={name}
       value={size}
-      on.change={
-        mark_mended(full_name(label, owner))
-        on.change(value)
-      }
+      on.change={on.change(value)}
     />
   </Labeled>
 }
 
 pub view RatioField(label: Str, ratio: Ratio, on.change: Ratio) {
-  <Labeled label={label} unit="× Ø">
+  <Labeled label={label} name={label} unit="× Ø">
     <input inputmode="decimal" aria-label={label} value={ratio} on.change={on.change(value)}/>
   </Labeled>
 }
 
 pub view PitchesField(label: Str, pitches: Pitches, on.change: Pitches) {
-  <Labeled label={label} unit="pitches">
+  <Labeled label={label} name={label} unit="pitches">
     <input inputmode="numeric" aria-label={label} value={pitches} on.change={on.change(value)}/>
   </Labeled>
 }
@@ -91,8 +91,48 @@ fn full_name(label: Str, owner: Str?) -> Text {
   if owner is some(name) { "{label} of {name}" } else { label }
 }
 
-view Labeled(label: Str, unit: Str, children: view()) {
-  <label class="size-field">
+// Text is only judged once it's entered, or its field is left.
+type Entry = settled | typing | invalid
+
+// Each field follows its own text. If that goes before it's taken, whatever the reason, the size
+// from before still stands, so the member is told.
+view Labeled(label: Str, name: Str, unit: Str, children: view()) {
+  var entry = Entry.settled
+
+  fn judge() {
+    @invalid = invalid_fields()
+    @entry = if @invalid.has(name) { :invalid } else { :settled }
+  }
+
+  fn drop() {
+    if @entry == :invalid {
+      @dropped.push(name)
+      tell_of_dropped()
+    }
+
+    @invalid.retain(field => field != name)
+  }
+
+  task drop_if_removed {
+    run while @entry != :settled
+
+    on_exit(() => drop())
+    await until @entry == :settled
+  }
+
+  // A new size, as from Undo, takes the place of text that's invalid.
+  task drop_if_replaced {
+    run while @entry == :invalid
+
+    while invalid_fields().has(name) {
+      await Window.wait_for_match("{invalid_size}[aria-label='{name}']")
+    }
+
+    drop()
+    @entry = :settled
+  }
+
+  <label class="size-field" on.input={@entry = :typing} on.change={judge()} on.focusout={judge()}>
     <span class="caption">{label}</span>
     <span class="input">children() <span class="muted">{unit}</span></span>
   </label>

@@ -1,20 +1,19 @@
 // A size that's typed is never dropped in silence.
-import test_tabs { BrowserTab, css, open_tab, role }
-import ./helpers { enter, start_from }
+import test_tabs { BrowserTab, css, role }
+import ./helpers { enter, open_with }
+import ./rules/examples
+import ./rules/plan { Plan }
 
 with test_tabs
 
-fn bushing() -> BrowserTab {
-  tab = open_tab("/")
-  start_from(tab, "A bushing that's parted off")
-  enter(tab, "Your name", "Ada")
-  tab
-}
+fn bushing() -> BrowserTab { open_with(Plan { ..examples.bushing, member: "Ada" }) }
 
 fn listed(tab: BrowserTab) -> List<Text> { tab.texts(css(".finding-place")) }
 
 // The notices that say that a size was kept.
-fn notices(tab: BrowserTab) -> List<Text> { tab.texts(css(".toasts [data-kind=warning]")) }
+fn notices(tab: BrowserTab) -> List<Text> {
+  tab.texts(css(".toasts [data-kind=warning]")).map(text => text.replace(" ×", ""))
+}
 
 test "both of a step's invalid sizes are listed, and both are named when they're dropped" {
   tab = bushing()
@@ -22,6 +21,11 @@ test "both of a step's invalid sizes are listed, and both are named when they're
   tab.type("Diameter", "19.055")
   enter(tab, "Length", "25,4")
   expect listed(tab) == ["Diameter", "Length"] and tab.is_visible("2 things to fix")
+  for field in ["Diameter", "Length"] {
+    tab.click(css(".finding", showing: field))
+    expect tab.is_focused(field)
+  }
+
   tab.click("Step 4: Drill Ø12")
   expect notices(tab)
     == ["“Diameter” and “Length” weren't valid sizes, so they keep their old ones."]
@@ -73,6 +77,7 @@ test "however many fields are invalid, each is listed until it's mended or named
   set_time_limit(120s)
   tab = bushing()
   tab.click(role(:tab, "Finished part"))
+  enter(tab, "Length of section 1", "5")
   var texts = Map<Place, Typing>(), wrong = List<Place>()
   for (place, typing) in entries {
     enter(tab, place.label, typing.text)

@@ -11,7 +11,7 @@ import ../shop
 
 pub view Findings() {
   // Text that isn't a size never reaches the plan, so the plan's own problems leave it out.
-  live count = draft.problems.size + if fields.invalid is none { 0 } else { 1 }
+  live count = draft.problems.size + fields.invalid.size
 
   <KeepInvalidSizes/>
   <section class="findings" class.clean={@count == 0} aria-label="Check">
@@ -29,7 +29,9 @@ pub view Findings() {
       <button class.primary={@count == 0} on.click={submit()}>"Submit to the steward"</button>
     </header>
     <ul>
-      if fields.invalid is some(field) { <li><InvalidSize field={field}/></li> }
+      for index, field in fields.invalid key field {
+        <li><InvalidSize index={index} field={field}/></li>
+      }
       for i, problem in draft.problems key i {
         <li>
           <Finding problem={problem}/>
@@ -70,10 +72,10 @@ fn submit() {
   router.push("/cards/{number}")
 }
 
-view InvalidSize(field: Str) {
+view InvalidSize(index: Size, field: Str) {
   said = explain_invalid_size(field)
 
-  <FindingButton said={said} on.click={focus_invalid_field()}/>
+  <FindingButton said={said} on.click={focus_invalid_field(index: index)}/>
 }
 
 view Finding(problem: Problem) {

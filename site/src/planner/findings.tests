@@ -98,7 +98,7 @@ test "nor is one that's still there when another goes wrong" {
   tab.click("Starting bar")
   enter(tab, "Bar length", "long")
   enter(tab, "Bar diameter", "wide")
-  expect tab.texts(css(".finding-place")) == ["Bar diameter"]
+  expect tab.texts(css(".finding-place")) == ["Bar diameter", "Bar length"]
   expect not tab.has_text(css("body"), "wasn't a valid size")
 }
 
