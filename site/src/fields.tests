@@ -1,6 +1,6 @@
 // A size that's typed is never dropped in silence.
-import test_tabs { BrowserTab, css, role }
-import ./helpers { enter, open_with }
+import test_tabs { BrowserTab, css, open_blank_tab, role, wait }
+import ./helpers { enter, open_with, start_from, steps }
 import ./rules/examples
 import ./rules/plan { Plan }
 
@@ -97,3 +97,45 @@ test "however many fields are invalid, each is listed until it's mended or named
 }
 
 fn is_field(place: Text) -> Bool { place.contains(" of section ") }
+
+fn bushing_on_touch_screen(width: Int, height: Int) -> BrowserTab {
+  tab = open_blank_tab()
+  tab.add_touch_screen()
+  tab.resize(width, height)
+  tab.visit("/")
+  start_from(tab, "A bushing that's parted off")
+  tab
+}
+
+// A finger that drags leaves the focus in the field, as a tap or a mouse wouldn't.
+fn drag_drill_above_turn(tab: BrowserTab) {
+  tab.finger_down("Move Drill Ø12", 10.0, 10.0)
+  wait(600ms)
+  tab.finger_move(css(".steps > li:nth-child(3)"), 10.0, 12.0)
+  wait(300ms)
+  tab.finger_up()
+  wait(600ms)
+  expect steps(tab)[2..4] == ["Drill Ø12", "Turn to Ø20"]
+}
+
+test "a size that's still being typed is taken when a finger drags a step" {
+  set_time_limit(120s)
+  (width, height) = each((390, 844), (1180, 820))
+  tab = bushing_on_touch_screen(width, height)
+  tab.tap("Step 1: Grip end A")
+  tab.type("Into the chuck", "40")
+  drag_drill_above_turn(tab)
+  expect tab.texts(css(".step-words small"))[0] == "40 mm into the chuck" and notices(tab) == []
+  expect tab.texts(css(".finding"))[0]
+    == "Step 5 Cut too close to the jaws The tool comes to 2 mm from the jaws. It has to stay 3 mm clear."
+}
+
+test "text that isn't a size gets its notice then" {
+  set_time_limit(120s)
+  (width, height) = each((390, 844), (1180, 820))
+  tab = bushing_on_touch_screen(width, height)
+  tab.tap("Step 3: Turn to Ø20")
+  tab.type("Diameter", "19.055")
+  drag_drill_above_turn(tab)
+  expect notices(tab) == ["“Diameter” wasn't a valid size, so it keeps its old one."]
+}
