@@ -1,5 +1,5 @@
 // A size that's typed is never dropped in silence.
-import test_tabs { BrowserTab, css, open_blank_tab, role, wait }
+import test_tabs { BrowserTab, css, open_blank_tab, open_tab, role, wait }
 import ./helpers { enter, open_with, start_from, steps }
 import ./rules/examples
 import ./rules/plan { Plan }
@@ -138,4 +138,48 @@ test "text that isn't a size gets its notice then" {
   tab.type("Diameter", "19.055")
   drag_drill_above_turn(tab)
   expect notices(tab) == ["“Diameter” wasn't a valid size, so it keeps its old one."]
+}
+
+// In Safari a press on a button doesn't take the focus, which `bare_click` stands for.
+type Way = finger_drag | mouse_drag | keys | tap | bare_click | form_tab | link | back
+
+fn go(way: Way, tab: BrowserTab) {
+  match way {
+    :finger_drag => drag_drill_above_turn(tab)
+    :mouse_drag => tab.drag("Move Drill Ø12", "Move Face end B")
+    :keys => for key in ["space", "up", "space"] { tab.press_in("Move Drill Ø12", key) }
+    :tap => tab.tap("Step 2: Face end B")
+    :bare_click => tab.fire_event("Step 2: Face end B", "click")
+    :form_tab => tab.tap(role(:tab, "Starting bar"))
+    :link => tab.tap("Job cards")
+    :back => tab.back()
+  }
+}
+
+test "however the member moves on, a typed size is taken, still shown or named in a notice" {
+  set_time_limit(120s)
+  way = Way.all[each(0..Way.all.size)]
+  (step, field) = each(("Step 3: Turn to Ø20", "Length"), ("Step 4: Drill Ø12", "Depth"))
+  typed = each("23.25", "23,25")
+  tab = open_tab("/limits")
+  tab.click("Plan a job")
+  start_from(tab, "A bushing that's parted off")
+  tab.click(step)
+  tab.type(field, typed)
+  go(way, tab)
+
+  is_taken = (tab.stored(:local, "draft") else "").contains("23.25")
+  is_shown = listed(tab).has(field) and tab.value(field) == typed
+  is_named = notices(tab).any(notice => notice.contains("“{field}”"))
+  expect [is_taken, is_shown, is_named].count(it => it) == 1
+}
+
+test "so is a limit, when the steward goes Back" {
+  field = each("Jaw length", "Clearance from the jaws", "Unsupported", "Thread run-out")
+  tab = open_tab("/")
+  tab.click("Shop limits")
+  tab.type(field, each("4", "four"))
+  tab.back()
+  expect tab.stored(:local, "desk") is none
+  expect notices(tab) == ["“{field}” wasn't entered, so it keeps its old size."]
 }
