@@ -13,7 +13,7 @@ Serve the site at the top of its host, with index.html as the answer for `/cards
 
 1. **Plan a job.** Describe the starting bar, the steps and the finished part, in millimeters. A step grips, faces, turns, grooves, drills, threads, taps or parts off. It names end A or end B, and is measured from that end as it stands when its turn comes, though a Face may give the overall length that it leaves instead. Press Play to watch the cuts.
 2. **Fix what it finds.** Press a problem to see it in the drawing, which is scrolled into view on a small screen. If an earlier step removed a surface too soon, that step is named, and the form may offer a move that cures it. Drag a step by its handle, or press Space there and use the arrows.
-3. **Submit it.** A clean plan becomes a job card, which the steward approves or sends back, and which can be printed. Each field whose text isn't a valid size, such as 0.755, is listed as a thing to fix and stops Submit, Download and Play, for as long as it shows that text. If you go to another step, tab or screen instead, the old sizes stay, and a notice names every such field.
+3. **Submit it.** A clean plan becomes a job card, which the steward approves or sends back, and which can be printed. Each field whose text isn't a valid size, such as 0.755, is listed as a thing to fix and stops Submit, Download and Play, for as long as it shows that text. If you go to another step, tab or screen instead, the old sizes stay, and a notice names every such field. A size that's still being typed is taken when you leave its field or move a step. If the field goes first, as with the browser's Back, a notice names it.
 4. **Shop limits** has the chuck's sizes, the overhang ratios and the rest. They start as guesses for a small lathe, so set your own.
 
 The plan, the limits and the cards are kept in this browser, so it suits the shop's one computer. To bring a plan from home, use Download and Open.
@@ -138,7 +138,7 @@ The rules are in site/src/rules/, which has no vars or views. There, safe_hold.s
 **Only tested:**
 
 - That the form passes on the right plan and the shop's present limits. A `tested claim` in draft.stet compares its review with a check from scratch after each event in a test. Two tabs are taken through every pair of a move, a removal, Undo, Redo, Open, a reload and the other tab's changes.
-- That the browser finds the fields whose text isn't a size, that the member is told when such text is dropped, and that the plan which Submit sends is the one on the form.
+- That the browser finds the fields whose text isn't a size, that a typed size is always taken or named in a notice, and that the plan which Submit sends is the one on the form.
 - That the form converts a Face step's figure on the bar as it stands at that step, that Undo takes it back, and the "mm off" that a step reads.
 - That the steward's name is empty when a card is opened.
 - That saved limits and cards which can't be read are left alone. It's proved that the button which replaces them asks first.

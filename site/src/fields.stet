@@ -1,4 +1,5 @@
 // Fields for sizes. Each reports a size once it's entered, and only if it's valid.
+import browser
 import widgets/toasts
 import ./rules/limits { Pitches, Ratio }
 import ./rules/measure { Allowance, Dimension, End }
@@ -23,6 +24,13 @@ pub fn focus_invalid_field(index: Size = 0) { Window.focus_match(invalid_size, i
 // A field that's taken away while it has the focus loses what was typed in it.
 pub fn is_size_being_typed() -> Bool { not Window.find(".size-field input:focus", "").is_empty() }
 
+// Has such a field take its text, as it would if the member had left it.
+pub fn finish_typing() {
+  if not is_size_being_typed() { return }
+  if document.active_element?.as<HTMLElement>() is some(field) { field.blur() }
+  await next_draw()
+}
+
 // The same as `invalid_fields`, for views.
 pub var invalid: List<Text> = []
 
@@ -42,8 +50,10 @@ action tell_of_dropped() {
     "{names[..names.size - 1].join(", ")} and {last} weren't valid sizes, so they keep their old ones."
   }
 
-  toasts.show(notice, kind: :warning, duration: 15s)
+  warn(notice)
 }
+
+fn warn(notice: Str) { toasts.show(notice, kind: :warning, duration: 15s) }
 
 // Where several fields share a label, `owner` tells a screen reader whose each one is.
 pub view SizeField(label: Str, size: Dimension, on.change: Dimension, owner: Str? = none) {
@@ -105,9 +115,13 @@ view Labeled(label: Str, name: Str, unit: Str, children: view()) {
   }
 
   fn drop() {
-    if @entry == :invalid {
-      @dropped.push(name)
-      tell_of_dropped()
+    match @entry {
+      :settled => return
+      :typing => warn("“{name}” wasn't entered, so it keeps its old size.")
+      :invalid => {
+        @dropped.push(name)
+        tell_of_dropped()
+      }
     }
 
     @invalid.retain(field => field != name)

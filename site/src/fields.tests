@@ -140,7 +140,7 @@ test "text that isn't a size gets its notice then" {
   expect notices(tab) == ["“Diameter” wasn't a valid size, so it keeps its old one."]
 }
 
-// In Safari a press on a button doesn't take the focus, which `bare_click` stands for.
+// A `bare_click` presses a button and doesn't move the focus, as voice control may.
 type Way = finger_drag | mouse_drag | keys | tap | bare_click | form_tab | link | back
 
 fn go(way: Way, tab: BrowserTab) {

@@ -3,6 +3,7 @@ import icons { Icon }
 import extra/sortable { Sortable }
 import ../draft
 import ../drawing/metal { Thumbnail }
+import ../fields { finish_typing }
 import ../rules/new_step { Operation }
 import ../rules/plan { Step, most_rows }
 import ../wording { step_detail, step_title }
@@ -23,7 +24,7 @@ pub view Steps() {
     name={step => step_title(step)}
     label="Steps"
     by_handle_only
-    on.move={draft.move_step(value.id, value.to.index)}
+    on.move={move_step(value.id, value.to.index)}
   >
     view row(step) { <StepRow step={step}/> }
   </Sortable>
@@ -44,6 +45,14 @@ pub view Steps() {
   if is_full {
     <p class="muted">"A plan has room for {most_rows} steps."</p>
   }
+}
+
+// A finger that drags leaves the focus where it was, and the move may close that step's fields.
+action move_step(id: Int, to: Size) {
+  queue if running
+
+  await finish_typing()
+  draft.move_step(id, to)
 }
 
 fn describe_recheck(first: Size, count: Size) -> Text {
