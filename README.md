@@ -13,12 +13,12 @@ Serve the site at the top of its host, with index.html as the answer for `/cards
 
 1. **Plan a job.** Describe the starting bar, the steps and the finished part, in millimeters. A step grips, faces, turns, grooves, drills, threads, taps or parts off. It names end A or end B, and is measured from that end as it stands when its turn comes, though a Face may give the overall length that it leaves instead. Press Play to watch the cuts.
 2. **Fix what it finds.** Press a problem to see it in the drawing, which is scrolled into view on a small screen. If an earlier step removed a surface too soon, that step is named, and the form may offer a move that cures it. Drag a step by its handle, or press Space there and use the arrows.
-3. **Submit it.** A clean plan becomes a job card, which the steward approves or sends back, and which can be printed. Each field whose text isn't a valid size, such as 0.755, is listed as a thing to fix and stops Submit, Download and Play, for as long as it shows that text. If you go to another step, tab or screen instead, the old sizes stay, and a notice names every such field. A size that's still being typed is taken when you leave its field or move a step. If the field goes first, as with the browser's Back, a notice names it.
+3. **Submit it.** A clean plan becomes a job card, which the steward approves or sends back, and which can be printed. Each field whose text isn't a valid size, such as 0.755, is listed as a thing to fix and stops Submit, Download and Play, for as long as it shows that text. If you go to another step, tab or screen instead, the old sizes stay, and a notice names every such field. A size that's still being typed is taken when you leave its field or move a step. If the field goes first, as with the browser's Back, a notice names it. Reloading or closing the page drops it with no notice.
 4. **Shop limits** has the chuck's sizes, the overhang ratios and the rest. They start as guesses for a small lathe, so set your own.
 
 The plan, the limits and the cards are kept in this browser, so it suits the shop's one computer. To bring a plan from home, use Download and Open.
 
-If the saved limits and cards can't be read, every screen says so, and nothing can be submitted, decided or changed until the steward replaces them under Shop limits. The browser then keeps the old text under the key `desk.unread`.
+If the saved limits and cards can't be read, every screen says so, and nothing can be submitted, decided or changed until the steward replaces them under Shop limits. They're replaced all together, even if just one card is damaged. The browser then keeps the old text under the key `desk.unread`.
 
 ## Facing to a length
 
@@ -54,7 +54,7 @@ The ticket left these open:
 - **A run-out that leaves no wall at the very end of the bar fails too,** as "cut in two", since the finished part still counts on that metal. It stops counting once its stretch is faced or parted off.
 - **A run-out is only blamed for what it adds.** A wall that's too thin without it is reported as any other is, unless the run-out cuts right through.
 - **If a drawing has no room for every label,** threads get theirs first. With more than five to eight threaded stretches, the shortest get none, but the card's list still has every size.
-- **A run-out may cross a different thread,** since it leaves none of its own.
+- **A run-out may cross a different thread,** since it leaves none of its own. The steward judges that.
 - **A faulty step is still drawn, and puts no metal back.** A thread that's partly cut away, or threaded again in another size, stays the thread that it was. A pitch that's too coarse threads nothing, and has no run-out.
 
 ## Choices that the brief left open
@@ -63,15 +63,18 @@ The ticket left these open:
 - **A drill has to be narrower than the outside of the metal** at every place that it passes. The problem gives the narrowest of those.
 - **A fin gives no contact,** either for the grip or in front of a neck, though the jaws still stop on it. A fin is a ridge that's shorter than "Least wall in the jaws". A ridge is an unbroken stretch of the gripped outside diameter, whatever its bores, and is measured whole, with any part that's outside the jaws. The cut that's named is the one after which the grip fails, which may not be the first or the last to leave a fin.
 - **A grip that had enough contact until a Face names that Face.** That's the same grip, tried on the bar as it stood before the Face, and it includes one that's left with nothing between the jaws. If the contact was too short already, the cut that made it so is named.
-- **Overhang is measured from every neck** as well as from the jaws, by the outside diameter there. A neck between the jaws counts too, unless they have the shop's least contact in front of it.
+- **Overhang is measured from every neck** as well as from the jaws, by the outside diameter there. A neck between the jaws counts too, unless they have the shop's least contact in front of it. Only length counts, so the steward judges the weight on a neck.
+- **Only the first thin wall is listed.** A step that leaves another is marked as affected by an earlier problem, until the first is mended.
 - **A thin floor or washer is the member's design.** The steward judges it, as well as a drill's depth, a tube's stiffness and how far out a piece is parted off. So the form passes a cup with a 0.01 mm bottom, and allows a tube as much overhang as a solid bar.
 - **A center hole is at least as wide as "Smallest center hole" for at least that depth,** measured in from the free end. That's 2 mm to start with, and for limits that were saved without it. "Largest center hole" is only measured at the mouth.
 - **With the tailstock in, nothing may come off the free end.** That rules out facing, drilling and parting off, and also turning or grooving the end down to its center hole.
-- **The finished dimensions have to match exactly,** to 0.01 mm, since a plan gives nominal sizes.
+- **The finished dimensions have to match exactly,** to 0.01 mm, since a plan gives nominal sizes. A part of the wrong length may show other mismatches too, which can name a cut that's right, so mend the length first.
 - **A cut that meets no metal is a problem,** since it's usually a wrong size or a wrong order.
 - **Cards follow the present limits.** One that no longer passes is stamped "Outside the limits", even if it was approved.
-- **There's one saved plan.** New plan, Open and "Copy to the form" replace it, and Undo only brings it back until the page is reloaded.
-- **The printed card is the backup.** Clearing the browser's data erases the cards, and a power cut can lose the last minute's. If its storage is full, a notice says so, and new cards last only until a reload.
+- **A plan that was sent back may be submitted again,** even unchanged. It becomes a new card, which shows no sign of the refusal.
+- **There's one saved plan, which the browser's tabs share.** New plan, Open and "Copy to the form" replace it. Undo only brings it back until the page is reloaded, or another tab changes the plan.
+- **The member's name stays on the form** after Submit and New plan, and "Copy to the form" brings the card's. The next member has to change it.
+- **The printed card is the backup.** Clearing the browser's data erases the cards, and a power cut can lose the last minute's. If its storage is full, a notice says so, and new cards last only until a reload. Such a card's number may then be used again.
 - **There are no accounts.** Anyone at the shop's computer can sign as the steward or change the limits.
 - **The steward's name is never remembered.** Its field is empty whenever a card is opened, even the same card again. An unfinished note is kept until the page is reloaded.
 - A plan has at most 60 steps and 60 sections. Tapers, speeds and the tools' own shapes aren't modeled, and the steward has to judge them.
@@ -144,7 +147,7 @@ The rules are in site/src/rules/, which has no vars or views. There, safe_hold.s
 - That saved limits and cards which can't be read are left alone. It's proved that the button which replaces them asks first.
 - Which problem is named when a step fails, its wording and its figures, the step that removed a surface too early, and suggesting a move. A suggestion is checked at run time, before it's offered.
 - The printed card. Its words, figures and stamps are read back in Chromium with the print styles on, and the longest card is checked for anything that's cut off at the width of A4.
-- The rest of the page: the drawings, the fields, saving, files and the phone layout.
+- The rest of the page: the drawings, the fields, saving, files, the phone layout and bringing a problem's drawing into view.
 
 **Tried only by hand:** that the steward's name is gone after a visit to another site and Back, the Print button itself, and how a long card is split over sheets of paper. The longest takes six sheets of A4, and only the first has its stamp.
 
