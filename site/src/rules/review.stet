@@ -119,13 +119,7 @@ pub proof fn stays_in_one_piece(review: Review, index: Size) {
   }
 
   remembers_run_outs(review, index)
-  spec work = review.stages[index].after
-  prove leave_walls(work.run_outs, work.shape, wall)
-  prove every side: Side, at: Mm, diameter: Int {
-    if is_bounded(review, index, side, at, diameter) { has_surface(work, side, at, diameter) }
-  }
-
-  walls_hold_everywhere(work, wall)
+  walls_hold_everywhere(review.stages[index].after, wall)
 }
 
 spec fn has_surface(work: Work, side: Side, at: Mm, diameter: Int) -> Bool {
