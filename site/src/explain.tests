@@ -2,9 +2,7 @@ import ./rules/examples { numbered }
 import ./rules/measure { End }
 import ./rules/plan { Action, Bar, Section }
 import ./rules/problems { problems }
-
-const rod = Bar { material: :steel, diameter: 20, length: 70 }
-const grip_a: (End, Action) = (:a, :grip(25, false))
+import ./rules/samples { grip_a, m10, m12, rod, shank }
 
 fn first_said(plan: Plan) -> Text {
   review = Review(plan.bar, plan.steps, Limits {})
@@ -87,9 +85,6 @@ test "so is one that would hit the spindle, and one from the gripped end is insi
     == "Step 2: Cut inside the jaws. The tool goes 10 mm past the front of the jaws. It has to stay 3 mm clear."
 }
 
-const m10 = Thread { diameter: 10, pitch: 1.5 }
-const m12 = Thread { diameter: 12, pitch: 1.75 }
-const shank: List<(End, Action)> = [grip_a, (:b, :turn(12, 25))]
 const blind_hole: List<(End, Action)> = [grip_a, (:b, :drill(8.5, 20))]
 
 test "a thread that can't be cut is explained with its figures" {

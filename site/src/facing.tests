@@ -2,13 +2,10 @@
 import test_tabs { BrowserTab, becomes_true, css, open_blank_tab, open_tab, role }
 import ./helpers { dimensions, enter, findings, open_with, start_from }
 import ./rules/examples { numbered }
-import ./rules/measure { End }
 import ./rules/plan { Action, Bar, Plan, Section }
-import ./rules/thread { Thread }
+import ./rules/samples { grip_a, m12 }
 
 with test_tabs
-
-const grip_a: (End, Action) = (:a, :grip(25, false))
 
 const spacer = Plan {
   title: "Spacer",
@@ -154,11 +151,7 @@ test "it shortens a thread" {
   tab = open_with(Plan {
     ..spacer,
     bar: Bar { material: :steel, diameter: 12, length: 60 },
-    steps: numbered([
-      grip_a,
-      (:b, :thread(Thread { diameter: 12, pitch: 1.75 }, 20)),
-      (:b, :face_to(58)),
-    ]),
+    steps: numbered([grip_a, (:b, :thread(m12, 20)), (:b, :face_to(58))]),
     sections: [
       Section { length: 40, diameter: 12 },
       Section { length: 18, diameter: 12, pitch: 1.75 },

@@ -9,12 +9,10 @@ import ./rules/measure { Dimension, End }
 import ./rules/plan { Action, Bar, Plan, Section }
 import ./rules/problems { problems }
 import ./rules/review { Review }
+import ./rules/samples { grip_a, m12, m16 }
 import ./rules/thread { Thread }
 
-const m12 = Thread { diameter: 12, pitch: 1.75 }
-const m16 = Thread { diameter: 16, pitch: 2 }
-const rod = Bar { material: :steel, diameter: 20, length: 60 }
-const grip_a: (End, Action) = (:a, :grip(25, false))
+const stud_bar = Bar { material: :steel, diameter: 20, length: 60 }
 const stud: List<(End, Action)> = [grip_a, (:b, :turn(12, 20)), (:b, :thread(m12, 10))]
 
 // All that's said of the steps.
@@ -36,7 +34,7 @@ fn drill_last(diameter: Dimension, depth: Dimension) -> List<(End, Action)> {
 }
 
 fn drilled(diameter: Dimension, depth: Dimension, is_first: Bool) -> List<Text> {
-  said(rod, if is_first { thread_last(diameter, depth) } else { drill_last(diameter, depth) })
+  said(stud_bar, if is_first { thread_last(diameter, depth) } else { drill_last(diameter, depth) })
 }
 
 const by_thread = "That's because a thread's run-out counts as cut to Ø9.81."
@@ -55,7 +53,7 @@ test "a thread's run-out has to leave a wall around a hole, whichever is cut fir
 fn tapped(groove: Dimension, is_grooved_first: Bool) -> List<Text> {
   cuts: List<(End, Action)> = [(:b, :groove(groove, 11, 3)), (:b, :tap(m16, 10))]
   said(
-    Bar { ..rod, diameter: 30, length: 50 },
+    Bar { ..stud_bar, diameter: 30, length: 50 },
     [grip_a, (:b, :drill(14, 20))] + if is_grooved_first { cuts } else { cuts.reversed() },
   )
 }
@@ -71,16 +69,16 @@ test "so does a tap's, under a groove" {
 }
 
 test "it's the shop's own run-out and least wall that count" {
-  expect said(rod, drill_last(10, 49), limits: Limits { thread_run_out: 0 }) == []
-  expect said(rod, drill_last(10, 47.25), limits: Limits { thread_run_out: 1 }) == []
-  expect said(rod, drill_last(10, 47.26), limits: Limits { thread_run_out: 1 }).size == 1
-  expect said(rod, drill_last(8.81, 49), limits: Limits { least_wall: 0.5 }) == []
-  expect said(rod, drill_last(8.82, 49), limits: Limits { least_wall: 0.5 }).size == 1
+  expect said(stud_bar, drill_last(10, 49), limits: Limits { thread_run_out: 0 }) == []
+  expect said(stud_bar, drill_last(10, 47.25), limits: Limits { thread_run_out: 1 }) == []
+  expect said(stud_bar, drill_last(10, 47.26), limits: Limits { thread_run_out: 1 }).size == 1
+  expect said(stud_bar, drill_last(8.81, 49), limits: Limits { least_wall: 0.5 }) == []
+  expect said(stud_bar, drill_last(8.82, 49), limits: Limits { least_wall: 0.5 }).size == 1
 }
 
 // The thread's run-out is 10 to 13.5 mm from end B, and the tap's starts where its thread stops.
 fn tapped_from_a(length: Dimension) -> List<Text> {
-  said(rod, drill_last(7, 60) + [(:a, :tap(Thread { diameter: 8, pitch: 1 }, length))])
+  said(stud_bar, drill_last(7, 60) + [(:a, :tap(Thread { diameter: 8, pitch: 1 }, length))])
 }
 
 test "two run-outs have to leave a wall between them" {
@@ -91,7 +89,7 @@ test "two run-outs have to leave a wall between them" {
 }
 
 test "a run-out stays where it was cut, and only counts where there's still bar" {
-  tube = Bar { ..rod, length: 70, bore: 5 }
+  tube = Bar { ..stud_bar, length: 70, bore: 5 }
   regripped: List<(End, Action)> = [(:b, :part_off(30)), (:a, :grip(10, false))]
   expect said(tube, stud + regripped + [(:b, :face(11)), (:b, :drill(8, 1))]) == [
     "Step 7: Too thin a wall. Only 0.9 mm is left, 18 mm from end A, and a wall needs 1 mm. {by_thread}",
@@ -100,12 +98,12 @@ test "a run-out stays where it was cut, and only counts where there's still bar"
 }
 
 test "one that leaves no wall at the very end of the bar fails too" {
-  expect said(rod, stud + [(:b, :face(12)), (:b, :drill(10, 1))])
+  expect said(stud_bar, stud + [(:b, :face(12)), (:b, :drill(10, 1))])
     == ["Step 5: The bar is cut in two. It comes apart 47 mm from end A. {by_thread}"]
 }
 
 test "a wall that's too thin anyway isn't blamed on a run-out, but a break is still listed" {
-  expect said(rod, thread_last(10.02, 49)) == [
+  expect said(stud_bar, thread_last(10.02, 49)) == [
     "Step 4: Too thin a wall. Only 0.99 mm is left, 40 mm from end A, and a wall needs 1 mm.",
     "Step 5: The bar is cut in two. It comes apart 46.5 mm from end A. {by_thread}",
   ]
@@ -113,7 +111,7 @@ test "a wall that's too thin anyway isn't blamed on a run-out, but a break is st
 
 test "a pitch that's too coarse has no run-out" {
   coarse = Thread { ..m12, pitch: 9 }
-  expect said(rod, [grip_a, (:b, :turn(12, 30)), (:b, :thread(coarse, 10))])
+  expect said(stud_bar, [grip_a, (:b, :turn(12, 30)), (:b, :thread(coarse, 10))])
     == ["Step 3: The pitch is too coarse. The pitch is 9 mm, and Ø12 takes at most 3 mm."]
 }
 
@@ -121,7 +119,7 @@ fn hollow_stud(bore: Dimension) -> Plan {
   Plan {
     title: "Hollow stud",
     member: "Ada",
-    bar: rod,
+    bar: stud_bar,
     steps: numbered(drill_last(bore, 49)),
     sections: [
       Section { length: 40, diameter: 20, bore },

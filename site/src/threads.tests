@@ -3,7 +3,7 @@ import test_tabs { BrowserTab, becomes_true, css, open_tab, role, wait }
 import ./helpers { dimensions, enter, findings, open_with, start_from }
 import ./rules/examples { bolt, numbered }
 import ./rules/plan { Bar, Plan, Section }
-import ./rules/thread { Thread }
+import ./rules/samples { m12, m16 }
 
 with test_tabs
 
@@ -13,7 +13,7 @@ test "a grip on a thread names the step that cut it, and a move cures it" {
     steps: numbered([
       (:a, :grip(25, false)),
       (:b, :turn(16, 25)),
-      (:b, :thread(Thread { diameter: 16, pitch: 2 }, 20)),
+      (:b, :thread(m16, 20)),
       (:b, :grip(20, false)),
       (:a, :face(1)),
       (:a, :grip(25, false)),
@@ -58,8 +58,6 @@ test "a thread that's different, unwanted or missing is a problem that gives bot
   expect tab.texts(css(".sections .faulty .step-number")) == ["2", "3"]
   expect tab.count(css(".fault-mark")) == 2
 }
-
-const m12 = Thread { diameter: 12, pitch: 1.75 }
 
 const nut = Plan {
   title: "Nut",

@@ -1,8 +1,6 @@
-const room = Box { x: 100.0, y: 0.0, width: 200.0, height: 100.0 }
+import ../rules/samples { ring }
 
-fn ring(from: Mm, to: Mm, diameter: Mm, bore: Mm = 0) -> Ring {
-  Ring { span: Span { from, to }, diameter, bore }
-}
+const room = Box { x: 100.0, y: 0.0, width: 200.0, height: 100.0 }
 
 test "a long bar fills the room's width, and a stubby one its height" {
   long = Frame.fit(Span { from: 0, to: 100 }, 20, :a, room)

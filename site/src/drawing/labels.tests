@@ -1,11 +1,11 @@
 import ../rules/measure { Mm, Span }
-import ../rules/thread { Thread }
+import ../rules/samples { m12 }
 
 // A row of rings of these lengths, drawn one unit to the millimeter in a room that's 300 wide.
 fn places(lengths: [Int], threaded: Int? = none) -> List<F64> {
   rings = List.filled_by(lengths.size, i => {
     span = Span { from: Mm(lengths[..i].sum()), to: Mm(lengths[..i + 1].sum()) }
-    thread = if i == threaded { Thread { diameter: 12, pitch: 1.75 } } else { none }
+    thread = if i == threaded { m12 } else { none }
     Ring { span, diameter: Mm(10 + i), bore: 0, thread }
   })
 

@@ -1,16 +1,7 @@
 import ./examples
+import ./samples { signed, submitted }
 
 const bushing = Plan { ..examples.bushing, member: "Ada" }
-
-fn signed(steward: Str, note: Str = "") -> Signature {
-  Signature { steward, note, at: Clock.now() }
-}
-
-fn desk_with_bushing() -> Desk {
-  var desk = Desk()
-  _ = desk.submit(bushing, Clock.now())
-  desk
-}
 
 test "only a clean plan becomes a card" {
   var desk = Desk()
@@ -21,14 +12,14 @@ test "only a clean plan becomes a card" {
 }
 
 test "a plan waits only once, and can be submitted again after its decision" {
-  var desk = desk_with_bushing()
+  var desk = submitted(bushing)
   expect desk.submit(bushing, Clock.now()) == 1
   desk.approve(1, signed("Sam"))
   expect desk.submit(bushing, Clock.now()) == 2
 }
 
 test "a decision is signed, and is final" {
-  var desk = desk_with_bushing()
+  var desk = submitted(bushing)
   expect desk.approve(1, signed(" ")) fails :unsigned
   expect desk.approve(2, signed("Sam")) fails :no_such_card
   expect desk.send_back(1, signed("Sam")) fails :no_reason
@@ -37,7 +28,7 @@ test "a decision is signed, and is final" {
 }
 
 test "a card can't be approved while it breaks the present limits" {
-  var desk = desk_with_bushing()
+  var desk = submitted(bushing)
   desk.limits.overhang_ratio = 1
   expect desk.approve(1, signed("Sam")) fails :not_clean
   desk.limits.overhang_ratio = 2

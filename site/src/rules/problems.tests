@@ -1,20 +1,17 @@
 import ./examples { bushing, nozzle, numbered, shaft }
 import ./measure { Dimension, End, Mm, Span }
 import ./plan { Action, Bar }
+import ./samples { grip_a, m10, rod }
 import ./thread { Thread }
 
 fn found_in(plan: Plan) -> List<Problem> {
   problems_under(Plan { ..plan, member: "Ada" }, Limits {})
 }
 
-const rod = Bar { material: :steel, diameter: 20, length: 70 }
-
 // The problems with some steps on the rod.
 fn found_in_steps(actions: [(End, Action)]) -> List<Problem> {
   step_problems(Review(rod, numbered(actions), Limits {}))
 }
-
-const grip_a: (End, Action) = (:a, :grip(25, false))
 
 test "the bushing and the shaft are clean" {
   expect found_in(bushing) == []
@@ -206,7 +203,6 @@ test "a thread is no part of a ridge, and is blamed for leaving a fin" {
 }
 
 test "a tapped center hole is traced to the tap, or to the facing that took its plain mouth" {
-  m10 = Thread { diameter: 10, pitch: 1.5 }
   tapped: List<(End, Action)> = [grip_a, (:b, :drill(8.5, 20)), (:b, :tap(m10, 17))]
   supported: (End, Action) = (:a, :grip(25, true))
   expect found_in_steps(tapped + [(:b, :face(1)), supported])

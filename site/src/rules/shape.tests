@@ -1,6 +1,4 @@
-fn ring(from: Mm, to: Mm, diameter: Mm, bore: Mm) -> Ring {
-  Ring { span: Span { from, to }, diameter, bore }
-}
+import ./samples { m12, ring }
 
 fn cut(side: Side, from: Mm, to: Mm, diameter: Mm) -> Cut {
   Cut { span: Span { from, to }, side, diameter }
@@ -39,7 +37,6 @@ test "the metal that a cut reaches leaves out the air that it crosses" {
   expect stepped.reached_by(cut(:inside, 35, 50, 14)) == [ring(35, 40, 14, 6), ring(40, 50, 12, 6)]
 }
 
-const m12 = Thread { diameter: 12, pitch: 1.75 }
 const m6 = Thread { diameter: 6, pitch: 1 }
 
 // A Ø12 × 50 tube, whose last 20 mm are threaded M12 and whose last 10 are also tapped M6.

@@ -1,5 +1,6 @@
 import ./measure { Dimension, End }
 import ./plan { Action }
+import ./samples { grip_a }
 
 // Runs steps on a bar, which is 70 mm long and 20 mm across unless one is given, and returns the
 // last one's stage.
@@ -15,8 +16,6 @@ fn last_stage(steps: [(End, Action)], bar: Shape = Shape.bar(70, 20, 0)) -> Stag
 }
 
 fn faults(steps: [(End, Action)]) -> List<Fault> { last_stage(steps).faults }
-
-const grip_a: (End, Action) = (:a, :grip(25, false))
 
 test "a cut needs a grip first" { expect faults([(:b, :face(1))]) == [:not_held] }
 

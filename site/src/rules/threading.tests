@@ -4,13 +4,11 @@ import ./limits { Limits }
 import ./measure { Dimension, End }
 import ./plan { Action, Bar }
 import ./review { Review }
+import ./samples { grip_a, m10, m12, shank }
 import ./shape { Cut }
 import ./thread { Thread }
 
-const m10 = Thread { diameter: 10, pitch: 1.5 }
-const m12 = Thread { diameter: 12, pitch: 1.75 }
 const m12_fine = Thread { diameter: 12, pitch: 1.5 }
-const grip_a: (End, Action) = (:a, :grip(25, false))
 
 fn bar(diameter: Dimension, length: Dimension) -> Bar { Bar { material: :steel, diameter, length } }
 
@@ -29,8 +27,6 @@ fn thread_lengths(stock: Bar, actions: [(End, Action)]) -> List<Mm> {
   rings = Review(stock, numbered(actions), Limits {}).final_shape().rings
   rings.filter(ring => ring.thread is not none).map(ring => ring.span.length())
 }
-
-const shank: List<(End, Action)> = [grip_a, (:b, :turn(12, 25))]
 
 test "a thread needs room for the shop's run-out before a shoulder" {
   expect faults(bar(20, 80), shank + [(:b, :thread(m12, 21.5))]) == []

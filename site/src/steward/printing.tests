@@ -1,28 +1,20 @@
 // The card on paper, which is what the member takes to the lathe. These run with the print styles.
 import json
 import test_tabs { BoundingBox, BrowserTab, css, open_blank_tab }
-import ../rules/desk { Desk, Signature }
+import ../rules/desk { Desk }
 import ../rules/examples { numbered }
 import ../rules/measure { End }
 import ../rules/plan { Action, Bar, Plan, Section }
-import ../rules/thread { Thread }
+import ../rules/samples { m10, m16, signed, submitted }
 
 with test_tabs
 
 // The width in pixels of A4 paper between margins of 15 mm. Letter paper is a little wider.
 const paper_width = 680
 
-fn submitted(plan: Plan) -> Desk {
-  var desk = Desk()
-  _ = desk.submit(plan, Clock.now())
-  desk
-}
-
-fn signed(note: Str) -> Signature { Signature { steward: "Sam", note, at: Clock.now() } }
-
 fn approved(plan: Plan, note: Str = "Run it slowly.") -> Desk {
   var desk = submitted(plan)
-  desk.approve(1, signed(note))
+  desk.approve(1, signed("Sam", note: note))
   desk
 }
 
@@ -123,7 +115,7 @@ test "a card that may not be run says so on paper" {
   expect printed(submitted(spacer)).texts(css(".stamp")) == ["Waiting"]
 
   var returned = submitted(spacer)
-  returned.send_back(1, signed("Use the collet."))
+  returned.send_back(1, signed("Sam", note: "Use the collet."))
   tab = printed(returned)
   expect tab.texts(css(".stamp")) == ["Sent back"]
   expect tab.texts(css(".facts > div"))[3..]
@@ -185,8 +177,6 @@ test "nothing is cut off or covered on the longest card" {
   expect boxes.all(box => boxes.count(other => box.overlaps(other)) == 1)
 }
 
-const m10 = Thread { diameter: 10, pitch: 1.5 }
-
 const insert = Plan {
   title: "Threaded insert",
   member: "Ada",
@@ -195,7 +185,7 @@ const insert = Plan {
     (:a, :grip(25, false)),
     (:b, :drill(8.5, 25)),
     (:b, :tap(m10, 12)),
-    (:b, :thread(Thread { diameter: 16, pitch: 2 }, 22)),
+    (:b, :thread(m16, 22)),
     (:b, :part_off(20)),
   ]),
   sections: [

@@ -1,0 +1,33 @@
+// The bars, steps and threads that many tests are built from.
+import ./desk { Desk, Signature }
+import ./measure { End, Mm, Span }
+import ./plan { Action, Bar, Plan }
+import ./shape { Ring }
+import ./thread { Thread }
+
+pub const rod = Bar { material: :steel, diameter: 20, length: 70 }
+
+pub const m10 = Thread { diameter: 10, pitch: 1.5 }
+pub const m12 = Thread { diameter: 12, pitch: 1.75 }
+pub const m16 = Thread { diameter: 16, pitch: 2 }
+
+// This fills the jaws, under the starting limits.
+pub const grip_a: (End, Action) = (:a, :grip(25, false))
+
+// These leave end B ready for an M12 thread.
+pub const shank: List<(End, Action)> = [grip_a, (:b, :turn(12, 25))]
+
+pub fn ring(from: Mm, to: Mm, diameter: Mm, bore: Mm = 0) -> Ring {
+  Ring { span: Span { from, to }, diameter, bore }
+}
+
+pub fn signed(steward: Str, note: Str = "") -> Signature {
+  Signature { steward, note, at: Clock.now() }
+}
+
+// The desk on which this plan is card 1, and is waiting.
+pub fn submitted(plan: Plan) -> Desk {
+  var desk = Desk()
+  _ = desk.submit(plan, Clock.now())
+  desk
+}
