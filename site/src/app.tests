@@ -1,5 +1,5 @@
 import test_tabs { BrowserTab, becomes_true, css, open_tab, role }
-import ./helpers { findings, open_with, submit_bushing }
+import ./helpers { dimensions, findings, findings_in_full, open_with, submit_bushing, verdict }
 import ./rules/examples { numbered }
 import ./rules/measure { Dimension, End, Mm }
 import ./rules/plan { Action, Bar, Plan, Section }
@@ -42,8 +42,8 @@ test "the drawing gives the sizes at each step, starting from the chuck" {
 
 test "a problem names its cause, and pressing it shows the step" {
   tab = open_tab("/")
-  expect tab.texts(css(".findings h2")) == ["2 things to fix"]
-  expect tab.texts(css(".finding"))[0]
+  expect verdict(tab) == ["2 things to fix"]
+  expect findings_in_full(tab)[0]
     == "Step 5 Surface removed too early Step 4 (Turn to Ø12) takes away metal that this step needs. 45 mm hangs from Ø12, which may carry 36 mm."
   tab.click("Starting bar")
   tab.click(css(".finding:not(.omission)"))
@@ -113,7 +113,7 @@ test "a grip on fins shows no contact, and names the groove that spoiled it" {
     steps: numbered([(End.a, Action.grip(25, false))] + grooves + [(:b, :grip(25, false))]),
   })
 
-  expect tab.texts(css(".finding"))[0]
+  expect findings_in_full(tab)[0]
     == "Step 7 Surface removed too early Step 5 (Groove to Ø24) takes away metal that this step needs. The jaws touch 0 mm of Ø30, and they need 8 mm. A ridge of 1.6 mm doesn't count, since they would fold any that's shorter than 2 mm."
   tab.click("Step 7: Grip end B")
   expect tab.texts(css(".gauge.over dd")) == ["0 mm of Ø30 at least 8 mm"]
@@ -175,7 +175,7 @@ test "the drill is drawn through the piece, and Play takes it in and out of the 
   expect becomes_true(5s, () => tab.count(css(".swarf")) == 1)
   expect 0.0 < drill_depth(tab) < 10.0
   expect becomes_true(2s, () => 20.0 < drill_depth(tab) < 29.9)
-  expect tab.texts(css(".viewer .dimension")) == ["Ø60 × 20 bore 12"]
+  expect dimensions(tab) == ["Ø60 × 20 bore 12"]
 }
 
 test "the smallest and the largest sizes can be drawn at every step" {

@@ -2,7 +2,7 @@
 import json
 import test_tabs { BrowserTab, css, open_tab }
 import ./explain { explain }
-import ./helpers { enter, start_from }
+import ./helpers { choose_file, enter, findings, findings_in_full, start_from, verdict }
 import ./rules/desk { Desk }
 import ./rules/examples
 import ./rules/limits { Limits, Ratio }
@@ -71,8 +71,7 @@ fn apply(what: Edit, edit model: Model, tab: BrowserTab, other: BrowserTab) {
     }
     :open_file => {
       shaft = Plan { ..examples.shaft, member: "Grace" }
-      tab.add_file("plan.json", "application/json", json.encode(shaft).bytes)
-      tab.type(css("input[type=file]"), "plan.json")
+      choose_file(tab, json.encode(shaft).bytes)
       model.set(shaft)
     }
     :lengthen_in_other_tab => {
@@ -98,12 +97,12 @@ fn apply(what: Edit, edit model: Model, tab: BrowserTab, other: BrowserTab) {
 fn expect_shown(tab: BrowserTab, model: Model) {
   Model { plan, limits, .. } = model
   review = Review(plan.bar, plan.steps, limits)
-  said = problems_under(plan, limits).map(problem => explain(problem, plan, review))
+  explained = problems_under(plan, limits).map(problem => explain(problem, plan, review))
   expect tab.texts(css(".step-words")) == List.filled_by(plan.steps.size, i => {
     "{step_title(plan.steps[i])} {step_detail(plan.steps[i], review.stages[i])}"
   })
 
-  expect tab.texts(css(".finding")) == said.map(it => "{it.place} {it.title} {it.detail}")
+  expect findings_in_full(tab) == explained.map(it => "{it.place} {it.title} {it.detail}")
   expect tab.texts(css(".passes .step-number"))
     == List
       .filled_by(plan.steps.size, i => i)
@@ -123,7 +122,7 @@ fn follow(edits: [Edit]) {
     expect_shown(tab, model)
   }
 
-  is_clean = tab.texts(css(".findings h2")) == ["The plan is clean"]
+  is_clean = verdict(tab) == ["The plan is clean"]
   tab.press_in("Submit to the steward", "enter")
   cards = json.try_decode<Desk>(tab.stored(:local, "desk") else "")?.cards else []
   expect cards.map(card => card.plan) == if is_clean { [model.plan.renumbered()] } else { [] }
@@ -153,6 +152,5 @@ test "a tab that missed a change to the limits can't submit under the old ones" 
   expect tab.is_visible("The plan is clean")
   tab.click("Submit to the steward")
   expect tab.address() == "/" and tab.is_visible("Only a clean plan can be submitted.")
-  expect tab.texts(css(".finding-words b"))
-    == ["Cut too close to the jaws", "Cut too close to the jaws"]
+  expect findings(tab) == ["Cut too close to the jaws", "Cut too close to the jaws"]
 }

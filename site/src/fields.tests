@@ -1,14 +1,11 @@
 // A size that's typed is never dropped in silence.
-import test_tabs { BrowserTab, css, open_blank_tab, open_tab, role, wait }
-import ./helpers { enter, open_with, start_from, steps }
-import ./rules/examples
-import ./rules/plan { Plan }
+import test_tabs { BrowserTab, css, open_tab, role, wait }
+import ./helpers {
+  enter, finding_places, findings_in_full, open_clean_bushing, open_window, start_from,
+  step_details, steps,
+}
 
 with test_tabs
-
-fn bushing() -> BrowserTab { open_with(Plan { ..examples.bushing, member: "Ada" }) }
-
-fn listed(tab: BrowserTab) -> List<Text> { tab.texts(css(".finding-place")) }
 
 // The notices that say that a size was kept.
 fn notices(tab: BrowserTab) -> List<Text> {
@@ -16,11 +13,11 @@ fn notices(tab: BrowserTab) -> List<Text> {
 }
 
 test "both of a step's invalid sizes are listed, and both are named when they're dropped" {
-  tab = bushing()
+  tab = open_clean_bushing()
   tab.click("Step 3: Turn to Ø20")
   tab.type("Diameter", "19.055")
   enter(tab, "Length", "25,4")
-  expect listed(tab) == ["Diameter", "Length"] and tab.is_visible("2 things to fix")
+  expect finding_places(tab) == ["Diameter", "Length"] and tab.is_visible("2 things to fix")
   for field in ["Diameter", "Length"] {
     tab.click(css(".finding", showing: field))
     expect tab.is_focused(field)
@@ -34,11 +31,11 @@ test "both of a step's invalid sizes are listed, and both are named when they're
 }
 
 test "so are both of the bar's" {
-  tab = bushing()
+  tab = open_clean_bushing()
   tab.click("Starting bar")
   tab.type("Bar diameter", "31,75")
   enter(tab, "Bar length", "76,2")
-  expect listed(tab) == ["Bar diameter", "Bar length"]
+  expect finding_places(tab) == ["Bar diameter", "Bar length"]
   tab.click(role(:tab, "Steps"))
   expect notices(tab)
     == ["“Bar diameter” and “Bar length” weren't valid sizes, so they keep their old ones."]
@@ -75,7 +72,7 @@ test "however many fields are invalid, each is listed until it's mended or named
   exit: Exit,
 ) {
   set_time_limit(120s)
-  tab = bushing()
+  tab = open_clean_bushing()
   tab.click(role(:tab, "Finished part"))
   enter(tab, "Length of section 1", "5")
   var texts = Map<Place, Typing>(), wrong = List<Place>()
@@ -83,29 +80,20 @@ test "however many fields are invalid, each is listed until it's mended or named
     enter(tab, place.label, typing.text)
     texts[place] = typing
     wrong = Place.all.filter(it => texts.get(it)?.is_valid == false)
-    expect listed(tab).filter(is_field) == wrong.map(it => Text(it.label))
+    expect finding_places(tab).filter(is_field) == wrong.map(it => Text(it.label))
   }
 
   expect notices(tab) == []
   tab.click(exit.control)
   for place in Place.all {
     is_shown = tab.count(place.label) == 1 and tab.value(place.label) == texts.get(place)?.text
-    expect listed(tab).has(place.label) == (wrong.has(place) and is_shown)
+    expect finding_places(tab).has(place.label) == (wrong.has(place) and is_shown)
     expect notices(tab).count(it => it.contains(place.label))
       == if wrong.has(place) and not is_shown { 1 } else { 0 }
   }
 }
 
 fn is_field(place: Text) -> Bool { place.contains(" of section ") }
-
-fn bushing_on_touch_screen(width: Int, height: Int) -> BrowserTab {
-  tab = open_blank_tab()
-  tab.add_touch_screen()
-  tab.resize(width, height)
-  tab.visit("/")
-  start_from(tab, "A bushing that's parted off")
-  tab
-}
 
 // A finger that drags leaves the focus in the field, as a tap or a mouse wouldn't.
 fn drag_drill_above_turn(tab: BrowserTab) {
@@ -121,19 +109,21 @@ fn drag_drill_above_turn(tab: BrowserTab) {
 test "a size that's still being typed is taken when a finger drags a step" {
   set_time_limit(120s)
   (width, height) = each((390, 844), (1180, 820))
-  tab = bushing_on_touch_screen(width, height)
+  tab = open_window(width, height, has_touch: true)
+  start_from(tab, "A bushing that's parted off")
   tab.tap("Step 1: Grip end A")
   tab.type("Into the chuck", "40")
   drag_drill_above_turn(tab)
-  expect tab.texts(css(".step-words small"))[0] == "40 mm into the chuck" and notices(tab) == []
-  expect tab.texts(css(".finding"))[0]
+  expect step_details(tab)[0] == "40 mm into the chuck" and notices(tab) == []
+  expect findings_in_full(tab)[0]
     == "Step 5 Cut too close to the jaws The tool comes to 2 mm from the jaws. It has to stay 3 mm clear."
 }
 
 test "text that isn't a size gets its notice then" {
   set_time_limit(120s)
   (width, height) = each((390, 844), (1180, 820))
-  tab = bushing_on_touch_screen(width, height)
+  tab = open_window(width, height, has_touch: true)
+  start_from(tab, "A bushing that's parted off")
   tab.tap("Step 3: Turn to Ø20")
   tab.type("Diameter", "19.055")
   drag_drill_above_turn(tab)
@@ -169,7 +159,7 @@ test "however the member moves on, a typed size is taken, still shown or named i
   go(way, tab)
 
   is_taken = (tab.stored(:local, "draft") else "").contains("23.25")
-  is_shown = listed(tab).has(field) and tab.value(field) == typed
+  is_shown = finding_places(tab).has(field) and tab.value(field) == typed
   is_named = notices(tab).any(notice => notice.contains("“{field}”"))
   expect [is_taken, is_shown, is_named].count(it => it) == 1
 }

@@ -1,5 +1,6 @@
+// What the tests of the page have in common. Bars, steps and threads are in rules/samples.tests.
 import json
-import test_tabs { BrowserTab, css, open_tab }
+import test_tabs { BrowserTab, css, open_blank_tab, open_tab }
 import ./rules/plan { Plan }
 
 pub fn open_with(plan: Plan) -> BrowserTab {
@@ -8,21 +9,39 @@ pub fn open_with(plan: Plan) -> BrowserTab {
   tab
 }
 
-// Types in a field and presses Enter.
-pub fn enter(tab: BrowserTab, field: Str, text: Str) {
-  tab.type(field, text)
-  tab.press("enter")
+// The bushing opens at step 7, which takes 0.5 mm off end A.
+pub fn open_clean_bushing() -> BrowserTab {
+  tab = open_tab("/")
+  start_from(tab, "A bushing that's parted off")
+  enter(tab, "Your name", "Ada")
+  expect verdict(tab) == ["The plan is clean"]
+  tab
 }
 
-pub fn steps(tab: BrowserTab) -> List<Text> { tab.texts(css(".step-words b")) }
-
-pub fn findings(tab: BrowserTab) -> List<Text> { tab.texts(css(".finding-words b")) }
-
-pub fn dimensions(tab: BrowserTab) -> List<Text> { tab.texts(css(".viewer .dimension")) }
+// A touch screen gets larger text and buttons, so it has less room than a window of the same size.
+pub fn open_window(width: Int, height: Int, has_touch: Bool = false) -> BrowserTab {
+  tab = open_blank_tab()
+  if has_touch { tab.add_touch_screen() }
+  tab.resize(width, height)
+  tab.visit("/")
+  tab
+}
 
 pub fn start_from(tab: BrowserTab, example: Str) {
   tab.click("New plan")
   tab.click(example)
+}
+
+// Chooses a file with Open.
+pub fn choose_file(tab: BrowserTab, contents: [u8]) {
+  tab.add_file("plan.json", "application/json", contents)
+  tab.type(css("input[type=file]"), "plan.json")
+}
+
+// Types in a field and presses Enter.
+pub fn enter(tab: BrowserTab, field: Str, text: Str) {
+  tab.type(field, text)
+  tab.press("enter")
 }
 
 // Submits the bushing, which leaves the tab on its job card.
@@ -37,3 +56,19 @@ pub fn approve(tab: BrowserTab) {
   tab.type("Steward's name", "Sam")
   tab.click("Approve")
 }
+
+pub fn steps(tab: BrowserTab) -> List<Text> { tab.texts(css(".step-words b")) }
+
+pub fn step_details(tab: BrowserTab) -> List<Text> { tab.texts(css(".step-words small")) }
+
+pub fn dimensions(tab: BrowserTab) -> List<Text> { tab.texts(css(".viewer .dimension")) }
+
+pub fn verdict(tab: BrowserTab) -> List<Text> { tab.texts(css(".findings h2")) }
+
+// Each thing to fix has a place, a title and a detail. This gives all three.
+pub fn findings_in_full(tab: BrowserTab) -> List<Text> { tab.texts(css(".finding")) }
+
+pub fn finding_places(tab: BrowserTab) -> List<Text> { tab.texts(css(".finding-place")) }
+
+// Just their titles.
+pub fn findings(tab: BrowserTab) -> List<Text> { tab.texts(css(".finding-words b")) }

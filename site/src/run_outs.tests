@@ -15,8 +15,8 @@ import ./rules/thread { Thread }
 const stud_bar = Bar { material: :steel, diameter: 20, length: 60 }
 const stud: List<(End, Action)> = [grip_a, (:b, :turn(12, 20)), (:b, :thread(m12, 10))]
 
-// All that's said of the steps.
-fn said(bar: Bar, actions: [(End, Action)], limits: Limits = Limits {}) -> List<Text> {
+// In the words that the member reads.
+fn step_problems(bar: Bar, actions: [(End, Action)], limits: Limits = Limits {}) -> List<Text> {
   plan = Plan { bar, steps: numbered(actions) }
   review = Review(bar, plan.steps, limits)
   problems(plan, review).filter(problem => problem is :step(_, _, _)).map(problem => {
@@ -34,7 +34,10 @@ fn drill_last(diameter: Dimension, depth: Dimension) -> List<(End, Action)> {
 }
 
 fn drilled(diameter: Dimension, depth: Dimension, is_first: Bool) -> List<Text> {
-  said(stud_bar, if is_first { thread_last(diameter, depth) } else { drill_last(diameter, depth) })
+  step_problems(
+    stud_bar,
+    if is_first { thread_last(diameter, depth) } else { drill_last(diameter, depth) },
+  )
 }
 
 const by_thread = "That's because a thread's run-out counts as cut to Ø9.81."
@@ -52,7 +55,7 @@ test "a thread's run-out has to leave a wall around a hole, whichever is cut fir
 
 fn tapped(groove: Dimension, is_grooved_first: Bool) -> List<Text> {
   cuts: List<(End, Action)> = [(:b, :groove(groove, 11, 3)), (:b, :tap(m16, 10))]
-  said(
+  step_problems(
     Bar { ..stud_bar, diameter: 30, length: 50 },
     [grip_a, (:b, :drill(14, 20))] + if is_grooved_first { cuts } else { cuts.reversed() },
   )
@@ -69,16 +72,20 @@ test "so does a tap's, under a groove" {
 }
 
 test "it's the shop's own run-out and least wall that count" {
-  expect said(stud_bar, drill_last(10, 49), limits: Limits { thread_run_out: 0 }) == []
-  expect said(stud_bar, drill_last(10, 47.25), limits: Limits { thread_run_out: 1 }) == []
-  expect said(stud_bar, drill_last(10, 47.26), limits: Limits { thread_run_out: 1 }).size == 1
-  expect said(stud_bar, drill_last(8.81, 49), limits: Limits { least_wall: 0.5 }) == []
-  expect said(stud_bar, drill_last(8.82, 49), limits: Limits { least_wall: 0.5 }).size == 1
+  expect step_problems(stud_bar, drill_last(10, 49), limits: Limits { thread_run_out: 0 }) == []
+  expect step_problems(stud_bar, drill_last(10, 47.25), limits: Limits { thread_run_out: 1 }) == []
+  expect step_problems(stud_bar, drill_last(10, 47.26), limits: Limits { thread_run_out: 1 }).size
+    == 1
+  expect step_problems(stud_bar, drill_last(8.81, 49), limits: Limits { least_wall: 0.5 }) == []
+  expect step_problems(stud_bar, drill_last(8.82, 49), limits: Limits { least_wall: 0.5 }).size == 1
 }
 
 // The thread's run-out is 10 to 13.5 mm from end B, and the tap's starts where its thread stops.
 fn tapped_from_a(length: Dimension) -> List<Text> {
-  said(stud_bar, drill_last(7, 60) + [(:a, :tap(Thread { diameter: 8, pitch: 1 }, length))])
+  step_problems(
+    stud_bar,
+    drill_last(7, 60) + [(:a, :tap(Thread { diameter: 8, pitch: 1 }, length))],
+  )
 }
 
 test "two run-outs have to leave a wall between them" {
@@ -91,19 +98,19 @@ test "two run-outs have to leave a wall between them" {
 test "a run-out stays where it was cut, and only counts where there's still bar" {
   tube = Bar { ..stud_bar, length: 70, bore: 5 }
   regripped: List<(End, Action)> = [(:b, :part_off(30)), (:a, :grip(10, false))]
-  expect said(tube, stud + regripped + [(:b, :face(11)), (:b, :drill(8, 1))]) == [
+  expect step_problems(tube, stud + regripped + [(:b, :face(11)), (:b, :drill(8, 1))]) == [
     "Step 7: Too thin a wall. Only 0.9 mm is left, 18 mm from end A, and a wall needs 1 mm. {by_thread}",
   ]
-  expect said(tube, stud + regripped + [(:b, :face(13.5)), (:b, :drill(8, 1))]) == []
+  expect step_problems(tube, stud + regripped + [(:b, :face(13.5)), (:b, :drill(8, 1))]) == []
 }
 
 test "one that leaves no wall at the very end of the bar fails too" {
-  expect said(stud_bar, stud + [(:b, :face(12)), (:b, :drill(10, 1))])
+  expect step_problems(stud_bar, stud + [(:b, :face(12)), (:b, :drill(10, 1))])
     == ["Step 5: The bar is cut in two. It comes apart 47 mm from end A. {by_thread}"]
 }
 
 test "a wall that's too thin anyway isn't blamed on a run-out, but a break is still listed" {
-  expect said(stud_bar, thread_last(10.02, 49)) == [
+  expect step_problems(stud_bar, thread_last(10.02, 49)) == [
     "Step 4: Too thin a wall. Only 0.99 mm is left, 40 mm from end A, and a wall needs 1 mm.",
     "Step 5: The bar is cut in two. It comes apart 46.5 mm from end A. {by_thread}",
   ]
@@ -111,7 +118,7 @@ test "a wall that's too thin anyway isn't blamed on a run-out, but a break is st
 
 test "a pitch that's too coarse has no run-out" {
   coarse = Thread { ..m12, pitch: 9 }
-  expect said(stud_bar, [grip_a, (:b, :turn(12, 30)), (:b, :thread(coarse, 10))])
+  expect step_problems(stud_bar, [grip_a, (:b, :turn(12, 30)), (:b, :thread(coarse, 10))])
     == ["Step 3: The pitch is too coarse. The pitch is 9 mm, and Ø12 takes at most 3 mm."]
 }
 

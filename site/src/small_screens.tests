@@ -1,20 +1,13 @@
 // Pressing a problem brings its drawing into view, whatever the window's size.
 import json
-import test_tabs { BrowserTab, css, open_blank_tab, role }
+import test_tabs { BrowserTab, css, role }
+import ./helpers { open_window }
 import ./rules/examples { bolt, nozzle }
 import ./rules/plan { Plan }
 
 with test_tabs
 
 const first_problem = css(".findings li:first-child .finding")
-
-fn touch_screen(width: Int, height: Int) -> BrowserTab {
-  tab = open_blank_tab()
-  tab.add_touch_screen()
-  tab.resize(width, height)
-  tab.visit("/")
-  tab
-}
 
 // On a phone the links have a bar of their own, at the bottom.
 fn expect_drawing_in_view(tab: BrowserTab, height: Int) {
@@ -28,7 +21,7 @@ fn expect_drawing_in_view(tab: BrowserTab, height: Int) {
 test "the first plan's problem is shown when it's tapped" {
   set_time_limit(120s)
   (width, height) = each((390, 664), (360, 640), (844, 390), (900, 700))
-  tab = touch_screen(width, height)
+  tab = open_window(width, height, has_touch: true)
   tab.tap(first_problem)
   expect tab.is_visible("Step 5 of 9")
   expect_drawing_in_view(tab, height)
@@ -40,7 +33,7 @@ const windows = [(320, 568), (568, 320), (390, 703), (390, 704), (959, 703), (95
 test "so is a step's or the finished part's, from any tab and in any window" {
   set_time_limit(120s)
   (width, height) = windows[each(0..windows.size)]
-  tab = touch_screen(width, height)
+  tab = open_window(width, height, has_touch: true)
   faulty = [
     (nozzle, "The bar after step 5"),
     (Plan { ..bolt, sections: bolt.sections[1..].list() }, "The part that the steps leave"),
@@ -60,7 +53,7 @@ test "so is a step's or the finished part's, from any tab and in any window" {
 
 test "where the drawing is always in view, the page stays where it is" {
   (width, height, scrolled) = each((390, 844, 2000.0), (1180, 820, 60.0))
-  tab = touch_screen(width, height)
+  tab = open_window(width, height, has_touch: true)
   tab.scroll_by(css(".viewer header"), 0.0, scrolled)
   before = tab.bounding_box(css(".steps"))
   tab.tap(first_problem)

@@ -1,6 +1,6 @@
 // Plans with threads, on the page.
 import test_tabs { BrowserTab, becomes_true, css, open_tab, role, wait }
-import ./helpers { dimensions, enter, findings, open_with, start_from }
+import ./helpers { choose_file, dimensions, enter, findings, open_with, start_from }
 import ./rules/examples { bolt, numbered }
 import ./rules/plan { Bar, Plan, Section }
 import ./rules/samples { m12, m16 }
@@ -106,8 +106,7 @@ test "a plan keeps its threads through a reload, and through Download and Open" 
   tab.reload()
   tab.click("Download")
   other = open_tab("/", browser: "steward")
-  other.add_file("plan.json", "application/json", tab.downloads()[0].body)
-  other.type(css("input[type=file]"), "plan.json")
+  choose_file(other, tab.downloads()[0].body)
   for opened in [tab, other] {
     expect opened.texts(css(".step-words")) == listed and opened.is_visible("The plan is clean")
   }

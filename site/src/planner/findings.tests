@@ -1,29 +1,18 @@
-import test_tabs { BrowserTab, css, open_tab, role, wait }
-import ../helpers { enter, findings, start_from }
+import test_tabs { BrowserTab, css, role, wait }
+import ../helpers { enter, finding_places, findings, open_clean_bushing, step_details, verdict }
 
 with test_tabs
-
-// The bushing is clean, and opens at step 7, which takes off 0.5 mm.
-fn clean_bushing() -> BrowserTab {
-  tab = open_tab("/")
-  start_from(tab, "A bushing that's parted off")
-  enter(tab, "Your name", "Ada")
-  expect verdict(tab) == ["The plan is clean"]
-  tab
-}
-
-fn verdict(tab: BrowserTab) -> List<Text> { tab.texts(css(".findings h2")) }
 
 fn expect_refused(tab: BrowserTab, field: Str, typed: Str) {
   expect tab.address() == "/" and tab.stored(:local, "desk") is none
   expect tab.value(field) == typed and tab.is_focused(field)
-  expect verdict(tab) == ["1 thing to fix"] and tab.texts(css(".finding-place")) == [field]
+  expect verdict(tab) == ["1 thing to fix"] and finding_places(tab) == [field]
   expect findings(tab) == ["That isn't a valid size"]
 }
 
 test "a size that isn't valid stops Submit, however its field is left" {
   set_time_limit(120s)
-  tab = clean_bushing()
+  tab = open_clean_bushing()
   tab.type("Take off", "0.755")
   match each("at once", "enter", "tab", "another field") {
     "enter" => tab.press("enter")
@@ -39,14 +28,14 @@ test "a size that isn't valid stops Submit, however its field is left" {
 }
 
 test "so does a finger on Submit" {
-  tab = clean_bushing()
+  tab = open_clean_bushing()
   tab.type("Take off", "0.755")
   tab.tap("Submit to the steward")
   expect_refused(tab, "Take off", "0.755")
 }
 
 test "it stops Download too, since the file would have the size from before" {
-  tab = clean_bushing()
+  tab = open_clean_bushing()
   tab.type("Take off", "0.755")
   tab.click("Download")
   expect tab.downloads().is_empty()
@@ -55,7 +44,7 @@ test "it stops Download too, since the file would have the size from before" {
 
 test "no control drops it without a word" {
   set_time_limit(120s)
-  tab = clean_bushing()
+  tab = open_clean_bushing()
   tab.set_frame_rate(4)
   tab.type("Take off", "0.755")
   if each(true, false) { tab.press("enter") }
@@ -72,13 +61,13 @@ test "no control drops it without a word" {
 
   tab.click(control)
   wait(3s)
-  is_listed = tab.texts(css(".finding-place")).has("Take off")
+  is_listed = finding_places(tab).has("Take off")
   expect is_listed != tab.is_visible("“Take off” wasn't a valid size, so it keeps its old one.")
 }
 
 test "a size that's mended isn't said to have been dropped, however its field is left" {
   set_time_limit(120s)
-  tab = clean_bushing()
+  tab = open_clean_bushing()
   enter(tab, "Take off", "0.755")
   size = each("0.75", "0.5")
   tab.type("Take off", size)
@@ -89,16 +78,16 @@ test "a size that's mended isn't said to have been dropped, however its field is
   }
 
   wait(1s)
-  expect tab.texts(css(".step-words small")).last() == "{size} mm off"
+  expect step_details(tab).last() == "{size} mm off"
   expect not tab.has_text(css("body"), "wasn't a valid size")
 }
 
 test "nor is one that's still there when another goes wrong" {
-  tab = clean_bushing()
+  tab = open_clean_bushing()
   tab.click("Starting bar")
   enter(tab, "Bar length", "long")
   enter(tab, "Bar diameter", "wide")
-  expect tab.texts(css(".finding-place")) == ["Bar diameter", "Bar length"]
+  expect finding_places(tab) == ["Bar diameter", "Bar length"]
   expect not tab.has_text(css("body"), "wasn't a valid size")
 }
 
@@ -111,7 +100,7 @@ test "the bar's and the finished part's sizes stop it too" {
     ("Finished part", "Bore of section 1", ""),
   )
 
-  tab = clean_bushing()
+  tab = open_clean_bushing()
   tab.click(role(:tab, part))
   tab.type(field, typed)
   tab.click("Submit to the steward")
@@ -119,7 +108,7 @@ test "the bar's and the finished part's sizes stop it too" {
 }
 
 test "a bore that's left blank isn't told to be at least 0.01" {
-  tab = clean_bushing()
+  tab = open_clean_bushing()
   tab.click("Starting bar")
   enter(tab, "Bore, if a tube", "")
   expect tab.texts(css(".finding-words > span"))
@@ -129,7 +118,7 @@ test "a bore that's left blank isn't told to be at least 0.01" {
 }
 
 test "once the size is mended, the card has what the form shows" {
-  tab = clean_bushing()
+  tab = open_clean_bushing()
   enter(tab, "Take off", "0.755")
   expect verdict(tab) == ["1 thing to fix"]
   tab.click("Your name")
@@ -146,12 +135,12 @@ test "once the size is mended, the card has what the form shows" {
 }
 
 test "the form is clean again only when no field shows an invalid size" {
-  tab = clean_bushing()
+  tab = open_clean_bushing()
   tab.click("Starting bar")
   enter(tab, "Bar diameter", "wide")
   enter(tab, "Bar length", "long")
   enter(tab, "Bar diameter", "30")
-  expect tab.texts(css(".finding-place")) == ["Bar length"]
+  expect finding_places(tab) == ["Bar length"]
   tab.click(role(:tab, "Steps"))
   expect verdict(tab) == ["The plan is clean"]
   tab.click("Starting bar")

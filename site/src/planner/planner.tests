@@ -1,5 +1,5 @@
-import test_tabs { css, open_blank_tab, open_tab, role }
-import ../helpers { dimensions, enter, findings, start_from }
+import test_tabs { css, open_tab, role }
+import ../helpers { dimensions, enter, findings, findings_in_full, open_window, start_from }
 
 with test_tabs
 
@@ -12,7 +12,7 @@ test "a new bar is drawn, and every step is rechecked against it" {
   enter(tab, "Bore, if a tube", "4")
   expect tab.texts(css(".viewer h2")) == ["Copper tube with a Ø4 bore, Ø14 × 90 mm"]
   expect dimensions(tab) == ["Ø14 × 90 bore 4"]
-  expect tab.texts(css(".finding"))[0]
+  expect findings_in_full(tab)[0]
     == "Step 1 Too much overhang 65 mm hangs from Ø14, which may carry 42 mm."
 }
 
@@ -75,17 +75,13 @@ test "a bar that a groove cuts in two isn't said to make the part" {
   enter(tab, "Length of section 1", "80")
   expect tab.texts(css(".viewer h2")) == ["Your steps don't make this part yet"]
   expect tab.count(css(".viewer .fault-mark")) == 1
-  expect tab.texts(css(".finding"))[1]
+  expect findings_in_full(tab)[1]
     == "Finished part Some of it is missing The steps leave no metal between 74 and 76 mm from end A."
 }
 
-// A touch screen gets larger text and buttons, so it has less room than a narrow window.
 test "a section's sizes can be read whole on a phone" {
   set_time_limit(120s)
-  tab = open_blank_tab()
-  if each(true, false) { tab.add_touch_screen() }
-  tab.resize(360, 760)
-  tab.visit("/")
+  tab = open_window(360, 760, has_touch: each(true, false))
   tab.click(role(:tab, "Finished part"))
   tab.click("Outside thread on section 2")
   tab.click("Tapped hole in section 2")

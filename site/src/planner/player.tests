@@ -1,5 +1,5 @@
 import test_tabs { BrowserTab, becomes_true, css, open_tab, role, wait }
-import ../helpers { start_from }
+import ../helpers { start_from, step_details }
 
 with test_tabs
 
@@ -47,7 +47,7 @@ test "a size that's being typed isn't swept away by the next step" {
   wait(10s)
   expect tab.is_visible("Step 1 of 9") and tab.is_visible("Play")
   tab.press("enter")
-  expect tab.texts(css(".step-words small"))[0] == "24 mm into the chuck"
+  expect step_details(tab)[0] == "24 mm into the chuck"
 }
 
 test "playing gives way to whatever the member does" {

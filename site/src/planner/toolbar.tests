@@ -1,5 +1,5 @@
 import test_tabs { css, open_tab }
-import ../helpers { enter, findings, start_from, steps }
+import ../helpers { choose_file, enter, findings, start_from, step_details, steps }
 
 with test_tabs
 
@@ -64,8 +64,7 @@ test "a plan that's downloaded opens in another browser" {
   start_from(tab, "A shaft on the tailstock")
   tab.click("Download")
   other = open_tab("/", browser: "steward")
-  other.add_file("plan.json", "application/json", tab.downloads()[0].body)
-  other.type(css("input[type=file]"), "plan.json")
+  choose_file(other, tab.downloads()[0].body)
   expect other.texts(css(".step-words")) == tab.texts(css(".step-words"))
   expect other.value("What you're making") == "Idler shaft"
 }
@@ -75,8 +74,7 @@ const bar = `"bar": {"material": "brass", "diameter": 20, "length": 50}`
 test "a file that isn't a plan changes nothing" {
   text = each("", "hello", "\{}", "\{{bar.replace("20", "-20")}}")
   tab = open_tab("/")
-  tab.add_file("plan.json", "application/json", text.bytes)
-  tab.type(css("input[type=file]"), "plan.json")
+  choose_file(tab, text.bytes)
   expect tab.is_visible("That file isn't a lathe plan, so nothing was opened.")
   expect steps(tab).size == 9
 }
@@ -84,8 +82,7 @@ test "a file that isn't a plan changes nothing" {
 test "steps that share an id in a file are still two steps" {
   step = `{"id": 7, "end": "b", "action": {"face": 1}}`
   tab = open_tab("/")
-  tab.add_file("plan.json", "application/json", "\{{bar}, \"steps\": [{step}, {step}]}".bytes)
-  tab.type(css("input[type=file]"), "plan.json")
+  choose_file(tab, "\{{bar}, \"steps\": [{step}, {step}]}".bytes)
   enter(tab, "Take off", "2")
-  expect tab.texts(css(".step-words small")) == ["2 mm off", "1 mm off"]
+  expect step_details(tab) == ["2 mm off", "1 mm off"]
 }

@@ -1,6 +1,6 @@
 import json
 import test_tabs { css, open_tab, role }
-import ../helpers { approve, enter, findings, submit_bushing }
+import ../helpers { approve, choose_file, enter, findings, submit_bushing }
 import ../rules/desk { Desk }
 
 with test_tabs
@@ -134,8 +134,7 @@ test "a plan, limits and a card that were saved before threads open as they were
 
 test "so does a plan that was downloaded then" {
   tab = open_tab("/")
-  tab.add_file("plan.json", "application/json", json.pretty(plan_before_threads).bytes)
-  tab.type(css("input[type=file]"), "plan.json")
+  choose_file(tab, json.pretty(plan_before_threads).bytes)
   expect tab.value("What you're making") == "Flanged bushing"
     and tab.is_visible("The plan is clean")
 }
