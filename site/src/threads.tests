@@ -2,8 +2,8 @@
 import test_tabs { BrowserTab, becomes_true, css, open_tab, role, wait }
 import ./helpers { choose_file, dimensions, enter, findings, open_with, start_from }
 import ./rules/examples { bolt, numbered }
-import ./rules/plan { Bar, Plan, Section }
-import ./rules/samples { m12, m16 }
+import ./rules/plan { Bar, Plan }
+import ./rules/samples { m16, nut }
 
 with test_tabs
 
@@ -59,14 +59,6 @@ test "a thread that's different, unwanted or missing is a problem that gives bot
   expect tab.count(css(".fault-mark")) == 2
 }
 
-const nut = Plan {
-  title: "Nut",
-  member: "Ada",
-  bar: Bar { material: :brass, diameter: 16, length: 12 },
-  steps: numbered([(:a, :grip(10, false)), (:b, :drill(10.2, 12)), (:b, :tap(m12, 12))]),
-  sections: [Section { length: 12, diameter: 16, bore: 10.2, tapped: m12 }],
-}
-
 test "a nut is made in one grip" {
   tab = open_with(nut)
   expect tab.is_visible("The plan is clean")
@@ -87,14 +79,6 @@ test "each of a section's tap fields is compared with the steps" {
   expect findings(tab) == ["Section 1 has an unwanted tapped thread"]
   tab.click("Tapped hole in section 1")
   expect tab.is_visible("The plan is clean")
-}
-
-test "a pitch that isn't a valid size stops Submit" {
-  tab = open_with(nut)
-  tab.click(role(:tab, "Finished part"))
-  enter(tab, "Tap pitch of section 1", "1.755")
-  tab.press_in("Submit to the steward", "enter")
-  expect tab.address() == "/" and findings(tab) == ["That isn't a valid size"]
 }
 
 test "a plan keeps its threads through a reload, and through Download and Open" {

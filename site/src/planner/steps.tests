@@ -44,15 +44,6 @@ test "each field of each kind of step sets its own size" {
     == ["Groove to Ø9 4 mm wide, 0 mm from end B", "Part off keeping 12 mm of end A"]
 }
 
-test "a size that isn't one leaves the step as it was" {
-  tab = open_tab("/")
-  tab.click("Step 4: Turn to Ø12")
-  for typed in ["", "wide", "0", "-3", "1.234", "99999"] {
-    enter(tab, "Diameter", typed)
-    expect steps(tab)[3] == "Turn to Ø12"
-  }
-}
-
 test "a cut from the gripped end is inside the jaws" {
   tab = open_tab("/")
   tab.click("Step 2: Face end B")

@@ -1,7 +1,8 @@
 // The bars, steps and threads that many tests are built from.
 import ./desk { Desk, Signature }
+import ./examples { numbered }
 import ./measure { End, Mm, Span }
-import ./plan { Action, Bar, Plan }
+import ./plan { Action, Bar, Plan, Section }
 import ./shape { Ring }
 import ./thread { Thread }
 
@@ -30,4 +31,12 @@ pub fn submitted(plan: Plan) -> Desk {
   var desk = Desk()
   _ = desk.submit(plan, Clock.now())
   desk
+}
+
+pub const nut = Plan {
+  title: "Nut",
+  member: "Ada",
+  bar: Bar { material: :brass, diameter: 16, length: 12 },
+  steps: numbered([(:a, :grip(10, false)), (:b, :drill(10.2, 12)), (:b, :tap(m12, 12))]),
+  sections: [Section { length: 12, diameter: 16, bore: 10.2, tapped: m12 }],
 }

@@ -217,13 +217,6 @@ test "a tab that was open before the damage puts back the limits and cards that 
   expect tab.stored(:local, "desk") == good
 }
 
-test "a limit that isn't valid doesn't stay on the screen as if it were in force" {
-  tab = open_tab("/limits")
-  tab.type("Jaw length", "30.555")
-  tab.press("tab")
-  expect tab.value("Jaw length") == "25.00" and tab.is_disabled("Reset")
-}
-
 test "the words on the limits agree with the rules" {
   tab = open_tab("/limits")
   expect tab.texts(css("section hgroup p")) == [

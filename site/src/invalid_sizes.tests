@@ -1,15 +1,177 @@
-// A size that's typed is never dropped in silence.
+// Text that isn't a size never reaches the plan, and nothing that's typed is dropped in silence.
 import test_tabs { BrowserTab, css, open_tab, role, wait }
 import ./helpers {
-  enter, finding_places, findings_in_full, open_clean_bushing, open_window, start_from,
-  step_details, steps,
+  enter, finding_places, findings, findings_in_full, open_clean_bushing, open_window, open_with,
+  start_from, step_details, steps, verdict,
 }
+import ./rules/samples { nut }
 
 with test_tabs
 
 // The notices that say that a size was kept.
 fn notices(tab: BrowserTab) -> List<Text> {
   tab.texts(css(".toasts [data-kind=warning]")).map(text => text.replace(" ×", ""))
+}
+
+fn expect_refused(tab: BrowserTab, field: Str, typed: Str) {
+  expect tab.address() == "/" and tab.stored(:local, "desk") is none
+  expect tab.value(field) == typed and tab.is_focused(field)
+  expect verdict(tab) == ["1 thing to fix"] and finding_places(tab) == [field]
+  expect findings(tab) == ["That isn't a valid size"]
+}
+
+test "a size that isn't one leaves the step as it was" {
+  tab = open_tab("/")
+  tab.click("Step 4: Turn to Ø12")
+  for typed in ["", "wide", "0", "-3", "1.234", "99999"] {
+    enter(tab, "Diameter", typed)
+    expect steps(tab)[3] == "Turn to Ø12"
+  }
+}
+
+test "a size that isn't valid stops Submit, however its field is left" {
+  set_time_limit(120s)
+  tab = open_clean_bushing()
+  tab.type("Take off", "0.755")
+  match each("at once", "enter", "tab", "another field") {
+    "enter" => tab.press("enter")
+    "tab" => tab.press("tab")
+    "another field" => tab.click("Your name")
+    else => {}
+  }
+
+  for _ in 0..2 {
+    tab.click("Submit to the steward")
+    expect_refused(tab, "Take off", "0.755")
+  }
+}
+
+test "a size that isn't valid stops a finger on Submit" {
+  tab = open_clean_bushing()
+  tab.type("Take off", "0.755")
+  tab.tap("Submit to the steward")
+  expect_refused(tab, "Take off", "0.755")
+}
+
+test "a size that isn't valid stops Download, since the file would have the size from before" {
+  tab = open_clean_bushing()
+  tab.type("Take off", "0.755")
+  tab.click("Download")
+  expect tab.downloads().is_empty()
+  expect_refused(tab, "Take off", "0.755")
+}
+
+test "an invalid size of the bar or of the finished part stops Submit" {
+  set_time_limit(120s)
+  (part, field, typed) = each(
+    ("Starting bar", "Bar length", "0"),
+    ("Starting bar", "Bore, if a tube", "-1"),
+    ("Finished part", "Diameter of section 2", "2000.01"),
+    ("Finished part", "Bore of section 1", ""),
+  )
+
+  tab = open_clean_bushing()
+  tab.click(role(:tab, part))
+  tab.type(field, typed)
+  tab.click("Submit to the steward")
+  expect_refused(tab, field, typed)
+}
+
+test "a pitch that isn't a valid size stops Submit" {
+  tab = open_with(nut)
+  tab.click(role(:tab, "Finished part"))
+  enter(tab, "Tap pitch of section 1", "1.755")
+  tab.press_in("Submit to the steward", "enter")
+  expect tab.address() == "/" and findings(tab) == ["That isn't a valid size"]
+}
+
+test "no control drops an invalid size without a word" {
+  set_time_limit(120s)
+  tab = open_clean_bushing()
+  tab.set_frame_rate(4)
+  tab.type("Take off", "0.755")
+  if each(true, false) { tab.press("enter") }
+  control = each(
+    "Play",
+    "Previous step",
+    "Step 1: Grip end A",
+    "Add a step: Face",
+    "Size as: To length",
+    "Starting bar",
+    "Undo",
+    "Job cards",
+  )
+
+  tab.click(control)
+  wait(3s)
+  is_listed = finding_places(tab).has("Take off")
+  expect is_listed != tab.is_visible("“Take off” wasn't a valid size, so it keeps its old one.")
+}
+
+test "a size that's mended isn't said to have been dropped, however its field is left" {
+  set_time_limit(120s)
+  tab = open_clean_bushing()
+  enter(tab, "Take off", "0.755")
+  size = each("0.75", "0.5")
+  tab.type("Take off", size)
+  match each("enter", "tab", "another step") {
+    "enter" => tab.press("enter")
+    "tab" => tab.press("tab")
+    else => tab.click("Previous step")
+  }
+
+  wait(1s)
+  expect step_details(tab).last() == "{size} mm off"
+  expect not tab.has_text(css("body"), "wasn't a valid size")
+}
+
+test "an invalid size isn't said to have been dropped when another goes wrong" {
+  tab = open_clean_bushing()
+  tab.click("Starting bar")
+  enter(tab, "Bar length", "long")
+  enter(tab, "Bar diameter", "wide")
+  expect finding_places(tab) == ["Bar diameter", "Bar length"]
+  expect not tab.has_text(css("body"), "wasn't a valid size")
+}
+
+test "a bore that's left blank isn't told to be at least 0.01" {
+  tab = open_clean_bushing()
+  tab.click("Starting bar")
+  enter(tab, "Bore, if a tube", "")
+  expect tab.texts(css(".finding-words > span"))
+    == ["Use up to 2000 mm, with at most two decimals. Only a bore or a groove's start may be 0."]
+  enter(tab, "Bore, if a tube", "0")
+  expect verdict(tab) == ["The plan is clean"]
+}
+
+test "once an invalid size is mended, the card has what the form shows" {
+  tab = open_clean_bushing()
+  enter(tab, "Take off", "0.755")
+  expect verdict(tab) == ["1 thing to fix"]
+  tab.click("Your name")
+  tab.click(css(".finding"))
+  expect tab.is_focused("Take off")
+  enter(tab, "Take off", "0.5")
+  expect verdict(tab) == ["The plan is clean"]
+
+  // This size is still being typed when Submit is pressed.
+  tab.click("Step 1: Grip end A")
+  tab.type("Into the chuck", "31.25")
+  tab.click("Submit to the steward")
+  expect tab.texts(css(".operations small"))[0] == "31.25 mm into the chuck"
+}
+
+test "the form is clean again only when no field shows an invalid size" {
+  tab = open_clean_bushing()
+  tab.click("Starting bar")
+  enter(tab, "Bar diameter", "wide")
+  enter(tab, "Bar length", "long")
+  enter(tab, "Bar diameter", "30")
+  expect finding_places(tab) == ["Bar length"]
+  tab.click(role(:tab, "Steps"))
+  expect verdict(tab) == ["The plan is clean"]
+  tab.click("Starting bar")
+  expect tab.value("Bar length") == "75.00"
 }
 
 test "both of a step's invalid sizes are listed, and both are named when they're dropped" {
@@ -30,7 +192,7 @@ test "both of a step's invalid sizes are listed, and both are named when they're
   expect tab.is_visible("The plan is clean")
 }
 
-test "so are both of the bar's" {
+test "both of the bar's invalid sizes are listed, and both are named when they're dropped" {
   tab = open_clean_bushing()
   tab.click("Starting bar")
   tab.type("Bar diameter", "31,75")
@@ -119,7 +281,7 @@ test "a size that's still being typed is taken when a finger drags a step" {
     == "Step 5 Cut too close to the jaws The tool comes to 2 mm from the jaws. It has to stay 3 mm clear."
 }
 
-test "text that isn't a size gets its notice then" {
+test "text that isn't a size gets its notice when a finger drags a step" {
   set_time_limit(120s)
   (width, height) = each((390, 844), (1180, 820))
   tab = open_window(width, height, has_touch: true)
@@ -164,7 +326,7 @@ test "however the member moves on, a typed size is taken, still shown or named i
   expect [is_taken, is_shown, is_named].count(it => it) == 1
 }
 
-test "so is a limit, when the steward goes Back" {
+test "a limit that's being typed is named in a notice when the steward goes Back" {
   field = each("Jaw length", "Clearance from the jaws", "Unsupported", "Thread run-out")
   tab = open_tab("/")
   tab.click("Shop limits")
@@ -172,4 +334,11 @@ test "so is a limit, when the steward goes Back" {
   tab.back()
   expect tab.stored(:local, "desk") is none
   expect notices(tab) == ["“{field}” wasn't entered, so it keeps its old size."]
+}
+
+test "a limit that isn't valid doesn't stay on the screen as if it were in force" {
+  tab = open_tab("/limits")
+  tab.type("Jaw length", "30.555")
+  tab.press("tab")
+  expect tab.value("Jaw length") == "25.00" and tab.is_disabled("Reset")
 }
