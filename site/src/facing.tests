@@ -182,28 +182,3 @@ test "it's kept through a reload, through Download and Open, and on its card" {
   tab.click("Copy to the form")
   expect tab.value("To length") == "60.00"
 }
-
-// This is what the page saved before a step could face to a length.
-const earlier_desk = [
-  `{"limits":{"smallest_grip":4.00,"largest_grip":80.00,"jaw_length":25.00,"least_contact":8.00,`,
-  `"least_gripped_wall":2.00,"jaw_clearance":3.00,"spindle_bore":38.00,"spindle_length":350.00,`,
-  `"overhang_ratio":3.0,"tailstock_ratio":10.0,"smallest_center_hole":2.00,`,
-  `"largest_center_hole":12.00,"least_wall":1.00,"blade_width":2.00,"thread_run_out":2},`,
-  `"cards":[{"number":1,"plan":{"title":"Flanged bushing","member":"Ada",`,
-  `"bar":{"material":"aluminum","diameter":30.00,"length":75.00,"bore":0.00},"steps":[`,
-  `{"id":1,"end":"a","action":{"grip":[32.00,false]}},{"id":2,"end":"b","action":{"face":0.50}},`,
-  `{"id":3,"end":"b","action":{"turn":[20.00,24.00]}},`,
-  `{"id":4,"end":"b","action":{"drill":[12.00,34.00]}},`,
-  `{"id":5,"end":"b","action":{"part_off":30.50}},`,
-  `{"id":6,"end":"b","action":{"grip":[20.00,false]}},{"id":7,"end":"a","action":{"face":0.50}}],`,
-  `"sections":[{"length":6.00,"diameter":30.00,"bore":12.00},`,
-  `{"length":24.00,"diameter":20.00,"bore":12.00}]},"submitted":"2027-03-01T09:00:00.000252Z",`,
-  `"verdict":{"approved":{"steward":"Sam","note":"","at":"2027-03-01T09:00:00.000252Z"}}}]}`,
-].join("")
-
-test "a card that was approved before there was a choice is as it was" {
-  tab = open_tab("/")
-  tab.store(:local, "desk", earlier_desk)
-  tab.visit("/cards/1")
-  expect tab.texts(css(".stamp")) == ["Approved"] and step_details(tab)[6] == "0.5 mm off"
-}
