@@ -1,7 +1,9 @@
 // What the tests of the page have in common. Bars, steps and threads are in rules/samples.tests.
 import json
 import test_tabs { BrowserTab, css, open_blank_tab, open_tab }
-import ./rules/plan { Plan }
+import ./rules/examples { numbered }
+import ./rules/measure { Dimension, End }
+import ./rules/plan { Bar, Plan, Section }
 
 pub fn open_with(plan: Plan) -> BrowserTab {
   tab = open_tab("/")
@@ -15,6 +17,20 @@ pub fn open_clean_bushing() -> BrowserTab {
   start_from(tab, "A bushing that's parted off")
   enter(tab, "Your name", "Ada")
   expect verdict(tab) == ["The plan is clean"]
+  tab
+}
+
+// Opens a Ø60 × 20 pulley with a bore of 12, at the step that drills it.
+pub fn open_pulley(held: End, drilled: End, diameter: Dimension, depth: Dimension) -> BrowserTab {
+  tab = open_with(Plan {
+    title: "Pulley",
+    member: "Ada",
+    bar: Bar { material: :steel, diameter: 60, length: 20 },
+    steps: numbered([(held, :grip(10, false)), (drilled, :drill(diameter, depth))]),
+    sections: [Section { length: 20, diameter: 60, bore: 12 }],
+  })
+
+  tab.click("Step 2: Drill Ø{diameter.units / 100}")
   tab
 }
 

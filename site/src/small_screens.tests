@@ -1,7 +1,7 @@
-// Pressing a problem brings its drawing into view, whatever the window's size.
+// The page fits a phone, and pressing a problem brings its drawing into view in any window.
 import json
-import test_tabs { BrowserTab, css, role }
-import ./helpers { open_window }
+import test_tabs { BrowserTab, css, open_tab, role }
+import ./helpers { enter, open_window, submit_bushing }
 import ./rules/examples { bolt, nozzle }
 import ./rules/plan { Plan }
 
@@ -30,7 +30,7 @@ test "the first plan's problem is shown when it's tapped" {
 // These are on both sides of each size at which the layout changes.
 const windows = [(320, 568), (568, 320), (390, 703), (390, 704), (959, 703), (959, 704), (960, 600)]
 
-test "so is a step's or the finished part's, from any tab and in any window" {
+test "a step's or the finished part's problem is shown when it's tapped, from any tab in any window" {
   set_time_limit(120s)
   (width, height) = windows[each(0..windows.size)]
   tab = open_window(width, height, has_touch: true)
@@ -58,4 +58,44 @@ test "where the drawing is always in view, the page stays where it is" {
   before = tab.bounding_box(css(".steps"))
   tab.tap(first_problem)
   expect tab.bounding_box(css(".steps")) == before
+}
+
+test "every screen fits a phone" {
+  set_time_limit(120s)
+  tab = open_tab("/")
+  tab.resize(360, 760)
+  page = css("html")
+  tab.click("Step 9: Groove to Ø10")
+  expect not tab.overflows_horizontally(page)
+  for name in ["Starting bar", "Finished part"] {
+    tab.click(role(:tab, name))
+    expect not tab.overflows_horizontally(page)
+  }
+
+  submit_bushing(tab)
+  for address in ["/cards/1", "/cards", "/limits"] {
+    tab.visit(address)
+    expect not tab.overflows_horizontally(page)
+  }
+}
+
+test "a section's sizes can be read whole on a phone" {
+  set_time_limit(120s)
+  tab = open_window(360, 760, has_touch: each(true, false))
+  tab.click(role(:tab, "Finished part"))
+  tab.click("Outside thread on section 2")
+  tab.click("Tapped hole in section 2")
+  for (field, size) in [("Length", "125.25"), ("Diameter", "100.5"), ("Bore", "12.75")] {
+    enter(tab, "{field} of section 1", size)
+  }
+
+  for field in ["Length", "Diameter", "Bore", "Pitch", "Tap diameter", "Tap pitch"] {
+    enter(tab, "{field} of section 2", "2000")
+  }
+
+  tab.reload()
+  tab.click(role(:tab, "Finished part"))
+  expect tab.value("Diameter of section 1") == "100.50"
+  expect tab.value("Tap pitch of section 2") == "2000.00"
+  expect not tab.overflows_horizontally(css("html, .sections .size-field input"))
 }

@@ -1,5 +1,5 @@
 import test_tabs { css, open_tab, role }
-import ../helpers { dimensions, enter, findings, findings_in_full, open_window, start_from }
+import ../helpers { dimensions, enter, findings, findings_in_full, start_from }
 
 with test_tabs
 
@@ -54,15 +54,6 @@ test "sections are added and removed" {
   expect findings(tab).has("There are no finished dimensions")
 }
 
-test "a missing name leads to its field" {
-  tab = open_tab("/")
-  tab.click(css(".omission"))
-  expect tab.is_focused("Your name")
-  enter(tab, "Your name", "Ada")
-  enter(tab, "What you're making", " ")
-  expect findings(tab) == ["Surface removed too early", "The job has no name"]
-}
-
 test "a bar that a groove cuts in two isn't said to make the part" {
   tab = open_tab("/")
   start_from(tab, "A blank plan")
@@ -77,25 +68,4 @@ test "a bar that a groove cuts in two isn't said to make the part" {
   expect tab.count(css(".viewer .fault-mark")) == 1
   expect findings_in_full(tab)[1]
     == "Finished part Some of it is missing The steps leave no metal between 74 and 76 mm from end A."
-}
-
-test "a section's sizes can be read whole on a phone" {
-  set_time_limit(120s)
-  tab = open_window(360, 760, has_touch: each(true, false))
-  tab.click(role(:tab, "Finished part"))
-  tab.click("Outside thread on section 2")
-  tab.click("Tapped hole in section 2")
-  for (field, size) in [("Length", "125.25"), ("Diameter", "100.5"), ("Bore", "12.75")] {
-    enter(tab, "{field} of section 1", size)
-  }
-
-  for field in ["Length", "Diameter", "Bore", "Pitch", "Tap diameter", "Tap pitch"] {
-    enter(tab, "{field} of section 2", "2000")
-  }
-
-  tab.reload()
-  tab.click(role(:tab, "Finished part"))
-  expect tab.value("Diameter of section 1") == "100.50"
-  expect tab.value("Tap pitch of section 2") == "2000.00"
-  expect not tab.overflows_horizontally(css("html, .sections .size-field input"))
 }

@@ -1,5 +1,6 @@
 import test_tabs { BrowserTab, becomes_true, css, open_tab, role, wait }
-import ../helpers { start_from, step_details }
+import ../helpers { dimensions, open_pulley, start_from, step_details }
+import ../rules/measure { End }
 
 with test_tabs
 
@@ -67,4 +68,24 @@ test "playing gives way to whatever the member does" {
   wait(10s)
   expect tab.texts(css(".viewer hgroup")) == shown
   expect tab.is_visible("Play") and tab.count(css(".swarf")) == 0
+}
+
+// How far the drill's point is past the pulley's free end, in millimeters. That end is drawn at
+// x = 522.67, with 196 units to 60 mm.
+fn drill_depth(tab: BrowserTab) -> F64 {
+  place = tab.attribute(css(".scene .tool"), "transform") else panic("no drill")
+  x = place.strip_prefix("translate(")?.cut(' ').0.to_float() else panic("no x")
+  (522.67 - x) * 60.0 / 196.0
+}
+
+test "the drill is drawn through the piece, and Play takes it in and out of the back" {
+  held = each(End.a, End.b)
+  tab = open_pulley(held, held.other(), 12, 30)
+  expect drill_depth(tab).to_fixed(1) == "30.0"
+  tab.set_frame_rate(10)
+  tab.click("Play")
+  expect becomes_true(5s, () => tab.count(css(".swarf")) == 1)
+  expect 0.0 < drill_depth(tab) < 10.0
+  expect becomes_true(2s, () => 20.0 < drill_depth(tab) < 29.9)
+  expect dimensions(tab) == ["Ø60 × 20 bore 12"]
 }

@@ -3,6 +3,21 @@ import ../helpers { dimensions, enter, findings, steps }
 
 with test_tabs
 
+test "each step is listed with the shape that it leaves" {
+  tab = open_tab("/")
+  expect tab.texts(css(".step-words"))[..5] == [
+    "Grip end A 25 mm into the chuck",
+    "Face end B 1 mm off",
+    "Drill Ø6 36 mm deep from end B",
+    "Turn to Ø12 for 28 mm from end B",
+    "Grip end B 24 mm into the chuck",
+  ]
+
+  expect tab.count(css(".thumbnail")) == 9
+  expect tab.count(css(".steps > li:nth-child(3) .outside")) == 1
+  expect tab.count(css(".steps > li:nth-child(4) .outside")) == 2
+}
+
 test "changing a size redraws the step, and rechecks it and the later ones" {
   tab = open_tab("/")
   tab.click("Step 4: Turn to Ø12")
@@ -107,12 +122,4 @@ test "a step can be dragged up, and a move that's called off changes nothing" {
   tab.drag("Move Drill Ø6", "Move Face end B")
   expect steps(tab)[..3] == ["Grip end A", "Drill Ø6", "Face end B"]
   expect tab.is_visible("Rechecked steps 2 to 9.")
-}
-
-test "the suggested move does what it says" {
-  tab = open_tab("/")
-  tab.click("Move step 4 after step 8")
-  expect steps(tab)[6..8] == ["Grip end A", "Turn to Ø12"]
-  expect findings(tab) == ["Your name is missing"]
-  expect tab.count(css(".suggestion")) == 0 and tab.is_visible("Step 8 of 9")
 }

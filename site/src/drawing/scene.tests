@@ -1,0 +1,54 @@
+import test_tabs { css, open_tab }
+import ../helpers { findings, open_pulley }
+
+with test_tabs
+
+test "the drawing gives the sizes at each step, starting from the chuck" {
+  tab = open_tab("/")
+  tab.click("Step 1: Grip end A")
+  expect tab.texts(css(".dimension")) == ["Ø32 × 70"]
+  expect tab.is_disabled("Previous step")
+
+  tab.click("Step 4: Turn to Ø12")
+  expect tab.texts(css(".dimension")) == ["Ø32 × 33", "Ø32 × 8 bore 6", "Ø12 × 28 bore 6"]
+  expect tab.texts(css(".end-letter")) == ["A", "B"]
+  expect tab.count(css(".fault-mark")) == 0
+
+  tab.click("Next step")
+  expect tab.texts(css(".dimension")) == ["Ø12 × 28 bore 6", "Ø32 × 8 bore 6", "Ø32 × 33"]
+  expect tab.texts(css(".end-letter")) == ["B", "A"]
+  expect tab.texts(css(".fault-mark")) == ["45 mm out, 36 allowed"]
+}
+
+// The nozzle is drawn at 6.125 units to the millimeter, from x = 275.625, with its axis at y = 174.
+test "the jaws, the chips and the finished outline are drawn where they belong" {
+  tab = open_tab("/")
+  tab.click("Step 6: Turn to Ø24")
+
+  // End B has lost 1 mm and is 24 mm into the chuck, whose jaws close on Ø12.
+  expect tab.attribute(css(".chuck"), "transform") == "translate(428.75 174)"
+  expect tab.attribute(css(".chuck g:last-of-type .teeth"), "d") == "M0 39.75h-153.125"
+  expect tab.attribute(css(".scene .chips"), "d")
+    == "M581.9 100.5H704.4V76.0H581.9ZM581.9 247.5H704.4V272.0H581.9Z"
+  expect (tab.attribute(css(".ghost-line"), "d") else "").starts_with(
+    "M704.4 174.0V100.5H581.9V76.0"
+  )
+}
+
+test "the overhang that's too much is shaded, and a thumbnail turns with the bar" {
+  tab = open_tab("/")
+
+  // Of the 45 mm beyond the jaws, the last 9 are too much.
+  expect tab.attribute(css(".fault-mark rect"), "x") == "649.25"
+  expect tab.attribute(css(".fault-mark rect"), "width") == "55.125"
+
+  // A thumbnail has 2.25 units to the millimeter from x = 17.25, and the jaws reach 25 mm along it.
+  expect (tab.attribute(css(".selected .grip-mark"), "d") else "").starts_with("M0 0h73.5v")
+}
+
+test "a drill from the gripped end is shown inside the jaws" {
+  tab = open_pulley(:a, :a, 12, 20)
+  expect findings(tab) == ["Cut inside the jaws"]
+  expect tab.texts(css(".gauge.over dd")) == ["10 mm inside at least 3 mm"]
+  expect tab.count(css(".keep-out")) == 1 and tab.is_visible("No tools past here")
+}

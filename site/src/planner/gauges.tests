@@ -1,0 +1,48 @@
+import test_tabs { css, open_tab }
+import ../helpers { findings_in_full, open_pulley, open_with }
+import ../rules/examples { numbered }
+import ../rules/measure { End, Mm }
+import ../rules/plan { Action, Bar, Plan }
+
+with test_tabs
+
+test "the gauges give a cut's grip, overhang and clearance" {
+  tab = open_tab("/")
+  tab.click("Step 3: Drill Ø6")
+  expect tab.texts(css(".gauge dd"))
+    == ["25 mm of Ø32 at least 8 mm", "44 mm at most 96 mm", "8 mm a drill may pass"]
+  expect tab.count(css(".gauge.over")) == 0
+  tab.click("Step 4: Turn to Ø12")
+  expect tab.texts(css(".gauge dd"))[2] == "16 mm at least 3 mm"
+}
+
+test "a grip on fins shows no contact, and names the groove that spoiled it" {
+  grooves = List.filled_by(5, i => (End.b, Action.groove(24, Mm(i * 5) + 1.6, 3.4)))
+  tab = open_with(Plan {
+    bar: Bar { material: :steel, diameter: 30, length: 60 },
+    steps: numbered([(End.a, Action.grip(25, false))] + grooves + [(:b, :grip(25, false))]),
+  })
+
+  expect findings_in_full(tab)[0]
+    == "Step 7 Surface removed too early Step 5 (Groove to Ø24) takes away metal that this step needs. The jaws touch 0 mm of Ø30, and they need 8 mm. A ridge of 1.6 mm doesn't count, since they would fold any that's shorter than 2 mm."
+  tab.click("Step 7: Grip end B")
+  expect tab.texts(css(".gauge.over dd")) == ["0 mm of Ø30 at least 8 mm"]
+  expect tab.count(css(".chuck.faulty")) == 1
+}
+
+test "a through hole is drilled in one grip, and its card shows nothing as over a limit" {
+  tab = open_pulley(:a, :b, 12, 20)
+  expect tab.is_visible("The plan is clean")
+  expect tab.texts(css(".gauge dd"))[2] == "10 mm inside a drill may pass"
+  expect tab.count(css(".keep-out")) == 0 and not tab.is_visible("No tools past here")
+  tab.click("Submit to the steward")
+  expect tab.texts(css(".job-card header")) == ["Lathe job card 1 Pulley Waiting"]
+  expect tab.count(css(".gauge")) == 5 and tab.count(css(".gauge.over")) == 0
+}
+
+test "a drill that goes behind the jaws is gauged against the spindle" {
+  expect open_pulley(:a, :b, 40, 35).texts(css(".gauge dd"))[2] == "25 mm inside a drill may pass"
+  expect open_pulley(:a, :b, 40, 35.01).texts(css(".gauge.over dd")) == ["Ø40 at most Ø38"]
+  tab = open_pulley(:a, :b, 38, 36)
+  expect tab.texts(css(".gauge dd"))[2] == "Ø38 at most Ø38" and tab.count(css(".gauge.over")) == 0
+}
