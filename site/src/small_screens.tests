@@ -1,7 +1,7 @@
 // The page fits a phone, and pressing a problem brings its drawing into view in any window.
 import json
 import test_tabs { BrowserTab, css, open_tab, role }
-import ./helpers { enter, open_window, submit_bushing }
+import ./helpers { enter, open_window, start_from, submit_bushing }
 import ./rules/examples { bolt, nozzle }
 import ./rules/plan { Plan }
 
@@ -98,4 +98,12 @@ test "a section's sizes can be read whole on a phone" {
   expect tab.value("Diameter of section 1") == "100.50"
   expect tab.value("Tap pitch of section 2") == "2000.00"
   expect not tab.overflows_horizontally(css("html, .sections .size-field input"))
+}
+
+test "a Face step's choice and its longest length fit a phone" {
+  tab = open_window(360, 760, has_touch: true)
+  start_from(tab, "A bushing that's parted off")
+  tab.click("Size as: To length")
+  enter(tab, "To length", "1999.99")
+  expect not tab.overflows_horizontally(css("html, .step-editor, .step-editor input"))
 }

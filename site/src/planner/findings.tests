@@ -1,5 +1,8 @@
 import test_tabs { css, open_tab }
-import ../helpers { enter, findings, findings_in_full, steps, verdict }
+import ../helpers { enter, findings, findings_in_full, open_with, steps, verdict }
+import ../rules/examples { numbered }
+import ../rules/plan { Bar, Plan, Section }
+import ../rules/samples { grip_a, m12, spacer }
 
 with test_tabs
 
@@ -29,4 +32,33 @@ test "the suggested move does what it says" {
   expect steps(tab)[6..8] == ["Grip end A", "Turn to Ø12"]
   expect findings(tab) == ["Your name is missing"]
   expect tab.count(css(".suggestion")) == 0 and tab.is_visible("Step 8 of 9")
+}
+
+test "the jaws and the tailstock limit facing to a length" {
+  plan = Plan { ..spacer, bar: Bar { ..spacer.bar, length: 60 } }
+  tab = open_with(plan)
+  tab.click("Step 2: Face end B")
+  enter(tab, "To length", "28")
+  expect tab.count(css(".step-row.passes")) == 2
+  enter(tab, "To length", "27.99")
+  expect findings_in_full(tab)[0]
+    == "Step 2 Cut too close to the jaws The tool comes to 2.99 mm from the jaws. It has to stay 3 mm clear."
+
+  steps = numbered([grip_a, (:b, :drill(3, 5)), (:a, :grip(25, true)), (:b, :face_to(59))])
+  supported = open_with(Plan { ..plan, steps })
+  expect findings_in_full(supported)[0].starts_with("Step 4 The tailstock is in the way")
+}
+
+test "facing to a length shortens a thread" {
+  tab = open_with(Plan {
+    ..spacer,
+    bar: Bar { material: :steel, diameter: 12, length: 60 },
+    steps: numbered([grip_a, (:b, :thread(m12, 20)), (:b, :face_to(58))]),
+    sections: [
+      Section { length: 40, diameter: 12 },
+      Section { length: 18, diameter: 12, pitch: 1.75 },
+    ],
+  })
+
+  expect tab.is_visible("The plan is clean")
 }

@@ -1,6 +1,7 @@
 import test_tabs { BrowserTab, becomes_true, css, open_tab, role, wait }
-import ../helpers { dimensions, open_pulley, start_from, step_details }
+import ../helpers { dimensions, open_pulley, open_with, start_from, step_details }
 import ../rules/measure { End }
+import ../rules/samples { spacer }
 
 with test_tabs
 
@@ -88,4 +89,18 @@ test "the drill is drawn through the piece, and Play takes it in and out of the 
   expect 0.0 < drill_depth(tab) < 10.0
   expect becomes_true(2s, () => 20.0 < drill_depth(tab) < 29.9)
   expect dimensions(tab) == ["Ø60 × 20 bore 12"]
+}
+
+// The bar is drawn at 540 units to 62 mm from x = 220, so its last 2 mm run from 742.6 to 760.
+test "facing to a length is drawn, and Play feeds it in toward the axis" {
+  tab = open_with(spacer)
+  tab.click("Step 2: Face end B")
+  whole = "M742.6 174.0H760.0V86.9H742.6ZM742.6 174.0H760.0V261.1H742.6Z"
+  expect tab.attribute(css(".scene .chips"), "d") == whole
+  tab.set_frame_rate(10)
+  tab.click("Play")
+  expect becomes_true(5s, () => tab.count(css(".swarf")) == 1)
+  begun = tab.attribute(css(".scene .chips"), "d") else panic("no chips")
+  expect begun != whole and begun.contains("H760.0V86.9H742.6Z")
+  expect becomes_true(5s, () => tab.attribute(css(".scene .chips"), "d") == whole)
 }

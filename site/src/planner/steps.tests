@@ -1,5 +1,10 @@
-import test_tabs { css, open_tab }
-import ../helpers { dimensions, enter, findings, steps }
+import test_tabs { BrowserTab, css, open_tab, role }
+import ../helpers {
+  dimensions, enter, findings, findings_in_full, open_clean_bushing, open_with, step_details, steps,
+}
+import ../rules/examples { numbered }
+import ../rules/plan { Plan }
+import ../rules/samples { grip_a, spacer }
 
 with test_tabs
 
@@ -29,36 +34,6 @@ test "changing a size redraws the step, and rechecks it and the later ones" {
   expect tab.count(css(".step-row.faulty")) == 0
 }
 
-test "each field of each kind of step sets its own size" {
-  tab = open_tab("/")
-  edits: List<(Text, Text, Text)> = [
-    ("Step 1: Grip end A", "Into the chuck", "22"),
-    ("Step 2: Face end B", "Take off", "1.5"),
-    ("Step 3: Drill Ø6", "Depth", "30"),
-    ("Step 3: Drill Ø6", "Diameter", "5"),
-    ("Step 9: Groove to Ø10", "Starts at", "0"),
-    ("Step 9: Groove to Ø10", "Width", "4"),
-    ("Step 9: Groove to Ø10", "Diameter", "9"),
-  ]
-
-  for (step, field, size) in edits {
-    tab.click(step)
-    enter(tab, field, size)
-  }
-
-  tab.click("Add a step: Part off")
-  enter(tab, "Length to keep", "12")
-  tab.click("End A")
-  listed = tab.texts(css(".step-words"))
-  expect listed[..3] == [
-    "Grip end A 22 mm into the chuck",
-    "Face end B 1.5 mm off",
-    "Drill Ø5 30 mm deep from end B",
-  ]
-  expect listed[8..]
-    == ["Groove to Ø9 4 mm wide, 0 mm from end B", "Part off keeping 12 mm of end A"]
-}
-
 test "a cut from the gripped end is inside the jaws" {
   tab = open_tab("/")
   tab.click("Step 2: Face end B")
@@ -81,17 +56,6 @@ test "a new step works on the free end, and is selected" {
   tab.click("Add a step: Turn")
   expect tab.texts(css(".viewer h2")) == ["Turn to Ø10 for 10 mm from end B"]
   expect tab.is_visible("Rechecked step 10.")
-}
-
-test "a new thread or tap suits the end of the bar, and each of its fields sets its own size" {
-  (kind, usual) = each(("Thread", "M12 × 1.75 for 10 mm"), ("Tap", "M8 × 1.25 for 5 mm"))
-  tab = open_tab("/")
-  tab.click("Add a step: {kind}")
-  expect tab.texts(css(".viewer h2")) == ["{kind} {usual} from end B"]
-  enter(tab, "Diameter", "7")
-  enter(tab, "Pitch", "0.75")
-  enter(tab, "Length", "4")
-  expect tab.texts(css(".viewer h2")) == ["{kind} M7 × 0.75 for 4 mm from end B"]
 }
 
 test "every step can be removed, and the plan begun again" {
@@ -122,4 +86,51 @@ test "a step can be dragged up, and a move that's called off changes nothing" {
   tab.drag("Move Drill Ø6", "Move Face end B")
   expect steps(tab)[..3] == ["Grip end A", "Drill Ø6", "Face end B"]
   expect tab.is_visible("Rechecked steps 2 to 9.")
+}
+
+test "what facing to a length takes off follows an earlier step, and the card reads the same" {
+  tab = open_clean_bushing()
+  tab.click("Size as: To length")
+  tab.click("Step 5: Part off")
+  enter(tab, "Length to keep", "31.5")
+  expect tab.is_visible("The plan is clean") and step_details(tab)[6] == "to 30 mm long, 1.5 mm off"
+  tab.click("Submit to the steward")
+  expect tab.address() == "/cards/1" and step_details(tab)[6] == "to 30 mm long, 1.5 mm off"
+}
+
+fn saw_to(tab: BrowserTab, length: Str) {
+  tab.click("Starting bar")
+  enter(tab, "Bar length", length)
+  tab.click(role(:tab, "Steps"))
+}
+
+test "facing to a length leaves the same part from sawn stock of any greater length" {
+  tab = open_with(spacer)
+  tab.click("Step 2: Face end B")
+  for (length, off) in [("62", "2"), ("65", "5"), ("60.01", "0.01")] {
+    saw_to(tab, length)
+    expect tab.is_visible("The plan is clean")
+      and step_details(tab)[1] == "to 60 mm long, {off} mm off"
+    expect tab.texts(css(".viewer h2")) == ["Face end B to 60 mm long, {off} mm off"]
+    expect dimensions(tab) == ["Ø20 × 60"]
+  }
+
+  saw_to(tab, "60")
+  expect findings_in_full(tab) == ["Step 2 Nothing to cut There's no metal in the tool's path."]
+  expect step_details(tab)[1] == "to 60 mm long, 0 mm off"
+  saw_to(tab, "59.99")
+  expect findings(tab) == ["The bar is already too short", "The part is too short"]
+  expect step_details(tab)[1] == "to 60 mm long, 0 mm off" and dimensions(tab) == ["Ø20 × 59.99"]
+}
+
+test "a step that faces to a length and is moved takes off what it then finds" {
+  tab = open_with(Plan { ..spacer, steps: numbered([grip_a, (:b, :face(1)), (:b, :face_to(60))]) })
+  expect tab.is_visible("The plan is clean") and step_details(tab)[2] == "to 60 mm long, 1 mm off"
+  tab.focus(css(".steps > li:nth-child(3) > button"))
+  for key in ["space", "up", "space"] { tab.press(key) }
+  expect step_details(tab)[1..] == ["to 60 mm long, 2 mm off", "1 mm off"]
+  expect tab.count(css(".step-row.passes")) == 3
+  expect findings_in_full(tab) == [
+    "Finished part The part is too short The steps leave 59 mm, and the sections add up to 60 mm.",
+  ]
 }

@@ -1,5 +1,6 @@
 import test_tabs { css, open_tab }
-import ../helpers { choose_file, enter, findings, start_from, step_details, steps }
+import ../helpers { choose_file, enter, findings, open_with, start_from, step_details, steps }
+import ../rules/samples { spacer }
 
 with test_tabs
 
@@ -67,6 +68,25 @@ test "a plan that's downloaded opens in another browser" {
   choose_file(other, tab.downloads()[0].body)
   expect other.texts(css(".step-words")) == tab.texts(css(".step-words"))
   expect other.value("What you're making") == "Idler shaft"
+}
+
+test "a length to face to is kept through a reload, through Download and Open, and on its card" {
+  tab = open_with(spacer)
+  enter(tab, "Your name", "Grace")
+  tab.reload()
+  expect tab.value("To length") == "60.00"
+  tab.click("Download")
+  other = open_tab("/", browser: "steward")
+  choose_file(other, tab.downloads()[0].body)
+  expect other.value("To length") == "60.00" and other.is_visible("The plan is clean")
+
+  tab.click("Submit to the steward")
+  tab.visit("/")
+  enter(tab, "To length", "50")
+  tab.visit("/cards/1")
+  expect step_details(tab)[1] == "to 60 mm long, 2 mm off"
+  tab.click("Copy to the form")
+  expect tab.value("To length") == "60.00"
 }
 
 const bar = `"bar": {"material": "brass", "diameter": 20, "length": 50}`

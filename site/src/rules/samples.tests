@@ -40,3 +40,11 @@ pub const nut = Plan {
   steps: numbered([(:a, :grip(10, false)), (:b, :drill(10.2, 12)), (:b, :tap(m12, 12))]),
   sections: [Section { length: 12, diameter: 16, bore: 10.2, tapped: m12 }],
 }
+
+pub const spacer = Plan {
+  title: "Spacer",
+  member: "Ada",
+  bar: Bar { material: :steel, diameter: 20, length: 62 },
+  steps: numbered([grip_a, (:b, :face_to(60))]),
+  sections: [Section { length: 60, diameter: 20 }],
+}

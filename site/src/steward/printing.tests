@@ -28,7 +28,7 @@ fn printed(desk: Desk) -> BrowserTab {
 }
 
 // It has every kind of step, cuts from both ends, and sizes with no, one and two decimals.
-const spacer = Plan {
+const grooved_spacer = Plan {
   title: "Spacer",
   member: "Ada",
   bar: Bar { material: :brass, diameter: 30, length: 100, bore: 4 },
@@ -53,7 +53,7 @@ const spacer = Plan {
 }
 
 test "the printed card says whose job it is, who approved it, and what to make from what" {
-  tab = printed(approved(spacer))
+  tab = printed(approved(grooved_spacer))
   expect tab.texts(css(".job-card header")) == ["Lathe job card 1 Spacer Approved"]
   expect tab.texts(css(".facts > div")) == [
     "Member Ada",
@@ -75,7 +75,7 @@ test "the printed card says whose job it is, who approved it, and what to make f
 }
 
 test "it has every step in order, with its end, its sizes and its figures" {
-  tab = printed(approved(spacer))
+  tab = printed(approved(grooved_spacer))
   expect tab.texts(css(".operations .step-number")) == List.filled_by(10, i => "{i + 1}")
   expect tab.texts(css(".operations .step-words")) == [
     "Grip end A 40 mm into the chuck",
@@ -112,9 +112,9 @@ fn figures(tab: BrowserTab, step: Int) -> Text {
 }
 
 test "a card that may not be run says so on paper" {
-  expect printed(submitted(spacer)).texts(css(".stamp")) == ["Waiting"]
+  expect printed(submitted(grooved_spacer)).texts(css(".stamp")) == ["Waiting"]
 
-  var returned = submitted(spacer)
+  var returned = submitted(grooved_spacer)
   returned.send_back(1, signed("Sam", note: "Use the collet."))
   tab = printed(returned)
   expect tab.texts(css(".stamp")) == ["Sent back"]
@@ -123,7 +123,7 @@ test "a card that may not be run says so on paper" {
 }
 
 test "so does one that was approved before the limits changed" {
-  var desk = approved(spacer)
+  var desk = approved(grooved_spacer)
   desk.limits.jaw_clearance = 7
   tab = printed(desk)
   expect tab.texts(css(".stamp")) == ["Outside the limits"]
@@ -136,7 +136,7 @@ test "so does one that was approved before the limits changed" {
 }
 
 test "the controls are left off the paper" {
-  tab = printed(submitted(spacer))
+  tab = printed(submitted(grooved_spacer))
   controls = ["Approve", "Send back", "Steward's name", "Print", "Copy to the form", "Shop limits"]
   expect controls.filter(it => tab.is_visible(it)) == []
   tab.set_printing(false)
