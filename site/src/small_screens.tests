@@ -1,9 +1,10 @@
 // The page fits a phone, and pressing a problem brings its drawing into view in any window.
 import json
 import test_tabs { BrowserTab, css, open_tab, role }
-import ./helpers { enter, open_window, start_from, submit_bushing }
+import ./helpers { enter, open_window, open_with, start_from, submit_bushing }
 import ./rules/examples { bolt, nozzle }
 import ./rules/plan { Plan }
+import ./rules/samples { nut }
 
 with test_tabs
 
@@ -106,4 +107,11 @@ test "a Face step's choice and its longest length fit a phone" {
   tab.click("Size as: To length")
   enter(tab, "To length", "1999.99")
   expect not tab.overflows_horizontally(css("html, .step-editor, .step-editor input"))
+}
+
+test "a section's tap fields can be read on a phone" {
+  tab = open_with(nut)
+  tab.resize(360, 760)
+  tab.click(role(:tab, "Finished part"))
+  expect not tab.overflows_horizontally(css("html, .thread-fields .size-field"))
 }

@@ -1,5 +1,7 @@
-import test_tabs { css, open_tab }
-import ../helpers { findings, open_pulley }
+import test_tabs { css, open_tab, role }
+import ../helpers { dimensions, findings, open_pulley, open_with }
+import ../rules/examples { bolt }
+import ../rules/samples { nut }
 
 with test_tabs
 
@@ -51,4 +53,20 @@ test "a drill from the gripped end is shown inside the jaws" {
   expect findings(tab) == ["Cut inside the jaws"]
   expect tab.texts(css(".gauge.over dd")) == ["10 mm inside at least 3 mm"]
   expect tab.count(css(".keep-out")) == 1 and tab.is_visible("No tools past here")
+}
+
+test "a thread is drawn, with its size, from the step that cuts it" {
+  tab = open_with(bolt)
+  tab.click("Step 2: Turn to Ø12")
+  expect dimensions(tab) == ["Ø20 × 55", "Ø12 × 25"] and tab.count(css(".workpiece .thread")) == 0
+  tab.click("Next step")
+  expect dimensions(tab) == ["Ø20 × 55", "Ø12 × 3.5", "Ø12 × 21.5 M12 × 1.75"]
+  expect tab.count(css(".workpiece .thread")) == 1 and tab.count(css(".thumbnail .thread")) == 2
+}
+
+test "a tapped hole is drawn with its size" {
+  tab = open_with(nut)
+  tab.click(role(:tab, "Finished part"))
+  expect dimensions(tab) == ["Ø16 × 12 bore 10.2 tap M12 × 1.75"]
+  expect tab.count(css(".workpiece .tapped")) == 1 and tab.count(css(".workpiece .thread")) == 0
 }

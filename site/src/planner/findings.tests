@@ -2,7 +2,7 @@ import test_tabs { css, open_tab }
 import ../helpers { enter, findings, findings_in_full, open_with, steps, verdict }
 import ../rules/examples { numbered }
 import ../rules/plan { Bar, Plan, Section }
-import ../rules/samples { grip_a, m12, spacer }
+import ../rules/samples { grip_a, m12, m16, spacer }
 
 with test_tabs
 
@@ -61,4 +61,26 @@ test "facing to a length shortens a thread" {
   })
 
   expect tab.is_visible("The plan is clean")
+}
+
+test "a grip on a thread names the step that cut it, and a move cures it" {
+  tab = open_with(Plan {
+    bar: Bar { material: :steel, diameter: 20, length: 60 },
+    steps: numbered([
+      (:a, :grip(25, false)),
+      (:b, :turn(16, 25)),
+      (:b, :thread(m16, 20)),
+      (:b, :grip(20, false)),
+      (:a, :face(1)),
+      (:a, :grip(25, false)),
+    ]),
+  })
+
+  expect tab.texts(css(".finding:not(.omission)")) == [
+    "Step 4 Surface removed too early Step 3 (Thread M16 × 2) takes away metal that this step needs. The jaws would close on 20 mm of M16 × 2 thread, and they may only hold plain metal.",
+  ]
+  tab.click("Step 4: Grip end B")
+  expect tab.count(css(".chuck.faulty")) == 1
+  tab.click("Move step 3 after step 6")
+  expect tab.count(css(".step-row.passes")) == 6
 }

@@ -1,7 +1,8 @@
 import test_tabs { BrowserTab, becomes_true, css, open_tab, role, wait }
 import ../helpers { dimensions, open_pulley, open_with, start_from, step_details }
+import ../rules/examples { bolt }
 import ../rules/measure { End }
-import ../rules/samples { spacer }
+import ../rules/samples { nut, spacer }
 
 with test_tabs
 
@@ -103,4 +104,23 @@ test "facing to a length is drawn, and Play feeds it in toward the axis" {
   begun = tab.attribute(css(".scene .chips"), "d") else panic("no chips")
   expect begun != whole and begun.contains("H760.0V86.9H742.6Z")
   expect becomes_true(5s, () => tab.attribute(css(".scene .chips"), "d") == whole)
+}
+
+// How many turns of thread the large drawing shows.
+fn turns(tab: BrowserTab) -> Int {
+  if tab.count(css(".workpiece .turns")) == 0 { return 0 }
+  path = tab.attribute(css(".workpiece .turns"), "d") else panic("no path")
+  path.bytes.count(it => it == 'M')
+}
+
+// The bolt's 21.5 mm holds 12 turns, and its run-out would add two more. The nut's 12 mm holds 7.
+test "Play cuts a thread a turn at a time, and leaves none in the run-out" {
+  (plan, all) = each((bolt, 12), (nut, 7))
+  tab = open_with(plan)
+  tab.set_frame_rate(20)
+  tab.click("Play")
+  expect becomes_true(10s, () => turns(tab) > 0)
+  expect turns(tab) < all / 2 and tab.count(css(".tool.tap")) == if plan == nut { 1 } else { 0 }
+  always(() => turns(tab) <= all, () => wait(1400ms))
+  expect turns(tab) == all
 }

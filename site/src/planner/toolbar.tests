@@ -1,6 +1,7 @@
 import test_tabs { css, open_tab }
 import ../helpers { choose_file, enter, findings, open_with, start_from, step_details, steps }
-import ../rules/samples { spacer }
+import ../rules/examples { bolt }
+import ../rules/samples { nut, spacer }
 
 with test_tabs
 
@@ -68,6 +69,21 @@ test "a plan that's downloaded opens in another browser" {
   choose_file(other, tab.downloads()[0].body)
   expect other.texts(css(".step-words")) == tab.texts(css(".step-words"))
   expect other.value("What you're making") == "Idler shaft"
+}
+
+test "a plan keeps its threads through a reload, and through Download and Open" {
+  plan = each(Plan { ..bolt, member: "Ada" }, nut)
+  tab = open_with(plan)
+  enter(tab, "Your name", "Grace")
+  listed = tab.texts(css(".step-words"))
+  expect listed[2].contains("M12 × 1.75")
+  tab.reload()
+  tab.click("Download")
+  other = open_tab("/", browser: "steward")
+  choose_file(other, tab.downloads()[0].body)
+  for opened in [tab, other] {
+    expect opened.texts(css(".step-words")) == listed and opened.is_visible("The plan is clean")
+  }
 }
 
 test "a length to face to is kept through a reload, through Download and Open, and on its card" {

@@ -1,5 +1,6 @@
 import test_tabs { BrowserTab, css, open_tab, role }
-import ../helpers { approve, enter, submit_bushing }
+import ../helpers { approve, enter, open_with, start_from, submit_bushing }
+import ../rules/samples { nut }
 
 with test_tabs
 
@@ -27,6 +28,28 @@ test "a clean plan becomes a card that has all of its figures" {
     == ["25 mm of Ø30", "42.5 mm", "10 mm"]
   expect tab.texts(css(".operations li:nth-child(7) .gauge b"))
     == ["20 mm of Ø20", "10 mm", "10 mm"]
+}
+
+test "the bolt is clean, and its card has the thread in its step and in the finished part" {
+  tab = open_tab("/")
+  start_from(tab, "A bolt with a thread")
+  enter(tab, "Your name", "Ada")
+  expect tab.is_visible("The plan is clean")
+  tab.click("Submit to the steward")
+  expect tab.texts(css(".step-words"))[2] == "Thread M12 × 1.75 for 21.5 mm from end B"
+  expect tab.texts(css(".part li")) == ["Ø20 × 8", "Ø12 × 3.5", "Ø12 × 21.5, threaded M12 × 1.75"]
+
+  // The tool travels 25 mm with its run-out, and 55 mm of bar is out of the jaws.
+  expect tab.texts(css(".operations li:nth-child(3) .gauge b"))[2] == "30 mm"
+}
+
+test "a nut is made in one grip" {
+  tab = open_with(nut)
+  expect tab.is_visible("The plan is clean")
+  tab.click("Submit to the steward")
+  expect tab.texts(css(".part li")) == ["Ø16 × 12, bore 10.2, tapped M12 × 1.75"]
+  expect tab.texts(css(".gauge dd")).last() == "13.5 mm inside a tap may pass"
+  expect tab.count(css(".gauge.over")) == 0
 }
 
 test "the form links to its waiting card, which later changes don't reach" {

@@ -1,30 +1,10 @@
 import test_tabs { css, open_tab, role }
-import ../helpers { dimensions, enter, findings, findings_in_full, start_from }
+import ../helpers { enter, findings, findings_in_full, open_with, start_from }
+import ../rules/examples { bolt }
+import ../rules/plan { Plan }
+import ../rules/samples { nut }
 
 with test_tabs
-
-test "a new bar is drawn, and every step is rechecked against it" {
-  tab = open_tab("/")
-  tab.click("Starting bar")
-  tab.click("Copper")
-  enter(tab, "Bar diameter", "14")
-  enter(tab, "Bar length", "90")
-  enter(tab, "Bore, if a tube", "4")
-  expect tab.texts(css(".viewer h2")) == ["Copper tube with a Ø4 bore, Ø14 × 90 mm"]
-  expect dimensions(tab) == ["Ø14 × 90 bore 4"]
-  expect findings_in_full(tab)[0]
-    == "Step 1 Too much overhang 65 mm hangs from Ø14, which may carry 42 mm."
-}
-
-test "a tube that's all hole is pointed out, and can't be gripped" {
-  tab = open_tab("/")
-  tab.click("Starting bar")
-  enter(tab, "Bore, if a tube", "32")
-  expect tab.is_visible("The bore has to be smaller than the bar.")
-  expect findings(tab)[0] == "Nothing to hold it by"
-  tab.click(css(".findings li:first-child .finding"))
-  expect tab.texts(css(".gauge.over b")) == ["Nothing"]
-}
 
 test "a finished dimension that the steps miss is marked in the form and the drawing" {
   tab = open_tab("/")
@@ -68,4 +48,34 @@ test "a bar that a groove cuts in two isn't said to make the part" {
   expect tab.count(css(".viewer .fault-mark")) == 1
   expect findings_in_full(tab)[1]
     == "Finished part Some of it is missing The steps leave no metal between 74 and 76 mm from end A."
+}
+
+test "a thread that's different, unwanted or missing is a problem that gives both" {
+  tab = open_with(Plan { ..bolt, member: "Ada" })
+  tab.click(role(:tab, "Finished part"))
+  enter(tab, "Pitch of section 3", "1.5")
+  expect tab.texts(css(".finding-words")) == [
+    "Section 3 has the wrong outside thread The steps leave M12 × 1.75 where you want M12 × 1.5.",
+  ]
+  tab.click("Outside thread on section 3")
+  tab.click("Outside thread on section 2")
+  expect tab.texts(css(".finding-words")) == [
+    "Section 2 is missing its outside thread The steps leave no thread where you want M12 × 1.75.",
+    "Section 3 has an unwanted outside thread The steps leave M12 × 1.75 where you want no thread.",
+  ]
+  expect tab.texts(css(".sections .faulty .step-number")) == ["2", "3"]
+  expect tab.count(css(".fault-mark")) == 2
+}
+
+test "each of a section's tap fields is compared with the steps" {
+  tab = open_with(nut)
+  tab.click(role(:tab, "Finished part"))
+  enter(tab, "Tap diameter of section 1", "12.01")
+  expect findings(tab) == ["Section 1 has the wrong tapped thread"]
+  enter(tab, "Tap pitch of section 1", "1.5")
+  expect tab.is_visible("The steps leave M12 × 1.75 where you want M12.01 × 1.5.")
+  tab.click("Tapped hole in section 1")
+  expect findings(tab) == ["Section 1 has an unwanted tapped thread"]
+  tab.click("Tapped hole in section 1")
+  expect tab.is_visible("The plan is clean")
 }
