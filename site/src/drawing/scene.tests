@@ -1,7 +1,7 @@
 import test_tabs { css, open_tab, role }
 import ../helpers { dimensions, findings, open_pulley, open_with }
 import ../rules/examples { bolt }
-import ../rules/samples { nut }
+import ../rules/samples { hollow_stud, nut }
 
 with test_tabs
 
@@ -69,4 +69,18 @@ test "a tapped hole is drawn with its size" {
   tab.click(role(:tab, "Finished part"))
   expect dimensions(tab) == ["Ø16 × 12 bore 10.2 tap M12 × 1.75"]
   expect tab.count(css(".workpiece .tapped")) == 1 and tab.count(css(".workpiece .thread")) == 0
+}
+
+test "a run-out is no part of the shape or the finished sections" {
+  tab = open_with(hollow_stud(7.81))
+  tab.click("Step 5: Drill Ø7.81")
+  expect tab.is_visible("The plan is clean")
+  expect dimensions(tab).has("Ø12 × 9 bore 7.81")
+}
+
+test "the place where a run-out cuts through is marked, and the plan can't be submitted" {
+  tab = open_with(hollow_stud(10))
+  tab.click("Submit to the steward")
+  expect tab.address() == "/" and tab.is_visible("Step 5 of 5")
+  expect tab.count(css(".viewer .fault-mark ellipse")) == 1
 }

@@ -1,7 +1,7 @@
 // The bars, steps and threads that many tests are built from.
 import ./desk { Desk, Signature }
 import ./examples { numbered }
-import ./measure { End, Mm, Span }
+import ./measure { Dimension, End, Mm, Span }
 import ./plan { Action, Bar, Plan, Section }
 import ./shape { Ring }
 import ./thread { Thread }
@@ -47,4 +47,24 @@ pub const spacer = Plan {
   bar: Bar { material: :steel, diameter: 20, length: 62 },
   steps: numbered([grip_a, (:b, :face_to(60))]),
   sections: [Section { length: 60, diameter: 20 }],
+}
+
+// The thread's run-out is 10 to 13.5 mm from end B.
+pub const stud_bar = Bar { material: :steel, diameter: 20, length: 60 }
+pub const stud: List<(End, Action)> = [grip_a, (:b, :turn(12, 20)), (:b, :thread(m12, 10))]
+
+// The hole from end A reaches under the run-out, but not under the thread.
+pub fn hollow_stud(bore: Dimension) -> Plan {
+  Plan {
+    title: "Hollow stud",
+    member: "Ada",
+    bar: stud_bar,
+    steps: numbered(stud + [(:b, :grip(45, false)), (:a, :drill(bore, 49))]),
+    sections: [
+      Section { length: 40, diameter: 20, bore },
+      Section { length: 9, diameter: 12, bore },
+      Section { length: 1, diameter: 12 },
+      Section { length: 10, diameter: 12, pitch: 1.75 },
+    ],
+  }
 }

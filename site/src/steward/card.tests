@@ -1,6 +1,7 @@
+import json
 import test_tabs { BrowserTab, css, open_tab, role }
 import ../helpers { approve, enter, open_with, start_from, submit_bushing }
-import ../rules/samples { nut }
+import ../rules/samples { hollow_stud, nut }
 
 with test_tabs
 
@@ -188,4 +189,17 @@ test "when two stewards have a card open, the first decision stands" {
   expect second.is_visible("Send back")
   approve(first)
   expect second.texts(css(".stamp")) == ["Approved"] and not second.is_visible("Send back")
+}
+
+test "a card that was approved with a run-out that cuts through is outside the limits" {
+  desk = `{"limits":{},"cards":[{"number":1,"plan":`
+    + json.encode(hollow_stud(10))
+    + `,"submitted":"2027-03-01T09:00:00Z",`
+    + `"verdict":{"approved":{"steward":"Sam","note":"","at":"2027-03-01T09:00:00Z"}}}]}`
+  tab = open_tab("/cards/1")
+  tab.store(:local, "desk", desk)
+  expect tab.texts(css(".stamp")) == ["Outside the limits"]
+  expect tab.texts(css(".breaches li")) == [
+    "Step 5: It comes apart 46.5 mm from end A. That's because a thread's run-out counts as cut to Ø9.81.",
+  ]
 }
