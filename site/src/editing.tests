@@ -134,7 +134,7 @@ test "the form follows each way of changing the plan or the limits, after each o
   follow(Edit.all.flat_map(second => [Edit.all[first], second]))
 }
 
-test "a step that's moved by hand is rechecked from scratch too" {
+test "a step that's moved by hand is rechecked from scratch" {
   tab = open_tab("/")
   var model = Model { plan: examples.nozzle }, moved = copy examples.nozzle
   tab.focus("Move Grip end B")

@@ -71,7 +71,7 @@ test "a bar that's too short to face is explained, with the step that made it so
     == "Step 5: Surface removed too early. Step 3 (Part off) takes away metal that this step needs. The bar is only 58 mm long, so it can't be faced to 60 mm."
 }
 
-test "one that an earlier step left at just that length has nothing to cut" {
+test "facing to the length that an earlier step left has nothing to cut" {
   expect first_problem([grip_a, (:b, :face(10)), (:b, :face_to(60))])
     == "Step 3: Nothing to cut. There's no metal in the tool's path."
 }
@@ -86,7 +86,7 @@ test "a drill that's too wide is explained with both diameters" {
     == "Step 3: The drill is too wide for the bar. The drill is Ø16, and has to be narrower than the Ø12 that it goes into."
 }
 
-test "so is one that would hit the spindle, and one from the gripped end is inside the jaws" {
+test "a drill that would hit the spindle is explained, and one from the gripped end is in the jaws" {
   (pulley, grip) = (Bar { ..rod, diameter: 60, length: 20 }, Action.grip(10, false))
   expect first_problem([(:a, grip), (:b, :drill(40, 35.01))], bar: pulley)
     == "Step 2: The drill would hit the spindle. The drill is Ø40, and goes beyond the back of the jaws, where the spindle only takes Ø38."
@@ -110,7 +110,7 @@ test "a thread that can't be cut is explained with its figures" {
     == "Step 4: It already has a different thread. This step cuts M12 × 1.5 where there's M12 × 1.75."
 }
 
-test "so is a tap, which is called a tap where it breaks a rule for drills" {
+test "a bad tap is explained, and is called a tap where it breaks a rule for drills" {
   expect first_problem([grip_a, (:b, :tap(m10, 10))])
     == "Step 2: Wrong hole for the tap. The tap meets solid metal. M10 × 1.5 needs a bore of Ø8.13 to Ø8.87, and passes through Ø10 or more."
   expect first_problem(blind_hole + [(:b, :drill(5, 30)), (:b, :tap(m10, 17.01))])
@@ -186,7 +186,7 @@ fn expect_explained(plan: Plan, limits: Limits) {
 
 // A generated plan seldom gets past its first grip, so these are a real one's steps in every order
 // that one move gives.
-test "so can those of a plan that's out of order, whose cause always took some metal" {
+test "the problems of a plan that's out of order can be explained, and each cause took some metal" {
   example = each(examples.nozzle, examples.bushing, examples.shaft, examples.bolt)
   for from in 0..example.steps.size {
     for to in 0..example.steps.size {
@@ -218,7 +218,7 @@ const thread_work: List<Action> = [
   :tap(m12, 10),
 ]
 
-test "so can those of any three steps with threads, and none has a figure below zero" {
+test "the problems of any three steps with threads can be explained, with no figure below zero" {
   set_time_limit(120s)
   first = (End.b, thread_work[each(0..thread_work.size)])
   for second in thread_work {

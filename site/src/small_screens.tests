@@ -52,7 +52,7 @@ test "a step's or the finished part's problem is shown when it's tapped, from an
   }
 }
 
-test "where the drawing is always in view, the page stays where it is" {
+test "tapping a problem doesn't scroll the page where the drawing is always in view" {
   (width, height, scrolled) = each((390, 844, 2000.0), (1180, 820, 60.0))
   tab = open_window(width, height, has_touch: true)
   tab.scroll_by(css(".viewer header"), 0.0, scrolled)

@@ -18,7 +18,7 @@ test "a bar may stick out by three diameters and no more" (end: End) {
   expect faults(bar, end, 19.99) == [:overhang(Span { from: 0, to: 60.01 }, 20)]
 }
 
-test "the shop's own ratio is the one that counts" {
+test "the shop's own overhang ratio is the one that counts" {
   bar = Shape.bar(80, 20, 0)
   expect Hold.on(bar, :a, 10, false).faults(bar, Limits { overhang_ratio: 3.5 }) == []
   expect Hold.on(bar, :a, 20, false).faults(bar, Limits { overhang_ratio: 2.9 }).size == 1
@@ -32,7 +32,7 @@ test "a neck outside the jaws carries all that's beyond it" {
   expect faults(necked, :b, 20) == [:overhang(Span { from: 17, to: 60 }, 10)]
 }
 
-test "so does a neck between the jaws, unless they have the least contact in front of it" (
+test "a neck between the jaws carries the bar, unless they have the least contact in front of it" (
   end: End,
 ) {
   bar = Shape.bar(85, 30, 0)

@@ -37,7 +37,7 @@ test "a grip that leaves the bar hanging from a groove between the jaws is trace
     == [:step(2, :overhang(Span { from: -15, to: 45 }, 9), 1)]
 }
 
-test "a sliver in the jaws in front of that groove doesn't make the grip safe" {
+test "a sliver in the jaws in front of a deep groove doesn't make the grip safe" {
   expect found_in_steps([grip_a, (:b, :groove(4, 8, 2)), (:b, :grip(10.01, false))])
     == [:step(2, :overhang(Span { from: -2.01, to: 59.99 }, 4), 1)]
 }
@@ -150,7 +150,7 @@ test "a grip on fins is traced to the groove after which it fails" {
   expect step_problems(finned(1.6, 25)) == [:step(6, :held_by_fins(0, 30, 1.6), 4)]
 }
 
-test "so is a neck that only has fins in front of it" {
+test "a neck that only has fins in front of it is traced to the groove that left them" {
   cuts: List<(End, Action)> = [(:b, :groove(11, 10, 3)), (:b, :groove(19, 14.5, 4))]
   expect found_in_steps([grip_a] + cuts + [(:b, :grip(25, false))])
     == [:step(3, :neck_behind_fins(Span { from: -15, to: 45 }, 11, 1.5), 2)]
@@ -233,7 +233,7 @@ test "a flange that's faced too short to grip is traced to the Face" {
   expect flanged(24, :face(2)) == []
 }
 
-test "one that was too short already is traced to the Turn" {
+test "a flange that was too short to grip before it was faced is traced to the Turn" {
   expect flanged(28, :face(0.5)) == [:step(5, :short_contact(5.5, 30), 1)]
 }
 

@@ -44,7 +44,9 @@ test "facing to a length takes what's beyond it off the step's own end" {
   expect from_a.faults == [] and from_a.after.shape.span() == Span { from: 10, to: 70 }
 }
 
-test "it needs a grip, keeps the jaws' clearance and has to take something" (held: End) {
+test "facing to a length needs a grip, keeps the jaws' clearance and has to take something" (
+  held: End,
+) {
   grip = (held, Action.grip(25, false))
   (free, bar) = (held.other(), Shape.bar(60, 20, 0))
   expect last_stage([(free, :face_to(59))], bar: bar).faults == [:not_held]
@@ -54,7 +56,7 @@ test "it needs a grip, keeps the jaws' clearance and has to take something" (hel
   expect last_stage([grip, (free, :face_to(60))], bar: bar).faults == [:cuts_air]
 }
 
-test "a bar that's shorter already is left as it is, and the tool is no nearer the jaws" (
+test "facing to more than the bar's length leaves it as it is, and comes no nearer the jaws" (
   held: End,
 ) {
   bar = Shape.bar(27, 20, 0)
@@ -141,19 +143,19 @@ test "a drill from the free end may go near the jaws, between them and out of th
   expect bored(held, 12, each(7.01, 10, 15, 20, 30, 2000)) == []
 }
 
-test "it has to leave a wall that the jaws won't crush" (held: End) {
+test "a drill between the jaws has to leave a wall that they won't crush" (held: End) {
   expect bored(held, 56, 20) == []
   expect bored(held, 56.02, 20) == [:crushed_wall(1.99)]
 }
 
-test "beyond the back of the jaws it has to fit the spindle, even in the air" (held: End) {
+test "a drill beyond the back of the jaws has to fit the spindle, even in the air" (held: End) {
   expect bored(held, 40, 35) == []
   expect bored(held, 40, 35.01) == [:drill_hits_spindle(40)]
   expect bored(held, 38, 36) == []
   expect bored(held, 38.01, 36) == [:drill_hits_spindle(38.01)]
 }
 
-test "it can't be wider than a stem that the jaws are closed on" {
+test "a drill can't be wider than a stem that the jaws are closed on" {
   stemmed: List<(End, Action)> = [grip_a, (:b, :turn(14, 30)), (:b, :grip(29, false))]
   expect faults(stemmed + [(:a, :drill(10, 70))]) == []
   expect faults(stemmed + [(:a, :drill(14, 70))]).has(:drill_too_wide(14, 14))

@@ -45,7 +45,7 @@ test "a thread is cut on exactly its diameter" {
   expect threaded_on(wrong) == [:wrong_surface(:outside, m12, wrong)]
 }
 
-test "it passes over metal that's no wider than its root" {
+test "a thread passes over metal that's no wider than its root" {
   expect threaded_on(9.81) == [:nothing_to_thread(:outside, m12, 20)]
   pointed = shank + [(:b, :turn(9, 5)), (:b, :thread(m12, 20))]
   expect faults(bar(20, 80), pointed) == [] and thread_lengths(bar(20, 80), pointed) == [15]
@@ -96,7 +96,7 @@ test "a tap takes a bore within a quarter of a pitch, and passes through one tha
   expect faults(bar(20, 50), [grip_a, (:b, :tap(m10, 5))]) == [:wrong_surface(:inside, m10, 0)]
 }
 
-test "its run-out may not meet the bottom, or a bore that's too narrow to tap" {
+test "a tap's run-out may not meet the bottom, or a bore that's too narrow to tap" {
   expect tapped_after(8.5, length: 17.01) == [:run_out_blocked(:inside, 3, 2.99, 0)]
   hole: List<(End, Action)> = [grip_a, (:b, :drill(8.5, 20))]
   expect faults(bar(20, 50), hole + [(:b, :drill(8.13, 30)), (:b, :tap(m10, 19))]) == []
@@ -117,7 +117,7 @@ test "a tap whose run-out goes behind the jaws has to fit the spindle" {
   expect faults(ring, [(:a, :grip(10, false)), (:b, :tap(m42, 31.01))]) == [:drill_hits_spindle(42)]
 }
 
-test "nor may its run-out be wider than a stem that the jaws are closed on" {
+test "a tap's run-out may not be wider than a stem that the jaws are closed on" {
   (tube, m36) = (Bar { ..bar(50, 50), bore: 31 }, Thread { diameter: 36, pitch: 4 })
   stemmed: List<(End, Action)> = [
     (:b, :grip(25, false)), (:a, :turn(35.5, 20)), (:a, :grip(20, false)),
@@ -166,19 +166,19 @@ test "the jaws may not touch a thread, however much plain metal they have" {
   expect faults(bar(12, 60), stud + [(:b, :grip(44.99, false))]) == [:jaws_on_thread(m12, 0.01)]
 }
 
-test "a narrower thread may be between them" {
+test "a thread that's narrower than the gripped metal may be between the jaws" {
   tipped: List<(End, Action)> = [grip_a, (:b, :turn(12, 15)), (:b, :thread(m12, 10))]
   expect faults(bar(20, 60), tipped + [(:b, :grip(25, false))]) == []
 }
 
-test "a thread that's behind them has to fit the spindle at its full diameter" {
+test "a thread that's behind the jaws has to fit the spindle at its full diameter" {
   stud: List<(End, Action)> = [grip_a, (:b, :thread(Thread { diameter: 39, pitch: 4 }, 10))]
   expect faults(bar(39, 60), stud + [(:b, :grip(35, false))]) == [:too_wide_for_spindle(39)]
 }
 
 const tapped_hole: List<(End, Action)> = [grip_a, (:b, :drill(8.5, 20)), (:b, :tap(m10, 17))]
 
-test "a center hole has no thread for the depth of the smallest one" {
+test "a center hole has no thread for the depth of the smallest center hole" {
   supported: (End, Action) = (:a, :grip(25, true))
   expect faults(bar(20, 50), tapped_hole + [supported]) == [:tapped_center_hole(m10, 0)]
   expect faults(bar(20, 50), tapped_hole + [(:b, :drill(10, 2)), supported]) == []

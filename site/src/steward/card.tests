@@ -147,7 +147,7 @@ test "the next member doesn't find the steward's name filled in" {
   expect tab.value("Note") == "Use the collet." and tab.value("Steward's name") == ""
 }
 
-test "the name is empty whenever a card is opened, however the last one was left" {
+test "the steward's name is empty whenever a card is opened, however the last one was left" {
   set_time_limit(120s)
   tab = open_tab("/")
   submit_bushing(tab, member: "Ada")

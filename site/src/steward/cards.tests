@@ -3,7 +3,7 @@ import ../helpers { approve, submit_bushing }
 
 with test_tabs
 
-test "an empty list points to the form" {
+test "an empty list of cards points to the form" {
   tab = open_tab("/cards")
   tab.click("Plan the first job")
   expect tab.is_visible("Submit to the steward")

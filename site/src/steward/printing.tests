@@ -74,7 +74,7 @@ test "the printed card says whose job it is, who approved it, and what to make f
   expect tab.is_visible("40 mm overall")
 }
 
-test "it has every step in order, with its end, its sizes and its figures" {
+test "the printed card has every step in order, with its end, its sizes and its figures" {
   tab = printed(approved(grooved_spacer))
   expect tab.texts(css(".operations .step-number")) == List.filled_by(10, i => "{i + 1}")
   expect tab.texts(css(".operations .step-words")) == [
@@ -122,7 +122,7 @@ test "a card that may not be run says so on paper" {
     == ["Sent back by Sam, Mar 1, 2027, 9:00 AM", "Steward's note Use the collet."]
 }
 
-test "so does one that was approved before the limits changed" {
+test "a card that was approved before the limits changed says on paper that it may not be run" {
   var desk = approved(grooved_spacer)
   desk.limits.jaw_clearance = 7
   tab = printed(desk)

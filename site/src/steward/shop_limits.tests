@@ -97,7 +97,7 @@ test "limits that can't be read aren't replaced in silence" {
 
 const damaged = `{"limits": {"jaw_clearance": 9, "overhang_ratio": -3}, "cards": []}`
 
-test "nor are they replaced by a member's Submit, which would go by the default limits" {
+test "limits that can't be read aren't replaced by Submit, which would go by the default ones" {
   tab = open_tab("/")
   tab.store(:local, "desk", damaged)
   submit_bushing(tab)
@@ -105,7 +105,7 @@ test "nor are they replaced by a member's Submit, which would go by the default 
   expect tab.has_text(css(".shell > .alert"), "couldn't be read")
 }
 
-test "nothing else that saves replaces them, even in a tab that hasn't heard of the damage" {
+test "no save replaces limits that can't be read, even in a tab that hasn't heard of the damage" {
   set_time_limit(120s)
   tab = open_tab("/limits")
   enter(tab, "Jaw length", "26")
@@ -127,7 +127,7 @@ test "nothing else that saves replaces them, even in a tab that hasn't heard of 
   expect tab.has_text(css(".shell > .alert"), "couldn't be read")
 }
 
-test "the steward can replace them, if that's confirmed, and then plans are taken again" {
+test "the steward can confirm replacing limits that can't be read, and then plans are taken again" {
   tab = open_tab("/limits")
   tab.store(:local, "desk", damaged)
   tab.reload()
@@ -142,7 +142,7 @@ test "the steward can replace them, if that's confirmed, and then plans are take
   expect tab.address() == "/cards/1"
 }
 
-test "a tab that was open before the damage puts back the limits and cards that it has" {
+test "a tab that was open before the saved desk was damaged puts back its limits and cards" {
   tab = open_tab("/limits")
   enter(tab, "Jaw length", "26")
   submit_bushing(tab)
