@@ -1,4 +1,4 @@
-// The page as a whole, at its extremes.
+// The page as a whole.
 import test_tabs { css, open_tab, role }
 import ./helpers { findings, open_with }
 import ./rules/examples { numbered }
@@ -60,4 +60,11 @@ test "clicking and typing at random breaks nothing" {
   tab = open_tab("/")
   tab.set_frame_rate(4)
   tab.run_random_steps(80)
+}
+
+test "an unknown address says so, and links to the form" {
+  tab = open_tab(each("/nowhere", "/cards/abc"))
+  expect tab.texts(css("h1")) == ["There's nothing at this address."]
+  tab.click(css("main a", text: "Plan a job"))
+  expect tab.address() == "/" and tab.is_visible("Submit to the steward")
 }

@@ -35,6 +35,14 @@ test "a bad grip is explained with its sizes and the limit" {
     == "Step 1: No center hole. The tailstock needs a hole of Ø2 to Ø12 in the free end, at least 2 mm deep."
 }
 
+test "a Face that empties the jaws is named, unless they would have been empty anyway" {
+  faced: List<(End, Action)> = [grip_a, (:b, :face(20))]
+  expect first_problem(faced + [(:b, :grip(76, false))])
+    == "Step 3: Surface removed too early. Step 2 (Face end B) takes away metal that this step needs. There's no metal between the jaws."
+  expect first_problem(faced + [(:b, :grip(95, false))])
+    == "Step 3: Nothing to hold it by. There's no metal between the jaws."
+}
+
 test "fins are explained, with the cut that left them" {
   grip_b = (End.b, Action.grip(25, false))
   expect first_problem([grip_a, (:b, :groove(18, 1.6, 17)), grip_b])

@@ -205,6 +205,19 @@ test "both of the bar's invalid sizes are listed, and both are named when they'r
   expect tab.value("Bar diameter") == "30.00" and tab.value("Bar length") == "75.00"
 }
 
+test "three invalid sizes are listed in order, and one notice names them all" {
+  tab = open_tab("/")
+  tab.click("Step 9: Groove to Ø10")
+  enter(tab, "Diameter", "9,5")
+  enter(tab, "Starts at", "-1")
+  enter(tab, "Width", "0")
+  expect finding_places(tab)[..3] == ["Diameter", "Starts at", "Width"]
+  tab.click("Step 8: Grip end A")
+  expect notices(tab)
+    == ["“Diameter”, “Starts at” and “Width” weren't valid sizes, so they keep their old ones."]
+  expect tab.texts(css(".step-words"))[8] == "Groove to Ø10 3 mm wide, 6 mm from end B"
+}
+
 table Place       | label: Str {
   first_length    | "Length of section 1"
   first_bore      | "Bore of section 1"

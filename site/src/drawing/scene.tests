@@ -1,7 +1,9 @@
 import test_tabs { css, open_tab, role }
 import ../helpers { dimensions, findings, open_pulley, open_with }
-import ../rules/examples { bolt }
-import ../rules/samples { hollow_stud, nut }
+import ../rules/examples { bolt, numbered }
+import ../rules/measure { End }
+import ../rules/plan { Action, Bar, Plan }
+import ../rules/samples { grip_a, hollow_stud, m16, nut, rod }
 
 with test_tabs
 
@@ -48,6 +50,15 @@ test "the overhang that's too much is shaded, and a thumbnail turns with the bar
   expect (tab.attribute(css(".selected .grip-mark"), "d") else "").starts_with("M0 0h73.5v")
 }
 
+test "a neck behind a fin is drawn as overhang, though the chuck and the gauges show no fault" {
+  cuts: List<(End, Action)> = [(:b, :groove(11, 10, 3)), (:b, :groove(19, 14.5, 4))]
+  tab = open_with(Plan { bar: rod, steps: numbered([grip_a] + cuts + [(:b, :grip(25, false))]) })
+  tab.click("Step 4: Grip end B")
+  expect tab.texts(css(".fault-mark")) == ["60 mm out, 33 allowed"]
+  expect tab.texts(css(".gauge b")) == ["16.5 mm of Ø20", "45 mm"]
+  expect tab.count(css(".chuck.faulty")) == 0 and tab.count(css(".gauge.over")) == 0
+}
+
 test "a drill from the gripped end is shown inside the jaws" {
   tab = open_pulley(:a, :a, 12, 20)
   expect findings(tab) == ["Cut inside the jaws"]
@@ -83,4 +94,27 @@ test "the place where a run-out cuts through is marked, and the plan can't be su
   tab.click("Submit to the steward")
   expect tab.address() == "/" and tab.is_visible("Step 5 of 5")
   expect tab.count(css(".viewer .fault-mark ellipse")) == 1
+}
+
+test "a tap's run-out that cuts through is ringed at the next grip too, but listed only once" {
+  tab = open_with(Plan {
+    bar: Bar { ..rod, diameter: 30, length: 50 },
+    steps: numbered([
+      grip_a,
+      (:b, :drill(14, 20)),
+      (:b, :tap(m16, 10)),
+      (:b, :groove(16, 11, 3)),
+      (:a, :grip(20, false)),
+    ]),
+  })
+
+  expect tab.texts(css(".finding:not(.omission)")) == [
+    "Step 4 The bar is cut in two It comes apart 36 mm from end A. That's because a tap's run-out counts as cut to Ø16.",
+  ]
+  expect tab.texts(css(".faulty .step-number")) == ["4"]
+  expect tab.texts(css(".affected .step-number")) == ["5"]
+  for step in ["Step 4: Groove to Ø16", "Step 5: Grip end A"] {
+    tab.click(step)
+    expect tab.count(css(".fault-mark ellipse")) == 1 and tab.count(css(".chuck.faulty")) == 0
+  }
 }

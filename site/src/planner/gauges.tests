@@ -1,8 +1,10 @@
 import test_tabs { css, open_tab }
-import ../helpers { findings_in_full, open_pulley, open_with }
+import ../helpers { enter, findings_in_full, open_pulley, open_with }
 import ../rules/examples { numbered }
 import ../rules/measure { End, Mm }
 import ../rules/plan { Action, Bar, Plan }
+import ../rules/samples { grip_a, rod }
+import ../rules/thread { Thread }
 
 with test_tabs
 
@@ -45,4 +47,35 @@ test "a drill that goes behind the jaws is gauged against the spindle" {
   expect open_pulley(:a, :b, 40, 35.01).texts(css(".gauge.over dd")) == ["Ø40 at most Ø38"]
   tab = open_pulley(:a, :b, 38, 36)
   expect tab.texts(css(".gauge dd"))[2] == "Ø38 at most Ø38" and tab.count(css(".gauge.over")) == 0
+}
+
+test "with no clearance, the gauge and the verdict both let a tool come right up to the jaws" {
+  tab = open_with(Plan { bar: rod, steps: numbered([grip_a, (:b, :turn(18, 45))]) })
+  tab.click("Shop limits")
+  enter(tab, "Clearance from the jaws", "0")
+  tab.click("Plan a job")
+  tab.click("Step 2: Turn to Ø18")
+  expect tab.count(css(".step-row.passes")) == 2 and tab.count(css(".gauge.over")) == 0
+  expect tab.texts(css(".gauge"))[2] == "Tool to jaws 0 mm at least 0 mm"
+
+  enter(tab, "Length", "45.01")
+  expect tab.texts(css(".gauge.over")) == ["Tool to jaws 0.01 mm inside at least 0 mm"]
+  expect findings_in_full(tab)[0]
+    == "Step 2 Cut inside the jaws The tool goes 0.01 mm past the front of the jaws. It has to stay outside."
+}
+
+test "a tap whose run-out goes behind the jaws is gauged against the spindle" {
+  tab = open_with(Plan {
+    bar: Bar { ..rod, diameter: 60, length: 20, bore: 40 },
+    steps: numbered([(:a, :grip(10, false)), (:b, :tap(Thread { diameter: 42, pitch: 2 }, 31))]),
+  })
+
+  tab.click("Step 2: Tap M42 × 2")
+  expect tab.texts(css(".gauge"))[2] == "Tool to jaws 25 mm inside a tap may pass"
+  expect tab.count(css(".gauge.over")) == 0 and tab.count(css(".chuck.faulty")) == 0
+  expect not tab.is_visible("No tools past here")
+
+  enter(tab, "Length", "31.01")
+  expect tab.texts(css(".gauge.over")) == ["Tap in spindle Ø42 at most Ø38"]
+  expect tab.count(css(".chuck.faulty")) == 1 and not tab.is_visible("No tools past here")
 }

@@ -76,6 +76,24 @@ test "a card can't be approved under limits that it breaks, and says so if it al
   expect tab.texts(css(".stamp")) == ["Outside the limits"]
 }
 
+test "an approved card follows the limits as they're tightened, and as they're eased again" {
+  may_run = "This job may go on the lathe, exactly as the card has it."
+  lapsed = "The limits have changed since this was approved, so it needs a new plan."
+  tab = open_tab("/")
+  submit_bushing(tab)
+  approve(tab)
+  expect tab.texts(css(".decision p")) == [may_run]
+  for (clearance, stamp, words) in [
+    ("11", "Outside the limits", lapsed),
+    ("10", "Approved", may_run),
+  ] {
+    tab.click("Shop limits")
+    enter(tab, "Clearance from the jaws", clearance)
+    tab.back()
+    expect tab.texts(css(".stamp")) == [stamp] and tab.texts(css(".decision p")) == [words]
+  }
+}
+
 test "the limits are reset only if that's confirmed" {
   tab = open_tab("/limits")
   expect tab.is_disabled("Reset")
