@@ -108,8 +108,8 @@ fn passes_jaws(step: Step, hold: Hold?, cut: Cut) -> Bool {
 
 fn is_at_jaws(fault: Fault) -> Bool {
   match fault {
-    :empty_jaws | :too_thin_to_grip(_) | :too_wide_to_grip(_) | :short_contact(_, _) => true
-    :held_by_fins(_, _, _) | :jaws_on_thread(_, _) | :drill_hits_spindle(_) => true
+    :empty_jaws | :too_thin_to_grip(_) | :too_wide_to_grip(_) | :short_contact(_, _, _) => true
+    :jaws_on_thread(_, _) | :drill_hits_spindle(_) => true
     :crushed_wall(_) | :too_wide_for_spindle(_) | :too_long_for_spindle(_) | :near_jaws(_) => true
     else => false
   }
@@ -117,7 +117,7 @@ fn is_at_jaws(fault: Fault) -> Bool {
 
 view FaultMark(fault: Fault, hold: Hold?, shape: Shape, limits: Limits, frame: Frame) {
   match fault {
-    :overhang(span, diameter) | :neck_behind_fins(span, diameter, _) => if hold is some(grip) {
+    :overhang(span, diameter, _) => if hold is some(grip) {
       allowed = limits.overhang(diameter, grip.has_tailstock)
       from = frame.x(grip.face) + frame.size(span.from)
       (limit, tip) = (from + frame.size(allowed), from + frame.size(span.length()))
@@ -129,12 +129,9 @@ view FaultMark(fault: Fault, hold: Hold?, shape: Shape, limits: Limits, frame: F
         </text>
       </g>
     }
-    :severed(at)
-      | :thin_wall(at, _)
-      | :severed_by_run_out(at, _)
-      | :thinned_by_run_out(at, _, _) => <g class="fault-mark">
-        <ellipse cx={frame.x(at)} cy={frame.axis} rx="24" ry={frame.radius(shape.widest()) + 14.0}/>
-      </g>
+    :severed(at, _) | :thin_wall(at, _, _) => <g class="fault-mark">
+      <ellipse cx={frame.x(at)} cy={frame.axis} rx="24" ry={frame.radius(shape.widest()) + 14.0}/>
+    </g>
     else => {}
   }
 }

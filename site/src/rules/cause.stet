@@ -27,7 +27,7 @@ pub fn of_fault(review: Review, index: Size, fault: Fault) -> Size? {
     return earlier.find_last_where(it => trimmed(it.before.shape, span).is_touched_by(cut))
   }
 
-  if stage.tool is not none or fault is :severed(_) | :thin_wall(_, _) { return none }
+  if stage.tool is not none or fault is :severed(_, _) | :thin_wall(_, _, _) { return none }
   hold = try stage.after.hold
   if fault == :no_center_hole {
     return earlier.find_last_where(it => has_center_hole(it.before.shape, hold.end.other(), limits))
@@ -46,7 +46,7 @@ pub fn of_fault(review: Review, index: Size, fault: Fault) -> Size? {
 // The Face until which a grip would have had enough contact. Its depth is measured from the end as
 // that then stood, since facing moves the jaws along the bar.
 fn spoiling_face(review: Review, index: Size, fault: Fault) -> Size? {
-  if fault is not :short_contact(_, _) | :held_by_fins(_, _, _) | :empty_jaws { return none }
+  if fault is not :short_contact(_, _, _) | :empty_jaws { return none }
   (step, limits) = (review.steps[index], review.limits)
   :grip(depth, has_tailstock) = step.action else return none
   spoiler = try review.stages[..index].find_last_where(stage => {
@@ -65,8 +65,8 @@ fn fin_maker(review: Review, index: Size, fault: Fault) -> Size? {
   seat = try hold.seat(work.shape, limits)
   touched = seat.held + seat.fins
   needed = match fault {
-    :held_by_fins(_, _, _) => touched
-    :neck_behind_fins(span, _, _) => touched.filter(it => hold.outward(it.span).from > span.from)
+    :short_contact(_, _, some(_)) => touched
+    :overhang(span, _, some(_)) => touched.filter(it => hold.outward(it.span).from > span.from)
     else => return none
   }
 

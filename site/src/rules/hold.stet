@@ -112,10 +112,8 @@ fn Hold.jaw_faults(self, shape: Shape, seat: Seat, limits: Limits) -> List<Fault
     length = threaded.filter(ring => ring.thread == size).sum(ring => @in_jaws(ring, limits))
     faults.push(:jaws_on_thread(size, length))
   } else if seat.contact < limits.least_contact {
-    faults.push(match seat.fins.first() {
-      none => :short_contact(seat.contact, seat.diameter)
-      some(fin) => :held_by_fins(seat.contact, seat.diameter, shape.ridge(fin).length())
-    })
+    fin = seat.fins.first().map(ring => shape.ridge(ring).length())
+    faults.push(:short_contact(seat.contact, seat.diameter, fin))
   }
 
   crushed = shape.rings.first_where(ring => @crushes(ring, seat, limits))
@@ -160,7 +158,7 @@ fn Hold.overhang_faults(self, shape: Shape, seat: Seat, limits: Limits) -> List<
 
   tip = @outward(shape.span()).to
   if tip > limits.overhang(seat.diameter, @has_tailstock) {
-    return [:overhang(Span { from: 0, to: tip }, seat.diameter)]
+    return [:overhang(Span { from: 0, to: tip }, seat.diameter, none)]
   }
 
   neck = shape.rings.first_where(ring => @bends(ring, shape, seat, limits)) else return []
@@ -169,10 +167,10 @@ fn Hold.overhang_faults(self, shape: Shape, seat: Seat, limits: Limits) -> List<
   // Fins are only blamed if the neck would have been supported, had they counted.
   if seat.fins.first_where(ring => @is_in_front(ring, neck)) is some(fin)
       and @length_in_front(seat.held + seat.fins, neck, limits) >= limits.least_contact {
-    return [:neck_behind_fins(hanging, neck.core_diameter(), shape.ridge(fin).length())]
+    return [:overhang(hanging, neck.core_diameter(), shape.ridge(fin).length())]
   }
 
-  [:overhang(hanging, neck.core_diameter())]
+  [:overhang(hanging, neck.core_diameter(), none)]
 }
 
 // A neck carries no load if the jaws have a sound grip in front of it. If all that they touch is in

@@ -15,7 +15,7 @@ fn faults(shape: Shape, end: End, depth: Mm, has_tailstock: Bool = false) -> Lis
 test "a bar may stick out by three diameters and no more" (end: End) {
   bar = Shape.bar(80, 20, 0)
   expect faults(bar, end, 20) == []
-  expect faults(bar, end, 19.99) == [:overhang(Span { from: 0, to: 60.01 }, 20)]
+  expect faults(bar, end, 19.99) == [:overhang(Span { from: 0, to: 60.01 }, 20, none)]
 }
 
 test "the shop's own overhang ratio is the one that counts" {
@@ -26,10 +26,10 @@ test "the shop's own overhang ratio is the one that counts" {
 
 test "a neck outside the jaws carries all that's beyond it" {
   necked = turned(Shape.bar(80, 30, 0), 40, 43, 10)
-  expect faults(necked, :a, 20) == [:overhang(Span { from: 20, to: 60 }, 10)]
-  expect faults(necked, :a, 50) == [:overhang(Span { from: -10, to: 30 }, 10)]
+  expect faults(necked, :a, 20) == [:overhang(Span { from: 20, to: 60 }, 10, none)]
+  expect faults(necked, :a, 50) == [:overhang(Span { from: -10, to: 30 }, 10, none)]
   expect faults(necked, :a, 51) == []
-  expect faults(necked, :b, 20) == [:overhang(Span { from: 17, to: 60 }, 10)]
+  expect faults(necked, :b, 20) == [:overhang(Span { from: 17, to: 60 }, 10, none)]
 }
 
 test "a neck between the jaws carries the bar, unless they have the least contact in front of it" (
@@ -38,21 +38,21 @@ test "a neck between the jaws carries the bar, unless they have the least contac
   bar = Shape.bar(85, 30, 0)
   neck = bar.span().measured_from(end, 10, 25)
   spool = turned(bar, neck.from, neck.to, 9)
-  expect faults(spool, end, 24.99) == [:overhang(Span { from: -14.99, to: 60.01 }, 9)]
-  expect faults(spool, end, 25) == [:overhang(Span { from: -15, to: 60 }, 9)]
-  expect faults(spool, end, 27) == [:overhang(Span { from: -17, to: 58 }, 9)]
-  expect faults(spool, end, 32.99) == [:overhang(Span { from: -22.99, to: 52.01 }, 9)]
+  expect faults(spool, end, 24.99) == [:overhang(Span { from: -14.99, to: 60.01 }, 9, none)]
+  expect faults(spool, end, 25) == [:overhang(Span { from: -15, to: 60 }, 9, none)]
+  expect faults(spool, end, 27) == [:overhang(Span { from: -17, to: 58 }, 9, none)]
+  expect faults(spool, end, 32.99) == [:overhang(Span { from: -22.99, to: 52.01 }, 9, none)]
   expect faults(spool, end, 33) == []
   expect faults(turned(bar, neck.from, neck.to, 25), end, 25) == []
 }
 
 test "a short grip isn't also called overhang, for a neck that's behind all of it" {
-  expect faults(turned(Shape.bar(70, 20, 0), 0, 20, 12), :a, 24) == [:short_contact(4, 20)]
+  expect faults(turned(Shape.bar(70, 20, 0), 0, 20, 12), :a, 24) == [:short_contact(4, 20, none)]
 }
 
 test "the jaws touch only the widest metal between them" {
   collared = turned(Shape.bar(40, 30, 0), 5, 40, 16)
-  expect faults(collared, :a, 20) == [:short_contact(5, 30)]
+  expect faults(collared, :a, 20) == [:short_contact(5, 30, none)]
   expect faults(collared, :b, 20) == []
   expect Hold.on(collared, :b, 20, false).seat(collared, Limits {})
     == Seat { diameter: 16, contact: 20, held: collared.rings[1..], fins: [] }
@@ -61,7 +61,7 @@ test "the jaws touch only the widest metal between them" {
 test "two collars share the grip, and a groove between them doesn't count" {
   spool = turned(Shape.bar(40, 30, 0), 4, 16, 20)
   expect faults(spool, :a, 20) == []
-  expect faults(spool, :a, 19.99) == [:short_contact(7.99, 30)]
+  expect faults(spool, :a, 19.99) == [:short_contact(7.99, 30, none)]
 }
 
 // A Ø30 × 70 bar with these grooves, each given by its distances from one end and its diameter.
@@ -76,18 +76,18 @@ fn grooved(end: End, grooves: [(Mm, Mm, Mm)]) -> Shape {
 }
 
 test "the jaws stop on a fin, and get no contact from it or from what's narrower" (end: End) {
-  expect faults(grooved(end, [(1.99, 70, 28)]), end, 25) == [:held_by_fins(0, 30, 1.99)]
-  expect faults(grooved(end, [(2, 70, 28)]), end, 25) == [:short_contact(2, 30)]
+  expect faults(grooved(end, [(1.99, 70, 28)]), end, 25) == [:short_contact(0, 30, 1.99)]
+  expect faults(grooved(end, [(2, 70, 28)]), end, 25) == [:short_contact(2, 30, none)]
   expect faults(grooved(end, [(1.99, 17, 28)]), end, 25) == []
-  expect faults(grooved(end, [(1.99, 17.01, 28)]), end, 25) == [:held_by_fins(7.99, 30, 1.99)]
+  expect faults(grooved(end, [(1.99, 17.01, 28)]), end, 25) == [:short_contact(7.99, 30, 1.99)]
 }
 
 test "a ridge is measured whole, in front of the jaws and behind them" (end: End) {
   expect faults(grooved(end, [(7, 24, 28), (26, 30, 28)]), end, 25) == []
   expect faults(grooved(end, [(7, 24, 28), (25.99, 30, 28)]), end, 25)
-    == [:held_by_fins(7, 30, 1.99)]
+    == [:short_contact(7, 30, 1.99)]
   expect faults(grooved(end, [(2, 19, 28)]), end, 26) == []
-  expect faults(grooved(end, [(1.99, 19, 28)]), end, 26) == [:held_by_fins(7, 30, 1.99)]
+  expect faults(grooved(end, [(1.99, 19, 28)]), end, 26) == [:short_contact(7, 30, 1.99)]
 }
 
 test "a change of bore doesn't break a ridge" {
@@ -101,9 +101,8 @@ test "fins in front of a neck don't support it, and are blamed if they would hav
   neck: (Mm, Mm, Mm) = (10, 13, 9)
   hanging = Span { from: -15, to: 45 }
   expect faults(grooved(end, [neck, (15, 19, 28)]), end, 25) == []
-  expect faults(grooved(end, [neck, (14.99, 18.99, 28)]), end, 25)
-    == [:neck_behind_fins(hanging, 9, 1.99)]
-  expect faults(grooved(end, [neck, (14.99, 19, 28)]), end, 25) == [:overhang(hanging, 9)]
+  expect faults(grooved(end, [neck, (14.99, 18.99, 28)]), end, 25) == [:overhang(hanging, 9, 1.99)]
+  expect faults(grooved(end, [neck, (14.99, 19, 28)]), end, 25) == [:overhang(hanging, 9, none)]
 }
 
 test "the chuck has a range" {

@@ -19,7 +19,7 @@ test "the bushing and the shaft are clean" {
 }
 
 test "the nozzle's spout is turned too early, and that's said once" {
-  expect found_in(nozzle) == [:step(4, :overhang(Span { from: 0, to: 45 }, 12), 3)]
+  expect found_in(nozzle) == [:step(4, :overhang(Span { from: 0, to: 45 }, 12, none), 3)]
 }
 
 test "a blank plan lists what it lacks" {
@@ -29,33 +29,33 @@ test "a blank plan lists what it lacks" {
 
 test "a grip on a sliver is traced to the cut that left the sliver" {
   expect found_in_steps([grip_a, (:b, :turn(16, 20)), (:b, :drill(4, 5)), (:b, :grip(24, false))])
-    == [:step(3, :short_contact(4, 20), 1)]
+    == [:step(3, :short_contact(4, 20, none), 1)]
 }
 
 test "a grip that leaves the bar hanging from a groove between the jaws is traced to the groove" {
   expect found_in_steps([grip_a, (:b, :groove(9, 10, 15)), (:b, :grip(25, false))])
-    == [:step(2, :overhang(Span { from: -15, to: 45 }, 9), 1)]
+    == [:step(2, :overhang(Span { from: -15, to: 45 }, 9, none), 1)]
 }
 
 test "a sliver in the jaws in front of a deep groove doesn't make the grip safe" {
   expect found_in_steps([grip_a, (:b, :groove(4, 8, 2)), (:b, :grip(10.01, false))])
-    == [:step(2, :overhang(Span { from: -2.01, to: 59.99 }, 4), 1)]
+    == [:step(2, :overhang(Span { from: -2.01, to: 59.99 }, 4, none), 1)]
 }
 
 test "two faults of one grip are each traced to their own cut" {
   cuts: List<(End, Action)> = [(:b, :groove(10, 22, 2)), (:b, :drill(17, 10))]
   expect found_in_steps([grip_a] + cuts + [(:b, :grip(20, false))])
-    == [:step(3, :crushed_wall(1.5), 2), :step(3, :overhang(Span { from: 2, to: 50 }, 10), 1)]
+    == [:step(3, :crushed_wall(1.5), 2), :step(3, :overhang(Span { from: 2, to: 50 }, 10, none), 1)]
 }
 
 test "a surface that's removed too early is found, though the grip has another fault too" {
   expect found_in_steps([grip_a, (:b, :turn(16, 20)), (:b, :grip(24, true))])
-    == [:step(2, :short_contact(4, 20), 1), :step(2, :no_center_hole, none)]
+    == [:step(2, :short_contact(4, 20, none), 1), :step(2, :no_center_hole, none)]
 }
 
 test "a grip that was never safe has no cause" {
   expect found_in_steps([grip_a, (:b, :face(20)), (:b, :grip(5, false))])
-    == [:step(2, :short_contact(5, 20), none)]
+    == [:step(2, :short_contact(5, 20, none), none)]
 }
 
 // None of these changes the bar's length or severs it, so each grip lands in the same place.
@@ -75,7 +75,7 @@ test "a grip's fault is blamed on the cut after which that grip has it, and on n
 
   for problem in found_in_steps([grip_a] + cuts + [grip]) {
     :step(4, fault, cause) = problem else continue
-    if fault is :thin_wall(_, _) { continue }
+    if fault is :thin_wall(_, _, none) { continue }
     has_it = found.map(faults => fault.is_among(faults))
     expect cause == has_it.find_last_where(it => not it).map(count => count + 1)
   }
@@ -84,7 +84,7 @@ test "a grip's fault is blamed on the cut after which that grip has it, and on n
 test "a cut isn't blamed for metal that would have jammed in the spindle" {
   steps = numbered([grip_a, (:b, :turn(30, 30)), (:b, :grip(32, false))])
   expect step_problems(Review(Bar { ..rod, diameter: 50 }, steps, Limits {}))
-    == [:step(2, :short_contact(2, 50), none)]
+    == [:step(2, :short_contact(2, 50, none), none)]
 }
 
 test "a center hole can be faced away too early" {
@@ -147,26 +147,26 @@ test "five fins of 1.6 mm give no contact, and five ridges of 2 mm do" {
 
 // After the fourth groove, the uncut bar beyond it has only 5 mm in the jaws.
 test "a grip on fins is traced to the groove after which it fails" {
-  expect step_problems(finned(1.6, 25)) == [:step(6, :held_by_fins(0, 30, 1.6), 4)]
+  expect step_problems(finned(1.6, 25)) == [:step(6, :short_contact(0, 30, 1.6), 4)]
 }
 
 test "a neck that only has fins in front of it is traced to the groove that left them" {
   cuts: List<(End, Action)> = [(:b, :groove(11, 10, 3)), (:b, :groove(19, 14.5, 4))]
   expect found_in_steps([grip_a] + cuts + [(:b, :grip(25, false))])
-    == [:step(3, :neck_behind_fins(Span { from: -15, to: 45 }, 11, 1.5), 2)]
+    == [:step(3, :overhang(Span { from: -15, to: 45 }, 11, 1.5), 2)]
 }
 
 test "a ridge that's shortened to a fin is traced to that cut, and not to the groove beside it" {
   shortening = each((End.b, Action.face(1.5)), (End.a, Action.part_off(68.5)))
   expect found_in_steps([grip_a, (:b, :groove(18, 3, 10)), shortening, (:b, :grip(18.5, false))])
-    == [:step(3, :held_by_fins(7, 20, 1.5), 2)]
+    == [:step(3, :short_contact(7, 20, 1.5), 2)]
 }
 
 test "a cut that leaves a fin in the jaws that hold it is refused" {
   gripped: List<(End, Action)> = [grip_a, (:b, :groove(28, 7, 10)), (:b, :grip(18, false))]
   steps = numbered(gripped + [(:a, :turn(28, 51.5))])
   expect step_problems(Review(Bar { ..rod, diameter: 30 }, steps, Limits { jaw_clearance: 0 }))
-    == [:step(3, :held_by_fins(7, 30, 1.5), none)]
+    == [:step(3, :short_contact(7, 30, 1.5), none)]
 }
 
 // The faults of a grip with the tailstock, on a Ø20 × 200 shaft that has this hole in its free end.
@@ -199,7 +199,7 @@ test "a drill has to be narrower than the bar" {
 test "a thread is no part of a ridge, and is blamed for leaving a fin" {
   thread = (End.b, Action.thread(Thread { diameter: 20, pitch: 1 }, 8.5))
   expect found_in_steps([grip_a, (:b, :groove(18, 10, 16.5)), thread, (:b, :grip(33.5, false))])
-    == [:step(3, :held_by_fins(7, 20, 1.5), 2)]
+    == [:step(3, :short_contact(7, 20, 1.5), 2)]
 }
 
 test "a tapped center hole is traced to the tap, or to the facing that took its plain mouth" {
@@ -226,15 +226,15 @@ fn flanged(turned: Dimension, facing: Action) -> List<Problem> {
 }
 
 test "a flange that's faced too short to grip is traced to the Face" {
-  expect flanged(24, :face(8.5)) == [:step(5, :held_by_fins(0, 30, 1.5), 4)]
-  expect flanged(24, :face(4)) == [:step(5, :short_contact(6, 30), 4)]
-  expect flanged(24, :face(2.01)) == [:step(5, :short_contact(7.99, 30), 4)]
-  expect flanged(24, :face_to(30)) == [:step(5, :short_contact(6, 30), 4)]
+  expect flanged(24, :face(8.5)) == [:step(5, :short_contact(0, 30, 1.5), 4)]
+  expect flanged(24, :face(4)) == [:step(5, :short_contact(6, 30, none), 4)]
+  expect flanged(24, :face(2.01)) == [:step(5, :short_contact(7.99, 30, none), 4)]
+  expect flanged(24, :face_to(30)) == [:step(5, :short_contact(6, 30, none), 4)]
   expect flanged(24, :face(2)) == []
 }
 
 test "a flange that was too short to grip before it was faced is traced to the Turn" {
-  expect flanged(28, :face(0.5)) == [:step(5, :short_contact(5.5, 30), 1)]
+  expect flanged(28, :face(0.5)) == [:step(5, :short_contact(5.5, 30, none), 1)]
 }
 
 // These leave ridges of several lengths at end B, and shorten the bar from either end.
@@ -260,8 +260,7 @@ test "a grip that had enough contact until a Face names that Face, and no other 
 
   spoiler = has_enough.find_last_where(it => it)
   for problem in found_in_steps([grip_a] + cuts + [grip]) {
-    :step(4, :short_contact(_, _) | :held_by_fins(_, _, _) | :empty_jaws, cause) =
-      problem else continue
+    :step(4, :short_contact(_, _, _) | :empty_jaws, cause) = problem else continue
     if spoiler is some(count) and is_face(cuts[count].1) {
       expect cause == count + 1
     } else if cause is some(index) {

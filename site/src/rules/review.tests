@@ -1,3 +1,4 @@
+import ./fault { Fault }
 import ./measure { End, Mm }
 import ./plan { Action }
 
@@ -89,12 +90,20 @@ test "a plan that's worked from the other end has the same problems" (
   expect placeless_faults(steps) == placeless_faults(mirrored)
 }
 
-// Where several places are at fault the one nearest end A is named, so only the kinds are compared.
+// Where several places are at fault the one nearest end A is named, so the sizes aren't compared.
 // Once the whole bar is gone it has no ends to measure from, and the step only has to be refused.
 fn placeless_faults(steps: [Step]) -> List<List<Text>> {
   Review(Bar { ..bar, bore: 2 }, steps, Limits {}).stages.map(stage => {
     is_gone = stage.after.shape.rings.is_empty()
     if is_gone { expect not stage.faults.is_empty() }
-    if is_gone { [] } else { stage.faults.map(fault => fault.name) }
+    if is_gone { [] } else { stage.faults.map(fault => sizeless(fault)) }
   })
+}
+
+fn sizeless(fault: Fault) -> Text {
+  match fault {
+    :short_contact(_, _, some(_)) | :overhang(_, _, some(_)) => "{fault.name}, for a fin"
+    :severed(_, some(_)) | :thin_wall(_, _, some(_)) => "{fault.name}, for a run-out"
+    else => fault.name
+  }
 }

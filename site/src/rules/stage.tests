@@ -66,7 +66,7 @@ test "facing to more than the bar's length leaves it as it is, and comes no near
 
 test "turning a long stretch thin is too much overhang" {
   expect faults([grip_a, (:b, :turn(10, 30))]) == []
-  expect faults([grip_a, (:b, :turn(10, 31))]) == [:overhang(Span { from: 14, to: 45 }, 10)]
+  expect faults([grip_a, (:b, :turn(10, 31))]) == [:overhang(Span { from: 14, to: 45 }, 10, none)]
 }
 
 test "a cut that meets no metal is a mistake" {
@@ -88,9 +88,10 @@ test "parting to length keeps the piece that's in the chuck" {
 test "a hole and a groove must leave a wall between them, in either order" {
   groove = (End.b, Action.groove(12, 10, 2))
   expect faults([grip_a, groove, (:b, :drill(10, 20))]) == []
-  expect faults([grip_a, groove, (:b, :drill(11, 20))]) == [:thin_wall(58, 0.5)]
-  expect faults([grip_a, (:b, :drill(11, 20)), groove]) == [:thin_wall(58, 0.5)]
-  expect faults([grip_a, groove, (:b, :drill(12, 20))]) == [:drill_too_wide(12, 12), :severed(58)]
+  expect faults([grip_a, groove, (:b, :drill(11, 20))]) == [:thin_wall(58, 0.5, none)]
+  expect faults([grip_a, (:b, :drill(11, 20)), groove]) == [:thin_wall(58, 0.5, none)]
+  expect faults([grip_a, groove, (:b, :drill(12, 20))])
+    == [:drill_too_wide(12, 12), :severed(58, none)]
 }
 
 test "a drill is compared with the narrowest place that it passes, and with none beyond it" (
@@ -111,8 +112,8 @@ test "a drill is compared with the narrowest place that it passes, and with none
 test "the bottom of a wide hole mustn't come through a shoulder" {
   groove = (End.b, Action.groove(10, 10, 2))
   expect faults([grip_a, groove, (:b, :drill(16, 9))]) == []
-  expect faults([grip_a, groove, (:b, :drill(16, 9.6))]) == [:thin_wall(60.4, 0.4)]
-  expect faults([grip_a, groove, (:b, :drill(16, 10))]) == [:severed(60)]
+  expect faults([grip_a, groove, (:b, :drill(16, 9.6))]) == [:thin_wall(60.4, 0.4, none)]
+  expect faults([grip_a, groove, (:b, :drill(16, 10))]) == [:severed(60, none)]
 }
 
 test "the tailstock blocks facing, drilling and parting, but not turning" {

@@ -126,10 +126,10 @@ test "a tap's run-out may not be wider than a stem that the jaws are closed on" 
 
   // A run-out that just reaches the stem isn't too wide for it, but does cut it off.
   run_out = Cut { span: Span { from: 20, to: 28 }, side: :inside, diameter: 36 }
-  expect faults(tube, stemmed + [(:b, :tap(m36, 22))]) == [:severed_by_run_out(20, run_out)]
+  expect faults(tube, stemmed + [(:b, :tap(m36, 22))]) == [:severed(20, run_out)]
   expect faults(tube, stemmed + [(:b, :tap(m36, 22.01))]) == [
     :drill_too_wide(36, 35.5),
-    :severed_by_run_out(19.99, Cut { ..run_out, span: Span { from: 19.99, to: 27.99 } }),
+    :severed(19.99, Cut { ..run_out, span: Span { from: 19.99, to: 27.99 } }),
   ]
 }
 
@@ -137,7 +137,7 @@ test "a thread hangs from its root" {
   long: List<(End, Action)> = [grip_a, (:b, :turn(12, 36))]
   expect faults(bar(20, 80), long + [(:b, :thread(m12, 29.43))]) == []
   expect faults(bar(20, 80), long + [(:b, :thread(m12, 29.44))])
-    == [:overhang(Span { from: 25.56, to: 55 }, 9.81)]
+    == [:overhang(Span { from: 25.56, to: 55 }, 9.81, none)]
 }
 
 test "the wall in the jaws is measured from the tap's diameter" {
@@ -150,14 +150,14 @@ test "a joining wall lies between the root and the tap's diameter, in either ord
   (fits, too_wide) = (Thread { diameter: 7.81, pitch: 1 }, Thread { diameter: 7.82, pitch: 1 })
   expect faults(bar(20, 80), shank + [thread, hole, (:b, :tap(fits, 10))]) == []
   expect faults(bar(20, 80), shank + [thread, hole, (:b, :tap(too_wide, 10))])
-    == [:thin_wall(70, 0.99)]
+    == [:thin_wall(70, 0.99, none)]
   expect faults(bar(20, 80), shank + [hole, (:b, :tap(too_wide, 10)), thread])
-    == [:thin_wall(70, 0.99)]
+    == [:thin_wall(70, 0.99, none)]
 }
 
 test "a drill has to be narrower than a thread's root" {
   expect faults(bar(20, 80), shank + [(:b, :thread(m12, 20)), (:b, :drill(9.81, 5))])
-    == [:drill_too_wide(9.81, 9.81), :severed(75)]
+    == [:drill_too_wide(9.81, 9.81), :severed(75, none)]
 }
 
 test "the jaws may not touch a thread, however much plain metal they have" {

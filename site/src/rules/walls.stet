@@ -15,29 +15,27 @@ pub fn weak_place(shape: Shape, run_outs: [Cut], least_wall: Mm) -> Fault? {
   rings = shape.rings
   for i in 1..rings.size {
     if rings[i - 1].span.to != rings[i].span.from or shared_metal(rings[i - 1], rings[i]) == 0 {
-      return :severed(rings[i - 1].span.to)
+      return :severed(rings[i - 1].span.to, none)
     }
   }
 
   weakest = run_outs
     .flat_map(cut => thin_joints(cut, run_outs, shape, least_wall))
     .min_by(joint => joint.metal)
-  if weakest is some(joint) and joint.metal == 0 {
-    return :severed_by_run_out(joint.at, joint.run_out)
-  }
+  if weakest is some(joint) and joint.metal == 0 { return :severed(joint.at, joint.run_out) }
 
   for later in 0..rings.size {
     for earlier in 0..=later {
       is_close = rings[later].span.from - rings[earlier].span.to < least_wall
       shared = shared_metal(rings[earlier], rings[later])
       if is_close and shared < least_wall * 2 {
-        return :thin_wall(rings[later].span.from, thickness(rings[earlier], rings[later]))
+        return :thin_wall(rings[later].span.from, thickness(rings[earlier], rings[later]), none)
       }
     }
   }
 
   joint = try weakest
-  :thinned_by_run_out(joint.at, Mm.units(joint.metal.units / 2), joint.run_out)
+  :thin_wall(joint.at, Mm.units(joint.metal.units / 2), joint.run_out)
 }
 
 // How much of their cores two rings have in common, which is twice the wall that joins them.
