@@ -6,9 +6,9 @@ import ./measure { Dimension }
 import ./plan { Action, Plan, Step }
 import ./problems { is_clean }
 import ./review { Review }
-import ./shape { Shape }
+import ./shape { Shape, rings_cover_every_place }
+import ./sound_walls { is_sound }
 import ./stage { Work, perform }
-import ./walls { has_no_gap, is_sound }
 
 // The shape, the grip, the tool's path and every fault are those of taking off the same amount.
 pub proof fn is_like_taking_off(before: Work, step: Step, amount: Dimension, limits: Limits) {
@@ -70,7 +70,7 @@ proof fn faces_one_piece(before: Work, step: Step, length: Dimension, limits: Li
   spec (shape, left) = (before.shape, stage.after.shape)
   spec kept = shape.span().measured_from(step.end.other(), 0, length)
   prove length < shape.span().length()
-  has_no_gap(shape, limits.least_wall, shape.rings.size)
+  rings_cover_every_place(shape, shape.rings.size)
   prove every ring in shape.rings {
     (if ring.span.has(kept.from) { left.has_metal(kept.from, ring.bore) })
       and (if ring.span.has(kept.to - 0.01) { left.has_metal(kept.to - 0.01, ring.bore) })

@@ -10,9 +10,9 @@ import ./measure { End, Mm }
 import ./plan { Step }
 import ./safe_hold { is_behind_jaws, is_gripped, is_safe }
 import ./shape { Cut, Ring, Shape, Side }
+import ./sound_walls { is_sound, is_sound_at_run_outs }
 import ./stage { Work }
 import ./thread { Thread }
-import ./walls { is_sound, leave_walls }
 
 // How many hundredths of the bar lie between one of its ends and the hundredth that starts at `at`.
 spec fn distance(shape: Shape, end: End, at: Mm) -> Int {
@@ -265,5 +265,5 @@ pub spec fn is_good(step: Step, before: Work, after: Work, limits: Limits) -> Bo
   (step.action is :grip(_, _) or can_cut(step, before, after.shape, limits))
     and (if after.hold is some(hold) { is_safe(hold, after.shape, limits) })
     and is_sound(after.shape, limits.least_wall)
-    and leave_walls(after.run_outs, after.shape, limits.least_wall)
+    and is_sound_at_run_outs(after.run_outs, after.shape, limits.least_wall)
 }

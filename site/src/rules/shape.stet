@@ -122,6 +122,19 @@ pub fn Shape.span(self) -> Span {
   Span { from: @rings.first()?.span.from else 0, to: @rings.last()?.span.to else 0 }
 }
 
+// If each ring starts where the one before it ends, the first `count` of them leave out no place.
+pub proof fn rings_cover_every_place(shape: Shape, count: Size) {
+  require every i in 1..shape.rings.size { shape.rings[i - 1].span.to == shape.rings[i].span.from }
+  require 1 <= count <= shape.rings.size
+  claim every at: Mm {
+    if shape.rings[0].span.from <= at < shape.rings[count - 1].span.to {
+      shape.rings.any(ring => ring.span.has(at))
+    }
+  }
+
+  if count > 1 { rings_cover_every_place(shape, count - 1) }
+}
+
 // The rings that have some of their length in a span.
 pub fn Shape.along(self, span: Span) -> List<Ring> {
   @rings.filter(ring => ring.span.overlap(span) > 0)

@@ -10,10 +10,11 @@ import ./limits { Limits }
 import ./measure { Mm, Span }
 import ./plan { Step }
 import ./safe_hold { is_behind_jaws, is_between_jaws, is_safe, length_in_jaws }
-import ./shape { Cut, Shape, Side, Threading }
+import ./shape { Cut, Shape, Side, Threading, rings_cover_every_place }
+import ./sound_walls { is_sound, is_sound_at_run_outs }
 import ./thread { Thread }
 import ./threading { threading_faults }
-import ./walls { has_no_gap, is_sound, leave_walls, weak_place }
+import ./walls { weak_place }
 
 // The workpiece between two steps. It isn't held before the first grip, or once it's parted off.
 // `run_outs` are those of every thread so far, which count for the joining wall but change no
@@ -253,7 +254,7 @@ spec fn fills_no_thread(before: Shape, after: Shape) -> Bool {
 pub spec fn is_harmless(stage: Stage, limits: Limits) -> Bool {
   not stage.after.shape.rings.is_empty()
     and is_sound(stage.after.shape, limits.least_wall)
-    and leave_walls(stage.after.run_outs, stage.after.shape, limits.least_wall)
+    and is_sound_at_run_outs(stage.after.run_outs, stage.after.shape, limits.least_wall)
     and (if stage.after.hold is some(hold) { is_safe(hold, stage.after.shape, limits) })
     and (if stage.tool is some(cut) {
       match cut.side {
@@ -324,7 +325,7 @@ proof fn drill_stays_between_jaws(
 
   claim misses_jaws(left, hold, drill, limits)
 
-  has_no_gap(left, limits.least_wall, left.rings.size)
+  rings_cover_every_place(left, left.rings.size)
 
   // This is the first place between the jaws that the drill comes to.
   spec first = if hold.end == :a {

@@ -1,8 +1,8 @@
 // Checks that a shape is in one piece, with no place so thin that it would tear.
 import ./fault { Fault }
-import ./good_thread { solid_inside, solid_outside }
 import ./measure { Mm, Span }
 import ./shape { Cut, Ring, Shape }
+import ./sound_walls { is_sound, is_sound_at_run_outs, spares_far_side }
 
 // Returns the first weak place. Rings that are close together are compared too, since the bottom of
 // a wide hole can come through a shoulder although neither ring is thin by itself. A break comes
@@ -10,7 +10,7 @@ import ./shape { Cut, Ring, Shape }
 pub fn weak_place(shape: Shape, run_outs: [Cut], least_wall: Mm) -> Fault? {
   proved require least_wall > 0
   claim (result is none)
-    == (is_sound(shape, least_wall) and leave_walls(run_outs, shape, least_wall))
+    == (is_sound(shape, least_wall) and is_sound_at_run_outs(run_outs, shape, least_wall))
 
   rings = shape.rings
   for i in 1..rings.size {
@@ -55,7 +55,7 @@ data Joint { run_out: Cut, at: Mm, metal: Mm }
 // The places where this run-out leaves less than the least wall.
 fn thin_joints(run_out: Cut, run_outs: [Cut], shape: Shape, least_wall: Mm) -> List<Joint> {
   proved require least_wall > 0
-  claim result.is_empty() == leaves_wall(run_out, run_outs, shape, least_wall)
+  claim result.is_empty() == spares_far_side(run_out, run_outs, shape, least_wall)
 
   whole = shape.span()
   shape.rings.filter_map(
@@ -80,64 +80,4 @@ fn thin_joint(run_out: Cut, other: Cut, whole: Span, least_wall: Mm) -> Joint? {
   web = max(at - min(outer.span.to, inner.span.to), 0)
   metal = max(outer.diameter - inner.diameter, web * 2)
   if metal < least_wall * 2 { Joint { run_out, at, metal } } else { none }
-}
-
-pub spec fn is_sound(shape: Shape, least_wall: Mm) -> Bool {
-  rings = shape.rings
-  is_one_piece = every i in 1..rings.size { rings[i - 1].span.to == rings[i].span.from }
-  is_one_piece and every later in 0..rings.size {
-    every earlier in 0..=later {
-      (a, b) = (rings[earlier], rings[later])
-      b.span.from - a.span.to >= least_wall
-        or min(solid_outside(a), solid_outside(b)) - max(solid_inside(a), solid_inside(b))
-          >= least_wall.units * 2
-    }
-  }
-}
-
-pub spec fn leave_walls(run_outs: [Cut], shape: Shape, least_wall: Mm) -> Bool {
-  run_outs.all(cut => leaves_wall(cut, run_outs, shape, least_wall))
-}
-
-// A run-out leaves the least wall to the far side of every ring that it's near, and to every
-// run-out on that side.
-spec fn leaves_wall(cut: Cut, run_outs: [Cut], shape: Shape, least_wall: Mm) -> Bool {
-  spares_rings = every ring in shape.rings {
-    far_side = if cut.side == :outside { solid_inside(ring) } else { solid_outside(ring) }
-    if are_near(cut.span, ring.span, shape, least_wall) { is_clear_of(cut, far_side, least_wall) }
-  }
-
-  spares_rings and every other in run_outs {
-    if other.side != cut.side and are_near(cut.span, other.span, shape, least_wall) {
-      is_clear_of(cut, other.diameter.units, least_wall)
-    }
-  }
-}
-
-spec fn is_clear_of(cut: Cut, far_side: Int, least_wall: Mm) -> Bool {
-  match cut.side {
-    :outside => cut.diameter.units - far_side >= least_wall.units * 2
-    :inside => far_side - cut.diameter.units >= least_wall.units * 2
-  }
-}
-
-// Some of each span is on the bar, with less than the least wall between the two.
-spec fn are_near(a: Span, b: Span, shape: Shape, least_wall: Mm) -> Bool {
-  (start, end) = (shape.span().from.units, shape.span().to.units)
-  max(a.from.units, start) < min(a.to.units, end)
-    and max(b.from.units, start) < min(b.to.units, end)
-    and a.from.units - b.to.units < least_wall.units
-    and b.from.units - a.to.units < least_wall.units
-}
-
-// A sound shape has metal at every place from its start to the end of its first `count` rings.
-pub proof fn has_no_gap(shape: Shape, least_wall: Mm, count: Size) {
-  require is_sound(shape, least_wall) and 1 <= count <= shape.rings.size
-  claim every at: Mm {
-    if shape.rings[0].span.from <= at < shape.rings[count - 1].span.to {
-      shape.rings.any(ring => ring.span.has(at))
-    }
-  }
-
-  if count > 1 { has_no_gap(shape, least_wall, count - 1) }
 }
