@@ -4,10 +4,10 @@ import ./cause
 import ./fault { Fault }
 import ./finish { Mismatch, is_as_drawn, mismatches }
 import ./good_step { is_good }
+import ./harmless_step { is_harmless }
 import ./limits { Limits }
 import ./plan { Plan }
 import ./review { Review }
-import ./stage { is_harmless }
 
 pub type Omission = title | member | cuts | sections
 

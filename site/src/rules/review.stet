@@ -1,10 +1,11 @@
 // A plan's steps, each with what came of it. After a change, the steps that come before the first
 // difference keep their results, and every later one is checked again.
 import ./good_step { is_good }
+import ./harmless_step { adds_nothing, is_harmless }
 import ./limits { Limits }
 import ./plan { Bar, Step }
 import ./shape { Shape }
-import ./stage { Stage, Work, adds_nothing, is_harmless, perform }
+import ./stage { Stage, Work, perform }
 
 pub type Review {
   pub readonly stock: Shape,

@@ -1,4 +1,4 @@
-import ./measure { Dimension, End }
+import ./measure { Dimension, End, Span }
 import ./plan { Action }
 import ./samples { grip_a }
 
