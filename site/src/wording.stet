@@ -1,5 +1,6 @@
 // Says what the parts of a plan are, in a machinist's words.
 import ./rules/measure { mm }
+import ./rules/motion { excess }
 import ./rules/plan { Bar, Section, Step }
 import ./rules/stage { Stage }
 
@@ -37,10 +38,7 @@ pub fn step_detail(step: Step, stage: Stage) -> Text {
     :grip(depth, false) => "{mm(depth)} mm into the chuck"
     :grip(depth, true) => "{mm(depth)} mm into the chuck, with the tailstock"
     :face(amount) => "{mm(amount)} mm off"
-    :face_to(length) => {
-      cut = stage.tool else panic("every cut has a tool")
-      "to {mm(length)} mm long, {mm(cut.span.length())} mm off"
-    }
+    :face_to(length) => "to {mm(length)} mm long, {mm(excess(stage.before.shape, length))} mm off"
     :turn(_, length) | :thread(_, length) | :tap(_, length) => "for {mm(length)} mm from end {end}"
     :groove(_, offset, width) => "{mm(width)} mm wide, {mm(offset)} mm from end {end}"
     :drill(_, depth) => "{mm(depth)} mm deep from end {end}"

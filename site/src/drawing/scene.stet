@@ -1,11 +1,12 @@
 // The large drawings: the lathe at one step, and a part by itself.
+import ../rules/cutting { may_pass_jaws }
 import ../rules/fault { Fault }
 import ../rules/hold { Hold }
 import ../rules/limits { Limits }
 import ../rules/measure { Span, mm }
 import ../rules/plan { Step }
 import ../rules/shape { Cut, Ring, Shape, Threading }
-import ../rules/stage { Stage, may_pass_jaws }
+import ../rules/stage { Stage }
 import ./dimensions { Axis, Dimensions, Ghost }
 import ./frame { Box, Frame }
 import ./labels { thread_lines }

@@ -1,10 +1,11 @@
 // The figures under the drawing, which show how near a step comes to the shop's limits.
+import ../rules/cutting { may_pass_jaws }
 import ../rules/hold { Hold }
 import ../rules/limits { Limits }
 import ../rules/measure { mm }
 import ../rules/plan { Step }
 import ../rules/shape { Cut }
-import ../rules/stage { Stage, may_pass_jaws }
+import ../rules/stage { Stage }
 
 pub view Gauges(step: Step, stage: Stage, limits: Limits) {
   // A piece that's parted off was last held before the cut.

@@ -8,7 +8,8 @@ import ./problems { is_clean }
 import ./review { Review }
 import ./shape { Shape, rings_cover_every_place }
 import ./sound_walls { is_sound }
-import ./stage { Work, perform }
+import ./stage { perform }
+import ./work { Work }
 
 // The shape, the grip, the tool's path and every fault are those of taking off the same amount.
 pub proof fn is_like_taking_off(before: Work, step: Step, amount: Dimension, limits: Limits) {

@@ -11,8 +11,8 @@ import ./plan { Step }
 import ./safe_hold { is_behind_jaws, is_gripped, is_safe }
 import ./shape { Cut, Ring, Shape, Side }
 import ./sound_walls { is_sound, is_sound_at_run_outs }
-import ./stage { Work }
 import ./thread { Thread }
+import ./work { Work }
 
 // How many hundredths of the bar lie between one of its ends and the hundredth that starts at `at`.
 spec fn distance(shape: Shape, end: End, at: Mm) -> Int {

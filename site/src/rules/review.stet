@@ -5,7 +5,8 @@ import ./harmless_step { adds_nothing, is_harmless }
 import ./limits { Limits }
 import ./plan { Bar, Step }
 import ./shape { Shape }
-import ./stage { Stage, Work, perform }
+import ./stage { Stage, perform }
+import ./work { Work }
 
 pub type Review {
   pub readonly stock: Shape,

@@ -1,6 +1,7 @@
 import ./measure { Dimension, End, Span }
 import ./plan { Action }
 import ./samples { grip_a }
+import ./shape { Shape }
 
 // Runs steps on a bar, which is 70 mm long and 20 mm across unless one is given, and returns the
 // last one's stage.

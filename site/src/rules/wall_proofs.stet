@@ -5,7 +5,7 @@ import ./measure { Mm }
 import ./review { Review }
 import ./shape { Side }
 import ./sound_walls { is_sound, is_sound_at_run_outs }
-import ./stage { Work }
+import ./work { Work }
 
 // After each step of a plan that passes, the bar has no gap. Take any two places that have less
 // than the least wall between them: whatever bounds the outside at one is a wall's thickness from
