@@ -112,7 +112,7 @@ fn taken(shape: Shape, cut: Cut, threading: Threading?, frame: Frame, half: Half
 
 // A small picture of the shape after a step, with the chuck on the left.
 pub view Thumbnail(stage: Stage, stock: Shape) {
-  hold = stage.after.hold else stage.before.hold
+  hold = stage.last_held().hold
   room = Box { x: 6.0, y: 12.0, width: 180.0, height: 72.0 }
   frame = Frame.fit(stock.span(), stock.widest(), hold?.end else :a, room)
 

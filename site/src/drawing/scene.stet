@@ -1,11 +1,11 @@
 // The large drawings: the lathe at one step, and a part by itself.
-import ../rules/cutting { may_pass_jaws }
+import ../rules/approach { Approach }
 import ../rules/fault { Fault }
 import ../rules/hold { Hold }
 import ../rules/limits { Limits }
 import ../rules/measure { Span, mm }
 import ../rules/plan { Step }
-import ../rules/shape { Cut, Ring, Shape, Threading }
+import ../rules/shape { Ring, Shape, Threading }
 import ../rules/stage { Stage }
 import ./dimensions { Axis, Dimensions, Ghost }
 import ./frame { Box, Frame }
@@ -34,7 +34,8 @@ pub view StepScene(
   label: Str,
   percent: Int?,
 ) {
-  hold = stage.after.hold else stage.before.hold
+  hold = stage.last_held().hold
+  approach = stage.approach(step, limits)
   room = Box { x: 220.0, y: 76.0, width: 540.0, height: 196.0 }
   frame = Frame.fit(stock.span(), stock.widest(), hold?.end else :a, room)
   (before, after) = (stage.before.shape, stage.after.shape)
@@ -53,11 +54,11 @@ pub view StepScene(
         frame={frame}
         opening={if stage.tool is none { F64(100 - (percent else 100)) / 4.0 } else { 0.0 }}
         is_faulty={stage.faults.any(is_at_jaws)}
-        has_keep_out={has_keep_out(step, stage)}
+        has_keep_out={has_keep_out(approach)}
       />
       if grip.has_tailstock { <Tailstock shape={before} frame={frame}/> }
     }
-    <Workpiece step={step} stage={stage} frame={frame} percent={percent}/>
+    <Workpiece step={step} stage={stage} approach={approach} frame={frame} percent={percent}/>
     <Ghost rings={wanted} frame={frame}/>
     <Axis shape={after} frame={frame}/>
     <Dimensions rings={after.rings} frame={frame} y={dimensions_y} width={width}/>
@@ -67,12 +68,17 @@ pub view StepScene(
   </svg>
 }
 
-// Whether the clearance from the jaws is marked at this step.
-pub fn has_keep_out(step: Step, stage: Stage) -> Bool {
-  not (stage.before.hold is some(hold) and may_pass_jaws(step, hold))
+// The clearance from the jaws is marked at every step but one whose tool doesn't have to keep it.
+pub fn has_keep_out(approach: Approach?) -> Bool { approach is none | some(:must_clear_jaws(_)) }
+
+// A drill or a tap that goes into the chuck is left there, where any other tool is drawn clear.
+table is_drawn_at_depth(approach: Approach?) -> Bool {
+  some(:may_pass_jaws(gap))  => gap < 0
+  some(:must_fit_spindle(_)) => true
+  else                       => false
 }
 
-view Workpiece(step: Step, stage: Stage, frame: Frame, percent: Int?) {
+view Workpiece(step: Step, stage: Stage, approach: Approach?, frame: Frame, percent: Int?) {
   before = stage.before.shape
   cut = stage.tool.map(whole => partway(step, whole, before, percent else 100))
   threading = if cut is some(done) {
@@ -94,17 +100,13 @@ view Workpiece(step: Step, stage: Stage, frame: Frame, percent: Int?) {
   }
   <g class="workpiece"><Metal rings={shown.rings} frame={frame}/></g>
   if cut is some(done) {
-    rests_at_depth = percent is none and passes_jaws(step, stage.before.hold, done)
+    rests_at_depth = percent is none and is_drawn_at_depth(approach)
     if rests_at_depth { <DrillAtDepth step={step} cut={done} frame={frame}/> }
     <Chips shape={before} cut={done} threading={threading} frame={frame}/>
     if not rests_at_depth {
       <Tool step={step} cut={done} shape={before} frame={frame} is_cutting={percent is not none}/>
     }
   }
-}
-
-fn passes_jaws(step: Step, hold: Hold?, cut: Cut) -> Bool {
-  hold is some(grip) and may_pass_jaws(step, grip) and grip.outward(cut.span).from < 0
 }
 
 fn is_at_jaws(fault: Fault) -> Bool {

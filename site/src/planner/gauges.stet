@@ -1,15 +1,12 @@
 // The figures under the drawing, which show how near a step comes to the shop's limits.
-import ../rules/cutting { may_pass_jaws }
-import ../rules/hold { Hold }
+import ../rules/approach { Approach }
 import ../rules/limits { Limits }
-import ../rules/measure { mm }
+import ../rules/measure { Mm, mm }
 import ../rules/plan { Step }
-import ../rules/shape { Cut }
 import ../rules/stage { Stage }
 
 pub view Gauges(step: Step, stage: Stage, limits: Limits) {
-  // A piece that's parted off was last held before the cut.
-  work = if stage.after.hold is none { stage.before } else { stage.after }
+  work = stage.last_held()
 
   <dl class="gauges">
     if work.hold is some(hold) and hold.seat(work.shape, limits) is some(seat) {
@@ -27,8 +24,8 @@ pub view Gauges(step: Step, stage: Stage, limits: Limits) {
         limit="at most {mm(allowed)} mm"
         is_over={out > allowed}
       />
-      if stage.tool is some(cut) {
-        <ToolGauge step={step} cut={cut} hold={hold} limits={limits}/>
+      if stage.approach(step, limits) is some(approach) {
+        <ToolGauge step={step} approach={approach} limits={limits}/>
       }
     } else {
       <Gauge
@@ -41,32 +38,21 @@ pub view Gauges(step: Step, stage: Stage, limits: Limits) {
   </dl>
 }
 
-view ToolGauge(step: Step, cut: Cut, hold: Hold, limits: Limits) {
-  gap = hold.outward(cut.span).from
-  may_pass = may_pass_jaws(step, hold)
+view ToolGauge(step: Step, approach: Approach, limits: Limits) {
   tool = if step.action is :tap(_, _) { "Tap" } else { "Drill" }
-
-  if may_pass and -gap > limits.jaw_length {
-    <Gauge
-      name="{tool} in spindle"
-      value="Ø{mm(cut.diameter)}"
-      limit="at most Ø{mm(limits.spindle_bore)}"
-      is_over={cut.diameter > limits.spindle_bore}
-    />
-  } else {
-    <Gauge
-      name="Tool to jaws"
-      value={if gap < 0 { "{mm(-gap)} mm inside" } else { "{mm(gap)} mm" }}
-      limit={
-        if may_pass {
-          "a {tool.lower_ascii()} may pass"
-        } else {
-          "at least {mm(limits.jaw_clearance)} mm"
-        }
-      }
-      is_over={not may_pass and gap < limits.jaw_clearance}
-    />
+  (name, value, limit) = match approach {
+    :must_clear_jaws(gap) =>
+      ("Tool to jaws", gap_text(gap), "at least {mm(limits.jaw_clearance)} mm")
+    :may_pass_jaws(gap) => ("Tool to jaws", gap_text(gap), "a {tool.lower_ascii()} may pass")
+    :must_fit_spindle(diameter) =>
+      ("{tool} in spindle", "Ø{mm(diameter)}", "at most Ø{mm(limits.spindle_bore)}")
   }
+
+  <Gauge name={name} value={value} limit={limit} is_over={approach.fault(limits) is not none}/>
+}
+
+fn gap_text(gap: Mm) -> Text {
+  if gap < 0 { "{mm(-gap)} mm inside" } else { "{mm(gap)} mm" }
 }
 
 view Gauge(name: Str, value: Str, limit: Str, is_over: Bool) {

@@ -55,7 +55,9 @@ pub view StepViewer(index: Size) {
       <ul class="legend" aria-label="Key to the drawing">
         <li class="key-chips">"Removed by this step"</li>
         <li class="key-ghost">"Finished part"</li>
-        if has_keep_out(step, stage) { <li class="key-keep-out">"No tools past here"</li> }
+        if has_keep_out(stage.approach(step, draft.review.limits)) {
+          <li class="key-keep-out">"No tools past here"</li>
+        }
       </ul>
     </footer>
   </section>

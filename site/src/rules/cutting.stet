@@ -1,8 +1,8 @@
 // Checks a tool's pass against the lathe, and against the metal that it meets.
+import ./approach { Approach }
 import ./fault { Fault }
 import ./good_step { can_cut, is_in_path, is_path_of, suits_metal }
 import ./good_thread { solid_outside }
-import ./hold { Hold }
 import ./limits { Limits }
 import ./measure { Mm }
 import ./motion { Motion, Pass }
@@ -33,12 +33,7 @@ pub fn tool_faults(
 
   hold = before.hold else return [:not_held]
   var faults = List<Fault>()
-  gap = hold.outward(cut.span).from
-  if not may_pass_jaws(step, hold) {
-    if gap < limits.jaw_clearance { faults.push(:near_jaws(gap)) }
-  } else if -gap > limits.jaw_length and cut.diameter > limits.spindle_bore {
-    faults.push(:drill_hits_spindle(cut.diameter))
-  }
+  if Approach.of(step, cut, hold, limits).fault(limits) is some(fault) { faults.push(fault) }
 
   // Turning or grooving down to the center hole takes the end off, just as facing does.
   shortens = hold.outward(left.span()).to != hold.outward(before.shape.span()).to
@@ -49,11 +44,6 @@ pub fn tool_faults(
   if cut.side == :inside { faults += drill_faults(before.shape, cut) }
 
   faults
-}
-
-// A drill or a tap from the free end is inside the bar, so it needs no clearance from the jaws.
-pub fn may_pass_jaws(step: Step, hold: Hold) -> Bool {
-  step.action is :drill(_, _) | :tap(_, _) and step.end != hold.end and not hold.has_tailstock
 }
 
 fn metal_faults(shape: Shape, step: Step, pass: Pass, limits: Limits) -> List<Fault> {

@@ -1,5 +1,6 @@
 // Carries out one step on paper. A faulty step is still carried out, so that it can be drawn.
-import ./cutting { may_pass_jaws, tool_faults }
+import ./approach { Approach }
+import ./cutting { tool_faults }
 import ./fault { Fault }
 import ./good_step {
   is_good, is_held_after, is_path_of, is_run_out_by, is_shaped_by, is_threaded_by,
@@ -16,6 +17,16 @@ import ./work { Work, outcome }
 // What came of one step. `tool` is the path of the tool, and is none for a grip. A threading
 // tool or a tap doesn't clear its path, but cuts `threading` along the first part of it.
 pub data Stage { before: Work, after: Work, tool: Cut?, threading: Threading?, faults: List<Fault> }
+
+// The work as the chuck last had it. That's after the step, unless the piece was parted off.
+pub fn Stage.last_held(self) -> read Work {
+  if @after.hold is none { @before } else { @after }
+}
+
+// A grip has none, and nor has a cut on a bar that isn't held.
+pub fn Stage.approach(self, step: Step, limits: Limits) -> Approach? {
+  Approach.of(step, try @tool, try @before.hold, limits)
+}
 
 pub fn perform(before: Work, step: Step, limits: Limits) -> Stage {
   claim result.before == before
@@ -60,7 +71,7 @@ pub fn perform(before: Work, step: Step, limits: Limits) -> Stage {
   if faults.is_empty()
       and motion is :cut(pass)
       and before.hold is some(hold)
-      and may_pass_jaws(step, hold) {
+      and Approach.of(step, pass.path, hold, limits) is not :must_clear_jaws(_) {
     spec cut = pass.path
 
     // A drill that passes leaves metal around the mouth of its hole.
