@@ -2,7 +2,7 @@
 import browser
 import widgets/toasts
 import ./rules/limits { Pitches, Ratio }
-import ./rules/measure { Allowance, Dimension, End }
+import ./rules/measure { Allowance, Dimension }
 
 const invalid_size = ".planner .size-field input:invalid"
 
@@ -152,18 +152,27 @@ view Labeled(label: Str, name: Str, unit: Str, children: view()) {
   </label>
 }
 
-pub view EndField(label: Str, chosen: End, on.change: End) {
-  <div class="end-field">
+// A row of buttons, of which one is pressed. A screen reader gets a choice's `name` for its `text`.
+pub view ChoiceField<T: Copy + Owned + Equal>(
+  label: Str,
+  choices: [T],
+  chosen: T,
+  text: fn(T) -> Text,
+  name: fn(T) -> Text,
+  on.change: T,
+  ...div,
+) {
+  <div ...>
     <span class="caption">{label}</span>
     <div class="segmented" role="group" aria-label={label}>
-      for end in End.all {
+      for i, choice in choices key i {
         <button
           type="button"
-          aria-label="End {end.letter}"
-          aria-pressed={end == chosen}
-          on.click={on.change(end)}
+          aria-label={name(choice)}
+          aria-pressed={choice == chosen}
+          on.click={on.change(choice)}
         >
-          {end.letter}
+          {text(choice)}
         </button>
       }
     </div>

@@ -1,8 +1,9 @@
 // The fields of the step that's selected.
 import icons { Icon }
 import ../draft
-import ../fields { AllowanceField, EndField, SizeField }
+import ../fields { AllowanceField, ChoiceField, SizeField }
 import ../rules/facing { Facing, facing_of }
+import ../rules/measure { End }
 import ../rules/plan { Action, Step }
 import ../rules/thread { Thread }
 
@@ -11,13 +12,25 @@ pub view StepEditor(step: Step) {
 
   <div class="step-editor">
     <div class="fields">
-      <EndField
+      <ChoiceField
+        class="end-field"
         label={end_label(step.action)}
+        choices={End.all}
         chosen={step.end}
+        text={end => end.letter}
+        name={end => "End {end.letter}"}
         on.change={draft.change_step(step.id, it => it.end = value)}
       />
       if facing_of(step.action) is some(chosen) {
-        <FacingField chosen={chosen} on.change={draft.choose_facing(step.id, value)}/>
+        <ChoiceField
+          class="facing-field"
+          label="Size as"
+          choices={Facing.all}
+          chosen={chosen}
+          text={facing => facing.label}
+          name={facing => "Size as: {facing.label}"}
+          on.change={draft.choose_facing(step.id, value)}
+        />
       }
       <Sizes action={step.action} on.change={set(value)}/>
     </div>
@@ -39,24 +52,6 @@ table end_label(action: Action) -> Str {
   :grip(_, _)  => "Grip end"
   :part_off(_) => "Keep end"
   else         => "From end"
-}
-
-view FacingField(chosen: Facing, on.change: Facing) {
-  <div class="facing-field">
-    <span class="caption">"Size as"</span>
-    <div class="segmented" role="group" aria-label="Size as">
-      for facing in Facing.all {
-        <button
-          type="button"
-          aria-label="Size as: {facing.label}"
-          aria-pressed={facing == chosen}
-          on.click={on.change(facing)}
-        >
-          {facing.label}
-        </button>
-      }
-    </div>
-  </div>
 }
 
 view Sizes(action: Action, on.change: Action) {
