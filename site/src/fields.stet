@@ -1,8 +1,6 @@
 // Fields for sizes. Each reports a size once it's entered, and only if it's valid.
 import browser
 import widgets/toasts
-import ./rules/limits { Pitches, Ratio }
-import ./rules/measure { Allowance, Dimension }
 
 const invalid_size = ".planner .size-field input:invalid"
 
@@ -55,45 +53,14 @@ action tell_of_dropped() {
 
 fn warn(notice: Str) { toasts.show(notice, kind: :warning, duration: 15s) }
 
-// Where several fields share a label, `owner` tells a screen reader whose each one is.
-pub view SizeField(label: Str, size: Dimension, on.change: Dimension, owner: Str? = none) {
+// Give it a `value` and an `on.change`, as for an input. The value's type, such as Dimension or
+// Allowance, decides which text is valid. Where several fields share a label, `owner` tells a
+// screen reader whose each one is.
+pub view SizeField(label: Str, owner: Str? = none, unit: Str = "mm", ...input) {
   name = full_name(label, owner)
 
-  <Labeled label={label} name={name} unit="mm">
-    <input
-      form="sizes"
-      inputmode="decimal"
-      aria-label={name}
-      value={size}
-      on.change={on.change(value)}
-    />
-  </Labeled>
-}
-
-// The same, for a size that may be zero.
-pub view AllowanceField(label: Str, size: Allowance, on.change: Allowance, owner: Str? = none) {
-  name = full_name(label, owner)
-
-  <Labeled label={label} name={name} unit="mm">
-    <input
-      form="sizes"
-      inputmode="decimal"
-      aria-label={name}
-      value={size}
-      on.change={on.change(value)}
-    />
-  </Labeled>
-}
-
-pub view RatioField(label: Str, ratio: Ratio, on.change: Ratio) {
-  <Labeled label={label} name={label} unit="× Ø">
-    <input inputmode="decimal" aria-label={label} value={ratio} on.change={on.change(value)}/>
-  </Labeled>
-}
-
-pub view PitchesField(label: Str, pitches: Pitches, on.change: Pitches) {
-  <Labeled label={label} name={label} unit="pitches">
-    <input inputmode="numeric" aria-label={label} value={pitches} on.change={on.change(value)}/>
+  <Labeled label={label} name={name} unit={unit}>
+    <input form="sizes" inputmode="decimal" aria-label={name} .../>
   </Labeled>
 }
 

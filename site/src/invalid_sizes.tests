@@ -4,7 +4,9 @@ import ./helpers {
   enter, finding_places, findings, findings_in_full, open_clean_bushing, open_window, open_with,
   start_from, step_details, steps, verdict,
 }
-import ./rules/samples { nut }
+import ./rules/examples { numbered }
+import ./rules/plan { Action, Plan }
+import ./rules/samples { m12, nut, rod }
 
 with test_tabs
 
@@ -26,6 +28,50 @@ test "a size that isn't one leaves the step as it was" {
   for typed in ["", "wide", "0", "-3", "1.234", "99999"] {
     enter(tab, "Diameter", typed)
     expect steps(tab)[3] == "Turn to Ø12"
+  }
+}
+
+const every_kind_of_step: List<(Action, List<Text>)> = [
+  (:grip(25, false), ["Into the chuck"]),
+  (:face(1), ["Take off"]),
+  (:face_to(60), ["To length"]),
+  (:turn(12, 20), ["Diameter", "Length"]),
+  (:groove(10, 5, 2), ["Diameter", "Starts at", "Width"]),
+  (:drill(6, 10), ["Diameter", "Depth"]),
+  (:part_off(30), ["Length to keep"]),
+  (:thread(m12, 10), ["Diameter", "Pitch", "Length"]),
+  (:tap(m12, 10), ["Diameter", "Pitch", "Length"]),
+]
+
+fn expect_range(tab: BrowserTab, field: Str) {
+  may_be_zero = field.starts_with("Bore") or field == "Starts at"
+  for (typed, is_valid) in [
+    ("-0.01", false),
+    ("0", may_be_zero),
+    ("2000.01", false),
+    ("2000", true),
+  ] {
+    enter(tab, field, typed)
+    expect finding_places(tab).has(field) == not is_valid
+  }
+}
+
+test "each of a step's fields takes up to 2000 mm, and only a groove's start may be 0" {
+  (action, fields) = every_kind_of_step[each(0..every_kind_of_step.size)]
+  tab = open_with(Plan { bar: rod, steps: numbered([(:a, action)]) })
+  for field in fields { expect_range(tab, field) }
+}
+
+test "each field of the bar and of a section takes up to 2000 mm, and only a bore may be 0" {
+  set_time_limit(120s)
+  tab = open_with(nut)
+  tab.click("Starting bar")
+  for field in ["Bar diameter", "Bar length", "Bore, if a tube"] { expect_range(tab, field) }
+
+  tab.click(role(:tab, "Finished part"))
+  tab.click("Outside thread on section 1")
+  for field in ["Length", "Diameter", "Bore", "Pitch", "Tap diameter", "Tap pitch"] {
+    expect_range(tab, "{field} of section 1")
   }
 }
 

@@ -1,6 +1,6 @@
 // The bar that the job starts from.
 import ../draft
-import ../fields { AllowanceField, SizeField }
+import ../fields { SizeField }
 import ../rules/plan { Material }
 
 pub view BarForm() {
@@ -25,17 +25,17 @@ pub view BarForm() {
     <div class="fields">
       <SizeField
         label="Bar diameter"
-        size={@bar.diameter}
+        value={@bar.diameter}
         on.change={draft.change(it => it.bar.diameter = value)}
       />
       <SizeField
         label="Bar length"
-        size={@bar.length}
+        value={@bar.length}
         on.change={draft.change(it => it.bar.length = value)}
       />
-      <AllowanceField
+      <SizeField
         label="Bore, if a tube"
-        size={@bar.bore}
+        value={@bar.bore}
         on.change={draft.change(it => it.bar.bore = value)}
       />
     </div>

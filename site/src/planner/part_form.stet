@@ -1,7 +1,7 @@
 // The finished dimensions, which the steps are compared with.
 import icons { Icon }
 import ../draft
-import ../fields { AllowanceField, SizeField }
+import ../fields { SizeField }
 import ../rules/finish { total_length }
 import ../rules/measure { Dimension, mm }
 import ../rules/plan { Section, most_rows }
@@ -46,19 +46,19 @@ view SectionSizes(index: Size, section: Section) {
     <SizeField
       label="Length"
       owner={name}
-      size={section.length}
+      value={section.length}
       on.change={draft.change(it => it.sections[index].length = value)}
     />
     <SizeField
       label="Diameter"
       owner={name}
-      size={section.diameter}
+      value={section.diameter}
       on.change={draft.change(it => it.sections[index].diameter = value)}
     />
-    <AllowanceField
+    <SizeField
       label="Bore"
       owner={name}
-      size={section.bore}
+      value={section.bore}
       on.change={draft.change(it => it.sections[index].bore = value)}
     />
     <button
@@ -90,7 +90,7 @@ view SectionThreads(index: Size, section: Section) {
         "Outside thread"
       </label>
       if section.pitch is some(pitch) {
-        <SizeField label="Pitch" owner={name} size={pitch} on.change={set_pitch(value)}/>
+        <SizeField label="Pitch" owner={name} value={pitch} on.change={set_pitch(value)}/>
       }
     </div>
     <div class="thread-fields">
@@ -107,13 +107,13 @@ view SectionThreads(index: Size, section: Section) {
         <SizeField
           label="Tap diameter"
           owner={name}
-          size={size.diameter}
+          value={size.diameter}
           on.change={set_tapped(Thread { ..size, diameter: value })}
         />
         <SizeField
           label="Tap pitch"
           owner={name}
-          size={size.pitch}
+          value={size.pitch}
           on.change={set_tapped(Thread { ..size, pitch: value })}
         />
       }

@@ -1,7 +1,7 @@
 // The fields of the step that's selected.
 import icons { Icon }
 import ../draft
-import ../fields { AllowanceField, ChoiceField, SizeField }
+import ../fields { ChoiceField, SizeField }
 import ../rules/facing { Facing, facing_of }
 import ../rules/measure { End }
 import ../rules/plan { Action, Step }
@@ -58,52 +58,56 @@ view Sizes(action: Action, on.change: Action) {
   match action {
     :grip(depth, has_tailstock) => <SizeField
       label="Into the chuck"
-      size={depth}
+      value={depth}
       on.change={on.change(:grip(value, has_tailstock))}
     />
-    :face(amount) => <SizeField label="Take off" size={amount} on.change={on.change(:face(value))}/>
+    :face(amount) => <SizeField
+      label="Take off"
+      value={amount}
+      on.change={on.change(:face(value))}
+    />
     :face_to(length) => <SizeField
       label="To length"
-      size={length}
+      value={length}
       on.change={on.change(:face_to(value))}
     />
     :turn(diameter, length) => {
-      <SizeField label="Diameter" size={diameter} on.change={on.change(:turn(value, length))}/>
-      <SizeField label="Length" size={length} on.change={on.change(:turn(diameter, value))}/>
+      <SizeField label="Diameter" value={diameter} on.change={on.change(:turn(value, length))}/>
+      <SizeField label="Length" value={length} on.change={on.change(:turn(diameter, value))}/>
     }
     :groove(diameter, offset, width) => {
       <SizeField
         label="Diameter"
-        size={diameter}
+        value={diameter}
         on.change={on.change(:groove(value, offset, width))}
       />
-      <AllowanceField
+      <SizeField
         label="Starts at"
-        size={offset}
+        value={offset}
         on.change={on.change(:groove(diameter, value, width))}
       />
       <SizeField
         label="Width"
-        size={width}
+        value={width}
         on.change={on.change(:groove(diameter, offset, value))}
       />
     }
     :drill(diameter, depth) => {
-      <SizeField label="Diameter" size={diameter} on.change={on.change(:drill(value, depth))}/>
-      <SizeField label="Depth" size={depth} on.change={on.change(:drill(diameter, value))}/>
+      <SizeField label="Diameter" value={diameter} on.change={on.change(:drill(value, depth))}/>
+      <SizeField label="Depth" value={depth} on.change={on.change(:drill(diameter, value))}/>
     }
     :part_off(kept) => <SizeField
       label="Length to keep"
-      size={kept}
+      value={kept}
       on.change={on.change(:part_off(value))}
     />
     :thread(size, length) => {
       <ThreadSize size={size} on.change={on.change(:thread(value, length))}/>
-      <SizeField label="Length" size={length} on.change={on.change(:thread(size, value))}/>
+      <SizeField label="Length" value={length} on.change={on.change(:thread(size, value))}/>
     }
     :tap(size, length) => {
       <ThreadSize size={size} on.change={on.change(:tap(value, length))}/>
-      <SizeField label="Length" size={length} on.change={on.change(:tap(size, value))}/>
+      <SizeField label="Length" value={length} on.change={on.change(:tap(size, value))}/>
     }
   }
 }
@@ -111,12 +115,12 @@ view Sizes(action: Action, on.change: Action) {
 view ThreadSize(size: Thread, on.change: Thread) {
   <SizeField
     label="Diameter"
-    size={size.diameter}
+    value={size.diameter}
     on.change={on.change(Thread { ..size, diameter: value })}
   />
   <SizeField
     label="Pitch"
-    size={size.pitch}
+    value={size.pitch}
     on.change={on.change(Thread { ..size, pitch: value })}
   />
 }

@@ -1,6 +1,6 @@
 // Where the steward sets the limits that every plan is checked against.
 import widgets/dialog
-import ../fields { AllowanceField, PitchesField, RatioField, SizeField }
+import ../fields { SizeField }
 import ../layout { Layout }
 import ../rules/limits { Limits }
 import ../shop
@@ -72,27 +72,27 @@ view Chuck() {
   >
     <SizeField
       label="Smallest diameter"
-      size={shop.limits.smallest_grip}
+      value={shop.limits.smallest_grip}
       on.change={shop.change_limits(it => it.smallest_grip = value)}
     />
     <SizeField
       label="Largest diameter"
-      size={shop.limits.largest_grip}
+      value={shop.limits.largest_grip}
       on.change={shop.change_limits(it => it.largest_grip = value)}
     />
     <SizeField
       label="Jaw length"
-      size={shop.limits.jaw_length}
+      value={shop.limits.jaw_length}
       on.change={shop.change_limits(it => it.jaw_length = value)}
     />
     <SizeField
       label="Spindle bore"
-      size={shop.limits.spindle_bore}
+      value={shop.limits.spindle_bore}
       on.change={shop.change_limits(it => it.spindle_bore = value)}
     />
     <SizeField
       label="Spindle length"
-      size={shop.limits.spindle_length}
+      value={shop.limits.spindle_length}
       on.change={shop.change_limits(it => it.spindle_length = value)}
     />
   </Group>
@@ -105,12 +105,12 @@ view Grip() {
   >
     <SizeField
       label="Least contact"
-      size={shop.limits.least_contact}
+      value={shop.limits.least_contact}
       on.change={shop.change_limits(it => it.least_contact = value)}
     />
     <SizeField
       label="Least wall in the jaws"
-      size={shop.limits.least_gripped_wall}
+      value={shop.limits.least_gripped_wall}
       on.change={shop.change_limits(it => it.least_gripped_wall = value)}
     />
   </Group>
@@ -121,24 +121,26 @@ view Overhang() {
     title="Overhang"
     about="How many diameters of bar may hang from the jaws, or from any neck, even one between them, unless they have the least contact in front of it. The smallest center hole is both a width and a depth."
   >
-    <RatioField
+    <SizeField
       label="Unsupported"
-      ratio={shop.limits.overhang_ratio}
+      unit="× Ø"
+      value={shop.limits.overhang_ratio}
       on.change={shop.change_limits(it => it.overhang_ratio = value)}
     />
-    <RatioField
+    <SizeField
       label="With the tailstock"
-      ratio={shop.limits.tailstock_ratio}
+      unit="× Ø"
+      value={shop.limits.tailstock_ratio}
       on.change={shop.change_limits(it => it.tailstock_ratio = value)}
     />
     <SizeField
       label="Smallest center hole"
-      size={shop.limits.smallest_center_hole}
+      value={shop.limits.smallest_center_hole}
       on.change={shop.change_limits(it => it.smallest_center_hole = value)}
     />
     <SizeField
       label="Largest center hole"
-      size={shop.limits.largest_center_hole}
+      value={shop.limits.largest_center_hole}
       on.change={shop.change_limits(it => it.largest_center_hole = value)}
     />
   </Group>
@@ -149,19 +151,19 @@ view Cutting() {
     title="Cutting"
     about="Tools keep clear of the jaws, but a drill from the free end may pass between them. The joining wall links each stretch of the bar to the next. The steward judges a thin floor or washer."
   >
-    <AllowanceField
+    <SizeField
       label="Clearance from the jaws"
-      size={shop.limits.jaw_clearance}
+      value={shop.limits.jaw_clearance}
       on.change={shop.change_limits(it => it.jaw_clearance = value)}
     />
     <SizeField
       label="Least joining wall"
-      size={shop.limits.least_wall}
+      value={shop.limits.least_wall}
       on.change={shop.change_limits(it => it.least_wall = value)}
     />
     <SizeField
       label="Parting blade width"
-      size={shop.limits.blade_width}
+      value={shop.limits.blade_width}
       on.change={shop.change_limits(it => it.blade_width = value)}
     />
   </Group>
@@ -172,9 +174,11 @@ view Threads() {
     title="Threads"
     about="A threading tool or a tap travels this far beyond its thread, and needs room there. A tap follows the rules for a drill."
   >
-    <PitchesField
+    <SizeField
       label="Thread run-out"
-      pitches={shop.limits.thread_run_out}
+      unit="pitches"
+      inputmode="numeric"
+      value={shop.limits.thread_run_out}
       on.change={shop.change_limits(it => it.thread_run_out = value)}
     />
   </Group>

@@ -47,6 +47,14 @@ test "the run-out is 0 to 5 whole pitches" {
   expect tab.value("Thread run-out") == kept
 }
 
+test "a ratio and the run-out have their own units, and the run-out asks for a whole number" {
+  tab = open_tab("/limits")
+  expect tab.texts(css(".size-field .muted")).filter(unit => unit != "mm")
+    == ["× Ø", "× Ø", "pitches"]
+  expect tab.attribute("Unsupported", "inputmode") == "decimal"
+  expect tab.attribute("Thread run-out", "inputmode") == "numeric"
+}
+
 test "new limits recheck the form, even in another tab" {
   (member, steward) = (open_tab("/"), open_tab("/limits"))
   expect findings(member) == ["Surface removed too early", "Your name is missing"]
