@@ -2,7 +2,7 @@
 import calls { CallError }
 import widgets/dialog
 import ./draft
-import ./fields { invalid_field }
+import ./invalid_sizes { page_has_invalid_size }
 import ./layout { Layout }
 import ./planner/planner
 import ./shop
@@ -12,8 +12,8 @@ import ./steward/shop_limits
 
 // No handler submits or downloads a plan unless it has looked at the fields, and found none that's
 // invalid.
-claim before shop.submit(_) { invalid_field returned none }
-claim before Files.download(_) { invalid_field returned none }
+claim before shop.submit(_) { page_has_invalid_size returned false }
+claim before Files.download(_) { page_has_invalid_size returned false }
 
 // Saved limits and cards that can't be read are only given up once someone has agreed to that.
 // Every other save of them goes through shop.change, which leaves such text alone.

@@ -6,7 +6,7 @@ import ./helpers {
 }
 import ./rules/examples { numbered }
 import ./rules/plan { Action, Plan }
-import ./rules/samples { m12, nut, rod }
+import ./rules/samples { m12, nut, rod, stud }
 
 with test_tabs
 
@@ -264,6 +264,19 @@ test "three invalid sizes are listed in order, and one notice names them all" {
   expect tab.texts(css(".step-words"))[8] == "Groove to Ø10 3 mm wide, 6 mm from end B"
 }
 
+test "an invalid size is named once, though the next step has a field of the same name" {
+  tab = open_with(Plan { bar: rod, steps: numbered(stud) })
+  tab.click("Step 3: Thread M12 × 1.75")
+  enter(tab, "Pitch", "1,5")
+  enter(tab, "Length", "long")
+  tab.type("Length", "longer")
+  tab.fire_event("Step 2: Turn to Ø12", "click")
+  expect notices(tab) == [
+    "“Pitch” wasn't a valid size, so it keeps its old one.",
+    "“Length” wasn't entered, so it keeps its old size.",
+  ]
+}
+
 table Place       | label: Str {
   first_length    | "Length of section 1"
   first_bore      | "Bore of section 1"
@@ -271,13 +284,13 @@ table Place       | label: Str {
   second_diameter | "Diameter of section 2"
 }
 
-table Typing | text: Str | is_valid: Bool {
-  comma      | "7,5"     | false
-  too_fine   | "7.555"   | false
-  size       | "7.50"    | true
+table Typed | text: Str | is_valid: Bool {
+  comma     | "7,5"     | false
+  too_fine  | "7.555"   | false
+  size      | "7.50"    | true
 }
 
-type Entries = List<(Place, Typing)> where it.size <= 6
+type Entries = List<(Place, Typed)> where it.size <= 6
 
 // Each of these drops the text in some of the fields, or in all of them.
 table Exit       | control: Str {
@@ -296,10 +309,10 @@ test "however many fields are invalid, each is listed until it's mended or named
   tab = open_clean_bushing()
   tab.click(role(:tab, "Finished part"))
   enter(tab, "Length of section 1", "5")
-  var texts = Map<Place, Typing>(), wrong = List<Place>()
-  for (place, typing) in entries {
-    enter(tab, place.label, typing.text)
-    texts[place] = typing
+  var texts = Map<Place, Typed>(), wrong = List<Place>()
+  for (place, typed) in entries {
+    enter(tab, place.label, typed.text)
+    texts[place] = typed
     wrong = Place.all.filter(it => texts.get(it)?.is_valid == false)
     expect finding_places(tab).filter(is_field) == wrong.map(it => Text(it.label))
   }

@@ -4,16 +4,17 @@ import router
 import widgets/toasts
 import ../draft
 import ../explain { Explanation, explain, explain_invalid_size }
-import ../fields { KeepInvalidSizes, focus_invalid_field, invalid_field }
+import ../fields { SizesForm }
+import ../invalid_sizes { focus_invalid_size, page_has_invalid_size }
 import ../rules/problems { Problem }
 import ../rules/reorder { suggest_move }
 import ../shop
 
 pub view Findings() {
   // Text that isn't a size never reaches the plan, so the plan's own problems leave it out.
-  live count = draft.problems.size + fields.invalid.size
+  live count = draft.problems.size + invalid_sizes.listed.size
 
-  <KeepInvalidSizes/>
+  <SizesForm/>
   <section class="findings" class.clean={@count == 0} aria-label="Check">
     <header>
       <Icon name={if @count == 0 { icons.circle_check } else { icons.triangle_alert }}/>
@@ -29,7 +30,7 @@ pub view Findings() {
       <button class.primary={@count == 0} on.click={submit()}>"Submit to the steward"</button>
     </header>
     <ul>
-      for index, field in fields.invalid key field {
+      for index, field in invalid_sizes.listed key field {
         <li><InvalidSize index={index} field={field}/></li>
       }
       for i, problem in draft.problems key i {
@@ -53,8 +54,8 @@ view AllClear() {
 }
 
 fn submit() {
-  if invalid_field() is not none {
-    focus_invalid_field()
+  if page_has_invalid_size() {
+    focus_invalid_size()
     return
   }
 
@@ -75,7 +76,7 @@ fn submit() {
 view InvalidSize(index: Size, field: Str) {
   said = explain_invalid_size(field)
 
-  <FindingButton said={said} on.click={focus_invalid_field(index: index)}/>
+  <FindingButton said={said} on.click={focus_invalid_size(index: index)}/>
 }
 
 view Finding(problem: Problem) {

@@ -1,7 +1,8 @@
 // Plays the plan from its first step, and stops at the first one that has a problem.
 import icons { Icon }
 import ../draft
-import ../fields { focus_invalid_field, invalid_field, is_size_being_typed }
+import ../fields { is_size_being_typed }
+import ../invalid_sizes { focus_invalid_size, page_has_invalid_size }
 import ../rules/plan { Plan }
 
 const step_ms = 1300.0
@@ -13,7 +14,7 @@ pub view PlayButton(edit percent: Int?) {
 
   // Playing closes the selected step's fields, which would drop text that isn't a size.
   fn start() {
-    if invalid_field() is none { @is_playing = true } else { focus_invalid_field() }
+    if page_has_invalid_size() { focus_invalid_size() } else { @is_playing = true }
   }
 
   fn stop() { (@is_playing, @percent) = (false, none) }

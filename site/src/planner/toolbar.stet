@@ -6,7 +6,7 @@ import uploads { FileButton }
 import widgets/menus
 import widgets/toasts
 import ../draft
-import ../fields { focus_invalid_field, invalid_field }
+import ../invalid_sizes { focus_invalid_size, page_has_invalid_size }
 import ../rules/examples
 import ../rules/plan { Plan }
 
@@ -67,8 +67,8 @@ fn open_example(example: Plan) {
 }
 
 fn download() {
-  if invalid_field() is not none {
-    focus_invalid_field()
+  if page_has_invalid_size() {
+    focus_invalid_size()
     return
   }
 
