@@ -20,6 +20,7 @@ pub fn tool_faults(
   limits: Limits,
 ) -> List<Fault> {
   proved require is_path_of(step, before.shape, pass.path, limits)
+  proved require Motion.of(step, before.shape, limits) returns _
   proved require Motion.of(step, before.shape, limits) == :cut(pass)
   claim result.is_empty() == can_cut(step, before, left, limits)
 
@@ -48,6 +49,7 @@ pub fn tool_faults(
 
 fn metal_faults(shape: Shape, step: Step, pass: Pass, limits: Limits) -> List<Fault> {
   proved require is_path_of(step, shape, pass.path, limits)
+  proved require Motion.of(step, shape, limits) returns _
   proved require Motion.of(step, shape, limits) == :cut(pass)
   claim result.is_empty() == suits_metal(step, shape, limits)
 

@@ -74,7 +74,21 @@ pub fn perform(before: Work, step: Step, limits: Limits) -> Stage {
       and Approach.of(step, pass.path, hold, limits) is not :must_clear_jaws(_) {
     spec cut = pass.path
 
-    // A drill that passes leaves metal around the mouth of its hole.
+    prove step.action is :drill(_, _) | :tap(_, _) and cut.side == :inside
+    prove every ring in before.shape.rings {
+      every at: Mm {
+        if ring.span.has(at) and cut.span.has(at) { cut.diameter < ring.diameter }
+      }
+    }
+
+    // A drill that passes leaves the outside whole, and so leaves metal around the mouth of its
+    // hole.
+    prove every ring in before.shape.rings {
+      every at: Mm {
+        if ring.span.has(at) { after.shape.has_metal(at, ring.diameter - 0.01) }
+      }
+    }
+
     prove every ring in before.shape.rings {
       mouth = if step.end == :b { Mm.units(cut.span.to.units - 1) } else { cut.span.from }
       if ring.span.has(mouth) { after.shape.has_metal(mouth, ring.diameter - 0.01) }
