@@ -1,6 +1,6 @@
 // The page as a whole.
 import test_tabs { css, open_tab, role }
-import ./helpers { findings, open_with }
+import ./helpers { enter, findings, open_with, start_from, verdict }
 import ./rules/examples { numbered }
 import ./rules/measure { Dimension, End, Mm }
 import ./rules/plan { Action, Bar, Plan, Section }
@@ -8,6 +8,37 @@ import ./rules/thread { Thread }
 import ./wording { step_title }
 
 with test_tabs
+
+test "the README's example goes from a blank plan to an approved card" {
+  tab = open_tab("/")
+  start_from(tab, "A blank plan")
+  expect tab.texts(css(".viewer h2")) == ["Aluminum, Ø25 × 80 mm"]
+  enter(tab, "What you're making", "Stepped pin")
+  enter(tab, "Your name", "Ada")
+  tab.click(role(:tab, "Steps"))
+  expect tab.texts(css(".step-words")) == ["Grip end A 25 mm into the chuck"]
+  tab.click(css(".add-step button", text: "Turn"))
+  enter(tab, "Diameter", "20")
+  enter(tab, "Length", "54")
+  expect tab.is_visible("The tool comes to 1 mm from the jaws. It has to stay 3 mm clear.")
+  enter(tab, "Length", "30")
+  expect findings(tab) == ["There are no finished dimensions"]
+
+  tab.click(role(:tab, "Finished part"))
+  tab.click("Add a section")
+  enter(tab, "Length of section 1", "50")
+  tab.click("Add a section")
+  enter(tab, "Length of section 2", "30")
+  enter(tab, "Diameter of section 2", "20")
+  expect verdict(tab) == ["The plan is clean"]
+
+  tab.click("Submit to the steward")
+  expect tab.texts(css(".job-card header")) == ["Lathe job card 1 Stepped pin Waiting"]
+  enter(tab, "Steward's name", "Sam")
+  tab.click("Approve")
+  expect tab.texts(css(".stamp")) == ["Approved"]
+  expect tab.is_visible("This job may go on the lathe, exactly as the card has it.")
+}
 
 test "the smallest and the largest sizes can be drawn at every step" {
   set_time_limit(120s)
