@@ -1,27 +1,21 @@
 // The fields for sizes and choices. A size is reported once it's entered, and only if it's valid.
 import browser
-import ./invalid_sizes { loss_guard }
+import ./invalid_sizes { LossGuard }
 
 // Give it a `value` and an `on.change`, as for an input. The value's type, such as Dimension or
 // Allowance, decides which text is valid. Where several fields share a label, `owner` tells a
 // screen reader whose each one is.
 pub view SizeField(label: Str, owner: Str? = none, unit: Str = "mm", ...input) {
-  live name = if owner is some(whose) { "{label} of {whose}" } else { Text(label) }
-  live guard = loss_guard(@name)
+  name = if owner is some(whose) { "{label} of {whose}" } else { Text(label) }
 
-  <label
-    class="size-field"
-    on.input={@guard.note_typing()}
-    on.change={@guard.judge()}
-    on.focusout={@guard.judge()}
-  >
+  <LossGuard name={name}>
     <span class="caption">{label}</span>
     <span class="input">
       // This joins the hidden `SizesForm` below, on a screen that draws it.
-      <input form="sizes" inputmode="decimal" aria-label={@name} .../>
+      <input form="sizes" inputmode="decimal" aria-label={name} .../>
       <span class="muted">{unit}</span>
     </span>
-  </label>
+  </LossGuard>
 }
 
 // A field that belongs to a form keeps text that isn't a size when it's left. The job form needs

@@ -25,15 +25,13 @@ pub var listed: List<Text> = []
 // Each field keeps this for itself, since a new one may have the name of one that has just gone.
 type Typing = not_begun | under_way | done
 
-// Follows the text in one field. If that goes before it's taken, whatever the reason, the size from
-// before still stands, so the member is told.
-pub helper loss_guard(name: Str) {
+// Wraps one field, and follows its text. If that goes before it's taken, whatever the reason, the
+// size from before still stands, so the member is told.
+pub view LossGuard(name: Str, children: view()) {
   var typing = Typing.not_begun
 
-  pub fn note_typing() { @typing = :under_way }
-
   // Another field whose text has just gone stays listed, so that its own guard tells of it.
-  pub fn judge() {
+  fn judge() {
     found = search_page()
     @listed = found + @listed.filter(other => other != name and not found.has(other))
     if @typing == :under_way { @typing = :done }
@@ -49,6 +47,7 @@ pub helper loss_guard(name: Str) {
     @listed.retain(other => other != name)
   }
 
+  // This runs until the field goes.
   task watch_for_removal {
     run while @typing != :not_begun
 
@@ -66,6 +65,15 @@ pub helper loss_guard(name: Str) {
 
     tell_of_loss()
   }
+
+  <label
+    class="size-field"
+    on.input={@typing = :under_way}
+    on.change={judge()}
+    on.focusout={judge()}
+  >
+    children()
+  </label>
 }
 
 // Fields that lose their text together get one notice between them, which waits for the next draw.
