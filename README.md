@@ -73,7 +73,7 @@ A grip has to be safe on the shape that the bar has at that step. After each cut
 
 ### Staying in one piece
 
-After every step there has to be metal left, with no gap in it. The wall that joins each stretch of the bar to the next has to be at least "Least joining wall". A floor or a fin may be any thickness.
+After every step there has to be metal left, with no gap in it. The wall that joins each stretch of the bar to the next has to be at least "Least joining wall". A fin may be any thickness, and so may a *floor*, which is the bottom of a hole.
 
 ### Facing to a length
 
@@ -169,7 +169,7 @@ Each of these is proved for every plan and any limits. The names in parentheses 
 - **A step does what its sizes say.** The bar starts with the sizes given and no thread, and each step leaves the shape and the grip that "Steps" describes. Thread and Tap thread just the plain metal along their length that fits them, and no other step adds a thread. (plan, stage)
 - **A grip passes exactly when it's safe,** which is when it keeps the rules under "Holding the bar", and the bar is in one piece, counting the run-outs. (hold, stage)
 - **No tool touches the chuck, and no good cut is refused.** A cut passes exactly when it keeps the rules under "Cutting", "Threads" and "Run-outs", and what's left is in one piece, and is safely held if it's still in the chuck. (cutting, threading, stage)
-- **Nothing bears on a thread.** After a step that passes, wider plain metal holds the jaws off any thread that's between them, and the tailstock's point meets none. (safe_hold, stage)
+- **Nothing bears on a thread.** After a step that passes, wider plain metal holds the jaws off any thread that's between them, and with the tailstock in, nothing is tapped within the smallest center hole's depth. (safe_hold, stage)
 - **The bar stays in one piece,** with the least joining wall, after a step that passes. In a clean plan, that holds with every run-out so far counted at full depth. (walls, stage, wall_proofs)
 - **"To length" leaves exactly that length** in a clean plan, and still does if the limits change later. In any plan, it gets the same shape and the same verdict as taking off that amount, and with nothing to take, it's refused. Converting a Face step's figure keeps the cut, and can be done exactly when the figure is less than the bar's length. (facing, facing_proofs, stage)
 - **Reordering rechecks from the first step moved,** and keeps the other steps in order. After any change, the results are those of a check from scratch. (plan, review, checked)

@@ -1,5 +1,5 @@
 // What each kind of step does and when it's allowed, from the sizes that the member gave. This is
-// for the claims in stage.stet, and is never run. Keep it apart from the code that it judges.
+// for the claims in stage.stet and cutting.stet, and is never run. Keep it apart from that code.
 import ./good_thread {
   has_good_pitch, is_newly_threaded, root_of, solid_inside, solid_outside, suits_run_out,
   suits_thread,
